@@ -1,0 +1,49 @@
+#!/usr/bin/env python3
+"""Types into the built program, $PROGRAM, on a pseudo-terminal, and checks what it saves."""
+import fcntl
+import os
+import pathlib
+import pty
+import select
+import struct
+import subprocess
+import termios
+
+HEADER = "From: Tel Aviv\nTo: Denver\nDate: 2027-01-07\n\n"
+SAVE, QUIT = "\x13", "\x11"
+
+
+def read(keyboard):
+    """Returns the program's next output, which is empty once it has closed the terminal."""
+    assert select.select([keyboard], [], [], 60)[0], "the program stopped answering"
+    try:
+        return os.read(keyboard, 65536)
+    except OSError:
+        return b""
+
+
+def edit(body, keys):
+    """Types the keys at the end of a letter, saves it, and returns its body."""
+    letter = pathlib.Path("letter.txt")
+    letter.write_text(HEADER + body)
+    keyboard, terminal = pty.openpty()
+    fcntl.ioctl(terminal, termios.TIOCSWINSZ, struct.pack("4H", 24, 80, 0, 0))
+    program = subprocess.Popen([os.environ["PROGRAM"], letter], stdin=terminal, stdout=terminal)
+    os.close(terminal)
+    try:
+        screen = b""
+        while b"Letter" not in screen:
+            output = read(keyboard)
+            assert output, screen
+            screen += output
+        os.write(keyboard, (keys + SAVE + QUIT).encode())
+        while read(keyboard):
+            pass
+        assert program.wait() == 0
+    finally:
+        program.kill()
+        os.close(keyboard)
+    return letter.read_text().removeprefix(HEADER)
+
+
+assert edit("Dear Dana,", "\rHello.") == "Dear Dana,\nHello."
