@@ -1,3 +1,6 @@
+import tzdata
+import zone
+
 const sample = """
   covers 2027-01-01 2027-12-31  # A comment.
 
@@ -62,4 +65,31 @@ expect parse("") fails BadTable { mistake: :no_places, .. }
 
 test "a damaged table is read or refused" (at: u8, size: u8, inserted: Text) {
   _ = parse(sample.first_bytes(at) + inserted + sample.last_bytes(size)) catch _ { return }
+}
+
+// Returns the instants at which the library's own code has a zone's clock show `wall`.
+fn reference_instants(clock: zone.Zone, wall: Int) -> List<Int> {
+  match clock.to_moment(zone.Zone.new_utc().to_local(Moment.from_seconds(wall * 60))) {
+    :unique(only) => [only.seconds() / 60]
+    :ambiguous(first, second) => [first.seconds() / 60, second.seconds() / 60]
+    :skipped(_, _) => []
+  }
+}
+
+test "the built-in table agrees with IANA's database, each week and around each change" {
+  table = built_in()
+  for line in built_in_text.utf8_lossy().lines() {
+    (name, some(zone_name)) = (line.strip_prefix("place ") else continue).cut('#') else continue
+    clock = tzdata.load(zone_name.trim()) else panic("no zone")
+    timeline = (table.find(name) else panic("no place")).timeline
+    var walls = List<Int>()
+    for wall in timeline.start()..timeline.end() by 7 * 1440 { walls.push(wall) }
+    for period in timeline.periods {
+      for step in [-61, -60, -1, 0, 59, 60] { walls.push(period.start + period.offset + step) }
+    }
+
+    for wall in walls.filter(wall => timeline.reaches(wall)) {
+      expect timeline.instants_showing(wall) == reference_instants(clock, wall)
+    }
+  }
 }
