@@ -1,4 +1,5 @@
-// Prints the built-in table, src/places.txt, from the toolchain's copy of IANA's time zone database.
+// Prints the built-in table, src/places.txt, from the toolchain's copy of IANA's time zone
+// database.
 import time
 import tzdata
 import zone
