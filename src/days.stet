@@ -1,0 +1,220 @@
+// Ways to name a day, such as "next Tuesday", "a week from tomorrow" and "Friday 8 January".
+import ./calendar { Weekday }
+import ./dates { WrittenDate }
+import ./words { Words }
+
+pub type Which = plain | this | coming | next | last
+
+pub type Base =
+  | from_today(Int)
+  | weekday(Weekday, Which)
+  | in_week(Weekday, weeks_ahead: Int)
+  | date(WrittenDate)
+  | vague  // "every Tuesday", "the following day"
+
+pub type Shift = days(Int) | workdays(Int)
+
+pub data WrittenDay {
+  base: Base,
+  weekday: Weekday? = none,  // What the writer says that the base's weekday is.
+  shift: Shift = :days(0),
+}
+
+pub fn read(edit words: Words) -> WrittenDay? {
+  if words.attempt(read_shifted) is some(day) { return day }
+  if words.attempt(read_after_next) is some(day) { return day }
+  if accept_vague(edit words) { return WrittenDay { base: :vague } }
+  words.attempt(read_unshifted)
+}
+
+// in 3 days, two weeks ago, a week from Tuesday, the day after tomorrow
+fn read_shifted(edit words: Words) -> WrittenDay? {
+  is_ahead = words.accept("in")
+  shift = if not is_ahead and words.accept_all("the day") {
+    Shift.days(1)
+  } else {
+    try read_length(edit words)
+  }
+
+  today = Base.from_today(0)
+  if words.accept_all("from now") { return WrittenDay { base: today, shift } }
+  if words.accept("ago") { return WrittenDay { base: today, shift: shift.reversed() } }
+
+  // "A week on Tuesday" is a day, and "two days on Tuesday" isn't.
+  links = if words.sees("day days", -1) { "from after before" } else { "from after before on" }
+  is_back = words.sees("before")
+  from =
+    words.attempt((edit rest) => if rest.accept(links) { read_unshifted(edit rest) } else { none })
+  if from is some(day) {
+    return WrittenDay { ..day, shift: if is_back { shift.reversed() } else { shift } }
+  }
+
+  if is_ahead { WrittenDay { base: today, shift } } else { none }
+}
+
+fn read_count(edit words: Words) -> Int? {
+  if words.accept("a") { 1 } else { words.digits(1, 4) else words.number_word() }
+}
+
+fn read_length(edit words: Words) -> Shift? {
+  count = try read_count(edit words)
+  if words.accept("day days") { return :days(count) }
+  if words.accept("week weeks") { return :days(7 * count) }
+  if words.accept("fortnight") { return :days(14 * count) }
+  if words.accept("working business") and words.accept("day days") {
+    :workdays(count)
+  } else {
+    none
+  }
+}
+
+fn Shift.reversed(self) -> Shift {
+  match self {
+    :days(count) => :days(-count)
+    :workdays(count) => :workdays(-count)
+  }
+}
+
+// the Tuesday after next
+fn read_after_next(edit words: Words) -> WrittenDay? {
+  words.skip("the")
+  weekday = try read_weekday(edit words)
+  if not words.accept_all("after next") or words.sees("week month year") { return none }
+  WrittenDay { base: :weekday(weekday, :coming), shift: :days(7) }
+}
+
+// These name no day that can be worked out, and a part of each might be mistaken for the whole.
+// DAY stands for a weekday, MONTH for a month's name, and N for a count.
+const vague_patterns: List<Str> = [
+  "every other DAY",
+  "every|each DAY",
+  "mondays|tuesdays|wednesdays|thursdays|fridays|saturdays|sundays",
+  "the following|previous|same DAY",
+  "the following|previous|next day",
+  "the DAY after|before",
+  "DAY of the following|previous week",
+  "DAY the week after",
+  "first|second|third|fourth|last DAY of|in MONTH",
+  "first|second|third|fourth|last DAY of|in the|this|next|each|every month",
+  "N month|months|year|years from|after|before today|tomorrow|DAY",
+]
+
+fn accept_vague(edit words: Words) -> Bool {
+  vague_patterns.any(pattern => {
+    found = words.attempt((edit rest) => {
+      for part in pattern.words() {
+        if not part.split('|').any(choice => accept_choice(edit rest, choice)) { return none }
+      }
+
+      true
+    })
+
+    found is not none
+  })
+}
+
+fn accept_choice(edit words: Words, choice: Str) -> Bool {
+  match choice {
+    "DAY" => read_weekday(edit words) is not none
+    "MONTH" => dates.read_month(edit words) is not none
+    "N" => read_count(edit words) is not none
+    else => words.accept(choice)
+  }
+}
+
+fn read_unshifted(edit words: Words) -> WrittenDay? {
+  if words.attempt(read_weekday_and_date) is some(day) { return day }
+  if words.attempt(read_in_week) is some(base) { return WrittenDay { base } }
+  if words.attempt(read_which_weekday) is some((weekday, which)) {
+    return WrittenDay { base: :weekday(weekday, which) }
+  }
+
+  base = try read_dated(edit words)
+  WrittenDay { base, weekday: words.attempt(read_weekday_after) }
+}
+
+// Reads what has a weekday without naming it.
+fn read_dated(edit words: Words) -> Base? {
+  for index, word in ["yesterday", "today", "tomorrow"] {
+    if words.accept(word) { return :from_today(index - 1) }
+  }
+
+  :date(try dates.read(edit words))
+}
+
+// Tuesday 12 January, next Tuesday, the 12th, Friday (tomorrow)
+fn read_weekday_and_date(edit words: Words) -> WrittenDay? {
+  (weekday, _) = try read_which_weekday(edit words)
+  dates.skip_abbreviation_dot(edit words)
+  if words.accept("(") {
+    base = try read_dated(edit words)
+    return if words.accept(")") { WrittenDay { base, weekday } } else { none }
+  }
+
+  words.skip(",")
+  WrittenDay { base: :date(try dates.read(edit words)), weekday }
+}
+
+// The weekday in "12 January (Tuesday)" or "tomorrow, Friday", and not in "today, Friday is
+// better".
+fn read_weekday_after(edit words: Words) -> Weekday? {
+  if words.accept("(") {
+    weekday = try read_weekday(edit words)
+    return if words.accept(")") { weekday } else { none }
+  }
+
+  if not words.accept(",") { return none }
+  weekday = try read_weekday(edit words)
+  if is_before_date(words) { return none }
+  stays = "at from between morning afternoon evening night"
+  if words.sees_kind(:word) and not words.sees(stays) { none } else { weekday }
+}
+
+// Whether the weekday that was just read belongs to a date that follows it.
+fn is_before_date(words: Words) -> Bool {
+  var from_weekday = Words.new(words.tokens, words.at - 1)
+  read_weekday_and_date(edit from_weekday) is not none
+}
+
+// Tuesday of next week, Tuesday in two weeks, next week on Tuesday
+fn read_in_week(edit words: Words) -> Base? {
+  if words.attempt(read_week) is some(ahead) {
+    words.skip(",")
+    words.skip("on")
+    weekday = try read_weekday(edit words)
+    return if is_before_date(words) { none } else { :in_week(weekday, ahead) }
+  }
+
+  weekday = try read_weekday(edit words)
+  words.skip("of ,")
+  :in_week(weekday, try read_week(edit words))
+}
+
+// Returns how many weeks ahead it is.
+pub fn read_week(edit words: Words) -> Int? {
+  if not words.accept("in") { return dates.read_ahead(edit words, "week") }
+  count = try read_count(edit words)
+  if words.accept("week weeks") { count } else { none }
+}
+
+fn read_which_weekday(edit words: Words) -> (Weekday, Which)? {
+  which: Which = if words.accept_all("this coming") or words.accept_all("the coming") {
+    :coming
+  } else if words.accept("last") or words.accept_all("this past") {
+    :last
+  } else if words.accept("this") {
+    :this
+  } else if words.accept("next") {
+    :next
+  } else {
+    :plain
+  }
+
+  (try read_weekday(edit words), which)
+}
+
+fn read_weekday(edit words: Words) -> Weekday? {
+  weekday = try dates.weekday_named(try words.peek())
+  words.advance()
+  weekday
+}
