@@ -1,0 +1,153 @@
+// The days that a written day may mean, counted from the letter's date.
+import ./calendar { Day, Weekday, on_or_after, on_or_before, weekday_of }
+import ./dates
+import ./days { Shift, Which, WrittenDay }
+
+pub data Context {
+  today: Day,
+  working_weeks: List<List<Weekday>>,  // The writer's and the reader's.
+  is_past_tense: Bool = false,
+  weeks_mentioned: List<Int> = [],  // "Next week" elsewhere in the sentence is 1.
+}
+
+// A date, and the weekday that the writer wrongly gave it.
+pub data Contradiction { day: Day, stated: Weekday }
+
+pub data DayMeaning { day: Day, contradiction: Contradiction? = none }
+
+pub type NoDay = not_in_calendar | vague
+
+// Returns at least one meaning.
+pub fn of(written: WrittenDay, context: Context) -> List<DayMeaning> {
+  bases = base_days(written, context).map(day => in_calendar(day))
+  if bases.is_empty() { fail NoDay.not_in_calendar }
+
+  var meanings = List<DayMeaning>()
+  for base in with_weekday(bases, written.weekday) {
+    for workdays in context.working_weeks {
+      day = in_calendar(shifted(base.day, written.shift, workdays))
+      if not meanings.any(other => other.day == day) { meanings.push(DayMeaning { ..base, day }) }
+    }
+  }
+
+  meanings
+}
+
+fn in_calendar(day: Int) -> Day { Day.of(day) else fail NoDay.not_in_calendar }
+
+fn base_days(written: WrittenDay, context: Context) -> List<Int> {
+  match written.base {
+    :from_today(count) => [context.today + count]
+    :weekday(weekday, which) => {
+      var found = weekday_days(context.today, weekday, which)
+      if which is :plain {
+        if context.is_past_tense { found.push(on_or_before(context.today - 1, weekday)) }
+        for ahead in context.weeks_mentioned {
+          found.append(in_week(context.today, weekday, ahead))
+        }
+      }
+
+      found
+    }
+    :in_week(weekday, ahead) => in_week(context.today, weekday, ahead)
+    :date(date) => {
+      date_context = dates.Context {
+        today: context.today,
+        is_past_tense: context.is_past_tense,
+        weekday: written.weekday,
+      }
+
+      date.days(date_context).map(day => Int(day))
+    }
+    :vague => fail NoDay.vague
+  }
+}
+
+// The days on which people start a week.
+const week_starts: [Weekday; 3] = [:monday, :sunday, :saturday]
+
+// Whether anybody would put these days in one week.
+fn may_share_week(earlier: Int, later: Int) -> Bool {
+  week_starts.any(start => on_or_before(later, start) <= earlier)
+}
+
+// Returns what "Tuesday", "this Tuesday", "next Tuesday" and so on may mean.
+pub fn weekday_days(today: Day, weekday: Weekday, which: Which) -> List<Int> {
+  claim result.size > 0 and every day in result { weekday_of(day) == weekday }
+  claim if which is :last {
+    every day in result { today - 14 < day < today }
+  }
+
+  // Some mean the first such day to come by "next Tuesday", and some the one in next week.
+  claim if which is :next {
+    every day: Day {
+      if weekday_of(day) == weekday and day > today {
+        monday = on_or_after(today + 1, :monday)
+        sunday = on_or_after(today + 1, :sunday)
+        if day <= today + 7 or monday <= day < monday + 7 or sunday <= day < sunday + 7 {
+          result.has(day)
+        }
+      }
+    }
+  }
+
+  coming = on_or_after(today + 1, weekday)
+  gone = on_or_before(today - 1, weekday)
+  match which {
+    :plain | :this if weekday == weekday_of(today) => [today, coming]
+    :this if may_share_week(gone, today) => [coming, gone]
+    :plain | :this | :coming => [coming]
+    :next => if may_share_week(today, coming) { [coming, coming + 7] } else { [coming] }
+    :last => if may_share_week(gone, today) { [gone, gone - 7] } else { [gone] }
+  }
+}
+
+// Returns the day for a week that starts on Monday, and for one that starts on Sunday.
+fn in_week(today: Day, weekday: Weekday, weeks_ahead: Int) -> List<Int> {
+  week_starts[..2].map(start => on_or_after(on_or_before(today, start) + 7 * weeks_ahead, weekday))
+}
+
+// Marks each day that isn't the stated weekday. If none of them is, either the date or the weekday
+// may be the slip, so the nearest day that has the weekday is added for each.
+pub fn with_weekday(candidates: [Day], stated: Weekday?) -> List<DayMeaning> {
+  claim every day in candidates { result.any(meaning => meaning.day == day) }
+  claim every meaning in result {
+    if stated is some(weekday) and weekday_of(meaning.day) != weekday {
+      meaning.contradiction == Contradiction { day: meaning.day, stated: weekday }
+    } else {
+      meaning.contradiction is none
+    }
+  }
+
+  weekday = stated else return candidates.map(day => DayMeaning { day })
+  var all = candidates.map(day => day)
+  if candidates.all(day => weekday_of(day) != weekday) {
+    all.append(candidates.filter_map(day => Day.of(on_or_after(day - 3, weekday))))
+  }
+
+  all.map(day => DayMeaning {
+    day,
+    contradiction: if weekday_of(day) == weekday {
+      none
+    } else {
+      Contradiction { day, stated: weekday }
+    },
+  })
+}
+
+fn shifted(day: Day, shift: Shift, workdays: [Weekday]) -> Int {
+  require not workdays.is_empty()
+
+  match shift {
+    :days(count) => day + count
+    :workdays(count) => {
+      var at: Int = day
+      for _ in 0..count.abs() {
+        at += count.sign()
+        while not workdays.has(weekday_of(at)) { at += count.sign() }
+      }
+
+      at
+    }
+  }
+}
