@@ -75,7 +75,7 @@ fn read_day_first(edit words: Words) -> WrittenDate? {
 fn read_month_first(edit words: Words) -> WrittenDate? {
   may_be_verb = sees_verb(words)
   month = try read_month(edit words)
-  skip_abbreviation_dot(edit words)
+  words.skip_abbreviation_dot()
   words.skip("the")
   day = try read_day(edit words)
   year = words.attempt(read_year) else Year.unstated
@@ -108,7 +108,7 @@ fn read_day(edit words: Words) -> Int? {
 }
 
 fn read_year(edit words: Words) -> Year? {
-  skip_abbreviation_dot(edit words)
+  words.skip_abbreviation_dot()
   if not words.accept_joiner("-") { words.skip(", of") }
   if read_ahead(edit words, "year") is some(ahead) { return :years_ahead(ahead) }
   year = try words.digits(4, 4)
@@ -144,12 +144,6 @@ fn is_name(text: Str, name: Str) -> Bool {
 }
 
 fn sees_verb(words: Words) -> Bool { words.sees("may march mar") and not words.is_capitalized() }
-
-pub fn skip_abbreviation_dot(edit words: Words) {
-  months = "jan feb mar apr jun jul aug sep sept oct nov dec"
-  weekdays = "mon tue tues wed thu thur thurs fri sat sun"
-  if words.sees(months, -1) or words.sees(weekdays, -1) { words.skip(".") }
-}
 
 // What a date is read against. A sentence in the past tense may mean a day that's gone.
 pub data Context { today: Day, is_past_tense: Bool, weekday: calendar.Weekday? = none }

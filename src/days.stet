@@ -145,7 +145,7 @@ fn read_dated(edit words: Words) -> Base? {
 // Tuesday 12 January, next Tuesday, the 12th, Friday (tomorrow)
 fn read_weekday_and_date(edit words: Words) -> WrittenDay? {
   (weekday, _) = try read_which_weekday(edit words)
-  dates.skip_abbreviation_dot(edit words)
+  words.skip_abbreviation_dot()
   if words.accept("(") {
     base = try read_dated(edit words)
     return if words.accept(")") { WrittenDay { base, weekday } } else { none }
@@ -172,8 +172,7 @@ fn read_weekday_after(edit words: Words) -> Weekday? {
 
 // Whether the weekday that was just read belongs to a date that follows it.
 fn is_before_date(words: Words) -> Bool {
-  var from_weekday = Words.new(words.tokens, words.at - 1)
-  read_weekday_and_date(edit from_weekday) is not none
+  Words.new(words.tokens, words.at - 1).can_read(read_weekday_and_date)
 }
 
 // Tuesday of next week, Tuesday in two weeks, next week on Tuesday

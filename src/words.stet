@@ -28,6 +28,12 @@ pub fn Words.attempt<T: Owned>(edit self, read: fn(edit Words) -> T?) -> T? {
   found
 }
 
+// Whether `read` would find something here.
+pub fn Words.can_read<T: Owned>(self, read: fn(edit Words) -> T?) -> Bool {
+  var ahead = Words.new(@tokens, @at)
+  read(edit ahead) is not none
+}
+
 pub fn Words.peek(self, ahead: Int = 0) -> read Token? { @tokens.get(@at + ahead) }
 
 pub fn Words.advance(edit self, count: Size = 1) { @at += count }
@@ -57,6 +63,13 @@ pub fn Words.accept(edit self, choices: Str) -> Bool {
 }
 
 pub fn Words.skip(edit self, choices: Str) { _ = @accept(choices) }
+
+// Moves past the last dot of "Jan.", "Tue." or "p.m.", which may also be a full stop.
+pub fn Words.skip_abbreviation_dot(edit self) {
+  months = "jan feb mar apr jun jul aug sep sept oct nov dec"
+  weekdays = "mon tue tues wed thu thur thurs fri sat sun"
+  if @sees(months, -1) or @sees(weekdays, -1) or @sees("m", -1) { @skip(".") }
+}
 
 // Moves past the next tokens if they are all of `sequence`.
 pub fn Words.accept_all(edit self, sequence: Str) -> Bool {

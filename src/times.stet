@@ -1,0 +1,220 @@
+// Times of day, such as "4 pm", "half past nine" and "2-4": how they're read, and what they may
+// mean.
+import ./calendar { minutes_per_day, noon }
+import ./words { Words }
+
+// How much the writer has said about which half of the day it is.
+pub type Style =
+  | bare  // "4", which may not be a time at all
+  | open  // "4:30", "four o'clock"
+  | am
+  | pm
+  | midnight
+  | twenty_four_hour
+
+// `minutes` is negative for "quarter to".
+pub data Face { hour: Int, minutes: Int = 0, style: Style }
+
+// A time, or a stretch of time. "10 to 5" may also be ten minutes to five.
+pub data WrittenTime { start: Face, end: Face? = none, may_be_minutes_to: Bool = false }
+
+pub table Part | wording: Str {
+  morning      | "in the morning"
+  afternoon    | "in the afternoon"
+  evening      | "in the evening"
+  night        | "at night"
+}
+
+// Reads a time. It may be a bare number only if `allows_bare`, as it does after "at". A bare number
+// mustn't be followed by a noun, unless `is_more` says that the noun is more of the phrase.
+pub fn read(edit words: Words, allows_bare: Bool, is_more: fn(Words) -> Bool) -> WrittenTime? {
+  is_between = words.sees("between", -1)
+  is_stretch = is_between or words.sees("from", -1)
+  from_hour = if is_stretch { none } else { words.attempt(read_from_hour) }
+  start = try (from_hour else read_face(edit words))
+
+  stretch = words.attempt((edit rest) => {
+    rest.skip_abbreviation_dot()
+    may_be_minutes_to = not is_stretch
+      and rest.sees("to")
+      and start.style is :bare
+      and start.hour is 5 | 10
+      and start.minutes == 0
+    if not rest.accept(if is_between { "and" } else { "- to until till" }) { return none }
+    time = WrittenTime { start, end: try read_face(edit rest), may_be_minutes_to }
+    if time.spans(none).is_empty() { return none }
+    if is_time(time, rest, allows_bare, is_more) { time } else { none }
+  })
+
+  time = stretch else WrittenTime { start }
+  if is_time(time, words, allows_bare, is_more) { time } else { none }
+}
+
+fn is_time(time: WrittenTime, after: Words, allows_bare: Bool, is_more: fn(Words) -> Bool) -> Bool {
+  if (time.end else time.start).style is not :bare { return true }
+  is_signaled = allows_bare or time.start.style is not :bare
+  (is_signaled and (not after.sees_noun() or is_more(after))) or after.can_read(read_part)
+}
+
+// half past four, a quarter to 5 pm, 20 minutes past nine
+fn read_from_hour(edit words: Words) -> Face? {
+  var is_spelled = true
+  minutes = if words.accept("half") {
+    30
+  } else if words.accept("quarter") or words.accept_all("a quarter") {
+    15
+  } else if words.accept("twenty") {
+    if words.accept_all("- five") or words.accept("five") { 25 } else { 20 }
+  } else if words.sees("five ten") {
+    try words.number_word()
+  } else {
+    is_spelled = false
+    try words.digits(1, 2)
+  }
+
+  is_spelled = words.accept("minutes") or is_spelled
+  is_before = is_spelled and words.accept("to")
+  if minutes > 59 or not (is_before or words.accept("past")) { return none }
+  is_sure = not is_before or words.sees("quarter", -2)
+
+  face = try read_face(edit words)
+  if face.minutes != 0 { return none }
+  style = if face.style is :bare and is_sure and not words.sees_noun() {
+    Style.open
+  } else {
+    face.style
+  }
+
+  Face { hour: face.hour, minutes: if is_before { -minutes } else { minutes }, style }
+}
+
+// 4, four o'clock, 4:30, 4.30 pm, 16:00, noon
+fn read_face(edit words: Words) -> Face? {
+  if words.accept("noon midday") or words.accept_all("12 noon") {
+    return Face { hour: 12, style: :pm }
+  }
+
+  if words.accept("midnight") or words.accept_all("12 midnight") {
+    return Face { hour: 12, style: :midnight }
+  }
+
+  has_leading_zero = words.peek() is some(token) and token.text.starts_with("0")
+  hour = try (words.digits(1, 2) else words.number_word())
+  has_colon = words.sees(":")
+  has_minutes = words.accept_joiner(": .")
+  minutes = if has_minutes { try words.digits(2, 2) } else { 0 }
+  if has_minutes and words.is_joined(1) { _ = words.accept_all(": 00") }
+  is_on_the_hour = words.accept_all("o ' clock")
+  half = read_half(edit words)
+  if minutes > 59 or hour * 60 + minutes > minutes_per_day { return none }
+  if words.runs_on() and not words.sees("z utc gmt") { return none }
+
+  is_clear = (has_minutes and has_colon) or is_on_the_hour
+  style: Style = match half {
+    some(:am) if hour == 12 and minutes == 0 => :midnight
+    some(stated) if 1 <= hour <= 12 => stated
+    some(stated) if (hour > 12) == (stated is :pm) => :twenty_four_hour
+    some(_) => return none
+    none if not is_clear => :bare
+    none => if has_leading_zero or hour > 12 { :twenty_four_hour } else { :open }
+  }
+
+  Face { hour, minutes, style }
+}
+
+fn read_half(edit words: Words) -> Style? {
+  if words.accept("am") or words.accept_all("a . m") { return :am }
+  if words.accept("pm") or words.accept_all("p . m") { :pm } else { none }
+}
+
+// Reads "in the morning" or "at night".
+pub fn read_part(edit words: Words) -> Part? {
+  for part in Part.all {
+    if words.accept_all(part.wording) { return part }
+  }
+
+  none
+}
+
+// Minutes from the start of the day that's named. They pass 24 hours in the night that follows it.
+pub data Span { start: Int, end: Int? = none }
+
+// Returns all that the time may mean in this part of the day, the likeliest first.
+pub fn WrittenTime.spans(self, part: Part?) -> List<Span> {
+  starts = @start.minutes_in(part)
+  end = @end else return starts.map(start => Span { start })
+
+  var spans = List<Span>()
+  for start in starts {
+    for end_minute in end.minutes_in(none) {
+      length = (end_minute - start).floor_mod(minutes_per_day)
+      if length > 0 and is_plausible(@start, end, start, length) {
+        spans.push_unique(Span { start, end: start + length })
+      }
+    }
+  }
+
+  if @may_be_minutes_to {
+    face = Face { ..end, minutes: end.minutes - @start.hour }
+    spans.append(face.minutes_in(part).map(start => Span { start }))
+  }
+
+  if spans.is_empty() and part is not none { @spans(none) } else { spans }
+}
+
+// "2 to 4 pm" doesn't start at 2 am, though "10:00 to 23:00" may well start in the morning.
+fn is_plausible(first: Face, last: Face, start: Int, length: Int) -> Bool {
+  if length <= noon or not (first.is_open() or last.is_open()) { return true }
+  has_twenty_four_hour = first.style is :twenty_four_hour or last.style is :twenty_four_hour
+  has_twenty_four_hour and start + length <= minutes_per_day
+}
+
+fn Face.is_open(self) -> Bool { @style is :bare | :open and 1 <= @hour <= 12 }
+
+// Returns each minute of the day that this may be.
+pub fn Face.minutes_of_day(self) -> List<Int> {
+  claim result.size > 0
+
+  // A time with no am or pm is offered in both halves of the day.
+  claim if @style is :bare | :open and 1 <= @hour <= 11 {
+    result.has(@hour * 60 + @minutes) and result.has((@hour + 12) * 60 + @minutes)
+  }
+
+  morning = @hour % 12 * 60 + @minutes
+  day_end = minutes_per_day + @minutes
+  midnights: List<Int> = if @minutes < 0 { [day_end] } else { [day_end, @minutes] }
+  match @style {
+    :midnight => midnights
+    :am => if morning < 0 { midnights } else { [morning] }
+    :pm => [morning + noon]
+    _ if not @is_open() => [@hour * 60 + @minutes]
+    _ if @hour == 12 => [morning + noon] + if @minutes > 0 { [morning] } else { midnights }
+    _ if @hour >= 7 => [morning, morning + noon]
+    else => [morning + noon, morning]
+  }
+}
+
+const dawn = 6 * 60
+const dusk = 18 * 60
+
+// If the part of the day doesn't fit the time, as in "morning at 4 pm", the time stands.
+fn Face.minutes_in(self, part: Part?) -> List<Int> {
+  all = @minutes_of_day()
+  fitting = all.flat_map(minute => fitted(minute, part))
+  if fitting.is_empty() { all } else { fitting }
+}
+
+fn fitted(minute: Int, part: Part?) -> List<Int> {
+  fits = match part {
+    none => true
+    some(:morning) => minute < noon
+    some(:afternoon) => noon <= minute < minutes_per_day
+    some(:evening) => minute > noon
+
+    // The small hours of Tuesday night are on Wednesday, though some would put them on Tuesday.
+    some(:night) if 0 < minute < dawn => return [minute + minutes_per_day, minute]
+    some(:night) => minute >= dusk
+  }
+
+  if fits { [minute] } else { [] }
+}

@@ -1,0 +1,82 @@
+import ./tokens
+
+fn clock_text(minute: Int) -> Text { "{minute / 60}:{(minute % 60).zero_pad(2)}" }
+
+// Returns what a time may mean. `text` begins with the word before the time.
+fn meant(text: Str, part: Part? = none) -> Text {
+  all = tokens.tokenize(text)
+  var words = Words.new(all, 1)
+  time = read(edit words, words.sees("at from between", -1), _ => false) else return "not a time"
+  time.spans(read_part(edit words) else part)
+    .map(span => {
+      clock_text(span.start) + if span.end is some(end) { "-{clock_text(end)}" } else { "" }
+    })
+    .join(" ")
+}
+
+test "a time that has one meaning" {
+  text = each(
+    "at 4:30 pm",
+    "at 4.30PM",
+    "say 4:30 p.m.",
+    "say 16:30",
+    "at 16:30:00",
+    "at 16.30",
+    "at 16:30 pm",
+    "say half past four in the afternoon",
+    "at 30 minutes to 5 pm",
+  )
+  expect meant(text) == "16:30"
+  expect meant(each("say 04:30", "say 4:30 am")) == "4:30"
+  expect meant(each("say noon", "at 12 noon", "at 12 pm")) == "12:00"
+  expect meant(each("at 12:30 am", "at 00:30")) == "0:30"
+  expect meant("at 24:00") == "24:00"
+}
+
+test "a time with no am or pm has both" {
+  expect meant(each("at 4", "at 4 on Tuesday", "say 4:00", "say four o'clock")) == "16:00 4:00"
+  expect meant("say quarter to ten") == "9:45 21:45"
+  expect meant("at ten to one") == "12:50 0:50"
+  expect meant("at 12") == "12:00 24:00 0:00"
+}
+
+test "midnight is at either end of a day" {
+  expect meant(each("at midnight", "at 12 am", "at 12:00 a.m.")) == "24:00 0:00"
+  expect meant("at a quarter to midnight") == "23:45"
+  expect meant("at midnight", :night) == "24:00"
+}
+
+test "the part of the day chooses a half, but never overrules am or pm" {
+  expect meant("at 9", :morning) == "9:00" and meant("at 9", each(Part.evening, :night)) == "21:00"
+  expect meant("at 1", :night) == "25:00 1:00"
+  expect meant("at 4 pm", :morning) == "16:00"
+}
+
+test "stretches" {
+  expect meant(each("say 2-4 pm", "from 2 pm to 4", "between two and 4pm", "say 14:00–16:00"))
+    == "14:00-16:00"
+  expect meant("say 11-1 pm") == "11:00-13:00"
+  expect meant("from 9 to 5") == "9:00-17:00 21:00-29:00"
+  expect meant("from 11 p.m. until 1 a.m.") == "23:00-25:00"
+  expect meant("say 10:00-23:00") == "10:00-23:00 22:00-23:00"
+  expect meant("at 10 to 5 pm") == "10:00-17:00 16:50"
+  expect meant("at 4 pm to 5 people") == "16:00"
+}
+
+test "other numbers aren't times" {
+  text = each(
+    "say 4",
+    "at 4 stores",
+    "at 4%",
+    "at 4.5",
+    "at 1,000",
+    "at 25:00",
+    "at 4:75",
+    "at 13 am",
+    "say 2-4",
+    "say five to ten people",
+    "at 4th",
+    "at 16:00:30",
+  )
+  expect meant(text) == "not a time"
+}
