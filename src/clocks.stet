@@ -1,0 +1,232 @@
+// Whose clock a time is on, as in "your time", "Denver time", "EST" or "UTC+2", and the instants
+// that a time on that clock may mean.
+import ./calendar { minutes_per_day }
+import ./places { Place, Table }
+import ./timeline { Jump, Offset }
+import ./tokens
+import ./words { Words }
+
+pub data Parties { writer: Frozen<Place>, reader: Frozen<Place> }
+
+pub type Clock =
+  | place(Frozen<Place>)
+  | abbreviated(Frozen<Place>, Offset)  // "MST", which other places may also use
+  | pinned(Frozen<Place>, Offset)       // "Denver time, UTC-7"
+  | fixed(Offset)
+
+// It's `unknown` if it's plainly a clock's name, and the table doesn't have it.
+pub type WrittenClock = known(List<Clock>) | unknown(Text)
+
+// Reads the clock that follows a time, with any comma or brackets.
+pub fn read(edit words: Words, table: Table, parties: Parties) -> WrittenClock? {
+  if words.accept("(") {
+    (clock, _) = try read_name(edit words, table, parties)
+    return if words.accept(")") { clock } else { none }
+  }
+
+  is_apart = words.accept(", in")
+  (clock, is_sure) = try read_name(edit words, table, parties)
+  if is_sure { return clock }
+  if is_apart { return none }
+
+  // "At 4 pm Denver will call" needn't be about Denver's clock.
+  goes_on = words.sees_kind(:word) and not words.sees("and if next on or this today tomorrow")
+  if goes_on and clock is :known(found) { :known(found + [:place(parties.writer)]) } else { clock }
+}
+
+// Reads a clock's name, and says whether it can be nothing else, as "Denver time" can and "Denver"
+// can't.
+pub fn read_name(edit words: Words, table: Table, parties: Parties) -> (WrittenClock, Bool)? {
+  if words.attempt(read_offset) is some(offset) { return (:known([:fixed(offset)]), true) }
+  if words.attempt((edit rest) => read_place(edit rest, table)) is some((found, is_sure)) {
+    return (:known(found), is_sure)
+  }
+
+  if words.accept("utc gmt") or (words.is_joined() and words.accept("z")) {
+    return (:known([:fixed(0)]), true)
+  }
+
+  if words.attempt((edit rest) => read_party(edit rest, parties)) is some(found) {
+    return (:known(found), true)
+  }
+
+  (:unknown(try read_unknown(edit words)), true)
+}
+
+fn read_party(edit words: Words, parties: Parties) -> List<Clock>? {
+  found: List<Clock> = if words.accept("my our") {
+    [:place(parties.writer)]
+  } else if words.accept("your") {
+    [:place(parties.reader)]
+  } else if words.sees("local") {
+    [:place(parties.writer), :place(parties.reader)]
+  } else {
+    return none
+  }
+
+  words.skip("local")
+  if accept_time(edit words) or words.accept("end side") { found } else { none }
+}
+
+fn accept_time(edit words: Words) -> Bool {
+  words.accept_all("time zone") or words.accept("time timezone")
+}
+
+fn read_place(edit words: Words, table: Table) -> (List<Clock>, Bool)? {
+  start = words.at
+  (size, names) = try table.name_at(words.tokens[start..])
+  words.advance(size)
+  if words.runs_on() { return none }
+  var found = names.map(clock_of)
+
+  // "Mountain Standard Time" is MST.
+  if words.sees("standard daylight summer") and words.sees("time", 1) {
+    initials = words.tokens[start..words.at + 2].map(token => token.text.first_bytes(1)).join("")
+    abbreviations = table.name_at(tokens.tokenize(initials)).map(((_, all)) => all) else []
+    own = abbreviations.filter(each => names.any(named => named.place.name == each.place.name))
+    if not own.is_empty() { found = own.map(clock_of) }
+    words.advance()
+  }
+
+  if not accept_time(edit words) {
+    return (found, words.tokens[start..words.at].all(token => token.is_all_capitals))
+  }
+
+  offset = words.attempt(read_pin) else return (found, true)
+  (names.map(named => Clock.pinned(named.place, offset)), true)
+}
+
+fn clock_of(named: places.Named) -> Clock {
+  if named.offset is some(offset) { :abbreviated(named.place, offset) } else { :place(named.place) }
+}
+
+fn read_pin(edit words: Words) -> Offset? {
+  is_bracketed = words.accept("(")
+  if not is_bracketed { words.skip(",") }
+  offset = try read_offset(edit words)
+  if is_bracketed and not words.accept(")") { none } else { offset }
+}
+
+// UTC+2, GMT-3:30, +02:00, -0700
+fn read_offset(edit words: Words) -> Offset? {
+  is_named = words.accept("utc gmt")
+  sign = if words.sees("-") { -1 } else { 1 }
+  if not (words.accept("+ -") and words.is_joined()) { return none }
+
+  (hours, minutes) = if words.digits(4, 4) is some(both) {
+    (both / 100, both % 100)
+  } else {
+    whole = try words.digits(1, 2)
+    if words.accept_joiner(":") {
+      (whole, try words.digits(2, 2))
+    } else if is_named {
+      (whole, 0)
+    } else {
+      return none
+    }
+  }
+
+  if minutes > 59 or words.runs_on() { none } else { Offset.of(sign * (hours * 60 + minutes)) }
+}
+
+// "Lisbon time", "their time" or "HKT". Returns the name.
+fn read_unknown(edit words: Words) -> Text? {
+  first = try words.peek()
+  start = words.at
+  if first.is_all_capitals
+      and 3 <= first.text.size <= 5
+      and (first.text.ends_with("t") or first.text == "msk") {
+    words.advance()
+    return first.text.upper_ascii()
+  }
+
+  for _ in 0..4 {
+    is_name = words.is_capitalized() or words.sees("his her their standard daylight summer")
+    if not is_name or words.sees("next this that what which the any") { return none }
+    words.advance()
+    if accept_time(edit words) { return tokens.key_of(words.tokens[start..words.at]) }
+  }
+
+  none
+}
+
+// Why a time has more than one instant.
+pub type Oddity =
+  | skipped(Frozen<Place>, Jump)
+  | repeated(Frozen<Place>)
+  | out_of_season(Frozen<Place>, Offset)  // The place isn't on the offset that was named.
+
+pub data Fix { instant: Int, oddity: Oddity? = none }
+
+// The table doesn't reach that day.
+pub data NotCovered {}
+
+// Returns the instants that `wall` may mean on this place's clock.
+pub fn on_clock_of(place: Frozen<Place>, wall: Int) -> List<Fix> {
+  claim fails == not place.timeline.reaches(wall)
+  claim if succeeds { result.size > 0 }
+
+  // Every instant at which the clock shows that time is offered.
+  claim if succeeds {
+    every instant: Int {
+      if place.timeline.shows(instant, wall) { result.any(fix => fix.instant == instant) }
+    }
+  }
+
+  // A time goes unflagged only if the clock shows it at that instant, and at no other.
+  claim if succeeds {
+    every fix in result {
+      if fix.oddity is none {
+        every instant: Int {
+          place.timeline.shows(instant, wall) == (instant == fix.instant)
+        }
+      }
+    }
+  }
+
+  if not place.timeline.reaches(wall) { fail NotCovered {} }
+  instants = place.timeline.instants_showing(wall)
+  if instants.size == 1 { return [Fix { instant: instants[0] }] }
+  if instants.size > 1 {
+    return instants.map(instant => Fix { instant, oddity: :repeated(place) })
+  }
+
+  jump = place.timeline.jump_over(wall) else panic("only a jump can skip a time")
+  oddity = Oddity.skipped(place, jump)
+  [Fix { instant: wall - jump.before, oddity }, Fix { instant: wall - jump.after, oddity }]
+}
+
+// Returns the instants that `wall` may mean on this clock. People write EST all year, so where the
+// place isn't on the offset that's named, both that and the place's own clock are offered.
+pub fn Clock.fixes(self, wall: Int) -> List<Fix> {
+  match self {
+    :place(place) => on_clock_of(place, wall)
+    :fixed(offset) => [Fix { instant: wall - offset }]
+    :abbreviated(place, offset) if not is_seasonal(place, offset, wall) => {
+      [Fix { instant: wall - offset }]
+    }
+    :abbreviated(place, offset) | :pinned(place, offset) => {
+      own = on_clock_of(place, wall)
+      if place.timeline.offset_at(wall - offset) == offset {
+        return [Fix { instant: wall - offset }]
+      }
+
+      own + [Fix { instant: wall - offset, oddity: :out_of_season(place, offset) }]
+    }
+  }
+}
+
+// Whether the place uses this offset within half a year, and hasn't just used it long ago.
+fn is_seasonal(place: Place, offset: Offset, wall: Int) -> Bool {
+  half_year = 183 * minutes_per_day
+  place.timeline.periods.any(period => {
+    period.offset == offset and period.start - half_year <= wall < period.end + half_year
+  })
+}
+
+pub fn Clock.title(self) -> Text {
+  match self {
+    :place(place) | :abbreviated(place, _) | :pinned(place, _) => "{place.name} time"
+    :fixed(offset) => timeline.offset_text(offset)
+  }
+}
