@@ -24,7 +24,7 @@ pub fn read(edit words: Words, table: Table, parties: Parties) -> WrittenClock? 
     return if words.accept(")") { clock } else { none }
   }
 
-  is_apart = words.accept(", in")
+  is_apart = words.accept(", in") or words.starts_line()
   (clock, is_sure) = try read_name(edit words, table, parties)
   if is_sure { return clock }
   if is_apart { return none }

@@ -40,6 +40,7 @@ pub fn read(edit words: Words, allows_bare: Bool, is_more: fn(Words) -> Bool) ->
       and start.style is :bare
       and start.hour is 5 | 10
       and start.minutes == 0
+    if rest.sees("-") and rest.starts_line() { return none }  // That's the next item of a list.
     if not rest.accept(if is_between { "and" } else { "- to until till" }) { return none }
     time = WrittenTime { start, end: try read_face(edit rest), may_be_minutes_to }
     if time.spans(none).is_empty() { return none }
@@ -89,7 +90,7 @@ fn read_from_hour(edit words: Words) -> Face? {
 }
 
 // 4, four o'clock, 4:30, 4.30 pm, 16:00, noon
-fn read_face(edit words: Words) -> Face? {
+pub fn read_face(edit words: Words) -> Face? {
   if words.accept("noon midday") or words.accept_all("12 noon") {
     return Face { hour: 12, style: :pm }
   }

@@ -9,6 +9,7 @@ pub data Token {
   start: Size,
   end: Size,
   is_joined: Bool,  // There's no space between it and the token before.
+  starts_line: Bool,
   is_capitalized: Bool,
   is_all_capitals: Bool,
 }
@@ -30,7 +31,7 @@ pub fn tokenize(text: Str) -> List<Token> {
     (space, next) = unicode.split_prefix_where(rest, char => kind_of(char) is none)
     (first, first_size) = next.decode_char(0) else return tokens
     start = text.size - next.size
-    if space.count("\n") > 1 { tokens.push(new_token(:blank_line, "", start, false)) }
+    if space.count("\n") > 1 { tokens.push(new_token(:blank_line, "", start, space)) }
 
     kind = kind_of(first) else panic("the space has been skipped")
     size = if kind is :mark {
@@ -39,12 +40,12 @@ pub fn tokenize(text: Str) -> List<Token> {
       unicode.split_prefix_where(next, char => kind_of(char) == kind).0.size
     }
 
-    tokens.push(new_token(kind, next[..size], start, space.is_empty() and start > 0))
+    tokens.push(new_token(kind, next[..size], start, space))
     rest = next[size..]
   }
 }
 
-fn new_token(kind: Kind, written: Str, start: Size, is_joined: Bool) -> Token {
+fn new_token(kind: Kind, written: Str, start: Size, space_before: Str) -> Token {
   text = match written {
     "–" | "−" => "-"
     "’" => "'"
@@ -56,7 +57,8 @@ fn new_token(kind: Kind, written: Str, start: Size, is_joined: Bool) -> Token {
     text,
     start,
     end: start + written.size,
-    is_joined,
+    is_joined: space_before.is_empty() and start > 0,
+    starts_line: space_before.has('\n'),
     is_capitalized: written.decode_char(0) is some((first, _)) and unicode.is_upper(first),
     is_all_capitals: kind is :word and written.chars.all(char => unicode.is_upper(char)),
   }

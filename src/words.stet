@@ -38,6 +38,8 @@ pub fn Words.peek(self, ahead: Int = 0) -> read Token? { @tokens.get(@at + ahead
 
 pub fn Words.advance(edit self, count: Size = 1) { @at += count }
 
+pub fn Words.back_to(edit self, at: Size) { @at = at }
+
 // Whether a token is one of `choices`, which are separated by spaces.
 pub fn Words.sees(self, choices: Str, ahead: Int = 0) -> Bool {
   @peek(ahead) is some(token) and choices.words().any(choice => choice == token.text)
@@ -50,6 +52,8 @@ pub fn Words.sees_kind(self, kind: tokens.Kind, ahead: Int = 0) -> Bool {
 pub fn Words.is_joined(self, ahead: Int = 0) -> Bool {
   @peek(ahead) is some(token) and token.is_joined
 }
+
+pub fn Words.starts_line(self) -> Bool { @peek() is some(token) and token.starts_line }
 
 pub fn Words.is_capitalized(self, ahead: Int = 0) -> Bool {
   @peek(ahead) is some(token) and token.is_capitalized

@@ -1,0 +1,152 @@
+// A phrase is a day, a time or both, with the clock that the time is on.
+import ./clocks { Parties, WrittenClock }
+import ./days { WrittenDay }
+import ./places { Table }
+import ./times { Part, WrittenTime }
+import ./words { Words }
+
+pub data Phrase {
+  day: WrittenDay? = none,
+  part: Part? = none,
+  time: WrittenTime? = none,
+  link: Text = "at",  // What joins the day to the time, such as "before" or "at about".
+  clock: WrittenClock? = none,
+}
+
+// What a letter's phrases are read against.
+pub data Setting { table: read Table, parties: Parties }
+
+pub fn read(edit words: Words, setting: Setting) -> Phrase? {
+  if words.is_inside_something() { return none }
+  phrase = try (words.attempt((edit rest) => read_day_first(edit rest, setting))
+    else words.attempt((edit rest) => read_time_first(edit rest, setting)))
+  if words.runs_on() { return none }
+
+  // The dot of "p.m." is left for the sentence, unless that plainly goes on.
+  if words.sees(", ) ? !", 1) or (words.sees_kind(:word, 1) and not words.is_capitalized(1)) {
+    words.skip_abbreviation_dot()
+  }
+
+  phrase
+}
+
+// Reads the same time said again on another clock, as in "4 pm (7 am your time)".
+pub fn read_echo(edit words: Words, setting: Setting) -> Phrase? {
+  if not words.accept("(") { return none }
+  echo = try read(edit words, setting)
+  if echo.clock is some(:known(_)) and words.accept(")") { echo } else { none }
+}
+
+fn read_day_first(edit words: Words, setting: Setting) -> Phrase? {
+  day = try read_day(edit words)
+  words.attempt((edit rest) => read_timestamp(edit rest, day, setting))
+    else words.attempt((edit rest) => read_time_after(edit rest, day, setting))
+    else day
+}
+
+// Tuesday, tomorrow evening, tonight
+fn read_day(edit words: Words) -> Phrase? {
+  today = WrittenDay { base: :from_today(0) }
+  if words.accept("tonight") { return Phrase { day: today, part: :night } }
+  if words.accept_all("last night") {
+    return Phrase { day: WrittenDay { base: :from_today(-1) }, part: :night }
+  }
+
+  for part in [Part.morning, :afternoon, :evening] {
+    if words.accept_all("this {part.name}") { return Phrase { day: today, part } }
+  }
+
+  day = try days.read(edit words)
+  part = Part.all.first_where(each => words.sees(each.name))
+  if part is none { return Phrase { day, part: times.read_part(edit words) } }
+  words.advance()
+  Phrase { day, part }
+}
+
+// The rest of 2027-01-12T16:00-07:00, in which the dash doesn't make a stretch.
+fn read_timestamp(edit words: Words, day: Phrase, setting: Setting) -> Phrase? {
+  if not words.accept_joiner("t") { return none }
+  start = times.Face { ..try times.read_face(edit words), style: :twenty_four_hour }
+  Phrase { ..day, time: WrittenTime { start }, clock: read_clock(edit words, setting) }
+}
+
+fn read_time_after(edit words: Words, day: Phrase, setting: Setting) -> Phrase? {
+  words.skip_abbreviation_dot()
+  is_on_new_line = words.starts_line()
+  has_comma = words.accept(", - :")
+  link = read_link(edit words, "at @ from between by before after until till around about")
+  if is_on_new_line and link is none { return none }
+
+  var only_start = Words.new(words.tokens, words.at)
+  timed =
+    try read_time(edit words, Phrase { ..day, link: link else "at" }, link is not none, setting)
+  if not sees_day_without_time(words, setting) { return timed }
+
+  // In "Monday 9 am to 5 pm Friday" and "Monday until 4 pm Friday", the last time is Friday's.
+  if timed.time?.end is not none {
+    start = try times.read_face(edit only_start)
+    words.back_to(only_start.at)
+    return Phrase { ..day, link: timed.link, time: WrittenTime { start } }
+  }
+
+  if has_comma or timed.link != "at" { none } else { timed }
+}
+
+// Reads one of `choices`, with the "about" of "at about".
+fn read_link(edit words: Words, choices: Str) -> Text? {
+  word = (try words.peek()).text
+  if not words.accept(choices) { return none }
+  link = if word == "@" { "at" } else { word }
+  if words.accept("about around") { "{link} about" } else { link }
+}
+
+// Adds a time to `phrase`, with the part of the day and the clock that may follow it.
+fn read_time(edit words: Words, phrase: Phrase, allows_bare: Bool, setting: Setting) -> Phrase? {
+  time = try times.read(edit words, allows_bare, after => {
+    after.can_read(read_day) or after.can_read((edit rest) => read_clock(edit rest, setting))
+  })
+
+  part = times.read_part(edit words) else phrase.part
+  Phrase { ..phrase, time, part, clock: read_clock(edit words, setting) }
+}
+
+fn read_clock(edit words: Words, setting: Setting) -> WrittenClock? {
+  words.attempt((edit rest) => {
+    rest.skip_abbreviation_dot()
+    clocks.read(edit rest, setting.table, setting.parties)
+  })
+}
+
+fn read_time_first(edit words: Words, setting: Setting) -> Phrase? {
+  link = read_link(edit words, "at from between")
+  is_at = link is some(word) and word.starts_with("at")
+
+  // "From 2 to 4" is a time only if its day follows.
+  var ahead = Words.new(words.tokens, words.at)
+  is_sure = read_time(edit ahead, Phrase {}, is_at, setting) is not none
+  timed = try read_time(edit words, Phrase { link: link else "at" }, link is not none, setting)
+  if link is not none and not is_at and timed.time?.end is none { return none }
+
+  day = words.attempt((edit rest) => read_day_after(edit rest, setting))
+    else return if is_sure { timed } else { none }
+  clock = timed.clock else read_clock(edit words, setting)
+  Phrase { ..timed, day: day.day, part: timed.part else day.part, clock }
+}
+
+// A day that's set apart from the time before it may have a time of its own, as in a list.
+fn read_day_after(edit words: Words, setting: Setting) -> Phrase? {
+  words.skip_abbreviation_dot()
+  has_comma = words.accept(",")
+  if not words.accept("on") and words.starts_line() { return none }
+  if has_comma and not sees_day_without_time(words, setting) { return none }
+  read_day(edit words)
+}
+
+fn sees_day_without_time(words: Words, setting: Setting) -> Bool {
+  var ahead = Words.new(words.tokens, words.at)
+  if not ahead.accept("on") and ahead.starts_line() { return false }
+  if read_day(edit ahead) is none { return false }
+  ahead.skip(", - :")
+  link = read_link(edit ahead, "at @ from between")
+  read_time(edit ahead, Phrase {}, link is not none, setting) is none
+}
