@@ -137,14 +137,16 @@ fn read_unknown(edit words: Words) -> Text? {
       and 3 <= first.text.size <= 5
       and (first.text.ends_with("t") or first.text == "msk") {
     words.advance()
-    return first.text.upper_ascii()
+    return first.written
   }
 
   for _ in 0..4 {
     is_name = words.is_capitalized() or words.sees("his her their standard daylight summer")
     if not is_name or words.sees("next this that what which the any") { return none }
     words.advance()
-    if accept_time(edit words) { return tokens.key_of(words.tokens[start..words.at]) }
+    if accept_time(edit words) {
+      return words.tokens[start..words.at].map(token => token.written).join(" ")
+    }
   }
 
   none

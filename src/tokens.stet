@@ -5,6 +5,7 @@ pub type Kind = word | number | mark | blank_line
 
 pub data Token {
   kind: Kind,
+  written: Text,
   text: Text,  // In lower case.
   start: Size,
   end: Size,
@@ -54,6 +55,7 @@ fn new_token(kind: Kind, written: Str, start: Size, space_before: Str) -> Token 
 
   Token {
     kind,
+    written,
     text,
     start,
     end: start + written.size,

@@ -1,0 +1,162 @@
+// Finds the phrases in a text, and what the words around each one may add to its meaning.
+import ./clocks { Clock }
+import ./days { WrittenDay }
+import ./phrases { Phrase, Setting }
+import ./tokens
+import ./words { Words }
+
+// What a sentence says outside any one phrase.
+pub data Sentence {
+  is_past_tense: Bool = false,
+  weeks_mentioned: List<Int> = [],
+  clocks_mentioned: List<Clock> = [],
+  unknown_place: Text? = none,
+}
+
+// A day, with the sentence that it's in.
+pub data DayInSentence { day: WrittenDay, sentence: Frozen<Sentence> }
+
+pub data Found {
+  start: Size,  // In bytes, and with the echo.
+  end: Size,
+  phrase: Phrase,
+  echo: Phrase?,
+  sentence: Frozen<Sentence>,
+  days: List<DayInSentence>,  // The phrase's own day, or those that it may borrow.
+}
+
+// A phrase whose sentence is still being read.
+type Pending {
+  start: Size,
+  end: Size,
+  phrase: Phrase,
+  echo: Phrase?,
+  run: Int,  // Phrases share this if they are listed together, as in "3 pm or 4 pm".
+}
+
+const past_tense_words = """
+  arrived called came did discussed got had happened met said saw sent shipped signed since spoke
+  talked thank thanks told was went were wrote
+  """
+
+const list_words = "and or either to until till , - : / ( ) * •"
+
+// Returns the phrases in the order that they're written.
+pub fn find(text: Str, setting: Setting) -> List<Found> {
+  all = tokens.tokenize(text)
+  var words = Words.new(all, 0), found = List<Found>(), last_day: DayInSentence? = none
+  while words.peek() is not none {
+    (pending, read) = read_sentence(edit words, setting)
+    sentence = Frozen.of(read)
+    next_with_day = next_with_days(pending)
+    var last_run: Int? = none
+    for index, each in pending {
+      if each.phrase.day is some(day) {
+        (last_day, last_run) = (DayInSentence { day, sentence }, each.run)
+      }
+
+      next = next_with_day[index].map(at => pending[at])
+      found.push(Found {
+        start: each.start,
+        end: each.end,
+        phrase: each.phrase,
+        echo: each.echo,
+        sentence,
+        days: days_for(each, last_day, last_run == each.run, next, sentence),
+      })
+    }
+  }
+
+  found
+}
+
+// Returns, for each phrase, the position of the first one from there on that has a day.
+fn next_with_days(pending: [Pending]) -> List<Size?> {
+  var positions = List<Size?>(), next: Size? = none
+  for index, each in reverse pending {
+    if each.phrase.day is not none { next = index }
+    positions.push(next)
+  }
+
+  positions.reversed()
+}
+
+// A time with no day takes one that it's listed with. Failing that, it may be on the last day
+// mentioned, on the next one in its sentence, or on the letter's own.
+fn days_for(
+  each: Pending,
+  last_day: DayInSentence?,
+  is_last_listed: Bool,
+  next: Pending?,
+  sentence: Frozen<Sentence>,
+) -> List<DayInSentence> {
+  if each.phrase.day is some(day) { return [DayInSentence { day, sentence }] }
+
+  is_next_listed = next?.run == each.run
+  is_alone = not (is_last_listed or is_next_listed)
+  var found = List<DayInSentence>()
+  if last_day is some(last) and (is_last_listed or is_alone) { found.push(last) }
+  if next?.phrase.day is some(day) and (is_next_listed or is_alone) {
+    found.push(DayInSentence { day, sentence })
+  }
+
+  if is_alone {
+    found.push(DayInSentence { day: WrittenDay { base: :from_today(0) }, sentence })
+  }
+
+  found
+}
+
+fn read_sentence(edit words: Words, setting: Setting) -> (List<Pending>, Sentence) {
+  var pending = List<Pending>(), sentence = Sentence {}, run = 0
+  while words.peek() is some(token) {
+    if words.attempt((edit rest) => phrases.read(edit rest, setting)) is some(phrase) {
+      echo = words.attempt((edit rest) => {
+        if phrase.time is none { none } else { phrases.read_echo(edit rest, setting) }
+      })
+
+      end = words.tokens[words.at - 1].end
+      pending.push(Pending { start: token.start, end, phrase, echo, run })
+      if phrase.clock is some(clock) { sentence.mention(clock) }
+      if phrase.time is not none { sentence.note_place_after(words, setting) }
+      continue
+    }
+
+    is_last = token.kind is :blank_line or (words.sees(". ! ?") and not words.is_joined(1))
+    if not words.sees(list_words) { run += 1 }
+    sentence.note_word(words, setting)
+    words.advance()
+    if is_last { break }
+  }
+
+  (pending, sentence)
+}
+
+// Notes what the next word says about the phrases around it.
+fn Sentence.note_word(edit self, words: Words, setting: Setting) {
+  if not words.sees_kind(:word) { return }
+  if words.sees(past_tense_words) { @is_past_tense = true }
+
+  var week = Words.new(words.tokens, words.at)
+  if days.read_week(edit week) is some(ahead) { @weeks_mentioned.push_unique(ahead) }
+
+  // "Thanks for your time" names no clock.
+  var name = Words.new(words.tokens, words.at)
+  (clock, is_sure) = clocks.read_name(edit name, setting.table, setting.parties) else return
+  is_idiom = words.sees("my our your") and words.sees("for of", -1)
+  if clock is :known(_) and (is_sure or words.is_capitalized()) and not is_idiom { @mention(clock) }
+}
+
+// Notes a name that the table doesn't have, as in "4 pm in Lisbon".
+fn Sentence.note_place_after(edit self, words: Words, setting: Setting) {
+  if not (words.sees("in") and words.is_capitalized(1)) { return }
+  name = words.tokens[words.at + 1..]
+  if setting.table.name_at(name) is none { @unknown_place = name[0].written }
+}
+
+fn Sentence.mention(edit self, clock: clocks.WrittenClock) {
+  match clock {
+    :known(found) => for each in found { @clocks_mentioned.push_unique(each) }
+    :unknown(name) => @unknown_place = name
+  }
+}
