@@ -6,6 +6,8 @@ import ./tokens { Token }
 
 pub data Place { name: Text, workdays: List<Weekday>, timeline: Timeline }
 
+pub fn Place.is_weekend(self, day: Int) -> Bool { not @workdays.has(calendar.weekday_of(day)) }
+
 // What a name stands for. An abbreviation such as EST also stands for one of the place's offsets.
 pub data Named { place: Frozen<Place>, offset: Offset? }
 

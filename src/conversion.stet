@@ -1,0 +1,79 @@
+// One instant on the writer's and the reader's clocks and calendars.
+import ./calendar { Day, day_at, minutes_per_day, weekday_of }
+import ./clocks { NotCovered, Parties }
+import ./places { Place }
+import ./timeline { Offset }
+
+pub data Local {
+  place: Text,
+  day: Day,
+  minute: Int,  // Since the day began on the clock.
+  offset: Offset,
+  is_repeated: Bool,  // The clock shows this time at another instant too.
+  is_weekend: Bool,
+}
+
+pub data Conversion { instant: Int, writer: Local, reader: Local }
+
+// Whether `local` tells the truth about this instant in this place.
+spec fn is_right(local: Local, place: Place, instant: Int) -> Bool {
+  wall = local.day * 1440 + local.minute
+  local.place == place.name
+    and 0 <= local.minute < 1440
+    and wall == instant + local.offset
+    and place.timeline.has_offset(instant, local.offset)
+    and local.is_weekend == not place.workdays.has(weekday_of(local.day))
+    and (local.is_repeated or every other: Int {
+      if place.timeline.shows(other, wall) { other == instant }
+    })
+}
+
+pub fn convert(instant: Int, parties: Parties) -> Conversion {
+  claim if succeeds {
+    result.instant == instant
+      and is_right(result.writer, parties.writer, instant)
+      and is_right(result.reader, parties.reader, instant)
+  }
+
+  Conversion {
+    instant,
+    writer: local_at(parties.writer, instant),
+    reader: local_at(parties.reader, instant),
+  }
+}
+
+fn local_at(place: Place, instant: Int) -> Local {
+  claim if succeeds { is_right(result, place, instant) }
+
+  // It's refused only within two days of the table's ends, or outside the calendar.
+  claim if place.timeline.start() + 2 * 1440 <= instant < place.timeline.end() - 2 * 1440
+      and -354_284 * 1440 <= instant < 2_932_896 * 1440 {
+    succeeds
+  }
+
+  offset = place.timeline.offset_at(instant) else fail NotCovered {}
+  wall = instant + offset
+  day = Day.of(day_at(wall)) else fail NotCovered {}
+  if not place.timeline.reaches(wall) { fail NotCovered {} }
+  Local {
+    place: place.name,
+    day,
+    minute: wall - day * minutes_per_day,
+    offset,
+    is_repeated: place.timeline.instants_showing(wall).size > 1,
+    is_weekend: place.is_weekend(day),
+  }
+}
+
+pub fn Conversion.sides(self) -> List<Local> {
+  if @writer == @reader { [@writer] } else { [@writer, @reader] }
+}
+
+// Returns when the writer's day begins and ends, or none if the table doesn't reach it.
+pub fn bounds_of(day: Day, parties: Parties) -> (Conversion, Conversion)? {
+  (start_of(day, parties), start_of(day + 1, parties)) catch NotCovered(_) { none }
+}
+
+fn start_of(day: Int, parties: Parties) -> Conversion {
+  convert(clocks.on_clock_of(parties.writer, day * minutes_per_day)[0].instant, parties)
+}

@@ -1,0 +1,33 @@
+import ./samples
+
+fn shown(local: Local) -> Text {
+  "{calendar.short_date(local.day)} {calendar.time_of_day(local.minute)}"
+}
+
+fn both(utc: Str, writer: Str, reader: Str) -> (Text, Text) {
+  parties = Parties { writer: samples.place(writer), reader: samples.place(reader) }
+  converted = convert(samples.minutes(utc), parties)
+  (shown(converted.writer), shown(converted.reader))
+}
+
+test "the gap between two clocks depends on the day" {
+  expect both("2027-03-09 14:00", "Tel Aviv", "Denver")
+    == ("Tue 9 Mar 2027 4:00 pm", "Tue 9 Mar 2027 7:00 am")
+  expect both("2027-03-16 14:00", "Tel Aviv", "Denver")
+    == ("Tue 16 Mar 2027 4:00 pm", "Tue 16 Mar 2027 8:00 am")
+  expect both("2026-12-31 14:00", "Adelaide", "St. John's")
+    == ("Fri 1 Jan 2027 00:30", "Thu 31 Dec 2026 10:30 am")
+}
+
+test "each side's weekend goes by its own calendar" {
+  converted = convert(samples.minutes("2027-01-07 23:00"), samples.tel_aviv_to_denver())
+  expect converted.writer.is_weekend and not converted.reader.is_weekend
+}
+
+test "a day whose midnight is skipped begins at the jump" {
+  parties = Parties { writer: samples.place("Santiago"), reader: samples.place("London") }
+  some((start, end)) =
+    bounds_of(calendar.day_of(2027, 9, 5) else panic("no day"), parties) else panic("not covered")
+  expect shown(start.writer) == "Sun 5 Sep 2027 1:00 am" and end.instant - start.instant == 23 * 60
+  expect bounds_of(0, parties) is none
+}
