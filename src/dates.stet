@@ -191,6 +191,5 @@ fn plausible(occurrences: [Day], context: Context) -> List<Day> {
     return [near]
   }
 
-  fits_gone = context.weekday == calendar.weekday_of(gone)
-  if is_gone_nearer or context.is_past_tense or fits_gone { [near, far] } else { [coming] }
+  if is_gone_nearer or context.is_past_tense { [near, far] } else { [coming] }
 }

@@ -107,8 +107,8 @@ fn in_week(today: Day, weekday: Weekday, weeks_ahead: Int) -> List<Int> {
   week_starts[..2].map(start => on_or_after(on_or_before(today, start) + 7 * weeks_ahead, weekday))
 }
 
-// Marks each day that isn't the stated weekday. If none of them is, either the date or the weekday
-// may be the slip, so the nearest day that has the weekday is added for each.
+// Marks each day that isn't the stated weekday. Either the date or the weekday may be the slip, so
+// the nearest day that has the weekday is added for each of those.
 pub fn with_weekday(candidates: [Day], stated: Weekday?) -> List<DayMeaning> {
   claim every day in candidates { result.any(meaning => meaning.day == day) }
   claim every meaning in result {
@@ -121,9 +121,9 @@ pub fn with_weekday(candidates: [Day], stated: Weekday?) -> List<DayMeaning> {
 
   weekday = stated else return candidates.map(day => DayMeaning { day })
   var all = candidates.map(day => day)
-  if candidates.all(day => weekday_of(day) != weekday) {
-    all.append(candidates.filter_map(day => Day.of(on_or_after(day - 3, weekday))))
-  }
+  all.append(candidates.filter_map(day => {
+    if weekday_of(day) == weekday { none } else { Day.of(on_or_after(day - 3, weekday)) }
+  }))
 
   all.map(day => DayMeaning {
     day,

@@ -58,9 +58,9 @@ test "working days are counted by both working weeks" {
 
 test "a contradiction is marked, and offered both ways" {
   expect meant("Tuesday 12 January", on_january(7)) == "1/12"
-  expect meant("Tuesday 13 January 2027", on_january(7)) == "1/13! 1/12"
+  expect meant(each("Tuesday 13 January", "Tuesday 13 January 2027"), on_january(7)) == "1/13! 1/12"
   expect meant("tomorrow, Saturday", on_january(7)) == "1/8! 1/9"
-  expect meant("Thursday 3/4/2027", on_january(7)) == "4/3! 3/4"
+  expect meant("Thursday 3/4/2027", on_january(7)) == "4/3! 3/4 4/1"
   expect meant("a week after Tuesday 13 January 2027", on_january(7)) == "1/20! 1/19"
 }
 
