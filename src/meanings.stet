@@ -1,0 +1,177 @@
+// Everything that a phrase may mean, and what's wrong or awkward about each meaning.
+import ./calendar { Day, minutes_per_day }
+import ./clocks { Clock, Fix, Oddity, Parties }
+import ./conversion { Conversion, convert }
+import ./day_meanings { Contradiction, DayMeaning }
+import ./finder { DayInSentence, Found }
+import ./phrases { Phrase }
+import ./timeline { Jump, Offset }
+import ./times { Part, Span }
+
+// What a letter's header says.
+pub data Envelope { parties: Parties, today: Day }
+
+pub type When = whole_day(Day, Part?) | at(Conversion) | stretch(Conversion, Conversion)
+
+// Each Text is a place's name.
+pub type Warning =
+  | contradiction(Contradiction)
+  | skipped(Text, Jump)
+  | repeated(Text)
+  | out_of_season(Text, Offset)
+  | weekend(Text, Day)
+  | unknown_place(Text)
+
+pub data Meaning {
+  when: When,
+  clock: Text? = none,  // The clock that the time was read on.
+  warnings: List<Warning>,
+}
+
+// Why a phrase has no meanings. If any one of them can't be worked out then none is given, since
+// the rest would pass for all that there are.
+pub type Trouble = not_in_calendar | vague | not_covered | unknown_clock(Text) | ends_too_soon
+
+// Returns at least one meaning, and no two for the same time.
+pub fn of(found: Found, envelope: Envelope) -> List<Meaning> {
+  days = days_of(found.days, envelope) catch problem {
+    is_own = found.phrase.day is not none
+    fail if is_own and problem is :not_in_calendar {
+      Trouble.not_in_calendar
+    } else {
+      Trouble.vague
+    }
+  }
+
+  if found.phrase.time is none {
+    return days.map(day => whole_day(day, found.phrase.part, envelope.parties))
+  }
+
+  var meanings = timed(found.phrase, days, clocks_of(found, envelope.parties), envelope.parties)
+  if found.phrase.clock is none and found.sentence.unknown_place is some(name) {
+    for edit meaning in meanings { meaning.warnings.push(:unknown_place(name)) }
+  }
+
+  meanings
+}
+
+fn days_of(written: [DayInSentence], envelope: Envelope) -> List<DayMeaning> {
+  written.flat_map(each => day_meanings.of(each.day, day_meanings.Context {
+    today: envelope.today,
+    working_weeks: [envelope.parties.writer.workdays, envelope.parties.reader.workdays],
+    is_past_tense: each.sentence.is_past_tense,
+    weeks_mentioned: each.sentence.weeks_mentioned,
+  }))
+}
+
+// A time that names no clock is on the writer's, or on one that its sentence mentions.
+fn clocks_of(found: Found, parties: Parties) -> List<Clock> {
+  match found.phrase.clock {
+    some(:known(named)) => named
+    some(:unknown(name)) => fail Trouble.unknown_clock(name)
+    none => [Clock.place(parties.writer)] + found.sentence.clocks_mentioned
+  }
+}
+
+fn whole_day(day: DayMeaning, part: Part?, parties: Parties) -> Meaning {
+  var warnings = warnings_for(day)
+  for place in [parties.writer, parties.reader] {
+    if place.is_weekend(day.day) { warnings.push_unique(:weekend(place.name, day.day)) }
+  }
+
+  Meaning { when: :whole_day(day.day, part), warnings }
+}
+
+fn warnings_for(day: DayMeaning) -> List<Warning> {
+  if day.contradiction is some(contradiction) { [:contradiction(contradiction)] } else { [] }
+}
+
+// Returns a meaning for every combination of a day, a time and a clock.
+fn timed(phrase: Phrase, days: [DayMeaning], clocks: [Clock], parties: Parties) -> List<Meaning> {
+  spans = (phrase.time else panic("the phrase has no time")).spans(phrase.part)
+  var meanings = List<Meaning>()
+  for day in days {
+    for span in spans {
+      for clock in clocks {
+        found = on_clock(day, span, clock, parties) catch _ { fail Trouble.not_covered }
+        for meaning in found { add(edit meanings, meaning) }
+      }
+    }
+  }
+
+  if meanings.is_empty() { fail Trouble.ends_too_soon }
+  meanings
+}
+
+// Adds a meaning, or just its warnings if there's already one for that time.
+fn add(edit meanings: List<Meaning>, take meaning: Meaning) {
+  edit same = meanings.first_where(other => other.when == meaning.when) else {
+    meanings.push(meaning)
+    return
+  }
+
+  for warning in meaning.warnings {
+    // One place that's out of season is enough to explain it.
+    is_told =
+      warning is :out_of_season(..) and same.warnings.any(told => told is :out_of_season(..))
+    if not is_told { same.warnings.push_unique(warning) }
+  }
+}
+
+fn on_clock(day: DayMeaning, span: Span, clock: Clock, parties: Parties) -> List<Meaning> {
+  midnight = day.day * minutes_per_day
+  starts = clock.fixes(midnight + span.start)
+  end_minute =
+    span.end else return starts.map(start => meaning_at(day, clock, start, none, parties))
+
+  // Where both ends have the same choice of offsets, they make the same choice.
+  ends = clock.fixes(midnight + end_minute)
+  var meanings = List<Meaning>()
+  for i, start in starts {
+    for j, end in ends {
+      if start.instant < end.instant and (i == j or starts.size != ends.size) {
+        meanings.push(meaning_at(day, clock, start, end, parties))
+      }
+    }
+  }
+
+  meanings
+}
+
+fn meaning_at(day: DayMeaning, clock: Clock, start: Fix, end: Fix?, parties: Parties) -> Meaning {
+  var warnings = warnings_for(day)
+  for oddity in [start.oddity, end?.oddity].filter_map(each => each) {
+    warnings.push_unique(warning_of(oddity))
+  }
+
+  first = convert(start.instant, parties)
+  warn_of_repeats(edit warnings, first)
+  warn_of_weekends(edit warnings, first)
+  finish = end else return Meaning { when: :at(first), clock: clock.title(), warnings }
+
+  // A meeting that ends at midnight isn't on the next day.
+  last = convert(finish.instant, parties)
+  warn_of_repeats(edit warnings, last)
+  warn_of_weekends(edit warnings, convert(finish.instant - 1, parties))
+  Meaning { when: :stretch(first, last), clock: clock.title(), warnings }
+}
+
+fn warning_of(oddity: Oddity) -> Warning {
+  match oddity {
+    :skipped(place, jump) => :skipped(place.name, jump)
+    :repeated(place) => :repeated(place.name)
+    :out_of_season(place, offset) => :out_of_season(place.name, offset)
+  }
+}
+
+fn warn_of_repeats(edit warnings: List<Warning>, at: Conversion) {
+  for side in at.sides() {
+    if side.is_repeated { warnings.push_unique(:repeated(side.place)) }
+  }
+}
+
+fn warn_of_weekends(edit warnings: List<Warning>, at: Conversion) {
+  for side in at.sides() {
+    if side.is_weekend { warnings.push_unique(:weekend(side.place, side.day)) }
+  }
+}

@@ -1,0 +1,101 @@
+import ./calendar
+import ./places
+import ./samples
+
+// Returns the meanings of the first phrase, written from Tel Aviv to Denver on Thursday 7 January.
+fn meanings_of(text: Str) -> List<Meaning> {
+  table = places.built_in()
+  parties = samples.tel_aviv_to_denver()
+  of(finder.find(text, phrases.Setting { table, parties })[0], Envelope { parties, today: 20_825 })
+}
+
+fn for_reader(at: Conversion) -> Text {
+  "{calendar.date_of(at.reader.day)} {calendar.time_of_day(at.reader.minute)}"
+}
+
+// Returns each meaning on Denver's clock, with its warnings.
+fn meant(text: Str) -> List<Text> {
+  meanings_of(text).map(meaning => {
+    when = match meaning.when {
+      :whole_day(day, _) => "{calendar.date_of(day)}"
+      :at(at) => for_reader(at)
+      :stretch(start, end) => "{for_reader(start)} to {for_reader(end)}"
+    }
+
+    ([when] + meaning.warnings.map(warning_name)).join(", ")
+  })
+}
+
+fn warning_name(warning: Warning) -> Text {
+  match warning {
+    :contradiction(_) => "contradiction"
+    :skipped(place, _) => "skipped in {place}"
+    :repeated(place) => "repeated in {place}"
+    :out_of_season(place, _) => "out of season in {place}"
+    :weekend(place, _) => "weekend in {place}"
+    :unknown_place(name) => "unknown {name}"
+  }
+}
+
+test "the spec's example" {
+  expect meant("Can we talk next Tuesday at 4 pm?") == ["2027-01-12 7:00 am"]
+  expect meant("next Tuesday at 4 pm your time") == ["2027-01-12 4:00 pm"]
+}
+
+test "the offsets are those of the day mentioned" {
+  expect meant("16 March at 4 pm") == ["2027-03-16 8:00 am"]
+  expect meant("30 March at 4 pm") == ["2027-03-30 7:00 am"]
+}
+
+test "every combination of meanings is offered, and each only once" {
+  expect meant("2/3 at 4")
+    == ["2027-03-02 7:00 am", "2027-03-01 7:00 pm", "2027-02-03 7:00 am", "2027-02-02 7:00 pm"]
+  expect meant("Tuesday at 9 am MST") == ["2027-01-12 9:00 am"]
+  expect meant("2/2") == ["2027-02-02"]
+  expect meant("Tuesday at 3 pm or 4 pm Denver time")
+    == ["2027-01-12 6:00 am", "2027-01-12 3:00 pm"]
+}
+
+test "a weekend is by each one's own calendar and working week" {
+  expect meant("Friday at 4 pm") == ["2027-01-08 7:00 am, weekend in Tel Aviv"]
+  expect meant("Monday at 8 am") == ["2027-01-10 11:00 pm, weekend in Denver"]
+  expect meant("today at 3 pm your time") == ["2027-01-07 3:00 pm, weekend in Tel Aviv"]
+  expect meant("Saturday") == ["2027-01-09, weekend in Tel Aviv, weekend in Denver"]
+}
+
+test "a stretch is on a weekend if any of it is" {
+  expect meant("today from 11 pm to midnight") == ["2027-01-07 2:00 pm to 2027-01-07 3:00 pm"]
+  expect meant("today from 11 pm to 1 am")
+    == ["2027-01-07 2:00 pm to 2027-01-07 4:00 pm, weekend in Tel Aviv"]
+}
+
+test "a contradiction is offered by its date and by its weekday" {
+  expect meant("Tuesday 13 January at 4 pm")
+    == ["2027-01-13 7:00 am, contradiction", "2027-01-12 7:00 am"]
+}
+
+test "a skipped or repeated time is flagged on either clock" {
+  expect meant("14 March at 2:30 am your time") == [
+    "2027-03-14 3:30 am, skipped in Denver, weekend in Denver",
+    "2027-03-14 1:30 am, skipped in Denver, weekend in Denver",
+  ]
+  expect meant("31 October 2027 at 1:30 am") == [
+    "2027-10-30 4:30 pm, repeated in Tel Aviv, weekend in Denver",
+    "2027-10-30 5:30 pm, repeated in Tel Aviv, weekend in Denver",
+  ]
+  expect meant("7 November 2027 at 9:30 am")
+    == ["2027-11-07 1:30 am, repeated in Denver, weekend in Denver"]
+}
+
+test "each end of a stretch has its own offset" {
+  expect meant("14 March from 10 am to noon")
+    == ["2027-03-14 1:00 am to 2027-03-14 4:00 am, weekend in Denver"]
+}
+
+test "what can't be worked out isn't guessed" {
+  expect meant("1 June 2040 at 4 pm") fails :not_covered
+  expect meant("4 pm Lisbon time") fails :unknown_clock("Lisbon time")
+  expect meant("31 April at noon") fails :not_in_calendar
+  expect meant(each("every Tuesday at 4 pm", "4 pm or so, every Tuesday")) fails :vague
+  expect meant("today at 4 pm in Lisbon") == ["2027-01-07 7:00 am, unknown Lisbon"]
+}
