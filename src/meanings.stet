@@ -3,7 +3,7 @@ import ./calendar { Day, minutes_per_day }
 import ./clocks { Clock, Fix, Oddity, Parties }
 import ./conversion { Conversion, convert }
 import ./day_meanings { Contradiction, DayMeaning }
-import ./finder { DayInSentence, Found }
+import ./finder { DayInSentence, Found, Sentence }
 import ./phrases { Phrase }
 import ./timeline { Jump, Offset }
 import ./times { Part, Span }
@@ -21,6 +21,7 @@ pub type Warning =
   | out_of_season(Text, Offset)
   | weekend(Text, Day)
   | unknown_place(Text)
+  | echo_differs
 
 pub data Meaning {
   when: When,
@@ -50,6 +51,10 @@ pub fn of(found: Found, envelope: Envelope) -> List<Meaning> {
   var meanings = timed(found.phrase, days, clocks_of(found, envelope.parties), envelope.parties)
   if found.phrase.clock is none and found.sentence.unknown_place is some(name) {
     for edit meaning in meanings { meaning.warnings.push(:unknown_place(name)) }
+  }
+
+  if found.echo is some(echo) {
+    check_echo(edit meanings, echo, days, found.sentence, envelope)
   }
 
   meanings
@@ -173,5 +178,38 @@ fn warn_of_repeats(edit warnings: List<Warning>, at: Conversion) {
 fn warn_of_weekends(edit warnings: List<Warning>, at: Conversion) {
   for side in at.sides() {
     if side.is_weekend { warnings.push_unique(:weekend(side.place, side.day)) }
+  }
+}
+
+// Warns of each meaning that the time in brackets disagrees with. If it disagrees with them all, it
+// may be the one that's right, so its own meanings are offered too.
+fn check_echo(
+  edit meanings: List<Meaning>,
+  echo: Phrase,
+  days: [DayMeaning],
+  sentence: Frozen<Sentence>,
+  envelope: Envelope,
+) {
+  some(:known(clocks)) = echo.clock else panic("an echo has a known clock")
+  var echo_days = days.map(day => day), other_days = List<DayMeaning>()
+  if echo.day is some(day) {
+    echo_days = days_of([DayInSentence { day, sentence }], envelope) catch _ { fail Trouble.vague }
+    for edit meaning in meanings {
+      for warning in echo_days.flat_map(warnings_for) { meaning.warnings.push_unique(warning) }
+    }
+  } else {
+    // With no day of its own, it may be on the other side of midnight.
+    other_days = days
+      .flat_map(each => [each.day - 1, each.day + 1].filter_map(day => Day.of(day)))
+      .map(day => DayMeaning { day })
+  }
+
+  agreeing = timed(echo, echo_days + other_days, clocks, envelope.parties)
+  for edit meaning in meanings {
+    if agreeing.all(other => other.when != meaning.when) { meaning.warnings.push(:echo_differs) }
+  }
+
+  if meanings.all(meaning => meaning.warnings.has(:echo_differs)) {
+    for meaning in timed(echo, echo_days, clocks, envelope.parties) { add(edit meanings, meaning) }
   }
 }

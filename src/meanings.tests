@@ -34,6 +34,7 @@ fn warning_name(warning: Warning) -> Text {
     :out_of_season(place, _) => "out of season in {place}"
     :weekend(place, _) => "weekend in {place}"
     :unknown_place(name) => "unknown {name}"
+    :echo_differs => "echo differs"
   }
 }
 
@@ -98,4 +99,15 @@ test "what can't be worked out isn't guessed" {
   expect meant("31 April at noon") fails :not_in_calendar
   expect meant(each("every Tuesday at 4 pm", "4 pm or so, every Tuesday")) fails :vague
   expect meant("today at 4 pm in Lisbon") == ["2027-01-07 7:00 am, unknown Lisbon"]
+}
+
+test "a time in brackets is checked against the phrase" {
+  expect meant("Tuesday at 4 pm (7 am your time)") == ["2027-01-12 7:00 am"]
+  expect meant("Tuesday at 8 am (11 pm your time)") == ["2027-01-11 11:00 pm"]
+  expect meant("16 March at 4 pm (7 am your time)")
+    == ["2027-03-16 8:00 am, echo differs", "2027-03-16 7:00 am"]
+  expect meant("Tuesday at 4 (7 am your time)")
+    == ["2027-01-12 7:00 am", "2027-01-11 7:00 pm, echo differs"]
+  expect meant("Tuesday at 4 pm (Tuesday 13 January at 7 am Denver time)")
+    == ["2027-01-12 7:00 am, contradiction"]
 }
