@@ -1,0 +1,79 @@
+// A letter's header, and the phrases in its body.
+import ./calendar
+import ./clocks { Parties }
+import ./finder
+import ./meanings { Envelope, Meaning, Trouble }
+import ./phrases
+import ./places { Place, Table }
+
+pub table Field | label: Str {
+  from          | "From"
+  to            | "To"
+  date          | "Date"
+}
+
+pub type HeaderProblem = missing(Field) | repeated(Field) | unknown_place(Field, Text) | bad_date
+
+pub type Outcome = meanings(List<Meaning>) | trouble(Trouble)
+
+// A phrase, with its place in the letter in bytes.
+pub data Mention { start: Size, end: Size, words: Text, link: Text, outcome: Outcome }
+
+pub type Reading = read(Envelope, List<Mention>) | unread(HeaderProblem)
+
+pub fn read(text: Str, table: Table) -> Reading {
+  (fields, body_start) = split_header(text)
+  envelope = envelope_of(fields, table) catch problem { return :unread(problem) }
+
+  body = text[body_start..]
+  found = finder.find(body, phrases.Setting { table, parties: envelope.parties })
+  :read(envelope, found.map(each => Mention {
+    start: body_start + each.start,
+    end: body_start + each.end,
+    words: body[each.start..each.end],
+    link: each.phrase.link,
+    outcome: Outcome.meanings(meanings.of(each, envelope)) catch trouble { :trouble(trouble) },
+  }))
+}
+
+// The header is the From, To and Date lines at the top. Returns them, and where the body starts.
+pub fn split_header(text: Str) -> (List<(Field, Text)>, Size) {
+  var fields = List<(Field, Text)>(), rest = text.trim_prefix("\u{feff}")
+  loop {
+    (line, after) = rest.cut('\n')
+    (label, some(value)) = line.cut(':') else break
+    field = Field.from_name(label.trim().lower_ascii()) else break
+    fields.push((field, value.trim()))
+    rest = after else ""
+  }
+
+  (fields, text.size - rest.size)
+}
+
+fn envelope_of(fields: [(Field, Text)], table: Table) -> Envelope {
+  parties = Parties { writer: place_in(fields, :from, table), reader: place_in(fields, :to, table) }
+  today = calendar.parse_day(value_of(fields, :date)) else fail HeaderProblem.bad_date
+  Envelope { parties, today }
+}
+
+fn value_of(fields: [(Field, Text)], wanted: Field) -> Text {
+  matching = fields.filter(((field, _)) => field == wanted)
+  if matching.size > 1 { fail HeaderProblem.repeated(wanted) }
+  (matching.first() else fail HeaderProblem.missing(wanted)).1
+}
+
+fn place_in(fields: [(Field, Text)], field: Field, table: Table) -> Frozen<Place> {
+  name = value_of(fields, field)
+  table.find(name) else fail HeaderProblem.unknown_place(field, name)
+}
+
+// Returns the text of a new letter. Its date is the writer's, or is left for them to fill in if the
+// table doesn't reach today.
+pub fn blank(parties: Parties, now: Moment) -> Text {
+  instant = now.seconds().floor_div(60)
+  today = parties.writer.timeline.offset_at(instant)
+      .map(offset => calendar.Day.of(calendar.day_at(instant + offset)))
+    else none
+  date = if today is some(day) { "{calendar.date_of(day)}" } else { "" }
+  "From: {parties.writer.name}\nTo: {parties.reader.name}\nDate: {date}\n\n"
+}
