@@ -1,6 +1,8 @@
 // The editor's state, and what the writer can do to it. This module knows nothing about the screen.
 import io
 import extra/tui
+import ./letter { Mention, Reading }
+import ./places { Table }
 
 // What the editor is waiting for.
 pub type Mode = typing | confirming_quit
@@ -9,13 +11,47 @@ pub type App {
   pub editor: tui.Editor,
   pub mode: Mode = :typing,
   pub notice: Text = "",  // The outcome of the last key, if it needs telling.
+  pub readonly table: Frozen<Table>,
+  pub readonly reading: Frozen<Reading>,
+  read_text: Text,  // The text that `reading` is of.
   path: Path,
   saved: Text,  // The text as it was opened or last saved.
   is_discarded: Bool = false,
 }
 
-pub fn App.new(path: Path, text: Str) -> App {
-  App { editor: tui.Editor.with_text(text, []), path, saved: text }
+pub fn App.new(path: Path, text: Str, take table: Table) -> App {
+  reading = Frozen.of(letter.read(text, table))
+  editor = tui.Editor.with_text(text, [])
+  App { editor, table: Frozen.of(table), reading, read_text: text, path, saved: text }
+}
+
+// Reads the letter again if it has changed.
+pub fn App.refresh(edit self) {
+  text = @editor.text()
+  if text == @read_text { return }
+  @reading = Frozen.of(letter.read(text, @table))
+  @read_text = text
+}
+
+pub fn App.mentions(self) -> [Mention] {
+  match @reading.value {
+    :read(_, mentions) => mentions
+    :unread(_) => []
+  }
+}
+
+// Returns the position of the last phrase that starts at or before the cursor, or else the first.
+pub fn App.current(self) -> Size? {
+  if @mentions().is_empty() { return none }
+  @mentions().find_last_where(mention => mention.start <= @cursor()) else 0
+}
+
+// Puts the cursor at the start of the phrase after the current one, or before it, going round.
+pub fn App.go_to_next(edit self, is_back: Bool) {
+  current = @current() else return
+  is_before_all = @cursor() < @mentions()[0].start
+  step = if is_back { -1 } else if is_before_all { 0 } else { 1 }
+  @editor.set_cursor(@mentions()[(current + step).floor_mod(@mentions().size)].start)
 }
 
 pub fn App.cursor(self) -> Size { @editor.before_cursor.size }

@@ -7,6 +7,7 @@ import screen_io { ScreenIo }
 import terminal
 import extra/term_ui as ui
 import ./app { App }
+import ./places
 import ./view
 
 // Edits a letter, and shows what its dates and times mean to its reader.
@@ -26,7 +27,7 @@ fn open_letter(options: Options) -> App {
     ""
   }
 
-  App.new(path, text)
+  App.new(path, text, places.built_in())
 }
 
 // Takes over the terminal, runs the view until it ends, and then puts the terminal back.

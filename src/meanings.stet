@@ -63,7 +63,7 @@ pub fn of(found: Found, envelope: Envelope) -> List<Meaning> {
 fn days_of(written: [DayInSentence], envelope: Envelope) -> List<DayMeaning> {
   written.flat_map(each => day_meanings.of(each.day, day_meanings.Context {
     today: envelope.today,
-    working_weeks: [envelope.parties.writer.workdays, envelope.parties.reader.workdays],
+    working_weeks: [copy envelope.parties.writer.workdays, copy envelope.parties.reader.workdays],
     is_past_tense: each.sentence.is_past_tense,
     weeks_mentioned: each.sentence.weeks_mentioned,
   }))

@@ -2,19 +2,30 @@
 import extra/term_ui as ui
 import extra/tui { Style }
 import ./app { App }
+import ./cards
+import ./meanings_pane
 import ./text_pane
 
-const key_help = "^S save  ^Z undo  ^Q quit"
+const key_help = "Tab next phrase  ^Z undo  ^S save  ^Q quit"
 
-// This runs again after every key, so it changes the state only inside a handler.
+// From this width on, the meanings are beside the letter and not below it.
+const wide_screen = 130
+
+// This runs again after every key, so it changes the state only inside a handler, apart from
+// bringing the reading up to date.
 pub fn show(edit app: App) {
+  app.refresh()
   ui.intercept_keys(event => {
     app.notice.clear()
     app.mode is :typing and run_command(edit app, event)
   })
 
-  title = if app.has_unsaved_work() { "Letter (unsaved)" } else { "Letter" }
-  ui.panel(title, height: :fill, padding: (1, 0), () => text_pane.show(edit app.editor, []))
+  ui.with_size((columns, _) => if columns >= wide_screen {
+    ui.row(height: :fill, () => panes(edit app))
+  } else {
+    ui.column(height: :fill, () => panes(edit app))
+  })
+
   status_line(app)
   match app.mode {
     :typing => {}
@@ -22,9 +33,30 @@ pub fn show(edit app: App) {
   }
 }
 
+fn panes(edit app: App) {
+  title = if app.has_unsaved_work() { "Letter (unsaved)" } else { "Letter" }
+  styles = phrase_styles(app)
+  ui.panel(title, width: :fill, height: :fill, padding: (1, 0), () => {
+    text_pane.show(edit app.editor, styles)
+  })
+
+  meanings_pane.show(app)
+}
+
+fn phrase_styles(app: App) -> List<tui.StyledRange> {
+  current = app.current()
+  List.filled_by(app.mentions().size, index => {
+    mention = app.mentions()[index]
+    color = cards.standing_of(mention).color
+    style = Style { color, underline: true, bold: current == index }
+    tui.StyledRange { start: mention.start, end: mention.end, style }
+  })
+}
+
 // Returns false if the event isn't one of the program's commands.
 fn run_command(edit app: App, event: tui.Event) -> Bool {
   match event {
+    :key(:tab, mods) => app.go_to_next(mods.has_shift)
     :key(:char('s'), :ctrl) => _ = save(edit app)
     :key(:char('q' | 'c'), :ctrl) if app.has_unsaved_work() => app.mode = :confirming_quit
     :key(:char('q' | 'c'), :ctrl) => ui.quit()

@@ -1,5 +1,6 @@
 // A Session runs the view with no terminal.
 import system { FakeDisk }
+import ./places
 
 with Fs, Disk = FakeDisk.new()
 
@@ -9,7 +10,8 @@ const undo = "\x1a"
 
 // Types the keys at the end of a letter, and returns its body and the screen.
 fn after_keys(body: Str, keys: Str, size: (Int, Int) = (80, 24)) -> (Text, Text) {
-  var app = App.new("letter.txt", header + body), session = ui.Session.new(size)
+  var app = App.new("letter.txt", header + body, places.built_in())
+  var session = ui.Session.new(size)
   _ = session.render((edit provider) => with ui.View = edit provider { show(edit app) })
   session.send_keys(keys, uses_alt: false)
   frame = session.render((edit provider) => with ui.View = edit provider { show(edit app) })
@@ -30,4 +32,45 @@ test "a long letter shows the lines on both sides of the cursor" {
 test "Esc goes back from the question about quitting" {
   expect after_keys("", "a\x11").1.contains("Save the letter before quitting?")
   expect after_keys("", "a\x11\x1bb").0 == "ab"
+}
+
+fn screen_for(body: Str) -> Text { after_keys(body, "").1 }
+
+test "a phrase is shown on both clocks as it's typed" {
+  (_, screen) = after_keys("", "Can we talk next Tuesday at 4 pm?", each((80, 24), (140, 30)))
+  expect screen.contains("Tel Aviv  Tue 12 Jan 2027  4:00 pm UTC+2")
+  expect screen.contains("Denver    Tue 12 Jan 2027  7:00 am UTC-7")
+}
+
+test "both meanings are shown" {
+  screen = screen_for("Tuesday at 4")
+  expect screen.contains("1 phrase, 1 to settle") and screen.contains("2 meanings")
+  expect screen.contains("Tue 12 Jan 2027  7:00 am") and screen.contains("Mon 11 Jan 2027  7:00 pm")
+}
+
+test "each warning and trouble is put in words" {
+  (body, words) = each(
+    ("Tuesday 13 January", "13 January 2027 is a Wednesday, not a Tuesday."),
+    ("Monday at 8 am", "Sunday is the weekend in Denver."),
+    ("26 March at 2:30 am", "Tel Aviv skips this time: its clocks jump from 2:00 am to 3:00 am."),
+    ("7 November 2027 at 9:30 am", "This time comes twice in Denver"),
+    ("1 July at 4 pm EST", "New York isn't on UTC-5 at that time."),
+    ("Tuesday", "Mon 11 Jan 2027  3:00 pm UTC-7 to Tue 12 Jan 2027 3:00 pm"),
+    ("1 June 2040 at noon", "The table of clock changes doesn't cover that day."),
+    ("4 pm HKT", "HKT isn't in the table."),
+  )
+  expect screen_for(body).contains(words)
+}
+
+test "Tab and Shift-Tab go round the phrases" {
+  body = "Monday, or Tuesday at 4 pm, or 3/4."
+  expect after_keys(body, "\t").1.contains("> Monday")
+  expect after_keys(body, "\t\t").1.contains("> Tuesday at 4 pm")
+  expect after_keys(body, "\t\x1b[Z").1.contains("> 3/4")
+}
+
+test "changing the header changes the reading" {
+  to_reader = up.repeat(3) + "\x1b[F"
+  expect after_keys("4 pm", "{to_reader}x").1.contains(`To: "Denverx" isn't a place in the table.`)
+  expect after_keys("4 pm", "{to_reader}\x17Tokyo").1.contains("Tokyo     Thu 7 Jan 2027  11:00 pm")
 }

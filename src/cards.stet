@@ -1,0 +1,149 @@
+// The words and styles in which a phrase's meanings are shown.
+import unicode
+import extra/tui { Run, Style }
+import ./calendar { long_date, short_date, time_of_day, weekday_of }
+import ./clocks { Parties }
+import ./conversion { Local }
+import ./letter { HeaderProblem, Mention }
+import ./meanings { Meaning, Trouble, Warning }
+import ./timeline { offset_text }
+
+// A line that's wrapped to fit, with every row after the first indented under its text.
+pub data Line { margin: Text = "", runs: List<Run> }
+
+pub table Standing | color: tui.Color {
+  clear            | :green
+  open             | :cyan
+  warned           | :yellow
+  unreadable       | :red
+}
+
+pub fn standing_of(mention: Mention) -> Standing {
+  match mention.outcome {
+    :trouble(_) => :unreadable
+    :meanings(all) if all.any(meaning => not meaning.warnings.is_empty()) => :warned
+    :meanings(all) => if all.size > 1 { :open } else { :clear }
+  }
+}
+
+pub fn card(mention: Mention, parties: Parties, is_current: Bool) -> List<Line> {
+  style = Style { color: standing_of(mention).color, bold: true, reverse: is_current }
+  var title: List<Run> = [Run { text: mention.words.words().list().join(" "), style }]
+  var lines = List<Line>()
+  match mention.outcome {
+    :trouble(trouble) => lines.push(alert(trouble_text(trouble), :red))
+    :meanings([only]) => lines = meaning_lines(only, "", parties)
+    :meanings(all) => {
+      title.push(Run { text: "  {all.size} meanings", style: Style { color: :cyan } })
+      for index, each in all { lines.append(meaning_lines(each, "{index + 1}", parties)) }
+    }
+  }
+
+  [Line { margin: if is_current { "> " } else { "  " }, runs: title }] + lines
+}
+
+pub fn meaning_lines(meaning: Meaning, number: Str, parties: Parties) -> List<Line> {
+  width =
+    max(unicode.display_width(parties.writer.name), unicode.display_width(parties.reader.name))
+  (for_writer, for_reader) = both_sides(meaning, parties)
+  var lines: List<Line> = [
+    Line {
+      margin: "{number.pad_start(3)} ",
+      runs: [Run { text: "{unicode.pad_end(parties.writer.name, width)}  {for_writer}" }],
+    },
+  ]
+
+  if for_reader is some(time) and parties.reader.name != parties.writer.name {
+    text = "{unicode.pad_end(parties.reader.name, width)}  {time}"
+    lines.push(Line { margin: "    ", runs: [Run { text, style: Style { bold: true } }] })
+  }
+
+  if meaning.clock is some(clock) and clock != "{parties.writer.name} time" {
+    run = Run { text: "Read as {clock}.", style: Style { dim: true } }
+    lines.push(Line { margin: "    ", runs: [run] })
+  }
+
+  lines + meaning.warnings.map(warning => alert(warning_text(warning), :yellow))
+}
+
+fn alert(text: Str, color: tui.Color) -> Line {
+  Line { margin: "  ! ", runs: [Run { text, style: Style { color } }] }
+}
+
+// Returns the time for the writer and for the reader.
+fn both_sides(meaning: Meaning, parties: Parties) -> (Text, Text?) {
+  match meaning.when {
+    :at(at) => (moment_text(at.writer), moment_text(at.reader))
+    :stretch(start, end) => {
+      (stretch_text(start.writer, end.writer), stretch_text(start.reader, end.reader))
+    }
+    :whole_day(day, _) => {
+      (start, end) = conversion.bounds_of(day, parties)
+        else return (short_date(day), "The table doesn't cover that day.")
+      ("{short_date(day)}, the whole day", stretch_text(start.reader, end.reader))
+    }
+  }
+}
+
+fn moment_text(local: Local) -> Text {
+  time = time_of_day(local.minute).pad_start(8)
+  "{short_date(local.day).pad_end(15)} {time} {offset_text(local.offset)}"
+}
+
+fn stretch_text(start: Local, end: Local) -> Text {
+  day = if end.day == start.day { "" } else { "{short_date(end.day)} " }
+  offset = if end.offset == start.offset { "" } else { " {offset_text(end.offset)}" }
+  "{moment_text(start)} to {day}{time_of_day(end.minute)}{offset}"
+}
+
+fn warning_text(warning: Warning) -> Text {
+  match warning {
+    :contradiction(wrong) => {
+      (weekday, date) = long_date(wrong.day).cut(' ')
+      "{date else ""} is a {weekday}, not a {wrong.stated.title}."
+    }
+    :skipped(place, jump) => {
+      (from, to) = (time_of_day(jump.at + jump.before), time_of_day(jump.at + jump.after))
+      "{place} skips this time: its clocks jump from {from} to {to}."
+    }
+    :repeated(place) => "This time comes twice in {place}, because its clocks go back."
+    :out_of_season(place, offset) => "{place} isn't on {offset_text(offset)} at that time."
+    :weekend(place, day) => "{weekday_of(day).title} is the weekend in {place}."
+    :unknown_place(name) => "{name} isn't in the table, so this wasn't read on its clock."
+    :echo_differs => "The time in brackets is a different one."
+  }
+}
+
+pub fn trouble_text(trouble: Trouble) -> Text {
+  match trouble {
+    :not_in_calendar => "There's no such date."
+    :vague => "It isn't clear which day this is. Give a date."
+    :not_covered => "The table of clock changes doesn't cover that day."
+    :unknown_clock(name) => "{name} isn't in the table."
+    :ends_too_soon => "Because of a clock change, this ends before it starts."
+  }
+}
+
+pub fn problem_text(problem: HeaderProblem) -> Text {
+  match problem {
+    :missing(field) => {
+      "The {field.label}: line is missing. A letter starts with From:, To: and Date: lines."
+    }
+    :repeated(field) => "There's more than one {field.label}: line."
+    :unknown_place(field, name) => "{field.label}: \"{name}\" isn't a place in the table."
+    :bad_date => "The Date: line needs a date such as 2027-01-07."
+  }
+}
+
+pub fn rows_of(lines: [Line], columns: Size) -> List<List<Run>> {
+  lines.flat_map(line => {
+    var rows = tui.wrap(line.runs, max(columns - line.margin.size, 1))
+    for index, edit row in rows {
+      row.insert(0, Run {
+        text: if index == 0 { line.margin } else { " ".repeat(line.margin.size) },
+      })
+    }
+
+    rows
+  })
+}

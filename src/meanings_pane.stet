@@ -1,0 +1,58 @@
+// The part of the screen that shows what the letter's phrases mean.
+import extra/term_ui as ui
+import extra/tui { Frame, Run, Style }
+import ./app { App }
+import ./cards
+import ./clocks { Parties }
+import ./letter { Mention }
+
+const hint = "Write a day or a time, such as \"next Tuesday at 4 pm\", to see it on both clocks."
+
+pub fn show(app: App) {
+  ui.panel(title(app.mentions()), width: :fill, height: :fill, padding: (1, 0), () => {
+    match (app.reading.value, app.current()) {
+      (:unread(problem), _) => {
+        ui.text(cards.problem_text(problem), style: Style { color: :red })
+        places = app.table.places.map(place => place.name).join(", ")
+        ui.text("The table has {places}.", style: Style { dim: true })
+      }
+      (:read(_, _), none) => ui.text(hint, style: Style { dim: true })
+      (:read(envelope, mentions), some(current)) => {
+        ui.canvas((edit frame) => draw_cards(edit frame, mentions, current, envelope.parties))
+      }
+    }
+  })
+}
+
+// The counts tell the writer about phrases that are out of sight.
+fn title(mentions: [Mention]) -> Text {
+  open = mentions.count(each => each.outcome is :meanings(all) and all.size > 1)
+  flagged = mentions.count(each => cards.standing_of(each) is :warned | :unreadable)
+  var text = mentions.size.with_noun("phrase", "phrases")
+  if open > 0 { text.add(", {open} to settle") }
+  if flagged > 0 { text.add(", {flagged} flagged") }
+  text
+}
+
+// Draws the current phrase's card, and as many whole ones around it as fit.
+fn draw_cards(edit frame: Frame, mentions: [Mention], current: Size, parties: Parties) {
+  var rows = cards.rows_of(cards.card(mentions[current], parties, true), frame.columns)
+  for other in reverse 0..current {
+    card = cards.rows_of(cards.card(mentions[other], parties, false), frame.columns)
+    if rows.size + 1 + card.size > frame.rows { break }
+    rows = card + [List<Run>()] + rows
+  }
+
+  for other in mentions[current + 1..] {
+    card = cards.rows_of(cards.card(other, parties, false), frame.columns)
+    if rows.size + 1 + card.size > frame.rows { break }
+    rows.append([List<Run>()] + card)
+  }
+
+  if rows.size > frame.rows and frame.rows > 0 {
+    rows.truncate(frame.rows - 1)
+    rows.push([Run { text: "… There's more.", style: Style { color: :cyan } }])
+  }
+
+  for at, row in rows { frame.put_row(0, at, row) }
+}
