@@ -97,7 +97,7 @@ fn read_link(edit words: Words, choices: Str) -> Text? {
   word = (try words.peek()).text
   if not words.accept(choices) { return none }
   link = if word == "@" { "at" } else { word }
-  if words.accept("about around") { "{link} about" } else { link }
+  if words.accept("about around") { "{link} {words.tokens[words.at - 1].text}" } else { link }
 }
 
 // Adds a time to `phrase`, with the part of the day and the clock that may follow it.

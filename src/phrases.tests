@@ -36,7 +36,7 @@ test "a day and a time join in either order" {
 
 test "the word between the day and the time is kept" {
   expect read_text("Friday before 4 pm")?.0.link == "before"
-  expect read_text("at around 4 pm")?.0.link == "at about"
+  expect read_text("at around 4 pm")?.0.link == "at around"
 }
 
 test "a phrase stops before what belongs to another" {

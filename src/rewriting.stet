@@ -1,0 +1,81 @@
+// Writes one meaning of a phrase in full, so that neither party can take it another way.
+import ./calendar { long_date, time_of_day }
+import ./conversion { Conversion, Local }
+import ./letter { Mention }
+import ./meanings { When }
+import ./places { Table }
+import ./timeline { offset_text }
+import ./tokens
+
+// Returns the words to put in place of the phrase in `text`. It's none if the words around them
+// would change their meaning, as "two days before" does to a date.
+pub fn replacement(text: Str, mention: Mention, when: When, table: Table) -> Text? {
+  words = preposition(mention.words) + in_full(when, mention.link)
+  rewritten = text[..mention.start] + words + text[mention.end..]
+  :read(_, mentions) = letter.read(rewritten, table) else panic("the header hasn't changed")
+  read_back = mentions
+    .filter(each => each.end > mention.start and each.start < mention.start + words.size)
+    .map(each => if each.outcome is :meanings([only]) { only.when } else { none })
+  if read_back == pieces(when).map(piece => some(piece)) { words } else { none }
+}
+
+// "At 4 pm" and "in 3 days" become "On Thursday …".
+fn preposition(words: Str) -> Str {
+  first = tokens.tokenize(words)[0]
+  if first.text is not "at" | "from" | "between" | "in" { return "" }
+  if first.is_capitalized { "On " } else { "on " }
+}
+
+// A stretch is written as two times if, for either party, it passes midnight or a repeated time.
+fn pieces(when: When) -> List<When> {
+  :stretch(start, end) = when else return [when]
+  is_plain = [(start.writer, end.writer), (start.reader, end.reader)].all(((first, last)) => {
+    first.day == last.day
+      and first.minute < last.minute
+      and not (first.is_repeated or last.is_repeated)
+  })
+
+  if is_plain { [when] } else { [:at(start), :at(end)] }
+}
+
+fn in_full(when: When, link: Str) -> Text {
+  match when {
+    :whole_day(day, none) => long_date(day)
+    :whole_day(day, some(part)) => "{long_date(day)} {part.wording}"
+    :at(at) => moment_in_full(at, link)
+    :stretch(start, end) if pieces(when).size > 1 => {
+      "{moment_in_full(start, "from")} to {moment_in_full(end, "at")}"
+    }
+    :stretch(start, end) => {
+      for_both(
+        stretch_for(start.writer, end.writer, link),
+        stretch_for(start.reader, end.reader, link),
+      )
+    }
+  }
+}
+
+fn for_both(writer: Str, reader: Str) -> Text {
+  if writer == reader { writer } else { "{writer} ({reader})" }
+}
+
+fn moment_in_full(at: Conversion, link: Str) -> Text {
+  for_both(moment_for(at.writer, link), moment_for(at.reader, link))
+}
+
+// The offset tells apart the two instants of a repeated time.
+fn moment_for(local: Local, link: Str) -> Text {
+  offset = if local.is_repeated { ", {offset_text(local.offset)}" } else { "" }
+  "{long_date(local.day)} {link} {time_of_day(local.minute)} {local.place} time{offset}"
+}
+
+fn stretch_for(start: Local, end: Local, link: Str) -> Text {
+  (first, last) = (time_of_day(start.minute), time_of_day(end.minute))
+  times = match link {
+    "between" => "between {first} and {last}"
+    "at" => "from {first} to {last}"
+    else => "{link} {first} to {last}"
+  }
+
+  "{long_date(start.day)} {times} {start.place} time"
+}
