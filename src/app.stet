@@ -2,10 +2,13 @@
 import io
 import extra/tui
 import ./letter { Mention, Reading }
+import ./meanings { When }
 import ./places { Table }
+import ./rewriting
+import ./cards
 
 // What the editor is waiting for.
-pub type Mode = typing | confirming_quit
+pub type Mode = typing | choosing(selected: Size) | confirming_quit
 
 pub type App {
   pub editor: tui.Editor,
@@ -52,6 +55,58 @@ pub fn App.go_to_next(edit self, is_back: Bool) {
   is_before_all = @cursor() < @mentions()[0].start
   step = if is_back { -1 } else if is_before_all { 0 } else { 1 }
   @editor.set_cursor(@mentions()[(current + step).floor_mod(@mentions().size)].start)
+}
+
+pub fn App.current_mention(self) -> read Mention? { @mentions().get(try @current()) }
+
+// Writes the current phrase in full if it has one meaning, and asks which if it has more.
+pub fn App.rewrite(edit self) {
+  // The letter is left alone unless there's exactly one meaning.
+  claim if not (old @current_mention() is some(mention) and mention.outcome is :meanings([_])) {
+    identical(@editor, old @editor)
+  }
+
+  mention = @current_mention() else {
+    @notice = "There's no phrase to rewrite."
+    return
+  }
+
+  match mention.outcome {
+    :trouble(trouble) => @notice = "Not rewritten. {cards.trouble_text(trouble)}"
+    :meanings([only]) => @rewrite_as(only.when)
+    :meanings(_) => @mode = :choosing(0)
+  }
+}
+
+// Replaces the current phrase with one of its meanings, as one step to undo.
+pub fn App.rewrite_as(edit self, when: When) {
+  require @read_text == @editor.text()
+
+  @mode = :typing
+  mention = copy (@current_mention() else panic("there's no phrase"))
+  words = rewriting.replacement(@read_text, mention, when, @table) else {
+    @notice = "Not rewritten, because the words around it would change its meaning."
+    return
+  }
+
+  others = @meanings_outside(mention.start, mention.end)
+  @editor.end_undo_step()
+  _ = @editor.replace(mention.start, mention.end, words)
+  @editor.end_undo_step()
+  @refresh()
+
+  // Another phrase may have taken its day or its clock from this one.
+  @notice = if @meanings_outside(mention.start, mention.start + words.size) == others {
+    "Rewritten. Ctrl-Z undoes it."
+  } else {
+    "Rewritten. That changed how another phrase is read, so check it too."
+  }
+}
+
+fn App.meanings_outside(self, start: Size, end: Size) -> List<List<When>> {
+  @mentions()
+    .filter(each => each.end <= start or each.start >= end)
+    .map(each => if each.outcome is :meanings(all) { all.map(meaning => meaning.when) } else { [] })
 }
 
 pub fn App.cursor(self) -> Size { @editor.before_cursor.size }

@@ -51,7 +51,7 @@ fn draw_cards(edit frame: Frame, mentions: [Mention], current: Size, parties: Pa
 
   if rows.size > frame.rows and frame.rows > 0 {
     rows.truncate(frame.rows - 1)
-    rows.push([Run { text: "… There's more.", style: Style { color: :cyan } }])
+    rows.push([Run { text: "… Ctrl-R lists every meaning.", style: Style { color: :cyan } }])
   }
 
   for at, row in rows { frame.put_row(0, at, row) }

@@ -6,10 +6,11 @@ import ./cards
 import ./meanings_pane
 import ./text_pane
 
-const key_help = "Tab next phrase  ^Z undo  ^S save  ^Q quit"
+const key_help = "^R rewrite in full  Tab next phrase  ^Z undo  ^S save  ^Q quit"
 
 // From this width on, the meanings are beside the letter and not below it.
 const wide_screen = 130
+const choice_width = 78
 
 // This runs again after every key, so it changes the state only inside a handler, apart from
 // bringing the reading up to date.
@@ -29,6 +30,7 @@ pub fn show(edit app: App) {
   status_line(app)
   match app.mode {
     :typing => {}
+    :choosing(selected) => choice_dialog(edit app, selected)
     :confirming_quit => quit_dialog(edit app)
   }
 }
@@ -57,6 +59,7 @@ fn phrase_styles(app: App) -> List<tui.StyledRange> {
 fn run_command(edit app: App, event: tui.Event) -> Bool {
   match event {
     :key(:tab, mods) => app.go_to_next(mods.has_shift)
+    :key(:char('r'), :ctrl) => app.rewrite()
     :key(:char('s'), :ctrl) => _ = save(edit app)
     :key(:char('q' | 'c'), :ctrl) if app.has_unsaved_work() => app.mode = :confirming_quit
     :key(:char('q' | 'c'), :ctrl) => ui.quit()
@@ -80,6 +83,37 @@ fn save(edit app: App) -> Bool {
 fn status_line(app: App) {
   if app.notice.is_empty() { return ui.label(key_help, style: Style { dim: true }) }
   ui.text(app.notice, style: Style { bold: true })
+}
+
+fn choice_dialog(edit app: App, selected: Size) {
+  :read(envelope, _) = app.reading.value else panic("the letter is unread")
+  mention = copy (app.current_mention() else panic("there's no phrase"))
+  :meanings(all) = mention.outcome else panic("the phrase has no meanings")
+  choices = List.filled_by(all.size, index => {
+    lines = cards.meaning_lines(all[index], "{index + 1}", envelope.parties)
+    cards.rows_of(lines, choice_width - 4)
+  })
+
+  var chosen: Size? = none
+  ui.dialog("choice", "Which do you mean?", width: :fixed(choice_width), gap: 1, () => {
+    height = choices.sum(rows => rows.size)
+    highlighted = ui.list("meanings", all.size, selected, height: :at_most(height), index => {
+      for row in choices[index] { ui.styled_text(row, wraps: false) }
+    })
+
+    if highlighted != selected { app.mode = :choosing(highlighted) }
+    for index, digit in "123456789".char_list().first_items(all.size) {
+      if ui.is_pressed(:char(digit)) { chosen = index }
+    }
+
+    if ui.is_pressed(:enter) { chosen = highlighted }
+    if ui.is_pressed(:escape) or ui.is_pressed(:char('c'), mods: :ctrl) { app.mode = :typing }
+    ui.label("Press its number, or use the arrows and Enter. Esc goes back.", style: Style {
+      dim: true,
+    })
+  })
+
+  if chosen is some(index) { app.rewrite_as(all[index].when) }
 }
 
 fn quit_dialog(edit app: App) {

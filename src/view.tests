@@ -74,3 +74,55 @@ test "changing the header changes the reading" {
   expect after_keys("4 pm", "{to_reader}x").1.contains(`To: "Denverx" isn't a place in the table.`)
   expect after_keys("4 pm", "{to_reader}\x17Tokyo").1.contains("Tokyo     Thu 7 Jan 2027  11:00 pm")
 }
+
+const rewrite = "\x12"
+const down = "\x1b[B"
+
+test "one key rewrites a phrase that has one meaning, and one key undoes it" {
+  body = "Zoë, is next Tuesday at 4 pm good?"
+  expect after_keys("", body + rewrite).0
+    == "Zoë, is Tuesday 12 January 2027 at 4:00 pm Tel Aviv time "
+      + "(Tuesday 12 January 2027 at 7:00 am Denver time) good?"
+  expect after_keys("", body + rewrite + undo).0 == body
+}
+
+test "a phrase with two meanings is rewritten only once one is chosen" {
+  (body, screen) = after_keys("3/4", rewrite + each("", rewrite, "3", "x"))
+  expect body == "3/4" and screen.contains("Which do you mean?")
+  expect after_keys("3/4", "{rewrite}\x1b!").0 == "3/4!"
+  expect after_keys("3/4", rewrite + each("1", "\r")).0 == "Saturday 3 April 2027"
+  expect after_keys("3/4", rewrite + each("2", "{down}\r")).0 == "Thursday 4 March 2027"
+}
+
+test "every meaning can be reached when they don't all fit" {
+  body = "2/3 at 4 IST"
+  expect screen_for(body).contains("Ctrl-R lists every meaning")
+  (_, screen) = after_keys(body, rewrite + down.repeat(15))
+  expect screen.contains(" 16 Tel Aviv") and screen.contains("Esc goes back")
+}
+
+test "what can't be rewritten is left, with the reason" {
+  (body, reason) = each(
+    ("Hello", "There's no phrase to rewrite."),
+    ("31 April", "Not rewritten. There's no such date."),
+    ("two days before 4 pm", "the words around it would change its meaning"),
+  )
+  (kept, screen) = after_keys(body, rewrite)
+  expect kept == body and screen.contains(reason)
+}
+
+test "it says so if a rewrite changes another phrase's meanings" {
+  (_, screen) = after_keys("Tuesday at 3 pm or 4 pm London time", rewrite)
+  expect screen.contains("That changed how another phrase is read")
+  expect after_keys("Monday, or Tuesday at 4 pm", rewrite).1.contains("Ctrl-Z undoes it")
+}
+
+const key_choices: List<Str> = [
+  "Tuesday ", "at 4 ", "3/4 ", "pm", "é", "日本", "\r", "\t", "\x1b[Z", "\x1b[A", "\x1b[B",
+  "\x1b[D", "\x1b[5~", "\x1b[6~", "\x7f", "\x12", "\x1a", "\x19", "1", "2", "\x11",
+]
+
+test "no keys on any size of screen make it panic" (keys: List<u8>, columns: u8, rows: u8) {
+  typed = keys.first_items(20).map(key => key_choices[key % key_choices.size]).join("")
+  _ = after_keys("", typed, (Int(columns), Int(rows % 40)))
+}

@@ -10,7 +10,7 @@ import subprocess
 import termios
 
 HEADER = "From: Tel Aviv\nTo: Denver\nDate: 2027-01-07\n\n"
-SAVE, QUIT = "\x13", "\x11"
+REWRITE, SAVE, QUIT = "\x12", "\x13", "\x11"
 
 
 def read(keyboard):
@@ -46,4 +46,8 @@ def edit(body, keys):
     return letter.read_text().removeprefix(HEADER)
 
 
-assert edit("Dear Dana,", "\rHello.") == "Dear Dana,\nHello."
+IN_FULL = (
+    "Tuesday 12 January 2027 at 4:00 pm Tel Aviv time (Tuesday 12 January 2027 at 7:00 am Denver time)"
+)
+
+assert edit("Dear Dana,", "\rIs next Tuesday at 4 pm good?" + REWRITE) == f"Dear Dana,\nIs {IN_FULL} good?"
