@@ -2,4 +2,5 @@ stet 55 sha384:26ddffcae810c9e652173bd82c143449b901fbec22662ef3d37be99e9c436ea6b
 
 // All that this program may access: the files that its command line names.
 limits src/main.stet
+  may read $--table
   may edit $1

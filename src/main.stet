@@ -1,33 +1,72 @@
-// letters FILE
+// letters FILE [--from PLACE --to PLACE] [--table TABLE]
 //
 // Opens the letter in FILE, and edits it on the terminal until the writer quits.
 import cli
 import io
 import screen_io { ScreenIo }
+import system
 import terminal
 import extra/term_ui as ui
 import ./app { App }
-import ./places
+import ./clocks { Parties }
+import ./letter
+import ./places { Place, Table }
 import ./view
 
 // Edits a letter, and shows what its dates and times mean to its reader.
-data Options { file: cli.File }
+data Options {
+  file: cli.File,
+  writer: Text?,     // where you are, for a new letter
+  reader: Text?,     // where your reader is, for a new letter
+  table: cli.File?,  // use these places, clock changes and working weeks, and not the built-in ones
+}
 
-Options is cli.Cli { file as "FILE" }
+Options is cli.Cli {
+  file as "FILE", writer as "--from PLACE", reader as "--to PLACE", table as "--table TABLE"
+}
 
 // How long the program has to finish after a signal such as SIGTERM.
 const time_to_stop = 5s
 
 type Failure { message: LogLine }
 
+fn load_table(file: cli.File?) -> Table {
+  given = file else return places.built_in()
+  text = io.read_text(given.path()) catch e {
+    fail Failure { message: "can't read the table: {e}" }
+  }
+
+  places.parse(text) catch e {
+    fail Failure { message: "line {e.line_number} of the table: {e.mistake.message}" }
+  }
+}
+
 fn open_letter(options: Options) -> App {
+  table = load_table(options.table)
   path = options.file.path()
   text = io.read_text(path) catch e {
     if e.reason is not :missing { fail Failure { message: "can't read the letter: {e}" } }
-    ""
+    return App.new(path, new_letter(options, table), table)
   }
 
-  App.new(path, text, places.built_in())
+  var app = App.new(path, text, table)
+  if options.writer is not none or options.reader is not none {
+    app.notice = "This letter already exists, so its own From: and To: lines apply."
+  }
+
+  app
+}
+
+fn new_letter(options: Options, table: Table) -> Text {
+  writer = place_for("--from", options.writer, table)
+  reader = place_for("--to", options.reader, table)
+  letter.blank(Parties { writer, reader }, Clock.now())
+}
+
+fn place_for(option: LogLine, name: Text?, table: Table) -> Frozen<Place> {
+  if name is some(given) and table.find(given) is some(place) { return place }
+  names = system.unquoted_line(table.place_names())
+  fail Failure { message: "a new letter needs {option} with one of these places: {names}" }
 }
 
 // Takes over the terminal, runs the view until it ends, and then puts the terminal back.

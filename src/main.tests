@@ -4,11 +4,11 @@ import sockets { FakeSignals }
 import system { FakeDisk, FakeEnv, FakeLog, FakeStdin, FakeStdout }
 import unix { FakeTerminal }
 
-const letter = "From: Tel Aviv\nTo: Denver\nDate: 2027-01-07\n\n"
+const header = "From: Tel Aviv\nTo: Denver\nDate: 2027-01-07\n\n"
 
 fn disk_with_letter() -> FakeDisk {
   var disk = FakeDisk.new()
-  disk.write_file("letter.txt", letter)
+  disk.write_file("letter.txt", header)
   disk
 }
 
@@ -24,14 +24,14 @@ test "Ctrl-S saves, Ctrl-Q quits, and the terminal is put back" {
   run_as_written()
   Stdin.after(1s, "Hello\rthere\x13\x11")
   expect main() == 0 and Terminal.mode is :normal
-  expect Fs.files["letter.txt"] == "{letter}Hello\nthere"
+  expect Fs.files["letter.txt"] == "{header}Hello\nthere"
 }
 
 test "quitting with unsaved work asks first" {
   run_as_written()
   (answer, kept) = each(("s", "Hi"), ("d", ""))
   Stdin.after(1s, "Hi" + each("\x11", "\x03") + answer)
-  expect main() == 0 and Fs.files["letter.txt"] == "{letter}{kept}"
+  expect main() == 0 and Fs.files["letter.txt"] == "{header}{kept}"
 }
 
 test "a signal saves what was typed" {
@@ -39,7 +39,7 @@ test "a signal saves what was typed" {
   Stdin.after(1s, "Hi")
   Signals.after(2s, each(:term, :hup))
   _ = main()
-  expect Terminal.mode is :normal and Fs.files["letter.txt"] == "{letter}Hi"
+  expect Terminal.mode is :normal and Fs.files["letter.txt"] == "{header}Hi"
 }
 
 test "a failed save doesn't quit, and the letter is printed if the program has to end" {
@@ -48,8 +48,8 @@ test "a failed save doesn't quit, and the letter is printed if the program has t
   Stdin.after(1s, "Hi\x11s")
   Stdin.after(2s, " again")
   Signals.after(3s, :term)
-  expect main() == 1 and Fs.files["letter.txt"] == letter
-  expect Stdout.out.contains("Not saved") and Stdout.out.contains("{letter}Hi again")
+  expect main() == 1 and Fs.files["letter.txt"] == header
+  expect Stdout.out.contains("Not saved") and Stdout.out.contains("{header}Hi again")
 }
 
 test "a file that isn't text is left alone" {
@@ -62,4 +62,48 @@ test "it says so if there's no terminal" {
   run_as_written()
   Terminal.attached = false
   expect main() == 1 and Log.lines.any(line => line.contains("can't use the terminal"))
+}
+
+test "a new letter gets its header from the options" {
+  run_as_written()
+  Env.arguments = ["new.txt", "--from", "israel", "--to", "Denver"]
+  Stdin.after(1s, "Hi\x13\x11")
+  expect main() == 0
+  expect Fs.files["new.txt"].starts_with("From: Tel Aviv\nTo: Denver\nDate: ")
+}
+
+test "a new letter needs two places from the table" {
+  run_as_written()
+  Env.arguments = ["new.txt", "--from", "Paris"] + each(List<Text>(), ["--to", "Oslo"])
+  expect main() == 1 and not Fs.files.has("new.txt")
+  expect Log.lines.any(line => line.contains("needs --to with one of these places: Adelaide, "))
+}
+
+test "a supplied table takes the place of the built-in one" {
+  run_as_written()
+  Fs.write_file(
+    "table.txt",
+    """
+      covers 2027-01-01 2027-12-31
+      place Tel Aviv
+      works Mon Tue Wed Thu Fri
+      offset +02:00
+      place Denver
+      works Mon Wed
+      offset -07:00
+      change 2027-01-12T14:00Z -06:43
+      """,
+  )
+  Env.arguments = ["letter.txt", "--table", "table.txt"]
+  Stdin.after(1s, "Tuesday at 4 pm")
+  Stdin.after(2s, "\x12\x13\x11")
+  expect main() == 0 and Fs.files["letter.txt"].contains("at 7:17 am Denver time")
+  expect Stdout.out.contains("Tuesday is the weekend in Denver")
+}
+
+test "a table with a mistake is refused" {
+  run_as_written()
+  Fs.write_file("table.txt", "covers 2027-01-01 2027-12-31\nplace Oslo\noffset 1")
+  Env.arguments = ["letter.txt", "--table", "table.txt"]
+  expect main() == 1 and Log.lines.any(line => line.contains("line 3 of the table"))
 }

@@ -13,8 +13,7 @@ pub fn show(app: App) {
     match (app.reading.value, app.current()) {
       (:unread(problem), _) => {
         ui.text(cards.problem_text(problem), style: Style { color: :red })
-        places = app.table.places.map(place => place.name).join(", ")
-        ui.text("The table has {places}.", style: Style { dim: true })
+        ui.text("The table has {app.table.place_names()}.", style: Style { dim: true })
       }
       (:read(_, _), none) => ui.text(hint, style: Style { dim: true })
       (:read(envelope, mentions), some(current)) => {

@@ -45,6 +45,8 @@ pub fn Table.find(self, name: Str) -> Frozen<Place>? {
   if found.size == 1 { found[0].place } else { none }
 }
 
+pub fn Table.place_names(self) -> Text { @places.map(place => place.name).join(", ") }
+
 // Returns the size of the longest name that `words` begin with, and all that it stands for.
 pub fn Table.name_at(self, words: [Token]) -> (Size, List<Named>)? {
   for size in reverse 1..=min(words.size, @longest_name) {

@@ -98,7 +98,7 @@ fn choice_dialog(edit app: App, selected: Size) {
   ui.dialog("choice", "Which do you mean?", width: :fixed(choice_width), gap: 1, () => {
     height = choices.sum(rows => rows.size)
     highlighted = ui.list("meanings", all.size, selected, height: :at_most(height), index => {
-      for row in choices[index] { ui.styled_text(row, wraps: false) }
+      for row in choices[index] { ui.styled_text(row) }
     })
 
     if highlighted != selected { app.mode = :choosing(highlighted) }
