@@ -111,8 +111,9 @@ fn read_year(edit words: Words) -> Year? {
   words.skip_abbreviation_dot()
   if not words.accept_joiner("-") { words.skip(", of") }
   if read_ahead(edit words, "year") is some(ahead) { return :years_ahead(ahead) }
+  if words.accept("'") { return :last_two_digits(try words.digits(2, 2)) }
   year = try words.digits(4, 4)
-  if words.runs_on() or year < 1000 { none } else { :full(year) }
+  if words.runs_on() or words.sees("hrs hours") or year < 1000 { none } else { :full(year) }
 }
 
 // Reads "last", "this" or "next" and then `unit`, as -1, 0 or 1.

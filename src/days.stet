@@ -92,6 +92,8 @@ const vague_patterns: List<Str> = [
   "the following|previous|same DAY",
   "the following|previous|next day",
   "the DAY after|before",
+  "DAY in MONTH",
+  "on a DAY",
   "DAY of the following|previous week",
   "DAY the week after",
   "first|second|third|fourth|last DAY of|in MONTH",
@@ -126,7 +128,11 @@ fn read_unshifted(edit words: Words) -> WrittenDay? {
   if words.attempt(read_weekday_and_date) is some(day) { return day }
   if words.attempt(read_in_week) is some(base) { return WrittenDay { base } }
   if words.attempt(read_which_weekday) is some((weekday, which)) {
-    return WrittenDay { base: :weekday(weekday, which) }
+    // "Tuesday week" is a week after Tuesday.
+    return WrittenDay {
+      base: :weekday(weekday, which),
+      shift: :days(if words.accept("week") { 7 } else { 0 }),
+    }
   }
 
   base = try read_dated(edit words)
@@ -173,6 +179,28 @@ fn read_weekday_after(edit words: Words) -> Weekday? {
 // Whether the weekday that was just read belongs to a date that follows it.
 fn is_before_date(words: Words) -> Bool {
   Words.new(words.tokens, words.at - 1).can_read(read_weekday_and_date)
+}
+
+// Reads the rest of a day that a time has split, as in "Tuesday at 4 pm on the 12th" and "12
+// January at 4 pm (Tuesday)".
+pub fn read_rest(edit words: Words, day: WrittenDay) -> WrittenDay? {
+  if day.shift != :days(0) or day.weekday is not none { return none }
+  is_bracketed = words.accept("(")
+  if not is_bracketed {
+    words.skip(",")
+    if not words.accept("on") and words.starts_line() { return none }
+  }
+
+  whole = match day.base {
+    :weekday(weekday, _) => WrittenDay { base: :date(try dates.read(edit words)), weekday }
+    :date(_) | :from_today(_) if is_bracketed => WrittenDay {
+      ..day,
+      weekday: try read_weekday(edit words),
+    }
+    else => return none
+  }
+
+  if is_bracketed and not words.accept(")") { none } else { whole }
 }
 
 // Tuesday of next week, Tuesday in two weeks, next week on Tuesday

@@ -111,3 +111,13 @@ test "a time in brackets is checked against the phrase" {
   expect meant("Tuesday at 4 pm (Tuesday 13 January at 7 am Denver time)")
     == ["2027-01-12 7:00 am, contradiction"]
 }
+
+test "a weekday is checked against its date across the time between them" {
+  text =
+    each("Tuesday at 4 pm on the 13th", "Tuesday 4pm, 13 January", "13 January at 4 pm (Tuesday)")
+  expect meant(text) == ["2027-01-13 7:00 am, contradiction", "2027-01-12 7:00 am"]
+}
+
+test "a bare hour before a day is a time after a word such as by" {
+  expect meant("It's due by 5 on Tuesday.") == ["2027-01-12 8:00 am", "2027-01-11 8:00 pm"]
+}

@@ -80,6 +80,10 @@ fn read_time_after(edit words: Words, day: Phrase, setting: Setting) -> Phrase? 
   var only_start = Words.new(words.tokens, words.at)
   timed =
     try read_time(edit words, Phrase { ..day, link: link else "at" }, link is not none, setting)
+  if words.attempt((edit rest) => read_rest_of_day(edit rest, timed, setting)) is some(whole) {
+    return whole
+  }
+
   if not sees_day_without_time(words, setting) { return timed }
 
   // In "Monday 9 am to 5 pm Friday" and "Monday until 4 pm Friday", the last time is Friday's.
@@ -90,6 +94,14 @@ fn read_time_after(edit words: Words, day: Phrase, setting: Setting) -> Phrase? 
   }
 
   if has_comma or timed.link != "at" { none } else { timed }
+}
+
+// A date that has a time of its own is another phrase.
+fn read_rest_of_day(edit words: Words, timed: Phrase, setting: Setting) -> Phrase? {
+  words.skip_abbreviation_dot()
+  day = try days.read_rest(edit words, try timed.day)
+  if sees_time(words, setting) { return none }
+  Phrase { ..timed, day, clock: timed.clock else read_clock(edit words, setting) }
 }
 
 // Reads one of `choices`, with the "about" of "at about".
@@ -118,13 +130,15 @@ fn read_clock(edit words: Words, setting: Setting) -> WrittenClock? {
 }
 
 fn read_time_first(edit words: Words, setting: Setting) -> Phrase? {
+  is_signaled = words.sees("by before after until till around", -1)
   link = read_link(edit words, "at from between")
   is_at = link is some(word) and word.starts_with("at")
 
-  // "From 2 to 4" is a time only if its day follows.
+  // "From 2 to 4" and "by 5" are times only if a day follows.
   var ahead = Words.new(words.tokens, words.at)
   is_sure = read_time(edit ahead, Phrase {}, is_at, setting) is not none
-  timed = try read_time(edit words, Phrase { link: link else "at" }, link is not none, setting)
+  allows_bare = is_signaled or link is not none
+  timed = try read_time(edit words, Phrase { link: link else "at" }, allows_bare, setting)
   if link is not none and not is_at and timed.time?.end is none { return none }
 
   day = words.attempt((edit rest) => read_day_after(edit rest, setting))
@@ -145,8 +159,12 @@ fn read_day_after(edit words: Words, setting: Setting) -> Phrase? {
 fn sees_day_without_time(words: Words, setting: Setting) -> Bool {
   var ahead = Words.new(words.tokens, words.at)
   if not ahead.accept("on") and ahead.starts_line() { return false }
-  if read_day(edit ahead) is none { return false }
+  read_day(edit ahead) is not none and not sees_time(ahead, setting)
+}
+
+fn sees_time(words: Words, setting: Setting) -> Bool {
+  var ahead = Words.new(words.tokens, words.at)
   ahead.skip(", - :")
   link = read_link(edit ahead, "at @ from between")
-  read_time(edit ahead, Phrase {}, link is not none, setting) is none
+  read_time(edit ahead, Phrase {}, link is not none, setting) is not none
 }

@@ -28,6 +28,8 @@ test "a day and a time join in either order" {
     "4 pm on Tuesday, Denver time",
     "at 9 this evening",
     "from 2 to 4 tomorrow",
+    "Tuesday week at 4pm",
+    "Jan 12 '28, 1600 hrs",
     "Tuesday\nat 4 pm",
   )
   some((phrase, words)) = read_text("{text}? Thanks.") else panic("no phrase")
@@ -49,6 +51,7 @@ test "a phrase stops before what belongs to another" {
     ("3 pm\n- 4 pm", "3 pm"),
     ("Tuesday at 4 stores", "Tuesday"),
     ("4 pm in Denver", "4 pm"),
+    ("Tuesday at 4 pm, 13 January at 5 pm", "Tuesday at 4 pm"),
   )
   expect read_text(text)?.1 == words
 }

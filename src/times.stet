@@ -57,7 +57,7 @@ fn is_time(time: WrittenTime, after: Words, allows_bare: Bool, is_more: fn(Words
   (is_signaled and (not after.sees_noun() or is_more(after))) or after.can_read(read_part)
 }
 
-// half past four, a quarter to 5 pm, 20 minutes past nine
+// half past four, half four, a quarter to 5 pm, 20 minutes past nine
 fn read_from_hour(edit words: Words) -> Face? {
   var is_spelled = true
   minutes = if words.accept("half") {
@@ -75,8 +75,9 @@ fn read_from_hour(edit words: Words) -> Face? {
 
   is_spelled = words.accept("minutes") or is_spelled
   is_before = is_spelled and words.accept("to")
-  if minutes > 59 or not (is_before or words.accept("past")) { return none }
-  is_sure = not is_before or words.sees("quarter", -2)
+  is_after = not is_before and (words.accept("past") or words.sees("half", -1))
+  if minutes > 59 or not (is_before or is_after) { return none }
+  is_sure = words.sees("past", -1) or words.sees("quarter", -2)
 
   face = try read_face(edit words)
   if face.minutes != 0 { return none }
@@ -100,17 +101,11 @@ pub fn read_face(edit words: Words) -> Face? {
   }
 
   has_leading_zero = words.peek() is some(token) and token.text.starts_with("0")
-  hour = try (words.digits(1, 2) else words.number_word())
-  has_colon = words.sees(":")
-  has_minutes = words.accept_joiner(": .")
-  minutes = if has_minutes { try words.digits(2, 2) } else { 0 }
-  if has_minutes and words.is_joined(1) { _ = words.accept_all(": 00") }
-  is_on_the_hour = words.accept_all("o ' clock")
+  (hour, minutes, is_clear) = try read_numbers(edit words)
   half = read_half(edit words)
   if minutes > 59 or hour * 60 + minutes > minutes_per_day { return none }
   if words.runs_on() and not words.sees("z utc gmt") { return none }
 
-  is_clear = (has_minutes and has_colon) or is_on_the_hour
   style: Style = match half {
     some(:am) if hour == 12 and minutes == 0 => :midnight
     some(stated) if 1 <= hour <= 12 => stated
@@ -121,6 +116,35 @@ pub fn read_face(edit words: Words) -> Face? {
   }
 
   Face { hour, minutes, style }
+}
+
+// Reads the hour and the minutes, and says whether they're plainly a time.
+fn read_numbers(edit words: Words) -> (Int, Int, Bool)? {
+  if words.digits(3, 4) is some(both) {
+    if not (words.accept("hrs") or words.can_read(read_half)) { return none }
+    return (both / 100, both % 100, true)
+  }
+
+  hour = try (words.digits(1, 2) else words.number_word())
+  is_clear = words.sees(": h")
+  if words.accept_joiner(": . h") {
+    minutes = try words.digits(2, 2)
+    if words.is_joined(1) { _ = words.accept_all(": 00") }
+    return (hour, minutes, is_clear)
+  }
+
+  if words.accept_all("o ' clock") { return (hour, 0, true) }
+  (hour, words.attempt(read_minutes_apart) else 0, false)
+}
+
+// The minutes of "four thirty" and "4 30 pm".
+fn read_minutes_apart(edit words: Words) -> Int? {
+  if words.accept("fifteen") { return 15 }
+  if words.accept("thirty") { return 30 }
+  if words.accept_all("forty - five") or words.accept_all("forty five") { return 45 }
+  if words.starts_line() { return none }
+  minutes = try words.digits(2, 2)
+  if words.can_read(read_half) { minutes } else { none }
 }
 
 fn read_half(edit words: Words) -> Style? {

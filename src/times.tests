@@ -22,6 +22,12 @@ test "a time that has one meaning" {
     "say 16:30",
     "at 16:30:00",
     "at 16.30",
+    "say 16h30",
+    "say 1630 hrs",
+    "say 430pm",
+    "at 4 30 pm",
+    "say four thirty pm",
+    "at half four pm",
     "at 16:30 pm",
     "say half past four in the afternoon",
     "at 30 minutes to 5 pm",
@@ -76,6 +82,8 @@ test "other numbers aren't times" {
     "say 2-4",
     "say five to ten people",
     "at 4th",
+    "at 1600",
+    "say half 4",
     "at 16:00:30",
   )
   expect meant(text) == "not a time"
