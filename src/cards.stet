@@ -110,6 +110,7 @@ fn warning_text(warning: Warning) -> Text {
     :out_of_season(place, offset) => "{place} isn't on {offset_text(offset)} at that time."
     :weekend(place, day) => "{weekday_of(day).title} is the weekend in {place}."
     :unknown_place(name) => "{name} isn't in the table, so this wasn't read on its clock."
+    :day_guessed => "No day is given with this time, so check the date."
     :echo_differs => "The time in brackets is a different one."
   }
 }

@@ -134,6 +134,7 @@ fn read_unknown(edit words: Words) -> Text? {
   first = try words.peek()
   start = words.at
   if first.is_all_capitals
+      and words.sees_noun()
       and 3 <= first.text.size <= 5
       and (first.text.ends_with("t") or first.text == "msk") {
     words.advance()

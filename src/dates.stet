@@ -146,11 +146,52 @@ fn is_name(text: Str, name: Str) -> Bool {
 
 fn sees_verb(words: Words) -> Bool { words.sees("may march mar") and not words.is_capitalized() }
 
+// A month or a year that's named somewhere in a sentence.
+pub type Hint = month(Int) | months_ahead(Int) | year(Year)
+
+pub fn read_hint(edit words: Words) -> Hint? {
+  if read_ahead(edit words, "month") is some(ahead) { return :months_ahead(ahead) }
+  if read_ahead(edit words, "year") is some(ahead) { return :year(:years_ahead(ahead)) }
+  if words.sees_kind(:number) and not words.is_inside_something() {
+    year = try words.digits(4, 4)
+    return if 1900 <= year < 2100 and not words.runs_on() { :year(:full(year)) } else { none }
+  }
+
+  if sees_verb(words) or (words.sees("may") and words.sees("i we", 1)) { return none }
+  :month(try read_month(edit words))
+}
+
 // What a date is read against. A sentence in the past tense may mean a day that's gone.
-pub data Context { today: Day, is_past_tense: Bool, weekday: calendar.Weekday? = none }
+pub data Context {
+  today: Day,
+  is_past_tense: Bool,
+  weekday: calendar.Weekday? = none,
+  hints: List<Hint> = [],
+}
 
 // Returns each day that the date may mean. There are none if no calendar has it.
 pub fn WrittenDate.days(self, context: Context) -> List<Day> {
+  var found = @days_as_written(context)
+  for hint in context.hints {
+    filled = @with_hint(hint) else continue
+    for day in filled.days_as_written(context) { found.push_unique(day) }
+  }
+
+  found
+}
+
+// Returns none unless the hint gives what the date leaves out, as in "the 12th or 13th of
+// February".
+fn WrittenDate.with_hint(self, hint: Hint) -> WrittenDate? {
+  match (self, hint) {
+    (:in_month(day, none), :month(month)) => :in_year([MonthAndDay { month, day }], :unstated)
+    (:in_month(day, none), :months_ahead(ahead)) => :in_month(day, ahead)
+    (:in_year(orders, :unstated), :year(year)) => :in_year(orders, year)
+    else => none
+  }
+}
+
+fn WrittenDate.days_as_written(self, context: Context) -> List<Day> {
   today = calendar.date_of(context.today)
   match self {
     :in_year(orders, year) => orders.flat_map(order => {

@@ -8,6 +8,7 @@ pub data Context {
   working_weeks: List<List<Weekday>>,  // The writer's and the reader's.
   is_past_tense: Bool = false,
   weeks_mentioned: List<Int> = [],  // "Next week" elsewhere in the sentence is 1.
+  hints: List<dates.Hint> = [],
 }
 
 // A date, and the weekday that the writer wrongly gave it.
@@ -55,6 +56,7 @@ fn base_days(written: WrittenDay, context: Context) -> List<Int> {
         today: context.today,
         is_past_tense: context.is_past_tense,
         weekday: written.weekday,
+        hints: context.hints,
       }
 
       date.days(date_context).map(day => Int(day))

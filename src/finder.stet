@@ -1,5 +1,6 @@
 // Finds the phrases in a text, and what the words around each one may add to its meaning.
 import ./clocks { Clock }
+import ./dates
 import ./days { WrittenDay }
 import ./phrases { Phrase, Setting }
 import ./tokens
@@ -9,6 +10,7 @@ import ./words { Words }
 pub data Sentence {
   is_past_tense: Bool = false,
   weeks_mentioned: List<Int> = [],
+  hints: List<dates.Hint> = [],
   clocks_mentioned: List<Clock> = [],
   unknown_place: Text? = none,
 }
@@ -23,6 +25,7 @@ pub data Found {
   echo: Phrase?,
   sentence: Frozen<Sentence>,
   days: List<DayInSentence>,  // The phrase's own day, or those that it may borrow.
+  is_day_guessed: Bool,       // It has no day, and isn't listed with one.
 }
 
 // A phrase whose sentence is still being read.
@@ -36,7 +39,7 @@ type Pending {
 
 const past_tense_words = """
   arrived called came did discussed got had happened met said saw sent shipped signed since spoke
-  talked thank thanks told was went were wrote
+  talked told was went were wrote
   """
 
 const list_words = "and or either to until till , - : / ( ) * •"
@@ -56,13 +59,15 @@ pub fn find(text: Str, setting: Setting) -> List<Found> {
       }
 
       next = next_with_day[index].map(at => pending[at])
+      is_last_listed = last_run == each.run
       found.push(Found {
         start: each.start,
         end: each.end,
         phrase: each.phrase,
         echo: each.echo,
         sentence,
-        days: days_for(each, last_day, last_run == each.run, next, sentence),
+        days: days_for(each, last_day, is_last_listed, next, sentence),
+        is_day_guessed: not is_last_listed and next?.run != each.run,
       })
     }
   }
@@ -109,6 +114,7 @@ fn days_for(
 
 fn read_sentence(edit words: Words, setting: Setting) -> (List<Pending>, Sentence) {
   var pending = List<Pending>(), sentence = Sentence {}, run = 0
+  first = words.at
   while words.peek() is some(token) {
     if words.attempt((edit rest) => phrases.read(edit rest, setting)) is some(phrase) {
       echo = words.attempt((edit rest) => {
@@ -129,13 +135,20 @@ fn read_sentence(edit words: Words, setting: Setting) -> (List<Pending>, Sentenc
     if is_last { break }
   }
 
+  // One date's month or year may be meant for another, so these are sought inside phrases too.
+  for at in first..words.at {
+    var from_here = Words.new(words.tokens, at)
+    if dates.read_hint(edit from_here) is some(hint) { sentence.hints.push_unique(hint) }
+  }
+
   (pending, sentence)
 }
 
 // Notes what the next word says about the phrases around it.
 fn Sentence.note_word(edit self, words: Words, setting: Setting) {
   if not words.sees_kind(:word) { return }
-  if words.sees(past_tense_words) { @is_past_tense = true }
+  is_thanking = words.sees("for") and (words.sees("thanks", -1) or words.sees("thank", -2))
+  if is_thanking or words.sees(past_tense_words) { @is_past_tense = true }
 
   var week = Words.new(words.tokens, words.at)
   if days.read_week(edit week) is some(ahead) { @weeks_mentioned.push_unique(ahead) }
@@ -147,11 +160,19 @@ fn Sentence.note_word(edit self, words: Words, setting: Setting) {
   if clock is :known(_) and (is_sure or words.is_capitalized()) and not is_idiom { @mention(clock) }
 }
 
-// Notes a name that the table doesn't have, as in "4 pm in Lisbon".
+// Notes what may say whose clock the time before it is on: "for you", "in Lisbon" or "Lisbon."
 fn Sentence.note_place_after(edit self, words: Words, setting: Setting) {
-  if not (words.sees("in") and words.is_capitalized(1)) { return }
-  name = words.tokens[words.at + 1..]
-  if setting.table.name_at(name) is none { @unknown_place = name[0].written }
+  if words.sees("for") and words.sees("you", 1) {
+    @mention(:known([:place(setting.parties.reader)]))
+  }
+
+  ahead = if words.sees("in") { 1 } else { 0 }
+  if not words.is_capitalized(ahead) { return }
+  if ahead == 0 and (words.starts_line() or words.sees_kind(:word, 1)) { return }
+  name = Words.new(words.tokens, words.at + ahead)
+  if setting.table.name_at(name.tokens[name.at..]) is none and not name.can_read(days.read) {
+    @unknown_place = name.tokens[name.at].written
+  }
 }
 
 fn Sentence.mention(edit self, clock: clocks.WrittenClock) {

@@ -21,6 +21,7 @@ pub type Warning =
   | out_of_season(Text, Offset)
   | weekend(Text, Day)
   | unknown_place(Text)
+  | day_guessed
   | echo_differs
 
 pub data Meaning {
@@ -49,6 +50,10 @@ pub fn of(found: Found, envelope: Envelope) -> List<Meaning> {
   }
 
   var meanings = timed(found.phrase, days, clocks_of(found, envelope.parties), envelope.parties)
+  if found.is_day_guessed {
+    for edit meaning in meanings { meaning.warnings.push(:day_guessed) }
+  }
+
   if found.phrase.clock is none and found.sentence.unknown_place is some(name) {
     for edit meaning in meanings { meaning.warnings.push(:unknown_place(name)) }
   }
@@ -66,6 +71,7 @@ fn days_of(written: [DayInSentence], envelope: Envelope) -> List<DayMeaning> {
     working_weeks: [copy envelope.parties.writer.workdays, copy envelope.parties.reader.workdays],
     is_past_tense: each.sentence.is_past_tense,
     weeks_mentioned: each.sentence.weeks_mentioned,
+    hints: each.sentence.hints,
   }))
 }
 

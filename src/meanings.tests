@@ -34,6 +34,7 @@ fn warning_name(warning: Warning) -> Text {
     :out_of_season(place, _) => "out of season in {place}"
     :weekend(place, _) => "weekend in {place}"
     :unknown_place(name) => "unknown {name}"
+    :day_guessed => "day guessed"
     :echo_differs => "echo differs"
   }
 }
@@ -120,4 +121,30 @@ test "a weekday is checked against its date across the time between them" {
 
 test "a bare hour before a day is a time after a word such as by" {
   expect meant("It's due by 5 on Tuesday.") == ["2027-01-12 8:00 am", "2027-01-11 8:00 pm"]
+}
+
+test "a month or a year elsewhere in the sentence is offered too" {
+  expect meant(each("the 12th or 15th of April", "In April, on the 12th"))
+    == ["2027-01-12", "2027-04-12"]
+  expect meant("Next month, on the 9th")[1] == "2027-02-09"
+  expect meant(each("In 2028 we meet on 12 January", "Next year, on 12 January"))
+    == ["2027-01-12", "2028-01-12"]
+  expect meant("May I call on the 12th?") == ["2027-01-12"]
+}
+
+test "a sentence about the past offers the day that's gone" {
+  expect meant(each("We spoke on Monday.", "Thanks for the call on Monday."))
+    == ["2027-01-11", "2027-01-04"]
+}
+
+test "a time with no day says that its date is a guess" {
+  expect meant("4 pm on Christmas Day") == ["2027-01-07 7:00 am, day guessed"]
+  expect meant("4 pm or 5 pm today") == ["2027-01-07 7:00 am"]
+}
+
+test "the words after a time may put it on another clock" {
+  expect meant("Tuesday at 4 pm for you") == ["2027-01-12 7:00 am", "2027-01-12 4:00 pm"]
+  expect meant("Tuesday at 4 pm Lisbon.") == ["2027-01-12 7:00 am, unknown Lisbon"]
+  expect meant(each("Tuesday at 4 pm\nThanks,", "TUESDAY AT 4 PM BUT NOT LATER"))
+    == ["2027-01-12 7:00 am"]
 }
