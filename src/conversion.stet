@@ -65,10 +65,6 @@ fn local_at(place: Place, instant: Int) -> Local {
   }
 }
 
-pub fn Conversion.sides(self) -> List<Local> {
-  if @writer == @reader { [@writer] } else { [@writer, @reader] }
-}
-
 // Returns when the writer's day begins and ends, or none if the table doesn't reach it.
 pub fn bounds_of(day: Day, parties: Parties) -> (Conversion, Conversion)? {
   (start_of(day, parties), start_of(day + 1, parties)) catch NotCovered(_) { none }

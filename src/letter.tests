@@ -1,3 +1,4 @@
+import tzdata
 import ./samples
 
 fn read_text(text: Str) -> Reading { read(text, places.built_in()) }
@@ -51,5 +52,54 @@ test "any mix of a phrase's words is read, and its phrases don't overlap" (
     expect end <= mention.start < mention.end
     expect mention.outcome is not :meanings([])
     end = mention.end
+  }
+}
+
+const zones: List<(Str, Str)> = [
+  ("Tel Aviv", "Asia/Jerusalem"),
+  ("Denver", "America/Denver"),
+  ("Adelaide", "Australia/Adelaide"),
+  ("St. John's", "America/St_Johns"),
+  ("Santiago", "America/Santiago"),
+  ("Cairo", "Africa/Cairo"),
+]
+
+// The library's zones share nothing with the program's table or its arithmetic.
+test "a written time reaches the reader as the library says, near any change and far from one" (
+  pair: (u8, u8),
+  start_day: u16,
+  minutes: i16,
+) {
+  (writer, writer_zone) = zones[pair.0 % zones.size]
+  (reader, reader_zone) = zones[pair.1 % zones.size]
+  (some(from), some(to)) =
+    (tzdata.load(writer_zone), tzdata.load(reader_zone)) else panic("no zone")
+  start = calendar.date_of(20_500 + start_day % 3000).start_of_day()
+  change = from.next_change(start) else panic("no change")
+  written = from.to_local(change).plus(1m * minutes) else panic("no time")
+  (instants, flag) = match from.to_moment(written) {
+    :unique(only) => (List.filled(1, only), "")
+    :ambiguous(first, second) => ([first, second][..].map(each => each), "repeated")
+    :skipped(first, second) => ([second, first][..].map(each => each), "skipped")
+  }
+
+  time = "{written.time.hour.zero_pad(2)}:{written.time.minute.zero_pad(2)}"
+  half = if written.time.hour < 12 { "am" } else { "pm" }
+  words = if 10 <= written.time.hour <= 12 { "{time} {half}" } else { time }
+  text = "From: {writer}\nTo: {reader}\nDate: 2027-01-07\nShall we say {written.date} at {words}?"
+  :read(_, [mention]) = read_text(text) else panic("no phrase")
+  :meanings(all) = mention.outcome else panic("no meanings")
+  expect all.size == instants.size
+  for index, meaning in all {
+    :at(at) = meaning.when else panic("not a time")
+    expected = to.to_local(instants[index])
+    expect calendar.date_of(at.reader.day) == expected.date
+    expect at.reader.minute == expected.time.hour * 60 + expected.time.minute
+    expect meaning.warnings.any(each => each is :skipped(..)) == (flag == "skipped")
+    expect meaning.warnings.has(:repeated(writer)) == (flag == "repeated")
+
+    weekend = if reader is "Tel Aviv" | "Cairo" { [5, 6] } else { [6, 7] }
+    expect meaning.warnings.has(:weekend(reader, at.reader.day))
+      == weekend.has(expected.date.weekday())
   }
 }

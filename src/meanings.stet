@@ -149,7 +149,27 @@ fn on_clock(day: DayMeaning, span: Span, clock: Clock, parties: Parties) -> List
   meanings
 }
 
+spec fn is_warned_of(side: conversion.Local, warnings: [Warning]) -> Bool {
+  (not side.is_weekend or warnings.has(:weekend(side.place, side.day)))
+    and (not side.is_repeated or warnings.has(:repeated(side.place)))
+}
+
 fn meaning_at(day: DayMeaning, clock: Clock, start: Fix, end: Fix?, parties: Parties) -> Meaning {
+  claim if succeeds {
+    (result.when is :at(first) | :stretch(first, _))
+      and first.instant == start.instant
+      and is_warned_of(first.writer, result.warnings)
+      and is_warned_of(first.reader, result.warnings)
+  }
+
+  claim if succeeds and day.contradiction is some(wrong) {
+    result.warnings.has(:contradiction(wrong))
+  }
+
+  claim if succeeds and start.oddity is some(:skipped(place, jump)) {
+    result.warnings.has(:skipped(place.name, jump))
+  }
+
   var warnings = warnings_for(day)
   for oddity in [start.oddity, end?.oddity].filter_map(each => each) {
     warnings.push_unique(warning_of(oddity))
@@ -176,13 +196,13 @@ fn warning_of(oddity: Oddity) -> Warning {
 }
 
 fn warn_of_repeats(edit warnings: List<Warning>, at: Conversion) {
-  for side in at.sides() {
+  for side in [at.writer, at.reader] {
     if side.is_repeated { warnings.push_unique(:repeated(side.place)) }
   }
 }
 
 fn warn_of_weekends(edit warnings: List<Warning>, at: Conversion) {
-  for side in at.sides() {
+  for side in [at.writer, at.reader] {
     if side.is_weekend { warnings.push_unique(:weekend(side.place, side.day)) }
   }
 }

@@ -51,3 +51,7 @@ IN_FULL = (
 )
 
 assert edit("Dear Dana,", "\rIs next Tuesday at 4 pm good?" + REWRITE) == f"Dear Dana,\nIs {IN_FULL} good?"
+
+# A letter of a megabyte, far longer than anyone's, with 15,000 phrases.
+LONG = ("Thank you for the notes. " * 7 + "Is 3/4 at 9 good, or Monday, or 2-4 pm?\n\n") * 5000
+assert edit(LONG + "Or next Tuesday at 4 pm", REWRITE) == f"{LONG}Or {IN_FULL}"
