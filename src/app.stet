@@ -90,9 +90,9 @@ pub fn App.rewrite_as(edit self, when: When) {
   }
 
   others = @meanings_outside(mention.start, mention.end)
-  @editor.end_undo_step()
-  _ = @editor.replace(mention.start, mention.end, words)
-  @editor.end_undo_step()
+
+  // `Editor.replace` would move the phrase's end if an invisible joiner followed it.
+  @editor.set_text(@read_text[..mention.start] + words, @read_text[mention.end..])
   @refresh()
 
   // Another phrase may have taken its day or its clock from this one.

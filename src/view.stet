@@ -107,7 +107,7 @@ fn choice_dialog(edit app: App, selected: Size) {
     }
 
     if ui.is_pressed(:enter) { chosen = highlighted }
-    if ui.is_pressed(:escape) or ui.is_pressed(:char('c'), mods: :ctrl) { app.mode = :typing }
+    if is_going_back() { app.mode = :typing }
     ui.label("Press its number, or use the arrows and Enter. Esc goes back.", style: Style {
       dim: true,
     })
@@ -128,7 +128,12 @@ fn quit_dialog(edit app: App) {
       ui.quit()
     }
 
-    if ui.is_pressed(:escape, help: "go back") { app.mode = :typing }
+    if is_going_back() { app.mode = :typing }
     ui.key_help()
   })
+}
+
+// Left to itself, Ctrl-C would end the program with the dialog's question unanswered.
+fn is_going_back() -> Bool {
+  ui.is_pressed(:escape, help: "go back") or ui.is_pressed(:char('c'), mods: :ctrl)
 }

@@ -29,9 +29,9 @@ test "a long letter shows the lines on both sides of the cursor" {
   expect not screen.contains("line 99.")
 }
 
-test "Esc goes back from the question about quitting" {
+test "Esc or Ctrl-C goes back from the question about quitting" {
   expect after_keys("", "a\x11").1.contains("Save the letter before quitting?")
-  expect after_keys("", "a\x11\x1bb").0 == "ab"
+  expect after_keys("", "a\x11" + each("\x1b", "\x03") + "b").0 == "ab"
 }
 
 fn screen_for(body: Str) -> Text { after_keys(body, "").1 }
@@ -125,4 +125,9 @@ const key_choices: List<Str> = [
 test "no keys on any size of screen make it panic" (keys: List<u8>, columns: u8, rows: u8) {
   typed = keys.first_items(20).map(key => key_choices[key % key_choices.size]).join("")
   _ = after_keys("", typed, (Int(columns), Int(rows % 40)))
+}
+
+test "a rewrite leaves every other byte as it was" {
+  (before, after) = each(("a\r\n\t", "\r\nb\r\n"), ("שלום ", "\u{200d}\x07 日本"))
+  expect after_keys("{before}tomorrow{after}", rewrite).0 == "{before}Friday 8 January 2027{after}"
 }
