@@ -16,3 +16,38 @@
 5. I'm warned when a meeting is on my weekend or my reader's, each by our own calendar.
 6. A rewrite changes only that phrase, and what it writes has just the meaning that I chose.
 7. What I typed isn't lost unless I say to discard it.
+
+## Other rules
+- "Next Tuesday" has one meaning only if a whole Saturday and Sunday come first. Otherwise it's also
+  the Tuesday after. "Last Tuesday" is the mirror of that.
+- A plain weekday is the coming one. On that weekday itself, it's today or in a week. "This Tuesday"
+  may also be one that has gone by this week.
+- "Tuesday next week" is offered for weeks that start on Monday and on Sunday.
+- A date with no year or month is the coming one, and also the one just gone if that's nearer. A
+  weekday that fits the nearer one rules out the other.
+- A sentence with a common past-tense word, such as "was" or "spoke", also offers the day just gone.
+- A week, month, year or place that's named elsewhere in the sentence is also offered for a phrase
+  that leaves its own out.
+- "3/4" is offered in both orders, wherever the parties are. A two-digit year is the one within 50 years.
+- A contradiction is offered by its date, with the warning, and as the nearest day with that weekday.
+- Working days are counted by each party's working week. Public holidays aren't known.
+- A time with no am or pm is offered in both halves of the day, unless it has a leading zero or a
+  part of the day such as "morning". Midnight and 12 am are offered at both ends of the day.
+- A stretch that leaves out an am or pm lasts at most 12 hours, unless it has a 24-hour time and stays
+  in one day.
+- A time with no day takes the day that it's listed with. Otherwise it's flagged, and offered on the
+  last day mentioned, the next one in its sentence and the letter's date.
+- An abbreviation is offered for every place that uses it. Out of season, as EST is in July, it's
+  offered both as that offset and as the place's clock.
+- A skipped time is offered by the offsets before and after the change.
+- A time in brackets with its own clock, right after a phrase, is checked against it, and is replaced
+  with it by a rewrite.
+- If any meaning of a phrase can't be worked out, none is shown. Phrases such as "every Tuesday" and "the
+  following day" are flagged, and not guessed.
+- A day with no time is shown as the hours that the writer's day spans for the reader. It's warned of if
+  that date is a weekend for either, and is rewritten as one date.
+- A rewrite gives the writer's time and then the reader's, even if the phrase named a third clock. It
+  writes "noon" and "00:30" in place of 12:00 pm and 12:30 am, and adds the offset to a repeated time.
+- A letter keeps its Date: line when it's opened again on a later day.
+- A signal or a closed terminal saves unsaved work to the letter's file, or prints it if that fails.
+- A save replaces the file, even if another program has changed it since.
