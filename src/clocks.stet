@@ -166,7 +166,7 @@ pub data NotCovered {}
 
 // Returns the instants that `wall` may mean on this place's clock.
 pub fn on_clock_of(place: Frozen<Place>, wall: Int) -> List<Fix> {
-  claim fails == not place.timeline.reaches(wall)
+  claim succeeds == (place.timeline.start() + 1440 <= wall < place.timeline.end() - 1440)
   claim if succeeds { result.size > 0 }
 
   // Every instant at which the clock shows that time is offered.
