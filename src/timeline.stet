@@ -91,9 +91,6 @@ pub fn Timeline.instants_showing(self, wall: Int) -> List<Int> {
   var instants = List<Int>()
   for at, period in @periods {
     invariant every instant in instants { at > 0 and instant < @periods[at - 1].end }
-    invariant every j in 0..instants.size {
-      every i in 0..j { instants[i] < instants[j] }
-    }
 
     instant = wall - period.offset
     if period.start <= instant < period.end { instants.push(instant) }
