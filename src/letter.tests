@@ -18,6 +18,7 @@ test "nothing is read without a whole header" {
   expect read_text("") == :unread(:missing(:from))
   expect read_text("From: Paris\nTo: Oslo") == :unread(:unknown_place(:to, "Oslo"))
   expect read_text("From: Paris\nTo: Tokyo\nTo: Seoul") == :unread(:repeated(:to))
+  expect read_text("From: Paris\nTo: Tokyo\nDate: 2027-01-07\nto:") == :unread(:repeated(:to))
   expect read_text("From: Paris\nTo: Tokyo\nDate: 3/4/2027") == :unread(:bad_date)
 }
 
@@ -41,7 +42,7 @@ test "any mix of a phrase's words is read, and its phrases don't overlap" (
 ) {
   all = vocabulary.words().list()
   date = calendar.date_of(if is_covered { 20_825 } else { today })
-  var text = "From: Tel Aviv\nTo: Denver\nDate: {date}\n"
+  var text = "From: Tel Aviv\nTo: Denver\nDate: {date}\n\n"
   for (choice, has_space) in choices {
     text.add(all[choice % all.size] + if has_space { " " } else { "" })
   }
