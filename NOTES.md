@@ -1,11 +1,7 @@
 # Notes
 
 ## Open questions about the spec
-- The spec speaks of a supplied table, and none came with it. So the program has one built in, and
-  takes another in the same format.
-- The spec doesn't say whose clock a plain "4 pm" is on. It's taken as the writer's.
-- A message has a date but no time of day. So "tomorrow" counts from that date even in "tomorrow at
-  9 am your time", and "in two hours" isn't read.
+None.
 
 ## Rules that must always hold
 1. The two times that I'm shown are the same minute, by the offsets in force on the day I mentioned.
@@ -18,6 +14,9 @@
 7. What I typed isn't lost unless I say to discard it.
 
 ## Other rules
+- A time with no hint of a clock is on the writer's.
+- A letter has a date but no time of day. So "tomorrow" counts from that date even in "tomorrow at
+  9 am your time", and "in two hours" isn't read.
 - "Next Tuesday" has one meaning only if a whole Saturday and Sunday come first. Otherwise it's also
   the Tuesday after. "Last Tuesday" is the mirror of that.
 - A plain weekday is the coming one. On that weekday itself, it's today or in a week. "This Tuesday"
