@@ -2,6 +2,7 @@
 // dated Thursday 7 January 2027.
 import ./app { App }
 import ./cards
+import ./meanings { Meaning }
 import ./places
 
 const header = "From: Tel Aviv\nTo: Denver\nDate: 2027-01-07\n\n"
@@ -34,6 +35,25 @@ fn rewritten(body: Str, phrase: Size = 0, choice: Size? = none) -> Text {
 
   app.editor.text().trim_prefix(header)
 }
+
+fn meanings_in(body: Str, phrase: Size = 0) -> List<Meaning> {
+  app = open(body)
+  :meanings(all) = app.mentions()[phrase].outcome else panic("no meanings in {body}")
+  all
+}
+
+// Whether both have the same times, with the same warnings, in any order.
+fn are_alike(these: [Meaning], those: [Meaning]) -> Bool {
+  these.all(each => is_among(each, those)) and those.all(each => is_among(each, these))
+}
+
+fn is_among(meaning: Meaning, all: [Meaning]) -> Bool {
+  same = all.filter(other => other.when == meaning.when)
+  not same.is_empty()
+    and meaning.warnings.all(warning => same.any(other => other.warnings.has(warning)))
+}
+
+fn pick(choices: [Str], drawn: u8) -> Str { choices[drawn % choices.size] }
 
 const monday_at_ten =
   "Tel Aviv Mon 11 Jan 2027 10:00 am UTC+2 | Denver Mon 11 Jan 2027 1:00 am UTC-7"
@@ -69,4 +89,64 @@ test "a stated clock reaches earlier paragraphs, and only the times that name no
   expect shown(unknown)
     == ["{monday_at_ten} | Lisbon time isn't in the table, so this wasn't read on its clock."]
   expect shown(unknown, 1) == [tuesday]
+}
+
+const statements: List<Str> = [
+  "All times are #.",
+  "All times #.",
+  "(all times: #)",
+  "Note that the times are in #, as usual.",
+  "The times below are #!",
+  "Times above use #.",
+  "I've used # for all times.",
+]
+
+const clock_names: List<Str> = [
+  "Mountain",
+  "Denver time",
+  "MT",
+  "EST",
+  "IST",
+  "UTC+5:30",
+  "your time",
+  "my time",
+  "New York time",
+  "Central European Time",
+  "Mountain Standard Time",
+]
+
+const days: List<Str> = [
+  "Monday", "tomorrow", "next Sunday", "3/4", "Tuesday 13 January", "14 March", "26 March",
+  "31 October 2027", "7 November 2027",
+]
+
+const times: List<Str> = [
+  "at 10 am", "at 4", "at 1:30 am", "at 2:30 am", "at midnight", "from 8 am to 10 am",
+  "before 16:00",
+]
+
+test "a time means what it would with no clock, and with each stated clock written beside it" (
+  drawn: (u8, u8),
+  wordings: List<(u8, u8, Bool)>,
+) {
+  time = "{pick(days, drawn.0)} {pick(times, drawn.1)}"
+  var body = "How about {time}? Or 1 June at noon London time?", expected = meanings_in(body)
+  named = meanings_in(body, 1)
+  for (statement, name, is_above) in wordings.first_items(2) {
+    clock = pick(clock_names, name)
+    sentence = pick(statements, statement).replace("#", clock)
+    body = if is_above { "{sentence}\n\n{body}" } else { "{body}\n\n{sentence}" }
+    expected.append(meanings_in("{time} {clock}"))
+  }
+
+  expect are_alike(meanings_in(body), expected)
+  expect meanings_in(body, 1) == named
+}
+
+test "however a clock that isn't in the table is stated, a time says so" (drawn: (u8, u8, u8, u8)) {
+  clock = pick(["Lisbon time", "HKT", "Buenos Aires time", "their time"], drawn.0)
+  time = "{pick(days, drawn.1)} {pick(times, drawn.2)}"
+  all = meanings_in("{time}. {pick(statements, drawn.3).replace("#", clock)}")
+  expect all.map(meaning => meaning.when) == meanings_in(time).map(meaning => meaning.when)
+  expect all.all(meaning => meaning.warnings.has(:unknown_place(clock)))
 }
