@@ -38,6 +38,7 @@ None.
   last day mentioned, the next one in its sentence and the letter's date.
 - An abbreviation is offered for every place that uses it. Out of season, as EST is in July, it's
   offered both as that offset and as the place's clock.
+- "All times are local" and "all times are yours" offer the reader's clock.
 - A skipped time is offered by the offsets before and after the change.
 - A time in brackets with its own clock, right after a phrase, is checked against it, and is replaced
   with it by a rewrite.

@@ -14,8 +14,10 @@ pub type Clock =
   | pinned(Frozen<Place>, Offset)       // "Denver time, UTC-7"
   | fixed(Offset)
 
-// It's `unknown` if it's plainly a clock's name, and the table doesn't have it.
-pub type WrittenClock = known(List<Clock>) | unknown(Text)
+pub type WrittenClock =
+  | known(List<Clock>)
+  | doubtful(List<Clock>)  // The words may not name a clock at all, so the writer's is among these.
+  | unknown(Text)          // It's plainly a clock's name, and the table doesn't have it.
 
 // Reads the clock that follows a time, with any comma or brackets.
 pub fn read(edit words: Words, table: Table, parties: Parties) -> WrittenClock? {
@@ -31,7 +33,11 @@ pub fn read(edit words: Words, table: Table, parties: Parties) -> WrittenClock? 
 
   // "At 4 pm Denver will call" needn't be about Denver's clock.
   goes_on = words.sees_kind(:word) and not words.sees("and if next on or this today tomorrow")
-  if goes_on and clock is :known(found) { :known(found + [:place(parties.writer)]) } else { clock }
+  if goes_on and clock is :known(found) {
+    :doubtful(found + [:place(parties.writer)])
+  } else {
+    clock
+  }
 }
 
 // Reads a clock's name, and says whether it can be nothing else, as "Denver time" can and "Denver"
@@ -135,6 +141,7 @@ fn read_unknown(edit words: Words) -> Text? {
   start = words.at
   if first.is_all_capitals
       and words.sees_noun()
+      and not words.sees("first just last might must not out start")
       and 3 <= first.text.size <= 5
       and (first.text.ends_with("t") or first.text == "msk") {
     words.advance()

@@ -8,7 +8,8 @@ fn read_text(text: Str) -> WrittenClock? {
 
 // Returns each offset from UTC that the time may be read by, with a ! if it's flagged.
 fn offsets(clock: Str, time: Str = "2027-01-12 16:00") -> Text {
-  some(:known(found)) = read_text(clock) else panic("{clock} isn't a known clock")
+  some(:known(found) | :doubtful(found)) =
+    read_text(clock) else panic("{clock} isn't a known clock")
   wall = samples.minutes(time)
   var shown = List<Text>()
   for fix in found.flat_map(each => each.fixes(wall)) {

@@ -3,6 +3,7 @@ import ./clocks { Clock }
 import ./dates
 import ./days { WrittenDay }
 import ./phrases { Phrase, Setting }
+import ./statements { Stated }
 import ./tokens
 import ./words { Words }
 
@@ -26,6 +27,7 @@ pub data Found {
   sentence: Frozen<Sentence>,
   days: List<DayInSentence>,  // The phrase's own day, or those that it may borrow.
   is_day_guessed: Bool,       // It has no day, and isn't listed with one.
+  stated: Frozen<Stated>,
 }
 
 // A phrase whose sentence is still being read.
@@ -47,10 +49,9 @@ const list_words = "and or either to until till , - : / ( ) * •"
 // Returns the phrases in the order that they're written.
 pub fn find(text: Str, setting: Setting) -> List<Found> {
   all = tokens.tokenize(text)
-  var words = Words.new(all, 0), found = List<Found>(), last_day: DayInSentence? = none
-  while words.peek() is not none {
-    (pending, read) = read_sentence(edit words, setting)
-    sentence = Frozen.of(read)
+  (sentences, stated) = read_sentences(all, setting)
+  var found = List<Found>(), last_day: DayInSentence? = none
+  for (pending, sentence) in sentences {
     next_with_day = next_with_days(pending)
     var last_run: Int? = none
     for index, each in pending {
@@ -68,11 +69,29 @@ pub fn find(text: Str, setting: Setting) -> List<Found> {
         sentence,
         days: days_for(each, last_day, is_last_listed, next, sentence),
         is_day_guessed: not is_last_listed and next?.run != each.run,
+        stated,
       })
     }
   }
 
   found
+}
+
+// A clock that's stated for the letter also applies to the sentences before it.
+fn read_sentences(
+  all: [tokens.Token],
+  setting: Setting,
+) -> (List<(List<Pending>, Frozen<Sentence>)>, Frozen<Stated>) {
+  var words = Words.new(all, 0), stated = Stated {}
+  var sentences = List<(List<Pending>, Frozen<Sentence>)>()
+  while words.peek() is not none {
+    start = Words.new(all, words.at)
+    (pending, sentence) = read_sentence(edit words, setting)
+    stated.note(start, words.at, sentence.clocks_mentioned, setting)
+    sentences.push((pending, Frozen.of(sentence)))
+  }
+
+  (sentences, Frozen.of(stated))
 }
 
 // Returns, for each phrase, the position of the first one from there on that has a day.
@@ -177,7 +196,7 @@ fn Sentence.note_place_after(edit self, words: Words, setting: Setting) {
 
 fn Sentence.mention(edit self, clock: clocks.WrittenClock) {
   match clock {
-    :known(found) => for each in found { @clocks_mentioned.push_unique(each) }
+    :known(found) | :doubtful(found) => for each in found { @clocks_mentioned.push_unique(each) }
     :unknown(name) => @unknown_place = name
   }
 }

@@ -29,6 +29,10 @@ test "other numbers and words aren't phrases" {
   expect words_found(text) == ["1.2.2027"]
 }
 
+test "an offset from UTC isn't a time" {
+  expect words_found("All times are UTC+5:30, or GMT-03:30.").is_empty()
+}
+
 test "a time with no day takes the one that it's listed with" {
   expect borrowed(each("Monday at 3 pm or 4 pm", "3 pm or 4 pm on Monday", "Monday (4 pm)"))
     == "monday"

@@ -54,8 +54,8 @@ pub fn of(found: Found, envelope: Envelope) -> List<Meaning> {
     for edit meaning in meanings { meaning.warnings.push(:day_guessed) }
   }
 
-  if found.phrase.clock is none and found.sentence.unknown_place is some(name) {
-    for edit meaning in meanings { meaning.warnings.push(:unknown_place(name)) }
+  for name in unknown_clocks_of(found) {
+    for edit meaning in meanings { meaning.warnings.push_unique(:unknown_place(name)) }
   }
 
   if found.echo is some(echo) {
@@ -75,12 +75,23 @@ fn days_of(written: [DayInSentence], envelope: Envelope) -> List<DayMeaning> {
   }))
 }
 
-// A time that names no clock is on the writer's, or on one that its sentence mentions.
+// A time that names no clock is on the writer's, on one that its sentence mentions, or on one
+// that's stated for the letter.
 fn clocks_of(found: Found, parties: Parties) -> List<Clock> {
   match found.phrase.clock {
     some(:known(named)) => named
+    some(:doubtful(named)) => named + found.stated.clocks
     some(:unknown(name)) => fail Trouble.unknown_clock(name)
-    none => [Clock.place(parties.writer)] + found.sentence.clocks_mentioned
+    none => [Clock.place(parties.writer)] + found.sentence.clocks_mentioned + found.stated.clocks
+  }
+}
+
+// Returns the clocks that a time may also be on, and that the table doesn't have.
+fn unknown_clocks_of(found: Found) -> List<Text> {
+  match (found.phrase.clock, found.sentence.unknown_place) {
+    (some(:known(_) | :unknown(_)), _) => []
+    (none, some(name)) => [name] + found.stated.unknown_clocks
+    (none | some(:doubtful(_)), _) => found.stated.unknown_clocks
   }
 }
 
@@ -216,7 +227,7 @@ fn check_echo(
   sentence: Frozen<Sentence>,
   envelope: Envelope,
 ) {
-  some(:known(clocks)) = echo.clock else panic("an echo has a known clock")
+  some(:known(clocks) | :doubtful(clocks)) = echo.clock else panic("an echo has a known clock")
   var echo_days = days.map(day => day), other_days = List<DayMeaning>()
   if echo.day is some(day) {
     echo_days = days_of([DayInSentence { day, sentence }], envelope) catch _ { fail Trouble.vague }

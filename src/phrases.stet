@@ -34,7 +34,7 @@ pub fn read(edit words: Words, setting: Setting) -> Phrase? {
 pub fn read_echo(edit words: Words, setting: Setting) -> Phrase? {
   if not words.accept("(") { return none }
   echo = try read(edit words, setting)
-  if echo.clock is some(:known(_)) and words.accept(")") { echo } else { none }
+  if echo.clock is some(:known(_) | :doubtful(_)) and words.accept(")") { echo } else { none }
 }
 
 fn read_day_first(edit words: Words, setting: Setting) -> Phrase? {

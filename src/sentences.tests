@@ -150,3 +150,42 @@ test "however a clock that isn't in the table is stated, a time says so" (drawn:
   expect all.map(meaning => meaning.when) == meanings_in(time).map(meaning => meaning.when)
   expect all.all(meaning => meaning.warnings.has(:unknown_place(clock)))
 }
+
+// Returns the clocks that a time is offered on beside the writer's, and any that aren't known.
+fn clocks_offered(sentence: Str) -> Text {
+  all = meanings_in("How about 12 January at 10 am?\n\n{sentence}")
+  unknown = all[0].warnings.filter_map(each => {
+    if each is :unknown_place(name) { "unknown {name}" } else { none }
+  })
+
+  (all[1..].filter_map(meaning => meaning.clock) + unknown).join(", ")
+}
+
+test clocks_offered {
+  "all times are mountain"                     => "Denver time"
+  "ALL TIMES ARE MOUNTAIN TIME"                => "Denver time"
+  "Use Denver time for all times."             => "Denver time"
+  "All times are local."                       => "Denver time"
+  "All times are -07:00."                      => "UTC-7"
+  "All times are St. John's time."             => "St. John's time"
+  "All times are Eastern or Lisbon time."      => "New York time, unknown Lisbon time"
+  "All times are Atlantic unless I say not."   => "unknown Atlantic"
+  "All times in Buenos Aires."                 => "unknown Buenos Aires"
+  "Hong Kong time applies to the times above." => "unknown Hong Kong time"
+  "All times are approximate. I'm in Denver."  => ""
+  "All times are TBD, and NOT final."          => ""
+  "The times are Monday, 10:00-11:00."         => ""
+  "All times in January are taken."            => ""
+  "At all times Dana is on call."              => ""
+  "I've been to Denver three times."           => ""
+}
+
+test "a stated clock is offered if the word after a time may not be a clock" {
+  expect meanings_in("All times are Eastern. On 12 January at 4 pm Denver will call.")
+      .filter_map(meaning => meaning.clock)
+    == ["Denver time", "Tel Aviv time", "New York time"]
+}
+
+test "a stated clock leaves a day with no time alone" {
+  expect shown("All times are {each("Mountain", "Lisbon time")}. Monday?") == shown("Monday?")
+}

@@ -115,10 +115,11 @@ pub fn Words.runs_on(self) -> Bool {
   @sees_kind(:number, -1) and @sees(". , : /") and @is_joined(1) and @sees_kind(:number, 1)
 }
 
-// Whether the next token is part of something else, as the 4 is in A4, $4 or 1.4.
+// Whether the next token is part of something else, as the 4 is in A4, $4, 1.4 or UTC+4.
 pub fn Words.is_inside_something(self) -> Bool {
   if not @is_joined() { return false }
   if not @sees_kind(:mark, -1) or @sees("$ € £ ₪ # _ =", -1) { return true }
+  if @sees("+ -", -1) and @is_joined(-1) and @sees("utc gmt", -2) { return true }
   @sees_kind(:number)
     and @is_joined(-1)
     and (@sees("/", -1) or (@sees(". , :", -1) and @sees_kind(:number, -2)))

@@ -1,0 +1,87 @@
+// Sentences such as "All times are Mountain", which state a clock for the whole letter.
+import ./clocks { Clock }
+import ./dates
+import ./days
+import ./phrases { Setting }
+import ./words { Words }
+
+// What a letter's statements name, in the table and outside it.
+pub data Stated { clocks: List<Clock> = [], unknown_clocks: List<Text> = [] }
+
+// What may come between "times" and the clock's name, and is never part of that name.
+const leading_words = "all times are below above here given listed shown in on : , ("
+
+// Adds the clocks that the sentence from `start` up to `end` names, if it's a statement.
+// `mentioned` has the ones that would count in any sentence.
+pub fn Stated.note(edit self, start: Words, end: Size, mentioned: [Clock], setting: Setting) {
+  if not has_cue(start, end) { return }
+  @add(:known(copy mentioned))
+
+  var words = Words.new(start.tokens, start.at), is_expected = false
+  while words.at < end {
+    if words.sees(leading_words) {
+      is_expected = is_expected or sees_cue(words)
+      words.advance()
+      continue
+    }
+
+    clock = words.attempt((edit rest) => {
+      if is_expected { read_expected(edit rest, setting) } else { read_sure(edit rest, setting) }
+    })
+
+    if clock is some(named) and (is_expected or named is :unknown(_)) { @add(named) }
+    if clock is none { words.advance() }
+    is_expected = false
+  }
+}
+
+fn Stated.add(edit self, clock: clocks.WrittenClock) {
+  match clock {
+    :known(found) | :doubtful(found) => for each in found { @clocks.push_unique(each) }
+    :unknown(name) => @unknown_clocks.push_unique(name)
+  }
+}
+
+fn has_cue(start: Words, end: Size) -> Bool {
+  for at in start.at..end {
+    if sees_cue(Words.new(start.tokens, at)) { return true }
+  }
+
+  false
+}
+
+fn sees_cue(words: Words) -> Bool {
+  words.sees("times") and (words.sees("all", -1) or words.sees("are below above", 1))
+}
+
+// Right after "times are", less will do for a name: "mountain", "local" or "Lisbon".
+fn read_expected(edit words: Words, setting: Setting) -> clocks.WrittenClock? {
+  if words.attempt((edit rest) => clocks.read_name(edit rest, setting.table, setting.parties))
+      is some((clock, _)) {
+    return clock
+  }
+
+  if words.accept("local yours") { return :known([:place(setting.parties.reader)]) }
+
+  first = try words.peek()
+  is_name = first.is_capitalized and not first.is_all_capitals and words.sees_noun()
+  if not is_name or words.can_read(days.read) or words.can_read(dates.read_month) { return none }
+  is_introduced = words.sees("are in", -1) and not first.starts_line
+  var name = copy first.written
+  words.advance()
+  while words.is_capitalized() and not words.starts_line() {
+    name.add(" {words.tokens[words.at].written}")
+    words.advance()
+  }
+
+  if is_introduced or words.sees(". )") { :unknown(name) } else { none }
+}
+
+// Reads what can only be a clock. "Use Denver time" isn't one, though it starts with a capital.
+fn read_sure(edit words: Words, setting: Setting) -> clocks.WrittenClock? {
+  if not words.sees_kind(:word) { return none }
+  is_first = words.at == 0 or words.starts_line() or words.sees(". ! ? (", -1)
+  if is_first and setting.table.name_at(words.tokens[words.at + 1..]) is not none { return none }
+  (clock, is_sure) = try clocks.read_name(edit words, setting.table, setting.parties)
+  if is_sure { clock } else { none }
+}
