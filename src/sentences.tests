@@ -189,3 +189,17 @@ test "a stated clock is offered if the word after a time may not be a clock" {
 test "a stated clock leaves a day with no time alone" {
   expect shown("All times are {each("Mountain", "Lisbon time")}. Monday?") == shown("Monday?")
 }
+
+test "a day that's followed by a clock is that clock's day" {
+  body = "Let's talk Tuesday evening your time."
+  expect shown(body) == [
+    "Tel Aviv Tue 12 Jan 2027 9:00 am UTC+2 to Wed 13 Jan 2027 9:00 am"
+      + " | Denver Tue 12 Jan 2027, the whole day | Read as Denver time.",
+  ]
+  expect rewritten(body) == "Let's talk Tuesday 12 January 2027 in the evening Denver time."
+}
+
+test "a day on a clock that isn't in the table is flagged" {
+  body = "Let's talk Tuesday Lisbon time."
+  expect shown(body) == ["Lisbon time isn't in the table."] and rewritten(body) == body
+}
