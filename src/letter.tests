@@ -1,4 +1,5 @@
 import tzdata
+import ./cards
 import ./samples
 
 fn read_text(text: Str) -> Reading { read(text, places.built_in()) }
@@ -102,5 +103,46 @@ test "a written time reaches the reader as the library says, near any change and
     weekend = if reader is "Tel Aviv" | "Cairo" { [5, 6] } else { [6, 7] }
     expect meaning.warnings.has(:weekend(reader, at.reader.day))
       == weekend.has(expected.date.weekday())
+  }
+}
+
+test "a day on any clock spans the hours that the library says, for both parties" (
+  drawn: (u8, u8, u8),
+  start_day: u16,
+  distance: u8,
+) {
+  (owner, owner_zone) = zones[drawn.0 % zones.size]
+  parties = [zones[drawn.1 % zones.size], zones[drawn.2 % zones.size]]
+  own = tzdata.load(owner_zone) else panic("no zone")
+  change = own.next_change(calendar.date_of(20_500 + start_day % 3000).start_of_day())
+    else panic("no change")
+  day = calendar.Day.of(own.to_local(change).date.day_number() + Int(distance % 5) - 2)
+    else panic("no day")
+
+  // A day begins at the first quarter of an hour that has its date.
+  bounds = [day, day + 1].map(each => {
+    var at = Moment.from_seconds((each - 1) * 86_400)
+    while own.to_local(at).date.day_number() < each { at += 15m }
+    at
+  })
+
+  header = "From: {parties[0].0}\nTo: {parties[1].0}\nDate: 2027-01-07\n"
+  :read(envelope, [mention]) =
+    read_text("{header}Is {calendar.date_of(day)} {owner} time good?") else panic("no phrase")
+  :meanings([only]) = mention.outcome else panic("not one meaning")
+  lines = cards.meaning_lines(only, "", envelope.parties).map(line => line.runs[0].text)
+  for (name, zone) in parties {
+    line = lines.first_where(each => each.starts_with(name)) else panic("no line")
+    if name == owner {
+      expect line.ends_with("{calendar.short_date(day)}, the whole day")
+      continue
+    }
+
+    (from, to) = line.cut_text(" to ")
+    for index, text in [from, to else ""] {
+      local = (tzdata.load(zone) else panic("no zone")).to_local(bounds[index])
+      expect text.contains(calendar.time_of_day(local.time.hour * 60 + local.time.minute))
+      expect line.contains(calendar.short_date(local.date.day_number()))
+    }
   }
 }

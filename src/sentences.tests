@@ -203,3 +203,20 @@ test "a day on a clock that isn't in the table is flagged" {
   body = "Let's talk Tuesday Lisbon time."
   expect shown(body) == ["Lisbon time isn't in the table."] and rewritten(body) == body
 }
+
+test "a day's rewrite takes in its clock, and has just the meaning that was chosen" (
+  drawn: (u8, u8, u8, u8),
+  choice: u8,
+) {
+  part = pick(["", " evening", " in the morning", " at night"], drawn.1)
+  clock =
+    pick([" #", ", #", " (#)", " in #"], drawn.2).replace("#", pick(clock_names[1..], drawn.3))
+  phrase = "{pick(days, drawn.0)}{part}{clock}"
+  body = "Let's talk {phrase}."
+  expect open(body).mentions().map(mention => mention.words) == [phrase]
+
+  all = meanings_in(body)
+  index = choice % all.size
+  again = meanings_in(rewritten(body, choice: index))
+  expect again.size == 1 and again[0].when == all[index].when and again[0].clock is not none
+}
