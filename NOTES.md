@@ -1,7 +1,8 @@
 # Notes
 
 ## Open questions about the spec
-None.
+- A whole day is warned of by its date, even on a named clock. So "Thursday evening your time", to
+  Denver, gets no warning, though that evening is Friday in Tel Aviv. Should it go by the hours?
 
 ## Rules that must always hold
 1. The two times that I'm shown are the same minute, by the offsets in force on the day I mentioned.
@@ -44,8 +45,10 @@ None.
   with it by a rewrite.
 - If any meaning of a phrase can't be worked out, none is shown. Phrases such as "every Tuesday" and "the
   following day" are flagged, and not guessed.
-- A day with no time is shown as the hours that the writer's day spans for the reader. It's warned of if
-  that date is a weekend for either, and is rewritten as one date.
+- A day with no time and no clock is shown as the hours that the writer's day spans for the reader. Any
+  day is warned of if its date is a weekend for either, and is rewritten as one date.
+- A day on an abbreviation is rewritten with a place's name, as in "Denver time", or with an offset if
+  it's out of season.
 - A rewrite gives the writer's time and then the reader's, even if the phrase named a third clock. It
   writes "noon" and "00:30" in place of 12:00 pm and 12:30 am, and adds the offset to a repeated time.
 - A letter keeps its Date: line when it's opened again on a later day.

@@ -2,7 +2,7 @@
 import io
 import extra/tui
 import ./letter { Mention, Reading }
-import ./meanings { When }
+import ./meanings { Meaning, When }
 import ./places { Table }
 import ./rewriting
 import ./cards
@@ -73,18 +73,18 @@ pub fn App.rewrite(edit self) {
 
   match mention.outcome {
     :trouble(trouble) => @notice = "Not rewritten. {cards.trouble_text(trouble)}"
-    :meanings([only]) => @rewrite_as(only.when)
+    :meanings([only]) => @rewrite_as(only)
     :meanings(_) => @mode = :choosing(0)
   }
 }
 
 // Replaces the current phrase with one of its meanings, as one step to undo.
-pub fn App.rewrite_as(edit self, when: When) {
+pub fn App.rewrite_as(edit self, meaning: Meaning) {
   require @read_text == @editor.text()
 
   @mode = :typing
   mention = copy (@current_mention() else panic("there's no phrase"))
-  words = rewriting.replacement(@read_text, mention, when, @table) else {
+  words = rewriting.replacement(@read_text, mention, meaning, @table) else {
     @notice = "Not rewritten, because the words around it would change its meaning."
     return
   }

@@ -5,7 +5,7 @@ import ./calendar { long_date, short_date, time_of_day, weekday_of }
 import ./clocks { Parties }
 import ./conversion { Local }
 import ./letter { HeaderProblem, Mention }
-import ./meanings { Meaning, Trouble, Warning }
+import ./meanings { Meaning, Trouble, Warning, WholeDay }
 import ./timeline { offset_text }
 
 // A line that's wrapped to fit, with every row after the first indented under its text.
@@ -77,12 +77,23 @@ fn both_sides(meaning: Meaning, parties: Parties) -> (Text, Text?) {
     :stretch(start, end) => {
       (stretch_text(start.writer, end.writer), stretch_text(start.reader, end.reader))
     }
-    :whole_day(day, _) => {
-      (start, end) = conversion.bounds_of(day, parties)
-        else return (short_date(day), "The table doesn't cover that day.")
-      ("{short_date(day)}, the whole day", stretch_text(start.reader, end.reader))
-    }
+    :whole_day(whole) => day_for_both(whole, meaning.clock, parties)
   }
+}
+
+// A day that names no clock is the writer's.
+fn day_for_both(whole: WholeDay, clock: Text?, parties: Parties) -> (Text, Text?) {
+  date = short_date(whole.day)
+  bounds = whole.bounds
+    else conversion.bounds_of(whole.day, :place(parties.writer), parties)
+    else return (date, "The table doesn't cover that day.")
+  owner = clock else "{parties.writer.name} time"
+  sides = [(bounds.start.writer, bounds.end.writer), (bounds.start.reader, bounds.end.reader)]
+  texts = sides.map(((start, end)) => {
+    if owner == "{start.place} time" { "{date}, the whole day" } else { stretch_text(start, end) }
+  })
+
+  (texts[0], texts[1])
 }
 
 fn moment_text(local: Local) -> Text {

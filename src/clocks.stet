@@ -1,6 +1,7 @@
 // Whose clock a time is on, as in "your time", "Denver time", "EST" or "UTC+2", and the instants
 // that a time on that clock may mean.
 import ./calendar { minutes_per_day }
+import ./days
 import ./places { Place, Table }
 import ./timeline { Jump, Offset }
 import ./tokens
@@ -19,6 +20,9 @@ pub type WrittenClock =
   | doubtful(List<Clock>)  // The words may not name a clock at all, so the writer's is among these.
   | unknown(Text)          // It's plainly a clock's name, and the table doesn't have it.
 
+// Words after a name that show that it doesn't begin a clause.
+const next_of_phrase = "and if next on or this today tomorrow"
+
 // Reads the clock that follows a time, with any comma or brackets.
 pub fn read(edit words: Words, table: Table, parties: Parties) -> WrittenClock? {
   if words.accept("(") {
@@ -32,12 +36,36 @@ pub fn read(edit words: Words, table: Table, parties: Parties) -> WrittenClock? 
   if is_apart { return none }
 
   // "At 4 pm Denver will call" needn't be about Denver's clock.
-  goes_on = words.sees_kind(:word) and not words.sees("and if next on or this today tomorrow")
+  goes_on = words.sees_kind(:word) and not words.sees(next_of_phrase)
   if goes_on and clock is :known(found) {
     :doubtful(found + [:place(parties.writer)])
   } else {
     clock
   }
+}
+
+// Reads the clock that follows a day with no time. Other words often follow a day, so this takes
+// only what can be nothing else.
+pub fn read_after_day(edit words: Words, table: Table, parties: Parties) -> WrittenClock? {
+  is_bracketed = words.accept("(")
+  is_apart = not is_bracketed and (words.accept(",") or words.sees(".", -1) or words.starts_line())
+  words.skip("in")
+  if not words.sees_kind(:word) { return none }
+  (clock, is_sure) = try read_name(edit words, table, parties)
+  if not is_sure { return none }
+  if is_bracketed {
+    return if words.accept(")") { clock } else { none }
+  }
+
+  // "On Tuesday, my time is short", "on Tuesday our side will sign" and "on Tuesday UK banks shut"
+  is_subject = (is_apart and words.sees("is isn was will won has can may '"))
+    or (words.sees("end side", -1) and words.sees_kind(:word) and not words.sees(next_of_phrase))
+  is_place = clock is :known([:place(_), ..])
+    and not words.sees("time zone timezone", -1)
+    and words.peek(-1) is some(last)
+    and last.is_all_capitals
+    and not last.text.ends_with("t")
+  if is_subject or is_place { none } else { clock }
 }
 
 // Reads a clock's name, and says whether it can be nothing else, as "Denver time" can and "Denver"
@@ -139,6 +167,7 @@ fn read_offset(edit words: Words) -> Offset? {
 fn read_unknown(edit words: Words) -> Text? {
   first = try words.peek()
   start = words.at
+  if words.can_read(days.read) { return none }
   if first.is_all_capitals
       and words.sees_noun()
       and not words.sees("first just last might must not out start")
@@ -222,6 +251,24 @@ pub fn Clock.fixes(self, wall: Int) -> List<Fix> {
       }
 
       own + [Fix { instant: wall - offset, oddity: :out_of_season(place, offset) }]
+    }
+  }
+}
+
+// Returns the clocks whose day is meant, if it begins and ends at these midnights. Each is a
+// place's own or a fixed one, so that its title says exactly which hours it has.
+pub fn Clock.for_days(self, midnights: [Int]) -> List<(Clock, Oddity?)> {
+  match self {
+    :place(_) | :fixed(_) => [(self, none)]
+    :abbreviated(place, offset) if midnights.all(wall => not is_seasonal(place, offset, wall)) => {
+      [(:fixed(offset), none)]
+    }
+    :abbreviated(place, offset) | :pinned(place, offset) => {
+      if midnights.all(wall => place.timeline.offset_at(wall - offset) == offset) {
+        return [(:place(place), none)]
+      }
+
+      [(:place(place), none), (:fixed(offset), :out_of_season(place, offset))]
     }
   }
 }

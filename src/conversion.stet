@@ -1,6 +1,6 @@
 // One instant on the writer's and the reader's clocks and calendars.
 import ./calendar { Day, day_at, minutes_per_day, weekday_of }
-import ./clocks { NotCovered, Parties }
+import ./clocks { Clock, NotCovered, Parties }
 import ./places { Place }
 import ./timeline { Offset }
 
@@ -65,11 +65,19 @@ fn local_at(place: Place, instant: Int) -> Local {
   }
 }
 
-// Returns when the writer's day begins and ends, or none if the table doesn't reach it.
-pub fn bounds_of(day: Day, parties: Parties) -> (Conversion, Conversion)? {
-  (start_of(day, parties), start_of(day + 1, parties)) catch NotCovered(_) { none }
+// When a day begins and ends.
+pub data Bounds { start: Conversion, end: Conversion }
+
+// Returns the bounds of a day on this clock, or none if the table doesn't reach it.
+pub fn bounds_of(day: Day, clock: Clock, parties: Parties) -> Bounds? {
+  (Bounds {
+    start: start_of(day, clock, parties),
+    end: start_of(day + 1, clock, parties),
+  }) catch NotCovered(_) {
+    none
+  }
 }
 
-fn start_of(day: Int, parties: Parties) -> Conversion {
-  convert(clocks.on_clock_of(parties.writer, day * minutes_per_day)[0].instant, parties)
+fn start_of(day: Int, clock: Clock, parties: Parties) -> Conversion {
+  convert(clock.fixes(day * minutes_per_day)[0].instant, parties)
 }

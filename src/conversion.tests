@@ -26,8 +26,8 @@ test "each side's weekend goes by its own calendar" {
 
 test "a day whose midnight is skipped begins at the jump" {
   parties = Parties { writer: samples.place("Santiago"), reader: samples.place("London") }
-  some((start, end)) =
-    bounds_of(calendar.day_of(2027, 9, 5) else panic("no day"), parties) else panic("not covered")
+  day = calendar.day_of(2027, 9, 5) else panic("no day")
+  Bounds { start, end } = bounds_of(day, :place(parties.writer), parties) else panic("not covered")
   expect shown(start.writer) == "Sun 5 Sep 2027 1:00 am" and end.instant - start.instant == 23 * 60
-  expect bounds_of(0, parties) is none
+  expect bounds_of(0, :place(parties.writer), parties) is none
 }

@@ -12,7 +12,8 @@ test "phrases are found in the body, and counted from the header's date" {
   :read(envelope, mentions) = read_text(text) else panic("not read")
   expect envelope.parties == samples.tel_aviv_to_denver()
   expect mentions.map(mention => text[mention.start..mention.end]) == ["tomorrow"]
-  expect mentions[0].outcome is :meanings(all) and all[0].when == :whole_day(20_826, none)
+  expect mentions[0].outcome is :meanings(all)
+    and all[0].when == :whole_day(meanings.WholeDay { day: 20_826 })
 }
 
 test "nothing is read without a whole header" {

@@ -1,7 +1,7 @@
 // Everything that a phrase may mean, and what's wrong or awkward about each meaning.
 import ./calendar { Day, minutes_per_day }
 import ./clocks { Clock, Fix, Oddity, Parties }
-import ./conversion { Conversion, convert }
+import ./conversion { Bounds, Conversion, convert }
 import ./day_meanings { Contradiction, DayMeaning }
 import ./finder { DayInSentence, Found, Sentence }
 import ./phrases { Phrase }
@@ -11,7 +11,10 @@ import ./times { Part, Span }
 // What a letter's header says.
 pub data Envelope { parties: Parties, today: Day }
 
-pub type When = whole_day(Day, Part?) | at(Conversion) | stretch(Conversion, Conversion)
+// It has bounds if a clock was named for it. Otherwise it's just a date.
+pub data WholeDay { day: Day, part: Part? = none, bounds: Bounds? = none }
+
+pub type When = whole_day(WholeDay) | at(Conversion) | stretch(Conversion, Conversion)
 
 // Each Text is a place's name.
 pub type Warning =
@@ -26,7 +29,7 @@ pub type Warning =
 
 pub data Meaning {
   when: When,
-  clock: Text? = none,  // The clock that the time was read on.
+  clock: Text? = none,  // The clock that it was read on.
   warnings: List<Warning>,
 }
 
@@ -45,9 +48,7 @@ pub fn of(found: Found, envelope: Envelope) -> List<Meaning> {
     }
   }
 
-  if found.phrase.time is none {
-    return days.map(day => whole_day(day, found.phrase.part, envelope.parties))
-  }
+  if found.phrase.time is none { return untimed(found.phrase, days, envelope.parties) }
 
   var meanings = timed(found.phrase, days, clocks_of(found, envelope.parties), envelope.parties)
   if found.is_day_guessed {
@@ -95,13 +96,38 @@ fn unknown_clocks_of(found: Found) -> List<Text> {
   }
 }
 
-fn whole_day(day: DayMeaning, part: Part?, parties: Parties) -> Meaning {
-  var warnings = warnings_for(day)
+// Returns a meaning for each day, on each clock that the phrase names.
+fn untimed(phrase: Phrase, days: [DayMeaning], parties: Parties) -> List<Meaning> {
+  named = match phrase.clock {
+    some(:known(named) | :doubtful(named)) => named
+    some(:unknown(name)) => fail Trouble.unknown_clock(name)
+    none => return days.map(day => whole_day(day, phrase.part, none, parties))
+  }
+
+  var meanings = List<Meaning>()
+  for day in days {
+    midnights = [day.day * minutes_per_day, (day.day + 1) * minutes_per_day]
+    for (clock, oddity) in named.flat_map(each => each.for_days(midnights)) {
+      var meaning = whole_day(day, phrase.part, clock, parties)
+      if oddity is some(odd) { meaning.warnings.push(warning_of(odd)) }
+      add(edit meanings, meaning)
+    }
+  }
+
+  meanings
+}
+
+fn whole_day(day: DayMeaning, part: Part?, clock: Clock?, parties: Parties) -> Meaning {
+  var whole = WholeDay { day: day.day, part }, warnings = warnings_for(day)
+  if clock is some(named) {
+    whole.bounds = conversion.bounds_of(day.day, named, parties) else fail Trouble.not_covered
+  }
+
   for place in [parties.writer, parties.reader] {
     if place.is_weekend(day.day) { warnings.push_unique(:weekend(place.name, day.day)) }
   }
 
-  Meaning { when: :whole_day(day.day, part), warnings }
+  Meaning { when: :whole_day(whole), clock: clock.map(named => named.title()), warnings }
 }
 
 fn warnings_for(day: DayMeaning) -> List<Warning> {

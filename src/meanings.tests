@@ -17,7 +17,7 @@ fn for_reader(at: Conversion) -> Text {
 fn meant(text: Str) -> List<Text> {
   meanings_of(text).map(meaning => {
     when = match meaning.when {
-      :whole_day(day, _) => "{calendar.date_of(day)}"
+      :whole_day(whole) => "{calendar.date_of(whole.day)}"
       :at(at) => for_reader(at)
       :stretch(start, end) => "{for_reader(start)} to {for_reader(end)}"
     }

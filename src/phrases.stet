@@ -1,4 +1,4 @@
-// A phrase is a day, a time or both, with the clock that the time is on.
+// A phrase is a day, a time or both, with the clock that it's on.
 import ./clocks { Parties, WrittenClock }
 import ./days { WrittenDay }
 import ./places { Table }
@@ -34,6 +34,7 @@ pub fn read(edit words: Words, setting: Setting) -> Phrase? {
 pub fn read_echo(edit words: Words, setting: Setting) -> Phrase? {
   if not words.accept("(") { return none }
   echo = try read(edit words, setting)
+  if echo.time is none { return none }
   if echo.clock is some(:known(_) | :doubtful(_)) and words.accept(")") { echo } else { none }
 }
 
@@ -41,7 +42,14 @@ fn read_day_first(edit words: Words, setting: Setting) -> Phrase? {
   day = try read_day(edit words)
   words.attempt((edit rest) => read_timestamp(edit rest, day, setting))
     else words.attempt((edit rest) => read_time_after(edit rest, day, setting))
-    else day
+    else Phrase { ..day, clock: read_day_clock(edit words, setting) }
+}
+
+fn read_day_clock(edit words: Words, setting: Setting) -> WrittenClock? {
+  words.attempt((edit rest) => {
+    rest.skip_abbreviation_dot()
+    clocks.read_after_day(edit rest, setting.table, setting.parties)
+  })
 }
 
 // Tuesday, tomorrow evening, tonight

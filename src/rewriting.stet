@@ -2,21 +2,21 @@
 import ./calendar { long_date, time_of_day }
 import ./conversion { Conversion, Local }
 import ./letter { Mention }
-import ./meanings { When }
+import ./meanings { Meaning, When, WholeDay }
 import ./places { Table }
 import ./timeline { offset_text }
 import ./tokens
 
 // Returns the words to put in place of the phrase in `text`. It's none if the words around them
 // would change their meaning, as "two days before" does to a date.
-pub fn replacement(text: Str, mention: Mention, when: When, table: Table) -> Text? {
-  words = preposition(mention.words) + in_full(when, mention.link)
+pub fn replacement(text: Str, mention: Mention, meaning: Meaning, table: Table) -> Text? {
+  words = preposition(mention.words) + in_full(meaning, mention.link)
   rewritten = text[..mention.start] + words + text[mention.end..]
   :read(_, mentions) = letter.read(rewritten, table) else panic("the header hasn't changed")
   read_back = mentions
     .filter(each => each.end > mention.start and each.start < mention.start + words.size)
     .map(each => if each.outcome is :meanings([only]) { only.when } else { none })
-  if read_back == pieces(when).map(piece => some(piece)) { words } else { none }
+  if read_back == pieces(meaning.when).map(piece => some(piece)) { words } else { none }
 }
 
 // "At 4 pm" and "in 3 days" become "On Thursday …".
@@ -38,12 +38,11 @@ fn pieces(when: When) -> List<When> {
   if is_plain { [when] } else { [:at(start), :at(end)] }
 }
 
-fn in_full(when: When, link: Str) -> Text {
-  match when {
-    :whole_day(day, none) => long_date(day)
-    :whole_day(day, some(part)) => "{long_date(day)} {part.wording}"
+fn in_full(meaning: Meaning, link: Str) -> Text {
+  match meaning.when {
+    :whole_day(whole) => day_in_full(whole, meaning.clock)
     :at(at) => moment_in_full(at, link)
-    :stretch(start, end) if pieces(when).size > 1 => {
+    :stretch(start, end) if pieces(meaning.when).size > 1 => {
       "{moment_in_full(start, "from")} to {moment_in_full(end, "at")}"
     }
     :stretch(start, end) => {
@@ -53,6 +52,13 @@ fn in_full(when: When, link: Str) -> Text {
       )
     }
   }
+}
+
+fn day_in_full(whole: WholeDay, clock: Text?) -> Text {
+  var words = long_date(whole.day)
+  if whole.part is some(part) { words.add(" {part.wording}") }
+  if clock is some(name) { words.add(" {name}") }
+  words
 }
 
 fn for_both(writer: Str, reader: Str) -> Text {

@@ -9,7 +9,7 @@ fn rewritten(body: Str, choice: Size = 0, top: Str = header) -> Text? {
   text = top + body
   :read(_, [first, ..]) = letter.read(text, table) else panic("no phrase")
   :meanings(all) = first.outcome else panic("no meanings")
-  words = try replacement(text, first, all[choice].when, table)
+  words = try replacement(text, first, all[choice], table)
   text[top.size..first.start] + words + text[first.end..]
 }
 
@@ -80,5 +80,5 @@ test "near any clock change, what's written reads back as just what was meant" (
 
   text = "From: {writer.name}\nTo: {reader.name}\nDate: 2027-01-07\nWe met in London at 4 pm."
   :read(_, [mention]) = letter.read(text, table) else panic("no phrase")
-  expect replacement(text, mention, when, table) is not none
+  expect replacement(text, mention, Meaning { when, warnings: [] }, table) is not none
 }

@@ -30,7 +30,7 @@ fn rewritten(body: Str, phrase: Size = 0, choice: Size? = none) -> Text {
   app.editor.set_cursor(mention.start)
   app.rewrite()
   if app.mode is :choosing(_) and choice is some(index) and mention.outcome is :meanings(all) {
-    app.rewrite_as(all[index].when)
+    app.rewrite_as(all[index])
   }
 
   app.editor.text().trim_prefix(header)
@@ -219,4 +219,38 @@ test "a day's rewrite takes in its clock, and has just the meaning that was chos
   index = choice % all.size
   again = meanings_in(rewritten(body, choice: index))
   expect again.size == 1 and again[0].when == all[index].when and again[0].clock is not none
+}
+
+test "a day is offered on each clock that a name may stand for" {
+  expect rewritten("Tuesday {each("MT", "MST")}") == "Tuesday 12 January 2027 Denver time"
+  expect rewritten("Tuesday local time", choice: 0) == "Tuesday 12 January 2027 Tel Aviv time"
+  expect rewritten("Tuesday local time", choice: 1) == "Tuesday 12 January 2027 Denver time"
+  expect rewritten("1 July EST", choice: 0) == "Thursday 1 July 2027 New York time"
+  expect rewritten("1 July EST", choice: 1) == "Thursday 1 July 2027 UTC-5"
+  expect shown("1 July EST")[1].ends_with("New York isn't on UTC-5 at that time.")
+  expect shown("1 June 2040 your time") == ["The table of clock changes doesn't cover that day."]
+}
+
+test "what may not be a clock isn't part of the day before it" {
+  rest = each(
+    " Denver will call",
+    " in Denver",
+    ", my time is short",
+    " our side will sign",
+    " UK banks shut",
+    " +1303 555 0100",
+    ", NOT later",
+    " (any time but lunch)",
+  )
+  expect rewritten("On Tuesday{rest}.") == "On Tuesday 12 January 2027{rest}."
+}
+
+test "a day before a clock isn't taken for part of the clock's name" {
+  expect shown("Monday, Tuesday Denver time") == shown("Monday")
+  expect shown("4 pm Tuesday Denver time") == shown("Tuesday at 4 pm Denver time")
+}
+
+test "a day on a clock, in brackets after a time, is a phrase of its own" {
+  expect open("Wednesday at 1 am (Tuesday your time)").mentions().map(mention => mention.words)
+    == ["Wednesday at 1 am", "Tuesday your time"]
 }

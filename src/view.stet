@@ -113,7 +113,7 @@ fn choice_dialog(edit app: App, selected: Size) {
     })
   })
 
-  if chosen is some(index) { app.rewrite_as(all[index].when) }
+  if chosen is some(index) { app.rewrite_as(all[index]) }
 }
 
 fn quit_dialog(edit app: App) {
