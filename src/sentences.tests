@@ -254,3 +254,32 @@ test "a day on a clock, in brackets after a time, is a phrase of its own" {
   expect open("Wednesday at 1 am (Tuesday your time)").mentions().map(mention => mention.words)
     == ["Wednesday at 1 am", "Tuesday your time"]
 }
+
+fn phrases_in(body: Str) -> List<Text> { open(body).mentions().map(mention => mention.words) }
+
+test "a range of days is one phrase, and is rewritten whole" {
+  range = each("January 12-14", "12–14 January", "12 to 14 January 2027")
+  body = "I'm away {range}."
+  expect rewritten(body) == "I'm away Tuesday 12 January 2027 to Thursday 14 January 2027."
+  expect phrases_in(body) == [range]
+  expect shown(body) == ["{shown("12 January")[0]} | to | {shown("14 January")[0]}"]
+}
+
+test "each end of a range gets a day's warnings" {
+  expect shown("I'm away 14-16 January.")[0].ends_with(
+    "3:00 pm | Saturday is the weekend in Tel Aviv. | Saturday is the weekend in Denver."
+  )
+}
+
+test "a range that doesn't go forward, or has a time of day, is flagged and left" {
+  (body, reason) = each(
+    ("I'm away 30-2 February.", "The second day of this range isn't after the first."),
+    ("I'm free 12-14 January at 4 pm.", "A range of days can't have a time of day. Give each day."),
+  )
+  expect shown(body) == [reason] and rewritten(body) == body
+}
+
+test "hours beside a date aren't a range of days" {
+  expect shown("12 January 2-4 pm") == shown("12 January from 2 pm to 4 pm")
+  expect shown("January 12 - 4 pm") == shown("12 January at 4 pm")
+}
