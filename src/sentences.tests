@@ -1,9 +1,11 @@
 // Whole letters, as the writer sees and rewrites them. Each is from Tel Aviv to Denver, and is
 // dated Thursday 7 January 2027.
 import ./app { App }
+import ./calendar
 import ./cards
 import ./meanings { Meaning }
 import ./places
+import ./tokens
 
 const header = "From: Tel Aviv\nTo: Denver\nDate: 2027-01-07\n\n"
 
@@ -213,7 +215,7 @@ test "a day's rewrite takes in its clock, and has just the meaning that was chos
     pick([" #", ", #", " (#)", " in #"], drawn.2).replace("#", pick(clock_names[1..], drawn.3))
   phrase = "{pick(days, drawn.0)}{part}{clock}"
   body = "Let's talk {phrase}."
-  expect open(body).mentions().map(mention => mention.words) == [phrase]
+  expect phrases_in(body) == [phrase]
 
   all = meanings_in(body)
   index = choice % all.size
@@ -251,7 +253,7 @@ test "a day before a clock isn't taken for part of the clock's name" {
 }
 
 test "a day on a clock, in brackets after a time, is a phrase of its own" {
-  expect open("Wednesday at 1 am (Tuesday your time)").mentions().map(mention => mention.words)
+  expect phrases_in("Wednesday at 1 am (Tuesday your time)")
     == ["Wednesday at 1 am", "Tuesday your time"]
 }
 
@@ -282,4 +284,62 @@ test "a range that doesn't go forward, or has a time of day, is flagged and left
 test "hours beside a date aren't a range of days" {
   expect shown("12 January 2-4 pm") == shown("12 January from 2 pm to 4 pm")
   expect shown("January 12 - 4 pm") == shown("12 January at 4 pm")
+}
+
+// The ways to write two days of one month. A and B are the days, J joins them and M is the month.
+const day_pairs: List<Str> = ["AJB M", "M AJB", "the AthJthe Bth of M", "M AthJBth"]
+const range_joiners: List<Str> = ["-", "–", " - ", " to "]
+const leads: List<Str> = ["I'm away", "I'm away from", "Look at", "Around", "Book it by"]
+
+fn two_days(form: Str, first: Int, joiner: Str, last: Int, month: Str) -> Text {
+  form.replace("A", "{first}").replace("B", "{last}").replace("J", joiner).replace("M", month)
+}
+
+test "a range has the two dates that its month and year give, or is flagged" (
+  drawn: (u8, u8, u8),
+  numbers: (u8, u8, u8),
+  year: u8,
+) {
+  (first, last, month) = (numbers.0 % 31 + 1, numbers.1 % 31 + 1, numbers.2 % 12 + 1)
+  full_year = 2026 + Int(year % 4)
+  name = calendar.months[month - 1]
+  range = two_days(pick(day_pairs, drawn.0), first, pick(range_joiners, drawn.1), last, name)
+  lead = pick(leads, drawn.2)
+  body = "{lead} {range} {full_year}."
+  expect phrases_in(body) == ["{range} {full_year}"]
+
+  ends = (calendar.day_of(full_year, month, first), calendar.day_of(full_year, month, last))
+  if ends is (some(start), some(end)) and start < end {
+    expect rewritten(body) == "{lead} {calendar.long_date(start)} to {calendar.long_date(end)}."
+    alone = [first, last].flat_map(day => meanings_in("{day} {name} {full_year}")[0].warnings)
+    expect meanings_in(body).map(meaning => meaning.warnings) == [alone]
+  } else {
+    expect open(body).mentions()[0].outcome is :trouble(_) and rewritten(body) == body
+  }
+}
+
+// Returns the numbers that aren't in any phrase.
+fn loose_numbers(body: Str) -> List<Text> {
+  app = open(body)
+  tokens.tokenize(header + body)
+    .filter(token => token.kind is :number and token.start >= header.size)
+    .filter(token => app.mentions().all(each => not each.start <= token.start < each.end))
+    .map(token => token.text)
+}
+
+test "however two days are joined, a rewrite leaves no piece of them behind" (
+  drawn: (u8, u8, u8, u8),
+  first: u8,
+  length: u8,
+) {
+  form = pick(day_pairs + ["the AthJBth", "A MJB", "1/AJB", "the day after M AJB"], drawn.0)
+  others: List<Str> = ["—", "/", " through ", " thru ", " or ", " and ", " & ", ", and "]
+  start = first % 20 + 1
+  pair =
+    two_days(form, start, pick(range_joiners + others, drawn.1), start + length % 8 + 1, "March")
+  body = "{pick(leads, drawn.2)} {pair}{pick([".", " for work.", " at 4 pm."], drawn.3)}"
+  if phrases_in(body).is_empty() { return }
+
+  after = rewritten(body, choice: 0)
+  expect after == body or loose_numbers(after).is_empty()
 }
