@@ -49,6 +49,9 @@
   day is warned of if its date is a weekend for either, and is rewritten as one date.
 - A day on an abbreviation is rewritten with a place's name, as in "Denver time", or with an offset if
   it's out of season.
+- Both ends of a range are in one year, and it's offered for each year that either end would be. A
+  weekday at either end is checked, and a clock after it belongs to both.
+- A time with no day that would take a range is flagged, and offered on the range's two ends.
 - A rewrite gives the writer's time and then the reader's, even if the phrase named a third clock. It
   writes "noon" and "00:30" in place of 12:00 pm and 12:30 am, and adds the offset to a repeated time.
 - A letter keeps its Date: line when it's opened again on a later day.

@@ -43,57 +43,63 @@ pub fn card(mention: Mention, parties: Parties, is_current: Bool) -> List<Line> 
 }
 
 pub fn meaning_lines(meaning: Meaning, number: Str, parties: Parties) -> List<Line> {
-  width =
-    max(unicode.display_width(parties.writer.name), unicode.display_width(parties.reader.name))
-  (for_writer, for_reader) = both_sides(meaning, parties)
-  var lines: List<Line> = [
-    Line {
-      margin: "{number.pad_start(3)} ",
-      runs: [Run { text: "{unicode.pad_end(parties.writer.name, width)}  {for_writer}" }],
-    },
-  ]
-
-  if for_reader is some(time) and parties.reader.name != parties.writer.name {
-    text = "{unicode.pad_end(parties.reader.name, width)}  {time}"
-    lines.push(Line { margin: "    ", runs: [Run { text, style: Style { bold: true } }] })
+  var lines = match meaning.when {
+    :at(at) => side_lines((moment_text(at.writer), moment_text(at.reader)), parties)
+    :stretch(start, end) => {
+      sides = (stretch_text(start.writer, end.writer), stretch_text(start.reader, end.reader))
+      side_lines(sides, parties)
+    }
+    :whole_day(whole) => day_lines(whole, meaning.clock, parties)
+    :day_range(first, last) => {
+      day_lines(first, meaning.clock, parties)
+        + [aside("to")]
+        + day_lines(last, meaning.clock, parties)
+    }
   }
 
+  lines[0].margin = "{number.pad_start(3)} "
   if meaning.clock is some(clock) and clock != "{parties.writer.name} time" {
-    run = Run { text: "Read as {clock}.", style: Style { dim: true } }
-    lines.push(Line { margin: "    ", runs: [run] })
+    lines.push(aside("Read as {clock}."))
   }
 
   lines + meaning.warnings.map(warning => alert(warning_text(warning), :yellow))
+}
+
+// Returns the writer's line, and the reader's if they're somewhere else.
+fn side_lines(sides: (Text, Text), parties: Parties) -> List<Line> {
+  width =
+    max(unicode.display_width(parties.writer.name), unicode.display_width(parties.reader.name))
+  for_writer = "{unicode.pad_end(parties.writer.name, width)}  {sides.0}"
+  var lines: List<Line> = [Line { margin: "    ", runs: [Run { text: for_writer }] }]
+  if parties.reader.name != parties.writer.name {
+    text = "{unicode.pad_end(parties.reader.name, width)}  {sides.1}"
+    lines.push(Line { margin: "    ", runs: [Run { text, style: Style { bold: true } }] })
+  }
+
+  lines
+}
+
+fn aside(text: Str) -> Line {
+  Line { margin: "    ", runs: [Run { text, style: Style { dim: true } }] }
 }
 
 fn alert(text: Str, color: tui.Color) -> Line {
   Line { margin: "  ! ", runs: [Run { text, style: Style { color } }] }
 }
 
-// Returns the time for the writer and for the reader.
-fn both_sides(meaning: Meaning, parties: Parties) -> (Text, Text?) {
-  match meaning.when {
-    :at(at) => (moment_text(at.writer), moment_text(at.reader))
-    :stretch(start, end) => {
-      (stretch_text(start.writer, end.writer), stretch_text(start.reader, end.reader))
-    }
-    :whole_day(whole) => day_for_both(whole, meaning.clock, parties)
-  }
-}
-
 // A day that names no clock is the writer's.
-fn day_for_both(whole: WholeDay, clock: Text?, parties: Parties) -> (Text, Text?) {
+fn day_lines(whole: WholeDay, clock: Text?, parties: Parties) -> List<Line> {
   date = short_date(whole.day)
   bounds = whole.bounds
     else conversion.bounds_of(whole.day, :place(parties.writer), parties)
-    else return (date, "The table doesn't cover that day.")
+    else return side_lines((date, "The table doesn't cover that day."), parties)
   owner = clock else "{parties.writer.name} time"
   sides = [(bounds.start.writer, bounds.end.writer), (bounds.start.reader, bounds.end.reader)]
   texts = sides.map(((start, end)) => {
     if owner == "{start.place} time" { "{date}, the whole day" } else { stretch_text(start, end) }
   })
 
-  (texts[0], texts[1])
+  side_lines((texts[0], texts[1]), parties)
 }
 
 fn moment_text(local: Local) -> Text {
@@ -133,6 +139,8 @@ pub fn trouble_text(trouble: Trouble) -> Text {
     :not_covered => "The table of clock changes doesn't cover that day."
     :unknown_clock(name) => "{name} isn't in the table."
     :ends_too_soon => "Because of a clock change, this ends before it starts."
+    :backward_range => "The second day of this range isn't after the first."
+    :range_with_time => "A range of days can't have a time of day. Give each day."
   }
 }
 

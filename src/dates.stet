@@ -60,7 +60,7 @@ fn read_numeric(edit words: Words) -> WrittenDate? {
 }
 
 // 12 January, the 12th of January 2027, 12-Jan-2027
-fn read_day_first(edit words: Words) -> WrittenDate? {
+pub fn read_day_first(edit words: Words) -> WrittenDate? {
   words.skip("the")
   day = try read_day(edit words)
   if words.is_joined() and words.is_joined(1) { words.skip("-") } else { words.skip("of") }
@@ -72,7 +72,7 @@ fn read_day_first(edit words: Words) -> WrittenDate? {
 }
 
 // January 12, Jan. 12th, 2027
-fn read_month_first(edit words: Words) -> WrittenDate? {
+pub fn read_month_first(edit words: Words) -> WrittenDate? {
   may_be_verb = sees_verb(words)
   month = try read_month(edit words)
   words.skip_abbreviation_dot()
@@ -101,13 +101,13 @@ fn read_day_alone(edit words: Words) -> WrittenDate? {
   :in_month(day, months_ahead)
 }
 
-fn read_day(edit words: Words) -> Int? {
+pub fn read_day(edit words: Words) -> Int? {
   day = try words.digits(1, 2)
   if words.is_joined() { words.skip("st nd rd th") }
   day
 }
 
-fn read_year(edit words: Words) -> Year? {
+pub fn read_year(edit words: Words) -> Year? {
   words.skip_abbreviation_dot()
   if not words.accept_joiner("-") { words.skip(", of") }
   if read_ahead(edit words, "year") is some(ahead) { return :years_ahead(ahead) }
@@ -130,6 +130,11 @@ pub fn read_month(edit words: Words) -> Int? {
   index = try calendar.months.find_where(month => is_name(text, month))
   words.advance()
   index + 1
+}
+
+// Whether a month's name comes next on this line.
+pub fn sees_month(words: Words) -> Bool {
+  not words.starts_line() and not sees_verb(words) and words.can_read(read_month)
 }
 
 // "Sat" needs its capital, as do the other abbreviations that are also words.

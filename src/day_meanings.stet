@@ -2,6 +2,7 @@
 import ./calendar { Day, Weekday, on_or_after, on_or_before, weekday_of }
 import ./dates
 import ./days { Shift, Which, WrittenDay }
+import ./ranges { WrittenRange }
 
 pub data Context {
   today: Day,
@@ -16,9 +17,9 @@ pub data Contradiction { day: Day, stated: Weekday }
 
 pub data DayMeaning { day: Day, contradiction: Contradiction? = none }
 
-pub type NoDay = not_in_calendar | vague
+pub type NoDay = not_in_calendar | vague | backward_range
 
-// Returns at least one meaning.
+// Returns at least one meaning. For a range, these are its ends.
 pub fn of(written: WrittenDay, context: Context) -> List<DayMeaning> {
   bases = base_days(written, context).map(day => in_calendar(day))
   if bases.is_empty() { fail NoDay.not_in_calendar }
@@ -32,6 +33,30 @@ pub fn of(written: WrittenDay, context: Context) -> List<DayMeaning> {
   }
 
   meanings
+}
+
+// Returns the first and last days of each meaning of a range.
+pub fn of_range(range: WrittenRange, context: Context) -> List<(DayMeaning, DayMeaning)> {
+  claim if succeeds {
+    result.size > 0 and every ends in result { ends.0.day < ends.1.day }
+  }
+
+  if range.last.day <= range.first.day { fail NoDay.backward_range }
+  var meanings = List<(DayMeaning, DayMeaning)>()
+  for (start, end) in range.days(context.for_date(none)) {
+    for first in with_weekday([start], range.first.weekday) {
+      for last in with_weekday([end], range.last.weekday) {
+        if first.day < last.day { meanings.push((first, last)) }
+      }
+    }
+  }
+
+  if meanings.is_empty() { fail NoDay.not_in_calendar }
+  meanings
+}
+
+fn Context.for_date(self, weekday: Weekday?) -> dates.Context {
+  dates.Context { today: @today, is_past_tense: @is_past_tense, weekday, hints: @hints }
 }
 
 fn in_calendar(day: Int) -> Day { Day.of(day) else fail NoDay.not_in_calendar }
@@ -51,15 +76,9 @@ fn base_days(written: WrittenDay, context: Context) -> List<Int> {
       found
     }
     :in_week(weekday, ahead) => in_week(context.today, weekday, ahead)
-    :date(date) => {
-      date_context = dates.Context {
-        today: context.today,
-        is_past_tense: context.is_past_tense,
-        weekday: written.weekday,
-        hints: context.hints,
-      }
-
-      date.days(date_context).map(day => Int(day))
+    :date(date) => date.days(context.for_date(written.weekday)).map(day => Int(day))
+    :range(range) => {
+      of_range(range, context).flat_map(((first, last)) => [Int(first.day), Int(last.day)])
     }
     :vague => fail NoDay.vague
   }

@@ -1,6 +1,7 @@
 // Ways to name a day, such as "next Tuesday", "a week from tomorrow" and "Friday 8 January".
 import ./calendar { Weekday }
 import ./dates { WrittenDate }
+import ./ranges { WrittenRange }
 import ./words { Words }
 
 pub type Which = plain | this | coming | next | last
@@ -10,6 +11,7 @@ pub type Base =
   | weekday(Weekday, Which)
   | in_week(Weekday, weeks_ahead: Int)
   | date(WrittenDate)
+  | range(WrittenRange)
   | vague  // "every Tuesday", "the following day"
 
 pub type Shift = days(Int) | workdays(Int)
@@ -46,6 +48,7 @@ fn read_shifted(edit words: Words) -> WrittenDay? {
   from =
     words.attempt((edit rest) => if rest.accept(links) { read_unshifted(edit rest) } else { none })
   if from is some(day) {
+    if day.base is :range(_) { return WrittenDay { base: :vague } }
     return WrittenDay { ..day, shift: if is_back { shift.reversed() } else { shift } }
   }
 
@@ -125,6 +128,7 @@ fn accept_choice(edit words: Words, choice: Str) -> Bool {
 }
 
 fn read_unshifted(edit words: Words) -> WrittenDay? {
+  if words.attempt(ranges.read) is some(range) { return WrittenDay { base: :range(range) } }
   if words.attempt(read_weekday_and_date) is some(day) { return day }
   if words.attempt(read_in_week) is some(base) { return WrittenDay { base } }
   if words.attempt(read_which_weekday) is some((weekday, which)) {
@@ -224,7 +228,7 @@ pub fn read_week(edit words: Words) -> Int? {
   if words.accept("week weeks") { count } else { none }
 }
 
-fn read_which_weekday(edit words: Words) -> (Weekday, Which)? {
+pub fn read_which_weekday(edit words: Words) -> (Weekday, Which)? {
   which: Which = if words.accept_all("this coming") or words.accept_all("the coming") {
     :coming
   } else if words.accept("last") or words.accept_all("this past") {

@@ -26,7 +26,7 @@ pub data Found {
   echo: Phrase?,
   sentence: Frozen<Sentence>,
   days: List<DayInSentence>,  // The phrase's own day, or those that it may borrow.
-  is_day_guessed: Bool,       // It has no day, and isn't listed with one.
+  is_day_guessed: Bool,       // It has no day, and isn't listed with one, or only with a range.
   stated: Frozen<Stated>,
 }
 
@@ -61,14 +61,16 @@ pub fn find(text: Str, setting: Setting) -> List<Found> {
 
       next = next_with_day[index].map(at => pending[at])
       is_last_listed = last_run == each.run
+      days = days_for(each, last_day, is_last_listed, next, sentence)
+      is_alone = not is_last_listed and next?.run != each.run
       found.push(Found {
         start: each.start,
         end: each.end,
         phrase: each.phrase,
         echo: each.echo,
         sentence,
-        days: days_for(each, last_day, is_last_listed, next, sentence),
-        is_day_guessed: not is_last_listed and next?.run != each.run,
+        days,
+        is_day_guessed: is_alone or days.any(taken => taken.day.base is :range(_)),
         stated,
       })
     }

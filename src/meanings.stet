@@ -5,6 +5,7 @@ import ./conversion { Bounds, Conversion, convert }
 import ./day_meanings { Contradiction, DayMeaning }
 import ./finder { DayInSentence, Found, Sentence }
 import ./phrases { Phrase }
+import ./ranges { WrittenRange }
 import ./timeline { Jump, Offset }
 import ./times { Part, Span }
 
@@ -14,7 +15,11 @@ pub data Envelope { parties: Parties, today: Day }
 // It has bounds if a clock was named for it. Otherwise it's just a date.
 pub data WholeDay { day: Day, part: Part? = none, bounds: Bounds? = none }
 
-pub type When = whole_day(WholeDay) | at(Conversion) | stretch(Conversion, Conversion)
+pub type When =
+  | whole_day(WholeDay)
+  | day_range(WholeDay, WholeDay)
+  | at(Conversion)
+  | stretch(Conversion, Conversion)
 
 // Each Text is a place's name.
 pub type Warning =
@@ -35,10 +40,19 @@ pub data Meaning {
 
 // Why a phrase has no meanings. If any one of them can't be worked out then none is given, since
 // the rest would pass for all that there are.
-pub type Trouble = not_in_calendar | vague | not_covered | unknown_clock(Text) | ends_too_soon
+pub type Trouble =
+  | not_in_calendar
+  | vague
+  | not_covered
+  | unknown_clock(Text)
+  | ends_too_soon
+  | backward_range
+  | range_with_time
 
 // Returns at least one meaning, and no two for the same time.
 pub fn of(found: Found, envelope: Envelope) -> List<Meaning> {
+  if found.phrase.day?.base is some(:range(range)) { return of_range(range, found, envelope) }
+
   days = days_of(found.days, envelope) catch problem {
     is_own = found.phrase.day is not none
     fail if is_own and problem is :not_in_calendar {
@@ -48,7 +62,9 @@ pub fn of(found: Found, envelope: Envelope) -> List<Meaning> {
     }
   }
 
-  if found.phrase.time is none { return untimed(found.phrase, days, envelope.parties) }
+  if found.phrase.time is none {
+    return untimed(found.phrase, days.map(day => (day, none)), envelope.parties)
+  }
 
   var meanings = timed(found.phrase, days, clocks_of(found, envelope.parties), envelope.parties)
   if found.is_day_guessed {
@@ -66,14 +82,27 @@ pub fn of(found: Found, envelope: Envelope) -> List<Meaning> {
   meanings
 }
 
+fn of_range(range: WrittenRange, found: Found, envelope: Envelope) -> List<Meaning> {
+  if found.phrase.time is not none or found.phrase.part is not none { fail Trouble.range_with_time }
+  ends = day_meanings.of_range(range, context_of(found.sentence, envelope)) catch problem {
+    fail if problem is :backward_range { Trouble.backward_range } else { Trouble.not_in_calendar }
+  }
+
+  untimed(found.phrase, ends.map(((first, last)) => (first, some(last))), envelope.parties)
+}
+
 fn days_of(written: [DayInSentence], envelope: Envelope) -> List<DayMeaning> {
-  written.flat_map(each => day_meanings.of(each.day, day_meanings.Context {
+  written.flat_map(each => day_meanings.of(each.day, context_of(each.sentence, envelope)))
+}
+
+fn context_of(sentence: Sentence, envelope: Envelope) -> day_meanings.Context {
+  day_meanings.Context {
     today: envelope.today,
     working_weeks: [copy envelope.parties.writer.workdays, copy envelope.parties.reader.workdays],
-    is_past_tense: each.sentence.is_past_tense,
-    weeks_mentioned: each.sentence.weeks_mentioned,
-    hints: each.sentence.hints,
-  }))
+    is_past_tense: sentence.is_past_tense,
+    weeks_mentioned: sentence.weeks_mentioned,
+    hints: sentence.hints,
+  }
 }
 
 // A time that names no clock is on the writer's, on one that its sentence mentions, or on one
@@ -96,19 +125,19 @@ fn unknown_clocks_of(found: Found) -> List<Text> {
   }
 }
 
-// Returns a meaning for each day, on each clock that the phrase names.
-fn untimed(phrase: Phrase, days: [DayMeaning], parties: Parties) -> List<Meaning> {
+// Returns a meaning for each day, or range up to a last day, on each clock that the phrase names.
+fn untimed(phrase: Phrase, days: [(DayMeaning, DayMeaning?)], parties: Parties) -> List<Meaning> {
   named = match phrase.clock {
     some(:known(named) | :doubtful(named)) => named
     some(:unknown(name)) => fail Trouble.unknown_clock(name)
-    none => return days.map(day => whole_day(day, phrase.part, none, parties))
+    none => return days.map(((first, last)) => whole_days(first, last, phrase.part, none, parties))
   }
 
   var meanings = List<Meaning>()
-  for day in days {
-    midnights = [day.day * minutes_per_day, (day.day + 1) * minutes_per_day]
+  for (first, last) in days {
+    midnights = [first.day * minutes_per_day, ((last else first).day + 1) * minutes_per_day]
     for (clock, oddity) in named.flat_map(each => each.for_days(midnights)) {
-      var meaning = whole_day(day, phrase.part, clock, parties)
+      var meaning = whole_days(first, last, phrase.part, clock, parties)
       if oddity is some(odd) { meaning.warnings.push(warning_of(odd)) }
       add(edit meanings, meaning)
     }
@@ -117,17 +146,34 @@ fn untimed(phrase: Phrase, days: [DayMeaning], parties: Parties) -> List<Meaning
   meanings
 }
 
-fn whole_day(day: DayMeaning, part: Part?, clock: Clock?, parties: Parties) -> Meaning {
-  var whole = WholeDay { day: day.day, part }, warnings = warnings_for(day)
-  if clock is some(named) {
-    whole.bounds = conversion.bounds_of(day.day, named, parties) else fail Trouble.not_covered
+fn whole_days(
+  first: DayMeaning,
+  last: DayMeaning?,
+  part: Part?,
+  clock: Clock?,
+  parties: Parties,
+) -> Meaning {
+  var warnings = List<Warning>()
+  for day in [some(first), last].filter_map(each => each) {
+    warnings.append(warnings_for(day))
+    for place in [parties.writer, parties.reader] {
+      if place.is_weekend(day.day) { warnings.push_unique(:weekend(place.name, day.day)) }
+    }
   }
 
-  for place in [parties.writer, parties.reader] {
-    if place.is_weekend(day.day) { warnings.push_unique(:weekend(place.name, day.day)) }
+  start = whole_day(first.day, part, clock, parties)
+  when: When = match last {
+    some(end) => :day_range(start, whole_day(end.day, part, clock, parties))
+    none => :whole_day(start)
   }
 
-  Meaning { when: :whole_day(whole), clock: clock.map(named => named.title()), warnings }
+  Meaning { when, clock: clock.map(named => named.title()), warnings }
+}
+
+fn whole_day(day: Day, part: Part?, clock: Clock?, parties: Parties) -> WholeDay {
+  named = clock else return WholeDay { day, part }
+  bounds = conversion.bounds_of(day, named, parties) else fail Trouble.not_covered
+  WholeDay { day, part, bounds }
 }
 
 fn warnings_for(day: DayMeaning) -> List<Warning> {

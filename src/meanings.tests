@@ -18,6 +18,7 @@ fn meant(text: Str) -> List<Text> {
   meanings_of(text).map(meaning => {
     when = match meaning.when {
       :whole_day(whole) => "{calendar.date_of(whole.day)}"
+      :day_range(first, last) => "{calendar.date_of(first.day)} to {calendar.date_of(last.day)}"
       :at(at) => for_reader(at)
       :stretch(start, end) => "{for_reader(start)} to {for_reader(end)}"
     }
@@ -147,4 +148,63 @@ test "the words after a time may put it on another clock" {
   expect meant("Tuesday at 4 pm Lisbon.") == ["2027-01-12 7:00 am, unknown Lisbon"]
   expect meant(each("Tuesday at 4 pm\nThanks,", "TUESDAY AT 4 PM BUT NOT LATER"))
     == ["2027-01-12 7:00 am"]
+}
+
+test "the other ways to write a range" {
+  text = each(
+    "Jan. 12th-14th, 2027",
+    "the 12th to the 14th of January",
+    "Tuesday 12 - Thursday 14 January",
+    "next Tuesday, January 12-14",
+    "from 12 to 14 January",
+    "January 12 to 14 looks good",
+    "January 12-14 may work",
+    "January 12-14\nFebruary 16-18",
+  )
+  expect meant(text) == ["2027-01-12 to 2027-01-14"]
+}
+
+test "both ends of a range are in one year" {
+  expect meant("5-10 January")
+    == ["2027-01-05 to 2027-01-10, weekend in Denver", "2028-01-05 to 2028-01-10"]
+  expect meant("Tuesday 5-7 January") == ["2027-01-05 to 2027-01-07"]
+  expect meant(each("January 12-13 next year", "In 2028, 12-13 January")).last()
+    == "2028-01-12 to 2028-01-13"
+  expect meant("28-29 February") == ["2028-02-28 to 2028-02-29"]
+  expect meant(each("28-29 February 2027", "April 29-31")) fails :not_in_calendar
+}
+
+test "a weekday at either end of a range is checked" {
+  expect meant("Monday 12-14 January")
+    == ["2027-01-12 to 2027-01-14, contradiction", "2027-01-11 to 2027-01-14"]
+  expect meant("Tuesday 12 to Wednesday 14 January")
+    == ["2027-01-12 to 2027-01-14, contradiction", "2027-01-12 to 2027-01-13"]
+}
+
+test "a range is flagged wherever its time of day is" {
+  text = each(
+    "4 pm on January 12-14",
+    "January 12-14 10 pm",
+    "January 12-14 - 4 pm",
+    "January 12 to 14, 2-4 pm",
+    "January 5-8 in the evening",
+    "12-14 January from 9 to 5",
+  )
+  expect meant(text) fails :range_with_time
+  expect meant("the day after January 12-14") fails :vague
+}
+
+test "a number beside a date isn't always another day" {
+  text = each(
+    "January 12 to 15 customers",
+    "January 12 - 30-minute call",
+    "January 12 to the 13th floor",
+    "January 12 to 14 February",
+    "January 12 to 4 pm",
+    "January 12\n- 14",
+    "Option 1 - Tuesday 12 January",
+  )
+  expect meant(text) == ["2027-01-12"]
+  expect meant("February 1 - 4-6 pm") == meant("1 February from 4 pm to 6 pm")
+  expect meant("from 2 to 4 March 2") == meant("2 March from 2 to 4")
 }

@@ -2,6 +2,7 @@
 import ./clocks { Parties, WrittenClock }
 import ./days { WrittenDay }
 import ./places { Table }
+import ./ranges
 import ./times { Part, WrittenTime }
 import ./words { Words }
 
@@ -34,7 +35,7 @@ pub fn read(edit words: Words, setting: Setting) -> Phrase? {
 pub fn read_echo(edit words: Words, setting: Setting) -> Phrase? {
   if not words.accept("(") { return none }
   echo = try read(edit words, setting)
-  if echo.time is none { return none }
+  if echo.time is none or echo.day?.base is some(:range(_)) { return none }
   if echo.clock is some(:known(_) | :doubtful(_)) and words.accept(")") { echo } else { none }
 }
 
@@ -122,10 +123,12 @@ fn read_link(edit words: Words, choices: Str) -> Text? {
 
 // Adds a time to `phrase`, with the part of the day and the clock that may follow it.
 fn read_time(edit words: Words, phrase: Phrase, allows_bare: Bool, setting: Setting) -> Phrase? {
+  starts_range = words.can_read(ranges.read)
   time = try times.read(edit words, allows_bare, after => {
     after.can_read(read_day) or after.can_read((edit rest) => read_clock(edit rest, setting))
   })
 
+  if starts_range and time.end is none { return none }  // "Look at 12-14 January."
   part = times.read_part(edit words) else phrase.part
   Phrase { ..phrase, time, part, clock: read_clock(edit words, setting) }
 }

@@ -26,8 +26,10 @@ fn preposition(words: Str) -> Str {
   if first.is_capitalized { "On " } else { "on " }
 }
 
-// A stretch is written as two times if, for either party, it passes midnight or a repeated time.
+// A range is written as two days. A stretch is written as two times if, for either party, it passes
+// midnight or a repeated time.
 fn pieces(when: When) -> List<When> {
+  if when is :day_range(first, last) { return [:whole_day(first), :whole_day(last)] }
   :stretch(start, end) = when else return [when]
   is_plain = [(start.writer, end.writer), (start.reader, end.reader)].all(((first, last)) => {
     first.day == last.day
@@ -41,6 +43,9 @@ fn pieces(when: When) -> List<When> {
 fn in_full(meaning: Meaning, link: Str) -> Text {
   match meaning.when {
     :whole_day(whole) => day_in_full(whole, meaning.clock)
+    :day_range(first, last) => {
+      "{day_in_full(first, meaning.clock)} to {day_in_full(last, meaning.clock)}"
+    }
     :at(at) => moment_in_full(at, link)
     :stretch(start, end) if pieces(meaning.when).size > 1 => {
       "{moment_in_full(start, "from")} to {moment_in_full(end, "at")}"

@@ -343,3 +343,14 @@ test "however two days are joined, a rewrite leaves no piece of them behind" (
   after = rewritten(body, choice: 0)
   expect after == body or loose_numbers(after).is_empty()
 }
+
+test "a clock after a range belongs to both ends" {
+  expect rewritten("12-14 January your time")
+    == "Tuesday 12 January 2027 Denver time to Thursday 14 January 2027 Denver time"
+}
+
+test "a time with no day is a guess at either end of a range" {
+  all = shown("Call on 12-14 January (4 pm).", 1)
+  expect all.map(each => each[..19]) == ["Tel Aviv Tue 12 Jan", "Tel Aviv Thu 14 Jan"]
+  expect all.all(each => each.ends_with("so check the date."))
+}
