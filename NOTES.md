@@ -11,7 +11,8 @@
 3. I'm told when a clock change skips or repeats the time, on my clock or on my reader's.
 4. I'm warned when my weekday contradicts my date.
 5. I'm warned when a meeting is on my weekend or my reader's, each by our own calendar.
-6. A rewrite changes only that phrase, and what it writes has just the meaning that I chose.
+6. A rewrite changes only that phrase, never leaves a piece of the old date behind, and has just the
+   meaning that I chose.
 7. What I typed isn't lost unless I say to discard it.
 
 ## Other rules

@@ -1,6 +1,7 @@
 // The editor's state, and what the writer can do to it. This module knows nothing about the screen.
 import io
 import extra/tui
+import ./leftovers
 import ./letter { Mention, Reading }
 import ./meanings { Meaning, When }
 import ./places { Table }
@@ -83,7 +84,13 @@ pub fn App.rewrite_as(edit self, meaning: Meaning) {
   require @read_text == @editor.text()
 
   @mode = :typing
-  mention = copy (@current_mention() else panic("there's no phrase"))
+  current = @current() else panic("there's no phrase")
+  if leftovers.are_beside(@read_text, @mentions(), current) {
+    @notice = "Not rewritten, because part of a date would be left behind. Give each day its month."
+    return
+  }
+
+  mention = copy @mentions()[current]
   words = rewriting.replacement(@read_text, mention, meaning, @table) else {
     @notice = "Not rewritten, because the words around it would change its meaning."
     return

@@ -338,7 +338,9 @@ test "however two days are joined, a rewrite leaves no piece of them behind" (
   pair =
     two_days(form, start, pick(range_joiners + others, drawn.1), start + length % 8 + 1, "March")
   body = "{pick(leads, drawn.2)} {pair}{pick([".", " for work.", " at 4 pm."], drawn.3)}"
-  if phrases_in(body).is_empty() { return }
+
+  // In "13/14 March", no date is read, so there's none to rewrite.
+  if phrases_in(body).all(words => words == "at 4 pm") { return }
 
   after = rewritten(body, choice: 0)
   expect after == body or loose_numbers(after).is_empty()
@@ -353,4 +355,29 @@ test "a time with no day is a guess at either end of a range" {
   all = shown("Call on 12-14 January (4 pm).", 1)
   expect all.map(each => each[..19]) == ["Tel Aviv Tue 12 Jan", "Tel Aviv Thu 14 Jan"]
   expect all.all(each => each.ends_with("so check the date."))
+}
+
+test "a date isn't rewritten if a piece of it wasn't read" {
+  body = each(
+    "12-Jan-27",
+    "12/14 January",
+    "between 12 and 14 January",
+    "January 12, 14 and 16",
+    "12-14 and 19-21 January",
+    "4 pm on January 12—14",
+  )
+  expect rewritten(body, choice: 0) == body
+}
+
+test "a number that isn't a piece of the date doesn't stop its rewrite" {
+  (before, after) = each(
+    ("Option 1, ", "."),
+    ("Invoice 45 - ", " - 9 to 5"),
+    ("$10 or ", " to 15 customers"),
+    ("By ", ", 20 staff will sign"),
+    ("Room 4\n- ", "\n- 14"),
+    ("", " or 14 January"),
+  )
+  expect rewritten("{before}12 January{after}") == "{before}Tuesday 12 January 2027{after}"
+  expect rewritten("12 January at 4 pm or 14").ends_with("Denver time) or 14")
 }

@@ -106,6 +106,7 @@ test "what can't be rewritten is left, with the reason" {
     ("Hello", "There's no phrase to rewrite."),
     ("31 April", "Not rewritten. There's no such date."),
     ("two days before 4 pm", "the words around it would change its meaning"),
+    ("January 12 through 14", "part of a date would be left behind"),
   )
   (kept, screen) = after_keys(body, rewrite)
   expect kept == body and screen.contains(reason)

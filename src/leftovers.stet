@@ -1,0 +1,69 @@
+// Pieces of a date that lie beside a phrase and weren't read, such as the 14 of "January 12 through
+// 14". Rewriting the phrase would strand them.
+import ./dates
+import ./letter { Mention }
+import ./ranges
+import ./tokens
+import ./words { Words }
+
+const range_joiners = "- \u{2010} \u{2011} — / to through thru until till"
+const list_joiners = "and or &"
+
+// Whether one of the letter's phrases has such a piece beside it.
+pub fn are_beside(text: Str, mentions: [Mention], index: Size) -> Bool {
+  mention = mentions[index]
+  from = mentions.get(index - 1)?.end else 0
+  to = mentions.get(index + 1)?.start else text.size
+  all = tokens.tokenize(text[from..to])
+  start = all.count(token => from + token.start < mention.start)
+  end = all.count(token => from + token.start < mention.end)
+
+  // A phrase that starts or ends with a time, as in "Tuesday at 4 or 5", has no date on that side.
+  for at in start..end {
+    var date = Words.new(all[..end], at)
+    if date.attempt(ranges.read) is none and dates.read(edit date) is none { continue }
+    numbers = all[at..date.at].filter_map(token => token.text.to_int()).filter(n => n <= 31)
+    if at == start and is_before(Words.new(all, start), numbers.first()) { return true }
+    if date.at == end and is_after(Words.new(all, end), numbers.last()) { return true }
+  }
+
+  false
+}
+
+// Whether the date that starts at `words` has a month or an earlier day before it.
+fn is_before(words: Words, day: Int?) -> Bool {
+  if words.at == 0 or words.starts_line() { return false }
+  if dates.sees_month(Words.new(words.tokens, words.at - 1)) { return true }
+
+  // The longest is "12th, and".
+  for at in max(words.at - 4, 0)..words.at {
+    var piece = Words.new(words.tokens, at)
+    if piece.is_inside_something() { continue }
+    number = dates.read_day(edit piece) else continue
+    is_tight = piece.is_joined() and piece.is_joined(1) and not piece.sees(",")
+    if accept_joiner(edit piece) and piece.at == words.at {
+      return is_tight or (day is some(own) and number < own)
+    }
+  }
+
+  false
+}
+
+// Whether the date that ends at `start` has a month or a later day after it.
+fn is_after(start: Words, day: Int?) -> Bool {
+  if dates.sees_month(start) { return true }
+
+  var words = Words.new(start.tokens, start.at)
+  is_tight = words.is_joined() and words.is_joined(1) and not words.sees(",")
+  has_only_comma = not accept_joiner(edit words)
+  if has_only_comma and not words.accept(",") { return false }
+  words.skip("the")
+  number = dates.read_day(edit words) else return false
+  is_count = if has_only_comma { words.sees_noun() } else { words.sees_what_is_counted() }
+  is_tight or (day is some(own) and own < number <= 31 and not is_count and not words.runs_on())
+}
+
+fn accept_joiner(edit words: Words) -> Bool {
+  if words.sees(list_joiners, 1) { words.skip(",") }
+  not words.starts_line() and (words.accept(range_joiners) or words.accept(list_joiners))
+}
