@@ -381,3 +381,27 @@ test "a number that isn't a piece of the date doesn't stop its rewrite" {
   expect rewritten("{before}12 January{after}") == "{before}Tuesday 12 January 2027{after}"
   expect rewritten("12 January at 4 pm or 14").ends_with("Denver time) or 14")
 }
+
+test "a listed day is offered at the time that follows it, and as the whole day" {
+  body = "Could we do Monday or Tuesday at 8 am?"
+  expect shown(body) == [
+    "Tel Aviv Mon 11 Jan 2027 8:00 am UTC+2 | Denver Sun 10 Jan 2027 11:00 pm UTC-7"
+      + " | Sunday is the weekend in Denver.",
+    shown("Monday")[0],
+  ]
+  expect shown(body, 1) == shown("Tuesday at 8 am")
+  expect rewritten(body) == body
+}
+
+test "a listed day takes the clock too, and choosing the whole day settles it" {
+  body = "Could we do 4 pm your time on Tuesday or Wednesday?"
+  expect shown(body, 1) == [
+    "Tel Aviv Thu 14 Jan 2027 1:00 am UTC+2 | Denver Wed 13 Jan 2027 4:00 pm UTC-7"
+      + " | Read as Denver time.",
+    shown("Wednesday")[0],
+  ]
+
+  chosen = rewritten(body, 1, 1)
+  expect chosen == "Could we do 4 pm your time on Tuesday or Wednesday 13 January 2027 (any time)?"
+  expect shown(chosen, 1) == shown("Wednesday") and rewritten(chosen, 1) == chosen
+}
