@@ -405,3 +405,61 @@ test "a listed day takes the clock too, and choosing the whole day settles it" {
   expect chosen == "Could we do 4 pm your time on Tuesday or Wednesday 13 January 2027 (any time)?"
   expect shown(chosen, 1) == shown("Wednesday") and rewritten(chosen, 1) == chosen
 }
+
+// A day in a list, with what joins it to the one before and any time that it has.
+data Item { joiner: u8, day: u8, time: u8?, clock: u8, is_time_first: Bool }
+type Items = List<Item> where 1 <= it.size <= 4
+
+// After a comma, a date or a weekday may be more of the day before it, and none of these is.
+const listed_days: List<Str> = [
+  "Monday",
+  "next Sunday",
+  "Friday 26 March",
+  "Sunday 14 March",
+  "Sunday 7 November 2027",
+  "Tuesday 13 January",
+]
+
+fn Item.time_words(self) -> Text? {
+  clock = pick(["", "", " your time", " EST", " London time"], @clock)
+  "{pick(times, try @time)}{clock}"
+}
+
+fn Item.words(self) -> Text {
+  day = pick(listed_days, @day)
+  time = @time_words() else return day
+  if @is_time_first { "{time} on {day}" } else { "{day} {time}" }
+}
+
+test "a listed day means what it would alone, and with its nearest times written beside it" (
+  items: Items,
+  choice: u8,
+) {
+  var list = items[0].words()
+  for item in items[1..] {
+    list.add(pick([" or ", " and ", ", or on ", ", and "], item.joiner) + item.words())
+  }
+
+  body = "Could we do {list}?"
+  expect phrases_in(body).size == items.size
+
+  // A clock anywhere in a sentence is offered for its other times, so these keep every clock.
+  clocks = items.filter_map(item => item.time_words()).join(" is out; ")
+  for index, item in items {
+    var alone: List<Text> = [item.words()]
+    if item.time is none {
+      before = items[..index].filter_map(other => other.time_words()).last()
+      after = items[index + 1..].filter_map(other => other.time_words()).first()
+      alone.append([before, after].filter_map(time => "{item.words()} {try time}"))
+    }
+
+    all = meanings_in(body, index)
+    expect are_alike(all, alone.flat_map(words => meanings_in("{words} is good; {clocks}")))
+    if item.time is none {
+      again = meanings_in(rewritten(body, index, choice % all.size), index)
+      when = all[choice % all.size].when
+      expect again.size == 1
+        and (again[0].when == when or (when is :stretch(start, _) and again[0].when == :at(start)))
+    }
+  }
+}
