@@ -14,6 +14,7 @@
 6. A rewrite changes only that phrase, never leaves a piece of the old date behind, and has just the
    meaning that I chose.
 7. What I typed isn't lost unless I say to discard it.
+8. A time that a day takes from its list gets the same warnings as one that I wrote beside it.
 
 ## Other rules
 - A time with no hint of a clock is on the writer's.
@@ -38,6 +39,9 @@
   in one day.
 - A time with no day takes the day that it's listed with. Otherwise it's flagged, and offered on the
   last day mentioned, the next one in its sentence and the letter's date.
+- A time that a day takes from its list brings its "before" or "after", its part of the day unless the
+  day has its own, and any time in brackets that has no date. It's also offered on the day's own clock.
+- Two dates that are written in full with "to" between them take no time from a list.
 - An abbreviation is offered for every place that uses it. Out of season, as EST is in July, it's
   offered both as that offset and as the place's clock.
 - "All times are local" and "all times are yours" offer the reader's clock.

@@ -2,6 +2,7 @@
 import ./clocks { Clock }
 import ./dates
 import ./days { WrittenDay }
+import ./lists
 import ./phrases { Phrase, Setting }
 import ./statements { Stated }
 import ./tokens
@@ -26,7 +27,8 @@ pub data Found {
   echo: Phrase?,
   sentence: Frozen<Sentence>,
   days: List<DayInSentence>,  // The phrase's own day, or those that it may borrow.
-  is_day_guessed: Bool,       // It has no day, and isn't listed with one, or only with a range.
+  is_day_guessed: Bool,  // It has no day, and isn't listed with one, or only with a range.
+  shared_times: List<lists.Entry>,  // Its day, with each time that it takes from its list.
   stated: Frozen<Stated>,
 }
 
@@ -36,6 +38,7 @@ type Pending {
   end: Size,
   phrase: Phrase,
   echo: Phrase?,
+  gap: lists.Gap,
   run: Int,  // Phrases share this if they are listed together, as in "3 pm or 4 pm".
 }
 
@@ -53,6 +56,10 @@ pub fn find(text: Str, setting: Setting) -> List<Found> {
   var found = List<Found>(), last_day: DayInSentence? = none
   for (pending, sentence) in sentences {
     next_with_day = next_with_days(pending)
+    shared_times = lists.shared_times(pending.map(each => {
+      lists.Entry { phrase: each.phrase, echo: each.echo, gap: each.gap }
+    }))
+
     var last_run: Int? = none
     for index, each in pending {
       if each.phrase.day is some(day) {
@@ -71,6 +78,7 @@ pub fn find(text: Str, setting: Setting) -> List<Found> {
         sentence,
         days,
         is_day_guessed: is_alone or days.any(taken => taken.day.base is :range(_)),
+        shared_times: shared_times[index],
         stated,
       })
     }
@@ -134,16 +142,19 @@ fn days_for(
 }
 
 fn read_sentence(edit words: Words, setting: Setting) -> (List<Pending>, Sentence) {
-  var pending = List<Pending>(), sentence = Sentence {}, run = 0
+  var pending = List<Pending>(), sentence = Sentence {}, run = 0, gap_start = words.at
   first = words.at
   while words.peek() is some(token) {
+    gap_end = words.at
     if words.attempt((edit rest) => phrases.read(edit rest, setting)) is some(phrase) {
       echo = words.attempt((edit rest) => {
         if phrase.time is none { none } else { phrases.read_echo(edit rest, setting) }
       })
 
       end = words.tokens[words.at - 1].end
-      pending.push(Pending { start: token.start, end, phrase, echo, run })
+      gap = lists.gap_of(words.tokens[gap_start..gap_end])
+      pending.push(Pending { start: token.start, end, phrase, echo, gap, run })
+      gap_start = words.at
       if phrase.clock is some(clock) { sentence.mention(clock) }
       if phrase.time is not none { sentence.note_place_after(words, setting) }
       continue

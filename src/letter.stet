@@ -17,7 +17,14 @@ pub type HeaderProblem = missing(Field) | repeated(Field) | unknown_place(Field,
 pub type Outcome = meanings(List<Meaning>) | trouble(Trouble)
 
 // A phrase, with its place in the letter in bytes.
-pub data Mention { start: Size, end: Size, words: Text, link: Text, outcome: Outcome }
+pub data Mention {
+  start: Size,
+  end: Size,
+  words: Text,
+  link: Text,
+  needs_any_time: Bool,  // As a whole day, it's written with "(any time)".
+  outcome: Outcome,
+}
 
 pub type Reading = read(Envelope, List<Mention>) | unread(HeaderProblem)
 
@@ -32,6 +39,7 @@ pub fn read(text: Str, table: Table) -> Reading {
     end: body_start + each.end,
     words: body[each.start..each.end],
     link: each.phrase.link,
+    needs_any_time: each.phrase.is_any_time or not each.shared_times.is_empty(),
     outcome: Outcome.meanings(meanings.of(each, envelope)) catch trouble { :trouble(trouble) },
   }))
 }

@@ -34,7 +34,8 @@ pub type Warning =
 
 pub data Meaning {
   when: When,
-  clock: Text? = none,  // The clock that it was read on.
+  clock: Text? = none,        // The clock that it was read on.
+  shared_link: Text? = none,  // For a time from a list, a word such as "before" that came with it.
   warnings: List<Warning>,
 }
 
@@ -49,7 +50,7 @@ pub type Trouble =
   | backward_range
   | range_with_time
 
-// Returns at least one meaning, and no two for the same time.
+// Returns at least one meaning, and no two that are the same.
 pub fn of(found: Found, envelope: Envelope) -> List<Meaning> {
   if found.phrase.day?.base is some(:range(range)) { return of_range(range, found, envelope) }
 
@@ -62,21 +63,42 @@ pub fn of(found: Found, envelope: Envelope) -> List<Meaning> {
     }
   }
 
-  if found.phrase.time is none {
-    return untimed(found.phrase, days.map(day => (day, none)), envelope.parties)
+  if found.phrase.time is not none {
+    return of_time(found.phrase, found.echo, found, days, envelope)
   }
 
-  var meanings = timed(found.phrase, days, clocks_of(found, envelope.parties), envelope.parties)
+  whole = untimed(found.phrase, days.map(day => (day, none)), envelope.parties)
+  var meanings = List<Meaning>()
+  for shared in found.shared_times {
+    link = shared.phrase.link
+    shared_link = if link is "at" | "from" | "between" { none } else { some(link) }
+    for meaning in of_time(shared.phrase, shared.echo, found, days, envelope) {
+      add(edit meanings, Meaning { ..meaning, shared_link })
+    }
+  }
+
+  meanings + whole
+}
+
+// A written time and one from a list both come here, so they get the same warnings.
+fn of_time(
+  phrase: Phrase,
+  echo: Phrase?,
+  found: Found,
+  days: [DayMeaning],
+  envelope: Envelope,
+) -> List<Meaning> {
+  var meanings = timed(phrase, days, clocks_of(phrase, found, envelope.parties), envelope.parties)
   if found.is_day_guessed {
     for edit meaning in meanings { meaning.warnings.push(:day_guessed) }
   }
 
-  for name in unknown_clocks_of(found) {
+  for name in unknown_clocks_of(phrase, found) {
     for edit meaning in meanings { meaning.warnings.push_unique(:unknown_place(name)) }
   }
 
-  if found.echo is some(echo) {
-    check_echo(edit meanings, echo, days, found.sentence, envelope)
+  if echo is some(said_again) {
+    check_echo(edit meanings, said_again, days, found.sentence, envelope)
   }
 
   meanings
@@ -107,8 +129,8 @@ fn context_of(sentence: Sentence, envelope: Envelope) -> day_meanings.Context {
 
 // A time that names no clock is on the writer's, on one that its sentence mentions, or on one
 // that's stated for the letter.
-fn clocks_of(found: Found, parties: Parties) -> List<Clock> {
-  match found.phrase.clock {
+fn clocks_of(phrase: Phrase, found: Found, parties: Parties) -> List<Clock> {
+  match phrase.clock {
     some(:known(named)) => named
     some(:doubtful(named)) => named + found.stated.clocks
     some(:unknown(name)) => fail Trouble.unknown_clock(name)
@@ -117,8 +139,8 @@ fn clocks_of(found: Found, parties: Parties) -> List<Clock> {
 }
 
 // Returns the clocks that a time may also be on, and that the table doesn't have.
-fn unknown_clocks_of(found: Found) -> List<Text> {
-  match (found.phrase.clock, found.sentence.unknown_place) {
+fn unknown_clocks_of(phrase: Phrase, found: Found) -> List<Text> {
+  match (phrase.clock, found.sentence.unknown_place) {
     (some(:known(_) | :unknown(_)), _) => []
     (none, some(name)) => [name] + found.stated.unknown_clocks
     (none | some(:doubtful(_)), _) => found.stated.unknown_clocks
@@ -199,7 +221,7 @@ fn timed(phrase: Phrase, days: [DayMeaning], clocks: [Clock], parties: Parties) 
 
 // Adds a meaning, or just its warnings if there's already one for that time.
 fn add(edit meanings: List<Meaning>, take meaning: Meaning) {
-  edit same = meanings.first_where(other => other.when == meaning.when) else {
+  edit same = meanings.first_where(other => other.is_same_as(meaning)) else {
     meanings.push(meaning)
     return
   }
@@ -210,6 +232,11 @@ fn add(edit meanings: List<Meaning>, take meaning: Meaning) {
       warning is :out_of_season(..) and same.warnings.any(told => told is :out_of_season(..))
     if not is_told { same.warnings.push_unique(warning) }
   }
+}
+
+// "Before 4 pm" and "after 4 pm" may reach a day from the two sides of its list.
+fn Meaning.is_same_as(self, other: Meaning) -> Bool {
+  @when == other.when and @shared_link == other.shared_link
 }
 
 fn on_clock(day: DayMeaning, span: Span, clock: Clock, parties: Parties) -> List<Meaning> {

@@ -12,6 +12,7 @@ pub data Phrase {
   time: WrittenTime? = none,
   link: Text = "at",  // What joins the day to the time, such as "before" or "at about".
   clock: WrittenClock? = none,
+  is_any_time: Bool = false,  // It's a day that's followed by "(any time)".
 }
 
 // What a letter's phrases are read against.
@@ -43,14 +44,17 @@ fn read_day_first(edit words: Words, setting: Setting) -> Phrase? {
   day = try read_day(edit words)
   words.attempt((edit rest) => read_timestamp(edit rest, day, setting))
     else words.attempt((edit rest) => read_time_after(edit rest, day, setting))
-    else Phrase { ..day, clock: read_day_clock(edit words, setting) }
+    else read_whole_day(edit words, day, setting)
 }
 
-fn read_day_clock(edit words: Words, setting: Setting) -> WrittenClock? {
-  words.attempt((edit rest) => {
+// Adds what may follow a day with no time, as in "Tuesday your time (any time)".
+fn read_whole_day(edit words: Words, day: Phrase, setting: Setting) -> Phrase {
+  clock = words.attempt((edit rest) => {
     rest.skip_abbreviation_dot()
     clocks.read_after_day(edit rest, setting.table, setting.parties)
   })
+
+  Phrase { ..day, clock, is_any_time: words.accept_all("( any time )") }
 }
 
 // Tuesday, tomorrow evening, tonight

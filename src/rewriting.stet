@@ -10,7 +10,11 @@ import ./tokens
 // Returns the words to put in place of the phrase in `text`. It's none if the words around them
 // would change their meaning, as "two days before" does to a date.
 pub fn replacement(text: Str, mention: Mention, meaning: Meaning, table: Table) -> Text? {
-  words = preposition(mention.words) + in_full(meaning, mention.link)
+  var words = preposition(mention.words) + in_full(meaning, meaning.shared_link else mention.link)
+  if mention.needs_any_time and meaning.when is :whole_day(_) | :day_range(..) {
+    words.add(" (any time)")
+  }
+
   rewritten = text[..mention.start] + words + text[mention.end..]
   :read(_, mentions) = letter.read(rewritten, table) else panic("the header hasn't changed")
   read_back = mentions

@@ -463,3 +463,57 @@ test "a listed day means what it would alone, and with its nearest times written
     }
   }
 }
+
+// Returns how many meanings each phrase has.
+fn counts(body: Str) -> List<Size> {
+  List.filled_by(phrases_in(body).size, index => meanings_in(body, index).size)
+}
+
+test counts {
+  "Monday, Tuesday, or Wednesday at 8 am"             => [2, 2, 1]
+  "Monday at 8 am, Tuesday, Wednesday at 9 am"        => [1, 3, 1]
+  "Monday at 8 am, Tuesday, Wednesday at 8 am"        => [1, 2, 1]
+  "Monday and/or maybe Tuesday at 8 am"               => [2, 1]
+  "Monday at 8 am (or Tuesday)"                       => [1, 2]
+  "Monday at 8 am or 9 am, or Tuesday"                => [1, 2, 2]
+  "Monday or before 4 pm on Tuesday"                  => [2, 1]
+  "Monday or Tuesday evening at 8"                    => [2, 1]
+  "Monday or Tuesday at 8 am. All times are Eastern." => [3, 2]
+  "Monday your time or Tuesday at 8 am my time"       => [3, 1]
+  "Monday, Tuesday (any time) or Wednesday at 8 am"   => [2, 1, 1]
+  "Monday is out, and Tuesday at 8 am is fine"        => [1, 1]
+  "Monday to Tuesday at 8 am"                         => [1, 1]
+  "Monday? Or Tuesday at 8 am?"                       => [1, 1]
+}
+
+test "a shared time is flagged whenever a written one would be" {
+  expect shown("Monday or Tuesday at 8 am Lisbon time") == ["Lisbon time isn't in the table."]
+  expect shown("Monday or Tuesday at 8 am in Lisbon")[..1] == shown("Monday at 8 am in Lisbon")
+  expect shown("9 March or 16 March at 4 pm (8 am your time)")[..2]
+    == shown("9 March at 4 pm (8 am your time)")
+}
+
+test "a shared time keeps a word such as before" {
+  body = "Monday before 4 pm, Tuesday or Wednesday after 4 pm"
+  expect shown(body, 1)[0].ends_with(`Read as "before" that time.`)
+  expect rewritten(body, 1, 0).contains("Tuesday 12 January 2027 before 4:00 pm Tel Aviv time")
+  expect rewritten(body, 1, 1).contains("Tuesday 12 January 2027 after 4:00 pm Tel Aviv time")
+}
+
+test "rewriting the day that has the time leaves the other's meanings" {
+  body = "Monday or Tuesday at 8 am"
+  expect shown(rewritten(body, 1)) == shown(body)
+}
+
+test "(any time) comes after the part of the day and the clock" {
+  expect rewritten("Monday evening MT or Tuesday at 8 pm MT", choice: 1)
+    == "Monday 11 January 2027 in the evening Denver time (any time) or Tuesday at 8 pm MT"
+}
+
+test "a range in a list takes no time, before or after it's rewritten" {
+  body = "Monday at 8 am, or 12-14 January, or Friday at 9 am"
+  after = rewritten(body, 1)
+  expect after
+    == body.replace("12-14 January", "Tuesday 12 January 2027 to Thursday 14 January 2027")
+  expect counts(body) == [1, 1, 1] and counts(after) == [1, 1, 1, 1]
+}

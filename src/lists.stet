@@ -1,0 +1,84 @@
+// Days that are listed together, as in "Monday or Tuesday at 8 am", and the times that they share.
+import ./phrases { Phrase }
+import ./tokens { Token }
+
+// What stands between a phrase and the one before it.
+pub type Gap = list_words | to | other
+
+pub data Entry { phrase: Phrase, echo: Phrase?, gap: Gap }
+
+const fillers = "on by before after around also else even maybe perhaps / ( )"
+
+pub fn gap_of(between: [Token]) -> Gap {
+  if between is [only] and only.text == "to" { return :to }
+  is_list = between.all(token => is_joiner(token) or fillers.words().has(token.text))
+    and between.any(is_joiner)
+  if is_list { :list_words } else { :other }
+}
+
+fn is_joiner(token: Token) -> Bool { token.text is "or" | "and" | "," }
+
+// Returns, for each of a sentence's phrases, that day with each time that it takes from its list.
+pub fn shared_times(entries: [Entry]) -> List<List<Entry>> {
+  var shared = List.filled(entries.size, List<Entry>()), nearest: Size? = none
+  for index, entry in entries {
+    if not is_listed(entries, index) { nearest = none }
+    if nearest is some(at) and takes_time(entries, index) {
+      shared[index].append(with_time_of(entries[at], entry))
+    }
+
+    if gives_time(entry.phrase) { nearest = index }
+  }
+
+  nearest = none
+  for index, entry in reverse entries {
+    if nearest is some(at) and takes_time(entries, index) {
+      shared[index].append(with_time_of(entries[at], entry))
+    }
+
+    if gives_time(entry.phrase) { nearest = index }
+    if not is_listed(entries, index) { nearest = none }
+  }
+
+  shared
+}
+
+// Whether this phrase is in one list with the phrase before it.
+fn is_listed(entries: [Entry], index: Size) -> Bool {
+  entries[index].gap is :list_words or ends_range(entries, index)
+}
+
+fn gives_time(phrase: Phrase) -> Bool { phrase.day is not none and phrase.time is not none }
+
+// A range takes no time, even once Ctrl-R has written it as two dates.
+fn takes_time(entries: [Entry], index: Size) -> Bool {
+  phrase = entries[index].phrase
+  is_range = phrase.day?.base is some(:range(_))
+    or ends_range(entries, index)
+    or ends_range(entries, index + 1)
+  phrase.time is none and not phrase.is_any_time and not is_range
+}
+
+fn ends_range(entries: [Entry], index: Size) -> Bool {
+  0 < index < entries.size
+    and entries[index].gap is :to
+    and entries[index - 1..=index].all(entry => is_date_in_full(entry.phrase))
+}
+
+fn is_date_in_full(phrase: Phrase) -> Bool {
+  phrase.time is none
+    and phrase.day is some(day)
+    and day.weekday is not none
+    and day.base is :date(:in_year(_, :full(_)))
+}
+
+// Returns the taker as if the giver's time were written beside it, and again if it has another
+// clock of its own. A time in brackets that has its own day is about that day alone.
+fn with_time_of(giver: Entry, taker: Entry) -> List<Entry> {
+  part = taker.phrase.part else giver.phrase.part
+  phrase = Phrase { ..giver.phrase, day: taker.phrase.day, part }
+  echo = if giver.echo?.day is none { giver.echo } else { none }
+  entry = Entry { ..taker, phrase, echo }
+  if taker.phrase.clock is none { return [entry] }
+  [entry, Entry { ..entry, phrase: Phrase { ..phrase, clock: taker.phrase.clock } }]
+}
