@@ -201,6 +201,7 @@ test "a number beside a date isn't always another day" {
     "January 12 to the 13th floor",
     "January 12 to 14 February",
     "January 12 to 4 pm",
+    "January 12 - 9 to 5",
     "January 12\n- 14",
     "Option 1 - Tuesday 12 January",
   )

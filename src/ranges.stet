@@ -51,11 +51,13 @@ fn read_month_first(edit words: Words, weekday: Weekday?) -> WrittenRange? {
 }
 
 // Reads what joins the days, and returns the weekday that follows it. There's none to read after a
-// plain number, which needn't be a day: "Option 1 - Monday 11 January".
+// plain number, as in "Option 1 - Monday 11 January", or after "the 12th", which is a date by
+// itself.
 fn read_joiner(edit words: Words, first: End) -> (Weekday?)? {
-  is_surely_day = first.weekday is not none or words.sees_kind(:word, -1)
+  allows_weekday =
+    first.weekday is not none or (words.sees_kind(:word, -1) and not words.sees("the", -3))
   if words.starts_line() or not words.accept("- \u{2010} \u{2011} to") { return none }
-  some(if is_surely_day { words.attempt(read_weekday) } else { none })
+  some(if allows_weekday { words.attempt(read_weekday) } else { none })
 }
 
 fn read_weekday(edit words: Words) -> Weekday? {
@@ -65,7 +67,7 @@ fn read_weekday(edit words: Words) -> Weekday? {
   weekday
 }
 
-// Whether a time starts at the next number, as in "January 12 - 4 pm" and "January 2 - 4-6 pm". The
+// Whether a time starts at the next number, as in "January 12 - 4 pm" and "January 2 - 9 to 5". The
 // 14 of "January 12-14 - 4 pm" or "January 12 - 14 10 pm" is a day with a time after it.
 fn sees_time(words: Words, is_tight: Bool) -> Bool {
   var after = Words.new(words.tokens, words.at)
@@ -73,6 +75,7 @@ fn sees_time(words: Words, is_tight: Bool) -> Bool {
   is_alone = after.sees_kind(:number) or after.sees("- to until till in at")
   if is_alone and (is_tight or number > 12) { return false }
   words.can_read((edit rest) => times.read(edit rest, false, _ => false))
+    or words.can_read((edit rest) => (try times.read(edit rest, true, _ => false)).end)
 }
 
 // Returns the first and last days for each year that the range may be in. There are none if no

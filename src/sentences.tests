@@ -517,3 +517,7 @@ test "a range in a list takes no time, before or after it's rewritten" {
     == body.replace("12-14 January", "Tuesday 12 January 2027 to Thursday 14 January 2027")
   expect counts(body) == [1, 1, 1] and counts(after) == [1, 1, 1, 1]
 }
+
+test "a day that's rewritten doesn't become a range with the date before it" {
+  expect rewritten("the 12th to the 14th", 1) == "the 12th to Thursday 14 January 2027"
+}
