@@ -52,8 +52,8 @@
   following day" are flagged, and not guessed.
 - A day with no time and no clock is shown as the hours that the writer's day spans for the reader. Any
   day is warned of if its date is a weekend for either, and is rewritten as one date.
-- A day on an abbreviation is rewritten with a place's name, as in "Denver time", or with an offset if
-  it's out of season.
+- A day on an abbreviation is rewritten with the name of a place that uses it, ours if one does, or
+  with an offset if it's out of season.
 - Both ends of a range are in one year, and it's offered for each year that either end would be. A
   weekday at either end is checked, and a clock after it belongs to both.
 - A time with no day that would take a range is flagged, and offered on the range's two ends.

@@ -155,10 +155,13 @@ fn untimed(phrase: Phrase, days: [(DayMeaning, DayMeaning?)], parties: Parties) 
     none => return days.map(((first, last)) => whole_days(first, last, phrase.part, none, parties))
   }
 
+  // Of the places that share an abbreviation and its hours, the first gives the day its name.
+  own_titles = [parties.writer, parties.reader].map(place => Clock.place(place).title())
+  in_order = named.sorted_by(clock => not own_titles.has(clock.title()))
   var meanings = List<Meaning>()
   for (first, last) in days {
     midnights = [first.day * minutes_per_day, ((last else first).day + 1) * minutes_per_day]
-    for (clock, oddity) in named.flat_map(each => each.for_days(midnights)) {
+    for (clock, oddity) in in_order.flat_map(each => each.for_days(midnights)) {
       var meaning = whole_days(first, last, phrase.part, clock, parties)
       if oddity is some(odd) { meaning.warnings.push(warning_of(odd)) }
       add(edit meanings, meaning)

@@ -30,6 +30,11 @@ test "a day is written once, as is a time between neighbors" {
     == "Call on Thursday 7 January 2027 at noon Tel Aviv time."
 }
 
+test "a day on a shared abbreviation is written with a party's own place" {
+  expect rewritten("Tuesday GMT", 0, header.replace("Denver", "London"))
+    == "Tuesday 12 January 2027 London time"
+}
+
 test "a repeated time is written with its offset" {
   expect rewritten("7 November 2027 at 1:30 am your time", 1)
     == "Sunday 7 November 2027 at 10:30 am Tel Aviv time "
