@@ -84,7 +84,10 @@ pub fn read_name(edit words: Words, table: Table, parties: Parties) -> (WrittenC
     return (:known(found), true)
   }
 
-  (:unknown(try read_unknown(edit words)), true)
+  // "Tuesday Denver time" is a day and then a clock.
+  start = words.at
+  name = try read_unknown(edit words)
+  if Words.new(words.tokens, start).can_read(days.read) { none } else { (:unknown(name), true) }
 }
 
 fn read_party(edit words: Words, parties: Parties) -> List<Clock>? {
@@ -167,7 +170,6 @@ fn read_offset(edit words: Words) -> Offset? {
 fn read_unknown(edit words: Words) -> Text? {
   first = try words.peek()
   start = words.at
-  if words.can_read(days.read) { return none }
   if first.is_all_capitals
       and words.sees_noun()
       and not words.sees("first just last might must not out start")

@@ -127,12 +127,13 @@ fn read_link(edit words: Words, choices: Str) -> Text? {
 
 // Adds a time to `phrase`, with the part of the day and the clock that may follow it.
 fn read_time(edit words: Words, phrase: Phrase, allows_bare: Bool, setting: Setting) -> Phrase? {
-  starts_range = words.can_read(ranges.read)
+  start = words.at
   time = try times.read(edit words, allows_bare, after => {
     after.can_read(read_day) or after.can_read((edit rest) => read_clock(edit rest, setting))
   })
 
-  if starts_range and time.end is none { return none }  // "Look at 12-14 January."
+  // "Look at 12-14 January."
+  if time.end is none and Words.new(words.tokens, start).can_read(ranges.read) { return none }
   part = times.read_part(edit words) else phrase.part
   Phrase { ..phrase, time, part, clock: read_clock(edit words, setting) }
 }

@@ -10,7 +10,14 @@ pub data End { day: Int, weekday: Weekday? }
 
 pub data WrittenRange { first: End, last: End, month: Int, year: Year }
 
+const longest_lead = 9  // The tokens of "this coming Tue., Jan. the 12".
+
 pub fn read(edit words: Words) -> WrittenRange? {
+  // This is tried at every word of the letter, so it first looks for the day's number.
+  if not words.tokens[words.at..].first_items(longest_lead).any(token => token.kind is :number) {
+    return none
+  }
+
   weekday = words.attempt(read_weekday)
   words.attempt((edit rest) => read_month_last(edit rest, weekday))
     else read_month_first(edit words, weekday)
