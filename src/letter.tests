@@ -34,7 +34,7 @@ test "a new letter has the date on the writer's clock" {
 const vocabulary = """
   Tuesday next last this week weeks in of on the at from to between and or tomorrow tonight night 12
   3 4 0 24 30 2027 9999 th : / - . , ( ) pm am noon midnight quarter past March working days ago your
-  time Denver EST UTC + T Z é
+  time Denver EST UTC + T Z é all times are any Lisbon 14 through
   """
 
 test "any mix of a phrase's words is read, and its phrases don't overlap" (

@@ -55,3 +55,7 @@ assert edit("Dear Dana,", "\rIs next Tuesday at 4 pm good?" + REWRITE) == f"Dear
 # A letter of a megabyte, far longer than anyone's, with 15,000 phrases.
 LONG = ("Thank you for the notes. " * 7 + "Is 3/4 at 9 good, or Monday, or 2-4 pm?\n\n") * 5000
 assert edit(LONG + "Or next Tuesday at 4 pm", REWRITE) == f"{LONG}Or {IN_FULL}"
+
+# Half a megabyte that is one list, whose time and stated clock reach its last day.
+LIST = "All times are Mountain. Tuesday at 4 pm, " + "Monday, 12-14 January, " * 20000 + "or "
+assert edit(LIST + "Wednesday", REWRITE + "3") == f"{LIST}Wednesday 13 January 2027 (any time)"
