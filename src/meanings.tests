@@ -189,6 +189,7 @@ test "a range is flagged wherever its time of day is" {
     "January 12 to 14, 2-4 pm",
     "January 5-8 in the evening",
     "12-14 January from 9 to 5",
+    "12-14 January your time at 4 pm",
   )
   expect meant(text) fails :range_with_time
   expect meant("the day after January 12-14") fails :vague

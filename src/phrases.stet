@@ -54,6 +54,12 @@ fn read_whole_day(edit words: Words, day: Phrase, setting: Setting) -> Phrase {
     clocks.read_after_day(edit rest, setting.table, setting.parties)
   })
 
+  // A clock doesn't hide a range's time of day: "12-14 January your time at 4 pm".
+  if day.day?.base is some(:range(_))
+      and words.attempt((edit rest) => read_time_after(edit rest, day, setting)) is some(timed) {
+    return timed
+  }
+
   Phrase { ..day, clock, is_any_time: words.accept_all("( any time )") }
 }
 
