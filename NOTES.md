@@ -1,13 +1,7 @@
 # Notes
 
 ## Open questions about the spec
-- A whole day is warned of by its date, even on a named clock. So "Thursday evening your time", to
-  Denver, gets no warning, though that evening is Friday in Tel Aviv. Should it go by the hours?
-- In "Monday or Tuesday your time", only Tuesday is on the reader's clock, since only it is followed by
-  one. Should Monday be offered on that clock too?
-- If Tuesday is rewritten first in "4 pm your time on Tuesday or Wednesday", Wednesday is then offered
-  at the new 1:00 am on the writer's clock, and Ctrl-R says that its reading changed. Should it also be
-  offered at the reader's time in the brackets?
+None.
 
 ## Rules that must always hold
 1. The two times that I'm shown are the same minute, by the offsets in force on the day I mentioned.
