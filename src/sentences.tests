@@ -1,61 +1,7 @@
 // Whole letters, as the writer sees and rewrites them. Each is from Tel Aviv to Denver, and is
 // dated Thursday 7 January 2027.
-import ./app { App }
 import ./calendar
-import ./cards
-import ./meanings { Meaning }
-import ./places
-import ./tokens
-
-const header = "From: Tel Aviv\nTo: Denver\nDate: 2027-01-07\n\n"
-
-fn open(body: Str) -> App { App.new("letter.txt", header + body, places.built_in()) }
-
-// Returns each meaning of one phrase as it's shown, or else why it has none.
-fn shown(body: Str, phrase: Size = 0) -> List<Text> {
-  app = open(body)
-  :read(envelope, mentions) = app.reading.value else panic("not read")
-  match mentions[phrase].outcome {
-    :trouble(trouble) => [cards.trouble_text(trouble)]
-    :meanings(all) => all.map(meaning => {
-      cards.meaning_lines(meaning, "", envelope.parties)
-        .map(line => line.runs[0].text.words().list().join(" "))
-        .join(" | ")
-    })
-  }
-}
-
-// Returns the body after Ctrl-R on one phrase, with `choice` as the answer if it asks.
-fn rewritten(body: Str, phrase: Size = 0, choice: Size? = none) -> Text {
-  var app = open(body)
-  mention = copy app.mentions()[phrase]
-  app.editor.set_cursor(mention.start)
-  app.rewrite()
-  if app.mode is :choosing(_) and choice is some(index) and mention.outcome is :meanings(all) {
-    app.rewrite_as(all[index])
-  }
-
-  app.editor.text().trim_prefix(header)
-}
-
-fn meanings_in(body: Str, phrase: Size = 0) -> List<Meaning> {
-  app = open(body)
-  :meanings(all) = app.mentions()[phrase].outcome else panic("no meanings in {body}")
-  all
-}
-
-// Whether both have the same times, with the same warnings, in any order.
-fn are_alike(these: [Meaning], those: [Meaning]) -> Bool {
-  these.all(each => is_among(each, those)) and those.all(each => is_among(each, these))
-}
-
-fn is_among(meaning: Meaning, all: [Meaning]) -> Bool {
-  same = all.filter(other => other.when == meaning.when)
-  not same.is_empty()
-    and meaning.warnings.all(warning => same.any(other => other.warnings.has(warning)))
-}
-
-fn pick(choices: [Str], drawn: u8) -> Str { choices[drawn % choices.size] }
+import ./editing { are_alike, loose_numbers, meanings_in, open, phrases_in, pick, rewritten, shown }
 
 const monday_at_ten =
   "Tel Aviv Mon 11 Jan 2027 10:00 am UTC+2 | Denver Mon 11 Jan 2027 1:00 am UTC-7"
@@ -257,8 +203,6 @@ test "a day on a clock, in brackets after a time, is a phrase of its own" {
     == ["Wednesday at 1 am", "Tuesday your time"]
 }
 
-fn phrases_in(body: Str) -> List<Text> { open(body).mentions().map(mention => mention.words) }
-
 test "a range of days is one phrase, and is rewritten whole" {
   range = each("January 12-14", "12–14 January", "12 to 14 January 2027")
   body = "I'm away {range}."
@@ -316,15 +260,6 @@ test "a range has the two dates that its month and year give, or is flagged" (
   } else {
     expect open(body).mentions()[0].outcome is :trouble(_) and rewritten(body) == body
   }
-}
-
-// Returns the numbers that aren't in any phrase.
-fn loose_numbers(body: Str) -> List<Text> {
-  app = open(body)
-  tokens.tokenize(header + body)
-    .filter(token => token.kind is :number and token.start >= header.size)
-    .filter(token => app.mentions().all(each => not each.start <= token.start < each.end))
-    .map(token => token.text)
 }
 
 test "however two days are joined, a rewrite leaves no piece of them behind" (

@@ -1,0 +1,76 @@
+// What the tests of whole letters share. Each letter is from Tel Aviv to Denver, and is dated
+// Thursday 7 January 2027 unless it's given another date.
+import ./app { App }
+import ./cards
+import ./meanings { Meaning }
+import ./places
+import ./tokens
+
+const thursday = "2027-01-07"
+
+fn header(date: Str) -> Text { "From: Tel Aviv\nTo: Denver\nDate: {date}\n\n" }
+
+pub fn open(body: Str, date: Str = thursday) -> App {
+  App.new("letter.txt", header(date) + body, places.built_in())
+}
+
+pub fn phrases_in(body: Str) -> List<Text> { open(body).mentions().map(mention => mention.words) }
+
+// Returns each meaning of one phrase as it's shown, or else why it has none.
+pub fn shown(body: Str, phrase: Size = 0) -> List<Text> {
+  app = open(body)
+  :read(envelope, mentions) = app.reading.value else panic("not read")
+  match mentions[phrase].outcome {
+    :trouble(trouble) => [cards.trouble_text(trouble)]
+    :meanings(all) => all.map(meaning => {
+      cards.meaning_lines(meaning, "", envelope.parties)
+        .map(line => line.runs[0].text.words().list().join(" "))
+        .join(" | ")
+    })
+  }
+}
+
+// Presses Ctrl-R on one phrase, with `choice` as the answer if it asks.
+pub fn press_rewrite(edit app: App, phrase: Size, choice: Size?) {
+  mention = copy app.mentions()[phrase]
+  app.editor.set_cursor(mention.start)
+  app.rewrite()
+  if app.mode is :choosing(_) and choice is some(index) and mention.outcome is :meanings(all) {
+    app.rewrite_as(all[index])
+  }
+}
+
+// Returns the body after Ctrl-R on one phrase.
+pub fn rewritten(body: Str, phrase: Size = 0, choice: Size? = none, date: Str = thursday) -> Text {
+  var app = open(body, date)
+  press_rewrite(edit app, phrase, choice)
+  app.editor.text().trim_prefix(header(date))
+}
+
+pub fn meanings_in(body: Str, phrase: Size = 0, date: Str = thursday) -> List<Meaning> {
+  app = open(body, date)
+  :meanings(all) = app.mentions()[phrase].outcome else panic("no meanings in {body}")
+  all
+}
+
+// Whether both have the same times, with the same warnings, in any order.
+pub fn are_alike(these: [Meaning], those: [Meaning]) -> Bool {
+  these.all(each => is_among(each, those)) and those.all(each => is_among(each, these))
+}
+
+fn is_among(meaning: Meaning, all: [Meaning]) -> Bool {
+  same = all.filter(other => other.when == meaning.when)
+  not same.is_empty()
+    and meaning.warnings.all(warning => same.any(other => other.warnings.has(warning)))
+}
+
+// Returns the numbers that aren't in any phrase.
+pub fn loose_numbers(body: Str) -> List<Text> {
+  app = open(body)
+  tokens.tokenize(header(thursday) + body)
+    .filter(token => token.kind is :number and token.start >= header(thursday).size)
+    .filter(token => app.mentions().all(each => not each.start <= token.start < each.end))
+    .map(token => token.text)
+}
+
+pub fn pick(choices: [Str], drawn: u8) -> Str { choices[drawn % choices.size] }
