@@ -10,6 +10,7 @@ pub data Context {
   is_past_tense: Bool = false,
   weeks_mentioned: List<Int> = [],  // "Next week" elsewhere in the sentence is 1.
   hints: List<dates.Hint> = [],
+  other_days: [Day] = [],  // What the sentence's days may mean, apart from its plain weekdays.
 }
 
 // A date, and the weekday that the writer wrongly gave it.
@@ -73,6 +74,10 @@ fn base_days(written: WrittenDay, context: Context) -> List<Int> {
         }
       }
 
+      if written.is_plain_weekday() {
+        for other in context.other_days { found.append(in_week_of(other, weekday, context.today)) }
+      }
+
       found
     }
     :in_week(weekday, ahead) => in_week(context.today, weekday, ahead)
@@ -126,6 +131,21 @@ pub fn weekday_days(today: Day, weekday: Weekday, which: Which) -> List<Int> {
 // Returns the day for a week that starts on Monday, and for one that starts on Sunday.
 fn in_week(today: Day, weekday: Weekday, weeks_ahead: Int) -> List<Int> {
   week_starts[..2].map(start => on_or_after(on_or_before(today, start) + 7 * weeks_ahead, weekday))
+}
+
+// Day 0 came three days after a Monday, and four after a Sunday.
+spec fn are_in_one_week(one: Int, other: Int) -> Bool {
+  (one + 3).floor_div(7) == (other + 3).floor_div(7)
+    or (one + 4).floor_div(7) == (other + 4).floor_div(7)
+}
+
+// Returns the weekday in the week of `other`, unless it's before today.
+fn in_week_of(other: Day, weekday: Weekday, today: Day) -> List<Int> {
+  claim every day: Day {
+    result.has(day) == (weekday_of(day) == weekday and day >= today and are_in_one_week(day, other))
+  }
+
+  in_week(other, weekday, 0).filter(day => day >= today and Day.of(day) is not none)
 }
 
 // Marks each day that isn't the stated weekday. Either the date or the weekday may be the slip, so

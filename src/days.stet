@@ -22,6 +22,11 @@ pub data WrittenDay {
   shift: Shift = :days(0),
 }
 
+// Whether it's just a weekday's name, which doesn't say what week it's in.
+pub fn WrittenDay.is_plain_weekday(self) -> Bool {
+  @base is :weekday(_, :plain) and @shift == :days(0)
+}
+
 pub fn read(edit words: Words) -> WrittenDay? {
   if words.attempt(read_shifted) is some(day) { return day }
   if words.attempt(read_after_next) is some(day) { return day }

@@ -1,9 +1,13 @@
 // Finds the phrases in a text, and what the words around each one may add to its meaning.
+import ./calendar { Day }
 import ./clocks { Clock }
 import ./dates
+import ./day_meanings
 import ./days { WrittenDay }
 import ./lists
+import ./meanings { Envelope }
 import ./phrases { Phrase, Setting }
+import ./places { Table }
 import ./statements { Stated }
 import ./tokens
 import ./words { Words }
@@ -15,6 +19,18 @@ pub data Sentence {
   hints: List<dates.Hint> = [],
   clocks_mentioned: List<Clock> = [],
   unknown_place: Text? = none,
+  other_days: List<Day> = [],  // The days whose weeks its plain weekdays may be in.
+}
+
+pub fn Sentence.context(self, envelope: Envelope) -> day_meanings.Context {
+  day_meanings.Context {
+    today: envelope.today,
+    working_weeks: [copy envelope.parties.writer.workdays, copy envelope.parties.reader.workdays],
+    is_past_tense: @is_past_tense,
+    weeks_mentioned: @weeks_mentioned,
+    hints: @hints,
+    other_days: @other_days,
+  }
 }
 
 // A day, with the sentence that it's in.
@@ -50,9 +66,9 @@ const past_tense_words = """
 const list_words = "and or either to until till , - : / ( ) * •"
 
 // Returns the phrases in the order that they're written.
-pub fn find(text: Str, setting: Setting) -> List<Found> {
+pub fn find(text: Str, table: Table, envelope: Envelope) -> List<Found> {
   all = tokens.tokenize(text)
-  (sentences, stated) = read_sentences(all, setting)
+  (sentences, stated) = read_sentences(all, table, envelope)
   var found = List<Found>(), last_day: DayInSentence? = none
   for (pending, sentence) in sentences {
     next_with_day = next_with_days(pending)
@@ -90,18 +106,36 @@ pub fn find(text: Str, setting: Setting) -> List<Found> {
 // A clock that's stated for the letter also applies to the sentences before it.
 fn read_sentences(
   all: [tokens.Token],
-  setting: Setting,
+  table: Table,
+  envelope: Envelope,
 ) -> (List<(List<Pending>, Frozen<Sentence>)>, Frozen<Stated>) {
+  setting = Setting { table, parties: envelope.parties }
   var words = Words.new(all, 0), stated = Stated {}
   var sentences = List<(List<Pending>, Frozen<Sentence>)>()
   while words.peek() is not none {
     start = Words.new(all, words.at)
     (pending, sentence) = read_sentence(edit words, setting)
     stated.note(start, words.at, sentence.clocks_mentioned, setting)
-    sentences.push((pending, Frozen.of(sentence)))
+    other_days = other_days_in(pending, sentence.context(envelope))
+    sentences.push((pending, Frozen.of(Sentence { ..sentence, other_days })))
   }
 
   (sentences, Frozen.of(stated))
+}
+
+// Returns, in order, what a sentence's other days may mean, if it has a plain weekday.
+fn other_days_in(pending: [Pending], context: day_meanings.Context) -> List<Day> {
+  written = pending.flat_map(each => [each.phrase.day, each.echo?.day].filter_map(day => day))
+  if not written.any(day => day.is_plain_weekday()) { return [] }
+
+  var found = Set<Day>()
+  for day in written.filter(each => not each.is_plain_weekday()) {
+    // A day that can't be worked out is flagged in its own phrase.
+    meant = day_meanings.of(day, context) catch _ { continue }
+    for meaning in meant { found.add(meaning.day) }
+  }
+
+  found.keys().sorted()
 }
 
 // Returns, for each phrase, the position of the first one from there on that has a day.

@@ -2,8 +2,7 @@ import ./places
 import ./samples
 
 fn find_in(text: Str) -> List<Found> {
-  table = places.built_in()
-  find(text, Setting { table, parties: samples.tel_aviv_to_denver() })
+  find(text, places.built_in(), Envelope { parties: samples.tel_aviv_to_denver(), today: 20_825 })
 }
 
 fn words_found(text: Str) -> List<Text> { find_in(text).map(each => text[each.start..each.end]) }

@@ -3,7 +3,6 @@ import ./calendar
 import ./clocks { Parties }
 import ./finder
 import ./meanings { Envelope, Meaning, Trouble }
-import ./phrases
 import ./places { Place, Table }
 
 pub table Field | label: Str {
@@ -33,7 +32,7 @@ pub fn read(text: Str, table: Table) -> Reading {
   envelope = envelope_of(fields, table) catch problem { return :unread(problem) }
 
   body = text[body_start..]
-  found = finder.find(body, phrases.Setting { table, parties: envelope.parties })
+  found = finder.find(body, table, envelope)
   :read(envelope, found.map(each => Mention {
     start: body_start + each.start,
     end: body_start + each.end,

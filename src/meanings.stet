@@ -106,7 +106,7 @@ fn of_time(
 
 fn of_range(range: WrittenRange, found: Found, envelope: Envelope) -> List<Meaning> {
   if found.phrase.time is not none or found.phrase.part is not none { fail Trouble.range_with_time }
-  ends = day_meanings.of_range(range, context_of(found.sentence, envelope)) catch problem {
+  ends = day_meanings.of_range(range, found.sentence.context(envelope)) catch problem {
     fail if problem is :backward_range { Trouble.backward_range } else { Trouble.not_in_calendar }
   }
 
@@ -114,17 +114,7 @@ fn of_range(range: WrittenRange, found: Found, envelope: Envelope) -> List<Meani
 }
 
 fn days_of(written: [DayInSentence], envelope: Envelope) -> List<DayMeaning> {
-  written.flat_map(each => day_meanings.of(each.day, context_of(each.sentence, envelope)))
-}
-
-fn context_of(sentence: Sentence, envelope: Envelope) -> day_meanings.Context {
-  day_meanings.Context {
-    today: envelope.today,
-    working_weeks: [copy envelope.parties.writer.workdays, copy envelope.parties.reader.workdays],
-    is_past_tense: sentence.is_past_tense,
-    weeks_mentioned: sentence.weeks_mentioned,
-    hints: sentence.hints,
-  }
+  written.flat_map(each => day_meanings.of(each.day, each.sentence.context(envelope)))
 }
 
 // A time that names no clock is on the writer's, on one that its sentence mentions, or on one

@@ -4,9 +4,8 @@ import ./samples
 
 // Returns the meanings of the first phrase, written from Tel Aviv to Denver on Thursday 7 January.
 fn meanings_of(text: Str) -> List<Meaning> {
-  table = places.built_in()
-  parties = samples.tel_aviv_to_denver()
-  of(finder.find(text, phrases.Setting { table, parties })[0], Envelope { parties, today: 20_825 })
+  envelope = Envelope { parties: samples.tel_aviv_to_denver(), today: 20_825 }
+  of(finder.find(text, places.built_in(), envelope)[0], envelope)
 }
 
 fn for_reader(at: Conversion) -> Text {

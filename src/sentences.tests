@@ -379,7 +379,8 @@ test "a listed day means what it would alone, and with its nearest times written
   expect phrases_in(body).size == items.size
 
   // A clock anywhere in a sentence is offered for its other times, so these keep every clock.
-  clocks = items.filter_map(item => item.time_words()).join(" is out; ")
+  // They keep every day too, for the weeks that a plain weekday may be in.
+  others = items.map(item => item.words()).join(" is out; ")
   for index, item in items {
     var alone: List<Text> = [item.words()]
     if item.time is none {
@@ -389,7 +390,7 @@ test "a listed day means what it would alone, and with its nearest times written
     }
 
     all = meanings_in(body, index)
-    expect are_alike(all, alone.flat_map(words => meanings_in("{words} is good; {clocks}")))
+    expect are_alike(all, alone.flat_map(words => meanings_in("{words} is good; {others}")))
     if item.time is none {
       again = meanings_in(rewritten(body, index, choice % all.size), index)
       when = all[choice % all.size].when
@@ -450,7 +451,9 @@ test "a range in a list takes no time, before or after it's rewritten" {
   after = rewritten(body, 1)
   expect after
     == body.replace("12-14 January", "Tuesday 12 January 2027 to Thursday 14 January 2027")
-  expect counts(body) == [1, 1, 1] and counts(after) == [1, 1, 1, 1]
+
+  // Friday is the 8th, or in the range's week.
+  expect counts(body) == [1, 1, 2] and counts(after) == [1, 1, 1, 2]
 }
 
 test "a day that's rewritten doesn't become a range with the date before it" {
