@@ -1,5 +1,7 @@
 // What rewriting one choice does to the others.
-import ./editing { open, press_rewrite, rewritten, shown }
+import ./app { App }
+import ./editing { open, pick, press_rewrite, rewritten, shown }
+import ./meanings { When }
 
 // Returns what Ctrl-R says, having checked that it left the letter alone.
 fn refusal(body: Str, phrase: Size) -> Text {
@@ -51,4 +53,85 @@ test "a rewrite that would take away another phrase's meaning waits for that one
   settled = rewritten(body, 1, 1)
   expect settled == "Could we do Tuesday at 9 am London time, or {wednesday}?"
   expect rewritten(settled) == "Could we do {tuesday}, or {wednesday}?"
+}
+
+const days: List<Str> = [
+  "Tuesday", "tomorrow", "17 January", "31 January", "14 March", "next Sunday",
+]
+
+const times: List<Str> = ["at 9 am", "at 4 pm", "at 1 am", "before 8 am", "from 2 pm to 4 pm"]
+const our_clocks: List<Str> = ["", " your time", " my time"]
+const joiners: List<Str> = [" or ", ", or ", " and "]
+
+// A choice has a day, a time or both.
+data Choice { joiner: u8, shape: u8, day: u8, time: u8, clock: u8 }
+type Choices = List<Choice> where 2 <= it.size <= 3
+
+// What the choices of a sentence are drawn from.
+data Wording { days: [Str], times: [Str], clocks: [Str], joiners: [Str] }
+
+fn sentence_of(choices: [Choice], wording: Wording) -> Text {
+  var body = "Could we do "
+  for index, choice in choices {
+    if index > 0 { body.add(pick(wording.joiners, choice.joiner)) }
+    day = pick(wording.days, choice.day)
+    time = pick(wording.times, choice.time) + pick(wording.clocks, choice.clock)
+    body.add(pick([day, time, "{day} {time}", "{time} on {day}"], choice.shape))
+  }
+
+  body + "?"
+}
+
+// Returns what each phrase from `from` up to `to` means.
+fn meanings_of(app: App, from: Size, to: Size) -> List<List<(When, Text?)>> {
+  app.mentions()[from..to].map(mention => match mention.outcome {
+    :meanings(all) => all.map(meaning => (meaning.when, meaning.shared_link))
+    :trouble(_) => []
+  })
+}
+
+// Presses Ctrl-R on one phrase, and checks that every other phrase still has each of its meanings.
+fn rewrite_and_compare(edit app: App, phrase: Size) {
+  later = app.mentions().size - phrase - 1
+  before = meanings_of(app, 0, phrase) + meanings_of(app, phrase + 1, app.mentions().size)
+  press_rewrite(edit app, phrase, none)
+  size = app.mentions().size
+  after = meanings_of(app, 0, phrase) + meanings_of(app, size - later, size)
+  for index, had in before { expect had.all(meaning => after[index].has(meaning)) }
+}
+
+test "rewriting a phrase that has one meaning never takes a meaning from another" (
+  choices: Choices,
+) {
+  body = sentence_of(choices, Wording {
+    days: days + ["2/3", "12-14 January", "the 20th"],
+    times: times + ["at 4", "from 8 am to 10 am"],
+    clocks: our_clocks + [" London time", " EST", " UTC+13"],
+    joiners: joiners + ["? Or ", ", but not "],
+  })
+
+  for index, mention in open(body).mentions() {
+    var app = open(body)
+    rewrite_and_compare(edit app, index)
+
+    // If it's refused, it names another phrase.
+    if mention.outcome is :meanings([_]) and not app.has_unsaved_work() {
+      expect app.mentions().any(other => {
+        other.start != mention.start and app.notice.contains("\"{other.words}\"")
+      })
+    }
+  }
+}
+
+// Refusing every rewrite would pass the test above.
+test "on our own two clocks, any phrase of a list that has one meaning is rewritten" (
+  choices: Choices,
+) {
+  // A stretch is left out, since one that passes somebody's midnight is written as two phrases.
+  body = sentence_of(choices, Wording { days, times: times[..4], clocks: our_clocks, joiners })
+  for index, mention in open(body).mentions() {
+    var app = open(body)
+    rewrite_and_compare(edit app, index)
+    expect app.has_unsaved_work() == (mention.outcome is :meanings([_]))
+  }
 }
