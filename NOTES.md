@@ -39,7 +39,8 @@ None.
 - A time with no day takes the day that it's listed with. Otherwise it's flagged, and offered on the
   last day mentioned, the next one in its sentence and the letter's date.
 - A time that a day takes from its list brings its "before" or "after", its part of the day unless the
-  day has its own, and any time in brackets that has no date. It's also offered on the day's own clock.
+  day has its own, and any time in brackets that has no date. It's also offered on the day's own clock,
+  as is the time in brackets.
 - Two dates that are written in full with "to" between them take no time from a list.
 - An abbreviation is offered for every place that uses it. Out of season, as EST is in July, it's
   offered both as that offset and as the place's clock.

@@ -135,3 +135,22 @@ test "on our own two clocks, any phrase of a list that has one meaning is rewrit
     expect app.has_unsaved_work() == (mention.outcome is :meanings([_]))
   }
 }
+
+test "a second time that's typed in brackets gives its clock and its time too" {
+  expect times_shown("Tuesday at 4 pm (7 am your time), or Wednesday at 10 am", 1)
+    == ["Wed 13 Jan 2027 10:00 am", "Wed 13 Jan 2027 7:00 pm"]
+
+  body = "Monday or Tuesday before 8 am (11 pm your time)"
+  expect times_shown(body, 0)[..2] == ["Mon 11 Jan 2027 8:00 am", "Tue 12 Jan 2027 8:00 am"]
+  expect shown(body)[..2].all(each => each.contains(`Read as "before" that time.`))
+}
+
+test "two typed times in brackets don't put each other in doubt" {
+  body = "Tuesday at 4 pm (7 am your time), or Wednesday at 10 am (1 am your time)"
+  expect shown(body, each(0, 1)).size == 1
+}
+
+test "the half in brackets doesn't reach the next sentence" {
+  expect times_shown(rewritten("Tuesday at 4 pm your time") + ". Or 5 pm?", 1)
+    == ["Wed 13 Jan 2027 5:00 pm", "Thu 7 Jan 2027 5:00 pm"]
+}

@@ -18,6 +18,7 @@ pub data Sentence {
   weeks_mentioned: List<Int> = [],
   hints: List<dates.Hint> = [],
   clocks_mentioned: List<Clock> = [],
+  echo_clocks: List<Clock> = [],  // These are only for times that have no echo.
   unknown_place: Text? = none,
   other_days: List<Day> = [],  // The days whose weeks its plain weekdays may be in.
 }
@@ -58,6 +59,15 @@ type Pending {
   run: Int,  // Phrases share this if they are listed together, as in "3 pm or 4 pm".
 }
 
+// Returns its day, and then any that's in its brackets.
+fn Pending.written_days(self) -> List<WrittenDay> {
+  [@phrase.day, @echo?.day].filter_map(day => day)
+}
+
+fn Pending.both_days(self, sentence: Frozen<Sentence>) -> List<DayInSentence> {
+  @written_days().map(day => DayInSentence { day, sentence })
+}
+
 const past_tense_words = """
   arrived called came did discussed got had happened met said saw sent shipped signed since spoke
   talked told was went were wrote
@@ -69,22 +79,24 @@ const list_words = "and or either to until till , - : / ( ) * •"
 pub fn find(text: Str, table: Table, envelope: Envelope) -> List<Found> {
   all = tokens.tokenize(text)
   (sentences, stated) = read_sentences(all, table, envelope)
-  var found = List<Found>(), last_day: DayInSentence? = none
+  var found = List<Found>(), last_days = List<DayInSentence>()
   for (pending, sentence) in sentences {
     next_with_day = next_with_days(pending)
     shared_times = lists.shared_times(pending.map(each => {
       lists.Entry { phrase: each.phrase, echo: each.echo, gap: each.gap }
     }))
 
+    // A date in brackets doesn't reach beyond its sentence.
+    last_days.truncate(1)
     var last_run: Int? = none
     for index, each in pending {
-      if each.phrase.day is some(day) {
-        (last_day, last_run) = (DayInSentence { day, sentence }, each.run)
+      if each.phrase.day is not none {
+        (last_days, last_run) = (each.both_days(sentence), each.run)
       }
 
       next = next_with_day[index].map(at => pending[at])
       is_last_listed = last_run == each.run
-      days = days_for(each, last_day, is_last_listed, next, sentence)
+      days = days_for(each, last_days, is_last_listed, next, sentence)
       is_alone = not is_last_listed and next?.run != each.run
       found.push(Found {
         start: each.start,
@@ -125,7 +137,7 @@ fn read_sentences(
 
 // Returns, in order, what a sentence's other days may mean, if it has a plain weekday.
 fn other_days_in(pending: [Pending], context: day_meanings.Context) -> List<Day> {
-  written = pending.flat_map(each => [each.phrase.day, each.echo?.day].filter_map(day => day))
+  written = pending.flat_map(each => each.written_days())
   if not written.any(day => day.is_plain_weekday()) { return [] }
 
   var found = Set<Day>()
@@ -153,7 +165,7 @@ fn next_with_days(pending: [Pending]) -> List<Size?> {
 // mentioned, on the next one in its sentence, or on the letter's own.
 fn days_for(
   each: Pending,
-  last_day: DayInSentence?,
+  last_days: [DayInSentence],
   is_last_listed: Bool,
   next: Pending?,
   sentence: Frozen<Sentence>,
@@ -163,9 +175,9 @@ fn days_for(
   is_next_listed = next?.run == each.run
   is_alone = not (is_last_listed or is_next_listed)
   var found = List<DayInSentence>()
-  if last_day is some(last) and (is_last_listed or is_alone) { found.push(last) }
-  if next?.phrase.day is some(day) and (is_next_listed or is_alone) {
-    found.push(DayInSentence { day, sentence })
+  if is_last_listed or is_alone { found.extend(last_days) }
+  if next is some(later) and (is_next_listed or is_alone) {
+    found.append(later.both_days(sentence))
   }
 
   if is_alone {
@@ -187,9 +199,11 @@ fn read_sentence(edit words: Words, setting: Setting) -> (List<Pending>, Sentenc
 
       end = words.tokens[words.at - 1].end
       gap = lists.gap_of(words.tokens[gap_start..gap_end])
-      pending.push(Pending { start: token.start, end, phrase, echo, gap, run })
+      whole = Phrase { ..phrase, has_echo: echo is not none }
+      pending.push(Pending { start: token.start, end, phrase: whole, echo, gap, run })
       gap_start = words.at
       if phrase.clock is some(clock) { sentence.mention(clock) }
+      if echo?.clock is some(clock) { sentence.note_echo(phrase, clock) }
       if phrase.time is not none { sentence.note_place_after(words, setting) }
       continue
     }
@@ -238,6 +252,14 @@ fn Sentence.note_place_after(edit self, words: Words, setting: Setting) {
   name = Words.new(words.tokens, words.at + ahead)
   if setting.table.name_at(name.tokens[name.at..]) is none and not name.can_read(days.read) {
     @unknown_place = name.tokens[name.at].written
+  }
+}
+
+// In "4 pm (7 am your time)", the clock in brackets isn't one that the 4 pm may be on.
+fn Sentence.note_echo(edit self, phrase: Phrase, clock: clocks.WrittenClock) {
+  if phrase.clock is not none { return @mention(clock) }
+  if clock is :known(found) | :doubtful(found) {
+    for each in found { @echo_clocks.push_unique(each) }
   }
 }
 

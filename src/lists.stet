@@ -72,12 +72,18 @@ fn is_date_in_full(phrase: Phrase) -> Bool {
     and day.base is :date(:in_year(_, :full(_)))
 }
 
-// Returns the taker as if the giver's time were written beside it, and again if it has another
-// clock of its own. A time in brackets that has its own day is about that day alone.
+// Returns the taker as if the giver's time were written beside it, and again with any time in the
+// giver's brackets. Those are checked against each other unless the brackets have their own day.
 fn with_time_of(giver: Entry, taker: Entry) -> List<Entry> {
-  part = taker.phrase.part else giver.phrase.part
-  phrase = Phrase { ..giver.phrase, day: taker.phrase.day, part }
   echo = if giver.echo?.day is none { giver.echo } else { none }
+  first = with_half(giver.phrase, echo, taker)
+  second = giver.echo else return first
+  first + with_half(Phrase { ..second, link: giver.phrase.link }, none, taker)
+}
+
+// Returns the taker at this time, and again if it has another clock of its own.
+fn with_half(half: Phrase, echo: Phrase?, taker: Entry) -> List<Entry> {
+  phrase = Phrase { ..half, day: taker.phrase.day, part: taker.phrase.part else half.part }
   entry = Entry { ..taker, phrase, echo }
   if taker.phrase.clock is none { return [entry] }
   [entry, Entry { ..entry, phrase: Phrase { ..phrase, clock: taker.phrase.clock } }]

@@ -124,7 +124,11 @@ fn clocks_of(phrase: Phrase, found: Found, parties: Parties) -> List<Clock> {
     some(:known(named)) => named
     some(:doubtful(named)) => named + found.stated.clocks
     some(:unknown(name)) => fail Trouble.unknown_clock(name)
-    none => [Clock.place(parties.writer)] + found.sentence.clocks_mentioned + found.stated.clocks
+    none => {
+      var offered = [Clock.place(parties.writer)] + found.sentence.clocks_mentioned
+      if not phrase.has_echo { offered.extend(found.sentence.echo_clocks) }
+      offered + found.stated.clocks
+    }
   }
 }
 

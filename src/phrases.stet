@@ -13,6 +13,7 @@ pub data Phrase {
   link: Text = "at",  // What joins the day to the time, such as "before" or "at about".
   clock: WrittenClock? = none,
   is_any_time: Bool = false,  // It's a day that's followed by "(any time)".
+  has_echo: Bool = false,     // It's followed by a second time in brackets.
 }
 
 // What a letter's phrases are read against.

@@ -438,7 +438,8 @@ test "a shared time keeps a word such as before" {
 
 test "rewriting the day that has the time leaves the other's meanings" {
   body = "Monday or Tuesday at 8 am"
-  expect shown(rewritten(body, 1)) == shown(body)
+  [timed, whole] = shown(body)[..] else panic("not two meanings")
+  expect shown(rewritten(body, 1)) == [timed, shown("Monday at 11 pm your time")[0], whole]
 }
 
 test "(any time) comes after the part of the day and the clock" {
