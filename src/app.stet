@@ -3,6 +3,7 @@ import io
 import extra/tui
 import ./leftovers
 import ./letter { Mention, Reading }
+import ./losses
 import ./meanings { Meaning, When }
 import ./places { Table }
 import ./rewriting
@@ -37,12 +38,7 @@ pub fn App.refresh(edit self) {
   @read_text = text
 }
 
-pub fn App.mentions(self) -> [Mention] {
-  match @reading.value {
-    :read(_, mentions) => mentions
-    :unread(_) => []
-  }
-}
+pub fn App.mentions(self) -> [Mention] { @reading.value.mentions() }
 
 // Returns the position of the last phrase that starts at or before the cursor, or else the first.
 pub fn App.current(self) -> Size? {
@@ -96,14 +92,25 @@ pub fn App.rewrite_as(edit self, meaning: Meaning) {
     return
   }
 
+  text = @read_text[..mention.start] + words + @read_text[mention.end..]
+  reading = letter.read(text, @table)
+  growth = text.size - @read_text.size
+  if mention.outcome is :meanings([_])
+      and losses.first_to_lose(@mentions(), current, growth, reading.mentions()) is some(other) {
+    @notice = cards.loss_text(@mentions()[other])
+    return
+  }
+
   others = @meanings_outside(mention.start, mention.end)
 
   // `Editor.replace` would move the phrase's end if an invisible joiner followed it.
-  @editor.set_text(@read_text[..mention.start] + words, @read_text[mention.end..])
-  @refresh()
+  end = mention.start + words.size
+  @editor.set_text(text[..end], text[end..])
+  @reading = Frozen.of(reading)
+  @read_text = text
 
   // Another phrase may have taken its day or its clock from this one.
-  @notice = if @meanings_outside(mention.start, mention.start + words.size) == others {
+  @notice = if @meanings_outside(mention.start, end) == others {
     "Rewritten. Ctrl-Z undoes it."
   } else {
     "Rewritten. That changed how another phrase is read, so check it too."
@@ -113,7 +120,7 @@ pub fn App.rewrite_as(edit self, meaning: Meaning) {
 fn App.meanings_outside(self, start: Size, end: Size) -> List<List<When>> {
   @mentions()
     .filter(each => each.end <= start or each.start >= end)
-    .map(each => if each.outcome is :meanings(all) { all.map(meaning => meaning.when) } else { [] })
+    .map(each => each.meanings().map(meaning => meaning.when))
 }
 
 pub fn App.cursor(self) -> Size { @editor.before_cursor.size }

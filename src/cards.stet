@@ -26,9 +26,11 @@ pub fn standing_of(mention: Mention) -> Standing {
   }
 }
 
+fn title_of(mention: Mention) -> Text { mention.words.words().list().join(" ") }
+
 pub fn card(mention: Mention, parties: Parties, is_current: Bool) -> List<Line> {
   style = Style { color: standing_of(mention).color, bold: true, reverse: is_current }
-  var title: List<Run> = [Run { text: mention.words.words().list().join(" "), style }]
+  var title: List<Run> = [Run { text: title_of(mention), style }]
   var lines = List<Line>()
   match mention.outcome {
     :trouble(trouble) => lines.push(alert(trouble_text(trouble), :red))
@@ -143,6 +145,10 @@ pub fn trouble_text(trouble: Trouble) -> Text {
     :backward_range => "The second day of this range isn't after the first."
     :range_with_time => "A range of days can't have a time of day. Give each day."
   }
+}
+
+pub fn loss_text(other: Mention) -> Text {
+  "Not rewritten. Settle \"{title_of(other)}\" first, or it would lose a meaning."
 }
 
 pub fn problem_text(problem: HeaderProblem) -> Text {

@@ -127,6 +127,10 @@ test "rewriting a phrase that has one meaning never takes a meaning from another
 test "on our own two clocks, any phrase of a list that has one meaning is rewritten" (
   choices: Choices,
 ) {
+  // A time with no day that stands between two days may really be parted from one of them, when
+  // "or at 9 am on Friday" becomes "or on Friday …". The test above covers that.
+  if choices is [_, middle, _] and middle.shape % 4 == 1 { return }
+
   // A stretch is left out, since one that passes somebody's midnight is written as two phrases.
   body = sentence_of(choices, Wording { days, times: times[..4], clocks: our_clocks, joiners })
   for index, mention in open(body).mentions() {
@@ -153,4 +157,16 @@ test "two typed times in brackets don't put each other in doubt" {
 test "the half in brackets doesn't reach the next sentence" {
   expect times_shown(rewritten("Tuesday at 4 pm your time") + ". Or 5 pm?", 1)
     == ["Wed 13 Jan 2027 5:00 pm", "Thu 7 Jan 2027 5:00 pm"]
+}
+
+test "any phrase that would lose a meaning is named, wherever it is" {
+  (body, phrase, other) = each(
+    ("Tuesday at 4 pm your time? Or 5\npm?", 0, "5 pm"),
+    ("Tuesday 8-10 am or Wednesday", 0, "Wednesday"),
+    ("9 March or 30 March at 9 am UTC", 1, "9 March"),
+    ("Call on 12-14 January (4 pm).", 0, "4 pm"),
+    ("Monday at 10 am? The times are from Tuesday at 9 am EST.", 1, "Monday at 10 am"),
+  )
+  expect refusal(body, phrase)
+    == "Not rewritten. Settle \"{other}\" first, or it would lose a meaning."
 }

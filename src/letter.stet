@@ -25,7 +25,21 @@ pub data Mention {
   outcome: Outcome,
 }
 
+pub fn Mention.meanings(self) -> [Meaning] {
+  match @outcome {
+    :meanings(all) => all
+    :trouble(_) => []
+  }
+}
+
 pub type Reading = read(Envelope, List<Mention>) | unread(HeaderProblem)
+
+pub fn Reading.mentions(self) -> [Mention] {
+  match self {
+    :read(_, mentions) => mentions
+    :unread(_) => []
+  }
+}
 
 pub fn read(text: Str, table: Table) -> Reading {
   (fields, body_start) = split_header(text)

@@ -232,7 +232,7 @@ fn add(edit meanings: List<Meaning>, take meaning: Meaning) {
 }
 
 // "Before 4 pm" and "after 4 pm" may reach a day from the two sides of its list.
-fn Meaning.is_same_as(self, other: Meaning) -> Bool {
+pub fn Meaning.is_same_as(self, other: Meaning) -> Bool {
   @when == other.when and @shared_link == other.shared_link
 }
 

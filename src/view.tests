@@ -107,14 +107,17 @@ test "what can't be rewritten is left, with the reason" {
     ("31 April", "Not rewritten. There's no such date."),
     ("two days before 4 pm", "the words around it would change its meaning"),
     ("January 12 through 14", "part of a date would be left behind"),
+    ("Tuesday at 3 pm or 4 pm London time", `Settle "Tuesday at 3 pm" first`),
   )
   (kept, screen) = after_keys(body, rewrite)
   expect kept == body and screen.contains(reason)
 }
 
 test "it says so if a rewrite changes another phrase's meanings" {
-  (_, screen) = after_keys("Tuesday at 3 pm or 4 pm London time", rewrite)
-  expect screen.contains("That changed how another phrase is read")
+  // One of these loses a meaning by the writer's own choice, and the other gains one.
+  (body, keys) =
+    each(("Tuesday at 3 pm or at 4 London time", "1"), ("Monday, or Tuesday at 8 am", ""))
+  expect after_keys(body, rewrite + keys).1.contains("That changed how another phrase is read")
   expect after_keys("Monday, or Tuesday at 4 pm", rewrite).1.contains("Ctrl-Z undoes it")
 }
 
