@@ -1,15 +1,7 @@
 // What rewriting one choice does to the others.
 import ./app { App }
-import ./editing { open, pick, press_rewrite, rewritten, shown }
+import ./editing { open, pick, press_rewrite, refusal, rewritten, shown }
 import ./meanings { When }
-
-// Returns what Ctrl-R says, having checked that it left the letter alone.
-fn refusal(body: Str, phrase: Size) -> Text {
-  var app = open(body)
-  press_rewrite(edit app, phrase, none)
-  expect not app.has_unsaved_work() and app.mode is :typing
-  app.notice
-}
 
 // Returns each meaning's time for the writer, as in "Wed 13 Jan 2027 10:00 am".
 fn times_shown(body: Str, phrase: Size) -> List<Text> {

@@ -47,6 +47,14 @@ pub fn rewritten(body: Str, phrase: Size = 0, choice: Size? = none, date: Str = 
   app.editor.text().trim_prefix(header(date))
 }
 
+// Returns what Ctrl-R says, having checked that it left the letter alone.
+pub fn refusal(body: Str, phrase: Size) -> Text {
+  var app = open(body)
+  press_rewrite(edit app, phrase, none)
+  expect not app.has_unsaved_work() and app.mode is :typing
+  app.notice
+}
+
 pub fn meanings_in(body: Str, phrase: Size = 0, date: Str = thursday) -> List<Meaning> {
   app = open(body, date)
   :meanings(all) = app.mentions()[phrase].outcome else panic("no meanings in {body}")
