@@ -57,6 +57,10 @@ None.
   with an offset if it's out of season.
 - Both ends of a range are in one year, and it's offered for each year that either end would be. A
   weekday at either end is checked, and a clock after it belongs to both.
+- A listed number may have its own weekday, which is checked, or its own year or "of next month", which
+  stands. It takes a month from a range or from "1/12" as from any date.
+- A number is taken for an hour after "at", unless that's "look at", and in "or after 5" or "and 3 or
+  4 pm". The 6 of "January 5 or 6 in the evening" is a day.
 - A time with no day that would take a range is flagged, and offered on the range's two ends.
 - A rewrite gives the writer's time and then the reader's, even if the phrase named a third clock. It
   writes "noon" and "00:30" in place of 12:00 pm and 12:30 am, and adds the offset to a repeated time.

@@ -144,6 +144,7 @@ pub fn trouble_text(trouble: Trouble) -> Text {
     :ends_too_soon => "Because of a clock change, this ends before it starts."
     :backward_range => "The second day of this range isn't after the first."
     :range_with_time => "A range of days can't have a time of day. Give each day."
+    :not_rising => "The days in this list don't rise. Give this one its month."
   }
 }
 

@@ -92,13 +92,14 @@ fn read_day_alone(edit words: Words) -> WrittenDate? {
   if not words.sees_kind(:word, -1) and not (follows_weekday and words.sees("at")) { return none }
   if not 1 <= day <= 31 { return none }
 
-  months_ahead = words.attempt((edit rest) => {
-    rest.skip("of")
-    read_ahead(edit rest, "month")
-  })
-
+  months_ahead = words.attempt(read_months_ahead)
   if months_ahead is none and not follows_weekday and words.sees_noun() { return none }
   :in_month(day, months_ahead)
+}
+
+pub fn read_months_ahead(edit words: Words) -> Int? {
+  words.skip("of")
+  read_ahead(edit words, "month")
 }
 
 pub fn read_day(edit words: Words) -> Int? {

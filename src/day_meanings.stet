@@ -1,6 +1,7 @@
 // The days that a written day may mean, counted from the letter's date.
 import ./calendar { Day, Weekday, on_or_after, on_or_before, weekday_of }
-import ./dates
+import ./dates { MonthAndDay, WrittenDate }
+import ./day_numbers { WrittenNumber }
 import ./days { Shift, Which, WrittenDay }
 import ./ranges { WrittenRange }
 
@@ -18,7 +19,7 @@ pub data Contradiction { day: Day, stated: Weekday }
 
 pub data DayMeaning { day: Day, contradiction: Contradiction? = none }
 
-pub type NoDay = not_in_calendar | vague | backward_range
+pub type NoDay = not_in_calendar | vague | backward_range | not_rising
 
 // Returns at least one meaning. For a range, these are its ends.
 pub fn of(written: WrittenDay, context: Context) -> List<DayMeaning> {
@@ -85,8 +86,26 @@ fn base_days(written: WrittenDay, context: Context) -> List<Int> {
     :range(range) => {
       of_range(range, context).flat_map(((first, last)) => [Int(first.day), Int(last.day)])
     }
+    :number(number) => {
+      if number.dates.is_empty() { fail NoDay.not_rising }
+      number.dates
+        .flat_map(date => in_month_of(date, number, context))
+        .flat_map(date => date.days(context.for_date(written.weekday)).map(day => Int(day)))
+    }
     :vague => fail NoDay.vague
   }
+}
+
+// Returns the number as a date in the month and year of each meaning of `listed`, unless it has its
+// own.
+fn in_month_of(listed: WrittenDay, number: WrittenNumber, context: Context) -> List<WrittenDate> {
+  if number.months_ahead is some(ahead) { return [:in_month(number.day, ahead)] }
+  if listed.base is :date(:in_month(_, ahead)) { return [:in_month(number.day, ahead)] }
+  base_days(listed, context).map(day => {
+    date = calendar.date_of(in_calendar(day))
+    year = if number.year is :unstated { dates.Year.full(date.year) } else { number.year }
+    WrittenDate.in_year([MonthAndDay { month: date.month, day: number.day }], year)
+  })
 }
 
 // The days on which people start a week.

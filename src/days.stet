@@ -1,6 +1,7 @@
 // Ways to name a day, such as "next Tuesday", "a week from tomorrow" and "Friday 8 January".
 import ./calendar { Weekday }
 import ./dates { WrittenDate }
+import ./day_numbers { WrittenNumber }
 import ./ranges { WrittenRange }
 import ./words { Words }
 
@@ -12,6 +13,7 @@ pub type Base =
   | in_week(Weekday, weeks_ahead: Int)
   | date(WrittenDate)
   | range(WrittenRange)
+  | number(WrittenNumber)
   | vague  // "every Tuesday", "the following day"
 
 pub type Shift = days(Int) | workdays(Int)
@@ -172,7 +174,7 @@ fn read_weekday_and_date(edit words: Words) -> WrittenDay? {
 
 // The weekday in "12 January (Tuesday)" or "tomorrow, Friday", and not in "today, Friday is
 // better".
-fn read_weekday_after(edit words: Words) -> Weekday? {
+pub fn read_weekday_after(edit words: Words) -> Weekday? {
   if words.accept("(") {
     weekday = try read_weekday(edit words)
     return if words.accept(")") { weekday } else { none }
@@ -202,7 +204,7 @@ pub fn read_rest(edit words: Words, day: WrittenDay) -> WrittenDay? {
 
   whole = match day.base {
     :weekday(weekday, _) => WrittenDay { base: :date(try dates.read(edit words)), weekday }
-    :date(_) | :from_today(_) if is_bracketed => WrittenDay {
+    :date(_) | :number(_) | :from_today(_) if is_bracketed => WrittenDay {
       ..day,
       weekday: try read_weekday(edit words),
     }

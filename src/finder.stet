@@ -3,11 +3,13 @@ import ./calendar { Day }
 import ./clocks { Clock }
 import ./dates
 import ./day_meanings
+import ./day_numbers
 import ./days { WrittenDay }
 import ./lists
 import ./meanings { Envelope }
 import ./phrases { Phrase, Setting }
 import ./places { Table }
+import ./shared_months { Link }
 import ./statements { Stated }
 import ./tokens
 import ./words { Words }
@@ -47,6 +49,7 @@ pub data Found {
   is_day_guessed: Bool,  // It has no day, and isn't listed with one, or only with a range.
   shared_times: List<lists.Entry>,  // Its day, with each time that it takes from its list.
   stated: Frozen<Stated>,
+  only_through: Size?,  // The start of the one phrase that gives it its month.
 }
 
 // A phrase whose sentence is still being read.
@@ -57,6 +60,7 @@ type Pending {
   echo: Phrase?,
   gap: lists.Gap,
   run: Int,  // Phrases share this if they are listed together, as in "3 pm or 4 pm".
+  only_through: Size?,
 }
 
 // Returns its day, and then any that's in its brackets.
@@ -108,6 +112,7 @@ pub fn find(text: Str, table: Table, envelope: Envelope) -> List<Found> {
         is_day_guessed: is_alone or days.any(taken => taken.day.base is :range(_)),
         shared_times: shared_times[index],
         stated,
+        only_through: each.only_through,
       })
     }
   }
@@ -187,12 +192,50 @@ fn days_for(
   found
 }
 
+// Whether a number is a day depends on its whole list. So a sentence is first read with every
+// number that might be one, and then again with just those that are.
 fn read_sentence(edit words: Words, setting: Setting) -> (List<Pending>, Sentence) {
+  start = words.at
+  (pending, sentence) = read_phrases(edit words, setting, none)
+  links = shared_months.links(pending.map(each => {
+    shared_months.Entry { start: each.start, phrase: each.phrase, gap: each.gap }
+  }))
+
+  has_numbers = pending.any(each => each.phrase.day?.base is some(:number(_)))
+  if links.is_empty() and not has_numbers { return (pending, sentence) }
+  words.back_to(start)
+  read_phrases(edit words, setting, links)
+}
+
+// With no links, any number may be a day.
+fn read_phrase(edit words: Words, setting: Setting, links: Map<Size, Link>?) -> Phrase? {
+  // The 11 of "Look at 11 or 12 January" isn't an hour.
+  if words.sees("look looking", -1) and words.sees("at") {
+    next = Words.new(words.tokens, words.at + 1)
+    is_allowed = links is none or link_at(next, links) is not none
+    if is_allowed and next.can_read(day_numbers.read) { return none }
+  }
+
+  link = link_at(words, links)
+  phrase = try phrases.read(edit words, setting, links is none or link is not none)
+  (some(linked), some(day)) = (link, phrase.day) else return phrase
+  Phrase { ..phrase, day: WrittenDay { ..day, base: :number(linked.number) } }
+}
+
+fn link_at(words: Words, links: Map<Size, Link>?) -> Link? {
+  (try links).get((try words.peek()).start)
+}
+
+fn read_phrases(
+  edit words: Words,
+  setting: Setting,
+  links: Map<Size, Link>?,
+) -> (List<Pending>, Sentence) {
   var pending = List<Pending>(), sentence = Sentence {}, run = 0, gap_start = words.at
   first = words.at
   while words.peek() is some(token) {
     gap_end = words.at
-    if words.attempt((edit rest) => phrases.read(edit rest, setting)) is some(phrase) {
+    if words.attempt((edit rest) => read_phrase(edit rest, setting, links)) is some(phrase) {
       echo = words.attempt((edit rest) => {
         if phrase.time is none { none } else { phrases.read_echo(edit rest, setting) }
       })
@@ -200,7 +243,8 @@ fn read_sentence(edit words: Words, setting: Setting) -> (List<Pending>, Sentenc
       end = words.tokens[words.at - 1].end
       gap = lists.gap_of(words.tokens[gap_start..gap_end])
       whole = Phrase { ..phrase, has_echo: echo is not none }
-      pending.push(Pending { start: token.start, end, phrase: whole, echo, gap, run })
+      only_through = link_at(Words.new(words.tokens, gap_end), links)?.only_through
+      pending.push(Pending { start: token.start, end, phrase: whole, echo, gap, run, only_through })
       gap_start = words.at
       if phrase.clock is some(clock) { sentence.mention(clock) }
       if echo?.clock is some(clock) { sentence.note_echo(phrase, clock) }

@@ -22,6 +22,8 @@ pub data Mention {
   words: Text,
   link: Text,
   needs_any_time: Bool,  // As a whole day, it's written with "(any time)".
+  is_day_number: Bool,   // Its day takes its month from its list.
+  only_through: Size?,   // The start of the phrase that gives that month, if just one does.
   outcome: Outcome,
 }
 
@@ -53,6 +55,8 @@ pub fn read(text: Str, table: Table) -> Reading {
     words: body[each.start..each.end],
     link: each.phrase.link,
     needs_any_time: each.phrase.is_any_time or not each.shared_times.is_empty(),
+    is_day_number: each.phrase.day?.base is some(:number(_)),
+    only_through: each.only_through.map(start => body_start + start),
     outcome: Outcome.meanings(meanings.of(each, envelope)) catch trouble { :trouble(trouble) },
   }))
 }

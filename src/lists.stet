@@ -3,7 +3,9 @@ import ./phrases { Phrase }
 import ./tokens { Token }
 
 // What stands between a phrase and the one before it.
-pub type Gap = list_words | to | other
+pub type Gap = or_and | comma | to | other
+
+pub fn Gap.is_list(self) -> Bool { self is :or_and | :comma }
 
 pub data Entry { phrase: Phrase, echo: Phrase?, gap: Gap }
 
@@ -13,7 +15,8 @@ pub fn gap_of(between: [Token]) -> Gap {
   if between is [only] and only.text == "to" { return :to }
   is_list = between.all(token => is_joiner(token) or fillers.words().has(token.text))
     and between.any(is_joiner)
-  if is_list { :list_words } else { :other }
+  if not is_list { return :other }
+  if between.any(token => token.text is "or" | "and") { :or_and } else { :comma }
 }
 
 fn is_joiner(token: Token) -> Bool { token.text is "or" | "and" | "," }
@@ -45,7 +48,7 @@ pub fn shared_times(entries: [Entry]) -> List<List<Entry>> {
 
 // Whether this phrase is in one list with the phrase before it.
 fn is_listed(entries: [Entry], index: Size) -> Bool {
-  entries[index].gap is :list_words or ends_range(entries, index)
+  entries[index].gap.is_list() or ends_range(entries, index)
 }
 
 fn gives_time(phrase: Phrase) -> Bool { phrase.day is not none and phrase.time is not none }

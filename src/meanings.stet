@@ -49,6 +49,7 @@ pub type Trouble =
   | ends_too_soon
   | backward_range
   | range_with_time
+  | not_rising
 
 // Returns at least one meaning, and no two that are the same.
 pub fn of(found: Found, envelope: Envelope) -> List<Meaning> {
@@ -56,10 +57,10 @@ pub fn of(found: Found, envelope: Envelope) -> List<Meaning> {
 
   days = days_of(found.days, envelope) catch problem {
     is_own = found.phrase.day is not none
-    fail if is_own and problem is :not_in_calendar {
-      Trouble.not_in_calendar
-    } else {
-      Trouble.vague
+    fail match problem {
+      :not_in_calendar if is_own => Trouble.not_in_calendar
+      :not_rising if is_own => Trouble.not_rising
+      else => Trouble.vague
     }
   }
 

@@ -1,10 +1,14 @@
 // A phrase is a day, a time or both, with the clock that it's on.
 import ./clocks { Parties, WrittenClock }
+import ./day_numbers
 import ./days { WrittenDay }
 import ./places { Table }
 import ./ranges
 import ./times { Part, WrittenTime }
 import ./words { Words }
+
+// Where a phrase's time stands, beside its day.
+pub type Order = time_last | time_first | time_inside
 
 pub data Phrase {
   day: WrittenDay? = none,
@@ -14,15 +18,23 @@ pub data Phrase {
   clock: WrittenClock? = none,
   is_any_time: Bool = false,  // It's a day that's followed by "(any time)".
   has_echo: Bool = false,     // It's followed by a second time in brackets.
+  order: Order = :time_last,
+}
+
+pub fn Phrase.starts_with_time(self) -> Bool { @day is none or @order is :time_first }
+
+pub fn Phrase.ends_with_time(self) -> Bool {
+  @has_echo or (@time is not none and @order is :time_last)
 }
 
 // What a letter's phrases are read against.
 pub data Setting { table: read Table, parties: Parties }
 
-pub fn read(edit words: Words, setting: Setting) -> Phrase? {
+// If `allows_number`, the phrase's day may be just a number.
+pub fn read(edit words: Words, setting: Setting, allows_number: Bool = false) -> Phrase? {
   if words.is_inside_something() { return none }
-  phrase = try (words.attempt((edit rest) => read_day_first(edit rest, setting))
-    else words.attempt((edit rest) => read_time_first(edit rest, setting)))
+  phrase = try (words.attempt((edit rest) => read_day_first(edit rest, setting, allows_number))
+    else words.attempt((edit rest) => read_time_first(edit rest, setting, allows_number)))
   if words.runs_on() { return none }
 
   // The dot of "p.m." is left for the sentence, unless that plainly goes on.
@@ -41,8 +53,8 @@ pub fn read_echo(edit words: Words, setting: Setting) -> Phrase? {
   if echo.clock is some(:known(_) | :doubtful(_)) and words.accept(")") { echo } else { none }
 }
 
-fn read_day_first(edit words: Words, setting: Setting) -> Phrase? {
-  day = try read_day(edit words)
+fn read_day_first(edit words: Words, setting: Setting, allows_number: Bool) -> Phrase? {
+  day = try read_day_or_number(edit words, allows_number)
   words.attempt((edit rest) => read_timestamp(edit rest, day, setting))
     else words.attempt((edit rest) => read_time_after(edit rest, day, setting))
     else read_whole_day(edit words, day, setting)
@@ -64,6 +76,14 @@ fn read_whole_day(edit words: Words, day: Phrase, setting: Setting) -> Phrase {
   Phrase { ..day, clock, is_any_time: words.accept_all("( any time )") }
 }
 
+fn read_day_or_number(edit words: Words, allows_number: Bool) -> Phrase? {
+  if allows_number and words.attempt(day_numbers.read) is some(day) {
+    return with_part(edit words, day)
+  }
+
+  read_day(edit words)
+}
+
 // Tuesday, tomorrow evening, tonight
 fn read_day(edit words: Words) -> Phrase? {
   today = WrittenDay { base: :from_today(0) }
@@ -77,6 +97,10 @@ fn read_day(edit words: Words) -> Phrase? {
   }
 
   day = try days.read(edit words)
+  with_part(edit words, day)
+}
+
+fn with_part(edit words: Words, day: WrittenDay) -> Phrase {
   part = Part.all.first_where(each => words.sees(each.name))
   if part is none { return Phrase { day, part: times.read_part(edit words) } }
   words.advance()
@@ -121,7 +145,8 @@ fn read_rest_of_day(edit words: Words, timed: Phrase, setting: Setting) -> Phras
   words.skip_abbreviation_dot()
   day = try days.read_rest(edit words, try timed.day)
   if sees_time(words, setting) { return none }
-  Phrase { ..timed, day, clock: timed.clock else read_clock(edit words, setting) }
+  clock = timed.clock else read_clock(edit words, setting)
+  Phrase { ..timed, day, clock, order: :time_inside }
 }
 
 // Reads one of `choices`, with the "about" of "at about".
@@ -152,7 +177,7 @@ fn read_clock(edit words: Words, setting: Setting) -> WrittenClock? {
   })
 }
 
-fn read_time_first(edit words: Words, setting: Setting) -> Phrase? {
+fn read_time_first(edit words: Words, setting: Setting, allows_number: Bool) -> Phrase? {
   is_signaled = words.sees("by before after until till around", -1)
   link = read_link(edit words, "at from between")
   is_at = link is some(word) and word.starts_with("at")
@@ -164,19 +189,20 @@ fn read_time_first(edit words: Words, setting: Setting) -> Phrase? {
   timed = try read_time(edit words, Phrase { link: link else "at" }, allows_bare, setting)
   if link is not none and not is_at and timed.time?.end is none { return none }
 
-  day = words.attempt((edit rest) => read_day_after(edit rest, setting))
+  day = words.attempt((edit rest) => read_day_after(edit rest, setting, allows_number))
     else return if is_sure { timed } else { none }
   clock = timed.clock else read_clock(edit words, setting)
-  Phrase { ..timed, day: day.day, part: timed.part else day.part, clock }
+  Phrase { ..timed, day: day.day, part: timed.part else day.part, clock, order: :time_first }
 }
 
 // A day that's set apart from the time before it may have a time of its own, as in a list.
-fn read_day_after(edit words: Words, setting: Setting) -> Phrase? {
+fn read_day_after(edit words: Words, setting: Setting, allows_number: Bool) -> Phrase? {
   words.skip_abbreviation_dot()
   has_comma = words.accept(",")
-  if not words.accept("on") and words.starts_line() { return none }
+  has_on = words.accept("on")
+  if not has_on and words.starts_line() { return none }
   if has_comma and not sees_day_without_time(words, setting) { return none }
-  read_day(edit words)
+  read_day_or_number(edit words, allows_number and has_on)
 }
 
 fn sees_day_without_time(words: Words, setting: Setting) -> Bool {

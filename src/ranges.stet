@@ -67,7 +67,7 @@ fn read_joiner(edit words: Words, first: End) -> (Weekday?)? {
   some(if allows_weekday { words.attempt(read_weekday) } else { none })
 }
 
-fn read_weekday(edit words: Words) -> Weekday? {
+pub fn read_weekday(edit words: Words) -> Weekday? {
   (weekday, _) = try days.read_which_weekday(edit words)
   words.skip_abbreviation_dot()
   words.skip(",")
@@ -76,11 +76,11 @@ fn read_weekday(edit words: Words) -> Weekday? {
 
 // Whether a time starts at the next number, as in "January 12 - 4 pm" and "January 2 - 9 to 5". The
 // 14 of "January 12-14 - 4 pm" or "January 12 - 14 10 pm" is a day with a time after it.
-fn sees_time(words: Words, is_tight: Bool) -> Bool {
+pub fn sees_time(words: Words, is_likely_day: Bool) -> Bool {
   var after = Words.new(words.tokens, words.at)
   number = after.digits(1, 2) else return false
   is_alone = after.sees_kind(:number) or after.sees("- to until till in at")
-  if is_alone and (is_tight or number > 12) { return false }
+  if is_alone and (is_likely_day or number > 12) { return false }
   words.can_read((edit rest) => times.read(edit rest, false, _ => false))
     or words.can_read((edit rest) => (try times.read(edit rest, true, _ => false)).end)
 }

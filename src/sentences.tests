@@ -296,8 +296,8 @@ test "a date isn't rewritten if a piece of it wasn't read" {
   body = each(
     "12-Jan-27",
     "12/14 January",
-    "between 12 and 14 January",
-    "January 12, 14 and 16",
+    "12 & 14 January",
+    "January 12, 14, 16",
     "12-14 and 19-21 January",
     "4 pm on January 12—14",
   )

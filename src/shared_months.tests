@@ -148,3 +148,102 @@ test "in any order, Ctrl-R settles every day of such a list, and strands none" (
   expect open(body).mentions().map(each => each.meanings().map(meaning => meaning.when))
     == chosen.map(when => List.filled(1, when))
 }
+
+// Returns each phrase with the dates that it's offered on, and with a ! where it's flagged.
+fn days_read(body: Str) -> Text {
+  open(body)
+    .mentions()
+    .map(mention => {
+      var dates = List<Text>()
+      for meaning in mention.meanings() {
+        date = calendar.date_of(match meaning.when {
+          :whole_day(whole) | :day_range(whole, _) => whole.day
+          :at(at) | :stretch(at, _) => at.writer.day
+        })
+
+        year = if date.year == 2027 { "" } else { "/{date.year}" }
+        is_wrong = meaning.warnings.any(warning => warning is :contradiction(_))
+        dates.push_unique("{date.month}/{date.day}{year}{if is_wrong { "!" } else { "" }}")
+      }
+
+      "{mention.words}: {if dates.is_empty() { "!" } else { dates.join(" ") }}"
+    })
+    .join("; ")
+}
+
+test "a number takes the month and year of each meaning of its date" {
+  (body, read) = each(
+    ("January 5 or 12", "January 5: 1/5 1/5/2028; 12: 1/12 1/12/2028"),
+    ("5 or 12 January", "5: 1/5; 12 January: 1/12"),
+    ("February 28 or 29", "February 28: 2/28; 29: !"),
+    ("March 11 or 12, 2028", "March 11: 3/11 3/11/2028; 12, 2028: 3/12/2028"),
+    ("1/12 or 14", "1/12: 12/1/2026 12/1 1/12; 14: 12/14/2026 12/14 1/14"),
+    ("January 12-14 or 16", "January 12-14: 1/12; 16: 1/16"),
+    ("between 12 and 14 January", "12: 1/12; 14 January: 1/14"),
+    ("10, 11 or 12 of January", "10: 1/10; 11: 1/11; 12 of January: 1/12"),
+    ("January 11 (or maybe 12)", "January 11: 1/11; 12: 1/12"),
+    ("January 11, 12 or Friday", "January 11: 1/11; 12: 1/12; Friday: 1/8 1/15"),
+    ("January 11 or 12 may work", "January 11: 1/11; 12: 1/12"),
+  )
+  expect days_read(body) == read
+}
+
+test "a number between two dates takes each one that it rises with" {
+  (body, read) = each(
+    ("January 11, 12 or 13 February", "January 11: 1/11; 12: 1/12 2/12; 13 February: 2/13"),
+    ("January 11 or 12, or February 3 or 4", "January 11: 1/11; 12: 1/12; February 3: 2/3; 4: 2/4"),
+    ("January 28, 30, 2 and 4", "January 28: 1/28; 30: 1/30; 2: !; 4: !"),
+    ("28, 30, 2 and 4 February", "28: !; 30: !; 2: 2/2; 4 February: 2/4"),
+    ("January 11 or 11", "January 11: 1/11; 11: !"),
+  )
+  expect days_read(body) == read
+}
+
+test "a number that's listed with the 11th is read as the 12th is" {
+  (body, read) = each(
+    ("the 30th or 2nd", "the 30th: 12/30/2026 1/30; 2nd: 1/2 2/2"),
+    ("the 11th or 12th of next month", "the 11th: 1/11 2/11; 12th of next month: 2/12"),
+    ("the 11th of next month or 12th", "the 11th of next month: 2/11; 12th: 2/12"),
+    ("the 11th or 12th floor", "the 11th: 1/11"),
+    ("11 March 2028 or the 12th", "11 March 2028: 3/11/2028; the 12th: 1/12 3/12 3/12/2028"),
+  )
+  expect days_read(body) == read
+}
+
+test "a number may have its own weekday, time or clock" {
+  (body, read) = each(
+    ("Monday 11 or Tuesday 12 January", "Monday 11: 1/11; Tuesday 12 January: 1/12"),
+    ("Tuesday, 11 or 12 January", "Tuesday, 11: 1/11! 1/12; 12 January: 1/12"),
+    ("January 11 or 12 (Wednesday)", "January 11: 1/11; 12 (Wednesday): 1/12! 1/13"),
+    ("January 11 at 8 am or 12 at 9 am", "January 11 at 8 am: 1/11; 12 at 9 am: 1/12"),
+    ("11 at 8 am or 12 January at 9 am", "11 at 8 am: 1/11; 12 January at 9 am: 1/12"),
+    ("January 11 at 8 am or 12th", "January 11 at 8 am: 1/11; 12th: 1/12"),
+    ("January 11 or 12 your time", "January 11: 1/11; 12 your time: 1/12"),
+    ("January 11 or 12 at 3 or 4 pm", "January 11: 1/11; 12 at 3: 1/12; 4 pm: 1/12"),
+  )
+  expect days_read(body) == read
+}
+
+test "hours, counts and numbers outside a list aren't days" {
+  (body, read) = each(
+    ("January 11 at 3, 4 or 5", "January 11 at 3: 1/11"),
+    ("March 2 at 4 pm or 5", "March 2 at 4 pm: 3/2"),
+    ("Tuesday at 4 or 5, or 12 January", "Tuesday at 4: 1/12; 12 January: 1/12"),
+    ("January 12 or 4 pm", "January 12: 1/12; 4 pm: 1/12"),
+    ("January 12 and 2-4 pm", "January 12: 1/12; 2-4 pm: 1/12"),
+    ("January 12, and 3 or 4 pm is best", "January 12: 1/12; 4 pm: 1/12 1/7"),
+    ("3 or 4 pm on January 12", "4 pm on January 12: 1/12"),
+    ("January 11 or after 5", "January 11: 1/11"),
+    ("9 to 5 and January 12", "January 12: 1/12"),
+    ("between 2 and 4, or January 12", "January 12: 1/12"),
+    ("take a look at 4 or 5", "at 4: 1/7"),
+    ("January 12 and 15 to 20 customers", "January 12: 1/12"),
+    ("January 12 and 30-minute calls", "January 12: 1/12"),
+    ("January 12 and 20% off", "January 12: 1/12"),
+    ("January 12 and 3 of us will come", "January 12: 1/12"),
+    ("January 11 or 32", "January 11: 1/11"),
+    ("January 11, 12, 13", "January 11: 1/11"),
+    ("Room 4, 12 January or 13 January", "12 January: 1/12; 13 January: 1/13"),
+  )
+  expect days_read(body) == read
+}
