@@ -15,6 +15,7 @@ None.
 7. What I typed isn't lost unless I say to discard it.
 8. A time that a day takes from its list gets the same warnings as one that I wrote beside it.
 9. Rewriting a phrase that has one meaning never takes a meaning away from another phrase.
+10. A date isn't rewritten while another day is read only through it.
 
 ## Other rules
 - A time with no hint of a clock is on the writer's.

@@ -68,8 +68,10 @@ pub fn App.rewrite(edit self) {
     return
   }
 
+  dependent = @mentions().find_where(other => other.only_through == mention.start)
   match mention.outcome {
     :trouble(trouble) => @notice = "Not rewritten. {cards.trouble_text(trouble)}"
+    _ if dependent is some(day) => @notice = cards.stranded_text(@mentions()[day])
     :meanings([only]) => @rewrite_as(only)
     :meanings(_) => @mode = :choosing(0)
   }
@@ -94,10 +96,8 @@ pub fn App.rewrite_as(edit self, meaning: Meaning) {
 
   text = @read_text[..mention.start] + words + @read_text[mention.end..]
   reading = letter.read(text, @table)
-  growth = text.size - @read_text.size
-  if mention.outcome is :meanings([_])
-      and losses.first_to_lose(@mentions(), current, growth, reading.mentions()) is some(other) {
-    @notice = cards.loss_text(@mentions()[other])
+  if @loss_in(reading, current, text.size - @read_text.size) is some(reason) {
+    @notice = reason
     return
   }
 
@@ -115,6 +115,16 @@ pub fn App.rewrite_as(edit self, meaning: Meaning) {
   } else {
     "Rewritten. That changed how another phrase is read, so check it too."
   }
+}
+
+// Says why the letter mustn't come to be read this way, if another phrase has to be settled first.
+fn App.loss_in(self, reading: Reading, current: Size, growth: Int) -> Text? {
+  rewrite = losses.Rewrite { before: @mentions(), current, growth, after: reading.mentions() }
+  if rewrite.outermost_stranded() is some(day) { return cards.stranded_text(@mentions()[day]) }
+
+  // A choice among several meanings may rule out some of another phrase's.
+  if @mentions()[current].meanings().size > 1 { return none }
+  cards.loss_text(@mentions()[try rewrite.first_to_lose()])
 }
 
 fn App.meanings_outside(self, start: Size, end: Size) -> List<List<When>> {

@@ -152,6 +152,10 @@ pub fn loss_text(other: Mention) -> Text {
   "Not rewritten. Settle \"{title_of(other)}\" first, or it would lose a meaning."
 }
 
+pub fn stranded_text(day: Mention) -> Text {
+  "Not rewritten. Settle \"{title_of(day)}\" first, or give it its month."
+}
+
 pub fn problem_text(problem: HeaderProblem) -> Text {
   match problem {
     :missing(field) => {

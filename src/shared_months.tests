@@ -127,7 +127,7 @@ test "in any order, Ctrl-R settles every day of such a list, and strands none" (
 ) {
   var body = listing.short()
   size = listing.steps.size
-  chosen = List.filled_by(size, index => {
+  var chosen = List.filled_by(size, index => {
     all = meanings_in(body, index)
     all[choice % all.size].when
   })
@@ -136,8 +136,15 @@ test "in any order, Ctrl-R settles every day of such a list, and strands none" (
   var waiting = List.filled_by(size, index => (index + start) % size)
   for _ in 0..size {
     for index in copy waiting {
-      at = meanings_in(body, index).find_where(each => each.when == chosen[index])
-      after = rewritten(body, index, at else panic("a meaning was lost in {body}"))
+      all = meanings_in(body, index)
+      at = all.find_where(each => each.when == chosen[index]) else {
+        // Choosing 5 am for one day rules out 5 pm for the rest, which leaves the whole day.
+        expect listing.short().contains("before 5")
+        all.size - 1
+      }
+
+      chosen[index] = all[at].when
+      after = rewritten(body, index, at)
       if after != body { waiting.retain(each => each != index) }
       body = after
       expect phrases_in(body).size == size and loose_numbers(body).is_empty()
@@ -246,4 +253,28 @@ test "hours, counts and numbers outside a list aren't days" {
     ("Room 4, 12 January or 13 January", "12 January: 1/12; 13 January: 1/13"),
   )
   expect days_read(body) == read
+}
+
+test "Ctrl-R names the day to settle first" {
+  (body, phrase, day) = each(
+    ("January 11, 12 and 16", 0, "12"),
+    ("11 or 12 January", 1, "11"),
+    ("the 11th or 12th", 0, "12th"),
+    ("January 30 or 2", 0, "2"),
+    ("January 12-14 or 16", 0, "16"),
+    ("10, 11, 12 or 16 January", 2, "10"),
+    ("January 11 or 12 at 8 am London time", 0, "12 at 8 am London time"),
+  )
+  expect refusal(body, phrase) == "Not rewritten. Settle \"{day}\" first, or give it its month."
+}
+
+test "a choice among several meanings doesn't strand a day either" {
+  body = "11, 12 or 16 January at 8 am"
+  expect rewritten(body, 1, each(0, 1)) == body
+}
+
+test "a date is rewritten if the day beside it has another to go by" {
+  expect rewritten("January 11, 12 and Saturday 16 January 2027")
+    == "Monday 11 January 2027, 12 and Saturday 16 January 2027"
+  expect rewritten("11 January or the 12th") == "Monday 11 January 2027 or the 12th"
 }
