@@ -1,6 +1,7 @@
 // Pieces of a date that lie beside a phrase and weren't read, such as the 14 of "January 12 through
 // 14". Rewriting the phrase would strand them.
 import ./dates
+import ./day_numbers
 import ./letter { Mention }
 import ./ranges
 import ./tokens
@@ -11,6 +12,20 @@ const list_joiners = "and or &"
 
 // Whether one of the letter's phrases has such a piece beside it.
 pub fn are_beside(text: Str, mentions: [Mention], index: Size) -> Bool {
+  has_piece(text, mentions, index) or (index > 0 and follows_piece(text, mentions, index))
+}
+
+// The time in "January 11 & 12 at 8 am" is the unread day's, and would be written with another.
+fn follows_piece(text: Str, mentions: [Mention], index: Size) -> Bool {
+  between = tokens.tokenize(text[mentions[index - 1].end..mentions[index].start])
+  var words = Words.new(between, 0)
+  if not accept_joiner(edit words) { words.skip(",") }
+  dates.read_day(edit words) is not none
+    and words.peek() is none
+    and has_piece(text, mentions, index - 1)
+}
+
+fn has_piece(text: Str, mentions: [Mention], index: Size) -> Bool {
   mention = mentions[index]
   from = mentions.get(index - 1)?.end else 0
   to = mentions.get(index + 1)?.start else text.size
@@ -21,7 +36,11 @@ pub fn are_beside(text: Str, mentions: [Mention], index: Size) -> Bool {
   // A phrase that starts or ends with a time, as in "Tuesday at 4 or 5", has no date on that side.
   for at in start..end {
     var date = Words.new(all[..end], at)
-    if date.attempt(ranges.read) is none and dates.read(edit date) is none { continue }
+    is_number = mention.is_day_number and (at == start or date.sees("on", -1))
+    is_date = date.attempt(ranges.read) is not none
+      or date.attempt(dates.read) is not none
+      or (is_number and day_numbers.read(edit date) is not none)
+    if not is_date { continue }
     numbers = all[at..date.at].filter_map(token => token.text.to_int()).filter(n => n <= 31)
     if at == start and is_before(Words.new(all, start), numbers.first()) { return true }
     if date.at == end and is_after(Words.new(all, end), numbers.last()) { return true }

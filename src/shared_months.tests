@@ -278,3 +278,24 @@ test "a date is rewritten if the day beside it has another to go by" {
     == "Monday 11 January 2027, 12 and Saturday 16 January 2027"
   expect rewritten("11 January or the 12th") == "Monday 11 January 2027 or the 12th"
 }
+
+test "nor is a listed number rewritten, or a time, beside a day that wasn't read" {
+  (body, phrase) = each(
+    ("January 11 or 13-15", 1),
+    ("January 11 or 12, 14", 1),
+    ("10 & 11 or 12 January", 0),
+    ("January 11 & 12 at 8 am", 1),
+    ("January 11, 12th at 8 am", 1),
+    ("January 12 through 14 at 4 pm", 1),
+  )
+  expect rewritten(body, phrase, 0) == body
+}
+
+test "a number that isn't a day doesn't stop those rewrites" {
+  (body, phrase) = each(
+    ("January 11 or 12 at 4 or 5", 1),
+    ("January 11 or 12 and 15 customers", 1),
+    ("January 11, in Room 12 at 8 am", 1),
+  )
+  expect rewritten(body, phrase, 0) != body
+}
