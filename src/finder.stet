@@ -201,7 +201,7 @@ fn read_sentence(edit words: Words, setting: Setting) -> (List<Pending>, Sentenc
     shared_months.Entry { start: each.start, phrase: each.phrase, gap: each.gap }
   }))
 
-  has_numbers = pending.any(each => each.phrase.day?.base is some(:number(_)))
+  has_numbers = pending.any(each => each.phrase.has_day_number())
   if links.is_empty() and not has_numbers { return (pending, sentence) }
   words.back_to(start)
   read_phrases(edit words, setting, links)
@@ -216,10 +216,22 @@ fn read_phrase(edit words: Words, setting: Setting, links: Map<Size, Link>?) -> 
     if is_allowed and next.can_read(day_numbers.read) { return none }
   }
 
-  link = link_at(words, links)
+  (start, link) = (words.at, link_at(words, links))
   phrase = try phrases.read(edit words, setting, links is none or link is not none)
+
+  // A number that's plainly in no list needn't cost its sentence a second reading.
+  if link is none and phrase.has_day_number() and not touches_list(words, start) {
+    words.back_to(start)
+    return phrases.read(edit words, setting)
+  }
+
   (some(linked), some(day)) = (link, phrase.day) else return phrase
   Phrase { ..phrase, day: WrittenDay { ..day, base: :number(linked.number) } }
+}
+
+// Whether the words from `start` up to here have a list's word on either side.
+fn touches_list(words: Words, start: Size) -> Bool {
+  [start - 1, words.at].any(at => words.tokens.get(at) is some(token) and lists.is_list_word(token))
 }
 
 fn link_at(words: Words, links: Map<Size, Link>?) -> Link? {

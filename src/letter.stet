@@ -55,7 +55,7 @@ pub fn read(text: Str, table: Table) -> Reading {
     words: body[each.start..each.end],
     link: each.phrase.link,
     needs_any_time: each.phrase.is_any_time or not each.shared_times.is_empty(),
-    is_day_number: each.phrase.day?.base is some(:number(_)),
+    is_day_number: each.phrase.has_day_number(),
     only_through: each.only_through.map(start => body_start + start),
     outcome: Outcome.meanings(meanings.of(each, envelope)) catch trouble { :trouble(trouble) },
   }))

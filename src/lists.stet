@@ -13,11 +13,12 @@ const fillers = "on by before after around also else even maybe perhaps / ( )"
 
 pub fn gap_of(between: [Token]) -> Gap {
   if between is [only] and only.text == "to" { return :to }
-  is_list = between.all(token => is_joiner(token) or fillers.words().has(token.text))
-    and between.any(is_joiner)
+  is_list = between.all(is_list_word) and between.any(is_joiner)
   if not is_list { return :other }
   if between.any(token => token.text is "or" | "and") { :or_and } else { :comma }
 }
+
+pub fn is_list_word(token: Token) -> Bool { is_joiner(token) or fillers.words().has(token.text) }
 
 fn is_joiner(token: Token) -> Bool { token.text is "or" | "and" | "," }
 

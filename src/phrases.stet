@@ -21,6 +21,8 @@ pub data Phrase {
   order: Order = :time_last,
 }
 
+pub fn Phrase.has_day_number(self) -> Bool { @day?.base is some(:number(_)) }
+
 pub fn Phrase.starts_with_time(self) -> Bool { @day is none or @order is :time_first }
 
 pub fn Phrase.ends_with_time(self) -> Bool {
