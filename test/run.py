@@ -59,3 +59,11 @@ assert edit(LONG + "Or next Tuesday at 4 pm", REWRITE) == f"{LONG}Or {IN_FULL}"
 # Half a megabyte that is one list, whose time and stated clock reach its last day.
 LIST = "All times are Mountain. Tuesday at 4 pm, " + "Monday, 12-14 January, " * 20000 + "or "
 assert edit(LIST + "Wednesday", REWRITE + "3") == f"{LIST}Wednesday 13 January 2027 (any time)"
+
+# A quarter of a megabyte that is one list of numbers, whose month reaches back to its first.
+NUMBERS = "1, 2, 3, 4, " * 20000
+assert edit(NUMBERS + "or 5 March", REWRITE) == f"{NUMBERS}or 5 March"
+
+# One sentence of 8,000 days that share months and times, and a weekday in all their weeks.
+DAYS = "Monday, or " + "March 1, 9 or 17 at 8 am, April 2 or " * 2000
+assert edit(DAYS + "12", REWRITE + "2") == f"{DAYS}Monday 12 April 2027 (any time)"
