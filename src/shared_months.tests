@@ -190,6 +190,7 @@ test "a number takes the month and year of each meaning of its date" {
     ("10, 11 or 12 of January", "10: 1/10; 11: 1/11; 12 of January: 1/12"),
     ("January 11 (or maybe 12)", "January 11: 1/11; 12: 1/12"),
     ("January 11, 12 or Friday", "January 11: 1/11; 12: 1/12; Friday: 1/8 1/15"),
+    ("January 11 or 12 perhaps", "January 11: 1/11; 12: 1/12"),
     ("January 11 or 12 may work", "January 11: 1/11; 12: 1/12"),
   )
   expect days_read(body) == read

@@ -131,7 +131,7 @@ pub fn Words.sees_noun(self) -> Bool { @sees_kind(:word) and not @sees(followers
 // Whether the next word is very likely what a number counts, as in "15 customers" or "30-minute".
 pub fn Words.sees_what_is_counted(self) -> Bool {
   if @sees("-") and @is_joined() and @is_joined(1) and @sees_kind(:word, 1) { return true }
-  if not @sees_noun() or @starts_line() or @sees("fits has looks seems") { return false }
+  if not @sees_noun() or @starts_line() or @sees("fits has looks perhaps seems") { return false }
   @sees("business day hour min minute more new of people person week working")
     or (@peek() is some(token) and token.text.ends_with("s"))
 }
