@@ -1,7 +1,14 @@
 # Notes
 
 ## Open questions about the spec
-None.
+- In "January 11 or 12 from 8 am to 10 am", Ctrl-R refuses the 11th until the 12 is settled, and the 12
+  because the 11th would lose its stretch. It says to type the month. Should one of the refusals give way?
+- In "January 11 at 8 am or 12", the 12 is taken for an hour and isn't read, as in "at 4 pm or 5". Should
+  it be offered as both an hour and a day?
+- "The 12th" is a date by itself, so in "the 12th or 15th of April" it's still also 12 January, and "January
+  30 or the 2nd" isn't flagged. Should it be only in its list's month, as a bare number is?
+- A date in brackets reaches only its own sentence. So in "Tuesday at 4 pm your time? Or 5 pm?", Ctrl-R
+  asks for "5 pm" to be settled first. Should a later sentence be offered both dates?
 
 ## Rules that must always hold
 1. The two times that I'm shown are the same minute, by the offsets in force on the day I mentioned.
@@ -23,12 +30,13 @@ None.
   9 am your time", and "in two hours" isn't read.
 - "Next Tuesday" has one meaning only if a whole Saturday and Sunday come first. Otherwise it's also
   the Tuesday after. "Last Tuesday" is the mirror of that.
-- A plain weekday is the coming one. On that weekday itself, it's today or in a week. "This Tuesday"
+- On that weekday itself, a plain weekday is today or in a week. "This Tuesday"
   may also be one that has gone by this week.
 - "Tuesday next week" is offered for weeks that start on Monday and on Sunday.
 - A date with no year or month is the coming one, and also the one just gone if that's nearer. A
   weekday that fits the nearer one rules out the other.
 - A sentence with a common past-tense word, such as "was" or "spoke", also offers the day just gone.
+- A day that can't be worked out gives a plain weekday no week, but one whose time is flagged does.
 - A week, month, year or place that's named elsewhere in the sentence is also offered for a phrase
   that leaves its own out.
 - "3/4" is offered in both orders, wherever the parties are. A two-digit year is the one within 50 years.

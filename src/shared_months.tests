@@ -269,6 +269,15 @@ test "Ctrl-R names the day to settle first" {
   expect refusal(body, phrase) == "Not rewritten. Settle \"{day}\" first, or give it its month."
 }
 
+test "if two phrases each need the other, typing the month frees them" {
+  body = "January 11 or 12 from 8 am to 10 am"
+  expect refusal(body, 0).ends_with("or give it its month.")
+  expect refusal(body, 1).contains(`Settle "January 11" first`)
+
+  typed = body.replace("12", "January 12")
+  expect rewritten(typed, 0, 1) == typed.replace("January 11", "Monday 11 January 2027 (any time)")
+}
+
 test "a choice among several meanings doesn't strand a day either" {
   body = "11, 12 or 16 January at 8 am"
   expect rewritten(body, 1, each(0, 1)) == body
