@@ -6,10 +6,20 @@ fn read_text(text: Str) -> WrittenClock? {
   read(edit words, places.built_in(), samples.tel_aviv_to_denver())
 }
 
+const winter = "2027-01-12 16:00"
+
+fn offsets(clock: Str, time: Str = winter) -> Text {
+  some(:known(found)) = read_text(clock) else panic("{clock} isn't a known clock")
+  offsets_on(found, time)
+}
+
+fn doubtful_offsets(clock: Str) -> Text {
+  some(:doubtful(found)) = read_text(clock) else panic("{clock} isn't a doubtful clock")
+  offsets_on(found, winter)
+}
+
 // Returns each offset from UTC that the time may be read by, with a ! if it's flagged.
-fn offsets(clock: Str, time: Str = "2027-01-12 16:00") -> Text {
-  some(:known(found) | :doubtful(found)) =
-    read_text(clock) else panic("{clock} isn't a known clock")
+fn offsets_on(found: [Clock], time: Str) -> Text {
   wall = samples.minutes(time)
   var shown = List<Text>()
   for fix in found.flat_map(each => each.fixes(wall)) {
@@ -42,7 +52,11 @@ test "the ways to name one clock" {
 test "a name that fits several clocks gives them all" {
   expect offsets("IST") == "UTC+5:30 UTC+0 UTC+1! UTC+2"
   expect offsets("local time") == "UTC+2 UTC-7"
-  expect offsets("Denver will call") == "UTC-7 UTC+2"
+}
+
+test "a place that may begin a clause is doubtful, and gives the writer's clock too" {
+  expect doubtful_offsets(each("Denver will call", "Mountain works")) == "UTC-7 UTC+2"
+  expect offsets(each("Denver time will do", "Denver on Tuesday", "Denver.")) == "UTC-7"
 }
 
 test "an offset that's out of season is offered beside the place's own" {
