@@ -202,6 +202,23 @@ pub data Fix { instant: Int, oddity: Oddity? = none }
 // The table doesn't reach that day.
 pub data NotCovered {}
 
+// Whether this is an instant that `wall` may mean on the place's own clock, with the right flag.
+pub spec fn is_own_fix(fix: Fix, place: Frozen<Place>, wall: Int) -> Bool {
+  is_shown = place.timeline.shows(fix.instant, wall)
+  is_shown_elsewhere = place.timeline.also_shows(fix.instant, wall)
+  match fix.oddity {
+    none => is_shown and not is_shown_elsewhere
+    some(:repeated(whose)) => whose == place and is_shown and is_shown_elsewhere
+    some(:skipped(whose, jump)) => {
+      whose == place
+        and not (is_shown or is_shown_elsewhere)
+        and place.timeline.skips(jump, wall)
+        and (fix.instant == wall - jump.before or fix.instant == wall - jump.after)
+    }
+    some(:out_of_season(..)) => false
+  }
+}
+
 // Returns the instants that `wall` may mean on this place's clock.
 pub fn on_clock_of(place: Frozen<Place>, wall: Int) -> List<Fix> {
   claim succeeds == (place.timeline.start() + 1440 <= wall < place.timeline.end() - 1440)
@@ -225,6 +242,25 @@ pub fn on_clock_of(place: Frozen<Place>, wall: Int) -> List<Fix> {
     }
   }
 
+  claim if succeeds {
+    every fix in result { is_own_fix(fix, place, wall) }
+  }
+
+  // A skipped time is offered by the offset before the change, and then by the one after it.
+  claim if succeeds and result[0].oddity is some(:skipped(_, jump)) {
+    result is [first, second]
+      and first.instant == wall - jump.before
+      and second.instant == wall - jump.after
+      and second.oddity == first.oddity
+  }
+
+  // Any other is offered from its earliest instant, with none given twice.
+  claim if succeeds and result[0].oddity is not some(:skipped(..)) {
+    every j in 0..result.size {
+      every i in 0..j { result[i].instant < result[j].instant }
+    }
+  }
+
   if not place.timeline.reaches(wall) { fail NotCovered {} }
   instants = place.timeline.instants_showing(wall)
   if instants.size == 1 { return [Fix { instant: instants[0] }] }
@@ -237,9 +273,51 @@ pub fn on_clock_of(place: Frozen<Place>, wall: Int) -> List<Fix> {
   [Fix { instant: wall - jump.before, oddity }, Fix { instant: wall - jump.after, oddity }]
 }
 
+pub spec fn Clock.named_offset(self) -> Offset? {
+  match self {
+    :place(_) => none
+    :abbreviated(_, offset) | :pinned(_, offset) | :fixed(offset) => offset
+  }
+}
+
+// The place whose changes matter to this time. An abbreviation that it hasn't used within half a
+// year stands for just its offset.
+pub spec fn Clock.table_for(self, wall: Int) -> Frozen<Place>? {
+  match self {
+    :place(place) | :pinned(place, _) => place
+    :abbreviated(place, offset) => {
+      is_used = any period in place.timeline.periods {
+        period.offset == offset and period.start - 183 * 1440 <= wall < period.end + 183 * 1440
+      }
+
+      if is_used { place } else { none }
+    }
+    :fixed(_) => none
+  }
+}
+
 // Returns the instants that `wall` may mean on this clock. People write EST all year, so where the
 // place isn't on the offset that's named, both that and the place's own clock are offered.
 pub fn Clock.fixes(self, wall: Int) -> List<Fix> {
+  claim succeeds == (@table_for(wall) is not some(place) or place.timeline.reaches(wall))
+  claim if succeeds { result.size > 0 }
+
+  // On a place's own clock, nothing is added and nothing is left out.
+  claim if succeeds and self is :place(place) { result == on_clock_of(place, wall) }
+
+  // An offset that's named is always offered. If the place is on another, it's flagged and comes
+  // after the place's own.
+  claim if succeeds and @named_offset() is some(offset) {
+    if @table_for(wall) is some(place) and not place.timeline.has_offset(wall - offset, offset) {
+      result is [.., last]
+        and result[..result.size - 1] == on_clock_of(place, wall)
+        and last.instant == wall - offset
+        and last.oddity == :out_of_season(place, offset)
+    } else {
+      result is [only] and only.instant == wall - offset and only.oddity is none
+    }
+  }
+
   match self {
     :place(place) => on_clock_of(place, wall)
     :fixed(offset) => [Fix { instant: wall - offset }]

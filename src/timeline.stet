@@ -29,6 +29,11 @@ pub spec fn Timeline.shows(self, instant: Int, wall: Int) -> Bool {
   @has_offset(instant, wall - instant)
 }
 
+// Whether the clock shows `wall` at some instant other than this one.
+pub spec fn Timeline.also_shows(self, instant: Int, wall: Int) -> Bool {
+  any other: Int { other != instant and @shows(other, wall) }
+}
+
 pub fn Timeline.steady(period: Period) -> Timeline {
   claim result.periods == [period]
 
@@ -102,14 +107,16 @@ pub fn Timeline.instants_showing(self, wall: Int) -> List<Int> {
 // A change that puts the clock forward.
 pub data Jump { at: Int, before: Offset, after: Offset }
 
+// Whether the clock makes this change, and passes over `wall` in doing so.
+pub spec fn Timeline.skips(self, jump: Jump, wall: Int) -> Bool {
+  @has_offset(jump.at - 1, jump.before)
+    and @has_offset(jump.at, jump.after)
+    and jump.at + jump.before <= wall < jump.at + jump.after
+}
+
 // Returns a change that jumps over `wall`. There is one for any time that the clock never shows.
 pub fn Timeline.jump_over(self, wall: Int) -> Jump? {
-  claim if result is some(jump) {
-    @has_offset(jump.at - 1, jump.before)
-      and @has_offset(jump.at, jump.after)
-      and jump.at + jump.before <= wall < jump.at + jump.after
-  }
-
+  claim if result is some(jump) { @skips(jump, wall) }
   claim if result is none and @reaches(wall) {
     any period in @periods { @shows(wall - period.offset, wall) }
   }
