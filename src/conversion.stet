@@ -16,23 +16,30 @@ pub data Local {
 pub data Conversion { instant: Int, writer: Local, reader: Local }
 
 // Whether `local` tells the truth about this instant in this place.
-spec fn is_right(local: Local, place: Place, instant: Int) -> Bool {
+pub spec fn is_right(local: Local, place: Place, instant: Int) -> Bool {
   wall = local.day * 1440 + local.minute
   local.place == place.name
     and 0 <= local.minute < 1440
     and wall == instant + local.offset
     and place.timeline.has_offset(instant, local.offset)
     and local.is_weekend == not place.workdays.has(weekday_of(local.day))
-    and (local.is_repeated or every other: Int {
-      if place.timeline.shows(other, wall) { other == instant }
-    })
+    and local.is_repeated == place.timeline.also_shows(instant, wall)
+}
+
+pub spec fn Conversion.is_right_for(self, parties: Parties) -> Bool {
+  is_right(@writer, parties.writer, @instant) and is_right(@reader, parties.reader, @instant)
+}
+
+// Whether the instant is two days or more from the ends of the place's table and of the calendar.
+pub spec fn is_well_inside(place: Place, instant: Int) -> Bool {
+  place.timeline.start() + 2 * 1440 <= instant < place.timeline.end() - 2 * 1440
+    and -354_284 * 1440 <= instant < 2_932_896 * 1440
 }
 
 pub fn convert(instant: Int, parties: Parties) -> Conversion {
-  claim if succeeds {
-    result.instant == instant
-      and is_right(result.writer, parties.writer, instant)
-      and is_right(result.reader, parties.reader, instant)
+  claim if succeeds { result.instant == instant and result.is_right_for(parties) }
+  claim if is_well_inside(parties.writer, instant) and is_well_inside(parties.reader, instant) {
+    succeeds
   }
 
   Conversion {
@@ -44,12 +51,7 @@ pub fn convert(instant: Int, parties: Parties) -> Conversion {
 
 fn local_at(place: Place, instant: Int) -> Local {
   claim if succeeds { is_right(result, place, instant) }
-
-  // It's refused only within two days of the table's ends, or outside the calendar.
-  claim if place.timeline.start() + 2 * 1440 <= instant < place.timeline.end() - 2 * 1440
-      and -354_284 * 1440 <= instant < 2_932_896 * 1440 {
-    succeeds
-  }
+  claim if is_well_inside(place, instant) { succeeds }
 
   offset = place.timeline.offset_at(instant) else fail NotCovered {}
   wall = instant + offset
