@@ -70,16 +70,51 @@ fn local_at(place: Place, instant: Int) -> Local {
 // When a day begins and ends.
 pub data Bounds { start: Conversion, end: Conversion }
 
-// Returns the bounds of a day on this clock, or none if the table doesn't reach it.
+// Whether the day begins at this instant, which is the first that the clock puts on it or after it.
+spec fn begins_at(day: Int, clock: Clock, instant: Int) -> Bool {
+  match clock {
+    :place(place) => place.timeline.first_gets_to(instant, day * 1440)
+    :abbreviated(_, offset) | :pinned(_, offset) | :fixed(offset) => instant + offset == day * 1440
+  }
+}
+
+pub spec fn Bounds.are_right_for(self, day: Day, clock: Clock, parties: Parties) -> Bool {
+  begins_at(day, clock, @start.instant)
+    and begins_at(day + 1, clock, @end.instant)
+    and @start.is_right_for(parties)
+    and @end.is_right_for(parties)
+}
+
+// Whether the day is at least three whole days from the ends of each table and of the calendar.
+pub spec fn is_day_covered(day: Day, clock: Clock, parties: Parties) -> Bool {
+  covers_day(parties.writer, day)
+    and covers_day(parties.reader, day)
+    and (clock is not :place(place) or covers_day(place, day))
+}
+
+spec fn covers_day(place: Place, day: Day) -> Bool {
+  is_well_inside(place, (day - 1) * 1440) and is_well_inside(place, (day + 2) * 1440 - 1)
+}
+
+// Returns the bounds of a day on this clock, or none if the table doesn't reach it. An offset
+// that's named holds all day, so it's for `Clock.for_days` to choose between that and the place's
+// clock.
 pub fn bounds_of(day: Day, clock: Clock, parties: Parties) -> Bounds? {
+  claim if result is some(bounds) { bounds.are_right_for(day, clock, parties) }
+  claim if is_day_covered(day, clock, parties) { result is not none }
+
   (Bounds {
-    start: start_of(day, clock, parties),
-    end: start_of(day + 1, clock, parties),
+    start: convert(try start_of(day, clock), parties),
+    end: convert(try start_of(day + 1, clock), parties),
   }) catch NotCovered(_) {
     none
   }
 }
 
-fn start_of(day: Int, clock: Clock, parties: Parties) -> Conversion {
-  convert(clock.fixes(day * minutes_per_day)[0].instant, parties)
+fn start_of(day: Int, clock: Clock) -> Int? {
+  midnight = day * minutes_per_day
+  match clock {
+    :place(place) => place.timeline.first_getting_to(midnight)
+    :abbreviated(_, offset) | :pinned(_, offset) | :fixed(offset) => midnight - offset
+  }
 }

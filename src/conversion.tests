@@ -31,3 +31,18 @@ test "a day whose midnight is skipped begins at the jump" {
   expect shown(start.writer) == "Sun 5 Sep 2027 1:00 am" and end.instant - start.instant == 23 * 60
   expect bounds_of(0, :place(parties.writer), parties) is none
 }
+
+test "a day begins at a jump over its midnight, wherever that starts" {
+  (change, begins, minutes) = each(
+    ("2027-03-09T23:30Z +01:00", "00:30", 23 * 60 + 30),
+    ("2027-03-09T23:00Z +02:00", "1:00 am", 23 * 60),
+    ("2027-03-09T23:00Z +01:00", "00:00", 24 * 60),
+  )
+  place = samples.supplied("works Mon\noffset +00:00\nchange {change}")
+  parties = Parties { writer: place, reader: place }
+  day = calendar.day_of(2027, 3, 10) else panic("no day")
+  Bounds { start, end } = bounds_of(day, :place(place), parties) else panic("not covered")
+  expect shown(start.writer) == "Wed 10 Mar 2027 {begins}"
+  expect end.instant - start.instant == minutes
+  expect bounds_of(day - 1, :place(place), parties)?.end == start
+}

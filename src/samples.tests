@@ -17,3 +17,8 @@ pub fn minutes(text: Str) -> Int {
   (some(hour), some(minute)) = (text[11..13].to_int(), text[14..].to_int()) else panic("no time")
   day * 1440 + hour * 60 + minute
 }
+
+// Returns the one place of a table for 2027, which has these lines.
+pub fn supplied(lines: Str) -> Frozen<Place> {
+  places.parse("covers 2027-01-01 2027-12-31\nplace Isle\n{lines}").places[0]
+}

@@ -104,6 +104,26 @@ pub fn Timeline.instants_showing(self, wall: Int) -> List<Int> {
   instants
 }
 
+// Whether this is the first instant at which the clock shows `wall` or a later time.
+pub spec fn Timeline.first_gets_to(self, instant: Int, wall: Int) -> Bool {
+  (any offset: Offset { @has_offset(instant, offset) and instant + offset >= wall })
+    and every earlier: Int {
+      every offset: Offset {
+        if earlier < instant and @has_offset(earlier, offset) { earlier + offset < wall }
+      }
+    }
+}
+
+// Returns the instant at which the clock first shows `wall` or jumps over it.
+pub fn Timeline.first_getting_to(self, wall: Int) -> Int? {
+  claim (result is not none) == @reaches(wall)
+  claim if result is some(instant) { @first_gets_to(instant, wall) }
+
+  if not @reaches(wall) { return none }
+  period = try @periods.first_where(each => wall - each.offset < each.end)
+  max(period.start, wall - period.offset)
+}
+
 // A change that puts the clock forward.
 pub data Jump { at: Int, before: Offset, after: Offset }
 
