@@ -5,6 +5,7 @@ import ./conversion { Bounds, Conversion, convert }
 import ./day_meanings { Contradiction, DayMeaning }
 import ./finder { DayInSentence, Found, Sentence }
 import ./phrases { Phrase }
+import ./places { Place }
 import ./ranges { WrittenRange }
 import ./timeline { Jump, Offset }
 import ./times { Part, Span }
@@ -288,10 +289,10 @@ fn meaning_at(day: DayMeaning, clock: Clock, start: Fix, end: Fix?, parties: Par
   warn_of_weekends(edit warnings, first)
   finish = end else return Meaning { when: :at(first), clock: clock.title(), warnings }
 
-  // A meeting that ends at midnight isn't on the next day.
   last = convert(finish.instant, parties)
   warn_of_repeats(edit warnings, last)
-  warn_of_weekends(edit warnings, convert(finish.instant - 1, parties))
+  warn_of_weekends_during(edit warnings, parties.writer, start.instant, finish.instant)
+  warn_of_weekends_during(edit warnings, parties.reader, start.instant, finish.instant)
   Meaning { when: :stretch(first, last), clock: clock.title(), warnings }
 }
 
@@ -312,6 +313,15 @@ fn warn_of_repeats(edit warnings: List<Warning>, at: Conversion) {
 fn warn_of_weekends(edit warnings: List<Warning>, at: Conversion) {
   for side in [at.writer, at.reader] {
     if side.is_weekend { warnings.push_unique(:weekend(side.place, side.day)) }
+  }
+}
+
+// A meeting that ends at midnight isn't on the next day. Near a clock change, one may be on a day
+// that neither of its ends is on.
+fn warn_of_weekends_during(edit warnings: List<Warning>, place: Place, start: Int, end: Int) {
+  for date in place.timeline.dates_during(start, end) {
+    day = Day.of(date) else fail clocks.NotCovered {}
+    if place.is_weekend(day) { warnings.push_unique(:weekend(place.name, day)) }
   }
 }
 

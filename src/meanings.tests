@@ -71,6 +71,21 @@ test "a stretch is on a weekend if any of it is" {
     == ["2027-01-07 2:00 pm to 2027-01-07 4:00 pm, weekend in Tel Aviv"]
 }
 
+test "a stretch is on a weekend that neither of its ends is on" {
+  (change, text, others) = each(
+    // That Sunday has only 23 hours.
+    ("2027-03-14T02:00Z +01:00", "13 March from 11:45 pm to 11:15 pm UTC", List<Warning>()),
+
+    // Monday has begun when the clock goes back to Sunday.
+    ("2027-03-15T00:30Z -01:00", "15 March from 00:15 to 01:15 UTC", [:repeated("Isle")]),
+  )
+  place = samples.supplied("works Mon Tue Wed Thu Fri Sat\noffset +00:00\nchange {change}")
+  envelope = Envelope { parties: Parties { writer: place, reader: place }, today: 20_825 }
+  [only] = of(finder.find(text, places.built_in(), envelope)[0], envelope) else panic("not one")
+  sunday = calendar.day_of(2027, 3, 14) else panic("no day")
+  expect only.warnings == others + [:weekend("Isle", sunday)]
+}
+
 test "a contradiction is offered by its date and by its weekday" {
   expect meant("Tuesday 13 January at 4 pm")
     == ["2027-01-13 7:00 am, contradiction", "2027-01-12 7:00 am"]

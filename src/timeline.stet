@@ -2,7 +2,7 @@
 //
 // An *instant* is a count of minutes since 1970 in UTC. A *wall* time is what a clock shows,
 // counted in the same way.
-import ./calendar { minutes_per_day }
+import ./calendar { day_at, minutes_per_day }
 
 // Minutes ahead of UTC.
 pub type Offset = Int where -minutes_per_day < it < minutes_per_day
@@ -122,6 +122,41 @@ pub fn Timeline.first_getting_to(self, wall: Int) -> Int? {
   if not @reaches(wall) { return none }
   period = try @periods.first_where(each => wall - each.offset < each.end)
   max(period.start, wall - period.offset)
+}
+
+// Whether the clock's date is `day` at some instant from `start` up to `end`.
+pub spec fn Timeline.has_date(self, day: Int, start: Int, end: Int) -> Bool {
+  any period in @periods { period.has_date(day, start, end) }
+}
+
+// The instants that are in the period, in the stretch and on the day have to overlap.
+spec fn Period.has_date(self, day: Int, start: Int, end: Int) -> Bool {
+  midnight = day * 1440 - @offset
+  max(max(@start, start), midnight) < min(min(@end, end), midnight + 1440)
+}
+
+// Returns the dates that the clock has from `start` up to `end`. One may be given twice.
+pub fn Timeline.dates_during(self, start: Int, end: Int) -> List<Int> {
+  claim every day: Int { result.has(day) == @has_date(day, start, end) }
+
+  var dates = List<Int>()
+  for at, period in @periods {
+    invariant every day: Int {
+      dates.has(day) == any i in 0..at { @periods[i].has_date(day, start, end) }
+    }
+
+    (from, to) = (max(start, period.start), min(end, period.end))
+    if from >= to { continue }
+    (first, last) = (day_at(from + period.offset), day_at(to - 1 + period.offset))
+    spec earlier = dates
+    for date in first..last + 1 {
+      invariant every day: Int { dates.has(day) == (earlier.has(day) or first <= day < date) }
+
+      dates.push(date)
+    }
+  }
+
+  dates
 }
 
 // A change that puts the clock forward.
