@@ -4,6 +4,7 @@ import ./clocks { Clock, Fix, Oddity, Parties }
 import ./conversion { Bounds, Conversion, convert }
 import ./day_meanings { Contradiction, DayMeaning }
 import ./finder { DayInSentence, Found, Sentence }
+import ./meaning_rules { calls_for, is_converted, is_repeated_in, tells_of_day, tells_of_oddity }
 import ./phrases { Phrase }
 import ./places { Place }
 import ./ranges { WrittenRange }
@@ -159,7 +160,7 @@ fn untimed(phrase: Phrase, days: [(DayMeaning, DayMeaning?)], parties: Parties) 
     midnights = [first.day * minutes_per_day, ((last else first).day + 1) * minutes_per_day]
     for (clock, oddity) in in_order.flat_map(each => each.for_days(midnights)) {
       var meaning = whole_days(first, last, phrase.part, clock, parties)
-      if oddity is some(odd) { meaning.warnings.push(warning_of(odd)) }
+      warn_of_oddity(edit meaning.warnings, oddity)
       add(edit meanings, meaning)
     }
   }
@@ -198,6 +199,8 @@ fn whole_day(day: Day, part: Part?, clock: Clock?, parties: Parties) -> WholeDay
 }
 
 fn warnings_for(day: DayMeaning) -> List<Warning> {
+  claim every warning: Warning { result.has(warning) == tells_of_day(warning, day) }
+
   if day.contradiction is some(contradiction) { [:contradiction(contradiction)] } else { [] }
 }
 
@@ -263,7 +266,37 @@ spec fn is_warned_of(side: conversion.Local, warnings: [Warning]) -> Bool {
     and (not side.is_repeated or warnings.has(:repeated(side.place)))
 }
 
+// Whether this is the meaning of these instants, with the warnings that they call for and no other.
+spec fn is_meaning_at(
+  meaning: Meaning,
+  day: DayMeaning,
+  start: Fix,
+  end: Fix?,
+  parties: Parties,
+) -> Bool {
+  has_instants = match (meaning.when, end) {
+    (:at(at), none) => at.instant == start.instant
+    (:stretch(first, last), some(finish)) => {
+      first.instant == start.instant and last.instant == finish.instant
+    }
+    else => false
+  }
+
+  has_instants
+    and is_converted(meaning.when, parties)
+    and meaning.shared_link is none
+    and every warning: Warning {
+      meaning.warnings.has(warning)
+        == (calls_for(meaning.when, warning, parties)
+          or tells_of_day(warning, day)
+          or tells_of_oddity(warning, start.oddity)
+          or tells_of_oddity(warning, end?.oddity))
+    }
+}
+
 fn meaning_at(day: DayMeaning, clock: Clock, start: Fix, end: Fix?, parties: Parties) -> Meaning {
+  proved require end is not some(finish) or start.instant < finish.instant
+  claim if succeeds { is_meaning_at(result, day, start, end, parties) }
   claim if succeeds {
     (result.when is :at(first) | :stretch(first, _))
       and first.instant == start.instant
@@ -280,46 +313,74 @@ fn meaning_at(day: DayMeaning, clock: Clock, start: Fix, end: Fix?, parties: Par
   }
 
   var warnings = warnings_for(day)
-  for oddity in [start.oddity, end?.oddity].filter_map(each => each) {
-    warnings.push_unique(warning_of(oddity))
-  }
-
+  warn_of_oddity(edit warnings, start.oddity)
+  warn_of_oddity(edit warnings, end?.oddity)
   first = convert(start.instant, parties)
   warn_of_repeats(edit warnings, first)
-  warn_of_weekends(edit warnings, first)
+  warn_of_weekends(edit warnings, parties, start.instant, start.instant + 1)
   finish = end else return Meaning { when: :at(first), clock: clock.title(), warnings }
 
+  // The warnings for its start are listed before those for the rest of it.
   last = convert(finish.instant, parties)
   warn_of_repeats(edit warnings, last)
-  warn_of_weekends_during(edit warnings, parties.writer, start.instant, finish.instant)
-  warn_of_weekends_during(edit warnings, parties.reader, start.instant, finish.instant)
+  warn_of_weekends(edit warnings, parties, start.instant, finish.instant)
   Meaning { when: :stretch(first, last), clock: clock.title(), warnings }
 }
 
-fn warning_of(oddity: Oddity) -> Warning {
+fn warn_of_oddity(edit warnings: List<Warning>, oddity: Oddity?) {
+  claim every warning: Warning {
+    warnings.has(warning) == ((old warnings).has(warning) or tells_of_oddity(warning, oddity))
+  }
+
   match oddity {
-    :skipped(place, jump) => :skipped(place.name, jump)
-    :repeated(place) => :repeated(place.name)
-    :out_of_season(place, offset) => :out_of_season(place.name, offset)
+    some(:skipped(place, jump)) => warnings.push_unique(:skipped(place.name, jump))
+    some(:repeated(place)) => warnings.push_unique(:repeated(place.name))
+    some(:out_of_season(place, offset)) => warnings.push_unique(:out_of_season(place.name, offset))
+    none => {}
   }
 }
 
 fn warn_of_repeats(edit warnings: List<Warning>, at: Conversion) {
+  claim every warning: Warning {
+    warnings.has(warning)
+      == ((old warnings).has(warning) or (warning is :repeated(name) and is_repeated_in(at, name)))
+  }
+
   for side in [at.writer, at.reader] {
     if side.is_repeated { warnings.push_unique(:repeated(side.place)) }
   }
 }
 
-fn warn_of_weekends(edit warnings: List<Warning>, at: Conversion) {
-  for side in [at.writer, at.reader] {
-    if side.is_weekend { warnings.push_unique(:weekend(side.place, side.day)) }
-  }
+fn warn_of_weekends(edit warnings: List<Warning>, parties: Parties, start: Int, end: Int) {
+  warn_of_weekends_in(edit warnings, parties.writer, start, end)
+  warn_of_weekends_in(edit warnings, parties.reader, start, end)
 }
 
 // A meeting that ends at midnight isn't on the next day. Near a clock change, one may be on a day
 // that neither of its ends is on.
-fn warn_of_weekends_during(edit warnings: List<Warning>, place: Place, start: Int, end: Int) {
-  for date in place.timeline.dates_during(start, end) {
+fn warn_of_weekends_in(edit warnings: List<Warning>, place: Place, start: Int, end: Int) {
+  claim if succeeds {
+    every warning: Warning {
+      warnings.has(warning)
+        == ((old warnings).has(warning)
+          or (warning is :weekend(name, day)
+            and name == place.name
+            and place.is_weekend(day)
+            and place.timeline.has_date(day, start, end)))
+    }
+  }
+
+  dates = place.timeline.dates_during(start, end)
+  for at, date in dates {
+    invariant every warning: Warning {
+      warnings.has(warning)
+        == ((old warnings).has(warning)
+          or (warning is :weekend(name, day)
+            and name == place.name
+            and place.is_weekend(day)
+            and dates[..at].has(day)))
+    }
+
     day = Day.of(date) else fail clocks.NotCovered {}
     if place.is_weekend(day) { warnings.push_unique(:weekend(place.name, day)) }
   }

@@ -1,0 +1,65 @@
+// The terms in which `meanings` claims what a meaning is, and which warnings it has.
+import ./calendar { Day, weekday_of }
+import ./clocks { Oddity, Parties }
+import ./conversion { Conversion }
+import ./day_meanings { DayMeaning }
+import ./meanings { Meaning, Warning, When }
+import ./places { Place }
+
+// Whether each of its instants is on both parties' clocks as the table says.
+pub spec fn is_converted(when: When, parties: Parties) -> Bool {
+  match when {
+    :at(at) => at.is_right_for(parties)
+    :stretch(start, end) => start.is_right_for(parties) and end.is_right_for(parties)
+    :whole_day(_) | :day_range(..) => true
+  }
+}
+
+// Whether any of it is on this day in the place's own calendar. Only the ends of a range count.
+spec fn falls_on(when: When, place: Place, day: Day) -> Bool {
+  match when {
+    :whole_day(whole) => whole.day == day
+    :day_range(first, last) => first.day == day or last.day == day
+    :at(at) => place.timeline.has_date(day, at.instant, at.instant + 1)
+    :stretch(start, end) => place.timeline.has_date(day, start.instant, end.instant)
+  }
+}
+
+spec fn is_on_weekend(when: When, place: Place, name: Str, day: Day) -> Bool {
+  place.name == name and not place.workdays.has(weekday_of(day)) and falls_on(when, place, day)
+}
+
+pub spec fn is_repeated_in(at: Conversion, name: Str) -> Bool {
+  (at.writer.place == name and at.writer.is_repeated)
+    or (at.reader.place == name and at.reader.is_repeated)
+}
+
+// Whether the time calls for this warning, however it was written.
+pub spec fn calls_for(when: When, warning: Warning, parties: Parties) -> Bool {
+  match (warning, when) {
+    (:weekend(name, day), _) => {
+      is_on_weekend(when, parties.writer, name, day)
+        or is_on_weekend(when, parties.reader, name, day)
+    }
+    (:repeated(name), :at(at)) => is_repeated_in(at, name)
+    (:repeated(name), :stretch(start, end)) => {
+      is_repeated_in(start, name) or is_repeated_in(end, name)
+    }
+    else => false
+  }
+}
+
+pub spec fn tells_of_day(warning: Warning, day: DayMeaning?) -> Bool {
+  warning is :contradiction(wrong) and day?.contradiction == wrong
+}
+
+pub spec fn tells_of_oddity(warning: Warning, oddity: Oddity?) -> Bool {
+  match (warning, oddity) {
+    (:skipped(name, told), some(:skipped(place, jump))) => name == place.name and told == jump
+    (:repeated(name), some(:repeated(place))) => name == place.name
+    (:out_of_season(name, told), some(:out_of_season(place, offset))) => {
+      name == place.name and told == offset
+    }
+    else => false
+  }
+}
