@@ -338,6 +338,20 @@ pub fn Clock.fixes(self, wall: Int) -> List<Fix> {
 // Returns the clocks whose day is meant, if it begins and ends at these midnights. Each is a
 // place's own or a fixed one, so that its title says exactly which hours it has.
 pub fn Clock.for_days(self, midnights: [Int]) -> List<(Clock, Oddity?)> {
+  claim if self is :place(_) | :fixed(_) { result == [(self, none)] }
+
+  // An offset that's named is the place's own day if the place is on it at each midnight.
+  // Otherwise both are offered, unless it's an abbreviation that the place no longer uses.
+  claim if self is :abbreviated(place, offset) | :pinned(place, offset) {
+    if self is :abbreviated(..) and every wall in midnights { @table_for(wall) is none } {
+      result == [(:fixed(offset), none)]
+    } else if every wall in midnights { place.timeline.has_offset(wall - offset, offset) } {
+      result == [(:place(place), none)]
+    } else {
+      result == [(:place(place), none), (:fixed(offset), :out_of_season(place, offset))]
+    }
+  }
+
   match self {
     :place(_) | :fixed(_) => [(self, none)]
     :abbreviated(place, offset) if midnights.all(wall => not is_seasonal(place, offset, wall)) => {

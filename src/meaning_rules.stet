@@ -1,9 +1,9 @@
 // The terms in which `meanings` claims what a meaning is, and which warnings it has.
 import ./calendar { Day, weekday_of }
-import ./clocks { Oddity, Parties }
+import ./clocks { Clock, Oddity, Parties }
 import ./conversion { Conversion }
 import ./day_meanings { DayMeaning }
-import ./meanings { Meaning, Warning, When }
+import ./meanings { Meaning, Warning, When, WholeDay }
 import ./places { Place }
 
 // Whether each of its instants is on both parties' clocks as the table says.
@@ -12,6 +12,15 @@ pub spec fn is_converted(when: When, parties: Parties) -> Bool {
     :at(at) => at.is_right_for(parties)
     :stretch(start, end) => start.is_right_for(parties) and end.is_right_for(parties)
     :whole_day(_) | :day_range(..) => true
+  }
+}
+
+// Whether it's this day, and has that day's hours just if a clock was named.
+pub spec fn is_whole_day(whole: WholeDay, day: Day, clock: Clock?, parties: Parties) -> Bool {
+  whole.day == day and match (whole.bounds, clock) {
+    (some(bounds), some(named)) => bounds.are_right_for(day, named, parties)
+    (none, none) => true
+    else => false
   }
 }
 

@@ -1,10 +1,12 @@
 // Everything that a phrase may mean, and what's wrong or awkward about each meaning.
 import ./calendar { Day, minutes_per_day }
 import ./clocks { Clock, Fix, Oddity, Parties }
-import ./conversion { Bounds, Conversion, convert }
+import ./conversion { Bounds, Conversion, convert, is_day_covered }
 import ./day_meanings { Contradiction, DayMeaning }
 import ./finder { DayInSentence, Found, Sentence }
-import ./meaning_rules { calls_for, is_converted, is_repeated_in, tells_of_day, tells_of_oddity }
+import ./meaning_rules {
+  calls_for, is_converted, is_repeated_in, is_whole_day, tells_of_day, tells_of_oddity,
+}
 import ./phrases { Phrase }
 import ./places { Place }
 import ./ranges { WrittenRange }
@@ -168,6 +170,33 @@ fn untimed(phrase: Phrase, days: [(DayMeaning, DayMeaning?)], parties: Parties) 
   meanings
 }
 
+// Whether this is the meaning of these days, with the warnings that they call for and no other.
+spec fn is_meaning_of_days(
+  meaning: Meaning,
+  first: DayMeaning,
+  last: DayMeaning?,
+  clock: Clock?,
+  oddity: Oddity?,
+  parties: Parties,
+) -> Bool {
+  has_days = match (meaning.when, last) {
+    (:whole_day(whole), none) => is_whole_day(whole, first.day, clock, parties)
+    (:day_range(start, end), some(other)) => {
+      is_whole_day(start, first.day, clock, parties)
+        and is_whole_day(end, other.day, clock, parties)
+    }
+    else => false
+  }
+
+  has_days and meaning.shared_link is none and every warning: Warning {
+    meaning.warnings.has(warning)
+      == (calls_for(meaning.when, warning, parties)
+        or tells_of_day(warning, first)
+        or tells_of_day(warning, last)
+        or tells_of_oddity(warning, oddity))
+  }
+}
+
 fn whole_days(
   first: DayMeaning,
   last: DayMeaning?,
@@ -175,13 +204,20 @@ fn whole_days(
   clock: Clock?,
   parties: Parties,
 ) -> Meaning {
-  var warnings = List<Warning>()
-  for day in [some(first), last].filter_map(each => each) {
-    warnings.append(warnings_for(day))
-    for place in [parties.writer, parties.reader] {
-      if place.is_weekend(day.day) { warnings.push_unique(:weekend(place.name, day.day)) }
-    }
+  claim if succeeds {
+    is_meaning_of_days(result, first, last, clock, none, parties)
   }
+
+  // It's refused only if a clock is named, and a day is near the end of a table or beyond it.
+  claim if fails {
+    clock is some(named)
+      and not (is_day_covered(first.day, named, parties)
+        and is_day_covered((last else first).day, named, parties))
+  }
+
+  var warnings = List<Warning>()
+  warn_of_day(edit warnings, first, parties)
+  if last is some(end) { warn_of_day(edit warnings, end, parties) }
 
   start = whole_day(first.day, part, clock, parties)
   when: When = match last {
@@ -192,7 +228,25 @@ fn whole_days(
   Meaning { when, clock: clock.map(named => named.title()), warnings }
 }
 
+fn warn_of_day(edit warnings: List<Warning>, day: DayMeaning, parties: Parties) {
+  claim every warning: Warning {
+    warnings.has(warning)
+      == ((old warnings).has(warning)
+        or tells_of_day(warning, day)
+        or calls_for(:whole_day(WholeDay { day: day.day }), warning, parties))
+  }
+
+  warnings.append(warnings_for(day))
+  for place in [parties.writer, parties.reader] {
+    if place.is_weekend(day.day) { warnings.push_unique(:weekend(place.name, day.day)) }
+  }
+}
+
 fn whole_day(day: Day, part: Part?, clock: Clock?, parties: Parties) -> WholeDay {
+  claim if succeeds {
+    is_whole_day(result, day, clock, parties) and result.part == part
+  }
+
   named = clock else return WholeDay { day, part }
   bounds = conversion.bounds_of(day, named, parties) else fail Trouble.not_covered
   WholeDay { day, part, bounds }
