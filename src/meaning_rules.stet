@@ -72,3 +72,33 @@ pub spec fn tells_of_oddity(warning: Warning, oddity: Oddity?) -> Bool {
     else => false
   }
 }
+
+// One thing that the writer may be told: that a phrase may mean this, or that this has a warning.
+pub data Fact { when: When, shared_link: Text?, warning: Warning? }
+
+// One place that's out of season is enough to explain a meaning, so it stands for any other.
+pub spec fn tells(warnings: [Warning], warning: Warning) -> Bool {
+  if warning is :out_of_season(..) {
+    any told in warnings { told is :out_of_season(..) }
+  } else {
+    warnings.has(warning)
+  }
+}
+
+pub spec fn states(meaning: Meaning, fact: Fact) -> Bool {
+  meaning.when == fact.when
+    and meaning.shared_link == fact.shared_link
+    and (fact.warning is not some(warning) or tells(meaning.warnings, warning))
+}
+
+pub spec fn shows(meanings: [Meaning], fact: Fact) -> Bool {
+  any meaning in meanings { states(meaning, fact) }
+}
+
+pub spec fn are_distinct(meanings: [Meaning]) -> Bool {
+  every j in 0..meanings.size {
+    every i in 0..j {
+      meanings[i].when != meanings[j].when or meanings[i].shared_link != meanings[j].shared_link
+    }
+  }
+}

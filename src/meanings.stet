@@ -5,7 +5,8 @@ import ./conversion { Bounds, Conversion, convert, is_day_covered }
 import ./day_meanings { Contradiction, DayMeaning }
 import ./finder { DayInSentence, Found, Sentence }
 import ./meaning_rules {
-  calls_for, is_converted, is_repeated_in, is_whole_day, tells_of_day, tells_of_oddity,
+  Fact, are_distinct, calls_for, shows, states, tells, is_converted, is_repeated_in, is_whole_day,
+  tells_of_day, tells_of_oddity,
 }
 import ./phrases { Phrase }
 import ./places { Place }
@@ -258,15 +259,81 @@ fn warnings_for(day: DayMeaning) -> List<Warning> {
   if day.contradiction is some(contradiction) { [:contradiction(contradiction)] } else { [] }
 }
 
+// Whether `on_clock` gives this fact for some combination of a day, a time and a clock.
+spec fn any_gives(
+  days: [DayMeaning],
+  spans: [Span],
+  clocks: [Clock],
+  parties: Parties,
+  fact: Fact,
+) -> Bool {
+  any day in days { day_gives(day, spans, clocks, parties, fact) }
+}
+
+spec fn day_gives(
+  day: DayMeaning,
+  spans: [Span],
+  clocks: [Clock],
+  parties: Parties,
+  fact: Fact,
+) -> Bool {
+  any span in spans { span_gives(day, span, clocks, parties, fact) }
+}
+
+spec fn span_gives(
+  day: DayMeaning,
+  span: Span,
+  clocks: [Clock],
+  parties: Parties,
+  fact: Fact,
+) -> Bool {
+  any clock in clocks {
+    on_clock(day, span, clock, parties) returns found and shows(found, fact)
+  }
+}
+
 // Returns a meaning for every combination of a day, a time and a clock.
 fn timed(phrase: Phrase, days: [DayMeaning], clocks: [Clock], parties: Parties) -> List<Meaning> {
+  claim if succeeds { result.size > 0 and are_distinct(result) }
+
+  // No combination is passed over because it can't be worked out.
+  claim if succeeds and phrase.time is some(time) {
+    every day in days {
+      every span in time.spans(phrase.part) {
+        every clock in clocks { on_clock(day, span, clock, parties) succeeds }
+      }
+    }
+  }
+
+  claim if succeeds and phrase.time is some(time) {
+    every fact: Fact {
+      shows(result, fact) == any_gives(days, time.spans(phrase.part), clocks, parties, fact)
+    }
+  }
+
   spans = (phrase.time else panic("the phrase has no time")).spans(phrase.part)
   var meanings = List<Meaning>()
-  for day in days {
-    for span in spans {
-      for clock in clocks {
+  for i, day in days {
+    invariant every fact: Fact {
+      shows(meanings, fact) == any_gives(days[..i], spans, clocks, parties, fact)
+    }
+
+    spec before_day = meanings
+    for j, span in spans {
+      invariant every fact: Fact {
+        shows(meanings, fact)
+          == (shows(before_day, fact) or day_gives(day, spans[..j], clocks, parties, fact))
+      }
+
+      spec before_span = meanings
+      for k, clock in clocks {
+        invariant every fact: Fact {
+          shows(meanings, fact)
+            == (shows(before_span, fact) or span_gives(day, span, clocks[..k], parties, fact))
+        }
+
         found = on_clock(day, span, clock, parties) catch _ { fail Trouble.not_covered }
-        for meaning in found { add(edit meanings, meaning) }
+        add_all(edit meanings, found)
       }
     }
   }
@@ -275,18 +342,51 @@ fn timed(phrase: Phrase, days: [DayMeaning], clocks: [Clock], parties: Parties) 
   meanings
 }
 
+fn add_all(edit meanings: List<Meaning>, others: [Meaning]) {
+  claim every fact: Fact {
+    shows(meanings, fact) == (shows(old meanings, fact) or shows(others, fact))
+  }
+
+  claim if are_distinct(old meanings) { are_distinct(meanings) }
+
+  for at, meaning in others {
+    invariant every fact: Fact {
+      shows(meanings, fact) == (shows(old meanings, fact) or shows(others[..at], fact))
+    }
+
+    add(edit meanings, meaning)
+  }
+}
+
 // Adds a meaning, or just its warnings if there's already one for that time.
 fn add(edit meanings: List<Meaning>, take meaning: Meaning) {
-  edit same = meanings.first_where(other => other.is_same_as(meaning)) else {
+  claim every fact: Fact {
+    shows(meanings, fact) == (shows(old meanings, fact) or states(old meaning, fact))
+  }
+
+  claim if are_distinct(old meanings) { are_distinct(meanings) }
+
+  same = meanings.find_where(other => other.is_same_as(meaning)) else {
     meanings.push(meaning)
     return
   }
 
-  for warning in meaning.warnings {
+  merge(edit meanings[same].warnings, meaning.warnings)
+}
+
+fn merge(edit warnings: List<Warning>, others: [Warning]) {
+  claim every each: Warning {
+    tells(warnings, each) == (tells(old warnings, each) or tells(others, each))
+  }
+
+  for at, warning in others {
+    invariant every each: Warning {
+      tells(warnings, each) == (tells(old warnings, each) or tells(others[..at], each))
+    }
+
     // One place that's out of season is enough to explain it.
-    is_told =
-      warning is :out_of_season(..) and same.warnings.any(told => told is :out_of_season(..))
-    if not is_told { same.warnings.push_unique(warning) }
+    is_told = warning is :out_of_season(..) and warnings.any(told => told is :out_of_season(..))
+    if not is_told { warnings.push_unique(warning) }
   }
 }
 
@@ -295,7 +395,33 @@ pub fn Meaning.is_same_as(self, other: Meaning) -> Bool {
   @when == other.when and @shared_link == other.shared_link
 }
 
+// Returns a meaning for each instant that the time may be, or for each pair that may be a stretch.
 fn on_clock(day: DayMeaning, span: Span, clock: Clock, parties: Parties) -> List<Meaning> {
+  claim if succeeds and span.end is none {
+    starts = clock.fixes(day.day * 1440 + span.start)
+    result.size == starts.size
+      and every i, start in starts { is_meaning_at(result[i], day, start, none, parties) }
+  }
+
+  claim if succeeds and span.end is some(end_minute) {
+    starts = clock.fixes(day.day * 1440 + span.start)
+    ends = clock.fixes(day.day * 1440 + end_minute)
+    (every i, start in starts {
+      every j, end in ends {
+        if start.instant < end.instant and (i == j or starts.size != ends.size) {
+          any meaning in result { is_meaning_at(meaning, day, start, end, parties) }
+        }
+      }
+    })
+      and every meaning in result {
+        any start in starts {
+          any end in ends {
+            start.instant < end.instant and is_meaning_at(meaning, day, start, end, parties)
+          }
+        }
+      }
+  }
+
   midnight = day.day * minutes_per_day
   starts = clock.fixes(midnight + span.start)
   end_minute =
@@ -328,6 +454,7 @@ spec fn is_meaning_at(
   end: Fix?,
   parties: Parties,
 ) -> Bool {
+  opaque
   has_instants = match (meaning.when, end) {
     (:at(at), none) => at.instant == start.instant
     (:stretch(first, last), some(finish)) => {
@@ -469,6 +596,6 @@ fn check_echo(
   }
 
   if meanings.all(meaning => meaning.warnings.has(:echo_differs)) {
-    for meaning in timed(echo, echo_days, clocks, envelope.parties) { add(edit meanings, meaning) }
+    add_all(edit meanings, timed(echo, echo_days, clocks, envelope.parties))
   }
 }
