@@ -95,6 +95,13 @@ pub spec fn shows(meanings: [Meaning], fact: Fact) -> Bool {
   any meaning in meanings { states(meaning, fact) }
 }
 
+// Whether the fact is that one of these meanings has one of these warnings.
+pub spec fn shows_with(meanings: [Meaning], warnings: [Warning], fact: Fact) -> Bool {
+  fact.warning is some(warning) and tells(warnings, warning) and any meaning in meanings {
+    meaning.when == fact.when and meaning.shared_link == fact.shared_link
+  }
+}
+
 pub spec fn are_distinct(meanings: [Meaning]) -> Bool {
   every j in 0..meanings.size {
     every i in 0..j {

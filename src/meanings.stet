@@ -5,8 +5,8 @@ import ./conversion { Bounds, Conversion, convert, is_day_covered }
 import ./day_meanings { Contradiction, DayMeaning }
 import ./finder { DayInSentence, Found, Sentence }
 import ./meaning_rules {
-  Fact, are_distinct, calls_for, shows, states, tells, is_converted, is_repeated_in, is_whole_day,
-  tells_of_day, tells_of_oddity,
+  Fact, are_distinct, calls_for, shows, shows_with, states, tells, is_converted, is_repeated_in,
+  is_whole_day, tells_of_day, tells_of_oddity,
 }
 import ./phrases { Phrase }
 import ./places { Place }
@@ -94,20 +94,54 @@ fn of_time(
   days: [DayMeaning],
   envelope: Envelope,
 ) -> List<Meaning> {
+  claim if succeeds {
+    plain = timed(phrase, days, clocks_of(phrase, found, envelope.parties), envelope.parties)
+    doubts = doubts_about(phrase, found)
+    every fact: Fact {
+      is_due = shows(plain, fact) or shows_with(plain, doubts, fact)
+
+      // Only a time in brackets can add anything else.
+      if echo is none { shows(result, fact) == is_due } else { not is_due or shows(result, fact) }
+    }
+  }
+
   var meanings = timed(phrase, days, clocks_of(phrase, found, envelope.parties), envelope.parties)
-  if found.is_day_guessed {
-    for edit meaning in meanings { meaning.warnings.push(:day_guessed) }
-  }
-
-  for name in unknown_clocks_of(phrase, found) {
-    for edit meaning in meanings { meaning.warnings.push_unique(:unknown_place(name)) }
-  }
-
+  warn_all(edit meanings, doubts_about(phrase, found))
   if echo is some(said_again) {
     check_echo(edit meanings, said_again, days, found.sentence, envelope)
   }
 
   meanings
+}
+
+// Returns the warnings that every meaning of a time gets from the words around it.
+fn doubts_about(phrase: Phrase, found: Found) -> List<Warning> {
+  claim result.has(:day_guessed) == found.is_day_guessed
+  claim every warning in result { warning is :day_guessed | :unknown_place(_) }
+
+  guess: List<Warning> = if found.is_day_guessed { [:day_guessed] } else { [] }
+  guess + unknown_clocks_of(phrase, found).map(name => Warning.unknown_place(name))
+}
+
+fn warn_all(edit meanings: List<Meaning>, warnings: [Warning]) {
+  claim every fact: Fact {
+    shows(meanings, fact) == (shows(old meanings, fact) or shows_with(old meanings, warnings, fact))
+  }
+
+  for at, edit meaning in meanings {
+    invariant meanings.size == (old meanings).size
+    invariant every i in at..meanings.size { meanings[i] == (old meanings)[i] }
+    invariant every i in 0..at {
+      meanings[i].when == (old meanings)[i].when
+        and meanings[i].shared_link == (old meanings)[i].shared_link
+        and every each: Warning {
+          tells(meanings[i].warnings, each)
+            == (tells((old meanings)[i].warnings, each) or tells(warnings, each))
+        }
+    }
+
+    merge(edit meaning.warnings, warnings)
+  }
 }
 
 fn of_range(range: WrittenRange, found: Found, envelope: Envelope) -> List<Meaning> {
@@ -126,6 +160,22 @@ fn days_of(written: [DayInSentence], envelope: Envelope) -> List<DayMeaning> {
 // A time that names no clock is on the writer's, on one that its sentence mentions, or on one
 // that's stated for the letter.
 fn clocks_of(phrase: Phrase, found: Found, parties: Parties) -> List<Clock> {
+  claim succeeds == (phrase.clock is not some(:unknown(_)))
+  claim if succeeds {
+    every clock: Clock {
+      result.has(clock) == match phrase.clock {
+        some(:known(named)) => named.has(clock)
+        some(:doubtful(named)) => named.has(clock) or found.stated.clocks.has(clock)
+        else => {
+          clock == :place(parties.writer)
+            or found.sentence.clocks_mentioned.has(clock)
+            or (not phrase.has_echo and found.sentence.echo_clocks.has(clock))
+            or found.stated.clocks.has(clock)
+        }
+      }
+    }
+  }
+
   match phrase.clock {
     some(:known(named)) => named
     some(:doubtful(named)) => named + found.stated.clocks
@@ -576,13 +626,15 @@ fn check_echo(
   sentence: Frozen<Sentence>,
   envelope: Envelope,
 ) {
+  claim every fact: Fact {
+    if shows(old meanings, fact) { shows(meanings, fact) }
+  }
+
   some(:known(clocks) | :doubtful(clocks)) = echo.clock else panic("an echo has a known clock")
   var echo_days = days.map(day => day), other_days = List<DayMeaning>()
   if echo.day is some(day) {
     echo_days = days_of([DayInSentence { day, sentence }], envelope) catch _ { fail Trouble.vague }
-    for edit meaning in meanings {
-      for warning in echo_days.flat_map(warnings_for) { meaning.warnings.push_unique(warning) }
-    }
+    warn_all(edit meanings, echo_days.flat_map(warnings_for))
   } else {
     // With no day of its own, it may be on the other side of midnight.
     other_days = days
@@ -591,11 +643,23 @@ fn check_echo(
   }
 
   agreeing = timed(echo, echo_days + other_days, clocks, envelope.parties)
-  for edit meaning in meanings {
-    if agreeing.all(other => other.when != meaning.when) { meaning.warnings.push(:echo_differs) }
-  }
-
+  warn_of_differences(edit meanings, agreeing)
   if meanings.all(meaning => meaning.warnings.has(:echo_differs)) {
     add_all(edit meanings, timed(echo, echo_days, clocks, envelope.parties))
+  }
+}
+
+fn warn_of_differences(edit meanings: List<Meaning>, agreeing: [Meaning]) {
+  claim meanings.size == (old meanings).size
+  claim every i, had in old meanings {
+    is_agreed = any other in agreeing { other.when == had.when }
+    meanings[i].when == had.when
+      and meanings[i].shared_link == had.shared_link
+      and meanings[i].warnings
+        == if is_agreed { had.warnings } else { had.warnings + [:echo_differs] }
+  }
+
+  for edit meaning in meanings {
+    if agreeing.all(other => other.when != meaning.when) { meaning.warnings.push(:echo_differs) }
   }
 }
