@@ -102,6 +102,14 @@ pub spec fn shows_with(meanings: [Meaning], warnings: [Warning], fact: Fact) -> 
   }
 }
 
+// Whether the meanings would show the fact, if they came from a list with this word.
+pub spec fn shows_linked(meanings: [Meaning], shared_link: Text?, fact: Fact) -> Bool {
+  fact.shared_link == shared_link and any meaning in meanings {
+    meaning.when == fact.when
+      and (fact.warning is not some(warning) or tells(meaning.warnings, warning))
+  }
+}
+
 pub spec fn are_distinct(meanings: [Meaning]) -> Bool {
   every j in 0..meanings.size {
     every i in 0..j {

@@ -4,9 +4,10 @@ import ./clocks { Clock, Fix, Oddity, Parties }
 import ./conversion { Bounds, Conversion, convert, is_day_covered }
 import ./day_meanings { Contradiction, DayMeaning }
 import ./finder { DayInSentence, Found, Sentence }
+import ./lists
 import ./meaning_rules {
-  Fact, are_distinct, calls_for, shows, shows_with, states, tells, is_converted, is_repeated_in,
-  is_whole_day, tells_of_day, tells_of_oddity,
+  Fact, are_distinct, calls_for, shows, shows_linked, shows_with, states, tells, is_converted,
+  is_repeated_in, is_whole_day, tells_of_day, tells_of_oddity,
 }
 import ./phrases { Phrase }
 import ./places { Place }
@@ -58,6 +59,24 @@ pub type Trouble =
 
 // Returns at least one meaning, and no two that are the same.
 pub fn of(found: Found, envelope: Envelope) -> List<Meaning> {
+  claim if succeeds and found.phrase.day?.base is some(:range(range)) {
+    result == of_range(range, found, envelope)
+  }
+
+  claim if succeeds and found.phrase.day?.base is not some(:range(_)) {
+    days = days_of(found.days, envelope)
+    if found.phrase.time is not none {
+      result == of_time(found.phrase, found.echo, found, days, envelope)
+    } else {
+      // A day is offered whole, and at each time from its list, as if that were written beside it.
+      whole = of_days(found.phrase, days, envelope.parties)
+      every fact: Fact {
+        shows(result, fact)
+          == (shows(whole, fact) or list_gives(found.shared_times, found, days, envelope, fact))
+      }
+    }
+  }
+
   if found.phrase.day?.base is some(:range(range)) { return of_range(range, found, envelope) }
 
   days = days_of(found.days, envelope) catch problem {
@@ -73,17 +92,64 @@ pub fn of(found: Found, envelope: Envelope) -> List<Meaning> {
     return of_time(found.phrase, found.echo, found, days, envelope)
   }
 
-  whole = untimed(found.phrase, days.map(day => (day, none)), envelope.parties)
-  var meanings = List<Meaning>()
-  for shared in found.shared_times {
-    link = shared.phrase.link
-    shared_link = if link is "at" | "from" | "between" { none } else { some(link) }
-    for meaning in of_time(shared.phrase, shared.echo, found, days, envelope) {
-      add(edit meanings, Meaning { ..meaning, shared_link })
+  whole = of_days(found.phrase, days, envelope.parties)
+  of_shared_times(found, days, envelope) + whole
+}
+
+fn of_days(phrase: Phrase, days: [DayMeaning], parties: Parties) -> List<Meaning> {
+  untimed(phrase, days.map(day => (day, none)), parties)
+}
+
+// Whether `of_time` gives this fact for one of a list's times, apart from the word that it brings.
+spec fn list_gives(
+  times: [lists.Entry],
+  found: Found,
+  days: [DayMeaning],
+  envelope: Envelope,
+  fact: Fact,
+) -> Bool {
+  any shared in times {
+    of_time(shared.phrase, shared.echo, found, days, envelope) returns written
+      and shows_linked(written, shared_link_of(shared.phrase), fact)
+  }
+}
+
+fn of_shared_times(found: Found, days: [DayMeaning], envelope: Envelope) -> List<Meaning> {
+  claim if succeeds {
+    every shared in found.shared_times {
+      of_time(shared.phrase, shared.echo, found, days, envelope) succeeds
     }
   }
 
-  meanings + whole
+  claim if succeeds {
+    every fact: Fact {
+      shows(result, fact) == list_gives(found.shared_times, found, days, envelope, fact)
+    }
+  }
+
+  var meanings = List<Meaning>()
+  for at, shared in found.shared_times {
+    invariant every fact: Fact {
+      shows(meanings, fact) == list_gives(found.shared_times[..at], found, days, envelope, fact)
+    }
+
+    written = of_time(shared.phrase, shared.echo, found, days, envelope)
+    add_all(edit meanings, with_link(written, shared_link_of(shared.phrase)))
+  }
+
+  meanings
+}
+
+fn shared_link_of(phrase: Phrase) -> Text? {
+  if phrase.link is "at" | "from" | "between" { none } else { phrase.link }
+}
+
+fn with_link(meanings: [Meaning], shared_link: Text?) -> List<Meaning> {
+  claim every fact: Fact {
+    shows(result, fact) == shows_linked(meanings, shared_link, fact)
+  }
+
+  meanings.map(meaning => Meaning { ..meaning, shared_link })
 }
 
 // A written time and one from a list both come here, so they get the same warnings.
@@ -199,26 +265,89 @@ fn unknown_clocks_of(phrase: Phrase, found: Found) -> List<Text> {
 
 // Returns a meaning for each day, or range up to a last day, on each clock that the phrase names.
 fn untimed(phrase: Phrase, days: [(DayMeaning, DayMeaning?)], parties: Parties) -> List<Meaning> {
+  claim if phrase.clock is some(:unknown(_)) { fails }
+  claim if phrase.clock is none {
+    succeeds and result.size == days.size and every i, ends in days {
+      is_meaning_of_days(result[i], ends.0, ends.1, none, none, parties)
+    }
+  }
+
+  claim if succeeds and phrase.clock is some(:known(named) | :doubtful(named)) {
+    every fact: Fact {
+      shows(result, fact) == days_give(days, phrase.part, named, parties, fact)
+    }
+  }
+
   named = match phrase.clock {
     some(:known(named) | :doubtful(named)) => named
     some(:unknown(name)) => fail Trouble.unknown_clock(name)
-    none => return days.map(((first, last)) => whole_days(first, last, phrase.part, none, parties))
+    none =>
+      return days.map(((first, last)) => whole_days(first, last, phrase.part, none, none, parties))
   }
 
   // Of the places that share an abbreviation and its hours, the first gives the day its name.
   own_titles = [parties.writer, parties.reader].map(place => Clock.place(place).title())
   in_order = named.sorted_by(clock => not own_titles.has(clock.title()))
   var meanings = List<Meaning>()
-  for (first, last) in days {
-    midnights = [first.day * minutes_per_day, ((last else first).day + 1) * minutes_per_day]
-    for (clock, oddity) in in_order.flat_map(each => each.for_days(midnights)) {
-      var meaning = whole_days(first, last, phrase.part, clock, parties)
-      warn_of_oddity(edit meaning.warnings, oddity)
-      add(edit meanings, meaning)
+  for i, ends in days {
+    invariant every fact: Fact {
+      shows(meanings, fact) == days_give(days[..i], phrase.part, in_order, parties, fact)
+    }
+
+    spec earlier = meanings
+    for j, clock in in_order {
+      invariant every fact: Fact {
+        shows(meanings, fact)
+          == (shows(earlier, fact) or ends_give(ends, phrase.part, in_order[..j], parties, fact))
+      }
+
+      add_all(edit meanings, days_on_clock(ends.0, ends.1, phrase.part, clock, parties))
     }
   }
 
   meanings
+}
+
+// Whether `days_on_clock` gives this fact for one of the days, on one of the clocks.
+spec fn days_give(
+  days: [(DayMeaning, DayMeaning?)],
+  part: Part?,
+  clocks: [Clock],
+  parties: Parties,
+  fact: Fact,
+) -> Bool {
+  any ends in days { ends_give(ends, part, clocks, parties, fact) }
+}
+
+spec fn ends_give(
+  ends: (DayMeaning, DayMeaning?),
+  part: Part?,
+  clocks: [Clock],
+  parties: Parties,
+  fact: Fact,
+) -> Bool {
+  any clock in clocks {
+    days_on_clock(ends.0, ends.1, part, clock, parties) returns found and shows(found, fact)
+  }
+}
+
+fn days_on_clock(
+  first: DayMeaning,
+  last: DayMeaning?,
+  part: Part?,
+  clock: Clock,
+  parties: Parties,
+) -> List<Meaning> {
+  claim if succeeds {
+    choices = clock.for_days([first.day * 1440, ((last else first).day + 1) * 1440])
+    result.size == choices.size and every i, choice in choices {
+      is_meaning_of_days(result[i], first, last, choice.0, choice.1, parties)
+    }
+  }
+
+  midnights = [first.day * minutes_per_day, ((last else first).day + 1) * minutes_per_day]
+  clock.for_days(midnights)
+    .map(((own, oddity)) => whole_days(first, last, part, own, oddity, parties))
 }
 
 // Whether this is the meaning of these days, with the warnings that they call for and no other.
@@ -230,6 +359,7 @@ spec fn is_meaning_of_days(
   oddity: Oddity?,
   parties: Parties,
 ) -> Bool {
+  opaque
   has_days = match (meaning.when, last) {
     (:whole_day(whole), none) => is_whole_day(whole, first.day, clock, parties)
     (:day_range(start, end), some(other)) => {
@@ -253,10 +383,11 @@ fn whole_days(
   last: DayMeaning?,
   part: Part?,
   clock: Clock?,
+  oddity: Oddity?,
   parties: Parties,
 ) -> Meaning {
   claim if succeeds {
-    is_meaning_of_days(result, first, last, clock, none, parties)
+    is_meaning_of_days(result, first, last, clock, oddity, parties)
   }
 
   // It's refused only if a clock is named, and a day is near the end of a table or beyond it.
@@ -269,6 +400,7 @@ fn whole_days(
   var warnings = List<Warning>()
   warn_of_day(edit warnings, first, parties)
   if last is some(end) { warn_of_day(edit warnings, end, parties) }
+  warn_of_oddity(edit warnings, oddity)
 
   start = whole_day(first.day, part, clock, parties)
   when: When = match last {
