@@ -45,6 +45,8 @@ pub spec fn is_repeated_in(at: Conversion, name: Str) -> Bool {
 
 // Whether the time calls for this warning, however it was written.
 pub spec fn calls_for(when: When, warning: Warning, parties: Parties) -> Bool {
+  claim if result { warning is :weekend(..) | :repeated(_) }
+
   match (warning, when) {
     (:weekend(name, day), _) => {
       is_on_weekend(when, parties.writer, name, day)
@@ -116,4 +118,20 @@ pub spec fn are_distinct(meanings: [Meaning]) -> Bool {
       meanings[i].when != meanings[j].when or meanings[i].shared_link != meanings[j].shared_link
     }
   }
+}
+
+// Whether the meaning can't mislead: its two times are one minute, it has every warning that its
+// time calls for, and it warns of no weekend that it isn't on.
+pub spec fn is_sound(meaning: Meaning, parties: Parties) -> Bool {
+  is_converted(meaning.when, parties) and every warning: Warning {
+    if warning is :weekend(..) {
+      meaning.warnings.has(warning) == calls_for(meaning.when, warning, parties)
+    } else {
+      meaning.warnings.has(warning) or not calls_for(meaning.when, warning, parties)
+    }
+  }
+}
+
+pub spec fn are_sound(meanings: [Meaning], parties: Parties) -> Bool {
+  every meaning in meanings { is_sound(meaning, parties) }
 }

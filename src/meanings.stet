@@ -6,8 +6,8 @@ import ./day_meanings { Contradiction, DayMeaning }
 import ./finder { DayInSentence, Found, Sentence }
 import ./lists
 import ./meaning_rules {
-  Fact, are_distinct, calls_for, shows, shows_linked, shows_with, states, tells, is_converted,
-  is_repeated_in, is_whole_day, tells_of_day, tells_of_oddity,
+  Fact, are_distinct, are_sound, is_sound, calls_for, shows, shows_linked, shows_with, states,
+  tells, is_converted, is_repeated_in, is_whole_day, tells_of_day, tells_of_oddity,
 }
 import ./phrases { Phrase }
 import ./places { Place }
@@ -59,6 +59,7 @@ pub type Trouble =
 
 // Returns at least one meaning, and no two that are the same.
 pub fn of(found: Found, envelope: Envelope) -> List<Meaning> {
+  claim if succeeds { are_sound(result, envelope.parties) }
   claim if succeeds and found.phrase.day?.base is some(:range(range)) {
     result == of_range(range, found, envelope)
   }
@@ -115,6 +116,7 @@ spec fn list_gives(
 }
 
 fn of_shared_times(found: Found, days: [DayMeaning], envelope: Envelope) -> List<Meaning> {
+  claim if succeeds { are_sound(result, envelope.parties) }
   claim if succeeds {
     every shared in found.shared_times {
       of_time(shared.phrase, shared.echo, found, days, envelope) succeeds
@@ -145,6 +147,10 @@ fn shared_link_of(phrase: Phrase) -> Text? {
 }
 
 fn with_link(meanings: [Meaning], shared_link: Text?) -> List<Meaning> {
+  claim every parties: Parties {
+    if are_sound(meanings, parties) { are_sound(result, parties) }
+  }
+
   claim every fact: Fact {
     shows(result, fact) == shows_linked(meanings, shared_link, fact)
   }
@@ -160,6 +166,7 @@ fn of_time(
   days: [DayMeaning],
   envelope: Envelope,
 ) -> List<Meaning> {
+  claim if succeeds { are_sound(result, envelope.parties) }
   claim if succeeds {
     plain = timed(phrase, days, clocks_of(phrase, found, envelope.parties), envelope.parties)
     doubts = doubts_about(phrase, found)
@@ -190,6 +197,12 @@ fn doubts_about(phrase: Phrase, found: Found) -> List<Warning> {
 }
 
 fn warn_all(edit meanings: List<Meaning>, warnings: [Warning]) {
+  claim every parties: Parties {
+    if are_sound(old meanings, parties) and not warnings.any(each => each is :weekend(..)) {
+      are_sound(meanings, parties)
+    }
+  }
+
   claim every fact: Fact {
     shows(meanings, fact) == (shows(old meanings, fact) or shows_with(old meanings, warnings, fact))
   }
@@ -265,6 +278,7 @@ fn unknown_clocks_of(phrase: Phrase, found: Found) -> List<Text> {
 
 // Returns a meaning for each day, or range up to a last day, on each clock that the phrase names.
 fn untimed(phrase: Phrase, days: [(DayMeaning, DayMeaning?)], parties: Parties) -> List<Meaning> {
+  claim if succeeds { are_sound(result, parties) }
   claim if phrase.clock is some(:unknown(_)) { fails }
   claim if phrase.clock is none {
     succeeds and result.size == days.size and every i, ends in days {
@@ -338,6 +352,7 @@ fn days_on_clock(
   clock: Clock,
   parties: Parties,
 ) -> List<Meaning> {
+  claim if succeeds { are_sound(result, parties) }
   claim if succeeds {
     choices = clock.for_days([first.day * 1440, ((last else first).day + 1) * 1440])
     result.size == choices.size and every i, choice in choices {
@@ -386,6 +401,7 @@ fn whole_days(
   oddity: Oddity?,
   parties: Parties,
 ) -> Meaning {
+  claim if succeeds { is_sound(result, parties) }
   claim if succeeds {
     is_meaning_of_days(result, first, last, clock, oddity, parties)
   }
@@ -476,6 +492,7 @@ spec fn span_gives(
 
 // Returns a meaning for every combination of a day, a time and a clock.
 fn timed(phrase: Phrase, days: [DayMeaning], clocks: [Clock], parties: Parties) -> List<Meaning> {
+  claim if succeeds { are_sound(result, parties) }
   claim if succeeds { result.size > 0 and are_distinct(result) }
 
   // No combination is passed over because it can't be worked out.
@@ -525,6 +542,12 @@ fn timed(phrase: Phrase, days: [DayMeaning], clocks: [Clock], parties: Parties) 
 }
 
 fn add_all(edit meanings: List<Meaning>, others: [Meaning]) {
+  claim every parties: Parties {
+    if are_sound(old meanings, parties) and are_sound(others, parties) {
+      are_sound(meanings, parties)
+    }
+  }
+
   claim every fact: Fact {
     shows(meanings, fact) == (shows(old meanings, fact) or shows(others, fact))
   }
@@ -542,6 +565,12 @@ fn add_all(edit meanings: List<Meaning>, others: [Meaning]) {
 
 // Adds a meaning, or just its warnings if there's already one for that time.
 fn add(edit meanings: List<Meaning>, take meaning: Meaning) {
+  claim every parties: Parties {
+    if are_sound(old meanings, parties) and is_sound(old meaning, parties) {
+      are_sound(meanings, parties)
+    }
+  }
+
   claim every fact: Fact {
     shows(meanings, fact) == (shows(old meanings, fact) or states(old meaning, fact))
   }
@@ -579,6 +608,7 @@ pub fn Meaning.is_same_as(self, other: Meaning) -> Bool {
 
 // Returns a meaning for each instant that the time may be, or for each pair that may be a stretch.
 fn on_clock(day: DayMeaning, span: Span, clock: Clock, parties: Parties) -> List<Meaning> {
+  claim if succeeds { are_sound(result, parties) }
   claim if succeeds and span.end is none {
     starts = clock.fixes(day.day * 1440 + span.start)
     result.size == starts.size
@@ -659,7 +689,10 @@ spec fn is_meaning_at(
 
 fn meaning_at(day: DayMeaning, clock: Clock, start: Fix, end: Fix?, parties: Parties) -> Meaning {
   proved require end is not some(finish) or start.instant < finish.instant
-  claim if succeeds { is_meaning_at(result, day, start, end, parties) }
+  claim if succeeds {
+    is_meaning_at(result, day, start, end, parties) and is_sound(result, parties)
+  }
+
   claim if succeeds {
     (result.when is :at(first) | :stretch(first, _))
       and first.instant == start.instant
@@ -758,6 +791,7 @@ fn check_echo(
   sentence: Frozen<Sentence>,
   envelope: Envelope,
 ) {
+  claim if are_sound(old meanings, envelope.parties) { are_sound(meanings, envelope.parties) }
   claim every fact: Fact {
     if shows(old meanings, fact) { shows(meanings, fact) }
   }
@@ -766,7 +800,7 @@ fn check_echo(
   var echo_days = days.map(day => day), other_days = List<DayMeaning>()
   if echo.day is some(day) {
     echo_days = days_of([DayInSentence { day, sentence }], envelope) catch _ { fail Trouble.vague }
-    warn_all(edit meanings, echo_days.flat_map(warnings_for))
+    warn_all(edit meanings, contradictions_in(echo_days))
   } else {
     // With no day of its own, it may be on the other side of midnight.
     other_days = days
@@ -781,7 +815,19 @@ fn check_echo(
   }
 }
 
+fn contradictions_in(days: [DayMeaning]) -> List<Warning> {
+  claim every warning: Warning {
+    result.has(warning) == any day in days { tells_of_day(warning, day) }
+  }
+
+  days.filter_map(day => day.contradiction).map(wrong => Warning.contradiction(wrong))
+}
+
 fn warn_of_differences(edit meanings: List<Meaning>, agreeing: [Meaning]) {
+  claim every parties: Parties {
+    if are_sound(old meanings, parties) { are_sound(meanings, parties) }
+  }
+
   claim meanings.size == (old meanings).size
   claim every i, had in old meanings {
     is_agreed = any other in agreeing { other.when == had.when }
