@@ -19,16 +19,57 @@ pub data Contradiction { day: Day, stated: Weekday }
 
 pub data DayMeaning { day: Day, contradiction: Contradiction? = none }
 
+// Whether it's marked as a contradiction just if it isn't the stated weekday.
+spec fn DayMeaning.is_checked_against(self, stated: Weekday?) -> Bool {
+  if stated is some(weekday) and weekday_of(@day) != weekday {
+    @contradiction == Contradiction { day: @day, stated: weekday }
+  } else {
+    @contradiction is none
+  }
+}
+
 pub type NoDay = not_in_calendar | vague | backward_range | not_rising
+
+spec fn has_shifted(meanings: [DayMeaning], base: Day, shift: Shift, workdays: [Weekday]) -> Bool {
+  not workdays.is_empty()
+    and any meaning in meanings { meaning.day == shifted(base, shift, workdays) }
+}
 
 // Returns at least one meaning. For a range, these are its ends.
 pub fn of(written: WrittenDay, context: Context) -> List<DayMeaning> {
+  // Each day that the words may name is offered, counted on by each party's working week.
+  claim if succeeds {
+    every base in base_days(written, context) {
+      every workdays in context.working_weeks {
+        Day.of(base) is some(day) and has_shifted(result, day, written.shift, workdays)
+      }
+    }
+  }
+
+  // A date that's meant as it stands is marked exactly when it isn't the stated weekday.
+  claim if succeeds and written.shift == :days(0) {
+    every meaning in result { meaning.is_checked_against(written.weekday) }
+  }
+
   bases = base_days(written, context).map(day => in_calendar(day))
   if bases.is_empty() { fail NoDay.not_in_calendar }
 
   var meanings = List<DayMeaning>()
-  for base in with_weekday(bases, written.weekday) {
-    for workdays in context.working_weeks {
+  checked = with_weekday(bases, written.weekday)
+  for i, base in checked {
+    invariant every done in checked[..i] {
+      every workdays in context.working_weeks {
+        has_shifted(meanings, done.day, written.shift, workdays)
+      }
+    }
+
+    spec earlier = meanings
+    for j, workdays in context.working_weeks {
+      invariant earlier.is_prefix_of(meanings)
+      invariant every done in context.working_weeks[..j] {
+        has_shifted(meanings, base.day, written.shift, done)
+      }
+
       day = in_calendar(shifted(base.day, written.shift, workdays))
       if not meanings.any(other => other.day == day) { meanings.push(DayMeaning { ..base, day }) }
     }
@@ -41,6 +82,13 @@ pub fn of(written: WrittenDay, context: Context) -> List<DayMeaning> {
 pub fn of_range(range: WrittenRange, context: Context) -> List<(DayMeaning, DayMeaning)> {
   claim if succeeds {
     result.size > 0 and every ends in result { ends.0.day < ends.1.day }
+  }
+
+  claim if succeeds {
+    every ends in result {
+      ends.0.is_checked_against(range.first.weekday)
+        and ends.1.is_checked_against(range.last.weekday)
+    }
   }
 
   if range.last.day <= range.first.day { fail NoDay.backward_range }
@@ -171,13 +219,7 @@ fn in_week_of(other: Day, weekday: Weekday, today: Day) -> List<Int> {
 // the nearest day that has the weekday is added for each of those.
 pub fn with_weekday(candidates: [Day], stated: Weekday?) -> List<DayMeaning> {
   claim every day in candidates { result.any(meaning => meaning.day == day) }
-  claim every meaning in result {
-    if stated is some(weekday) and weekday_of(meaning.day) != weekday {
-      meaning.contradiction == Contradiction { day: meaning.day, stated: weekday }
-    } else {
-      meaning.contradiction is none
-    }
-  }
+  claim every meaning in result { meaning.is_checked_against(stated) }
 
   weekday = stated else return candidates.map(day => DayMeaning { day })
   var all = candidates.map(day => day)

@@ -224,15 +224,33 @@ fn warn_all(edit meanings: List<Meaning>, warnings: [Warning]) {
 }
 
 fn of_range(range: WrittenRange, found: Found, envelope: Envelope) -> List<Meaning> {
+  claim if found.phrase.time is not none or found.phrase.part is not none { fails }
+  claim if succeeds {
+    ends = day_meanings.of_range(range, found.sentence.context(envelope))
+    result == of_ends(found.phrase, ends, envelope.parties)
+  }
+
   if found.phrase.time is not none or found.phrase.part is not none { fail Trouble.range_with_time }
   ends = day_meanings.of_range(range, found.sentence.context(envelope)) catch problem {
     fail if problem is :backward_range { Trouble.backward_range } else { Trouble.not_in_calendar }
   }
 
-  untimed(found.phrase, ends.map(((first, last)) => (first, some(last))), envelope.parties)
+  of_ends(found.phrase, ends, envelope.parties)
+}
+
+fn of_ends(phrase: Phrase, ends: [(DayMeaning, DayMeaning)], parties: Parties) -> List<Meaning> {
+  untimed(phrase, ends.map(((first, last)) => (first, some(last))), parties)
 }
 
 fn days_of(written: [DayInSentence], envelope: Envelope) -> List<DayMeaning> {
+  claim if succeeds {
+    every day: DayMeaning {
+      result.has(day) == any each in written {
+        day_meanings.of(each.day, each.sentence.context(envelope)).has(day)
+      }
+    }
+  }
+
   written.flat_map(each => day_meanings.of(each.day, each.sentence.context(envelope)))
 }
 
