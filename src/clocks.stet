@@ -299,6 +299,10 @@ pub spec fn Clock.table_for(self, wall: Int) -> Frozen<Place>? {
 // Returns the instants that `wall` may mean on this clock. People write EST all year, so where the
 // place isn't on the offset that's named, both that and the place's own clock are offered.
 pub fn Clock.fixes(self, wall: Int) -> List<Fix> {
+  claim if succeeds {
+    every fix in result { wall - 1440 < fix.instant < wall + 1440 }
+  }
+
   claim succeeds == (@table_for(wall) is not some(place) or place.timeline.reaches(wall))
   claim if succeeds { result.size > 0 }
 

@@ -1,10 +1,21 @@
 // The terms in which `meanings` claims what a meaning is, and which warnings it has.
 import ./calendar { Day, weekday_of }
 import ./clocks { Clock, Oddity, Parties }
-import ./conversion { Conversion }
+import ./conversion { Conversion, is_well_inside }
 import ./day_meanings { DayMeaning }
 import ./meanings { Meaning, Warning, When, WholeDay }
 import ./places { Place }
+
+pub spec fn is_covered(instant: Int, parties: Parties) -> Bool {
+  is_well_inside(parties.writer, instant) and is_well_inside(parties.reader, instant)
+}
+
+// Whether this time on this clock is three days or more from the ends of each table.
+pub spec fn is_time_covered(wall: Int, clock: Clock, parties: Parties) -> Bool {
+  is_covered(wall - 1440, parties)
+    and is_covered(wall + 1440, parties)
+    and (clock.table_for(wall) is not some(place) or is_well_inside(place, wall))
+}
 
 // Whether each of its instants is on both parties' clocks as the table says.
 pub spec fn is_converted(when: When, parties: Parties) -> Bool {

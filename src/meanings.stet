@@ -6,8 +6,9 @@ import ./day_meanings { Contradiction, DayMeaning }
 import ./finder { DayInSentence, Found, Sentence }
 import ./lists
 import ./meaning_rules {
-  Fact, are_distinct, are_sound, is_sound, calls_for, shows, shows_linked, shows_with, states,
-  tells, is_converted, is_repeated_in, is_whole_day, tells_of_day, tells_of_oddity,
+  Fact, are_distinct, are_sound, is_covered, is_time_covered, is_sound, calls_for, shows,
+  shows_linked, shows_with, states, tells, is_converted, is_repeated_in, is_whole_day, tells_of_day,
+  tells_of_oddity,
 }
 import ./phrases { Phrase }
 import ./places { Place }
@@ -513,6 +514,14 @@ fn timed(phrase: Phrase, days: [DayMeaning], clocks: [Clock], parties: Parties) 
   claim if succeeds { are_sound(result, parties) }
   claim if succeeds { result.size > 0 and are_distinct(result) }
 
+  claim if fails :not_covered and phrase.time is some(time) {
+    any day in days {
+      any span in time.spans(phrase.part) {
+        any clock in clocks { not is_span_covered(day, span, clock, parties) }
+      }
+    }
+  }
+
   // No combination is passed over because it can't be worked out.
   claim if succeeds and phrase.time is some(time) {
     every day in days {
@@ -624,8 +633,14 @@ pub fn Meaning.is_same_as(self, other: Meaning) -> Bool {
   @when == other.when and @shared_link == other.shared_link
 }
 
+spec fn is_span_covered(day: DayMeaning, span: Span, clock: Clock, parties: Parties) -> Bool {
+  is_time_covered(day.day * 1440 + span.start, clock, parties)
+    and is_time_covered(day.day * 1440 + (span.end else span.start), clock, parties)
+}
+
 // Returns a meaning for each instant that the time may be, or for each pair that may be a stretch.
 fn on_clock(day: DayMeaning, span: Span, clock: Clock, parties: Parties) -> List<Meaning> {
+  claim if is_span_covered(day, span, clock, parties) { succeeds }
   claim if succeeds { are_sound(result, parties) }
   claim if succeeds and span.end is none {
     starts = clock.fixes(day.day * 1440 + span.start)
@@ -707,6 +722,10 @@ spec fn is_meaning_at(
 
 fn meaning_at(day: DayMeaning, clock: Clock, start: Fix, end: Fix?, parties: Parties) -> Meaning {
   proved require end is not some(finish) or start.instant < finish.instant
+  claim if is_covered(start.instant, parties) and is_covered((end else start).instant, parties) {
+    succeeds
+  }
+
   claim if succeeds {
     is_meaning_at(result, day, start, end, parties) and is_sound(result, parties)
   }
@@ -773,6 +792,7 @@ fn warn_of_weekends(edit warnings: List<Warning>, parties: Parties, start: Int, 
 // A meeting that ends at midnight isn't on the next day. Near a clock change, one may be on a day
 // that neither of its ends is on.
 fn warn_of_weekends_in(edit warnings: List<Warning>, place: Place, start: Int, end: Int) {
+  claim if -354_284 * 1440 <= start and end <= 2_932_896 * 1440 { succeeds }
   claim if succeeds {
     every warning: Warning {
       warnings.has(warning)
