@@ -23,6 +23,7 @@ pub type App {
   saved: Text,  // The text as it was opened or last saved.
   is_discarded: Bool = false,
 }
+  claim @reading.value == letter.read(@read_text, @table)
 
 pub fn App.new(path: Path, text: Str, take table: Table) -> App {
   reading = Frozen.of(letter.read(text, table))
@@ -32,6 +33,9 @@ pub fn App.new(path: Path, text: Str, take table: Table) -> App {
 
 // Reads the letter again if it has changed.
 pub fn App.refresh(edit self) {
+  claim @read_text == @editor.text()
+  claim identical(self, App { ..old self, reading: @reading, read_text: @read_text })
+
   text = @editor.text()
   if text == @read_text { return }
   @reading = Frozen.of(letter.read(text, @table))

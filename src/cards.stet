@@ -19,6 +19,16 @@ pub table Standing | color: tui.Color {
 }
 
 pub fn standing_of(mention: Mention) -> Standing {
+  // Only a phrase that has no second meaning and no warning looks clear.
+  claim if result is :clear {
+    mention.outcome is :meanings(all)
+      and all.size <= 1
+      and all.all(each => each.warnings.is_empty())
+  }
+
+  claim (result is :warned) == mention.meanings().any(each => not each.warnings.is_empty())
+  claim (result is :unreadable) == (mention.outcome is :trouble(_))
+
   match mention.outcome {
     :trouble(_) => :unreadable
     :meanings(all) if all.any(meaning => not meaning.warnings.is_empty()) => :warned
@@ -29,6 +39,14 @@ pub fn standing_of(mention: Mention) -> Standing {
 fn title_of(mention: Mention) -> Text { mention.words.words().list().join(" ") }
 
 pub fn card(mention: Mention, parties: Parties, is_current: Bool) -> List<Line> {
+  claim if mention.outcome is :trouble(trouble) { result.has(alert(trouble_text(trouble), :red)) }
+  claim if mention.outcome is :meanings([only]) { result[1..] == meaning_lines(only, "", parties) }
+  claim if mention.outcome is :meanings(all) and all.size > 1 {
+    every index, each in all {
+      every line in numbered_lines(each, index, parties) { result.has(line) }
+    }
+  }
+
   style = Style { color: standing_of(mention).color, bold: true, reverse: is_current }
   var title: List<Run> = [Run { text: title_of(mention), style }]
   var lines = List<Line>()
@@ -37,14 +55,25 @@ pub fn card(mention: Mention, parties: Parties, is_current: Bool) -> List<Line> 
     :meanings([only]) => lines = meaning_lines(only, "", parties)
     :meanings(all) => {
       title.push(Run { text: "  {all.size} meanings", style: Style { color: :cyan } })
-      for index, each in all { lines.append(meaning_lines(each, "{index + 1}", parties)) }
+      for index, each in all { lines.append(numbered_lines(each, index, parties)) }
     }
   }
 
   [Line { margin: if is_current { "> " } else { "  " }, runs: title }] + lines
 }
 
+// Returns the lines for one of several meanings, which are numbered from 1.
+pub fn numbered_lines(meaning: Meaning, index: Size, parties: Parties) -> List<Line> {
+  meaning_lines(meaning, "{index + 1}", parties)
+}
+
 pub fn meaning_lines(meaning: Meaning, number: Str, parties: Parties) -> List<Line> {
+  // It ends with a line for each warning, after at least one for its time.
+  claim result.size > meaning.warnings.size
+  claim every at, warning in meaning.warnings {
+    result[result.size - meaning.warnings.size + at] == alert(warning_text(warning), :yellow)
+  }
+
   var lines = match meaning.when {
     :at(at) => side_lines((moment_text(at.writer), moment_text(at.reader)), parties)
     :stretch(start, end) => {

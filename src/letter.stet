@@ -2,6 +2,7 @@
 import ./calendar
 import ./clocks { Parties }
 import ./finder
+import ./meaning_rules
 import ./meanings { Envelope, Meaning, Trouble }
 import ./places { Place, Table }
 
@@ -44,6 +45,23 @@ pub fn Reading.mentions(self) -> [Mention] {
 }
 
 pub fn read(text: Str, table: Table) -> Reading {
+  // Each phrase that's found is kept, with all its meanings or else with its trouble.
+  claim if result is :read(envelope, mentions) {
+    found = finder.find(text[split_header(text).1..], table, envelope)
+    mentions.size == found.size and every i, each in found {
+      match mentions[i].outcome {
+        :meanings(all) => meanings.of(each, envelope) returns own and all == own
+        :trouble(trouble) => meanings.of(each, envelope) fails own and trouble == own
+      }
+    }
+  }
+
+  claim if result is :read(envelope, mentions) {
+    every mention in mentions {
+      meaning_rules.are_sound(mention.meanings(), envelope.parties)
+    }
+  }
+
   (fields, body_start) = split_header(text)
   envelope = envelope_of(fields, table) catch problem { return :unread(problem) }
 

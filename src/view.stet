@@ -90,7 +90,7 @@ fn choice_dialog(edit app: App, selected: Size) {
   mention = copy (app.current_mention() else panic("there's no phrase"))
   :meanings(all) = mention.outcome else panic("the phrase has no meanings")
   choices = List.filled_by(all.size, index => {
-    lines = cards.meaning_lines(all[index], "{index + 1}", envelope.parties)
+    lines = cards.numbered_lines(all[index], index, envelope.parties)
     cards.rows_of(lines, choice_width - 4)
   })
 
