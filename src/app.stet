@@ -25,6 +25,8 @@ pub type App {
 }
   claim @reading.value == letter.read(@read_text, @table)
 
+spec fn text_in(editor: tui.Editor) -> [u8] { editor.before_cursor + editor.after_cursor }
+
 pub fn App.new(path: Path, text: Str, take table: Table) -> App {
   reading = Frozen.of(letter.read(text, table))
   editor = tui.Editor.with_text(text, [])
@@ -67,6 +69,12 @@ pub fn App.rewrite(edit self) {
     identical(@editor, old @editor)
   }
 
+  // So it is while another day is read only through this one.
+  claim if (old self).current_mention() is some(mention)
+      and (old self).mentions().any(other => other.only_through == mention.start) {
+    identical(@editor, old @editor) and @mode == old @mode
+  }
+
   mention = @current_mention() else {
     @notice = "There's no phrase to rewrite."
     return
@@ -85,44 +93,106 @@ pub fn App.rewrite(edit self) {
 pub fn App.rewrite_as(edit self, meaning: Meaning) {
   require @read_text == @editor.text()
 
+  // A refusal changes only the notice, and closes the dialog.
+  claim if (old self).plan_rewrite(meaning) is :refused(reason) {
+    identical(self, App { ..old self, mode: :typing, notice: reason })
+  }
+
+  claim if (old self).plan_rewrite(meaning) is :allowed(draft) {
+    text_in(@editor) == draft.text and @read_text == draft.text
+  }
+
+  plan = @plan_rewrite(meaning)
   @mode = :typing
-  current = @current() else panic("there's no phrase")
-  if leftovers.are_beside(@read_text, @mentions(), current) {
-    @notice = "Not rewritten, because part of a date would be left behind. Give each day its month."
-    return
+  draft = match take plan {
+    :allowed(allowed) => allowed
+    :refused(reason) => {
+      @notice = reason
+      return
+    }
   }
 
-  mention = copy @mentions()[current]
-  words = rewriting.replacement(@read_text, mention, meaning, @table) else {
-    @notice = "Not rewritten, because the words around it would change its meaning."
-    return
-  }
-
-  text = @read_text[..mention.start] + words + @read_text[mention.end..]
-  reading = letter.read(text, @table)
-  if @loss_in(reading, current, text.size - @read_text.size) is some(reason) {
-    @notice = reason
-    return
-  }
-
-  others = @meanings_outside(mention.start, mention.end)
-
-  // `Editor.replace` would move the phrase's end if an invisible joiner followed it.
-  end = mention.start + words.size
-  @editor.set_text(text[..end], text[end..])
-  @reading = Frozen.of(reading)
-  @read_text = text
+  others = @meanings_outside(draft.start, draft.old_end)
+  set_text(edit @editor, draft.text[..draft.end], draft.text[draft.end..])
+  @reading = Frozen.of(take draft.reading)
+  @read_text = take draft.text
 
   // Another phrase may have taken its day or its clock from this one.
-  @notice = if @meanings_outside(mention.start, end) == others {
+  @notice = if @meanings_outside(draft.start, draft.end) == others {
     "Rewritten. Ctrl-Z undoes it."
   } else {
     "Rewritten. That changed how another phrase is read, so check it too."
   }
 }
 
+// `Editor.replace` would move the phrase's end if an invisible joiner followed it.
+fn set_text(edit editor: tui.Editor, before: Str, after: Str) {
+  claim text_in(editor) == before + after
+
+  editor.set_text(before, after)
+}
+
+// The letter with one phrase rewritten. That ended at `old_end`, and now ends at `end`.
+data Draft { text: Text, reading: Reading, start: Size, old_end: Size, end: Size }
+
+type Plan = allowed(Draft) | refused(Text)
+
+fn App.plan_rewrite(self, meaning: Meaning) -> Plan {
+  // The words for that meaning take the phrase's place, and every other byte is as it was.
+  claim if result is :allowed(draft) {
+    @current_mention() is some(mention)
+      and rewriting.replacement(@read_text, mention, meaning, @table) is some(words)
+      and draft.text == @read_text[..mention.start] + words + @read_text[mention.end..]
+      and draft.reading == letter.read(draft.text, @table)
+  }
+
+  claim if result is :allowed(draft) {
+    @current() is some(current)
+      and not leftovers.are_beside(@read_text, @mentions(), current)
+      and is_harmless(
+        @mentions(),
+        current,
+        draft.text.size - @read_text.size,
+        draft.reading.mentions(),
+      )
+  }
+
+  current = @current() else panic("there's no phrase")
+  if leftovers.are_beside(@read_text, @mentions(), current) {
+    return :refused(
+      "Not rewritten, because part of a date would be left behind. Give each day its month."
+    )
+  }
+
+  mention = @mentions()[current]
+  words = rewriting.replacement(@read_text, mention, meaning, @table)
+    else return :refused("Not rewritten, because the words around it would change its meaning.")
+
+  text = @read_text[..mention.start] + words + @read_text[mention.end..]
+  reading = letter.read(text, @table)
+  if @loss_in(reading, current, text.size - @read_text.size) is some(reason) {
+    return :refused(reason)
+  }
+
+  start = mention.start
+  :allowed(Draft { text, reading, start, old_end: mention.end, end: start + words.size })
+}
+
+// Whether no listed day is stranded, and no other phrase loses a meaning except by a choice.
+spec fn is_harmless(before: [Mention], current: Size, growth: Int, after: [Mention]) -> Bool {
+  rewrite = losses.Rewrite { before, current, growth, after }
+  is_choice = current < before.size and before[current].meanings().size > 1
+  every index in 0..before.size {
+    not rewrite.strands(index) and (is_choice or not rewrite.loses(index))
+  }
+}
+
 // Says why the letter mustn't come to be read this way, if another phrase has to be settled first.
 fn App.loss_in(self, reading: Reading, current: Size, growth: Int) -> Text? {
+  claim if result is none {
+    is_harmless(@mentions(), current, growth, reading.mentions())
+  }
+
   rewrite = losses.Rewrite { before: @mentions(), current, growth, after: reading.mentions() }
   if rewrite.outermost_stranded() is some(day) { return cards.stranded_text(@mentions()[day]) }
 
