@@ -168,7 +168,7 @@ fn App.plan_rewrite(self, meaning: Meaning) -> Plan {
   words = rewriting.replacement(@read_text, mention, meaning, @table)
     else return :refused("Not rewritten, because the words around it would change its meaning.")
 
-  text = @read_text[..mention.start] + words + @read_text[mention.end..]
+  text = rewriting.with_words(@read_text, mention, words)
   reading = letter.read(text, @table)
   if @loss_in(reading, current, text.size - @read_text.size) is some(reason) {
     return :refused(reason)

@@ -10,17 +10,39 @@ import ./tokens
 // Returns the words to put in place of the phrase in `text`. It's none if the words around them
 // would change their meaning, as "two days before" does to a date.
 pub fn replacement(text: Str, mention: Mention, meaning: Meaning, table: Table) -> Text? {
+  claim if result is some(words) {
+    letter.read(with_words(text, mention, words), table) is :read(_, mentions)
+      and mean_just(
+        overlapping(mentions, mention.start, mention.start + words.size),
+        pieces(meaning.when),
+      )
+  }
+
   var words = preposition(mention.words) + in_full(meaning, meaning.shared_link else mention.link)
   if mention.needs_any_time and meaning.when is :whole_day(_) | :day_range(..) {
     words.add(" (any time)")
   }
 
-  rewritten = text[..mention.start] + words + text[mention.end..]
+  rewritten = with_words(text, mention, words)
   :read(_, mentions) = letter.read(rewritten, table) else panic("the header hasn't changed")
-  read_back = mentions
-    .filter(each => each.end > mention.start and each.start < mention.start + words.size)
+  read_back = overlapping(mentions, mention.start, mention.start + words.size)
     .map(each => if each.outcome is :meanings([only]) { only.when } else { none })
   if read_back == pieces(meaning.when).map(piece => some(piece)) { words } else { none }
+}
+
+pub fn with_words(text: Str, mention: Mention, words: Str) -> Text {
+  text[..mention.start] + words + text[mention.end..]
+}
+
+fn overlapping(mentions: [Mention], start: Size, end: Size) -> List<Mention> {
+  mentions.filter(each => each.end > start and each.start < end)
+}
+
+// Whether each phrase has one meaning, which is the time in the same position.
+spec fn mean_just(mentions: [Mention], times: [When]) -> Bool {
+  mentions.size == times.size and every i, mention in mentions {
+    mention.outcome is :meanings([only]) and only.when == times[i]
+  }
 }
 
 // "At 4 pm" and "in 3 days" become "On Thursday …".
@@ -33,6 +55,12 @@ fn preposition(words: Str) -> Str {
 // A range is written as two days. A stretch is written as two times if, for either party, it passes
 // midnight or a repeated time.
 fn pieces(when: When) -> List<When> {
+  claim result == [when] or match when {
+    :day_range(first, last) => result == [:whole_day(first), :whole_day(last)]
+    :stretch(start, end) => result == [:at(start), :at(end)]
+    :whole_day(_) | :at(_) => false
+  }
+
   if when is :day_range(first, last) { return [:whole_day(first), :whole_day(last)] }
   :stretch(start, end) = when else return [when]
   is_plain = [(start.writer, end.writer), (start.reader, end.reader)].all(((first, last)) => {
