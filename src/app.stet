@@ -24,6 +24,8 @@ pub type App {
   is_discarded: Bool = false,
 }
   claim @reading.value == letter.read(@read_text, @table)
+  claim every method except [save] { @saved == old @saved }
+  claim every method except [discard] { @is_discarded == old @is_discarded }
 
 spec fn text_in(editor: tui.Editor) -> [u8] { editor.before_cursor + editor.after_cursor }
 
@@ -209,9 +211,22 @@ fn App.meanings_outside(self, start: Size, end: Size) -> List<List<When>> {
 
 pub fn App.cursor(self) -> Size { @editor.before_cursor.size }
 
-pub fn App.has_unsaved_work(self) -> Bool { not @is_discarded and @editor.text() != @saved }
+pub fn App.has_unsaved_work(self) -> Bool {
+  claim result == (text_in(@editor) != @saved and not @is_discarded)
+
+  not @is_discarded and @editor.text() != @saved
+}
 
 pub fn App.save(edit self) {
+  // The letter counts as saved only once all of it is in its file.
+  claim before io.save(path, contents, is_durable) {
+    path == old @path and contents == text_in(old @editor) and is_durable
+  }
+
+  claim if succeeds { io.save returned _ and @saved == text_in(@editor) }
+  claim if fails { @saved == old @saved }
+  claim identical(self, App { ..old self, saved: @saved })
+
   text = @editor.text()
   io.save(@path, text)
   @saved = text

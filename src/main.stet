@@ -13,6 +13,10 @@ import ./letter
 import ./places { Place, Table }
 import ./view
 
+// Only a save writes a file, and only the question about quitting can discard the writer's work.
+claim never uses files except [files.read, App.save]
+claim never uses App.discard except [view.quit_dialog]
+
 // Edits a letter, and shows what its dates and times mean to its reader.
 data Options {
   file: cli.File,
@@ -86,6 +90,11 @@ fn run_on_screen(edit app: App) -> ui.Ending {
 
 // A signal or a closed terminal leaves no way to ask, so the writer's work is kept.
 fn keep_unsaved_work(edit app: App) {
+  claim if (old app).has_unsaved_work() {
+    App.save returned _
+      or (fails and any Console.print(text) returned _ { text == (old app).editor.text() })
+  }
+
   if not app.has_unsaved_work() { return }
   app.save() catch e {
     Console.print(app.editor.text())
@@ -94,6 +103,9 @@ fn keep_unsaved_work(edit app: App) {
 }
 
 fn run(options: Options) -> ui.Ending {
+  claim after run_on_screen(_) returned _ { keep_unsaved_work called }
+  claim after run_on_screen(_) failed { keep_unsaved_work called }
+
   var app = open_letter(options)
   ending = run_on_screen(edit app) catch e {
     keep_unsaved_work(edit app)

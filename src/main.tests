@@ -107,3 +107,57 @@ test "a table with a mistake is refused" {
   Env.arguments = ["letter.txt", "--table", "table.txt"]
   expect main() == 1 and Log.lines.any(line => line.contains("line 3 of the table"))
 }
+
+test "a closed terminal saves what was typed" {
+  run_as_written()
+  Stdin.stays_open = false
+  Stdin.after(1s, "Hi")
+  _ = main()
+  expect Fs.files["letter.txt"] == "{header}Hi"
+}
+
+// The S and the D are text, unless they answer the question about quitting.
+table Key   | bytes: Str {
+  s         | "s"
+  d         | "d"
+  erase     | "\x7f"
+  save      | "\x13"
+  quit      | "\x11"
+  control_c | "\x03"
+}
+
+type Keys = List<Key> where it.size <= 12
+
+// Returns what the file should hold after these keys and then a signal.
+fn kept_after(keys: [Key]) -> Text {
+  var typed = copy header, saved = copy header, is_asking = false
+  for key in keys {
+    match (key, is_asking) {
+      (:s, true) => return typed
+      (:d, true) => return saved
+      (:control_c, true) => is_asking = false
+      (_, true) => {}
+      (:s | :d, false) => typed.add(key.bytes)
+      (:erase, false) => _ = typed.pop()
+      (:save, false) => saved = typed
+      (:quit | :control_c, false) if typed == saved => return saved
+      (:quit | :control_c, false) => is_asking = true
+    }
+  }
+
+  typed
+}
+
+test "whatever the keys, what was typed is kept unless it's discarded" (
+  keys: Keys,
+  is_one_burst: Bool,
+) {
+  run_as_written()
+  for index, key in keys {
+    Stdin.after(if is_one_burst { 1s } else { 1s * (index + 1) }, key.bytes)
+  }
+
+  Signals.after(1m, :term)
+  _ = main()
+  expect Fs.files["letter.txt"] == kept_after(keys)
+}

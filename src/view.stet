@@ -57,6 +57,8 @@ fn phrase_styles(app: App) -> List<tui.StyledRange> {
 
 // Returns false if the event isn't one of the program's commands.
 fn run_command(edit app: App, event: tui.Event) -> Bool {
+  claim if (old app).has_unsaved_work() { ui.quit never called }
+
   match event {
     :key(:tab, mods) => app.go_to_next(mods.has_shift)
     :key(:char('r'), :ctrl) => app.rewrite()
@@ -117,6 +119,12 @@ fn choice_dialog(edit app: App, selected: Size) {
 }
 
 fn quit_dialog(edit app: App) {
+  claim before App.discard(_) {
+    last ui.is_pressed(key, _, _) returned true and key == :char('d')
+  }
+
+  claim before ui.quit() { App.save returned _ or App.discard called }
+
   ui.dialog("quit", "Save the letter before quitting?", () => {
     if ui.is_pressed(:char('s'), help: "save") {
       app.mode = :typing
