@@ -35,7 +35,7 @@ fn title(mentions: [Mention]) -> Text {
 
 // Draws the current phrase's card, and as many whole ones around it as fit.
 fn draw_cards(edit frame: Frame, mentions: [Mention], current: Size, parties: Parties) {
-  var rows = cards.rows_of(cards.card(mentions[current], parties, true), frame.columns)
+  var rows = current_rows(mentions[current], parties, frame.columns, frame.rows)
   for other in reverse 0..current {
     card = cards.rows_of(cards.card(mentions[other], parties, false), frame.columns)
     if rows.size + 1 + card.size > frame.rows { break }
@@ -48,10 +48,33 @@ fn draw_cards(edit frame: Frame, mentions: [Mention], current: Size, parties: Pa
     rows.append([List<Run>()] + card)
   }
 
-  if rows.size > frame.rows and frame.rows > 0 {
-    rows.truncate(frame.rows - 1)
-    rows.push([Run { text: "… Ctrl-R lists every meaning.", style: Style { color: :cyan } }])
+  for at, row in rows { frame.put_row(0, at, row) }
+}
+
+// Returns the current phrase's card, which is cut short if it doesn't fit.
+fn current_rows(
+  mention: Mention,
+  parties: Parties,
+  columns: Size,
+  height: Size,
+) -> List<List<Run>> {
+  lines = cards.card(mention, parties, true)
+  var rows = cards.rows_of(lines, columns)
+  if rows.size <= height or height == 0 { return rows }
+
+  // Ctrl-R doesn't list a meaning that's the only one, so its warnings go above its times.
+  if mention.outcome is :meanings([only]) {
+    first_warning = lines.size - only.warnings.size
+    rows = cards.rows_of(lines[..1] + lines[first_warning..] + lines[1..first_warning], columns)
   }
 
-  for at, row in rows { frame.put_row(0, at, row) }
+  text = if mention.meanings().size > 1 {
+    "… Ctrl-R lists every meaning."
+  } else {
+    "… Enlarge the window to see the rest."
+  }
+
+  rows.truncate(height - 1)
+  rows.push([Run { text, style: Style { color: :cyan } }])
+  rows
 }

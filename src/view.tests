@@ -1,5 +1,6 @@
 // A Session runs the view with no terminal.
 import system { FakeDisk }
+import ./letter
 import ./places
 
 with Fs, Disk = FakeDisk.new()
@@ -134,4 +135,42 @@ test "no keys on any size of screen make it panic" (keys: List<u8>, columns: u8,
 test "a rewrite leaves every other byte as it was" {
   (before, after) = each(("a\r\n\t", "\r\nb\r\n"), ("שלום ", "\u{200d}\x07 日本"))
   expect after_keys("{before}tomorrow{after}", rewrite).0 == "{before}Friday 8 January 2027{after}"
+}
+
+test "a card that doesn't fit still shows the warnings of its one meaning" {
+  (_, screen) = after_keys("January 9-10 your time", "", (80, 20))
+  for warning in ["Saturday is the weekend in Tel Aviv.", "Sunday is the weekend in Denver."] {
+    expect screen.contains(warning)
+  }
+
+  // Ctrl-R would rewrite it.
+  expect screen.contains("Enlarge the window") and not screen.contains("Ctrl-R lists")
+}
+
+// Whether the screen has the text of each line, in order, however it's wrapped.
+fn has_lines(screen: Str, lines: [cards.Line]) -> Bool {
+  shown = without_layout(screen)
+  var rest = shown[..]
+  for line in lines {
+    rest = rest.cut_text(without_layout(line.runs[0].text)).1 else return false
+  }
+
+  true
+}
+
+fn without_layout(text: Str) -> Text { text.replace("│", " ").words().list().join(" ") }
+
+test "with room, every line of a card is on the screen, and in the dialog" {
+  body = each("Tuesday 13 January", "14 March", "31 October 2027", "9 January", "3/4")
+    + each("", " at 2:30", " from 1:30 am to 3 am")
+    + each("", " EST")
+  :read(envelope, [mention]) = letter.read(header + body, places.built_in()) else panic("not one")
+  expect has_lines(after_keys(body, "", (80, 100)).1, cards.card(mention, envelope.parties, true))
+  if mention.meanings().size == 1 { return }
+
+  // In a narrow window, the dialog hides the card.
+  (_, screen) = after_keys(body, rewrite, (78, 60))
+  dialog = screen.cut_text("Which do you mean?").1 else panic("no dialog")
+  lines = mention.meanings().flat_map(meaning => cards.meaning_lines(meaning, "", envelope.parties))
+  expect has_lines(dialog.cut_text("Esc goes back").0, lines)
 }
