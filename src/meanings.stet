@@ -509,6 +509,10 @@ spec fn span_gives(
   }
 }
 
+spec fn is_worked_out(day: DayMeaning, span: Span, clocks: [Clock], parties: Parties) -> Bool {
+  every clock in clocks { on_clock(day, span, clock, parties) succeeds }
+}
+
 // Returns a meaning for every combination of a day, a time and a clock.
 fn timed(phrase: Phrase, days: [DayMeaning], clocks: [Clock], parties: Parties) -> List<Meaning> {
   claim if succeeds { are_sound(result, parties) }
@@ -525,9 +529,7 @@ fn timed(phrase: Phrase, days: [DayMeaning], clocks: [Clock], parties: Parties) 
   // No combination is passed over because it can't be worked out.
   claim if succeeds and phrase.time is some(time) {
     every day in days {
-      every span in time.spans(phrase.part) {
-        every clock in clocks { on_clock(day, span, clock, parties) succeeds }
-      }
+      every span in time.spans(phrase.part) { is_worked_out(day, span, clocks, parties) }
     }
   }
 
@@ -544,6 +546,10 @@ fn timed(phrase: Phrase, days: [DayMeaning], clocks: [Clock], parties: Parties) 
       shows(meanings, fact) == any_gives(days[..i], spans, clocks, parties, fact)
     }
 
+    invariant every done in days[..i] {
+      every span in spans { is_worked_out(done, span, clocks, parties) }
+    }
+
     spec before_day = meanings
     for j, span in spans {
       invariant every fact: Fact {
@@ -551,8 +557,11 @@ fn timed(phrase: Phrase, days: [DayMeaning], clocks: [Clock], parties: Parties) 
           == (shows(before_day, fact) or day_gives(day, spans[..j], clocks, parties, fact))
       }
 
+      invariant every done in spans[..j] { is_worked_out(day, done, clocks, parties) }
+
       spec before_span = meanings
       for k, clock in clocks {
+        invariant is_worked_out(day, span, clocks[..k], parties)
         invariant every fact: Fact {
           shows(meanings, fact)
             == (shows(before_span, fact) or span_gives(day, span, clocks[..k], parties, fact))
@@ -638,6 +647,18 @@ spec fn is_span_covered(day: DayMeaning, span: Span, clock: Clock, parties: Part
     and is_time_covered(day.day * 1440 + (span.end else span.start), clock, parties)
 }
 
+// Whether the stretch between these instants is among the meanings, unless it would run backward.
+spec fn has_stretch(
+  meanings: [Meaning],
+  day: DayMeaning,
+  start: Fix,
+  end: Fix,
+  parties: Parties,
+) -> Bool {
+  end.instant <= start.instant
+    or any meaning in meanings { is_meaning_at(meaning, day, start, end, parties) }
+}
+
 // Returns a meaning for each instant that the time may be, or for each pair that may be a stretch.
 fn on_clock(day: DayMeaning, span: Span, clock: Clock, parties: Parties) -> List<Meaning> {
   claim if is_span_covered(day, span, clock, parties) { succeeds }
@@ -651,20 +672,21 @@ fn on_clock(day: DayMeaning, span: Span, clock: Clock, parties: Parties) -> List
   claim if succeeds and span.end is some(end_minute) {
     starts = clock.fixes(day.day * 1440 + span.start)
     ends = clock.fixes(day.day * 1440 + end_minute)
-    (every i, start in starts {
+    every i, start in starts {
       every j, end in ends {
-        if start.instant < end.instant and (i == j or starts.size != ends.size) {
-          any meaning in result { is_meaning_at(meaning, day, start, end, parties) }
+        if i == j or starts.size != ends.size { has_stretch(result, day, start, end, parties) }
+      }
+    }
+  }
+
+  claim if succeeds and span.end is some(end_minute) {
+    every meaning in result {
+      any start in clock.fixes(day.day * 1440 + span.start) {
+        any end in clock.fixes(day.day * 1440 + end_minute) {
+          start.instant < end.instant and is_meaning_at(meaning, day, start, end, parties)
         }
       }
-    })
-      and every meaning in result {
-        any start in starts {
-          any end in ends {
-            start.instant < end.instant and is_meaning_at(meaning, day, start, end, parties)
-          }
-        }
-      }
+    }
   }
 
   midnight = day.day * minutes_per_day
@@ -676,7 +698,23 @@ fn on_clock(day: DayMeaning, span: Span, clock: Clock, parties: Parties) -> List
   ends = clock.fixes(midnight + end_minute)
   var meanings = List<Meaning>()
   for i, start in starts {
+    invariant every done in 0..i {
+      every j, end in ends {
+        if done == j or starts.size != ends.size {
+          has_stretch(meanings, day, starts[done], end, parties)
+        }
+      }
+    }
+
+    spec earlier = meanings
     for j, end in ends {
+      invariant earlier.is_prefix_of(meanings)
+      invariant every done in 0..j {
+        if i == done or starts.size != ends.size {
+          has_stretch(meanings, day, start, ends[done], parties)
+        }
+      }
+
       if start.instant < end.instant and (i == j or starts.size != ends.size) {
         meanings.push(meaning_at(day, clock, start, end, parties))
       }
