@@ -79,6 +79,22 @@ pub fn of(found: Found, envelope: Envelope) -> List<Meaning> {
     }
   }
 
+  // It's refused only if one of those parts is.
+  claim if fails and found.phrase.day?.base is some(:range(range)) {
+    of_range(range, found, envelope) fails _
+  }
+
+  claim if fails
+      and found.phrase.day?.base is not some(:range(_))
+      and days_of(found.days, envelope) returns days {
+    if found.phrase.time is not none {
+      of_time(found.phrase, found.echo, found, days, envelope) fails _
+    } else {
+      of_days(found.phrase, days, envelope.parties) fails _
+        or of_shared_times(found, days, envelope) fails _
+    }
+  }
+
   if found.phrase.day?.base is some(:range(range)) { return of_range(range, found, envelope) }
 
   days = days_of(found.days, envelope) catch problem {
@@ -165,6 +181,10 @@ fn of_time(
       // Only a time in brackets can add anything else.
       if echo is none { shows(result, fact) == is_due } else { not is_due or shows(result, fact) }
     }
+  }
+
+  claim if fails and echo is none and clocks_of(phrase, found, envelope.parties) returns clocks {
+    timed(phrase, days, clocks, envelope.parties) fails _
   }
 
   var meanings = timed(phrase, days, clocks_of(phrase, found, envelope.parties), envelope.parties)

@@ -60,11 +60,18 @@ pub fn timed(
   claim if succeeds { are_sound(result, parties) }
   claim if succeeds { result.size > 0 and are_distinct(result) }
 
+  // It's refused only near the ends of a table, or if it has no meaning at all.
   claim if fails :not_covered and phrase.time is some(time) {
     any day in days {
       any span in time.spans(phrase.part) {
         any clock in clocks { not is_span_covered(day, span, clock, parties) }
       }
+    }
+  }
+
+  claim if fails and not fails :not_covered and phrase.time is some(time) {
+    every fact: Fact {
+      not any_gives(days, time.spans(phrase.part), clocks, parties, fact)
     }
   }
 
