@@ -147,11 +147,7 @@ fn of_shared_times(found: Found, days: [DayMeaning], envelope: Envelope) -> List
   }
 
   var meanings = List<Meaning>()
-  for at, shared in found.shared_times {
-    invariant every fact: Fact {
-      shows(meanings, fact) == list_gives(found.shared_times[..at], found, days, envelope, fact)
-    }
-
+  for shared in found.shared_times {
     written = of_time(shared.phrase, shared.echo, found, days, envelope)
     add_all(edit meanings, with_link(written, shared_link_of(shared.phrase)))
   }

@@ -18,13 +18,7 @@ pub fn add_all(edit meanings: List<Meaning>, others: [Meaning]) {
 
   claim if are_distinct(old meanings) { are_distinct(meanings) }
 
-  for at, meaning in others {
-    invariant every fact: Fact {
-      shows(meanings, fact) == (shows(old meanings, fact) or shows(others[..at], fact))
-    }
-
-    add(edit meanings, meaning)
-  }
+  for meaning in others { add(edit meanings, meaning) }
 }
 
 // Adds a meaning, or just its warnings if there's already one for that time.
@@ -54,11 +48,7 @@ fn merge(edit warnings: List<Warning>, others: [Warning]) {
     tells(warnings, each) == (tells(old warnings, each) or tells(others, each))
   }
 
-  for at, warning in others {
-    invariant every each: Warning {
-      tells(warnings, each) == (tells(old warnings, each) or tells(others[..at], each))
-    }
-
+  for warning in others {
     // One place that's out of season is enough to explain it.
     is_told = warning is :out_of_season(..) and warnings.any(told => told is :out_of_season(..))
     if not is_told { warnings.push_unique(warning) }
@@ -88,18 +78,5 @@ pub fn warn_all(edit meanings: List<Meaning>, warnings: [Warning]) {
     shows(meanings, fact) == (shows(old meanings, fact) or shows_with(old meanings, warnings, fact))
   }
 
-  for at, edit meaning in meanings {
-    invariant meanings.size == (old meanings).size
-    invariant every i in at..meanings.size { meanings[i] == (old meanings)[i] }
-    invariant every i in 0..at {
-      meanings[i].when == (old meanings)[i].when
-        and meanings[i].shared_link == (old meanings)[i].shared_link
-        and every each: Warning {
-          tells(meanings[i].warnings, each)
-            == (tells((old meanings)[i].warnings, each) or tells(warnings, each))
-        }
-    }
-
-    merge(edit meaning.warnings, warnings)
-  }
+  for edit meaning in meanings { merge(edit meaning.warnings, warnings) }
 }

@@ -95,6 +95,7 @@ pub fn timed(
       shows(meanings, fact) == any_gives(days[..i], spans, clocks, parties, fact)
     }
 
+    // Every combination so far was worked out, since the first that isn't ends the call.
     invariant every done in days[..i] {
       every span in spans { is_worked_out(done, span, clocks, parties) }
     }
@@ -110,6 +111,7 @@ pub fn timed(
 
       spec before_span = meanings
       for k, clock in clocks {
+        // So was each clock so far, for this day and time.
         invariant is_worked_out(day, span, clocks[..k], parties)
         invariant every fact: Fact {
           shows(meanings, fact)

@@ -140,11 +140,7 @@ pub fn Timeline.dates_during(self, start: Int, end: Int) -> List<Int> {
   claim every day: Int { result.has(day) == @has_date(day, start, end) }
 
   var dates = List<Int>()
-  for at, period in @periods {
-    invariant every day: Int {
-      dates.has(day) == any i in 0..at { @periods[i].has_date(day, start, end) }
-    }
-
+  for period in @periods {
     (from, to) = (max(start, period.start), min(end, period.end))
     if from >= to { continue }
     (first, last) = (day_at(from + period.offset), day_at(to - 1 + period.offset))
