@@ -62,6 +62,10 @@
   following day" are flagged, and not guessed.
 - A day with no time and no clock is shown as the hours that the writer's day spans for the reader. Any
   day is warned of if its date is a weekend for either, and is rewritten as one date.
+- A day begins when its clock first shows its date, even by a jump over midnight, and lasts until the
+  next one begins.
+- A stretch is on a weekend if any minute of it is. The minute at which it ends isn't part of it.
+- A card that doesn't fit is cut short. If it has one meaning, its warnings then go above its times.
 - A day on an abbreviation is rewritten with the name of a place that uses it, ours if one does, or
   with an offset if it's out of season.
 - Both ends of a range are in one year, and it's offered for each year that either end would be. A
