@@ -77,6 +77,13 @@ pub fn App.rewrite(edit self) {
     identical(@editor, old @editor) and @mode == old @mode
   }
 
+  // Otherwise it's only changed as that meaning's plan allows.
+  claim identical(@editor, old @editor)
+    or ((old self).current_mention() is some(mention)
+      and mention.outcome is :meanings([only])
+      and (old self).plan_rewrite(only) is :allowed(draft)
+      and text_in(@editor) == draft.text)
+
   mention = @current_mention() else {
     @notice = "There's no phrase to rewrite."
     return
