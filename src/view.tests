@@ -174,3 +174,9 @@ test "with room, every line of a card is on the screen, and in the dialog" {
   lines = mention.meanings().flat_map(meaning => cards.meaning_lines(meaning, "", envelope.parties))
   expect has_lines(dialog.cut_text("Esc goes back").0, lines)
 }
+
+test "typing 12 in the dialog chooses the twelfth meaning" {
+  expect after_keys("2/3 at 4 IST", "{rewrite}12").0
+    == "Wednesday 3 February 2027 at 4:00 pm Tel Aviv time "
+      + "(Wednesday 3 February 2027 at 7:00 am Denver time)"
+}
