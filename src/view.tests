@@ -1,5 +1,6 @@
 // A Session runs the view with no terminal.
 import system { FakeDisk }
+import ./editing
 import ./letter
 import ./places
 
@@ -179,4 +180,20 @@ test "typing 12 in the dialog chooses the twelfth meaning" {
   expect after_keys("2/3 at 4 IST", "{rewrite}12").0
     == "Wednesday 3 February 2027 at 4:00 pm Tel Aviv time "
       + "(Wednesday 3 February 2027 at 7:00 am Denver time)"
+}
+
+test "the number beside any meaning chooses that one, and none of it is typed into the letter" (
+  drawn: (u8, u8, u8),
+  choice: u8,
+) {
+  body = editing.pick(["3/4", "Monday 3/4", "1/2"], drawn.0)
+    + editing.pick(["", " at 4", " at 12"], drawn.1)
+    + editing.pick(["", " local time", " IST"], drawn.2)
+  index = choice % editing.meanings_in(body).size
+  keys = "{rewrite}{index + 1}"
+
+  // A number that begins a longer one needs Enter.
+  is_open = (index + 1) * 10 <= editing.meanings_in(body).size
+  expect after_keys(body, keys + if is_open { "\r" } else { "" }).0
+    == editing.rewritten(body, choice: index)
 }
