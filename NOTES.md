@@ -65,6 +65,8 @@
 - A day begins when its clock first shows its date, even by a jump over midnight, and lasts until the
   next one begins.
 - A stretch is on a weekend if any minute of it is. The minute at which it ends isn't part of it.
+- In the dialog, a number chooses its meaning at once, unless it begins a longer one. So among 12
+  meanings, 1 waits for another digit or for Enter.
 - A card that doesn't fit is cut short. If it has one meaning, its warnings then go above its times.
 - A day on an abbreviation is rewritten with the name of a place that uses it, ours if one does, or
   with an offset if it's out of season.

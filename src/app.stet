@@ -9,8 +9,8 @@ import ./places { Table }
 import ./rewriting
 import ./cards
 
-// What the editor is waiting for.
-pub type Mode = typing | choosing(selected: Size) | confirming_quit
+// What the editor is waiting for. `typed` is the start of a meaning's number, or 0.
+pub type Mode = typing | choosing(selected: Size, typed: Size) | confirming_quit
 
 pub type App {
   pub editor: tui.Editor,
@@ -94,7 +94,7 @@ pub fn App.rewrite(edit self) {
     :trouble(trouble) => @notice = "Not rewritten. {cards.trouble_text(trouble)}"
     _ if dependent is some(day) => @notice = cards.stranded_text(@mentions()[day])
     :meanings([only]) => @rewrite_as(only)
-    :meanings(_) => @mode = :choosing(0)
+    :meanings(_) => @mode = :choosing(0, 0)
   }
 }
 

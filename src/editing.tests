@@ -35,7 +35,7 @@ pub fn press_rewrite(edit app: App, phrase: Size, choice: Size?) {
   mention = copy app.mentions()[phrase]
   app.editor.set_cursor(mention.start)
   app.rewrite()
-  if app.mode is :choosing(_) and choice is some(index) and mention.outcome is :meanings(all) {
+  if app.mode is :choosing(..) and choice is some(index) and mention.outcome is :meanings(all) {
     app.rewrite_as(all[index])
   }
 }

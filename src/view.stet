@@ -30,7 +30,7 @@ pub fn show(edit app: App) {
   status_line(app)
   match app.mode {
     :typing => {}
-    :choosing(selected) => choice_dialog(edit app, selected)
+    :choosing(selected, typed) => choice_dialog(edit app, selected, typed)
     :confirming_quit => quit_dialog(edit app)
   }
 }
@@ -87,7 +87,7 @@ fn status_line(app: App) {
   ui.text(app.notice, style: Style { bold: true })
 }
 
-fn choice_dialog(edit app: App, selected: Size) {
+fn choice_dialog(edit app: App, selected: Size, typed: Size) {
   :read(envelope, _) = app.reading.value else panic("the letter is unread")
   mention = copy (app.current_mention() else panic("there's no phrase"))
   :meanings(all) = mention.outcome else panic("the phrase has no meanings")
@@ -103,14 +103,23 @@ fn choice_dialog(edit app: App, selected: Size) {
       for row in choices[index] { ui.styled_text(row) }
     })
 
-    if highlighted != selected { app.mode = :choosing(highlighted) }
-    for index, digit in "123456789".char_list().first_items(all.size) {
-      if ui.is_pressed(:char(digit)) { chosen = index }
+    if highlighted != selected { app.mode = :choosing(highlighted, 0) }
+    for value, digit in "0123456789".char_list() {
+      if not ui.is_pressed(:char(digit)) { continue }
+      number = typed * 10 + value
+      if not 1 <= number <= all.size {
+        app.mode = :choosing(highlighted, 0)
+      } else if number * 10 <= all.size {
+        // A longer number may be meant, so this waits for another digit or for Enter.
+        app.mode = :choosing(number - 1, number)
+      } else {
+        chosen = number - 1
+      }
     }
 
     if ui.is_pressed(:enter) { chosen = highlighted }
     if is_going_back() { app.mode = :typing }
-    ui.label("Press its number, or use the arrows and Enter. Esc goes back.", style: Style {
+    ui.label("Type its number, or use the arrows and Enter. Esc goes back.", style: Style {
       dim: true,
     })
   })

@@ -197,3 +197,9 @@ test "the number beside any meaning chooses that one, and none of it is typed in
   expect after_keys(body, keys + if is_open { "\r" } else { "" }).0
     == editing.rewritten(body, choice: index)
 }
+
+test "a number that no meaning has chooses nothing, and the next one starts afresh" {
+  body = "2/3 at 4 IST"
+  expect after_keys(body, rewrite + each("0", "1", "19")).0 == body
+  expect after_keys(body, rewrite + each("192", "1{down}2")).0 == editing.rewritten(body, choice: 1)
+}
