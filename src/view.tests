@@ -203,3 +203,8 @@ test "a number that no meaning has chooses nothing, and the next one starts afre
   expect after_keys(body, rewrite + each("0", "1", "19")).0 == body
   expect after_keys(body, rewrite + each("192", "1{down}2")).0 == editing.rewritten(body, choice: 1)
 }
+
+test "a cut card doesn't offer Ctrl-R while another day has to be settled first" {
+  (_, screen) = after_keys("January 9 or 10 at 4", "\t")
+  expect screen.contains("> January 9") and screen.contains("Enlarge the window")
+}
