@@ -208,3 +208,13 @@ test "a cut card doesn't offer Ctrl-R while another day has to be settled first"
   (_, screen) = after_keys("January 9 or 10 at 4", "\t")
   expect screen.contains("> January 9") and screen.contains("Enlarge the window")
 }
+
+test "a cut card says that Ctrl-R lists its meanings exactly when it does" {
+  body = each("January 9", "3/4", "January 9 or 10", "9 or 10 January", "January 9 through 14")
+    + each("", " at 4", " at 4 pm")
+  keys = "\t".repeat(each(1, 2))
+  (_, screen) = after_keys(body, keys, (80, 9))
+  if not screen.contains("… ") { return }
+  expect screen.contains("Ctrl-R lists")
+    == after_keys(body, keys + rewrite, (80, 9)).1.contains("Which do you mean?")
+}
