@@ -64,8 +64,17 @@ pub fn App.go_to_next(edit self, is_back: Bool) {
 
 pub fn App.current_mention(self) -> read Mention? { @mentions().get(try @current()) }
 
+// Whether `rewrite` would list the current phrase's meanings, and ask which is meant.
+pub fn App.would_ask(self) -> Bool {
+  @current_mention() is some(mention)
+    and mention.meanings().size > 1
+    and not @mentions().any(other => other.only_through == mention.start)
+}
+
 // Writes the current phrase in full if it has one meaning, and asks which if it has more.
 pub fn App.rewrite(edit self) {
+  claim if (old self).would_ask() { @mode is :choosing(..) }
+
   // The letter is left alone unless there's exactly one meaning.
   claim if not (old @current_mention() is some(mention) and mention.outcome is :meanings([_])) {
     identical(@editor, old @editor)

@@ -16,8 +16,8 @@ pub fn show(app: App) {
         ui.text("The table has {app.table.place_names()}.", style: Style { dim: true })
       }
       (:read(_, _), none) => ui.text(hint, style: Style { dim: true })
-      (:read(envelope, mentions), some(current)) => {
-        ui.canvas((edit frame) => draw_cards(edit frame, mentions, current, envelope.parties))
+      (:read(envelope, _), some(current)) => {
+        ui.canvas((edit frame) => draw_cards(edit frame, app, current, envelope.parties))
       }
     }
   })
@@ -34,8 +34,9 @@ fn title(mentions: [Mention]) -> Text {
 }
 
 // Draws the current phrase's card, and as many whole ones around it as fit.
-fn draw_cards(edit frame: Frame, mentions: [Mention], current: Size, parties: Parties) {
-  var rows = current_rows(mentions[current], parties, frame.columns, frame.rows)
+fn draw_cards(edit frame: Frame, app: App, current: Size, parties: Parties) {
+  mentions = app.mentions()
+  var rows = current_rows(mentions[current], app.would_ask(), parties, frame.columns, frame.rows)
   for other in reverse 0..current {
     card = cards.rows_of(cards.card(mentions[other], parties, false), frame.columns)
     if rows.size + 1 + card.size > frame.rows { break }
@@ -54,6 +55,7 @@ fn draw_cards(edit frame: Frame, mentions: [Mention], current: Size, parties: Pa
 // Returns the current phrase's card, which is cut short if it doesn't fit.
 fn current_rows(
   mention: Mention,
+  would_ask: Bool,
   parties: Parties,
   columns: Size,
   height: Size,
@@ -68,7 +70,7 @@ fn current_rows(
     rows = cards.rows_of(lines[..1] + lines[first_warning..] + lines[1..first_warning], columns)
   }
 
-  text = if mention.meanings().size > 1 {
+  text = if would_ask {
     "… Ctrl-R lists every meaning."
   } else {
     "… Enlarge the window to see the rest."
