@@ -179,6 +179,11 @@ fn of_time(
     }
   }
 
+  // No meaning passes for having a day, unless the brackets give it one.
+  claim if succeeds and found.is_day_guessed and echo?.day is none {
+    every meaning in result { meaning.warnings.has(:day_guessed) }
+  }
+
   claim if fails and echo is none and clocks_of(phrase, found, envelope.parties) returns clocks {
     timed(phrase, days, clocks, envelope.parties) fails _
   }
