@@ -57,7 +57,7 @@
 - "All times are local" and "all times are yours" offer the reader's clock.
 - A skipped time is offered by the offsets before and after the change.
 - A time in brackets with its own clock, right after a phrase, is checked against it, and is replaced
-  with it by a rewrite.
+  with it by a rewrite. Where they agree, the phrase has the warnings of both.
 - If any meaning of a phrase can't be worked out, none is shown. Phrases such as "every Tuesday" and "the
   following day" are flagged, and not guessed.
 - A day with no time and no clock is shown as the hours that the writer's day spans for the reader. Any

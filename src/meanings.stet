@@ -192,6 +192,7 @@ fn of_time(
   warn_all(edit meanings, doubts_about(phrase, found))
   if echo is some(said_again) {
     check_echo(edit meanings, said_again, days, found.sentence, envelope)
+    if found.is_day_guessed and said_again.day is none { warn_all(edit meanings, [:day_guessed]) }
   }
 
   meanings
@@ -301,8 +302,9 @@ pub fn warn_of_oddity(edit warnings: List<Warning>, oddity: Oddity?) {
   }
 }
 
-// Warns of each meaning that the time in brackets disagrees with. If it disagrees with them all, it
-// may be the one that's right, so its own meanings are offered too.
+// Warns of each meaning that the time in brackets disagrees with, and gives the rest its warnings.
+// If it disagrees with them all, it may be the one that's right, so its own meanings are offered
+// too.
 fn check_echo(
   edit meanings: List<Meaning>,
   echo: Phrase,
@@ -316,18 +318,21 @@ fn check_echo(
   }
 
   some(:known(clocks) | :doubtful(clocks)) = echo.clock else panic("an echo has a known clock")
-  var echo_days = days.map(day => day), other_days = List<DayMeaning>()
+  var echo_days = days.map(day => day), near_days = List<DayMeaning>()
   if echo.day is some(day) {
     echo_days = days_of([DayInSentence { day, sentence }], envelope) catch _ { fail Trouble.vague }
     warn_all(edit meanings, contradictions_in(echo_days))
+    near_days = echo_days
   } else {
     // With no day of its own, it may be on the other side of midnight.
-    other_days = days
-      .flat_map(each => [each.day - 1, each.day + 1].filter_map(day => Day.of(day)))
+    near_days = days
+      .flat_map(each => [each.day - 1, each.day, each.day + 1].filter_map(day => Day.of(day)))
       .map(day => DayMeaning { day })
   }
 
-  agreeing = timed(echo, echo_days + other_days, clocks, envelope.parties)
+  readings = timed(echo, near_days, clocks, envelope.parties)
+  agreeing = readings.filter(reading => meanings.any(meaning => meaning.is_same_as(reading)))
+  add_all(edit meanings, agreeing)
   warn_of_differences(edit meanings, agreeing)
   if meanings.all(meaning => meaning.warnings.has(:echo_differs)) {
     add_all(edit meanings, timed(echo, echo_days, clocks, envelope.parties))

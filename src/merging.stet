@@ -78,5 +78,9 @@ pub fn warn_all(edit meanings: List<Meaning>, warnings: [Warning]) {
     shows(meanings, fact) == (shows(old meanings, fact) or shows_with(old meanings, warnings, fact))
   }
 
+  claim every meaning in meanings {
+    every warning in warnings { tells(meaning.warnings, warning) }
+  }
+
   for edit meaning in meanings { merge(edit meaning.warnings, warnings) }
 }
