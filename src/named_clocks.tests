@@ -1,5 +1,6 @@
 // The words after a time that may say whose clock it's on.
-import ./editing { shown }
+import ./editing { meanings_in, open, pick, shown }
+import ./samples
 
 test "an offset is read whole, and the end of a stretch isn't one" {
   (written, plainly) = each(
@@ -14,4 +15,64 @@ test "an offset is read whole, and the end of a stretch isn't one" {
 
 test "an offset that can't be read is flagged" {
   expect shown("Tuesday at 4 pm UTC+5.5") == ["UTC+5.5 isn't in the table."]
+}
+
+// Returns the instant of each meaning of the first phrase. There are none if it's flagged.
+fn instants_in(body: Str) -> List<Int> {
+  open(body).mentions()[0].meanings().map(meaning => match meaning.when {
+    :at(at) | :stretch(at, _) => at.instant
+    else => panic("{body} has no time")
+  })
+}
+
+// S is the sign, H and M are the hours and minutes in two digits, h the hours in as few as they
+// need, and f the fraction of an hour. Each says whether it has to be read, or may be flagged.
+const offset_forms: List<(Str, Bool)> = [
+  ("2027-01-12T16:00SH:M", true),
+  ("2027-01-12T16:00SHM", true),
+  ("2027-01-12T16:00SH", true),
+  ("2027-01-12 16:00:00SH:M", true),
+  ("Tuesday at 16:00 SH:M", true),
+  ("Tuesday at 4 pm SHM", true),
+  ("Tuesday at 4 pm UTCSh:M", true),
+  ("Tuesday at 4 pm (GMT Sh)", true),
+  ("Tuesday at 4 pm UTC S h", false),
+  ("Tuesday at 4 pm GMTShM", false),
+  ("Tuesday at 4 pm UTCSh.f", false),
+]
+
+test "however an offset is written, a time is on that offset or is flagged" (drawn: u8, size: u8) {
+  (form, is_read) = offset_forms[drawn % offset_forms.size]
+  step = if form.ends_with("M") or form.ends_with("f") { 30 } else { 60 }
+  offset = Int(size) % (26 * 60 / step + 1) * step - 12 * 60
+  (hours, minutes) = (offset.abs() / 60, offset.abs() % 60)
+  (name, rest) = form.cut_last('S')
+  sign = if offset < 0 { "-" } else { "+" }
+  body = name
+    + sign
+    + (rest else "")
+      .replace("H", hours.zero_pad(2))
+      .replace("M", minutes.zero_pad(2))
+      .replace("h", "{hours}")
+      .replace("f", "{minutes / 6}")
+  found = instants_in(body)
+  expect found == [samples.minutes("2027-01-12 16:00") - offset]
+    or (found.is_empty() and not is_read)
+}
+
+test "a later time or another number after a time doesn't move it" (drawn: (u8, u8), hour: u8) {
+  clock = pick([" UTC", " GMT", " EST", ""], drawn.0)
+  later = 2 + hour % 10
+  rest = pick(
+    [
+      "-{later + 12}:00{clock}",
+      "-{later} pm",
+      " - {later}:30 pm{clock}",
+      "-{later + 12}00",
+      " - {later} people",
+      " +{later}303 555 0100",
+    ],
+    drawn.1,
+  )
+  expect instants_in("Tuesday 13:00{clock}{rest}") == instants_in("Tuesday 13:00{clock}")
 }
