@@ -54,6 +54,9 @@
 - Two dates that are written in full with "to" between them take no time from a list.
 - An abbreviation is offered for every place that uses it. Out of season, as EST is in July, it's
   offered both as that offset and as the place's clock.
+- An offset runs from UTC-12 to UTC+14. One that can't be read, as in "UTC+5.5" or "EST+1", is flagged.
+- The dash in "16:00 -07:00" and "16:00:00-07:00" is an offset's sign. "16:00-07:00" is a stretch,
+  and the 16:00 of "14:00 UTC-16:00 UTC" isn't read.
 - "All times are local" and "all times are yours" offer the reader's clock.
 - A skipped time is offered by the offsets before and after the change.
 - A time in brackets with its own clock, right after a phrase, is checked against it, and is replaced

@@ -4,6 +4,7 @@ import ./calendar { minutes_per_day }
 import ./days
 import ./places { Place, Table }
 import ./timeline { Jump, Offset }
+import ./times
 import ./tokens
 import ./words { Words }
 
@@ -71,12 +72,15 @@ pub fn read_after_day(edit words: Words, table: Table, parties: Parties) -> Writ
 // Reads a clock's name, and says whether it can be nothing else, as "Denver time" can and "Denver"
 // can't.
 pub fn read_name(edit words: Words, table: Table, parties: Parties) -> (WrittenClock, Bool)? {
+  start = words.at
   if words.attempt(read_offset) is some(offset) { return (:known([:fixed(offset)]), true) }
   if words.attempt((edit rest) => read_place(edit rest, table)) is some((found, is_sure)) {
+    if is_sure and accept_unread_offset(edit words) { return (unknown_since(words, start), true) }
     return (:known(found), is_sure)
   }
 
   if words.accept("utc gmt") or (words.is_joined() and words.accept("z")) {
+    if accept_unread_offset(edit words) { return (unknown_since(words, start), true) }
     return (:known([:fixed(0)]), true)
   }
 
@@ -85,9 +89,22 @@ pub fn read_name(edit words: Words, table: Table, parties: Parties) -> (WrittenC
   }
 
   // "Tuesday Denver time" is a day and then a clock.
-  start = words.at
-  name = try read_unknown(edit words)
-  if Words.new(words.tokens, start).can_read(days.read) { none } else { (:unknown(name), true) }
+  if not accept_unknown(edit words) or Words.new(words.tokens, start).can_read(days.read) {
+    return none
+  }
+
+  (unknown_since(words, start), true)
+}
+
+// Returns the clock whose name runs from `start` up to here.
+fn unknown_since(words: Words, start: Size) -> WrittenClock {
+  var name = ""
+  for token in words.tokens[start..words.at] {
+    if not name.is_empty() and not token.is_joined { name.add(" ") }
+    name.add(token.written)
+  }
+
+  :unknown(name)
 }
 
 fn read_party(edit words: Words, parties: Parties) -> List<Clock>? {
@@ -144,51 +161,92 @@ fn read_pin(edit words: Words) -> Offset? {
   if is_bracketed and not words.accept(")") { none } else { offset }
 }
 
-// UTC+2, GMT-3:30, +02:00, -0700
+// UTC+2, GMT-3:30, GMT + 2, +02:00, -0700, and the +02 of 16:00+02
 fn read_offset(edit words: Words) -> Offset? {
   is_named = words.accept("utc gmt")
+  is_tight = words.is_joined()
   sign = if words.sees("-") { -1 } else { 1 }
-  if not (words.accept("+ -") and words.is_joined()) { return none }
+  if sees_later_time(words) or not words.accept("+ -") { return none }
+  is_spaced = not words.is_joined()
+  if is_spaced and not (is_named and sign > 0) { return none }
 
   (hours, minutes) = if words.digits(4, 4) is some(both) {
     (both / 100, both % 100)
   } else {
+    may_stand_alone =
+      is_named or (is_tight and words.sees(":", -3) and words.peek()?.text.size == 2)
     whole = try words.digits(1, 2)
     if words.accept_joiner(":") {
       (whole, try words.digits(2, 2))
-    } else if is_named {
+    } else if may_stand_alone {
       (whole, 0)
     } else {
       return none
     }
   }
 
-  if minutes > 59 or words.runs_on() { none } else { Offset.of(sign * (hours * 60 + minutes)) }
+  if words.runs_on() or sees_phone_number(words) or (is_spaced and words.sees_noun()) {
+    return none
+  }
+
+  // No clock is further from UTC, and a bare "+1303" is something else.
+  offset = sign * (hours * 60 + minutes)
+  is_real = minutes <= 59 and -12 * 60 <= offset <= 14 * 60 and (is_named or minutes % 15 == 0)
+  if is_real { Offset.of(offset) } else { none }
 }
 
-// "Lisbon time", "their time" or "HKT". Returns the name.
-fn read_unknown(edit words: Words) -> Text? {
-  first = try words.peek()
-  start = words.at
+// Whether a dash leads to the end of a stretch, as in "2 pm UTC-4 pm" and "10:00 UTC-11:00 UTC".
+fn sees_later_time(words: Words) -> Bool {
+  var end = Words.new(words.tokens, words.at)
+  if not end.accept("-") { return false }
+  if end.digits(4, 4) is some(both) { return both >= 1300 }
+  face = times.read_face(edit end) else return false
+  face.style is :am | :pm | :midnight or face.hour > 12 or end.sees("utc gmt")
+}
+
+// Whether the rest of a number such as +1 303 555 0100 comes next.
+fn sees_phone_number(words: Words) -> Bool {
+  words.sees_kind(:number) and words.peek()?.text.size == 3
+}
+
+// Moves past what's added to a clock's name and isn't an offset that can be read, as in "UTC+5.5",
+// "UTC - 7" and "EST+1". The name by itself would be another clock.
+fn accept_unread_offset(edit words: Words) -> Bool {
+  is_tight = words.is_joined() and words.is_joined(1)
+  if not words.sees("+ -") or not words.sees_kind(:number, 1) { return false }
+  if not is_tight and (words.starts_line() or not words.sees("utc gmt", -1)) { return false }
+
+  var end = Words.new(words.tokens, words.at + 1)
+  is_time = words.sees("-") and times.read_face(edit end) is some(face) and face.style is not :bare
+  if is_time or sees_later_time(words) { return false }
+
+  end.back_to(words.at + 2)
+  while end.accept_joiner(". , :") { end.advance() }
+  if not is_tight and (end.sees_noun() or sees_phone_number(end)) { return false }
+  words.back_to(end.at)
+  true
+}
+
+// Moves past "Lisbon time", "their time" or "HKT". It may stop anywhere if it returns false.
+fn accept_unknown(edit words: Words) -> Bool {
+  first = words.peek() else return false
   if first.is_all_capitals
       and words.sees_noun()
       and not words.sees("first just last might must not out start")
       and 3 <= first.text.size <= 5
       and (first.text.ends_with("t") or first.text == "msk") {
     words.advance()
-    return first.written
+    return true
   }
 
   for _ in 0..4 {
     is_name = words.is_capitalized() or words.sees("his her their standard daylight summer")
-    if not is_name or words.sees("next this that what which the any") { return none }
+    if not is_name or words.sees("next this that what which the any") { return false }
     words.advance()
-    if accept_time(edit words) {
-      return words.tokens[start..words.at].map(token => token.written).join(" ")
-    }
+    if accept_time(edit words) { return true }
   }
 
-  none
+  false
 }
 
 // Why a time has more than one instant.

@@ -41,6 +41,7 @@ pub fn read(edit words: Words, allows_bare: Bool, is_more: fn(Words) -> Bool) ->
       and start.hour is 5 | 10
       and start.minutes == 0
     if rest.sees("-") and rest.starts_line() { return none }  // That's the next item of a list.
+    if sees_offset(rest, start) { return none }
     if not rest.accept(if is_between { "and" } else { "- to until till" }) { return none }
     time = WrittenTime { start, end: try read_face(edit rest), may_be_minutes_to }
     if time.spans(none).is_empty() { return none }
@@ -49,6 +50,18 @@ pub fn read(edit words: Words, allows_bare: Bool, is_more: fn(Words) -> Bool) ->
 
   time = stretch else WrittenTime { start }
   if is_time(time, words, allows_bare, is_more) { time } else { none }
+}
+
+// Whether the dash after `start` is an offset's sign, as in "16:00 -07:00" and "09:00:00-10:00".
+fn sees_offset(words: Words, start: Face) -> Bool {
+  var after = Words.new(words.tokens, words.at)
+  if not (after.accept("-") and after.is_joined()) { return false }
+  hours = after.digits(2, 2) else return false
+  if not after.accept_joiner(":") or after.digits(2, 2) is none { return false }
+  if hours > 12 or after.runs_on() or after.can_read(read_half) { return false }
+
+  has_seconds = words.sees(":", -2) and words.sees(":", -4) and words.is_joined(-3)
+  has_seconds or (not words.is_joined() and start.style is :twenty_four_hour and hours < start.hour)
 }
 
 fn is_time(time: WrittenTime, after: Words, allows_bare: Bool, is_more: fn(Words) -> Bool) -> Bool {
