@@ -76,3 +76,17 @@ test "a later time or another number after a time doesn't move it" (drawn: (u8, 
   )
   expect instants_in("Tuesday 13:00{clock}{rest}") == instants_in("Tuesday 13:00{clock}")
 }
+
+test "a clock that isn't in the table is noticed away from its time" {
+  body = each("Tuesday at 4 pm sharp Lisbon time.", "Lisbon time, Tuesday at 4 pm.")
+  expect meanings_in(body).map(meaning => meaning.warnings) == [[:unknown_place("Lisbon time")]]
+}
+
+test "a longer name isn't taken for the one that it begins with" {
+  expect shown("Tuesday at 4 pm Eastern European Time")
+    == ["Eastern European Time isn't in the table."]
+}
+
+test "the word I isn't a place" {
+  expect shown("Tuesday at 4 pm I'll call.") == shown("Tuesday at 4 pm")
+}
