@@ -90,3 +90,60 @@ test "a longer name isn't taken for the one that it begins with" {
 test "the word I isn't a place" {
   expect shown("Tuesday at 4 pm I'll call.") == shown("Tuesday at 4 pm")
 }
+
+// Where a clock's name may stand in a sentence that has a time.
+const places_for_name: List<Str> = [
+  "Tuesday at 4 pm #.",
+  "Tuesday at 4 pm sharp #.",
+  "Tuesday at 4 pm - #.",
+  "Tuesday at 4 pm [#].",
+  "Tuesday at 4 pm (in #).",
+  "#, Tuesday at 4 pm.",
+  "In #, that's Tuesday at 4 pm.",
+  "Tuesday at 4 pm works, if that's #.",
+]
+
+// Whether the first phrase is flagged for a clock that isn't in the table.
+fn has_unknown_clock(body: Str) -> Bool {
+  mention = copy open(body).mentions()[0]
+  mention.outcome is :trouble(:unknown_clock(_))
+    or mention.meanings().all(each => each.warnings.any(warning => warning is :unknown_place(_)))
+}
+
+test "wherever a clock is named in a sentence, its time is flagged just if the table lacks it" (
+  drawn: (u8, u8),
+  is_known: Bool,
+) {
+  known: List<Str> = [
+    "Denver time",
+    "New York time",
+    "Central European Time",
+    "Mountain Standard Time",
+    "St. John's time",
+    "your time",
+    "AEST",
+  ]
+  unknown: List<Str> = [
+    "Lisbon time",
+    "Buenos Aires time",
+    "Eastern European Time",
+    "Mountain View time",
+    "their time",
+  ]
+  name = pick(if is_known { known } else { unknown }, drawn.1)
+  expect has_unknown_clock(pick(places_for_name, drawn.0).replace("#", name)) == not is_known
+}
+
+test has_unknown_clock {
+  "Tuesday at 4 pm (Lisbon)"                    => true
+  "Tuesday at 4 pm sharp in Lisbon"             => true
+  "Tuesday at 4 pm sharp HKT"                   => true
+  "Tuesday at 4 pm lisbon time"                 => true
+  "Tuesday at 4 pm OK?"                         => false
+  "Tuesday at 4 pm - Kickoff"                   => false
+  "Tuesday at 4 pm is the start time"           => false
+  "Last time we said Tuesday at 4 pm"           => false
+  "Use Denver time for Tuesday at 4 pm"         => false
+  "Pay the VAT by Tuesday at 4 pm"              => false
+  "Thank them for their time, Tuesday at 4 pm." => false
+}
