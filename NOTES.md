@@ -38,7 +38,8 @@
 - A sentence with a common past-tense word, such as "was" or "spoke", also offers the day just gone.
 - A day that can't be worked out gives a plain weekday no week, but one whose time is flagged does.
 - A week, month, year or place that's named elsewhere in the sentence is also offered for a phrase
-  that leaves its own out.
+  that leaves its own out. If that's a clock that the table lacks, such as "Lisbon time", the time is
+  warned of. A bare "Lisbon" or "HKT" counts only just after the time.
 - "3/4" is offered in both orders, wherever the parties are. A two-digit year is the one within 50 years.
 - A contradiction is offered by its date, with the warning, and as the nearest day with that weekday.
 - Working days are counted by each party's working week. Public holidays aren't known.

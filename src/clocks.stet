@@ -76,6 +76,17 @@ pub fn read_name(edit words: Words, table: Table, parties: Parties) -> (WrittenC
   if words.attempt(read_offset) is some(offset) { return (:known([:fixed(offset)]), true) }
   if words.attempt((edit rest) => read_place(edit rest, table)) is some((found, is_sure)) {
     if is_sure and accept_unread_offset(edit words) { return (unknown_since(words, start), true) }
+
+    // "Eastern European Time" isn't Eastern.
+    var longer = Words.new(words.tokens, start)
+    if not is_sure
+        and words.sees_noun()
+        and not words.starts_line()
+        and accept_unknown(edit longer) {
+      words.back_to(longer.at)
+      return (unknown_since(words, start), true)
+    }
+
     return (:known(found), is_sure)
   }
 
@@ -89,11 +100,18 @@ pub fn read_name(edit words: Words, table: Table, parties: Parties) -> (WrittenC
   }
 
   // "Tuesday Denver time" is a day and then a clock.
-  if not accept_unknown(edit words) or Words.new(words.tokens, start).can_read(days.read) {
-    return none
+  if not accept_unknown(edit words) { return none }
+  for at in start..words.at {
+    if Words.new(words.tokens, at).can_read(days.read) { return none }
   }
 
   (unknown_since(words, start), true)
+}
+
+// Whether the next word has its capital only for starting a sentence, as in "Use Denver time".
+pub fn is_before_name(words: Words, table: Table) -> Bool {
+  is_first = words.at == 0 or words.starts_line() or words.sees(". ! ? (", -1)
+  is_first and table.name_at(words.tokens[words.at + 1..]) is not none
 }
 
 // Returns the clock whose name runs from `start` up to here.

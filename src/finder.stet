@@ -244,6 +244,7 @@ fn read_phrases(
   links: Map<Size, Link>?,
 ) -> (List<Pending>, Sentence) {
   var pending = List<Pending>(), sentence = Sentence {}, run = 0, gap_start = words.at
+  var name_end = 0  // Where the last clock's name outside a phrase ends.
   first = words.at
   while words.peek() is some(token) {
     gap_end = words.at
@@ -264,9 +265,15 @@ fn read_phrases(
       continue
     }
 
-    is_last = token.kind is :blank_line or (words.sees(". ! ?") and not words.is_joined(1))
+    is_in_name = words.at < name_end
+    is_stop = words.sees(". ! ?") and not words.is_joined(1) and not is_in_name
+    is_last = is_stop or token.kind is :blank_line
     if not words.sees(list_words) { run += 1 }
-    sentence.note_word(words, setting)
+    sentence.note_word(words)
+    if sentence.note_clock(words, is_in_name, setting) is some(end) {
+      name_end = max(name_end, end)
+    }
+
     words.advance()
     if is_last { break }
   }
@@ -281,34 +288,63 @@ fn read_phrases(
 }
 
 // Notes what the next word says about the phrases around it.
-fn Sentence.note_word(edit self, words: Words, setting: Setting) {
+fn Sentence.note_word(edit self, words: Words) {
   if not words.sees_kind(:word) { return }
   is_thanking = words.sees("for") and (words.sees("thanks", -1) or words.sees("thank", -2))
   if is_thanking or words.sees(past_tense_words) { @is_past_tense = true }
 
   var week = Words.new(words.tokens, words.at)
   if days.read_week(edit week) is some(ahead) { @weeks_mentioned.push_unique(ahead) }
-
-  // "Thanks for your time" names no clock.
-  var name = Words.new(words.tokens, words.at)
-  (clock, is_sure) = clocks.read_name(edit name, setting.table, setting.parties) else return
-  is_idiom = words.sees("my our your") and words.sees("for of", -1)
-  if clock is :known(_) and (is_sure or words.is_capitalized()) and not is_idiom { @mention(clock) }
 }
 
-// Notes what may say whose clock the time before it is on: "for you", "in Lisbon" or "Lisbon."
-fn Sentence.note_place_after(edit self, words: Words, setting: Setting) {
+// Words that often come before "time", and aren't places.
+const not_places = """
+  arrival best call delivery departure dinner each end every first good last lead lunch meeting new no
+  one response some start
+  """
+
+// Notes a clock whose name starts at the next word, and returns where that ends. The "York time" of
+// "New York time" is in a name, so it isn't an unknown clock.
+fn Sentence.note_clock(edit self, words: Words, is_in_name: Bool, setting: Setting) -> Size? {
+  // "Thanks for your time" names no clock.
+  is_idiom = words.sees("my our your his her their") and words.sees("for of", -1)
+  if is_idiom or not words.sees_kind(:word) { return none }
+
+  var name = Words.new(words.tokens, words.at)
+  (clock, is_sure) = try clocks.read_name(edit name, setting.table, setting.parties)
+  is_clock = if clock is :known(_) {
+    is_sure or words.is_capitalized()
+  } else {
+    // Away from a time, one word in capitals may be anything, as VAT is.
+    not is_in_name
+      and name.at > words.at + 1
+      and (words.sees_noun() or words.sees("his her"))
+      and not words.sees(not_places)
+      and not clocks.is_before_name(words, setting.table)
+  }
+
+  if not is_clock { return none }
+  @mention(clock)
+  name.at
+}
+
+// Notes what may say whose clock the time before it is on: "for you", "in Lisbon" or "(Lisbon)".
+fn Sentence.note_place_after(edit self, after: Words, setting: Setting) {
+  var words = Words.new(after.tokens, after.at)
+  words.skip("sharp hrs")
   if words.sees("for") and words.sees("you", 1) {
     @mention(:known([:place(setting.parties.reader)]))
   }
 
-  ahead = if words.sees("in") { 1 } else { 0 }
-  if not words.is_capitalized(ahead) { return }
-  if ahead == 0 and (words.starts_line() or words.sees_kind(:word, 1)) { return }
-  name = Words.new(words.tokens, words.at + ahead)
-  if setting.table.name_at(name.tokens[name.at..]) is none and not name.can_read(days.read) {
-    @unknown_place = name.tokens[name.at].written
-  }
+  words.skip("(")
+  has_in = words.accept("in")
+  is_other = words.can_read(days.read) or words.can_read(dates.read_month) or words.sees(not_places)
+  if is_other or not words.sees_noun() or (words.starts_line() and not has_in) { return }
+  if setting.table.name_at(words.tokens[words.at..]) is not none { return }
+
+  goes_on = words.sees_kind(:word, 1) or words.sees("'", 1)
+  is_place = words.is_capitalized() and (has_in or not goes_on) and not words.sees_kind(:number, 1)
+  if is_place or words.sees("time", 1) { @unknown_place = words.tokens[words.at].written }
 }
 
 // In "4 pm (7 am your time)", the clock in brackets isn't one that the 4 pm may be on.

@@ -144,6 +144,11 @@ test has_unknown_clock {
   "Tuesday at 4 pm is the start time"           => false
   "Last time we said Tuesday at 4 pm"           => false
   "Use Denver time for Tuesday at 4 pm"         => false
+  "At 4 pm, say Dana Tuesday Denver time"       => false
   "Pay the VAT by Tuesday at 4 pm"              => false
   "Thank them for their time, Tuesday at 4 pm." => false
+}
+
+test "the dot in a place's name doesn't end its sentence" {
+  expect shown("St. John's time, Tuesday at 4 pm.")[1].ends_with("Read as St. John's time.")
 }

@@ -77,11 +77,9 @@ fn read_expected(edit words: Words, setting: Setting) -> clocks.WrittenClock? {
   if is_introduced or words.sees(". )") { :unknown(name) } else { none }
 }
 
-// Reads what can only be a clock. "Use Denver time" isn't one, though it starts with a capital.
+// Reads what can only be a clock.
 fn read_sure(edit words: Words, setting: Setting) -> clocks.WrittenClock? {
-  if not words.sees_kind(:word) { return none }
-  is_first = words.at == 0 or words.starts_line() or words.sees(". ! ? (", -1)
-  if is_first and setting.table.name_at(words.tokens[words.at + 1..]) is not none { return none }
+  if not words.sees_kind(:word) or clocks.is_before_name(words, setting.table) { return none }
   (clock, is_sure) = try clocks.read_name(edit words, setting.table, setting.parties)
   if is_sure { clock } else { none }
 }
