@@ -1,5 +1,5 @@
 // The words after a time that may say whose clock it's on.
-import ./editing { meanings_in, open, pick, shown }
+import ./editing { meanings_in, open, pick, rewritten, shown }
 import ./samples
 
 test "an offset is read whole, and the end of a stretch isn't one" {
@@ -151,4 +151,14 @@ test has_unknown_clock {
 
 test "the dot in a place's name doesn't end its sentence" {
   expect shown("St. John's time, Tuesday at 4 pm.")[1].ends_with("Read as St. John's time.")
+}
+
+test "words that may begin a clause aren't taken for a clock without asking" {
+  body = each("Tuesday at 4 p.m. Your time is valuable.", "Tuesday at 4 pm UK banks shut.")
+  expect shown(body).size == 2 and shown(body)[1] == shown("Tuesday at 4 pm")[0]
+}
+
+test "a rewrite keeps the words that I said weren't a clock" {
+  expect rewritten("Tuesday at 4 pm Denver will call.", choice: 1)
+    == rewritten("Tuesday at 4 pm") + " Denver will call."
 }
