@@ -162,3 +162,31 @@ test "a rewrite keeps the words that I said weren't a clock" {
   expect rewritten("Tuesday at 4 pm Denver will call.", choice: 1)
     == rewritten("Tuesday at 4 pm") + " Denver will call."
 }
+
+test "before any clause, a time can be settled on my own clock, and the clause is kept" (
+  drawn: (u8, u8, u8),
+) {
+  time = pick(["Tuesday at 4 pm", "4 pm on Tuesday", "Tuesday at 16:00"], drawn.0)
+  subject = pick(
+    ["Denver", "Israel", "Cairo", "UK staff", "LA", "your side", "our end", "New York"],
+    drawn.1,
+  )
+  rest = pick(
+    [
+      " {subject} will call.",
+      ", {subject} can join.",
+      "\n{subject} will call.",
+      ", my time is short.",
+    ],
+    drawn.2,
+  )
+  own = meanings_in(time)[0].when
+  index = meanings_in(time + rest).find_where(meaning => meaning.when == own)
+  expect index is not none
+  expect rewritten(time + rest, choice: index) == rewritten(time) + rest
+}
+
+test "a rewrite takes in a doubtful name that I said was the clock" {
+  expect rewritten("Tuesday at 4 pm Mountain works.", choice: 0)
+    == rewritten("Tuesday at 4 pm Denver time") + " works."
+}
