@@ -53,6 +53,9 @@
   day has its own, and any time in brackets that has no date. It's also offered on the day's own clock,
   as is the time in brackets.
 - Two dates that are written in full with "to" between them take no time from a list.
+- Words after a time that may begin a clause, as in "at 4 pm Denver will call" and "at 4 pm, your time
+  is valuable", offer both that clock and the writer's. A rewrite keeps them unless the chosen time
+  depends on them.
 - An abbreviation is offered for every place that uses it. Out of season, as EST is in July, it's
   offered both as that offset and as the place's clock.
 - An offset runs from UTC-12 to UTC+14. One that can't be read, as in "UTC+5.5" or "EST+1", is flagged.

@@ -31,18 +31,39 @@ pub fn read(edit words: Words, table: Table, parties: Parties) -> WrittenClock? 
     return if words.accept(")") { clock } else { none }
   }
 
+  may_begin_clause =
+    words.sees(",") or words.starts_line() or (words.sees(".", -1) and words.is_capitalized())
   is_apart = words.accept(", in") or words.starts_line()
   (clock, is_sure) = try read_name(edit words, table, parties)
-  if is_sure { return clock }
-  if is_apart { return none }
+  if is_apart and not is_sure { return none }
 
   // "At 4 pm Denver will call" needn't be about Denver's clock.
-  goes_on = words.sees_kind(:word) and not words.sees(next_of_phrase)
-  if goes_on and clock is :known(found) {
+  may_be_subject = is_subject(words, may_begin_clause and words.sees("time", -1))
+    or (sees_more_of_clause(words) and (not is_sure or is_short_place(words, clock)))
+  if may_be_subject and clock is :known(found) {
     :doubtful(found + [:place(parties.writer)])
   } else {
     clock
   }
+}
+
+fn sees_more_of_clause(words: Words) -> Bool {
+  words.sees_kind(:word) and not words.sees(next_of_phrase)
+}
+
+// Whether the name that was just read begins a clause: ", my time is short", "our side will sign".
+fn is_subject(after: Words, is_apart: Bool) -> Bool {
+  (is_apart and after.sees("is isn was will won has can may '"))
+    or (after.sees("end side", -1) and sees_more_of_clause(after))
+}
+
+// Whether the name that was just read is a place in capitals, as in "UK banks shut", and not "MT".
+fn is_short_place(after: Words, clock: WrittenClock) -> Bool {
+  clock is :known([:place(_), ..])
+    and not after.sees("time zone timezone", -1)
+    and after.peek(-1) is some(last)
+    and last.is_all_capitals
+    and not last.text.ends_with("t")
 }
 
 // Reads the clock that follows a day with no time. Other words often follow a day, so this takes
@@ -58,15 +79,7 @@ pub fn read_after_day(edit words: Words, table: Table, parties: Parties) -> Writ
     return if words.accept(")") { clock } else { none }
   }
 
-  // "On Tuesday, my time is short", "on Tuesday our side will sign" and "on Tuesday UK banks shut"
-  is_subject = (is_apart and words.sees("is isn was will won has can may '"))
-    or (words.sees("end side", -1) and words.sees_kind(:word) and not words.sees(next_of_phrase))
-  is_place = clock is :known([:place(_), ..])
-    and not words.sees("time zone timezone", -1)
-    and words.peek(-1) is some(last)
-    and last.is_all_capitals
-    and not last.text.ends_with("t")
-  if is_subject or is_place { none } else { clock }
+  if is_subject(words, is_apart) or is_short_place(words, clock) { none } else { clock }
 }
 
 // Reads a clock's name, and says whether it can be nothing else, as "Denver time" can and "Denver"

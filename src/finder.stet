@@ -50,6 +50,7 @@ pub data Found {
   shared_times: List<lists.Entry>,  // Its day, with each time that it takes from its list.
   stated: Frozen<Stated>,
   only_through: Size?,  // The start of the one phrase that gives it its month.
+  doubtful_end: Size?,  // The start of its last words, if they may not be a clock.
 }
 
 // A phrase whose sentence is still being read.
@@ -61,6 +62,7 @@ type Pending {
   gap: lists.Gap,
   run: Int,  // Phrases share this if they are listed together, as in "3 pm or 4 pm".
   only_through: Size?,
+  doubtful_end: Size?,
 }
 
 // Returns its day, and then any that's in its brackets.
@@ -113,6 +115,7 @@ pub fn find(text: Str, table: Table, envelope: Envelope) -> List<Found> {
         shared_times: shared_times[index],
         stated,
         only_through: each.only_through,
+        doubtful_end: each.doubtful_end,
       })
     }
   }
@@ -257,7 +260,19 @@ fn read_phrases(
       gap = lists.gap_of(words.tokens[gap_start..gap_end])
       whole = Phrase { ..phrase, has_echo: echo is not none }
       only_through = link_at(Words.new(words.tokens, gap_end), links)?.only_through
-      pending.push(Pending { start: token.start, end, phrase: whole, echo, gap, run, only_through })
+      is_doubtful = phrase.clock is some(:doubtful(_))
+      doubtful_end = if is_doubtful { phrases.doubtful_end(words, gap_end, setting) } else { none }
+      pending.push(Pending {
+        start: token.start,
+        end,
+        phrase: whole,
+        echo,
+        gap,
+        run,
+        only_through,
+        doubtful_end,
+      })
+
       gap_start = words.at
       if phrase.clock is some(clock) { sentence.mention(clock) }
       if echo?.clock is some(clock) { sentence.note_echo(phrase, clock) }

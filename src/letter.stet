@@ -3,7 +3,7 @@ import ./calendar
 import ./clocks { Parties }
 import ./finder
 import ./meaning_rules
-import ./meanings { Envelope, Meaning, Trouble }
+import ./meanings { Envelope, Meaning, Trouble, When }
 import ./places { Place, Table }
 
 pub table Field | label: Str {
@@ -16,6 +16,9 @@ pub type HeaderProblem = missing(Field) | repeated(Field) | unknown_place(Field,
 
 pub type Outcome = meanings(List<Meaning>) | trouble(Trouble)
 
+// Words at a phrase's end that may not be a clock, and the times that it means if they aren't.
+pub data Doubt { words: Text, times: List<When> }
+
 // A phrase, with its place in the letter in bytes.
 pub data Mention {
   start: Size,
@@ -25,6 +28,7 @@ pub data Mention {
   needs_any_time: Bool,  // As a whole day, it's written with "(any time)".
   is_day_number: Bool,   // Its day takes its month from its list.
   only_through: Size?,   // The start of the phrase that gives that month, if just one does.
+  doubt: Doubt?,
   outcome: Outcome,
 }
 
@@ -75,8 +79,19 @@ pub fn read(text: Str, table: Table) -> Reading {
     needs_any_time: each.phrase.is_any_time or not each.shared_times.is_empty(),
     is_day_number: each.phrase.has_day_number(),
     only_through: each.only_through.map(start => body_start + start),
+    doubt: doubt_about(each, body, envelope),
     outcome: Outcome.meanings(meanings.of(each, envelope)) catch trouble { :trouble(trouble) },
   }))
+}
+
+fn doubt_about(found: finder.Found, body: Str, envelope: Envelope) -> Doubt? {
+  words = body[try found.doubtful_end..found.end]
+  var without = copy found
+  without.phrase.clock = :doubtful([:place(envelope.parties.writer)])
+
+  // A phrase that can't be worked out is flagged, and isn't rewritten.
+  all = meanings.of(without, envelope) catch _ { return none }
+  Doubt { words, times: all.map(meaning => meaning.when) }
 }
 
 // The header is the From, To and Date lines at the top. Returns them, and where the body starts.

@@ -55,6 +55,19 @@ pub fn read_echo(edit words: Words, setting: Setting) -> Phrase? {
   if echo.clock is some(:known(_) | :doubtful(_)) and words.accept(")") { echo } else { none }
 }
 
+// Returns the byte at which a doubtful clock's words begin, with any space or mark before them, if
+// they end the phrase that was read from `start` up to here.
+pub fn doubtful_end(words: Words, start: Size, setting: Setting) -> Size? {
+  for at in start + 1..words.at {
+    var rest = Words.new(words.tokens, at)
+    if read_clock(edit rest, setting) is some(:doubtful(_)) and rest.at == words.at {
+      return words.tokens[at - 1].end
+    }
+  }
+
+  none
+}
+
 fn read_day_first(edit words: Words, setting: Setting, allows_number: Bool) -> Phrase? {
   day = try read_day_or_number(edit words, allows_number)
   words.attempt((edit rest) => read_timestamp(edit rest, day, setting))

@@ -23,6 +23,9 @@ pub fn replacement(text: Str, mention: Mention, meaning: Meaning, table: Table) 
     words.add(" (any time)")
   }
 
+  // The Denver of "at 4 pm Denver will call" stays, unless it's the clock that was chosen.
+  if mention.doubt is some(doubt) and doubt.times.has(meaning.when) { words.add(doubt.words) }
+
   rewritten = with_words(text, mention, words)
   :read(_, mentions) = letter.read(rewritten, table) else panic("the header hasn't changed")
   read_back = overlapping(mentions, mention.start, mention.start + words.size)
