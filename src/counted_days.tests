@@ -1,5 +1,6 @@
 // Days that are named by way of another, as in "a week tomorrow", of which a part is a day too.
-import ./editing { rewritten, shown }
+import ./calendar
+import ./editing { open, rewritten, shown }
 
 const vague = "It isn't clear which day this is. Give a date."
 
@@ -10,4 +11,97 @@ test "a day isn't mistaken for the simpler one inside it" {
 
 test "a rewrite leaves no piece of a count behind" {
   expect rewritten("Call in 3 days' time.") == "Call on Sunday 10 January 2027."
+}
+
+const today = 20_825  // Thursday 7 January 2027
+
+// Checks that the sentence has one phrase, which is flagged or else is only on this day.
+fn expect_day_or_flag(words: Str, day: Int?, has_time: Bool) {
+  time = if has_time { " at 4 pm" } else { "" }
+  body = "Try {words}{time}."
+  expect open(body).mentions().size == 1
+  if shown(body) == [vague] { return }
+
+  date =
+    calendar.long_date(calendar.Day.of(day else panic("{body} isn't flagged")) else panic("no day"))
+  expect rewritten(body).replace("Try on", "Try") == rewritten("Try {date}{time}.")
+}
+
+// A count that's none isn't exact.
+const counts: List<(Str, Int?)> = [
+  ("a", 1),
+  ("two", 2),
+  ("15", 15),
+  ("thirteen", 13),
+  ("thirty", 30),
+  ("twenty-one", 21),
+  ("forty five", 45),
+  ("a hundred", 100),
+  ("a few", none),
+  ("a couple of", none),
+  ("2-3", none),
+  ("2 or 3", none),
+  ("1.5", none),
+  ("two and a half", none),
+]
+
+// N is the count. Each has the day that it's counted from, and the days in each step.
+const wordings: List<(Str, Int, Int)> = [
+  ("N days from now", 0, 1),
+  ("N days from today", 0, 1),
+  ("N days after Tuesday", 5, 1),
+  ("N days before 1 June", 145, -1),
+  ("N weeks from tomorrow", 1, 7),
+  ("N weeks on Friday", 1, 7),
+  ("N weeks today", 0, 7),
+  ("N weeks next Tuesday", 5, 7),
+]
+
+test "a day that's counted from another is the right one, or is flagged" (
+  drawn: (u8, u8),
+  has_time: Bool,
+) {
+  (words, count) = counts[drawn.0 % counts.size]
+  (wording, from, step) = wordings[drawn.1 % wordings.size]
+  expect_day_or_flag(wording.replace("N", words), count.map(n => today + from + n * step), has_time)
+}
+
+const other_wordings: List<(Str, Int?)> = [
+  ("day before yesterday", -2),
+  ("tomorrow week", 8),
+  ("Tuesday fortnight", 19),
+  ("in two weeks and 3 days", 17),
+  ("in a week's time", 7),
+  ("Tuesday in two weeks' time", 12),
+  ("a year ago today", -365),
+  ("Tuesday before last", -9),
+  ("the week after next on Tuesday", 12),
+  ("the 2nd Tuesday of February", 33),
+  ("the last Friday of 2027", 358),
+  ("the first Monday after 20 January", 18),
+  ("Wednesday the twentieth", 13),
+  ("Good Friday", 78),
+  ("Friday after Christmas", none),
+  ("Tuesday next year", none),
+  ("next month, on Tuesday", none),
+]
+
+test "so is a day that other words move" {
+  (words, ahead) = other_wordings[each(0..other_wordings.size)]
+  expect_day_or_flag(words, ahead.map(days => today + days), each(false, true))
+}
+
+// Flagging everything would pass the tests above.
+test "words that don't move a day leave it alone" {
+  (before, after) = each(
+    ("Any day after ", "."),
+    ("I'm out all day ", "."),
+    ("It sounds good ", "."),
+    ("We have two days on ", "."),
+    ("It takes 2 weeks\n", "."),
+    ("", " after Dana leaves."),
+    ("", " is the last."),
+  )
+  day = each("tomorrow", "Tuesday")
+  expect shown("{before}{day}{after}") == shown(day)
 }
