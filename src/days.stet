@@ -3,6 +3,7 @@ import ./calendar { Weekday }
 import ./dates { WrittenDate }
 import ./day_numbers { WrittenNumber }
 import ./ranges { WrittenRange }
+import ./vague_days
 import ./words { Words }
 
 pub type Which = plain | this | coming | next | last
@@ -32,14 +33,15 @@ pub fn WrittenDay.is_plain_weekday(self) -> Bool {
 pub fn read(edit words: Words) -> WrittenDay? {
   if words.attempt(read_shifted) is some(day) { return day }
   if words.attempt(read_after_next) is some(day) { return day }
-  if accept_vague(edit words) { return WrittenDay { base: :vague } }
-  words.attempt(read_unshifted)
+  if vague_days.accept(edit words) { return WrittenDay { base: :vague } }
+  day = try words.attempt(read_unshifted)
+  if vague_days.accept_after(edit words, day) { WrittenDay { base: :vague } } else { day }
 }
 
 // in 3 days, two weeks ago, a week from Tuesday, the day after tomorrow
 fn read_shifted(edit words: Words) -> WrittenDay? {
   is_ahead = words.accept("in")
-  shift = if not is_ahead and words.accept_all("the day") {
+  shift = if not is_ahead and accept_the_day(edit words) {
     Shift.days(1)
   } else {
     try read_length(edit words)
@@ -59,7 +61,21 @@ fn read_shifted(edit words: Words) -> WrittenDay? {
     return WrittenDay { ..day, shift: if is_back { shift.reversed() } else { shift } }
   }
 
-  if is_ahead { WrittenDay { base: today, shift } } else { none }
+  if not is_ahead { return none }
+  skip_time(edit words)
+  WrittenDay { base: today, shift }
+}
+
+// "Day after tomorrow" often goes without its "the", but "any day after tomorrow" is another thing.
+fn accept_the_day(edit words: Words) -> Bool {
+  if words.accept_all("the day") { return true }
+  is_other = words.sees("any business each every first next other some week working", -1)
+  not is_other and words.sees("tomorrow yesterday", 2) and words.accept("day")
+}
+
+// Moves past the end of "in 3 days' time".
+fn skip_time(edit words: Words) {
+  _ = words.accept_all("' s time") or words.accept_all("' time") or words.accept("time")
 }
 
 fn read_count(edit words: Words) -> Int? {
@@ -69,13 +85,23 @@ fn read_count(edit words: Words) -> Int? {
 fn read_length(edit words: Words) -> Shift? {
   count = try read_count(edit words)
   if words.accept("day days") { return :days(count) }
-  if words.accept("week weeks") { return :days(7 * count) }
+  if words.accept("week weeks") {
+    return :days(7 * count + (words.attempt(read_odd_days) else 0))
+  }
+
   if words.accept("fortnight") { return :days(14 * count) }
   if words.accept("working business") and words.accept("day days") {
     :workdays(count)
   } else {
     none
   }
+}
+
+// The 3 of "two weeks and 3 days".
+fn read_odd_days(edit words: Words) -> Int? {
+  if not words.accept("and") { return none }
+  count = try read_count(edit words)
+  if words.accept("day days") { count } else { none }
 }
 
 fn Shift.reversed(self) -> Shift {
@@ -93,48 +119,8 @@ fn read_after_next(edit words: Words) -> WrittenDay? {
   WrittenDay { base: :weekday(weekday, :coming), shift: :days(7) }
 }
 
-// These name no day that can be worked out, and a part of each might be mistaken for the whole.
-// DAY stands for a weekday, MONTH for a month's name, and N for a count.
-const vague_patterns: List<Str> = [
-  "every other DAY",
-  "every|each DAY",
-  "mondays|tuesdays|wednesdays|thursdays|fridays|saturdays|sundays",
-  "the following|previous|same DAY",
-  "the following|previous|next day",
-  "the DAY after|before",
-  "DAY in MONTH",
-  "on a DAY",
-  "DAY of the following|previous week",
-  "DAY the week after",
-  "first|second|third|fourth|last DAY of|in MONTH",
-  "first|second|third|fourth|last DAY of|in the|this|next|each|every month",
-  "N month|months|year|years from|after|before today|tomorrow|DAY",
-]
-
-fn accept_vague(edit words: Words) -> Bool {
-  vague_patterns.any(pattern => {
-    found = words.attempt((edit rest) => {
-      for part in pattern.words() {
-        if not part.split('|').any(choice => accept_choice(edit rest, choice)) { return none }
-      }
-
-      true
-    })
-
-    found is not none
-  })
-}
-
-fn accept_choice(edit words: Words, choice: Str) -> Bool {
-  match choice {
-    "DAY" => read_weekday(edit words) is not none
-    "MONTH" => dates.read_month(edit words) is not none
-    "N" => read_count(edit words) is not none
-    else => words.accept(choice)
-  }
-}
-
-fn read_unshifted(edit words: Words) -> WrittenDay? {
+// Tuesday, Tuesday 12 January, 12-14 January, tomorrow
+pub fn read_unshifted(edit words: Words) -> WrittenDay? {
   if words.attempt(ranges.read) is some(range) { return WrittenDay { base: :range(range) } }
   if words.attempt(read_weekday_and_date) is some(day) { return day }
   if words.attempt(read_in_week) is some(base) { return WrittenDay { base } }
@@ -232,7 +218,9 @@ fn read_in_week(edit words: Words) -> Base? {
 pub fn read_week(edit words: Words) -> Int? {
   if not words.accept("in") { return dates.read_ahead(edit words, "week") }
   count = try read_count(edit words)
-  if words.accept("week weeks") { count } else { none }
+  if not words.accept("week weeks") { return none }
+  skip_time(edit words)
+  count
 }
 
 pub fn read_which_weekday(edit words: Words) -> (Weekday, Which)? {
@@ -251,7 +239,7 @@ pub fn read_which_weekday(edit words: Words) -> (Weekday, Which)? {
   (try read_weekday(edit words), which)
 }
 
-fn read_weekday(edit words: Words) -> Weekday? {
+pub fn read_weekday(edit words: Words) -> Weekday? {
   weekday = try dates.weekday_named(try words.peek())
   words.advance()
   weekday

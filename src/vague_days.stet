@@ -1,0 +1,127 @@
+// Wordings that name no day that can be worked out, and of which a part might be mistaken for the
+// whole, as the tomorrow of "a month from tomorrow" might.
+//
+// A pattern's parts are separated by spaces, and a part's choices by bars. A part that ends in a
+// question mark may be left out. The choices in capitals are explained in `accept_choice`.
+import ./dates
+import ./days { WrittenDay }
+import ./words { Words }
+
+const patterns: List<Str> = [
+  "every other WEEKDAY",
+  "every|each WEEKDAY",
+  "mondays|tuesdays|wednesdays|thursdays|fridays|saturdays|sundays",
+  "the following|previous|same WEEKDAY",
+  "the following|previous|next day",
+  "the WEEKDAY after|before",
+  "WEEKDAY in MONTH",
+  "on a WEEKDAY",
+  "WEEKDAY of the following|previous week",
+  "WEEKDAY the week after",
+  "first|second|third|fourth|last WEEKDAY of|in MONTH",
+  "first|second|third|fourth|last WEEKDAY of|in the|this|next|each|every month",
+  "week after next ,? on? WEEKDAY",
+  "next|last month|year ,? on? PLAIN",
+  "GOOD|black|cyber|easter WEEKDAY",
+]
+
+// These follow a count that `days` couldn't use.
+const after_count: List<Str> = [
+  "working|business|calendar? day|days from|after|before now|DAY",
+  "week|weeks|fortnight from|after|before|on? now|DAY",
+  "month|months|year|years from|after|before|ago today|tomorrow|WEEKDAY",
+]
+
+const after_weekday: List<Str> = [
+  "fortnight",
+  "before last",
+  "of|in? next|last month|year",
+  "of MONTH|YEAR",
+  "after|before DATE|christmas|easter|eid|passover|ramadan|thanksgiving",
+  "the ORDINAL",
+]
+
+const count_words = """
+  a couple dozen eighteen eighty few fifteen fifty forty fourteen half hundred nineteen ninety
+  seventeen seventy several sixteen sixty thirteen thirty twenty
+  """
+
+const ordinals = """
+  first second third fourth fifth sixth seventh eighth ninth tenth eleventh twelfth thirteenth
+  fourteenth fifteenth sixteenth seventeenth eighteenth nineteenth twentieth twenty thirtieth thirty
+  """
+
+// Moves past such a wording, if one starts here.
+pub fn accept(edit words: Words) -> Bool {
+  if accept_any(edit words, patterns) { return true }
+
+  start = words.at
+  if accept_count(edit words) and accept_any(edit words, after_count) { return true }
+  words.back_to(start)
+  false
+}
+
+// Moves past any words that make the day that was just read another one.
+pub fn accept_after(edit words: Words, day: WrittenDay) -> Bool {
+  if words.starts_line() { return false }
+  match day.base {
+    :weekday(..) => accept_any(edit words, after_weekday)
+    :from_today(_) => words.accept("week fortnight")
+    else => false
+  }
+}
+
+// twenty-one, a couple of, 2 or 3, 1.5, two and a half
+fn accept_count(edit words: Words) -> Bool {
+  if not accept_number(edit words) { return false }
+
+  // The longest is "one hundred and twenty-one".
+  for _ in 0..3 {
+    before = words.at
+    words.skip(if words.is_joined() and words.is_joined(1) { "- ." } else { "and or to" })
+    if words.starts_line() or not accept_number(edit words) { words.back_to(before) }
+  }
+
+  words.skip("of")
+  true
+}
+
+fn accept_number(edit words: Words) -> Bool {
+  words.digits(1, 4) is not none or words.number_word() is not none or words.accept(count_words)
+}
+
+fn accept_any(edit words: Words, all: [Str]) -> Bool {
+  all.any(pattern => {
+    found = words.attempt((edit rest) => {
+      for part in pattern.words() {
+        is_found = part.trim_suffix("?").split('|').any(choice => accept_choice(edit rest, choice))
+        if not is_found and not part.ends_with("?") { return none }
+      }
+
+      true
+    })
+
+    found is not none
+  })
+}
+
+fn accept_choice(edit words: Words, choice: Str) -> Bool {
+  if choice.bytes[0] is not 'A'..='Z' { return words.accept(choice) }
+  match choice {
+    "WEEKDAY" => days.read_weekday(edit words) is not none
+    "PLAIN" => words.attempt(read_plain_weekday) is not none
+    "DAY" => not words.starts_line() and words.attempt(days.read_unshifted) is not none
+    "DATE" => dates.read(edit words) is not none
+    "MONTH" => dates.read_month(edit words) is not none
+    "YEAR" => words.digits(4, 4) is not none
+    "ORDINAL" => words.accept(ordinals)
+    "GOOD" => words.is_capitalized() and words.sees("friday", 1) and words.accept("good")
+    else => panic("a pattern has an unknown choice")
+  }
+}
+
+// A weekday that has no date beside it.
+fn read_plain_weekday(edit words: Words) -> WrittenDay? {
+  day = try days.read_unshifted(edit words)
+  if day.is_plain_weekday() { day } else { none }
+}
