@@ -140,8 +140,21 @@ pub fn sees_month(words: Words) -> Bool {
 
 // "Sat" needs its capital, as do the other abbreviations that are also words.
 pub fn weekday_named(token: tokens.Token) -> calendar.Weekday? {
-  if token.text is "mon" | "wed" | "sat" | "sun" and not token.is_capitalized { return none }
-  calendar.Weekday.all.first_where(weekday => is_name(token.text, weekday.title))
+  if may_be_word(token) { none } else { weekday_spelled(token.text) }
+}
+
+// Returns the weekday for one of those without its capital, which counts only right before a date.
+pub fn weekday_or_word(token: tokens.Token) -> calendar.Weekday? {
+  if may_be_word(token) { weekday_spelled(token.text) } else { none }
+}
+
+fn may_be_word(token: tokens.Token) -> Bool {
+  token.text is "mon" | "wed" | "weds" | "sat" | "sun" and not token.is_capitalized
+}
+
+fn weekday_spelled(text: Str) -> calendar.Weekday? {
+  if text == "weds" { return :wednesday }
+  calendar.Weekday.all.first_where(weekday => is_name(text, weekday.title))
 }
 
 // Whether `text` is this month's or weekday's name, or its abbreviation.

@@ -130,7 +130,11 @@ fn base_days(written: WrittenDay, context: Context) -> List<Int> {
       found
     }
     :in_week(weekday, ahead) => in_week(context.today, weekday, ahead)
-    :date(date) => date.days(context.for_date(written.weekday)).map(day => Int(day))
+    :date(date) => {
+      var for_date = context.for_date(written.weekday)
+      if written.is_past { for_date.is_past_tense = true }
+      date.days(for_date).map(day => Int(day))
+    }
     :range(range) => {
       of_range(range, context).flat_map(((first, last)) => [Int(first.day), Int(last.day)])
     }

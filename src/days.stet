@@ -23,6 +23,7 @@ pub data WrittenDay {
   base: Base,
   weekday: Weekday? = none,  // What the writer says that the base's weekday is.
   shift: Shift = :days(0),
+  is_past: Bool = false,  // It's a date whose weekday has a "last".
 }
 
 // Whether it's just a weekday's name, which doesn't say what week it's in.
@@ -123,7 +124,11 @@ fn read_after_next(edit words: Words) -> WrittenDay? {
 pub fn read_unshifted(edit words: Words) -> WrittenDay? {
   if words.attempt(ranges.read) is some(range) { return WrittenDay { base: :range(range) } }
   if words.attempt(read_weekday_and_date) is some(day) { return day }
-  if words.attempt(read_in_week) is some(base) { return WrittenDay { base } }
+  if words.attempt(read_in_week) is some(base) {
+    day = WrittenDay { base }
+    return words.attempt((edit rest) => read_rest(edit rest, day)) else day
+  }
+
   if words.attempt(read_which_weekday) is some((weekday, which)) {
     // "Tuesday week" is a week after Tuesday.
     return WrittenDay {
@@ -133,7 +138,9 @@ pub fn read_unshifted(edit words: Words) -> WrittenDay? {
   }
 
   base = try read_dated(edit words)
-  WrittenDay { base, weekday: words.attempt(read_weekday_after) }
+  weekday = words.attempt(read_weekday_after)
+    else if words.starts_line() { none } else { words.attempt(read_last_weekday) }
+  WrittenDay { base, weekday }
 }
 
 // Reads what has a weekday without naming it.
@@ -145,59 +152,83 @@ fn read_dated(edit words: Words) -> Base? {
   :date(try dates.read(edit words))
 }
 
-// Tuesday 12 January, next Tuesday, the 12th, Friday (tomorrow)
+// Tuesday 12 January, next Tuesday, the 12th, Friday (tomorrow), wed 12 January
 fn read_weekday_and_date(edit words: Words) -> WrittenDay? {
-  (weekday, _) = try read_which_weekday(edit words)
-  words.skip_abbreviation_dot()
-  if words.accept("(") {
-    base = try read_dated(edit words)
-    return if words.accept(")") { WrittenDay { base, weekday } } else { none }
+  if dates.weekday_or_word(try words.peek()) is some(weekday) {
+    words.advance()
+    return WrittenDay { base: :date(try dates.read(edit words)), weekday }
   }
 
+  (weekday, which) = try read_which_weekday(edit words)
+  words.skip_abbreviation_dot()
+  is_past = which is :last
+  if words.accept("(") {
+    base = words.attempt(read_dated) else Base.date(try read_its_date(edit words))
+    return if words.accept(")") { WrittenDay { base, weekday, is_past } } else { none }
+  }
+
+  if words.accept(": on") and words.starts_line() { return none }
   words.skip(",")
-  WrittenDay { base: :date(try dates.read(edit words)), weekday }
+  WrittenDay { base: :date(try read_its_date(edit words)), weekday, is_past }
 }
 
-// The weekday in "12 January (Tuesday)" or "tomorrow, Friday", and not in "today, Friday is
-// better".
-pub fn read_weekday_after(edit words: Words) -> Weekday? {
-  if words.accept("(") {
-    weekday = try read_weekday(edit words)
-    return if words.accept(")") { weekday } else { none }
-  }
+// Reads the date of a weekday that came before it. That may be just "12th".
+fn read_its_date(edit words: Words) -> WrittenDate? {
+  if words.can_read(ranges.read) { return none }
+  if dates.read(edit words) is some(date) { return date }
+  if words.starts_line() { return none }
+  day = try dates.read_day(edit words)
+  is_ordinal = words.sees_kind(:word, -1) and 1 <= day <= 31
+  if is_ordinal and not words.sees_noun() { :in_month(day, none) } else { none }
+}
 
-  if not words.accept(",") { return none }
+// The weekday in "12 January (Tuesday)", "tomorrow, Friday" or "12 January, a Tuesday".
+pub fn read_weekday_after(edit words: Words) -> Weekday? {
+  is_bracketed = words.accept("(")
+  if not is_bracketed and not words.accept(",") { return none }
+  words.skip("a")
+  if is_bracketed { read_weekday_and_bracket(edit words) } else { read_last_weekday(edit words) }
+}
+
+fn read_weekday_and_bracket(edit words: Words) -> Weekday? {
   weekday = try read_weekday(edit words)
-  if is_before_date(words) { return none }
+  words.skip_abbreviation_dot()
+  if words.accept(")") { weekday } else { none }
+}
+
+// Reads a weekday that ends its day, as it doesn't in "today, Friday is better".
+fn read_last_weekday(edit words: Words) -> Weekday? {
+  weekday = try read_weekday(edit words)
+  if is_before_date(words) or words.sees("'") { return none }
   stays = "at from between morning afternoon evening night"
   if words.sees_kind(:word) and not words.sees(stays) { none } else { weekday }
 }
 
 // Whether the weekday that was just read belongs to a date that follows it.
 fn is_before_date(words: Words) -> Bool {
-  Words.new(words.tokens, words.at - 1).can_read(read_weekday_and_date)
+  start = Words.new(words.tokens, words.at - 1)
+  start.can_read(read_weekday_and_date) or start.can_read(ranges.read)
 }
 
-// Reads the rest of a day that a time has split, as in "Tuesday at 4 pm on the 12th" and "12
-// January at 4 pm (Tuesday)".
+// Reads the rest of a day that other words have split, as in "Tuesday at 4 pm on the 12th",
+// "Tuesday morning, 12 January" and "12 January at 4 pm (Tuesday)".
 pub fn read_rest(edit words: Words, day: WrittenDay) -> WrittenDay? {
   if day.shift != :days(0) or day.weekday is not none { return none }
+  if day.base is :date(_) | :number(_) | :from_today(_) {
+    if not words.sees("(") { return none }
+    return WrittenDay { ..day, weekday: try read_weekday_after(edit words) }
+  }
+
+  (:weekday(weekday, _) | :in_week(weekday, _)) = day.base else return none
   is_bracketed = words.accept("(")
   if not is_bracketed {
     words.skip(",")
     if not words.accept("on") and words.starts_line() { return none }
   }
 
-  whole = match day.base {
-    :weekday(weekday, _) => WrittenDay { base: :date(try dates.read(edit words)), weekday }
-    :date(_) | :number(_) | :from_today(_) if is_bracketed => WrittenDay {
-      ..day,
-      weekday: try read_weekday(edit words),
-    }
-    else => return none
-  }
-
-  if is_bracketed and not words.accept(")") { none } else { whole }
+  base = Base.date(try read_its_date(edit words))
+  if is_bracketed and not words.accept(")") { return none }
+  WrittenDay { base, weekday, is_past: day.base is :weekday(_, :last) }
 }
 
 // Tuesday of next week, Tuesday in two weeks, next week on Tuesday
@@ -210,6 +241,7 @@ fn read_in_week(edit words: Words) -> Base? {
   }
 
   weekday = try read_weekday(edit words)
+  if not words.is_capitalized(1) { words.skip_abbreviation_dot() }
   words.skip("of ,")
   :in_week(weekday, try read_week(edit words))
 }

@@ -112,14 +112,20 @@ fn read_day(edit words: Words) -> Phrase? {
   }
 
   day = try days.read(edit words)
-  with_part(edit words, day)
+  phrase = with_part(edit words, day)
+  if phrase.part is none { return phrase }
+  Phrase { ..phrase, day: words.attempt((edit rest) => days.read_rest(edit rest, day)) else day }
 }
 
 fn with_part(edit words: Words, day: WrittenDay) -> Phrase {
-  part = Part.all.first_where(each => words.sees(each.name))
-  if part is none { return Phrase { day, part: times.read_part(edit words) } }
+  Phrase { day, part: words.attempt(read_part) }
+}
+
+fn read_part(edit words: Words) -> Part? {
+  if not words.is_capitalized(1) { words.skip_abbreviation_dot() }
+  part = Part.all.first_where(each => words.sees(each.name)) else return times.read_part(edit words)
   words.advance()
-  Phrase { day, part }
+  part
 }
 
 // The rest of 2027-01-12T16:00-07:00, in which the dash doesn't make a stretch.

@@ -71,7 +71,7 @@ pub fn Words.skip(edit self, choices: Str) { _ = @accept(choices) }
 // Moves past the last dot of "Jan.", "Tue." or "p.m.", which may also be a full stop.
 pub fn Words.skip_abbreviation_dot(edit self) {
   months = "jan feb mar apr jun jul aug sep sept oct nov dec"
-  weekdays = "mon tue tues wed thu thur thurs fri sat sun"
+  weekdays = "mon tue tues wed weds thu thur thurs fri sat sun"
   if @sees(months, -1) or @sees(weekdays, -1) or @sees("m", -1) { @skip(".") }
 }
 
