@@ -460,3 +460,12 @@ test "a range in a list takes no time, before or after it's rewritten" {
 test "a day that's rewritten doesn't become a range with the date before it" {
   expect rewritten("the 12th to the 14th", 1) == "the 12th to Thursday 14 January 2027"
 }
+
+test "a count after a date isn't its year" {
+  expect rewritten("On 12 January 1500 units ship.")
+    == "On Tuesday 12 January 2027 1500 units ship."
+}
+
+test "a date isn't rewritten beside a short year that wasn't read" {
+  expect rewritten("Due 12 Jan 28.") == "Due 12 Jan 28."
+}
