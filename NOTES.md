@@ -44,6 +44,8 @@
   that leaves its own out. If that's a clock that the table lacks, such as "Lisbon time", the time is
   warned of. A bare "Lisbon" or "HKT" counts only just after the time.
 - "3/4" is offered in both orders, wherever the parties are. A two-digit year is the one within 50 years.
+  After a month's name it needs an apostrophe, so Ctrl-R refuses the date of "12 Jan 28".
+- The 2000 of "12 January, 2000 units" is a count, but a number from 2001 to 2099 there is the year.
 - A contradiction is offered by its date, with the warning, and as the nearest day with that weekday.
 - Working days are counted by each party's working week. Public holidays aren't known.
 - A time with no am or pm is offered in both halves of the day, unless it has a leading zero or a

@@ -114,7 +114,10 @@ pub fn read_year(edit words: Words) -> Year? {
   if read_ahead(edit words, "year") is some(ahead) { return :years_ahead(ahead) }
   if words.accept("'") { return :last_two_digits(try words.digits(2, 2)) }
   year = try words.digits(4, 4)
-  if words.runs_on() or words.sees("hrs hours") or year < 1000 { none } else { :full(year) }
+  if words.runs_on() or words.sees("hrs hours") or year < 1000 { return none }
+
+  // "12 January, 2000 units", and not "12 January 2028 deadlines"
+  if words.sees_what_is_counted() and not 2000 < year < 2100 { none } else { :full(year) }
 }
 
 // Reads "last", "this" or "next" and then `unit`, as -1, 0 or 1.

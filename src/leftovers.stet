@@ -68,9 +68,9 @@ fn is_before(words: Words, day: Int?) -> Bool {
   false
 }
 
-// Whether the date that ends at `start` has a month or a later day after it.
+// Whether the date that ends at `start` has a month, a year or a later day after it.
 fn is_after(start: Words, day: Int?) -> Bool {
-  if dates.sees_month(start) { return true }
+  if dates.sees_month(start) or sees_short_year(start) { return true }
 
   var words = Words.new(start.tokens, start.at)
   is_tight = words.is_joined() and words.is_joined(1) and not words.sees(",")
@@ -80,6 +80,15 @@ fn is_after(start: Words, day: Int?) -> Bool {
   number = dates.read_day(edit words) else return false
   is_count = if has_only_comma { words.sees_noun() } else { words.sees_what_is_counted() }
   is_tight or (day is some(own) and own < number <= 31 and not is_count and not words.runs_on())
+}
+
+// The 28 of "12 Jan 28". A smaller number may be an hour.
+fn sees_short_year(start: Words) -> Bool {
+  var words = Words.new(start.tokens, start.at)
+  if words.peek(-1) is some(last) and last.kind is :number and last.text.size == 4 { return false }
+  words.skip(",")
+  if words.starts_line() { return false }
+  words.digits(2, 2) is some(year) and year > 24 and not words.runs_on() and not words.sees_noun()
 }
 
 fn accept_joiner(edit words: Words) -> Bool {
