@@ -88,3 +88,8 @@ test "other numbers aren't times" {
   )
   expect meant(text) == "not a time"
 }
+
+test "a part of the day doesn't rule out what people mean by it" {
+  expect meant("at 5:30", :night).starts_with("17:30")
+  expect meant("at 1 am", :evening) == "25:00 1:00"
+}
