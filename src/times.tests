@@ -93,3 +93,25 @@ test "a part of the day doesn't rule out what people mean by it" {
   expect meant("at 5:30", :night).starts_with("17:30")
   expect meant("at 1 am", :evening) == "25:00 1:00"
 }
+
+// The hours that somebody might give each part of the day, counting on into the next morning.
+table hours_of(part: Part) -> (Int, Int) {
+  :morning   => (1, 13)
+  :afternoon => (12, 19)
+  :evening   => (15, 27)
+  :night     => (16, 30)
+}
+
+test "any time in a part of the day is offered when it's written with that part" {
+  part = each(Part.all)
+  (first, end) = hours_of(part)
+  minute = each(first..end) * 60 + each(0, 30)
+  half = each("", if minute % 1440 < 720 { " am" } else { " pm" })
+  text = "at {(minute / 60 + 11) % 12 + 1}:{(minute % 60).zero_pad(2)}{half}"
+  expect meant(text, part).words().has(clock_text(minute))
+}
+
+test "a morning hour that's written with the night before it is offered on the next day" {
+  hour = each(1..12)
+  expect meant("at {hour} am", each(Part.evening, :night)) == "{hour + 24}:00 {hour}:00"
+}
