@@ -232,27 +232,31 @@ pub fn Face.minutes_of_day(self) -> List<Int> {
   }
 }
 
+// Where the parts of the day begin and end, as loosely as anybody means them.
 const dawn = 6 * 60
-const dusk = 18 * 60
+const morning_end = 13 * 60
+const evening_start = 15 * 60
+const night_start = 16 * 60
 
 // If the part of the day doesn't fit the time, as in "morning at 4 pm", the time stands.
 fn Face.minutes_in(self, part: Part?) -> List<Int> {
   all = @minutes_of_day()
-  fitting = all.flat_map(minute => fitted(minute, part))
-  if fitting.is_empty() { all } else { fitting }
+  fitting = all.filter(minute => fits(minute, part))
+  (if fitting.is_empty() { all } else { fitting }).flat_map(minute => with_next_day(minute, part))
 }
 
-fn fitted(minute: Int, part: Part?) -> List<Int> {
-  fits = match part {
+fn fits(minute: Int, part: Part?) -> Bool {
+  match part {
     none => true
-    some(:morning) => minute < noon
+    some(:morning) => minute < morning_end
     some(:afternoon) => noon <= minute < minutes_per_day
-    some(:evening) => minute > noon
-
-    // The small hours of Tuesday night are on Wednesday, though some would put them on Tuesday.
-    some(:night) if 0 < minute < dawn => return [minute + minutes_per_day, minute]
-    some(:night) => minute >= dusk
+    some(:evening) => minute >= evening_start
+    some(:night) => 0 < minute < dawn or minute >= night_start
   }
+}
 
-  if fits { [minute] } else { [] }
+// The small hours of Tuesday night are on Wednesday, though some would put them on Tuesday.
+fn with_next_day(minute: Int, part: Part?) -> List<Int> {
+  is_after_midnight = part is some(:evening | :night) and 0 < minute < noon
+  if is_after_midnight { [minute + minutes_per_day, minute] } else { [minute] }
 }
