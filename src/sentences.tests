@@ -488,3 +488,7 @@ test "whatever number follows a date, a rewrite keeps a count and strands no yea
   expect rewritten(body) == body
   expect rewritten("{date}{joiner}2028 deadlines") == "Wednesday 12 January 2028 deadlines"
 }
+
+test "a timestamp keeps its pm" {
+  expect shown("2027-01-12T4:00pm") == shown("Tuesday at 4 pm")
+}

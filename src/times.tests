@@ -115,3 +115,8 @@ test "a morning hour that's written with the night before it is offered on the n
   hour = each(1..12)
   expect meant("at {hour} am", each(Part.evening, :night)) == "{hour + 24}:00 {hour}:00"
 }
+
+test "the minutes of a time aren't dropped, or taken for its hour" {
+  expect meant("at 20 to 4 pm").ends_with("15:40")
+  expect meant(each("at ten after four pm", "at four ten pm")) == "16:10"
+}
