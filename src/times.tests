@@ -120,3 +120,42 @@ test "the minutes of a time aren't dropped, or taken for its hour" {
   expect meant("at 20 to 4 pm").ends_with("15:40")
   expect meant(each("at ten after four pm", "at four ten pm")) == "16:10"
 }
+
+const minute_words: List<Str> = [
+  "five", "ten", "fifteen", "twenty", "twenty-five", "thirty", "thirty five", "forty", "forty-five",
+  "fifty", "fifty-five",
+]
+
+test "every way to say each five minutes of an hour offers that time" {
+  minutes = each(1..12) * 5
+  (hour, name, next) = each((4, "four", "five"), (9, "9", "10"))
+  words = minute_words[minutes / 5 - 1]
+  var forms: List<Text> = [
+    "{name} {if minutes == 5 { "oh " } else { "" }}{words} pm",
+    "{hour + 12} {minutes.zero_pad(2)}",
+  ]
+
+  if minutes < 30 {
+    for said in [
+      if minutes == 15 { "a quarter" } else { words },
+      "{minutes}",
+      "{minutes} minutes",
+    ] {
+      forms.append(["{said} past {name} pm", "{said} after {name} pm"])
+    }
+  } else if minutes > 30 {
+    left = 60 - minutes
+    for said in [if left == 15 { "quarter" } else { minute_words[left / 5 - 1] }, "{left}"] {
+      forms.append(["{said} to {next} pm", "{said} before {next} pm"])
+    }
+  }
+
+  for form in forms {
+    expect meant("at {form}").words().has("{hour + 12}:{minutes.zero_pad(2)}")
+  }
+}
+
+test "a count before a time isn't its minutes" {
+  expect meant(each("send five after 4 pm", "have 30 minutes before 4 pm")) == "not a time"
+  expect meant("at 16 12 January") == "16:00"
+}
