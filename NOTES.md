@@ -52,6 +52,8 @@
   part of the day such as "morning". Midnight and 12 am are offered at both ends of the day.
 - A morning lasts until 1 pm, an evening starts at 3 pm, and a night runs from 4 pm to 6 am. A time
   before noon that's given with an evening or a night is offered on the next day too.
+- "20 to 4" and "ten to four" are offered as a stretch and as minutes to the hour, but "at ten to four"
+  is only minutes. "Ten after four" is a time only after "at".
 - A stretch that leaves out an am or pm lasts at most 12 hours, unless it has a 24-hour time and stays
   in one day.
 - A time with no day takes the day that it's listed with. Otherwise it's flagged, and offered on the

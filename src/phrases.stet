@@ -131,7 +131,8 @@ fn read_part(edit words: Words) -> Part? {
 // The rest of 2027-01-12T16:00-07:00, in which the dash doesn't make a stretch.
 fn read_timestamp(edit words: Words, day: Phrase, setting: Setting) -> Phrase? {
   if not words.accept_joiner("t") { return none }
-  start = times.Face { ..try times.read_face(edit words), style: :twenty_four_hour }
+  var start = try times.read_face(edit words)
+  if start.style is :bare | :open { start.style = :twenty_four_hour }
   Phrase { ..day, time: WrittenTime { start }, clock: read_clock(edit words, setting) }
 }
 

@@ -38,7 +38,7 @@ pub fn read(edit words: Words, allows_bare: Bool, is_more: fn(Words) -> Bool) ->
     may_be_minutes_to = not is_stretch
       and rest.sees("to")
       and start.style is :bare
-      and start.hour is 5 | 10
+      and start.hour is 5 | 10 | 15 | 20
       and start.minutes == 0
     if rest.sees("-") and rest.starts_line() { return none }  // That's the next item of a list.
     if sees_offset(rest, start) { return none }
@@ -70,30 +70,34 @@ fn is_time(time: WrittenTime, after: Words, allows_bare: Bool, is_more: fn(Words
   (is_signaled and (not after.sees_noun() or is_more(after))) or after.can_read(read_part)
 }
 
-// half past four, half four, a quarter to 5 pm, 20 minutes past nine
+// half past four, half four, a quarter to 5 pm, 20 minutes past nine, at ten after four
 fn read_from_hour(edit words: Words) -> Face? {
-  var is_spelled = true
-  minutes = if words.accept("half") {
-    30
-  } else if words.accept("quarter") or words.accept_all("a quarter") {
+  follows_at = words.sees("at @", -1)
+  is_quarter = words.accept("quarter") or words.accept_all("a quarter")
+  is_half = not is_quarter and words.accept("half")
+  may_be_hour = words.sees_kind(:number) or (words.sees("five ten") and not follows_at)
+  minutes = if is_quarter {
     15
-  } else if words.accept("twenty") {
-    if words.accept_all("- five") or words.accept("five") { 25 } else { 20 }
-  } else if words.sees("five ten") {
-    try words.number_word()
+  } else if is_half {
+    30
+  } else if words.accept("five") {
+    5
   } else {
-    is_spelled = false
-    try words.digits(1, 2)
+    try (words.digits(1, 2) else read_spelled_minutes(edit words))
   }
 
-  is_spelled = words.accept("minutes") or is_spelled
-  is_before = is_spelled and words.accept("to")
-  is_after = not is_before and (words.accept("past") or words.sees("half", -1))
+  // "10 to 5" may be a stretch, and the five of "send five after 4 pm" is a count.
+  is_minutes = words.accept("minutes") or is_quarter or is_half or not may_be_hour or minutes == 25
+  is_loose = words.sees("before after") or (is_quarter and words.sees("of till"))
+  if is_loose and not is_quarter and not (follows_at and minutes % 5 == 0) { return none }
+
+  is_before = (is_loose and words.accept("before of till")) or (is_minutes and words.accept("to"))
+  is_after = not is_before and (words.accept("past after") or is_half)
   if minutes > 59 or not (is_before or is_after) { return none }
-  is_sure = words.sees("past", -1) or words.sees("quarter", -2)
+  is_sure = words.sees("past", -1) or (is_quarter and not is_loose)
 
   face = try read_face(edit words)
-  if face.minutes != 0 { return none }
+  if face.minutes != 0 or (is_loose and face.style is :bare and words.sees_noun()) { return none }
   style = if face.style is :bare and is_sure and not words.sees_noun() {
     Style.open
   } else {
@@ -101,6 +105,23 @@ fn read_from_hour(edit words: Words) -> Face? {
   }
 
   Face { hour: face.hour, minutes: if is_before { -minutes } else { minutes }, style }
+}
+
+// ten, fifteen, twenty-five, forty five
+fn read_spelled_minutes(edit words: Words) -> Int? {
+  if words.accept("ten") { return 10 }
+  if words.accept("fifteen") { return 15 }
+  for index, word in ["twenty", "thirty", "forty", "fifty"] {
+    if words.accept(word) { return 20 + 10 * index + (words.attempt(read_units) else 0) }
+  }
+
+  none
+}
+
+fn read_units(edit words: Words) -> Int? {
+  if words.is_joined() { words.skip("-") }
+  units = try words.number_word()
+  if units <= 9 { units } else { none }
 }
 
 // 4, four o'clock, 4:30, 4.30 pm, 16:00, noon
@@ -150,14 +171,15 @@ fn read_numbers(edit words: Words) -> (Int, Int, Bool)? {
   (hour, words.attempt(read_minutes_apart) else 0, false)
 }
 
-// The minutes of "four thirty" and "4 30 pm".
+// The minutes of "four thirty", "four oh five", "4 30 pm" and "at 16 30."
 fn read_minutes_apart(edit words: Words) -> Int? {
-  if words.accept("fifteen") { return 15 }
-  if words.accept("thirty") { return 30 }
-  if words.accept_all("forty - five") or words.accept_all("forty five") { return 45 }
+  if words.accept("oh") { return read_units(edit words) }
+  if read_spelled_minutes(edit words) is some(spelled) { return spelled }
   if words.starts_line() { return none }
+  follows_at = words.sees("at @", -2)
   minutes = try words.digits(2, 2)
-  if words.can_read(read_half) { minutes } else { none }
+  ends_clause = (words.peek() is none or words.sees(". , ; ? ! )")) and not words.runs_on()
+  if words.can_read(read_half) or (follows_at and ends_clause) { minutes } else { none }
 }
 
 fn read_half(edit words: Words) -> Style? {

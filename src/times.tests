@@ -159,3 +159,8 @@ test "a count before a time isn't its minutes" {
   expect meant(each("send five after 4 pm", "have 30 minutes before 4 pm")) == "not a time"
   expect meant("at 16 12 January") == "16:00"
 }
+
+test "an hour in words may begin a stretch" {
+  expect meant("say ten to four pm") == "10:00-16:00 15:50"
+  expect meant(each("say eleven to one pm", "at eleven to one pm")) == "11:00-13:00"
+}
