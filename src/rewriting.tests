@@ -87,3 +87,11 @@ test "near any clock change, what's written reads back as just what was meant" (
   :read(_, [mention]) = letter.read(text, table) else panic("no phrase")
   expect replacement(text, mention, Meaning { when, warnings: [] }, table) is not none
 }
+
+test "a stretch that's written as two times keeps its word" {
+  expect rewritten("Tuesday around 8-10 am")
+    == "Tuesday 12 January 2027 around 8:00 am Tel Aviv time "
+      + "(Monday 11 January 2027 around 11:00 pm Denver time) "
+      + "to Tuesday 12 January 2027 at 10:00 am Tel Aviv time "
+      + "(Tuesday 12 January 2027 at 1:00 am Denver time)"
+}
