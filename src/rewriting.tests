@@ -95,3 +95,18 @@ test "a stretch that's written as two times keeps its word" {
       + "to Tuesday 12 January 2027 at 10:00 am Tel Aviv time "
       + "(Tuesday 12 January 2027 at 1:00 am Denver time)"
 }
+
+test "a rewrite keeps the word before its time, for both parties, at any hour" (hour: u8) {
+  (start, end) = (hour % 9 + 1, hour % 9 + 3)
+  half = each("am", "pm")
+  word = each("between", "from", "before", "after", "around", "at about", "by", "until")
+  time = if word == "between" {
+    "{start} and {end} {half}"
+  } else {
+    each("{start} {half}", "{start}-{end} {half}")
+  }
+
+  words = rewritten("Tuesday {word} {time}") else panic("refused")
+  expect words.count(" 2027 {word} ") == 2
+  expect words.contains(" and ") == (word == "between")
+}
