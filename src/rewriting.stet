@@ -83,7 +83,8 @@ fn in_full(meaning: Meaning, link: Str) -> Text {
     }
     :at(at) => moment_in_full(at, link)
     :stretch(start, end) if pieces(meaning.when).size > 1 => {
-      "{moment_in_full(start, "from")} to {moment_in_full(end, "at")}"
+      (opening, joiner) = stretch_words(link)
+      "{moment_in_full(start, opening)} {joiner} {moment_in_full(end, "at")}"
     }
     :stretch(start, end) => {
       for_both(
@@ -116,12 +117,16 @@ fn moment_for(local: Local, link: Str) -> Text {
 }
 
 fn stretch_for(start: Local, end: Local, link: Str) -> Text {
+  (opening, joiner) = stretch_words(link)
   (first, last) = (time_of_day(start.minute), time_of_day(end.minute))
-  times = match link {
-    "between" => "between {first} and {last}"
-    "at" => "from {first} to {last}"
-    else => "{link} {first} to {last}"
-  }
+  "{long_date(start.day)} {opening} {first} {joiner} {last} {start.place} time"
+}
 
-  "{long_date(start.day)} {times} {start.place} time"
+// Returns the words that go before a stretch's start and before its end.
+fn stretch_words(link: Str) -> (Str, Str) {
+  match link {
+    "between" => ("between", "and")
+    "at" => ("from", "to")
+    else => (link, "to")
+  }
 }
