@@ -61,6 +61,11 @@
 - A time that a day takes from its list brings its "before" or "after", its part of the day unless the
   day has its own, and any time in brackets that has no date. It's also offered on the day's own clock,
   as is the time in brackets.
+- The end of a span, as in "Monday to Friday" or "11 pm EST to 1 am EST", is also offered on the first
+  day that puts it after its start. That is only for a plain weekday, a date with no year, or a
+  time with no day.
+- A time that has a clock and no day is also offered a day earlier or later, if it's then the time just
+  before it in its sentence. One in brackets that differs is also offered on the day that's nearest.
 - Two dates that are written in full with "to" between them take no time from a list.
 - Words after a time that may begin a clause, as in "at 4 pm Denver will call" and "at 4 pm, your time
   is valuable", offer both that clock and the writer's. A rewrite keeps them unless the chosen time

@@ -5,6 +5,7 @@ import ./dates
 import ./day_meanings
 import ./day_numbers
 import ./days { WrittenDay }
+import ./following_days
 import ./lists
 import ./meanings { Envelope }
 import ./phrases { Phrase, Setting }
@@ -60,7 +61,8 @@ type Pending {
   phrase: Phrase,
   echo: Phrase?,
   gap: lists.Gap,
-  run: Int,  // Phrases share this if they are listed together, as in "3 pm or 4 pm".
+  is_end: Bool,  // It may end a span that the phrase before it starts.
+  run: Int,      // Phrases share this if they are listed together, as in "3 pm or 4 pm".
   only_through: Size?,
   doubtful_end: Size?,
 }
@@ -79,7 +81,7 @@ const past_tense_words = """
   talked told was went were wrote
   """
 
-const list_words = "and or either to until till , - : / ( ) * •"
+const list_words = "and or either to until till through thru , - : / ( ) * •"
 
 // Returns the phrases in the order that they're written.
 pub fn find(text: Str, table: Table, envelope: Envelope) -> List<Found> {
@@ -94,7 +96,7 @@ pub fn find(text: Str, table: Table, envelope: Envelope) -> List<Found> {
 
     // A date in brackets doesn't reach beyond its sentence.
     last_days.truncate(1)
-    var last_run: Int? = none
+    var last_run: Int? = none, previous: Found? = none
     for index, each in pending {
       if each.phrase.day is not none {
         (last_days, last_run) = (each.both_days(sentence), each.run)
@@ -104,7 +106,7 @@ pub fn find(text: Str, table: Table, envelope: Envelope) -> List<Found> {
       is_last_listed = last_run == each.run
       days = days_for(each, last_days, is_last_listed, next, sentence)
       is_alone = not is_last_listed and next?.run != each.run
-      found.push(Found {
+      alone = Found {
         start: each.start,
         end: each.end,
         phrase: each.phrase,
@@ -116,7 +118,13 @@ pub fn find(text: Str, table: Table, envelope: Envelope) -> List<Found> {
         stated,
         only_through: each.only_through,
         doubtful_end: each.doubtful_end,
-      })
+      }
+
+      // These days aren't passed on, or a long chain would gain one at every step.
+      added =
+        previous.map(before => following_days.of(alone, before, each.is_end, envelope)) else []
+      found.push(Found { ..alone, days: alone.days + added })
+      previous = alone
     }
   }
 
@@ -247,7 +255,8 @@ fn read_phrases(
   links: Map<Size, Link>?,
 ) -> (List<Pending>, Sentence) {
   var pending = List<Pending>(), sentence = Sentence {}, run = 0, gap_start = words.at
-  var name_end = 0  // Where the last clock's name outside a phrase ends.
+  var is_after_between = false  // The last phrase had a "between".
+  var name_end = 0              // Where the last clock's name outside a phrase ends.
   first = words.at
   while words.peek() is some(token) {
     gap_end = words.at
@@ -258,6 +267,9 @@ fn read_phrases(
 
       end = words.tokens[words.at - 1].end
       gap = lists.gap_of(words.tokens[gap_start..gap_end])
+      is_end = ends_span(words.tokens[gap_start..gap_end], is_after_between)
+      is_after_between =
+        phrase.link == "between" or Words.new(words.tokens, gap_end).sees("between", -1)
       whole = Phrase { ..phrase, has_echo: echo is not none }
       only_through = link_at(Words.new(words.tokens, gap_end), links)?.only_through
       is_doubtful = phrase.clock is some(:doubtful(_))
@@ -268,6 +280,7 @@ fn read_phrases(
         phrase: whole,
         echo,
         gap,
+        is_end,
         run,
         only_through,
         doubtful_end,
@@ -300,6 +313,14 @@ fn read_phrases(
   }
 
   (pending, sentence)
+}
+
+// Whether these words make the phrases on their two sides the ends of one span.
+fn ends_span(between: [tokens.Token], allows_and: Bool) -> Bool {
+  [only] = between else return false
+  only.text is "to" | "until" | "till" | "through" | "thru"
+    or (only.text == "-" and not only.starts_line)
+    or (only.text == "and" and allows_and)
 }
 
 // Notes what the next word says about the phrases around it.

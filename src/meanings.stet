@@ -226,7 +226,7 @@ fn of_ends(phrase: Phrase, ends: [(DayMeaning, DayMeaning)], parties: Parties) -
   untimed(phrase, ends.map(((first, last)) => (first, some(last))), parties)
 }
 
-fn days_of(written: [DayInSentence], envelope: Envelope) -> List<DayMeaning> {
+pub fn days_of(written: [DayInSentence], envelope: Envelope) -> List<DayMeaning> {
   claim if succeeds {
     every day: DayMeaning {
       result.has(day) == any each in written {
@@ -335,8 +335,17 @@ fn check_echo(
   add_all(edit meanings, agreeing)
   warn_of_differences(edit meanings, agreeing)
   if meanings.all(meaning => meaning.warnings.has(:echo_differs)) {
+    near = readings.filter(reading => meanings.any(meaning => is_near(meaning.when, reading.when)))
     add_all(edit meanings, timed(echo, echo_days, clocks, envelope.parties))
+    add_all(edit meanings, near)
   }
+}
+
+// Whether two times start less than half a day apart.
+fn is_near(one: When, other: When) -> Bool {
+  one is :at(first) | :stretch(first, _)
+    and other is :at(second) | :stretch(second, _)
+    and (first.instant - second.instant).abs() < calendar.minutes_per_day / 2
 }
 
 fn contradictions_in(days: [DayMeaning]) -> List<Warning> {

@@ -1,0 +1,79 @@
+// The days that a phrase may also be on because of the one before it: as the end of a span, in
+// "Monday to Friday", or as the same time said again, in "Tuesday at 8 am, 11 pm your time".
+//
+// A phrase that can't be worked out is flagged by itself, so it gives and gains no day here.
+import ./calendar { Day, minutes_per_day }
+import ./day_meanings
+import ./days { WrittenDay }
+import ./finder { DayInSentence, Found }
+import ./meanings { Envelope }
+
+// `is_end` says that a word such as "to" joins the two.
+pub fn of(found: Found, previous: Found, is_end: Bool, envelope: Envelope) -> List<DayInSentence> {
+  added = match found.phrase.day {
+    some(day) if is_end => last_days(day, found, previous, envelope)
+    none if is_end or found.phrase.clock is not none => near_days(found, previous, is_end, envelope)
+    else => return []
+  }
+
+  added.map(day => on_day(day, found, envelope))
+}
+
+// Returns the first such day from each start on, if the phrase would otherwise end before it.
+fn last_days(day: WrittenDay, found: Found, previous: Found, envelope: Envelope) -> List<Day> {
+  is_open = day.base is :weekday(_, :plain) | :date(:in_month(_, none) | :in_year(_, :unstated))
+  if not is_open or day.shift != :days(0) { return [] }
+
+  own = days_of(found, envelope)
+  days_of(previous, envelope).filter(start => own.all(end => end < start)).filter_map(start => {
+    context = found.sentence.context(Envelope { ..envelope, today: start })
+    all = day_meanings.of(WrittenDay { ..day, weekday: none }, context) catch _ { return none }
+    all.map(meaning => meaning.day).filter(end => end >= start).min()
+  })
+}
+
+// Returns the days next to its own on which a time is the previous one, or ends it.
+fn near_days(found: Found, previous: Found, is_end: Bool, envelope: Envelope) -> List<Day> {
+  if previous.phrase.time is none { return [] }
+  own = instants_of(found, envelope)
+  starts = instants_of(previous, envelope)
+    .filter(start => not own.any(instant => follows(instant, start, is_end)))
+  if starts.is_empty() { return [] }
+
+  var moved = copy found
+  days_of(found, envelope)
+    .flat_map(day => [day - 1, day + 1].filter_map(each => Day.of(each)))
+    .filter(day => {
+      moved.days = [on_day(day, found, envelope)]
+      instants_of(moved, envelope)
+        .any(instant => starts.any(start => follows(instant, start, is_end)))
+    })
+}
+
+fn follows(instant: Int, start: Int, is_end: Bool) -> Bool {
+  if is_end { start < instant <= start + minutes_per_day } else { instant == start }
+}
+
+fn on_day(day: Day, found: Found, envelope: Envelope) -> DayInSentence {
+  written = WrittenDay {
+    base: :from_today(day - envelope.today),
+    weekday: found.phrase.day?.weekday,
+  }
+
+  DayInSentence { day: written, sentence: found.sentence }
+}
+
+fn days_of(found: Found, envelope: Envelope) -> List<Day> {
+  all = meanings.days_of(found.days, envelope) catch _ { return [] }
+  all.map(meaning => meaning.day)
+}
+
+// Returns when each of its meanings starts.
+fn instants_of(found: Found, envelope: Envelope) -> List<Int> {
+  all = meanings.of(found, envelope) catch _ { return [] }
+  all.filter_map(meaning => if meaning.when is :at(at) | :stretch(at, _) {
+    at.instant
+  } else {
+    none
+  })
+}
