@@ -216,7 +216,9 @@ fn read_offset(edit words: Words) -> Offset? {
     }
   }
 
-  if words.runs_on() or sees_phone_number(words) or (is_spaced and words.sees_noun()) {
+  if words.runs_on()
+      or (not is_tight and sees_phone_number(words))
+      or (is_spaced and words.sees_noun()) {
     return none
   }
 

@@ -101,7 +101,14 @@ test "words that don't move a day leave it alone" {
     ("It takes 2 weeks\n", "."),
     ("", " after Dana leaves."),
     ("", " is the last."),
+    ("On ", " the first shipment leaves."),
+    ("", " of 2000 people."),
+    ("We work 5 days a week ", "."),
   )
   day = each("tomorrow", "Tuesday")
   expect shown("{before}{day}{after}") == shown(day)
+}
+
+test "a rewrite keeps a time that isn't part of the count" {
+  expect rewritten("In 3 days time zones change.") == "On Sunday 10 January 2027 time zones change."
 }

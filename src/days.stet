@@ -76,7 +76,8 @@ fn accept_the_day(edit words: Words) -> Bool {
 
 // Moves past the end of "in 3 days' time".
 fn skip_time(edit words: Words) {
-  _ = words.accept_all("' s time") or words.accept_all("' time") or words.accept("time")
+  if words.accept_all("' s time") or words.accept_all("' time") { return }
+  if not Words.new(words.tokens, words.at + 1).sees_noun() { words.skip("time") }
 }
 
 fn read_count(edit words: Words) -> Int? {
@@ -167,7 +168,8 @@ fn read_weekday_and_date(edit words: Words) -> WrittenDay? {
     return if words.accept(")") { WrittenDay { base, weekday, is_past } } else { none }
   }
 
-  if words.accept(": on") and words.starts_line() { return none }
+  // "Monday: 1/2 done"
+  if words.accept(": on") and (words.starts_line() or words.sees("/", 1)) { return none }
   words.skip(",")
   WrittenDay { base: :date(try read_its_date(edit words)), weekday, is_past }
 }

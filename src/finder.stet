@@ -333,10 +333,10 @@ fn Sentence.note_word(edit self, words: Words) {
   if days.read_week(edit week) is some(ahead) { @weeks_mentioned.push_unique(ahead) }
 }
 
-// Words that often come before "time", and aren't places.
+// Words that often come before "time" or after a time, and aren't places.
 const not_places = """
   arrival best call delivery departure dinner each end every first good last lead lunch meeting new no
-  one response some start
+  one response some start teams zoom
   """
 
 // Notes a clock whose name starts at the next word, and returns where that ends. The "York time" of

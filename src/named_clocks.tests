@@ -6,6 +6,7 @@ test "an offset is read whole, and the end of a stretch isn't one" {
   (written, plainly) = each(
     ("Tuesday 14:00 UTC-16:00 UTC", "Tuesday 14:00 UTC"),
     ("Tuesday at 4 pm GMT + 2", "Tuesday at 4 pm UTC+2"),
+    ("Tuesday at 4 pm UTC+2 100 people", "Tuesday at 4 pm UTC+2"),
     ("2027-01-12T16:00-07", "Tuesday at 4 pm UTC-7"),
     ("2027-01-12 16:00:00-07:00", "Tuesday at 4 pm UTC-7"),
     ("Call Tuesday at 4 pm +1303 555 0100", "Tuesday at 4 pm"),
@@ -139,6 +140,7 @@ test has_unknown_clock {
   "Tuesday at 4 pm sharp in Lisbon"             => true
   "Tuesday at 4 pm sharp HKT"                   => true
   "Tuesday at 4 pm lisbon time"                 => true
+  "Tuesday at 4 pm (Zoom)"                      => false
   "Tuesday at 4 pm OK?"                         => false
   "Tuesday at 4 pm - Kickoff"                   => false
   "Tuesday at 4 pm is the start time"           => false

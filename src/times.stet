@@ -214,7 +214,8 @@ pub fn WrittenTime.spans(self, part: Part?) -> List<Span> {
     }
   }
 
-  if @may_be_minutes_to {
+  // "15 to 17" is on the 24-hour clock.
+  if @may_be_minutes_to and (@start.hour <= 12 or end.hour <= 12) {
     face = Face { ..end, minutes: end.minutes - @start.hour }
     spans.append(face.minutes_in(part).map(start => Span { start }))
   }

@@ -158,6 +158,7 @@ test "every way to say each five minutes of an hour offers that time" {
 test "a count before a time isn't its minutes" {
   expect meant(each("send five after 4 pm", "have 30 minutes before 4 pm")) == "not a time"
   expect meant("at 16 12 January") == "16:00"
+  expect meant("at 15 to 17") == "15:00-17:00"
 }
 
 test "an hour in words may begin a stretch" {

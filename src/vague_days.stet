@@ -48,12 +48,15 @@ const count_words = """
 
 const ordinals = """
   first second third fourth fifth sixth seventh eighth ninth tenth eleventh twelfth thirteenth
-  fourteenth fifteenth sixteenth seventeenth eighteenth nineteenth twentieth twenty thirtieth thirty
+  fourteenth fifteenth sixteenth seventeenth eighteenth nineteenth twentieth thirtieth
   """
 
 // Moves past such a wording, if one starts here.
 pub fn accept(edit words: Words) -> Bool {
   if accept_any(edit words, patterns) { return true }
+
+  // "5 days a week" is a rate.
+  if words.sees("a") and words.sees("day days hours once times twice", -1) { return false }
 
   start = words.at
   if accept_count(edit words) and accept_any(edit words, after_count) { return true }
@@ -113,11 +116,17 @@ fn accept_choice(edit words: Words, choice: Str) -> Bool {
     "DAY" => not words.starts_line() and words.attempt(days.read_unshifted) is not none
     "DATE" => dates.read(edit words) is not none
     "MONTH" => dates.read_month(edit words) is not none
-    "YEAR" => words.digits(4, 4) is not none
-    "ORDINAL" => words.accept(ordinals)
+    "YEAR" => words.digits(4, 4) is not none and not words.sees_noun()
+    "ORDINAL" => accept_ordinal(edit words)
     "GOOD" => words.is_capitalized() and words.sees("friday", 1) and words.accept("good")
     else => panic("a pattern has an unknown choice")
   }
+}
+
+// "The twentieth" and "the twenty-first", and not "the first shipment".
+fn accept_ordinal(edit words: Words) -> Bool {
+  if words.accept("twenty thirty") { words.skip("-") }
+  words.accept(ordinals) and (words.sees("of") or not words.sees_noun())
 }
 
 // A weekday that has no date beside it.

@@ -59,6 +59,7 @@ test phrases_in {
   "On 12 January Wednesday is out"             => ["12 January", "Wednesday"]
   "12 January\nWednesday"                      => ["12 January", "Wednesday"]
   "Monday morning\n12 January"                 => ["Monday morning", "12 January"]
+  "Monday: 1/2 done"                           => ["Monday", "1/2"]
   "Monday, 3rd floor"                          => ["Monday"]
   "Monday morning, Tuesday 12 January"         => ["Monday morning", "Tuesday 12 January"]
   "Monday morning, 12-14 January"              => ["Monday morning", "12-14 January"]
