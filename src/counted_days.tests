@@ -112,3 +112,7 @@ test "words that don't move a day leave it alone" {
 test "a rewrite keeps a time that isn't part of the count" {
   expect rewritten("In 3 days time zones change.") == "On Sunday 10 January 2027 time zones change."
 }
+
+test "a length of time that starts on a day isn't settled as the day that it ends" {
+  expect shown("I'm away for two weeks from Monday.") == [vague]
+}
