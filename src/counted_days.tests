@@ -116,3 +116,9 @@ test "a rewrite keeps a time that isn't part of the count" {
 test "a length of time that starts on a day isn't settled as the day that it ends" {
   expect shown("I'm away for two weeks from Monday.") == [vague]
 }
+
+test "no count after for is settled as a day" (drawn: (u8, u8)) {
+  (wording, _, _) = wordings[drawn.1 % wordings.size]
+  if not wording.contains(" from ") { return }
+  expect shown("I'm away for {wording.replace("N", counts[drawn.0 % counts.size].0)}.") == [vague]
+}
