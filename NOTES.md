@@ -81,7 +81,8 @@
   with it by a rewrite. Where they agree, the phrase has the warnings of both.
 - If any meaning of a phrase can't be worked out, none is shown. Phrases such as "every Tuesday" and "the
   following day" are flagged, and not guessed. So are "a few days from now", "a week tomorrow", "Tuesday
-  next month" and "Good Friday", in which a part would pass for the whole.
+  next month" and "Good Friday", in which a part would pass for the whole, and "for two weeks from
+  Monday", which may be a day or a length of time.
 - A day with no time and no clock is shown as the hours that the writer's day spans for the reader. Any
   day is warned of if its date is a weekend for either, and is rewritten as one date.
 - A day begins when its clock first shows its date, even by a jump over midnight, and lasts until the

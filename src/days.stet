@@ -41,12 +41,16 @@ pub fn read(edit words: Words) -> WrittenDay? {
 
 // in 3 days, two weeks ago, a week from Tuesday, the day after tomorrow
 fn read_shifted(edit words: Words) -> WrittenDay? {
+  follows_for = words.sees("for", -1)
   is_ahead = words.accept("in")
   shift = if not is_ahead and accept_the_day(edit words) {
     Shift.days(1)
   } else {
     try read_length(edit words)
   }
+
+  // "For two weeks from Monday" may be a length of time, so it's left for `vague_days` to flag.
+  if follows_for and not is_ahead and words.sees("from") { return none }
 
   today = Base.from_today(0)
   if words.accept_all("from now") { return WrittenDay { base: today, shift } }
