@@ -25,6 +25,8 @@ const patterns: List<Str> = [
   "GOOD|black|cyber|easter WEEKDAY",
 ]
 
+const longest_pattern = 6  // The tokens of "week after next, on Tuesday".
+
 // These follow a count that `days` couldn't use.
 const after_count: List<Str> = [
   "working|business|calendar? day|days from|after|before now|DAY",
@@ -53,7 +55,12 @@ const ordinals = """
 
 // Moves past such a wording, if one starts here.
 pub fn accept(edit words: Words) -> Bool {
-  if accept_any(edit words, patterns) { return true }
+  // This is tried at every word of the letter, so it first looks for the day that each pattern has.
+  has_day = words.tokens[words.at..].first_items(longest_pattern).any(token => {
+    token.text.contains("day") or dates.weekday_named(token) is not none
+  })
+
+  if has_day and accept_any(edit words, patterns) { return true }
 
   // "5 days a week" is a rate.
   if words.sees("a") and words.sees("day days hours once times twice", -1) { return false }
