@@ -1,6 +1,19 @@
 # Notes
 
 ## Open questions about the spec
+- If a letter is open twice, closing the stale terminal saves over the other's work without asking, as
+  Ctrl-S does. That strains rule 7. Should a save stop if the file has changed, and may the program then
+  write a second file beside it? That would also keep work whose save fails once the terminal is gone.
+- "Moved from 4 pm to 2 pm on Tuesday" is one stretch of 22 hours, and Ctrl-R puts its end on Wednesday.
+  Should "from … to …" also be offered as an old time and a new one?
+- "16:00-07:00" is only a stretch, and "22:00 -07:00" only a time with an offset. A phrase can't be
+  offered as both. Should such a one be flagged?
+- In "before 4 pm on Monday or Tuesday", Tuesday takes the 4 pm without its "before", which isn't part of
+  Monday's phrase. Should it be?
+- "1 June 2040" is beyond the table. Its card says so, but it isn't flagged for that, and Ctrl-R writes
+  it. Should it be red, as it is with a time or a clock?
+- In July, "Denver Standard Time" is only Denver's own clock, while "Mountain Standard Time" is offered
+  both ways, because the table doesn't say which offset is standard. Should it?
 - In "January 11 or 12 from 8 am to 10 am", Ctrl-R refuses the 11th until the 12 is settled, and the 12
   because the 11th would lose its stretch. It says to type the month. Should one of the refusals give way?
 - In "January 11 at 8 am or 12", the 12 is taken for an hour and isn't read, as in "at 4 pm or 5". Should
