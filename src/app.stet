@@ -166,19 +166,13 @@ fn App.plan_rewrite(self, meaning: Meaning) -> Plan {
 
   claim if result is :allowed(draft) {
     @current() is some(current)
+      and not leftovers.are_beside(@read_text, @mentions(), current)
       and is_harmless(
         @mentions(),
         current,
         draft.text.size - @read_text.size,
         draft.reading.mentions(),
       )
-  }
-
-  // With `returns`, the prover doesn't spend minutes trying to show that the whole reader ends.
-  claim if result is :allowed(_)
-      and @current() is some(current)
-      and leftovers.are_beside(@read_text, @mentions(), current) returns has_leftovers {
-    not has_leftovers
   }
 
   current = @current() else panic("there's no phrase")

@@ -12,17 +12,21 @@ const list_joiners = "and or &"
 
 // Whether one of the letter's phrases has such a piece beside it.
 pub fn are_beside(text: Str, mentions: [Mention], index: Size) -> Bool {
-  has_piece(text, mentions, index) or (index > 0 and follows_piece(text, mentions, index))
+  // Without the loop, the prover looks inside, and spends minutes on whether `has_piece` returns.
+  first = if index > 0 and follows_number(text, mentions, index) { index - 1 } else { index }
+  for at in first..=index {
+    if has_piece(text, mentions, at) { return true }
+  }
+
+  false
 }
 
 // The time in "January 11 & 12 at 8 am" is the unread day's, and would be written with another.
-fn follows_piece(text: Str, mentions: [Mention], index: Size) -> Bool {
+fn follows_number(text: Str, mentions: [Mention], index: Size) -> Bool {
   between = tokens.tokenize(text[mentions[index - 1].end..mentions[index].start])
   var words = Words.new(between, 0)
   if not accept_joiner(edit words) { words.skip(",") }
-  dates.read_day(edit words) is not none
-    and words.peek() is none
-    and has_piece(text, mentions, index - 1)
+  dates.read_day(edit words) is not none and words.peek() is none
 }
 
 fn has_piece(text: Str, mentions: [Mention], index: Size) -> Bool {
