@@ -1,9 +1,9 @@
 # Notes
 
 ## Open questions about the spec
-- If a letter is open twice, closing the stale terminal saves over the other's work without asking, as
-  Ctrl-S does. That strains rule 7. Should a save stop if the file has changed, and may the program then
-  write a second file beside it? That would also keep work whose save fails once the terminal is gone.
+- If the terminal closes and the file can't be saved, as when it's no longer text and only R may replace
+  it, the letter is printed where nobody sees it. That strains rule 7. May the letter then be added
+  after the file's bytes, or go to a second file?
 - "Moved from 4 pm to 2 pm on Tuesday" is one stretch of 22 hours, and Ctrl-R puts its end on Wednesday.
   Should "from … to …" also be offered as an old time and a new one?
 - "16:00-07:00" is only a stretch, and "22:00 -07:00" only a time with an offset. A phrase can't be
@@ -36,6 +36,7 @@
 8. A time that a day takes from its list gets the same warnings as one that I wrote beside it.
 9. Rewriting a phrase that has one meaning never takes a meaning away from another phrase.
 10. A date isn't rewritten while another day is read only through it.
+11. A save never destroys text in the file that this editor hasn't read or written, unless I press R.
 
 ## Other rules
 - A time with no hint of a clock is on the writer's.
@@ -117,4 +118,5 @@
   writes "noon" and "00:30" in place of 12:00 pm and 12:30 am, and adds the offset to a repeated time.
 - A letter keeps its Date: line when it's opened again on a later day.
 - A signal or a closed terminal saves unsaved work to the letter's file, or prints it if that fails.
-- A save replaces the file, even if another program has changed it since.
+- K and R go by what the file holds when they're pressed. K leaves the cursor at its place in my letter,
+  and Esc goes back to typing even if I was quitting.

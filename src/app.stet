@@ -1,5 +1,4 @@
 // The editor's state, and what the writer can do to it. This module knows nothing about the screen.
-import io
 import extra/tui
 import ./leftovers
 import ./letter { Mention, Reading }
@@ -7,10 +6,15 @@ import ./losses
 import ./meanings { Meaning, When }
 import ./places { Table }
 import ./rewriting
+import ./saving { Choice, Conflict }
 import ./cards
 
 // What the editor is waiting for. `typed` is the start of a meaning's number, or 0.
-pub type Mode = typing | choosing(selected: Size, typed: Size) | confirming_quit
+pub type Mode =
+  | typing
+  | choosing(selected: Size, typed: Size)
+  | confirming_quit
+  | confirming_save(Conflict, is_quitting: Bool)
 
 pub type App {
   pub editor: tui.Editor,
@@ -20,19 +24,20 @@ pub type App {
   pub readonly reading: Frozen<Reading>,
   read_text: Text,  // The text that `reading` is of.
   path: Path,
-  saved: Text,  // The text as it was opened or last saved.
+  saved: Text,   // The text as it was opened or last saved.
+  is_new: Bool,  // The letter had no file, and hasn't been saved yet.
   is_discarded: Bool = false,
 }
   claim @reading.value == letter.read(@read_text, @table)
-  claim every method except [save] { @saved == old @saved }
+  claim every method except [save] { @saved == old @saved and @is_new == old @is_new }
   claim every method except [discard] { @is_discarded == old @is_discarded }
 
 spec fn text_in(editor: tui.Editor) -> [u8] { editor.before_cursor + editor.after_cursor }
 
-pub fn App.new(path: Path, text: Str, take table: Table) -> App {
+pub fn App.new(path: Path, text: Str, take table: Table, is_new: Bool = false) -> App {
   reading = Frozen.of(letter.read(text, table))
   editor = tui.Editor.with_text(text, [])
-  App { editor, table: Frozen.of(table), reading, read_text: text, path, saved: text }
+  App { editor, table: Frozen.of(table), reading, read_text: text, path, saved: text, is_new }
 }
 
 // Reads the letter again if it has changed.
@@ -233,19 +238,34 @@ pub fn App.has_unsaved_work(self) -> Bool {
   not @is_discarded and @editor.text() != @saved
 }
 
-pub fn App.save(edit self) {
-  // The letter counts as saved only once all of it is in its file.
-  claim before io.save(path, contents, is_durable) {
-    path == old @path and contents == text_in(old @editor) and is_durable
+// If the file's text is kept too, the editor gains it above the letter, as one step to undo.
+pub fn App.save(edit self, choice: Choice) {
+  claim before saving.write(path, text, known, chosen) {
+    path == old @path
+      and text == text_in(old @editor)
+      and chosen == choice
+      and (known is not some(read) or (read == old @saved and not old @is_new))
   }
 
-  claim if succeeds { io.save returned _ and @saved == text_in(@editor) }
-  claim if fails { @saved == old @saved }
-  claim identical(self, App { ..old self, saved: @saved })
+  // The letter counts as saved only once all of it is in its file.
+  claim if succeeds {
+    last saving.write returned above
+      and text_in(@editor) == above + text_in(old @editor)
+      and @saved == text_in(@editor)
+      and not @is_new
+  }
 
-  text = @editor.text()
-  io.save(@path, text)
-  @saved = text
+  claim if fails { identical(self, old self) }
+  claim if choice is not :keep_both { identical(@editor, old @editor) }
+  claim identical(self, App { ..old self, editor: @editor, saved: @saved, is_new: @is_new })
+
+  above = saving.write(@path, @editor.text(), if @is_new { none } else { @saved }, choice)
+  if not above.is_empty() {
+    set_text(edit @editor, above + @editor.before_cursor, copy @editor.after_cursor)
+  }
+
+  @saved = @editor.text()
+  @is_new = false
 }
 
 pub fn App.discard(edit self) { @is_discarded = true }

@@ -11,11 +11,14 @@ import ./app { App }
 import ./clocks { Parties }
 import ./letter
 import ./places { Place, Table }
+import ./saving
 import ./view
 
 // Only a save writes a file, and only the question about quitting can discard the writer's work.
-claim never uses files except [files.read, App.save]
+claim never uses files except [files.read, saving.write]
 claim never uses App.discard except [view.quit_dialog]
+claim never uses saving.write except [App.save]
+claim never uses App.save except [view.show, keep_unsaved_work]
 
 // Edits a letter, and shows what its dates and times mean to its reader.
 data Options {
@@ -50,7 +53,7 @@ fn open_letter(options: Options) -> App {
   path = options.file.path()
   text = io.read_text(path) catch e {
     if e.reason is not :missing { fail Failure { message: "can't read the letter: {e}" } }
-    return App.new(path, new_letter(options, table), table)
+    return App.new(path, new_letter(options, table), table, is_new: true)
   }
 
   var app = App.new(path, text, table)
@@ -88,15 +91,17 @@ fn run_on_screen(edit app: App) -> ui.Ending {
   ending
 }
 
-// A signal or a closed terminal leaves no way to ask, so the writer's work is kept.
+// A signal or a closed terminal leaves no way to ask, so the writer's work is kept, along with
+// anything new in the file.
 fn keep_unsaved_work(edit app: App) {
+  claim before App.save(_, choice) { choice is :keep_both }
   claim if (old app).has_unsaved_work() {
     App.save returned _
       or (fails and any Console.print(text) returned _ { text == (old app).editor.text() })
   }
 
   if not app.has_unsaved_work() { return }
-  app.save() catch e {
+  app.save(:keep_both) catch e {
     Console.print(app.editor.text())
     fail Failure { message: "can't save the letter, so it's printed above: {e}" }
   }

@@ -1,7 +1,11 @@
 // A letter whose file changes while it's open. These run several editors on one simulated machine.
+import file_details
 import io
+import sim
 import extra/tui
-import server/scenarios { HostProcess, becomes_true, read_file, start_command, wait, write_file }
+import server/scenarios {
+  HostProcess, becomes_true, main_host, read_file, read_file_bytes, start_command, wait, write_file,
+}
 import ./main
 
 with scenarios
@@ -9,6 +13,7 @@ with scenarios
 const header = "From: Tel Aviv\nTo: Denver\nDate: 2027-01-07\n\n"
 const marker = "===== My unsaved version ====="
 const hello = "{header}Hello."
+const question = "The file has changed"
 
 fn with_letter(scene: fn()) {
   scenarios.run(main.main, autostart: false, files: [("letter.txt", hello)], scene)
@@ -55,8 +60,6 @@ test "Ctrl-S in a stale editor writes nothing until it's answered" {
     expect read_file("letter.txt") == "{hello} B"
   })
 }
-
-const question = "The file has changed"
 
 // What the writer does after adding a word in one of two editors. `answer` is for any question.
 table Action      | keys: Str | answer: Str {
@@ -115,5 +118,133 @@ test "whatever two editors and another program do, only R takes a word out of th
 
       if editors[at].exit_code() is not none { editors[at] = start_editor("") }
     }
+  })
+}
+
+const both = "{hello} B\n{marker}\n{hello} A"
+
+test "if two terminals close at once, both letters are kept, wherever the first is in its save" {
+  with_letter(() => {
+    (first, second) = (start_editor(" A"), start_editor(" B"))
+    operation = each(1..=60)
+    (_, meanwhile) =
+      sim.pause_at_file_operation(operation, 1s, () => hang_up(first), _ => hang_up(second))
+    if operation == 60 { expect meanwhile is none }  // So no operation was left out.
+    if meanwhile is none { hang_up(second) }
+    expect [both, "{hello} A\n{marker}\n{hello} B"].has(read_file("letter.txt") else "")
+    expect io.list_names(".") == ["data", "letter.txt"]  // The machine starts with data/.
+  })
+}
+
+fn hang_up(editor: HostProcess) {
+  editor.signal(:hup)
+  expect editor.wait_for_exit(1m) is not none
+}
+
+test "Esc writes nothing, and leaves the letter unsaved and the editor open" {
+  with_letter(() => {
+    first = stale_editor()
+    press(first, each("\x13", "\x11s"))
+    expect screen(first).contains(question)
+
+    // Ctrl-R isn't R.
+    press(first, "\x12" + each("\x1b", "\x03"))
+    expect read_file("letter.txt") == "{hello} B" and first.exit_code() is none
+    expect screen(first).contains("Letter (unsaved)") and not screen(first).contains(question)
+    press(first, "\x13")
+    expect screen(first).contains(question)
+  })
+}
+
+test "after R or K the editor holds what the file does, and the next save doesn't ask" {
+  with_letter(() => {
+    (key, text) = each(("r", "{hello} A"), ("R", "{hello} A"), ("k", both), ("K", both))
+    first = stale_editor()
+    press(first, "\x13{key}")
+    expect read_file("letter.txt") == text and not screen(first).contains("(unsaved)")
+    press(first, "!\x13")
+    expect read_file("letter.txt") == "{text}!"
+  })
+}
+
+test "K is one step to undo, and leaves the cursor where it was in my letter" {
+  with_letter(() => {
+    first = stale_editor()
+    press(first, "\x1b[D\x13k!\x13")
+    expect read_file("letter.txt") == "{hello} B\n{marker}\n{hello} !A"
+    press(first, "\x1a\x1a\x13")
+    expect read_file("letter.txt") == "{hello} A"
+  })
+}
+
+test "when quitting, R quits and K stays" {
+  with_letter(() => {
+    (key, text, exit_code) = each<(Str, Str, Int?)>(("r", "{hello} A", 0), ("k", both, none))
+    first = stale_editor()
+    press(first, "\x11s{key}")
+    expect read_file("letter.txt") == text and first.exit_code() == exit_code
+  })
+}
+
+test "K keeps what the file holds by then, and puts the marker on a line of its own" {
+  with_letter(() => {
+    (text, above) = each(("", ""), ("é", "é\n"), ("a\n", "a\n"), ("a\r\n", "a\r\n"))
+    first = stale_editor()
+    press(first, "\x13")
+    write_file("letter.txt", text)
+    if each(true, false) { press(first, "k") } else { hang_up(first) }
+    expect read_file("letter.txt") == "{above}{marker}\n{hello} A"
+  })
+}
+
+test "a file that's missing, or holds just my letter, is saved without asking" {
+  with_letter(() => {
+    first = start_editor(" A")
+    if each(true, false) { io.remove("letter.txt") } else { write_file("letter.txt", "{hello} A") }
+    press(first, "\x13!\x13\x11")
+    expect read_file("letter.txt") == "{hello} A!" and first.exit_code() == 0
+  })
+}
+
+test "a new letter asks if its file has appeared, even with just the header that it began with" {
+  with_letter(() => {
+    io.remove("letter.txt")
+    first = start_editor("A")
+    _ = start_editor("\x13\x11")
+    press(first, "\x13")
+    expect screen(first).contains(question)
+  })
+}
+
+test "only R saves over a file that can't be read as text" {
+  with_letter(() => {
+    first = stale_editor()
+
+    // It may be text still when the question is asked.
+    is_asked_before = each(true, false)
+    if is_asked_before { press(first, "\x13") }
+    write_file("letter.txt", [0xff])
+    press(first, if is_asked_before { "kk" } else { "\x13k" })
+    expect screen(first).contains("can't be read as text")
+    expect not screen(first).contains("keep both") and read_file_bytes("letter.txt") == [0xff]
+    if each(true, false) {
+      press(first, "r")
+      expect read_file("letter.txt") == "{hello} A"
+    } else {
+      hang_up(first)
+      expect read_file_bytes("letter.txt") == [0xff]
+      expect first.stdout().replace("\r", "").contains("{hello} A")
+    }
+  })
+}
+
+test "only R saves over a file that may be written and not read" {
+  with_letter(() => {
+    first = start_editor(" A")
+    file_details.set_metadata(io.open_to_write("letter.txt"), mode: 0o200)
+    press(first, "\x13k")
+    expect screen(first).contains("can't be read as text") and read_file("letter.txt") == hello
+    press(first, "r")
+    expect read_file("letter.txt") == "{hello} A"
   })
 }

@@ -1,9 +1,11 @@
 // What the screen shows, and what each key does.
+import io
 import extra/term_ui as ui
 import extra/tui { Style }
 import ./app { App }
 import ./cards
 import ./meanings_pane
+import ./saving { Choice, Conflict }
 import ./text_pane
 
 const key_help = "^R rewrite in full  Tab next phrase  ^Z undo  ^S save  ^Q quit"
@@ -15,6 +17,12 @@ const choice_width = 78
 // This runs again after every key, so it changes the state only inside a handler, apart from
 // bringing the reading up to date.
 pub fn show(edit app: App) {
+  // Only R replaces text that this editor hasn't read or written.
+  claim before App.save(_, choice) {
+    choice is not :replace
+      or (last ui.is_pressed(key, _, _) returned true and key is :char('r' | 'R'))
+  }
+
   app.refresh()
   ui.intercept_keys(event => {
     app.notice.clear()
@@ -32,6 +40,7 @@ pub fn show(edit app: App) {
     :typing => {}
     :choosing(selected, typed) => choice_dialog(edit app, selected, typed)
     :confirming_quit => quit_dialog(edit app)
+    :confirming_save(conflict, is_quitting) => conflict_dialog(edit app, conflict, is_quitting)
   }
 }
 
@@ -62,7 +71,7 @@ fn run_command(edit app: App, event: tui.Event) -> Bool {
   match event {
     :key(:tab, mods) => app.go_to_next(mods.has_shift)
     :key(:char('r'), :ctrl) => app.rewrite()
-    :key(:char('s'), :ctrl) => _ = save(edit app)
+    :key(:char('s'), :ctrl) => _ = save(edit app, :ask, is_quitting: false)
     :key(:char('q' | 'c'), :ctrl) if app.has_unsaved_work() => app.mode = :confirming_quit
     :key(:char('q' | 'c'), :ctrl) => ui.quit()
     else => return false
@@ -71,10 +80,15 @@ fn run_command(edit app: App, event: tui.Event) -> Bool {
   true
 }
 
-// Returns whether the letter was saved.
-fn save(edit app: App) -> Bool {
-  app.save() catch e {
-    app.notice = "Not saved: {e}"
+// Returns whether the letter was saved. `is_quitting` is remembered if there's a question to ask.
+fn save(edit app: App, choice: Choice, is_quitting: Bool) -> Bool {
+  app.mode = :typing
+  app.save(choice) catch e {
+    match e {
+      Conflict(conflict) => app.mode = :confirming_save(conflict, is_quitting)
+      io.Error(reason) => app.notice = "Not saved: {reason}"
+    }
+
     return false
   }
 
@@ -136,8 +150,7 @@ fn quit_dialog(edit app: App) {
 
   ui.dialog("quit", "Save the letter before quitting?", () => {
     if ui.is_pressed(:char('s'), help: "save") {
-      app.mode = :typing
-      if save(edit app) { ui.quit() }
+      if save(edit app, :ask, is_quitting: true) { ui.quit() }
     }
 
     if ui.is_pressed(:char('d'), help: "discard changes") {
@@ -148,6 +161,28 @@ fn quit_dialog(edit app: App) {
     if is_going_back() { app.mode = :typing }
     ui.key_help()
   })
+}
+
+fn conflict_dialog(edit app: App, conflict: Conflict, is_quitting: Bool) {
+  claim before ui.quit() { is_quitting and App.save(choice: :replace) returned _ }
+
+  ui.dialog("conflict", "{conflict}", width: :fixed(choice_width), gap: 1, () => {
+    ui.text("Replacing it destroys what it holds now, which this editor hasn't read.")
+    if conflict is :changed and is_answered('k', 'K', "keep both") {
+      _ = save(edit app, :keep_both, is_quitting)
+    }
+
+    if is_answered('r', 'R', "replace the file") {
+      if save(edit app, :replace, is_quitting) and is_quitting { ui.quit() }
+    }
+
+    if is_going_back() { app.mode = :typing }
+    ui.key_help()
+  })
+}
+
+fn is_answered(small: Char, capital: Char, help: Str) -> Bool {
+  ui.is_pressed(:char(small), help: help) or ui.is_pressed(:char(capital))
 }
 
 // Left to itself, Ctrl-C would end the program with the dialog's question unanswered.

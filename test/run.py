@@ -1,5 +1,6 @@
 #!/usr/bin/env python3
 """Types into the built program, $PROGRAM, on a pseudo-terminal, and checks what it saves."""
+import contextlib
 import fcntl
 import os
 import pathlib
@@ -10,6 +11,7 @@ import subprocess
 import termios
 
 HEADER = "From: Tel Aviv\nTo: Denver\nDate: 2027-01-07\n\n"
+LETTER = pathlib.Path("letter.txt")
 REWRITE, SAVE, QUIT = "\x12", "\x13", "\x11"
 
 
@@ -22,28 +24,54 @@ def read(keyboard):
         return b""
 
 
-def edit(body, keys):
-    """Types the keys at the end of a letter, saves it, and returns its body."""
-    letter = pathlib.Path("letter.txt")
-    letter.write_text(HEADER + body)
+def type_until(keyboard, keys, expected):
+    """Types the keys, and reads the program's output until it has the expected text."""
+    os.write(keyboard, keys.encode())
+    screen = b""
+    while expected.encode() not in screen:
+        output = read(keyboard)
+        assert output, screen
+        screen += output
+
+
+@contextlib.contextmanager
+def editor():
+    """Opens the letter on a terminal of its own, and gives the program and its keyboard."""
     keyboard, terminal = pty.openpty()
     fcntl.ioctl(terminal, termios.TIOCSWINSZ, struct.pack("4H", 24, 80, 0, 0))
-    program = subprocess.Popen([os.environ["PROGRAM"], letter], stdin=terminal, stdout=terminal)
+    program = subprocess.Popen([os.environ["PROGRAM"], LETTER], stdin=terminal, stdout=terminal)
     os.close(terminal)
-    try:
-        screen = b""
-        while b"Letter" not in screen:
-            output = read(keyboard)
-            assert output, screen
-            screen += output
-        os.write(keyboard, (keys + SAVE + QUIT).encode())
-        while read(keyboard):
+    with open(keyboard, "rb", buffering=0) as handle:
+        try:
+            type_until(keyboard, "", "Letter")
+            yield program, handle
+        finally:
+            program.kill()
+
+
+def edit(body, keys):
+    """Types the keys at the end of a letter, saves it, and returns its body."""
+    LETTER.write_text(HEADER + body)
+    with editor() as (program, keyboard):
+        os.write(keyboard.fileno(), (keys + SAVE + QUIT).encode())
+        while read(keyboard.fileno()):
             pass
         assert program.wait() == 0
-    finally:
-        program.kill()
-        os.close(keyboard)
-    return letter.read_text().removeprefix(HEADER)
+    return LETTER.read_text().removeprefix(HEADER)
+
+
+def close_both(body):
+    """Adds an A in one editor and a B in another, closes both terminals, and checks the file."""
+    LETTER.write_text(HEADER + body)
+    with editor() as (first, first_keys), editor() as (second, second_keys):
+        type_until(first_keys.fileno(), "A", "unsaved")
+        type_until(second_keys.fileno(), "B", "unsaved")
+        first_keys.close()
+        second_keys.close()
+        first.wait(60)
+        second.wait(60)
+    letters = LETTER.read_text().split("\n===== My unsaved version =====\n")
+    assert sorted(letters) == [f"{HEADER}{body}A", f"{HEADER}{body}B"]
 
 
 IN_FULL = (
@@ -55,6 +83,9 @@ assert edit("Dear Dana,", "\rIs next Tuesday at 4 pm good?" + REWRITE) == f"Dear
 # A letter of a megabyte, far longer than anyone's, with 15,000 phrases.
 LONG = ("Thank you for the notes. " * 7 + "Is 3/4 at 9 good, or Monday, or 2-4 pm?\n\n") * 5000
 assert edit(LONG + "Or next Tuesday at 4 pm", REWRITE) == f"{LONG}Or {IN_FULL}"
+
+for body in ["Hello."] * 10 + [LONG]:
+    close_both(body)
 
 # Half a megabyte that is one list, whose time and stated clock reach its last day.
 LIST = "All times are Mountain. Tuesday at 4 pm, " + "Monday, 12-14 January, " * 20000 + "or "
