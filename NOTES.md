@@ -4,8 +4,6 @@
 - If the terminal closes and the file can't be saved, as when it's no longer text and only R may replace
   it, the letter is printed where nobody sees it. That strains rule 7. May the letter then be added
   after the file's bytes, or go to a second file?
-- "Moved from 4 pm to 2 pm on Tuesday" is one stretch of 22 hours, and Ctrl-R puts its end on Wednesday.
-  Should "from … to …" also be offered as an old time and a new one?
 - "16:00-07:00" is only a stretch, and "22:00 -07:00" only a time with an offset. A phrase can't be
   offered as both. Should such a one be flagged?
 - In "before 4 pm on Monday or Tuesday", Tuesday takes the 4 pm without its "before", which isn't part of
@@ -70,6 +68,10 @@
   is only minutes. "Ten after four" is a time only after "at".
 - A stretch that leaves out an am or pm lasts at most 12 hours, unless it has a 24-hour time and stays
   in one day.
+- A move's times may be more than 12 hours apart if each has its am or pm, or can only be a 24-hour time.
+  A part of the day narrows only the time that it's beside, so "from 2 to 11 tomorrow morning" may be
+  from 2 pm to 11 am. Two times in brackets after a move are checked against it as a move.
+  The old time may begin with its day, as in "from Tuesday at 4 pm to 2 pm".
 - A time with no day takes the day that it's listed with. Otherwise it's flagged, and offered on the
   last day mentioned, the next one in its sentence and the letter's date.
 - A time that a day takes from its list brings its "before" or "after", its part of the day unless the
@@ -79,7 +81,8 @@
   day that puts it after its start. That is only for a plain weekday, a date with no year, or a
   time with no day.
 - A time that has a clock and no day is also offered a day earlier or later, if it's then the time just
-  before it in its sentence. One in brackets that differs is also offered on the day that's nearest.
+  before it in its sentence, or either time of a move there. One in brackets that differs is also
+  offered on the day that's nearest.
 - Two dates that are written in full with "to" between them take no time from a list.
 - Words after a time that may begin a clause, as in "at 4 pm Denver will call" and "at 4 pm, your time
   is valuable", offer both that clock and the writer's. A rewrite keeps them unless the chosen time

@@ -80,6 +80,10 @@ pub fn meaning_lines(meaning: Meaning, number: Str, parties: Parties) -> List<Li
       sides = (stretch_text(start.writer, end.writer), stretch_text(start.reader, end.reader))
       side_lines(sides, parties)
     }
+    :move(was, now) => {
+      sides = (move_text(was.writer, now.writer), move_text(was.reader, now.reader))
+      side_lines(sides, parties) + [aside("Read as a move to an earlier time.")]
+    }
     :whole_day(whole) => day_lines(whole, meaning.clock, parties)
     :day_range(first, last) => {
       day_lines(first, meaning.clock, parties)
@@ -139,10 +143,14 @@ fn moment_text(local: Local) -> Text {
   "{short_date(local.day).pad_end(15)} {time} {offset_text(local.offset)}"
 }
 
-fn stretch_text(start: Local, end: Local) -> Text {
+fn stretch_text(start: Local, end: Local) -> Text { pair_text(start, "to", end) }
+
+fn move_text(was: Local, now: Local) -> Text { pair_text(was, "moved to", now) }
+
+fn pair_text(start: Local, joiner: Str, end: Local) -> Text {
   day = if end.day == start.day { "" } else { "{short_date(end.day)} " }
   offset = if end.offset == start.offset { "" } else { " {offset_text(end.offset)}" }
-  "{moment_text(start)} to {day}{time_of_day(end.minute)}{offset}"
+  "{moment_text(start)} {joiner} {day}{time_of_day(end.minute)}{offset}"
 }
 
 fn warning_text(warning: Warning) -> Text {

@@ -61,8 +61,9 @@ type Pending {
   phrase: Phrase,
   echo: Phrase?,
   gap: lists.Gap,
-  is_end: Bool,  // It may end a span that the phrase before it starts.
-  run: Int,      // Phrases share this if they are listed together, as in "3 pm or 4 pm".
+  is_end: Bool,      // It may end a span that the phrase before it starts.
+  is_from_to: Bool,  // Its times are written "from A to B", where A may begin with its day.
+  run: Int,          // Phrases share this if they are listed together, as in "3 pm or 4 pm".
   only_through: Size?,
   doubtful_end: Size?,
 }
@@ -79,6 +80,12 @@ fn Pending.both_days(self, sentence: Frozen<Sentence>) -> List<DayInSentence> {
 const past_tense_words = """
   arrived called came did discussed got had happened met said saw sent shipped signed since spoke
   talked told was went were wrote
+  """
+
+const move_words = """
+  bring bringing brings brought change changed changes changing move moved moves moving push pushed
+  pushes pushing reschedule rescheduled reschedules rescheduling shift shifted shifting shifts switch
+  switched switches switching
   """
 
 const list_words = "and or either to until till through thru , - : / ( ) * •"
@@ -270,6 +277,8 @@ fn read_phrases(
       is_end = ends_span(words.tokens[gap_start..gap_end], is_after_between)
       is_after_between =
         phrase.link == "between" or Words.new(words.tokens, gap_end).sees("between", -1)
+      has_from =
+        phrase.link.starts_with("from") or Words.new(words.tokens, gap_end).sees("from", -1)
       whole = Phrase { ..phrase, has_echo: echo is not none }
       only_through = link_at(Words.new(words.tokens, gap_end), links)?.only_through
       is_doubtful = phrase.clock is some(:doubtful(_))
@@ -281,6 +290,7 @@ fn read_phrases(
         echo,
         gap,
         is_end,
+        is_from_to: has_from and phrase.time?.has_to == true,
         run,
         only_through,
         doubtful_end,
@@ -312,7 +322,30 @@ fn read_phrases(
     if dates.read_hint(edit from_here) is some(hint) { sentence.hints.push_unique(hint) }
   }
 
+  allow_moves(edit pending, words.tokens[first..words.at])
   (pending, sentence)
+}
+
+// Lets each "from A to B" be a move, along with its brackets, if its sentence has a word for that.
+fn allow_moves(edit pending: List<Pending>, sentence: [tokens.Token]) {
+  if not pending.any(each => each.is_from_to) or not has_move_word(sentence) { return }
+  for edit each in pending {
+    if not each.is_from_to { continue }
+    if edit each.phrase.time is some(time) { time.may_be_move = true }
+    if edit each.echo is some(echo) and edit echo.time is some(time) { time.may_be_move = true }
+  }
+}
+
+fn has_move_word(sentence: [tokens.Token]) -> Bool {
+  for at in 0..sentence.size {
+    var words = Words.new(sentence, at)
+    if words.sees(move_words) { return true }
+    if words.accept_all("re -") and words.sees("schedule scheduled schedules scheduling") {
+      return true
+    }
+  }
+
+  false
 }
 
 // Whether these words make the phrases on their two sides the ends of one span.

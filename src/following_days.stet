@@ -68,12 +68,12 @@ fn days_of(found: Found, envelope: Envelope) -> List<Day> {
   all.map(meaning => meaning.day)
 }
 
-// Returns when each of its meanings starts.
+// Returns when each of its meanings starts. Either time of a move may be said again.
 fn instants_of(found: Found, envelope: Envelope) -> List<Int> {
   all = meanings.of(found, envelope) catch _ { return [] }
-  all.filter_map(meaning => if meaning.when is :at(at) | :stretch(at, _) {
-    at.instant
-  } else {
-    none
+  all.flat_map(meaning => match meaning.when {
+    :at(at) | :stretch(at, _) => [at.instant]
+    :move(was, now) => [was.instant, now.instant]
+    :whole_day(_) | :day_range(..) => List<Int>()
   })
 }

@@ -21,7 +21,8 @@ pub spec fn is_time_covered(wall: Int, clock: Clock, parties: Parties) -> Bool {
 pub spec fn is_converted(when: When, parties: Parties) -> Bool {
   match when {
     :at(at) => at.is_right_for(parties)
-    :stretch(start, end) => start.is_right_for(parties) and end.is_right_for(parties)
+    :stretch(start, end) | :move(start, end) =>
+      start.is_right_for(parties) and end.is_right_for(parties)
     :whole_day(_) | :day_range(..) => true
   }
 }
@@ -35,13 +36,18 @@ pub spec fn is_whole_day(whole: WholeDay, day: Day, clock: Clock?, parties: Part
   }
 }
 
-// Whether any of it is on this day in the place's own calendar. Only the ends of a range count.
+// Whether any of it is on this day in the place's own calendar. Only the ends of a range or a
+// move count.
 spec fn falls_on(when: When, place: Place, day: Day) -> Bool {
   match when {
     :whole_day(whole) => whole.day == day
     :day_range(first, last) => first.day == day or last.day == day
     :at(at) => place.timeline.has_date(day, at.instant, at.instant + 1)
     :stretch(start, end) => place.timeline.has_date(day, start.instant, end.instant)
+    :move(was, now) => {
+      place.timeline.has_date(day, was.instant, was.instant + 1)
+        or place.timeline.has_date(day, now.instant, now.instant + 1)
+    }
   }
 }
 
@@ -64,7 +70,7 @@ pub spec fn calls_for(when: When, warning: Warning, parties: Parties) -> Bool {
         or is_on_weekend(when, parties.reader, name, day)
     }
     (:repeated(name), :at(at)) => is_repeated_in(at, name)
-    (:repeated(name), :stretch(start, end)) => {
+    (:repeated(name), :stretch(start, end) | :move(start, end)) => {
       is_repeated_in(start, name) or is_repeated_in(end, name)
     }
     else => false

@@ -27,6 +27,7 @@ pub type When =
   | day_range(WholeDay, WholeDay)
   | at(Conversion)
   | stretch(Conversion, Conversion)
+  | move(Conversion, Conversion)  // From an old time to an earlier new one.
 
 // Each Text is a place's name.
 pub type Warning =
@@ -304,7 +305,7 @@ pub fn warn_of_oddity(edit warnings: List<Warning>, oddity: Oddity?) {
 
 // Warns of each meaning that the time in brackets disagrees with, and gives the rest its warnings.
 // If it disagrees with them all, it may be the one that's right, so its own meanings are offered
-// too.
+// too. A move doesn't count there, so that offering one takes no other meaning away.
 fn check_echo(
   edit meanings: List<Meaning>,
   echo: Phrase,
@@ -334,17 +335,18 @@ fn check_echo(
   agreeing = readings.filter(reading => meanings.any(meaning => meaning.is_same_as(reading)))
   add_all(edit meanings, agreeing)
   warn_of_differences(edit meanings, agreeing)
-  if meanings.all(meaning => meaning.warnings.has(:echo_differs)) {
+  if meanings.all(meaning => meaning.when is :move(..) or meaning.warnings.has(:echo_differs)) {
     near = readings.filter(reading => meanings.any(meaning => is_near(meaning.when, reading.when)))
     add_all(edit meanings, timed(echo, echo_days, clocks, envelope.parties))
     add_all(edit meanings, near)
   }
 }
 
-// Whether two times start less than half a day apart.
+// Whether two times, or two moves, start less than half a day apart.
 fn is_near(one: When, other: When) -> Bool {
-  one is :at(first) | :stretch(first, _)
-    and other is :at(second) | :stretch(second, _)
+  one is :at(first) | :stretch(first, _) | :move(first, _)
+    and other is :at(second) | :stretch(second, _) | :move(second, _)
+    and (one is :move(..)) == (other is :move(..))
     and (first.instant - second.instant).abs() < calendar.minutes_per_day / 2
 }
 

@@ -20,6 +20,7 @@ fn meant(text: Str) -> List<Text> {
       :day_range(first, last) => "{calendar.date_of(first.day)} to {calendar.date_of(last.day)}"
       :at(at) => for_reader(at)
       :stretch(start, end) => "{for_reader(start)} to {for_reader(end)}"
+      :move(was, now) => "{for_reader(was)} moved to {for_reader(now)}"
     }
 
     ([when] + meaning.warnings.map(warning_name)).join(", ")

@@ -188,8 +188,13 @@ fn read_time(edit words: Words, phrase: Phrase, allows_bare: Bool, setting: Sett
 
   // "Look at 12-14 January."
   if time.end is none and Words.new(words.tokens, start).can_read(ranges.read) { return none }
-  part = times.read_part(edit words) else phrase.part
-  Phrase { ..phrase, time, part, clock: read_clock(edit words, setting) }
+  own_part = times.read_part(edit words)
+  Phrase {
+    ..phrase,
+    time: WrittenTime { ..time, follows_part: own_part is none and phrase.part is not none },
+    part: own_part else phrase.part,
+    clock: read_clock(edit words, setting),
+  }
 }
 
 fn read_clock(edit words: Words, setting: Setting) -> WrittenClock? {

@@ -55,16 +55,17 @@ fn preposition(words: Str) -> Str {
   if first.is_capitalized { "On " } else { "on " }
 }
 
-// A range is written as two days. A stretch is written as two times if, for either party, it passes
-// midnight or a repeated time.
+// A range is written as two days, and a move as two times. So is a stretch if, for either party, it
+// passes midnight or a repeated time.
 fn pieces(when: When) -> List<When> {
   claim result == [when] or match when {
     :day_range(first, last) => result == [:whole_day(first), :whole_day(last)]
-    :stretch(start, end) => result == [:at(start), :at(end)]
+    :stretch(start, end) | :move(start, end) => result == [:at(start), :at(end)]
     :whole_day(_) | :at(_) => false
   }
 
   if when is :day_range(first, last) { return [:whole_day(first), :whole_day(last)] }
+  if when is :move(was, now) { return [:at(was), :at(now)] }
   :stretch(start, end) = when else return [when]
   is_plain = [(start.writer, end.writer), (start.reader, end.reader)].all(((first, last)) => {
     first.day == last.day
@@ -82,10 +83,8 @@ fn in_full(meaning: Meaning, link: Str) -> Text {
       "{day_in_full(first, meaning.clock)} to {day_in_full(last, meaning.clock)}"
     }
     :at(at) => moment_in_full(at, link)
-    :stretch(start, end) if pieces(meaning.when).size > 1 => {
-      (opening, joiner) = stretch_words(link)
-      "{moment_in_full(start, opening)} {joiner} {moment_in_full(end, "at")}"
-    }
+    :move(was, now) => two_times(was, now, link)
+    :stretch(start, end) if pieces(meaning.when).size > 1 => two_times(start, end, link)
     :stretch(start, end) => {
       for_both(
         stretch_for(start.writer, end.writer, link),
@@ -93,6 +92,11 @@ fn in_full(meaning: Meaning, link: Str) -> Text {
       )
     }
   }
+}
+
+fn two_times(first: Conversion, second: Conversion, link: Str) -> Text {
+  (opening, joiner) = stretch_words(link)
+  "{moment_in_full(first, opening)} {joiner} {moment_in_full(second, "at")}"
 }
 
 fn day_in_full(whole: WholeDay, clock: Text?) -> Text {

@@ -165,7 +165,7 @@ fn days_read(body: Str) -> Text {
       for meaning in mention.meanings() {
         date = calendar.date_of(match meaning.when {
           :whole_day(whole) | :day_range(whole, _) => whole.day
-          :at(at) | :stretch(at, _) => at.writer.day
+          :at(at) | :stretch(at, _) | :move(at, _) => at.writer.day
         })
 
         year = if date.year == 2027 { "" } else { "/{date.year}" }

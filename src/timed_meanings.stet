@@ -1,4 +1,4 @@
-// The meanings of a time or a stretch, on each of its days and clocks.
+// The meanings of a time, a stretch or a move, on each of its days and clocks.
 import ./calendar { Day, minutes_per_day }
 import ./clocks { Clock, Fix, NotCovered, Parties }
 import ./conversion { Conversion, Local, convert }
@@ -133,19 +133,25 @@ spec fn is_span_covered(day: DayMeaning, span: Span, clock: Clock, parties: Part
     and is_time_covered(day.day * 1440 + (span.end else span.start), clock, parties)
 }
 
-// Whether the stretch between these instants is among the meanings, unless it would run backward.
-spec fn has_stretch(
+// A stretch runs forward, and a move back.
+spec fn runs_as(span: Span, start: Fix, end: Fix) -> Bool {
+  if span.is_move() { end.instant < start.instant } else { start.instant < end.instant }
+}
+
+// Whether this pair of instants is among the meanings, unless it would run the wrong way.
+spec fn has_pair(
   meanings: [Meaning],
   day: DayMeaning,
+  span: Span,
   start: Fix,
   end: Fix,
   parties: Parties,
 ) -> Bool {
-  end.instant <= start.instant
+  not runs_as(span, start, end)
     or any meaning in meanings { is_meaning_at(meaning, day, start, end, parties) }
 }
 
-// Returns a meaning for each instant that the time may be, or for each pair that may be a stretch.
+// Returns a meaning for each instant that the time may be, or for each pair that may be its ends.
 fn on_clock(day: DayMeaning, span: Span, clock: Clock, parties: Parties) -> List<Meaning> {
   claim if is_span_covered(day, span, clock, parties) { succeeds }
   claim if succeeds { are_sound(result, parties) }
@@ -160,7 +166,7 @@ fn on_clock(day: DayMeaning, span: Span, clock: Clock, parties: Parties) -> List
     ends = clock.fixes(day.day * 1440 + end_minute)
     every i, start in starts {
       every j, end in ends {
-        if i == j or starts.size != ends.size { has_stretch(result, day, start, end, parties) }
+        if i == j or starts.size != ends.size { has_pair(result, day, span, start, end, parties) }
       }
     }
   }
@@ -169,7 +175,7 @@ fn on_clock(day: DayMeaning, span: Span, clock: Clock, parties: Parties) -> List
     every meaning in result {
       any start in clock.fixes(day.day * 1440 + span.start) {
         any end in clock.fixes(day.day * 1440 + end_minute) {
-          start.instant < end.instant and is_meaning_at(meaning, day, start, end, parties)
+          runs_as(span, start, end) and is_meaning_at(meaning, day, start, end, parties)
         }
       }
     }
@@ -187,7 +193,7 @@ fn on_clock(day: DayMeaning, span: Span, clock: Clock, parties: Parties) -> List
     invariant every done in 0..i {
       every j, end in ends {
         if done == j or starts.size != ends.size {
-          has_stretch(meanings, day, starts[done], end, parties)
+          has_pair(meanings, day, span, starts[done], end, parties)
         }
       }
     }
@@ -197,11 +203,17 @@ fn on_clock(day: DayMeaning, span: Span, clock: Clock, parties: Parties) -> List
       invariant earlier.is_prefix_of(meanings)
       invariant every done in 0..j {
         if i == done or starts.size != ends.size {
-          has_stretch(meanings, day, start, ends[done], parties)
+          has_pair(meanings, day, span, start, ends[done], parties)
         }
       }
 
-      if start.instant < end.instant and (i == j or starts.size != ends.size) {
+      is_in_order = if span.is_move() {
+        end.instant < start.instant
+      } else {
+        start.instant < end.instant
+      }
+
+      if is_in_order and (i == j or starts.size != ends.size) {
         meanings.push(meaning_at(day, clock, start, end, parties))
       }
     }
@@ -227,8 +239,9 @@ spec fn is_meaning_at(
   has_instants = match (meaning.when, end) {
     (:at(at), none) => at.instant == start.instant
     (:stretch(first, last), some(finish)) => {
-      first.instant == start.instant and last.instant == finish.instant
+      first.instant == start.instant < finish.instant == last.instant
     }
+    (:move(was, now), some(finish)) => now.instant == finish.instant < start.instant == was.instant
     else => false
   }
 
@@ -245,7 +258,7 @@ spec fn is_meaning_at(
 }
 
 fn meaning_at(day: DayMeaning, clock: Clock, start: Fix, end: Fix?, parties: Parties) -> Meaning {
-  proved require end is not some(finish) or start.instant < finish.instant
+  proved require end is not some(finish) or start.instant != finish.instant
   claim if is_covered(start.instant, parties) and is_covered((end else start).instant, parties) {
     succeeds
   }
@@ -255,7 +268,7 @@ fn meaning_at(day: DayMeaning, clock: Clock, start: Fix, end: Fix?, parties: Par
   }
 
   claim if succeeds {
-    (result.when is :at(first) | :stretch(first, _))
+    (result.when is :at(first) | :stretch(first, _) | :move(first, _))
       and first.instant == start.instant
       and is_warned_of(first.writer, result.warnings)
       and is_warned_of(first.reader, result.warnings)
@@ -280,6 +293,11 @@ fn meaning_at(day: DayMeaning, clock: Clock, start: Fix, end: Fix?, parties: Par
   // The warnings for its start are listed before those for the rest of it.
   last = convert(finish.instant, parties)
   warn_of_repeats(edit warnings, last)
+  if finish.instant < start.instant {
+    warn_of_weekends(edit warnings, parties, finish.instant, finish.instant + 1)
+    return Meaning { when: :move(first, last), clock: clock.title(), warnings }
+  }
+
   warn_of_weekends(edit warnings, parties, start.instant, finish.instant)
   Meaning { when: :stretch(first, last), clock: clock.title(), warnings }
 }

@@ -16,7 +16,14 @@ pub type Style =
 pub data Face { hour: Int, minutes: Int = 0, style: Style }
 
 // A time, or a stretch of time. "10 to 5" may also be ten minutes to five.
-pub data WrittenTime { start: Face, end: Face? = none, may_be_minutes_to: Bool = false }
+pub data WrittenTime {
+  start: Face,
+  end: Face? = none,
+  may_be_minutes_to: Bool = false,
+  has_to: Bool = false,        // Its two ends are joined by "to".
+  follows_part: Bool = false,  // Its part of the day comes before it, and so is beside its start.
+  may_be_move: Bool = false,   // Its ends may also be an old time, and an earlier new one.
+}
 
 pub table Part | wording: Str {
   morning      | "in the morning"
@@ -35,15 +42,16 @@ pub fn read(edit words: Words, allows_bare: Bool, is_more: fn(Words) -> Bool) ->
 
   stretch = words.attempt((edit rest) => {
     rest.skip_abbreviation_dot()
+    has_to = rest.sees("to")
     may_be_minutes_to = not is_stretch
-      and rest.sees("to")
+      and has_to
       and start.style is :bare
       and start.hour is 5 | 10 | 15 | 20
       and start.minutes == 0
     if rest.sees("-") and rest.starts_line() { return none }  // That's the next item of a list.
     if sees_offset(rest, start) { return none }
     if not rest.accept(if is_between { "and" } else { "- to until till" }) { return none }
-    time = WrittenTime { start, end: try read_face(edit rest), may_be_minutes_to }
+    time = WrittenTime { start, end: try read_face(edit rest), may_be_minutes_to, has_to }
     if time.spans(none).is_empty() { return none }
     if is_time(time, rest, allows_bare, is_more) { time } else { none }
   })
@@ -199,8 +207,14 @@ pub fn read_part(edit words: Words) -> Part? {
 // Minutes from the start of the day that's named. They pass 24 hours in the night that follows it.
 pub data Span { start: Int, end: Int? = none }
 
-// Returns all that the time may mean in this part of the day, the likeliest first.
-pub fn WrittenTime.spans(self, part: Part?) -> List<Span> {
+// Whether it runs back from an old time to a new one, and so isn't a stretch.
+pub fn Span.is_move(self) -> Bool { @end is some(end) and end < @start }
+
+// Returns all that the time may mean in this part of the day.
+pub fn WrittenTime.spans(self, part: Part?) -> List<Span> { @forward_spans(part) + @moves(part) }
+
+// Returns its times and stretches, the likeliest first.
+fn WrittenTime.forward_spans(self, part: Part?) -> List<Span> {
   starts = @start.minutes_in(part)
   end = @end else return starts.map(start => Span { start })
 
@@ -220,7 +234,24 @@ pub fn WrittenTime.spans(self, part: Part?) -> List<Span> {
     spans.append(face.minutes_in(part).map(start => Span { start }))
   }
 
-  if spans.is_empty() and part is not none { @spans(none) } else { spans }
+  if spans.is_empty() and part is not none { @forward_spans(none) } else { spans }
+}
+
+// A move may leave its part of the day, so that narrows only the time that it's beside.
+fn WrittenTime.moves(self, part: Part?) -> List<Span> {
+  end = @end else return []
+  if not @may_be_move { return [] }
+
+  longest = if @start.is_open() or end.is_open() { noon } else { minutes_per_day }
+  var spans = List<Span>()
+  for was in @start.fitting_minutes(if @follows_part { part } else { none }) {
+    for now in end.fitting_minutes(if @follows_part { none } else { part }) {
+      if not 0 < was - now <= longest { continue }
+      for start in with_next_day(was, part) { spans.push(Span { start, end: start - (was - now) }) }
+    }
+  }
+
+  spans
 }
 
 // "2 to 4 pm" doesn't start at 2 am, though "10:00 to 23:00" may well start in the morning.
@@ -261,11 +292,15 @@ const morning_end = 13 * 60
 const evening_start = 15 * 60
 const night_start = 16 * 60
 
-// If the part of the day doesn't fit the time, as in "morning at 4 pm", the time stands.
 fn Face.minutes_in(self, part: Part?) -> List<Int> {
+  @fitting_minutes(part).flat_map(minute => with_next_day(minute, part))
+}
+
+// If the part of the day doesn't fit the time, as in "morning at 4 pm", the time stands.
+fn Face.fitting_minutes(self, part: Part?) -> List<Int> {
   all = @minutes_of_day()
   fitting = all.filter(minute => fits(minute, part))
-  (if fitting.is_empty() { all } else { fitting }).flat_map(minute => with_next_day(minute, part))
+  if fitting.is_empty() { all } else { fitting }
 }
 
 fn fits(minute: Int, part: Part?) -> Bool {

@@ -8,7 +8,7 @@ const monday = "2027-01-04"
 fn dates_in(body: Str, phrase: Size, date: Str) -> List<Text> {
   meanings_in(body, phrase, date).map(meaning => match meaning.when {
     :whole_day(whole) | :day_range(whole, _) => "{calendar.date_of(whole.day)}"
-    :at(at) | :stretch(at, _) => "{calendar.date_of(at.writer.day)}"
+    :at(at) | :stretch(at, _) | :move(at, _) => "{calendar.date_of(at.writer.day)}"
   })
 }
 
@@ -56,7 +56,7 @@ fn days_in(body: Str, phrase: Size, date: Str) -> List<Int> {
   meanings_in(body, phrase, date).flat_map(meaning => match meaning.when {
     :whole_day(whole) => [Int(whole.day)]
     :day_range(first, last) => [Int(first.day), Int(last.day)]
-    :at(at) | :stretch(at, _) => [Int(at.writer.day)]
+    :at(at) | :stretch(at, _) | :move(at, _) => [Int(at.writer.day)]
   })
 }
 
