@@ -9,6 +9,10 @@ test "a day isn't mistaken for the simpler one inside it" {
   expect shown(each("twenty-one days from now", "a week tomorrow", "Tuesday next month")) == [vague]
 }
 
+test "nor is it counted by a part of its count, or from a part of its day" {
+  expect shown(each("thirteen weeks and 3 days from now", "a week from Tuesday week")) == [vague]
+}
+
 test "a rewrite leaves no piece of a count behind" {
   expect rewritten("Call in 3 days' time.") == "Call on Sunday 10 January 2027."
 }
