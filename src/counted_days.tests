@@ -59,6 +59,14 @@ const wordings: List<(Str, Int, Int)> = [
   ("N weeks on Friday", 1, 7),
   ("N weeks today", 0, 7),
   ("N weeks next Tuesday", 5, 7),
+  ("N weeks and 3 days from now", 3, 7),
+  ("N weeks and two days before 1 June", 143, -7),
+  ("N weeks and a day ago", -1, -7),
+  ("a month and N days from today", 31, 1),
+  ("N weeks from Tuesday week", 12, 7),
+  ("N days after tomorrow week", 8, 1),
+  ("N days before Tuesday fortnight", 19, -1),
+  ("N days after Tuesday before last", -9, 1),
 ]
 
 test "a day that's counted from another is the right one, or is flagged" (
