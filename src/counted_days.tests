@@ -11,6 +11,7 @@ test "a day isn't mistaken for the simpler one inside it" {
 
 test "nor is it counted by a part of its count, or from a part of its day" {
   expect shown(each("thirteen weeks and 3 days from now", "a week from Tuesday week")) == [vague]
+  expect open("thirteen days after tomorrow week at 4 pm").mentions().size == 1
 }
 
 test "a rewrite leaves no piece of a count behind" {

@@ -62,7 +62,12 @@ fn read_shifted(edit words: Words) -> WrittenDay? {
   from =
     words.attempt((edit rest) => if rest.accept(links) { read_unshifted(edit rest) } else { none })
   if from is some(day) {
-    if day.base is :range(_) { return WrittenDay { base: :vague } }
+    // Nothing is counted from a range, or from the Tuesday of "Tuesday week" or "Tuesday next
+    // month".
+    if day.base is :range(_) or day.shift != :days(0) or vague_days.accept_after(edit words, day) {
+      return WrittenDay { base: :vague }
+    }
+
     return WrittenDay { ..day, shift: if is_back { shift.reversed() } else { shift } }
   }
 

@@ -32,6 +32,8 @@ const after_count: List<Str> = [
   "working|business|calendar? day|days from|after|before now|DAY",
   "week|weeks|fortnight from|after|before|on? now|DAY",
   "month|months|year|years from|after|before|ago today|tomorrow|WEEKDAY",
+  "week|weeks|month|months|year|years and COUNT day|days|week|weeks from|after|before now|DAY",
+  "week|weeks|month|months|year|years and COUNT day|days|week|weeks ago",
 ]
 
 const after_weekday: List<Str> = [
@@ -120,7 +122,8 @@ fn accept_choice(edit words: Words, choice: Str) -> Bool {
   match choice {
     "WEEKDAY" => days.read_weekday(edit words) is not none
     "PLAIN" => words.attempt(read_plain_weekday) is not none
-    "DAY" => not words.starts_line() and words.attempt(days.read_unshifted) is not none
+    "DAY" => not words.starts_line() and accept_day(edit words)
+    "COUNT" => accept_count(edit words)
     "DATE" => dates.read(edit words) is not none
     "MONTH" => dates.read_month(edit words) is not none
     "YEAR" => words.digits(4, 4) is not none and not words.sees_noun()
@@ -128,6 +131,13 @@ fn accept_choice(edit words: Words, choice: Str) -> Bool {
     "GOOD" => words.is_capitalized() and words.sees("friday", 1) and words.accept("good")
     else => panic("a pattern has an unknown choice")
   }
+}
+
+// Moves past a day, with any words that make it another one.
+fn accept_day(edit words: Words) -> Bool {
+  day = words.attempt(days.read_unshifted) else return false
+  _ = accept_after(edit words, day)
+  true
 }
 
 // "The twentieth" and "the twenty-first", and not "the first shipment".
