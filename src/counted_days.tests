@@ -135,3 +135,13 @@ test "no count after for is settled as a day" (drawn: (u8, u8)) {
   if not wording.contains(" from ") { return }
   expect shown("I'm away for {wording.replace("N", counts[drawn.0 % counts.size].0)}.") == [vague]
 }
+
+test "a day that's counted to after for is offered, and so is a length of time" {
+  body = "The kickoff is set for a week from Tuesday at 4 pm."
+  expect shown(body).size == 2 and rewritten(body) == body
+  expect rewritten(body, choice: 0)
+    == "The kickoff is set for Tuesday 19 January 2027 at 4:00 pm Tel Aviv time "
+      + "(Tuesday 19 January 2027 at 7:00 am Denver time)."
+  expect rewritten("I'm away for two weeks from Monday.", choice: 1)
+    == "I'm away for two weeks starting Monday 11 January 2027."
+}
