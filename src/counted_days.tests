@@ -1,8 +1,9 @@
 // Days that are named by way of another, as in "a week tomorrow", of which a part is a day too.
 import ./calendar
-import ./editing { open, rewritten, shown }
+import ./editing { open, pick, rewritten, shown }
 
 const vague = "It isn't clear which day this is. Give a date."
+const length_note = "Read as a length of time that starts then."
 
 test "a day isn't mistaken for the simpler one inside it" {
   expect shown("Day after tomorrow at 4 pm?") == shown("Saturday at 4 pm")
@@ -144,4 +145,51 @@ test "a day that's counted to after for is offered, and so is a length of time" 
       + "(Tuesday 19 January 2027 at 7:00 am Denver time)."
   expect rewritten("I'm away for two weeks from Monday.", choice: 1)
     == "I'm away for two weeks starting Monday 11 January 2027."
+}
+
+// Returns the body after each choice that Ctrl-R offers for its first phrase.
+fn rewrites(body: Str) -> List<Text> {
+  List.filled_by(open(body).mentions()[0].meanings().size, index => rewritten(body, choice: index))
+}
+
+const units: List<Str> = ["days", "weeks", "weeks and 3 days", "working days", "months"]
+
+// A week after one meaning of "Thursday" or "next Friday" is its other meaning.
+const starts: List<Str> = [
+  "now", "tomorrow", "Monday", "Thursday", "next Friday", "3/4", "Tuesday 13 January", "31 April",
+  "12-14 January",
+]
+
+const endings: List<Str> = [
+  "",
+  " evening",
+  " your time",
+  " at 4 pm",
+  " before 9",
+  " 8-10 am",
+  " at 4 pm (7 am your time)",
+]
+
+test "after for, a count means what it does without, or a length that starts on its day" (
+  drawn: (u8, u8, u8, u8),
+) {
+  length = "{counts[drawn.0 % counts.size].0} {pick(units, drawn.1)}"
+  (start, ending) = (pick(starts, drawn.2), pick(endings, drawn.3))
+  plain = "Try {length} from {start}{ending}."
+  body = plain.replace("Try", "Try for")
+  if open(plain).mentions()[0].outcome is :trouble(_) {
+    expect shown(body) == shown(plain)
+    return
+  }
+
+  from = "Try {start.replace("now", "today")}{ending}."
+  expect rewrites(body)
+    == rewrites(plain).map(each => each.replace("Try", "Try for"))
+      + rewrites(from).map(each => each.replace("Try", "Try for {length} starting"))
+
+  // Each has the times and the warnings that it would have by itself.
+  expect shown(body).map(each => each.replace(" | {length_note}", "")) == shown(plain) + shown(from)
+  for index, each in shown(body) {
+    expect each.contains(length_note) == (index >= shown(plain).size)
+  }
 }
