@@ -4,6 +4,8 @@
 - If the terminal closes and the file can't be saved, as when it's no longer text and only R may replace
   it, the letter is printed where nobody sees it. That strains rule 7. May the letter then be added
   after the file's bytes, or go to a second file?
+- Months aren't counted. "A month from Friday" is flagged, but in "a month from 12 January" or "for six
+  months from next Friday", only the day is read, and Ctrl-R refuses it. Should those be flagged too?
 - "16:00-07:00" is only a stretch, and "22:00 -07:00" only a time with an offset. A phrase can't be
   offered as both. Should such a one be flagged?
 - In "before 4 pm on Monday or Tuesday", Tuesday takes the 4 pm without its "before", which isn't part of
@@ -98,8 +100,10 @@
   with it by a rewrite. Where they agree, the phrase has the warnings of both.
 - If any meaning of a phrase can't be worked out, none is shown. Phrases such as "every Tuesday" and "the
   following day" are flagged, and not guessed. So are "a few days from now", "a week tomorrow", "Tuesday
-  next month" and "Good Friday", in which a part would pass for the whole, and "for two weeks from
-  Monday", which may be a day or a length of time.
+  next month" and "Good Friday", in which a part would pass for the whole, and a day that's counted
+  from "Tuesday week".
+- Other phrases that go by "for two weeks from Monday" get both its days, and not its count. Its Monday
+  isn't a plain weekday.
 - A day with no time and no clock is shown as the hours that the writer's day spans for the reader. Any
   day is warned of if its date is a weekend for either, and is rewritten as one date.
 - A day begins when its clock first shows its date, even by a jump over midnight, and lasts until the

@@ -97,6 +97,10 @@ pub fn meaning_lines(meaning: Meaning, number: Str, parties: Parties) -> List<Li
     lines.push(aside("Read as {clock}."))
   }
 
+  if meaning.length is not none {
+    lines.push(aside("Read as a length of time that starts then."))
+  }
+
   if meaning.shared_link is some(link) { lines.push(aside("Read as \"{link}\" that time.")) }
   lines + meaning.warnings.map(warning => alert(warning_text(warning), :yellow))
 }

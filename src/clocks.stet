@@ -128,15 +128,7 @@ pub fn is_before_name(words: Words, table: Table) -> Bool {
 }
 
 // Returns the clock whose name runs from `start` up to here.
-fn unknown_since(words: Words, start: Size) -> WrittenClock {
-  var name = ""
-  for token in words.tokens[start..words.at] {
-    if not name.is_empty() and not token.is_joined { name.add(" ") }
-    name.add(token.written)
-  }
-
-  :unknown(name)
-}
+fn unknown_since(words: Words, start: Size) -> WrittenClock { :unknown(words.written_since(start)) }
 
 fn read_party(edit words: Words, parties: Parties) -> List<Clock>? {
   found: List<Clock> = if words.accept("my our") {

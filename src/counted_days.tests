@@ -128,13 +128,16 @@ test "a rewrite keeps a time that isn't part of the count" {
 }
 
 test "a length of time that starts on a day isn't settled as the day that it ends" {
-  expect shown("I'm away for two weeks from Monday.") == [vague]
+  expect shown("I'm away for two weeks from Monday.")
+    == [shown("25 January")[0], "{shown("11 January")[0]} | {length_note}"]
 }
 
 test "no count after for is settled as a day" (drawn: (u8, u8)) {
   (wording, _, _) = wordings[drawn.1 % wordings.size]
   if not wording.contains(" from ") { return }
-  expect shown("I'm away for {wording.replace("N", counts[drawn.0 % counts.size].0)}.") == [vague]
+  words = wording.replace("N", counts[drawn.0 % counts.size].0)
+  all = shown("I'm away for {words}.")
+  expect if shown(words) == [vague] { all == [vague] } else { all.size == 2 }
 }
 
 test "a day that's counted to after for is offered, and so is a length of time" {
@@ -177,8 +180,12 @@ test "after for, a count means what it does without, or a length that starts on 
   (start, ending) = (pick(starts, drawn.2), pick(endings, drawn.3))
   plain = "Try {length} from {start}{ending}."
   body = plain.replace("Try", "Try for")
-  if open(plain).mentions()[0].outcome is :trouble(_) {
-    expect shown(body) == shown(plain)
+
+  // Months aren't counted, so they're flagged or else left out of the phrase, with or without for.
+  is_read = open(plain).mentions().first() is some(first) and first.outcome is :meanings(_)
+  if not is_read or length.ends_with("months") {
+    expect open(body).mentions().map(each => (each.words, each.outcome))
+      == open(plain).mentions().map(each => (each.words, each.outcome))
     return
   }
 
@@ -192,4 +199,30 @@ test "after for, a count means what it does without, or a length that starts on 
   for index, each in shown(body) {
     expect each.contains(length_note) == (index >= shown(plain).size)
   }
+}
+
+test "a length that may not start on the day inside its words stays flagged" {
+  expect shown("For a week from Tuesday {each("week", "next month", "fortnight")}.") == [vague]
+}
+
+test "a length keeps its count as it's written" {
+  expect rewritten("For A Fortnight from now.", choice: 1)
+    == "For A Fortnight starting Thursday 7 January 2027."
+}
+
+test "a length is offered at a time from its list" {
+  expect rewrites("For a week from Tuesday or 1 June at 4 pm").map(each => each.cut_text(" Tel").0)
+    == [
+      "For Tuesday 19 January 2027 at 4:00 pm",
+      "For Tuesday 19 January 2027 (any time) or 1 June at 4 pm",
+      "For a week starting Tuesday 12 January 2027 at 4:00 pm",
+      "For a week starting Tuesday 12 January 2027 (any time) or 1 June at 4 pm",
+    ]
+}
+
+test "other phrases go by both days, and don't take the count" {
+  expect shown("For a week from Tuesday at 4 pm or 5 pm", 1)
+    == shown("19 January at 5 pm") + shown("12 January at 5 pm")
+  expect shown("Away for two weeks from Monday, but call on Friday.", 1)
+    == ["8", "15", "29"].flat_map(day => shown("{day} January"))
 }

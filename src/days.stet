@@ -24,11 +24,17 @@ pub data WrittenDay {
   weekday: Weekday? = none,  // What the writer says that the base's weekday is.
   shift: Shift = :days(0),
   is_past: Bool = false,  // It's a date whose weekday has a "last".
+  length: Text? = none,   // The "two weeks" of "for two weeks from Monday".
+}
+
+// Returns the day that it's counted from, if its count may also be a length of time.
+pub fn WrittenDay.start_of_length(self) -> WrittenDay? {
+  if @length is none { none } else { WrittenDay { ..self, shift: :days(0) } }
 }
 
 // Whether it's just a weekday's name, which doesn't say what week it's in.
 pub fn WrittenDay.is_plain_weekday(self) -> Bool {
-  @base is :weekday(_, :plain) and @shift == :days(0)
+  @base is :weekday(_, :plain) and @shift == :days(0) and @length is none
 }
 
 pub fn read(edit words: Words) -> WrittenDay? {
@@ -41,7 +47,7 @@ pub fn read(edit words: Words) -> WrittenDay? {
 
 // in 3 days, two weeks ago, a week from Tuesday, the day after tomorrow
 fn read_shifted(edit words: Words) -> WrittenDay? {
-  follows_for = words.sees("for", -1)
+  (start, follows_for) = (words.at, words.sees("for", -1))
   is_ahead = words.accept("in")
   shift = if not is_ahead and accept_the_day(edit words) {
     Shift.days(1)
@@ -49,11 +55,11 @@ fn read_shifted(edit words: Words) -> WrittenDay? {
     try read_length(edit words)
   }
 
-  // "For two weeks from Monday" may be a length of time, so it's left for `vague_days` to flag.
-  if follows_for and not is_ahead and words.sees("from") { return none }
+  may_be_length = follows_for and not is_ahead and words.sees("from")
+  length = if may_be_length { words.written_since(start) } else { none }
 
   today = Base.from_today(0)
-  if words.accept_all("from now") { return WrittenDay { base: today, shift } }
+  if words.accept_all("from now") { return WrittenDay { base: today, shift, length } }
   if words.accept("ago") { return WrittenDay { base: today, shift: shift.reversed() } }
 
   // "A week on Tuesday" is a day, and "two days on Tuesday" isn't.
@@ -68,7 +74,7 @@ fn read_shifted(edit words: Words) -> WrittenDay? {
       return WrittenDay { base: :vague }
     }
 
-    return WrittenDay { ..day, shift: if is_back { shift.reversed() } else { shift } }
+    return WrittenDay { ..day, shift: if is_back { shift.reversed() } else { shift }, length }
   }
 
   if not is_ahead { return none }

@@ -40,6 +40,10 @@ pub fn Sentence.context(self, envelope: Envelope) -> day_meanings.Context {
 // A day, with the sentence that it's in.
 pub data DayInSentence { day: WrittenDay, sentence: Frozen<Sentence> }
 
+pub fn DayInSentence.start_of_length(self) -> DayInSentence? {
+  DayInSentence { day: try @day.start_of_length(), sentence: @sentence }
+}
+
 pub data Found {
   start: Size,  // In bytes, and with the echo.
   end: Size,
@@ -160,9 +164,10 @@ fn read_sentences(
 
 // Returns, in order, what a sentence's other days may mean, if it has a plain weekday.
 fn other_days_in(pending: [Pending], context: day_meanings.Context) -> List<Day> {
-  written = pending.flat_map(each => each.written_days())
+  var written = pending.flat_map(each => each.written_days())
   if not written.any(day => day.is_plain_weekday()) { return [] }
 
+  written.append(written.filter_map(day => day.start_of_length()))
   var found = Set<Day>()
   for day in written.filter(each => not each.is_plain_weekday()) {
     // A day that can't be worked out is flagged in its own phrase.
@@ -203,6 +208,7 @@ fn days_for(
     found.append(later.both_days(sentence))
   }
 
+  found.append(found.filter_map(taken => taken.start_of_length()))
   if is_alone {
     found.push(DayInSentence { day: WrittenDay { base: :from_today(0) }, sentence })
   }

@@ -64,7 +64,8 @@ fn on_day(day: Day, found: Found, envelope: Envelope) -> DayInSentence {
 }
 
 fn days_of(found: Found, envelope: Envelope) -> List<Day> {
-  all = meanings.days_of(found.days, envelope) catch _ { return [] }
+  starts = found.days.filter_map(each => each.start_of_length())
+  all = meanings.days_of(found.days + starts, envelope) catch _ { return [] }
   all.map(meaning => meaning.day)
 }
 

@@ -15,7 +15,7 @@ spec fn Rewrite.is_same_phrase(self, index: Int, now: Mention) -> Bool {
 spec fn Rewrite.still_means(self, index: Int, had: Meaning) -> Bool {
   any now in @after {
     @is_same_phrase(index, now) and any each in now.meanings() {
-      each.when == had.when and each.shared_link == had.shared_link
+      each.when == had.when and each.shared_link == had.shared_link and each.length == had.length
     }
   }
 }

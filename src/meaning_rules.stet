@@ -132,7 +132,9 @@ pub spec fn shows_linked(meanings: [Meaning], shared_link: Text?, fact: Fact) ->
 pub spec fn are_distinct(meanings: [Meaning]) -> Bool {
   every j in 0..meanings.size {
     every i in 0..j {
-      meanings[i].when != meanings[j].when or meanings[i].shared_link != meanings[j].shared_link
+      meanings[i].when != meanings[j].when
+        or meanings[i].shared_link != meanings[j].shared_link
+        or meanings[i].length != meanings[j].length
     }
   }
 }

@@ -8,7 +8,7 @@ import ./lists
 import ./meaning_rules {
   Fact, are_sound, shows, shows_linked, shows_with, tells_of_day, tells_of_oddity,
 }
-import ./merging { add_all, warn_all, with_link }
+import ./merging { add_all, warn_all, with_length, with_link }
 import ./phrases { Phrase }
 import ./ranges { WrittenRange }
 import ./timed_meanings { timed }
@@ -42,8 +42,9 @@ pub type Warning =
 
 pub data Meaning {
   when: When,
-  clock: Text? = none,        // The clock that it was read on.
+  clock: Text? = none,  // The clock that it was read on.
   shared_link: Text? = none,  // For a time from a list, a word such as "before" that came with it.
+  length: Text? = none,  // The count, such as "two weeks", of a length of time that starts then.
   warnings: List<Warning>,
 }
 
@@ -61,6 +62,37 @@ pub type Trouble =
 
 // Returns at least one meaning, and no two that are the same.
 pub fn of(found: Found, envelope: Envelope) -> List<Meaning> {
+  claim if succeeds { are_sound(result, envelope.parties) }
+
+  // A length of time is offered too, wherever the phrase would be if it named the length's start.
+  claim if succeeds {
+    match as_start(found) {
+      some(start) => {
+        result
+          == on_its_days(found, envelope)
+            + with_length(on_its_days(start, envelope), found.phrase.day?.length)
+      }
+      none => result == on_its_days(found, envelope)
+    }
+  }
+
+  claim if fails {
+    on_its_days(found, envelope) fails _
+      or (as_start(found) is some(start) and on_its_days(start, envelope) fails _)
+  }
+
+  counted = on_its_days(found, envelope)
+  start = as_start(found) else return counted
+  counted + with_length(on_its_days(start, envelope), found.phrase.day?.length)
+}
+
+// Returns the phrase on the day that it's counted from, if its count may be a length of time.
+fn as_start(found: Found) -> Found? {
+  if found.phrase.day?.length is none { return none }
+  Found { ..found, days: found.days.filter_map(each => each.start_of_length()) }
+}
+
+fn on_its_days(found: Found, envelope: Envelope) -> List<Meaning> {
   claim if succeeds { are_sound(result, envelope.parties) }
   claim if succeeds and found.phrase.day?.base is some(:range(range)) {
     result == of_range(range, found, envelope)
@@ -287,7 +319,7 @@ pub fn warnings_for(day: DayMeaning) -> List<Warning> {
 
 // "Before 4 pm" and "after 4 pm" may reach a day from the two sides of its list.
 pub fn Meaning.is_same_as(self, other: Meaning) -> Bool {
-  @when == other.when and @shared_link == other.shared_link
+  @when == other.when and @shared_link == other.shared_link and @length == other.length
 }
 
 pub fn warn_of_oddity(edit warnings: List<Warning>, oddity: Oddity?) {

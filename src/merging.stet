@@ -67,6 +67,17 @@ pub fn with_link(meanings: [Meaning], shared_link: Text?) -> List<Meaning> {
   meanings.map(meaning => Meaning { ..meaning, shared_link })
 }
 
+pub fn with_length(meanings: [Meaning], length: Text?) -> List<Meaning> {
+  claim every parties: Parties {
+    if are_sound(meanings, parties) { are_sound(result, parties) }
+  }
+
+  claim result.size == meanings.size
+    and every i, meaning in meanings { result[i] == Meaning { ..meaning, length } }
+
+  meanings.map(meaning => Meaning { ..meaning, length })
+}
+
 pub fn warn_all(edit meanings: List<Meaning>, warnings: [Warning]) {
   claim every parties: Parties {
     if are_sound(old meanings, parties) and not warnings.any(each => each is :weekend(..)) {

@@ -18,7 +18,8 @@ pub fn replacement(text: Str, mention: Mention, meaning: Meaning, table: Table) 
       )
   }
 
-  var words = preposition(mention.words) + in_full(meaning, meaning.shared_link else mention.link)
+  opening = meaning.length.map(length => "{length} starting ") else preposition(mention.words)
+  var words = opening + in_full(meaning, meaning.shared_link else mention.link)
   if mention.needs_any_time and meaning.when is :whole_day(_) | :day_range(..) {
     words.add(" (any time)")
   }

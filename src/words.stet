@@ -40,6 +40,17 @@ pub fn Words.advance(edit self, count: Size = 1) { @at += count }
 
 pub fn Words.back_to(edit self, at: Size) { @at = at }
 
+// Returns the tokens from `start` up to here as they're written, with single spaces.
+pub fn Words.written_since(self, start: Size) -> Text {
+  var text = ""
+  for token in @tokens[start..@at] {
+    if not text.is_empty() and not token.is_joined { text.add(" ") }
+    text.add(token.written)
+  }
+
+  text
+}
+
 // Whether a token is one of `choices`, which are separated by spaces.
 pub fn Words.sees(self, choices: Str, ahead: Int = 0) -> Bool {
   @peek(ahead) is some(token) and choices.words().any(choice => choice == token.text)
