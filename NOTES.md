@@ -8,8 +8,6 @@
   months from next Friday", only the day is read, and Ctrl-R refuses it. Should those be flagged too?
 - "16:00-07:00" is only a stretch, and "22:00 -07:00" only a time with an offset. A phrase can't be
   offered as both. Should such a one be flagged?
-- In "before 4 pm on Monday or Tuesday", Tuesday takes the 4 pm without its "before", which isn't part of
-  Monday's phrase. Should it be?
 - "1 June 2040" is beyond the table. Its card says so, but it isn't flagged for that, and Ctrl-R writes
   it. Should it be red, as it is with a time or a clock?
 - In July, "Denver Standard Time" is only Denver's own clock, while "Mountain Standard Time" is offered
@@ -79,6 +77,9 @@
 - A time that a day takes from its list brings its "before" or "after", its part of the day unless the
   day has its own, and any time in brackets that has no date. It's also offered on the day's own clock,
   as is the time in brackets.
+- In "after 4 pm on Monday or Tuesday", the "after" isn't part of Monday's phrase, so Ctrl-R leaves it before
+  Monday's date. Tuesday is then offered both with the word and without. "How about" and "what about"
+  bring no word.
 - The end of a span, as in "Monday to Friday" or "11 pm EST to 1 am EST", is also offered on the first
   day that puts it after its start. That is only for a plain weekday, a date with no year, or a
   time with no day.

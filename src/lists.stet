@@ -66,23 +66,33 @@ fn takes_time(entries: [Entry], index: Size) -> Bool {
 fn ends_range(entries: [Entry], index: Size) -> Bool {
   0 < index < entries.size
     and entries[index].gap is :to
-    and entries[index - 1..=index].all(entry => is_date_in_full(entry.phrase))
+    and entries[index - 1..=index].all(
+      entry => entry.phrase.time is none and has_date_in_full(entry.phrase)
+    )
 }
 
-fn is_date_in_full(phrase: Phrase) -> Bool {
-  phrase.time is none
-    and phrase.day is some(day)
-    and day.weekday is not none
-    and day.base is :date(:in_year(_, :full(_)))
+fn has_date_in_full(phrase: Phrase) -> Bool {
+  phrase.day is some(day) and day.weekday is not none and day.base is :date(:in_year(_, :full(_)))
 }
 
 // Returns the taker as if the giver's time were written beside it, and again with any time in the
 // giver's brackets. Those are checked against each other unless the brackets have their own day.
 fn with_time_of(giver: Entry, taker: Entry) -> List<Entry> {
   echo = if giver.echo?.day is none { giver.echo } else { none }
-  first = with_half(giver.phrase, echo, taker)
-  second = giver.echo else return first
-  first + with_half(Phrase { ..second, link: giver.phrase.link }, none, taker)
+  links_of(giver.phrase).flat_map(link => {
+    first = with_half(Phrase { ..giver.phrase, link }, echo, taker)
+    second = giver.echo else return first
+    first + with_half(Phrase { ..second, link }, none, taker)
+  })
+}
+
+// Returns each word that may come with a phrase's time. Ctrl-R writes "after 4 pm on Monday" and
+// "after Monday at 4 pm" alike, so the word before such a date may be the time's or the day's.
+fn links_of(giver: Phrase) -> List<Text> {
+  lead = giver.lead else return [giver.link]
+  if giver.starts_with_time() { return [lead] }
+  is_rewritten = has_date_in_full(giver) and giver.clock is not none and giver.link is "at" | "from"
+  if is_rewritten { [lead, giver.link] } else { [giver.link] }
 }
 
 // Returns the taker at this time, and again if it has another clock of its own.

@@ -1,5 +1,5 @@
 // A word such as "after", which a listed day takes along with a time.
-import ./editing { meanings_in, pick, rewritten }
+import ./editing { meanings_in, pick, rewritten, shown }
 
 test "a listed day takes the word before a time that comes first" {
   expect rewritten("Please call after 4 pm on Monday or Tuesday.", 1, 0)
@@ -40,4 +40,15 @@ test "rewriting the day that has the time goes ahead, and the listed day keeps i
   after = rewritten(body)
   expect after != body
   expect meanings_in(body, 1).all(had => meanings_in(after, 1).any(now => now.is_same_as(had)))
+}
+
+test "a word that isn't the time's doesn't reach a listed day" {
+  words = each(
+    "How about 4 pm on Monday",
+    "What about 4 pm on Monday",
+    "I'm around at 4 pm on Monday",
+    "The call is about Monday at 4 pm",
+    "Call after\n\n4 pm on Monday",
+  )
+  expect shown("{words} or Tuesday?", 1) == shown("Monday at 4 pm or Tuesday?", 1)
 }

@@ -14,7 +14,8 @@ pub data Phrase {
   day: WrittenDay? = none,
   part: Part? = none,
   time: WrittenTime? = none,
-  link: Text = "at",  // What joins the day to the time, such as "before" or "at about".
+  link: Text = "at",   // What joins the day to the time, such as "before" or "at about".
+  lead: Text? = none,  // Such a word just before the phrase, which a rewrite leaves in place.
   clock: WrittenClock? = none,
   is_any_time: Bool = false,  // It's a day that's followed by "(any time)".
   has_echo: Bool = false,     // It's followed by a second time in brackets.
@@ -29,12 +30,15 @@ pub fn Phrase.ends_with_time(self) -> Bool {
   @has_echo or (@time is not none and @order is :time_last)
 }
 
+const links = "at @ from between by before after until till around about"
+
 // What a letter's phrases are read against.
 pub data Setting { table: read Table, parties: Parties }
 
 // If `allows_number`, the phrase's day may be just a number.
 pub fn read(edit words: Words, setting: Setting, allows_number: Bool = false) -> Phrase? {
   if words.is_inside_something() { return none }
+  start = words.at
   phrase = try (words.attempt((edit rest) => read_day_first(edit rest, setting, allows_number))
     else words.attempt((edit rest) => read_time_first(edit rest, setting, allows_number)))
   if words.runs_on() { return none }
@@ -44,7 +48,19 @@ pub fn read(edit words: Words, setting: Setting, allows_number: Bool = false) ->
     words.skip_abbreviation_dot()
   }
 
-  phrase
+  Phrase { ..phrase, lead: lead_of(Words.new(words.tokens, start)) }
+}
+
+// Returns the "after" or the "by about" that comes just before a phrase, unless that has its own.
+fn lead_of(start: Words) -> Text? {
+  is_question = start.sees("about", -1) and start.sees("how what", -2)
+  if is_question or start.sees("at from between") { return none }
+  for at in max(start.at - 2, 0)..start.at {
+    var words = Words.new(start.tokens, at)
+    if read_link(edit words, links) is some(link) and words.at == start.at { return link }
+  }
+
+  none
 }
 
 // Reads the same time said again on another clock, as in "4 pm (7 am your time)".
@@ -140,7 +156,7 @@ fn read_time_after(edit words: Words, day: Phrase, setting: Setting) -> Phrase? 
   words.skip_abbreviation_dot()
   is_on_new_line = words.starts_line()
   has_comma = words.accept(", - :")
-  link = read_link(edit words, "at @ from between by before after until till around about")
+  link = read_link(edit words, links)
   if is_on_new_line and link is none { return none }
 
   var only_start = Words.new(words.tokens, words.at)
