@@ -122,19 +122,20 @@ fn moves_in(words: Str) -> Text {
 }
 
 test moves_in {
-  "Tuesday from 4 pm to 4"               => "Tue 4:00 pm back to 4:00 am"
-  "Tuesday from 4:30 pm to 4"            => "Tue 4:30 pm back to 4:00 pm"
-  "Tuesday from 11 pm to 1 am"           => "Tue 11:00 pm back to 1:00 am"
-  "Tuesday from 23:00 to 08:00"          => "Tue 11:00 pm back to 8:00 am"
-  "Tuesday from 23:00 to 10:00"          => "Tue 11:00 pm back to 10:00 pm"
-  "Tuesday from midnight to 10 pm"       => "Wed 00:00 back to 10:00 pm"
-  "Tuesday from about 4 pm to 2 pm"      => "Tue 4:00 pm back to 2:00 pm"
-  "from Tuesday at 4 pm to 2 pm"         => "Tue 4:00 pm back to 2:00 pm"
-  "Tuesday from 4 to 2 in the afternoon" => "Tue 4:00 pm back to 2:00 pm"
-  "Tuesday from 2 to 4 in the afternoon" => ""
-  "from 2 to 11 on Tuesday morning"      => "Tue 2:00 pm back to 11:00 am"
-  "Tuesday afternoon from 2 to 11"       => "Tue 2:00 pm back to 11:00 am"
-  "Tuesday night from 2 to 1"            => "Wed 2:00 am back to 1:00 am, Tue 2:00 am back to 1:00 am"
+  "Tuesday from 4 pm to 4"                 => "Tue 4:00 pm back to 4:00 am"
+  "Tuesday from 4:30 pm to 4"              => "Tue 4:30 pm back to 4:00 pm"
+  "Tuesday from 11 pm to 1 am"             => "Tue 11:00 pm back to 1:00 am"
+  "Tuesday from 23:00 to 08:00"            => "Tue 11:00 pm back to 8:00 am"
+  "Tuesday from 23:00 to 10:00"            => "Tue 11:00 pm back to 10:00 pm"
+  "Tuesday from midnight to 10 pm"         => "Wed 00:00 back to 10:00 pm"
+  "Tuesday from about 4 pm to 2 pm"        => "Tue 4:00 pm back to 2:00 pm"
+  "from Tuesday at 4 pm to 2 pm"           => "Tue 4:00 pm back to 2:00 pm"
+  "from half past four to 2 pm on Tuesday" => "Tue 4:30 pm back to 2:00 pm"
+  "Tuesday from 4 to 2 in the afternoon"   => "Tue 4:00 pm back to 2:00 pm"
+  "Tuesday from 2 to 4 in the afternoon"   => ""
+  "from 2 to 11 on Tuesday morning"        => "Tue 2:00 pm back to 11:00 am"
+  "Tuesday afternoon from 2 to 11"         => "Tue 2:00 pm back to 11:00 am"
+  "Tuesday night from 2 to 1"              => "Wed 2:00 am back to 1:00 am, Tue 2:00 am back to 1:00 am"
 }
 
 const odd_days: List<Str> = [
