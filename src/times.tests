@@ -155,6 +155,20 @@ test "every way to say each five minutes of an hour offers that time" {
   }
 }
 
+test "a stretch's start keeps its minutes, however they're said" {
+  start = each(
+    "half past",
+    "half",
+    "quarter past",
+    "a quarter to",
+    "ten past",
+    "20 past",
+    "5 minutes to",
+  ) + each(" four pm", " 4 pm")
+  expected = "{meant("at {start}")}-18:00"
+  expect meant(each("from {start} to 6 pm", "between {start} and 6 pm")) == expected
+}
+
 test "a count before a time isn't its minutes" {
   expect meant(each("send five after 4 pm", "have 30 minutes before 4 pm")) == "not a time"
   expect meant("at 16 12 January") == "16:00"
