@@ -37,7 +37,14 @@ pub table Part | wording: Str {
 pub fn read(edit words: Words, allows_bare: Bool, is_more: fn(Words) -> Bool) -> WrittenTime? {
   is_between = words.sees("between", -1)
   is_stretch = is_between or words.sees("from", -1)
-  from_hour = if is_stretch { none } else { words.attempt(read_from_hour) }
+
+  // The twenty of "from twenty to four" isn't minutes.
+  from_hour = if is_stretch and words.sees("to", 1) and not words.sees("quarter") {
+    none
+  } else {
+    words.attempt(read_from_hour)
+  }
+
   start = try (from_hour else read_face(edit words))
 
   stretch = words.attempt((edit rest) => {

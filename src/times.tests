@@ -169,6 +169,11 @@ test "a stretch's start keeps its minutes, however they're said" {
   expect meant(each("from {start} to 6 pm", "between {start} and 6 pm")) == expected
 }
 
+test "the to of a stretch doesn't make minutes of its start" {
+  expect meant("from 10 to 5 pm") == "10:00-17:00"
+  expect meant(each("from 25 to 4 pm", "from twenty to four pm")) == "not a time"
+}
+
 test "a count before a time isn't its minutes" {
   expect meant(each("send five after 4 pm", "have 30 minutes before 4 pm")) == "not a time"
   expect meant("at 16 12 January") == "16:00"
