@@ -6,20 +6,6 @@
   after the file's bytes, or go to a second file?
 - Months aren't counted. "A month from Friday" is flagged, but in "a month from 12 January" or "for six
   months from next Friday", only the day is read, and Ctrl-R refuses it. Should those be flagged too?
-- "16:00-07:00" is only a stretch, and "22:00 -07:00" only a time with an offset. A phrase can't be
-  offered as both. Should such a one be flagged?
-- "1 June 2040" is beyond the table. Its card says so, but it isn't flagged for that, and Ctrl-R writes
-  it. Should it be red, as it is with a time or a clock?
-- In July, "Denver Standard Time" is only Denver's own clock, while "Mountain Standard Time" is offered
-  both ways, because the table doesn't say which offset is standard. Should it?
-- In "January 11 or 12 from 8 am to 10 am", Ctrl-R refuses the 11th until the 12 is settled, and the 12
-  because the 11th would lose its stretch. It says to type the month. Should one of the refusals give way?
-- In "January 11 at 8 am or 12", the 12 is taken for an hour and isn't read, as in "at 4 pm or 5". Should
-  it be offered as both an hour and a day?
-- "The 12th" is a date by itself, so in "the 12th or 15th of April" it's still also 12 January, and "January
-  30 or the 2nd" isn't flagged. Should it be only in its list's month, as a bare number is?
-- A date in brackets reaches only its own sentence. So in "Tuesday at 4 pm your time? Or 5 pm?", Ctrl-R
-  asks for "5 pm" to be settled first. Should a later sentence be offered both dates?
 
 ## Rules that must always hold
 1. The two times that I'm shown are the same minute, by the offsets in force on the day I mentioned.
@@ -93,8 +79,7 @@
 - An abbreviation is offered for every place that uses it. Out of season, as EST is in July, it's
   offered both as that offset and as the place's clock.
 - An offset runs from UTC-12 to UTC+14. One that can't be read, as in "UTC+5.5" or "EST+1", is flagged.
-- The dash in "16:00 -07:00" and "16:00:00-07:00" is an offset's sign. "16:00-07:00" is a stretch,
-  and the 16:00 of "14:00 UTC-16:00 UTC" isn't read.
+- The dash in "16:00:00-07:00" is an offset's sign, and the 16:00 of "14:00 UTC-16:00 UTC" isn't read.
 - "All times are local" and "all times are yours" offer the reader's clock.
 - A skipped time is offered by the offsets before and after the change.
 - A time in brackets with its own clock, right after a phrase, is checked against it, and is replaced
