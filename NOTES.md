@@ -63,9 +63,9 @@
 - A time that a day takes from its list brings its "before" or "after", its part of the day unless the
   day has its own, and any time in brackets that has no date. It's also offered on the day's own clock,
   as is the time in brackets.
-- In "after 4 pm on Monday or Tuesday", the "after" isn't part of Monday's phrase, so Ctrl-R leaves it before
-  Monday's date. Tuesday is then offered both with the word and without. "How about" and "what about"
-  bring no word.
+- In "after 4 pm on Monday or Tuesday", the "after" isn't part of Monday's phrase, so Ctrl-R leaves it
+  before Monday's date. Tuesday is then offered both with the word and without. "How about" and "what
+  about" bring no word.
 - The end of a span, as in "Monday to Friday" or "11 pm EST to 1 am EST", is also offered on the first
   day that puts it after its start. That is only for a plain weekday, a date with no year, or a
   time with no day.
