@@ -98,3 +98,7 @@ assert edit(NUMBERS + "or 5 March", REWRITE) == f"{NUMBERS}or 5 March"
 # One sentence of 8,000 days that share months and times, and a weekday in all their weeks.
 DAYS = "Monday, or " + "March 1, 9 or 17 at 8 am, April 2 or " * 2000
 assert edit(DAYS + "12", REWRITE + "2") == f"{DAYS}Monday 12 April 2027 (any time)"
+
+# One sentence of 10,000 phrases with moves, lengths and words that lists carry, whose verb is its first.
+MIXED = "Move " + "from 4 to 2 on 1 June, after 4 pm on 2 June or 3 June, for a week from 4 June, " * 2500
+assert edit(MIXED + "for a week from 5 June", REWRITE + "2") == f"{MIXED}for a week starting Saturday 5 June 2027"
