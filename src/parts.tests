@@ -1,7 +1,9 @@
 // A stretch with a part of the day, as in "from 9 to 5 in the afternoon".
+import arrays
 import ./calendar { time_of_day }
 import ./conversion { Conversion }
 import ./editing { meanings_in, phrases_in, rewritten, shown }
+import ./times { Part }
 
 fn moment(at: Conversion) -> Text {
   "{calendar.weekday_of(at.writer.day).short()} {time_of_day(at.writer.minute)}"
@@ -77,4 +79,158 @@ test "a listed day takes the hours that were meant" {
       + " | Denver Tue 12 Jan 2027 1:00 am UTC-7 to 5:00 am",
   ]
   expect shown(body) == shown("Monday from 10 am to 2 pm") + shown("Monday")
+}
+
+const tuesday = 20_830 * 1440
+
+// Returns the writer's stretches in the only phrase, in minutes from the start of Tuesday.
+fn stretches(body: Str) -> List<(Int, Int)> {
+  expect phrases_in(body).size == 1
+  meanings_in(body).map(meaning => {
+    :stretch(start, end) = meaning.when else panic("no stretch in {body}")
+    (minutes_of(start), minutes_of(end))
+  })
+}
+
+fn minutes_of(at: Conversion) -> Int { at.writer.day * 1440 + at.writer.minute - tuesday }
+
+// A time as it's written, which may leave out its am or pm.
+data Said { half_hours: Int where 0 <= it < 48, has_half: Bool }
+
+fn Said.text(self) -> Text {
+  minutes = if @half_hours % 2 == 1 { ":30" } else { "" }
+  half = if not @has_half { "" } else if @half_hours < 24 { " am" } else { " pm" }
+  "{(@half_hours / 2 + 11) % 12 + 1}{minutes}{half}"
+}
+
+table is_in(part: Part, half_hours: Int) -> Bool {
+  :morning   | 0..26           => true
+  :afternoon | 24..38          => true
+  :evening   | 0 or 30..48     => true
+  :night     | 0..12 or 32..48 => true
+  _          | _               => false
+}
+
+// Which of a stretch's parts, if either, is written with its day.
+type Named = neither | before | after
+
+data Wording { start: Said, end: Said, before: Part?, after: Part?, named: Named }
+
+fn Wording.text(self) -> Text {
+  (first, last) = (@start.text(), @end.text())
+  [before, after] =
+    arrays.map([@before, @after], part => part.map(each => " {each.wording}") else "")
+  match @named {
+    :neither => "Tuesday from {first}{before} to {last}{after}"
+    :before => "Tuesday {@before?.name else ""} from {first} to {last}{after}"
+    :after => "from {first}{before} to {last} on Tuesday {@after?.name else ""}"
+  }
+}
+
+// A stretch with the same time at both ends is read only if one of them leaves out its am or pm.
+fn is_stretch(start: Said, end: Said) -> Bool { start != end or not start.has_half }
+
+test "if the time beside a part of the day can be in that part, it's offered there" (
+  start: Said,
+  end: Said,
+  before: Part?,
+  after: Part?,
+  named: Named,
+) {
+  if not is_stretch(start, end) { return }
+  all = stretches(Wording { start, end, before, after, named }.text())
+  if before is some(part) and is_in(part, start.half_hours) {
+    expect all.any(((first, _)) => first.floor_mod(1440) == start.half_hours * 30)
+  }
+
+  is_noon = after is some(:morning) and end.text() == "12"
+  if after is some(part) and is_in(part, end.half_hours) {
+    expect all.any(((_, last)) => last % 1440 == if is_noon { 720 } else { end.half_hours * 30 })
+  }
+}
+
+// The rest of this file is a slow model of README.md's rules. It writes in each am or pm that a
+// part gives, and has the program read those words, which have no part.
+
+// Returns the time with each am or pm that puts it in the part.
+fn Said.in_part(self, part: Part?, is_end: Bool) -> List<Said> {
+  given = part else return []
+  if is_end and @text() == "12" and given is :morning {
+    return [Said { half_hours: 24, has_half: true }]
+  }
+
+  [@half_hours % 24, @half_hours % 24 + 24]
+    .filter(each => is_in(given, each) and (each == @half_hours or not @has_half))
+    .map(half_hours => Said { half_hours, has_half: true })
+}
+
+// Returns the stretches that the words mean once each time has taken its am or pm from these parts.
+fn Wording.written_out(self, for_start: Part?, for_end: Part?) -> List<(Int, Int)> {
+  (starts, ends) = (@start.in_part(for_start, false), @end.in_part(for_end, true))
+  var all = List<(Int, Int)>()
+  for start in if starts.is_empty() { [@start][..] } else { starts[..] } {
+    for end in if ends.is_empty() { [@end][..] } else { ends[..] } {
+      minute = start.half_hours * 30
+      all.append(
+        if is_stretch(start, end) {
+          stretches("Tuesday from {start.text()} to {end.text()}")
+        } else if minute == 0 {
+          [(0, 1440), (1440, 2880)]
+        } else {
+          [(minute, minute + 1440)]
+        }
+      )
+    }
+  }
+
+  // A morning's midnight begins the day, and a night's ends it.
+  other_midnight = if for_start is some(:morning) { 1440 } else { 0 }
+  all.filter(((first, _)) => starts.is_empty() or first != other_midnight)
+}
+
+fn Wording.expected(self) -> List<(Int, Int)> {
+  fits_start = not @start.in_part(@before, false).is_empty()
+  fits_end = not @end.in_part(@after, true).is_empty()
+  var all = @written_out(
+    if fits_start { @before } else if fits_end { none } else { @after },
+    if fits_end { @after } else if fits_start { none } else { @before },
+  )
+
+  if @before is none and @after is some(:morning | :night) {
+    if not @start.in_part(@after, false).is_empty() { all.append(@written_out(@after, none)) }
+  }
+
+  is_late = (@before else @after) is some(:evening | :night)
+    or (@named is :after and @after is some(:evening | :night))
+  for (first, last) in copy all {
+    if is_late and first < 360 { all.push((first + 1440, last + 1440)) }
+  }
+
+  all.map(((first, last)) => {
+    names_end = (@named is :after and @after is some(:morning))
+      or (@named is :before and @before is some(:morning) and not fits_start)
+    back = if names_end and is_in(:morning, last % 1440 / 30) { last / 1440 * 1440 } else { 0 }
+    (first - back, last - back)
+  })
+}
+
+fn expect_model(wording: Wording) {
+  if not is_stretch(wording.start, wording.end) { return }
+  expect Set.of(stretches(wording.text())) == Set.of(wording.expected())
+}
+
+test "a stretch means what it would with the am or pm that its parts give" (wording: Wording) {
+  expect_model(wording)
+}
+
+test "so does a stretch between any two hours, with one part in any place" {
+  (part, named) = (each(Part.all), each(Named.all))
+  (before, after) = each<(Part?, Part?)>((part, none), (none, part))
+  for first in 0..12 {
+    for last in 0..12 {
+      [start, end] =
+        arrays.map([first, last], hour => Said { half_hours: hour * 2, has_half: false })
+      expect_model(Wording { start, end, before, after, named })
+    }
+  }
 }
