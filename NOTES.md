@@ -21,6 +21,7 @@
 9. Rewriting a phrase that has one meaning never takes a meaning away from another phrase.
 10. A date isn't rewritten while another day is read only through it.
 11. A save never destroys text in the file that this editor hasn't read or written, unless I press R.
+12. If the time beside a part of the day can be in that part, it's offered there.
 
 ## Other rules
 - A time with no hint of a clock is on the writer's.
@@ -48,21 +49,29 @@
 - Working days are counted by each party's working week. Public holidays aren't known.
 - A time with no am or pm is offered in both halves of the day, unless it has a leading zero or a
   part of the day such as "morning". Midnight and 12 am are offered at both ends of the day.
-- A morning lasts until 1 pm, an evening starts at 3 pm, and a night runs from 4 pm to 6 am. A time
-  before noon that's given with an evening or a night is offered on the next day too.
+- A single time before noon that's given with an evening or a night is offered on the next day too.
+- "Tuesday in the morning" is a named morning, and "3 in the morning on Tuesday" isn't. A stretch that ends
+  at midnight on a named morning ends as that day begins. One whose start is in a named morning that
+  comes before it, as in "Tuesday morning from 9 to 2 am", starts on that day.
+- A part that doesn't fit its own time doesn't go to one that's in a part already.
+- An evening after a stretch adds no next day if the start has another part, as in "from 5 in the morning
+  to 9 in the evening".
+- If parts of the day make both ends the same time, as in "from 9 am to 9 tomorrow morning", the stretch
+  lasts 24 hours.
 - "20 to 4" and "ten to four" are offered as a stretch and as minutes to the hour, but "at ten to four"
   is only minutes. "Ten after four" is a time only after "at".
 - A stretch that leaves out an am or pm lasts at most 12 hours, unless it has a 24-hour time and stays
   in one day.
-- A move's times may be more than 12 hours apart if each has its am or pm, or can only be a 24-hour time.
-  A part of the day narrows only the time that it's beside, so "from 2 to 11 tomorrow morning" may be
-  from 2 pm to 11 am. Two times in brackets after a move are checked against it as a move.
+- A move's times may be more than 12 hours apart if each has its am or pm, even from a part of the day, or
+  can only be a 24-hour time. A part narrows only the time that it's beside, so "from 2 to 11 tomorrow
+  morning" may be from 2 pm to 11 am. Two times in brackets after a move are checked against it as a move.
   The old time may begin with its day, as in "from Tuesday at 4 pm to 2 pm".
 - A time with no day takes the day that it's listed with. Otherwise it's flagged, and offered on the
   last day mentioned, the next one in its sentence and the letter's date.
 - A time that a day takes from its list brings its "before" or "after", its part of the day unless the
   day has its own, and any time in brackets that has no date. It's also offered on the day's own clock,
-  as is the time in brackets.
+  as is the time in brackets. The day's own part is beside a stretch's start if the day is listed before
+  the stretch, and beside its end otherwise.
 - In "after 4 pm on Monday or Tuesday", the "after" isn't part of Monday's phrase, so Ctrl-R leaves it
   before Monday's date. Tuesday is then offered both with the word and without. "How about" and "what
   about" bring no word.

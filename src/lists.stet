@@ -28,7 +28,7 @@ pub fn shared_times(entries: [Entry]) -> List<List<Entry>> {
   for index, entry in entries {
     if not is_listed(entries, index) { nearest = none }
     if nearest is some(at) and takes_time(entries, index) {
-      shared[index].append(with_time_of(entries[at], entry))
+      shared[index].append(with_time_of(entries[at], entry, is_taker_first: false))
     }
 
     if gives_time(entry.phrase) { nearest = index }
@@ -37,7 +37,7 @@ pub fn shared_times(entries: [Entry]) -> List<List<Entry>> {
   nearest = none
   for index, entry in reverse entries {
     if nearest is some(at) and takes_time(entries, index) {
-      shared[index].append(with_time_of(entries[at], entry))
+      shared[index].append(with_time_of(entries[at], entry, is_taker_first: true))
     }
 
     if gives_time(entry.phrase) { nearest = index }
@@ -77,12 +77,12 @@ fn has_date_in_full(phrase: Phrase) -> Bool {
 
 // Returns the taker as if the giver's time were written beside it, and again with any time in the
 // giver's brackets. Those are checked against each other unless the brackets have their own day.
-fn with_time_of(giver: Entry, taker: Entry) -> List<Entry> {
+fn with_time_of(giver: Entry, taker: Entry, is_taker_first: Bool) -> List<Entry> {
   echo = if giver.echo?.day is none { giver.echo } else { none }
   links_of(giver.phrase).flat_map(link => {
-    first = with_half(Phrase { ..giver.phrase, link }, echo, taker)
+    first = with_half(Phrase { ..giver.phrase, link }, echo, taker, is_taker_first)
     second = giver.echo else return first
-    first + with_half(Phrase { ..second, link }, none, taker)
+    first + with_half(Phrase { ..second, link }, none, taker, is_taker_first)
   })
 }
 
@@ -96,8 +96,13 @@ fn links_of(giver: Phrase) -> List<Text> {
 }
 
 // Returns the taker at this time, and again if it has another clock of its own.
-fn with_half(half: Phrase, echo: Phrase?, taker: Entry) -> List<Entry> {
-  phrase = Phrase { ..half, day: taker.phrase.day, part: taker.phrase.part else half.part }
+fn with_half(half: Phrase, echo: Phrase?, taker: Entry, is_taker_first: Bool) -> List<Entry> {
+  var phrase = Phrase { ..half, day: taker.phrase.day }
+  if taker.phrase.part is some(own) {
+    phrase.part = own
+    phrase.time = half.time.map(time => time.for_other_part(follows_part: is_taker_first))
+  }
+
   entry = Entry { ..taker, phrase, echo }
   if taker.phrase.clock is none { return [entry] }
   [entry, Entry { ..entry, phrase: Phrase { ..phrase, clock: taker.phrase.clock } }]

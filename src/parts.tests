@@ -81,6 +81,30 @@ test "a listed day takes the hours that were meant" {
   expect shown(body) == shown("Monday from 10 am to 2 pm") + shown("Monday")
 }
 
+test "a listed day's own part takes the place of the stretch's, on the side where it's written" {
+  (body, phrase, alone) = each(
+    ("Monday morning or Tuesday from 11 to 3 at night", 0, "Monday morning from 11 to 3"),
+    ("Monday night from 11 to 3 or Tuesday morning", 1, "from 11 to 3 on Tuesday morning"),
+    ("Monday night or Tuesday from 9 in the morning to 11", 0, "Monday night from 9 to 11"),
+    ("from 11 to 3 on Monday morning or Tuesday", 1, "from 11 to 3 on Tuesday morning"),
+  )
+  all = shown(body, phrase)
+  expect all[..all.size - 1] == shown(alone)
+}
+
+test "each time of a move may have its own part" {
+  expect offered("Move it Tuesday from 9 in the evening to 8 in the morning.")
+    == offered("Move it Tuesday from 9 pm to 8 am.")
+}
+
+test "a part between the times doesn't change where the phrase ends" {
+  (start, written) = each(("9", "9 am"), ("9 a.m.", "9 am"), ("half past nine", "9:30 am"))
+  ending = each("to 5 people", "to 5 pm Friday", "till 5 your time", "- 17:00", "to 5, or 6 pm")
+  (body, plain) = ("Monday from {start} in the morning {ending}", "Monday from {written} {ending}")
+  expect phrases_in(body).size == phrases_in(plain).size
+  for phrase in 0..phrases_in(body).size { expect shown(body, phrase) == shown(plain, phrase) }
+}
+
 const tuesday = 20_830 * 1440
 
 // Returns the writer's stretches in the only phrase, in minutes from the start of Tuesday.

@@ -12,7 +12,7 @@ pub type Order = time_last | time_first | time_inside
 
 pub data Phrase {
   day: WrittenDay? = none,
-  part: Part? = none,
+  part: Part? = none,  // The one that's written with its day. A time may have its own too.
   time: WrittenTime? = none,
   link: Text = "at",   // What joins the day to the time, such as "before" or "at about".
   lead: Text? = none,  // Such a word just before the phrase, which a rewrite leaves in place.
@@ -170,7 +170,7 @@ fn read_time_after(edit words: Words, day: Phrase, setting: Setting) -> Phrase? 
 
   // In "Monday 9 am to 5 pm Friday" and "Monday until 4 pm Friday", the last time is Friday's.
   if timed.time?.end is not none {
-    start = try times.read_face(edit only_start)
+    start = try times.read_start(edit only_start)
     words.back_to(only_start.at)
     return Phrase { ..day, link: timed.link, time: WrittenTime { start } }
   }
@@ -195,7 +195,7 @@ fn read_link(edit words: Words, choices: Str) -> Text? {
   if words.accept("about around") { "{link} {words.tokens[words.at - 1].text}" } else { link }
 }
 
-// Adds a time to `phrase`, with the part of the day and the clock that may follow it.
+// Adds a time to `phrase`, with the clock that may follow it.
 fn read_time(edit words: Words, phrase: Phrase, allows_bare: Bool, setting: Setting) -> Phrase? {
   start = words.at
   time = try times.read(edit words, allows_bare, after => {
@@ -204,11 +204,9 @@ fn read_time(edit words: Words, phrase: Phrase, allows_bare: Bool, setting: Sett
 
   // "Look at 12-14 January."
   if time.end is none and Words.new(words.tokens, start).can_read(ranges.read) { return none }
-  own_part = times.read_part(edit words)
   Phrase {
     ..phrase,
-    time: WrittenTime { ..time, follows_part: own_part is none and phrase.part is not none },
-    part: own_part else phrase.part,
+    time: WrittenTime { ..time, follows_part: phrase.part is not none },
     clock: read_clock(edit words, setting),
   }
 }
@@ -235,7 +233,7 @@ fn read_time_first(edit words: Words, setting: Setting, allows_number: Bool) -> 
   day = words.attempt((edit rest) => read_day_after(edit rest, setting, allows_number))
     else return if is_sure { timed } else { none }
   clock = timed.clock else read_clock(edit words, setting)
-  Phrase { ..timed, day: day.day, part: timed.part else day.part, clock, order: :time_first }
+  Phrase { ..timed, day: day.day, part: day.part, clock, order: :time_first }
 }
 
 // A day that's set apart from the time before it may have a time of its own, as in a list.

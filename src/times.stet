@@ -12,8 +12,8 @@ pub type Style =
   | midnight
   | twenty_four_hour
 
-// `minutes` is negative for "quarter to".
-pub data Face { hour: Int, minutes: Int = 0, style: Style }
+// `minutes` is negative for "quarter to". `part` is one that's written right after it.
+pub data Face { hour: Int, minutes: Int = 0, style: Style, part: Part? = none }
 
 // A time, or a stretch of time. "10 to 5" may also be ten minutes to five.
 pub data WrittenTime {
@@ -21,8 +21,18 @@ pub data WrittenTime {
   end: Face? = none,
   may_be_minutes_to: Bool = false,
   has_to: Bool = false,        // Its two ends are joined by "to".
-  follows_part: Bool = false,  // Its part of the day comes before it, and so is beside its start.
+  follows_part: Bool = false,  // Its day's part comes before it, and so is beside its start.
   may_be_move: Bool = false,   // Its ends may also be an old time, and an earlier new one.
+}
+
+// Returns it without its own parts of the day, for a listed day that has another.
+pub fn WrittenTime.for_other_part(self, follows_part: Bool) -> WrittenTime {
+  WrittenTime {
+    ..self,
+    start: Face { ..@start, part: none },
+    end: @end.map(end => Face { ..end, part: none }),
+    follows_part,
+  }
 }
 
 pub table Part | wording: Str {
@@ -38,15 +48,7 @@ pub fn read(edit words: Words, allows_bare: Bool, is_more: fn(Words) -> Bool) ->
   is_between = words.sees("between", -1)
   is_stretch = is_between or words.sees("from", -1)
 
-  // The twenty of "from twenty to four" isn't minutes.
-  from_hour = if is_stretch and words.sees("to", 1) and not words.sees("quarter") {
-    none
-  } else {
-    words.attempt(read_from_hour)
-  }
-
-  start = try (from_hour else read_face(edit words))
-
+  start = try read_start(edit words)
   stretch = words.attempt((edit rest) => {
     rest.skip_abbreviation_dot()
     has_to = rest.sees("to")
@@ -55,16 +57,31 @@ pub fn read(edit words: Words, allows_bare: Bool, is_more: fn(Words) -> Bool) ->
       and start.style is :bare
       and start.hour is 5 | 10 | 15 | 20
       and start.minutes == 0
+      and start.part is none
     if rest.sees("-") and rest.starts_line() { return none }  // That's the next item of a list.
     if sees_offset(rest, start) { return none }
     if not rest.accept(if is_between { "and" } else { "- to until till" }) { return none }
-    time = WrittenTime { start, end: try read_face(edit rest), may_be_minutes_to, has_to }
+    end = try read_face(edit rest)
+    time = WrittenTime { start, end: with_part(edit rest, end), may_be_minutes_to, has_to }
     if time.spans(none).is_empty() { return none }
     if is_time(time, rest, allows_bare, is_more) { time } else { none }
   })
 
   time = stretch else WrittenTime { start }
   if is_time(time, words, allows_bare, is_more) { time } else { none }
+}
+
+// Reads a single time, or the first of a stretch.
+pub fn read_start(edit words: Words) -> Face? {
+  // The twenty of "from twenty to four" isn't minutes.
+  is_hour = words.sees("from between", -1) and words.sees("to", 1) and not words.sees("quarter")
+  from_hour = if is_hour { none } else { words.attempt(read_from_hour) }
+  face = try (from_hour else read_face(edit words))
+  with_part(edit words, face)
+}
+
+fn with_part(edit words: Words, face: Face) -> Face {
+  Face { ..face, part: words.attempt(read_part) }
 }
 
 // Whether the dash after `start` is an offset's sign, as in "16:00 -07:00" and "09:00:00-10:00".
@@ -80,10 +97,12 @@ fn sees_offset(words: Words, start: Face) -> Bool {
 }
 
 fn is_time(time: WrittenTime, after: Words, allows_bare: Bool, is_more: fn(Words) -> Bool) -> Bool {
-  if (time.end else time.start).style is not :bare { return true }
-  is_signaled = allows_bare or time.start.style is not :bare
-  (is_signaled and (not after.sees_noun() or is_more(after))) or after.can_read(read_part)
+  if not (time.end else time.start).is_just_number() { return true }
+  is_signaled = allows_bare or not time.start.is_just_number()
+  is_signaled and (not after.sees_noun() or is_more(after))
 }
+
+fn Face.is_just_number(self) -> Bool { @style is :bare and @part is none }
 
 // half past four, half four, a quarter to 5 pm, 20 minutes past nine, at ten after four
 fn read_from_hour(edit words: Words) -> Face? {
@@ -204,6 +223,7 @@ fn read_half(edit words: Words) -> Style? {
 
 // Reads "in the morning" or "at night".
 pub fn read_part(edit words: Words) -> Part? {
+  if not words.is_capitalized(1) { words.skip_abbreviation_dot() }
   for part in Part.all {
     if words.accept_all(part.wording) { return part }
   }
@@ -211,50 +231,93 @@ pub fn read_part(edit words: Words) -> Part? {
   none
 }
 
-// Minutes from the start of the day that's named. They pass 24 hours in the night that follows it.
+// Minutes from the start of the day that's named. They pass 24 hours in the night that follows it,
+// and are negative in the night before.
 pub data Span { start: Int, end: Int? = none }
 
 // Whether it runs back from an old time to a new one, and so isn't a stretch.
 pub fn Span.is_move(self) -> Bool { @end is some(end) and end < @start }
 
-// Returns all that the time may mean in this part of the day.
-pub fn WrittenTime.spans(self, part: Part?) -> List<Span> { @forward_spans(part) + @moves(part) }
+fn Span.plus_days(self, days: Int) -> Span {
+  Span {
+    start: @start + days * minutes_per_day,
+    end: @end.map(end => end + days * minutes_per_day),
+  }
+}
 
-// Returns its times and stretches, the likeliest first.
-fn WrittenTime.forward_spans(self, part: Part?) -> List<Span> {
-  starts = @start.minutes_in(part)
-  end = @end else return starts.map(start => Span { start })
+// Returns all that the time may mean, the likeliest first. `day_part` is the part that's written
+// with its day, as in "Tuesday morning".
+pub fn WrittenTime.spans(self, day_part: Part?) -> List<Span> {
+  end = @end else return @start.alone(day_part)
+  parts = Parts {
+    before: @start.part else if @follows_part { day_part } else { none },
+    after: end.part else if @follows_part { none } else { day_part },
+  }
 
+  is_late = is_evening_or_night(parts.before else parts.after) or is_evening_or_night(day_part)
   var spans = List<Span>()
-  for start in starts {
-    for end_minute in end.minutes_in(none) {
-      length = (end_minute - start).floor_mod(minutes_per_day)
-      if length > 0 and is_plausible(@start, end, start, length) {
-        spans.push_unique(Span { start, end: start + length })
-      }
+  for stretch in stretches(@start, end, parts) {
+    for span in with_next_day(stretch, is_late and stretch.start < dawn) {
+      spans.push_unique(if day_part is some(:morning) { @on_morning(span) } else { span })
     }
   }
 
   // "15 to 17" is on the 24-hour clock.
   if @may_be_minutes_to and (@start.hour <= 12 or end.hour <= 12) {
-    face = Face { ..end, minutes: end.minutes - @start.hour }
-    spans.append(face.minutes_in(part).map(start => Span { start }))
+    spans.append(Face { ..end, minutes: end.minutes - @start.hour }.alone(day_part))
   }
 
-  if spans.is_empty() and part is not none { @forward_spans(none) } else { spans }
+  if @may_be_move {
+    for move in moves(@start, end, parts) {
+      spans.append(with_next_day(move, is_late and 0 < move.start < noon))
+    }
+  }
+
+  spans
 }
 
-// A move may leave its part of the day, so that narrows only the time that it's beside.
-fn WrittenTime.moves(self, part: Part?) -> List<Span> {
-  end = @end else return []
-  if not @may_be_move { return [] }
+// Returns what it may mean as a single time.
+fn Face.alone(self, day_part: Part?) -> List<Span> {
+  part = @part else day_part
+  @minutes_in(part).flat_map(
+    start => with_next_day(Span { start }, is_evening_or_night(part) and 0 < start < noon)
+  )
+}
 
-  longest = if @start.is_open() or end.is_open() { noon } else { minutes_per_day }
+// The parts of the day that are beside a stretch's start and its end.
+data Parts { before: Part?, after: Part? }
+
+fn stretches(first: Face, last: Face, parts: Parts) -> List<Span> {
+  // A part that its own time can't be in goes to the other, unless that's in a part already.
+  (fits_first, fits_last) = (first.can_be_in(parts.before), last.can_be_in(parts.after))
+  first_part = if fits_first or fits_last { parts.before } else { parts.after }
+  last_part = if fits_first or fits_last { parts.after } else { parts.before }
+  var spans = stretches_in(first, first_part, last, last_part)
+
+  // "From 11 to 1 in the morning" may start in the morning.
+  if parts.before is none
+      and parts.after is some(:morning | :night)
+      and first.can_be_in(parts.after) {
+    spans.append(stretches_in(first, parts.after, last, none))
+  }
+
+  spans
+}
+
+// Returns the stretches that two times make, when each has any am or pm that its part gives it.
+fn stretches_in(first: Face, first_part: Part?, last: Face, last_part: Part?) -> List<Span> {
+  is_open = (first.is_open() and not first.can_be_in(first_part))
+    or (last.is_open() and not last.can_be_in(last_part))
+  is_noon = last_part is some(:morning) and last.is_open() and (last.hour, last.minutes) == (12, 0)
+  ends: List<Int> = if is_noon { [noon] } else { last.minutes_in(last_part) }
+
   var spans = List<Span>()
-  for was in @start.fitting_minutes(if @follows_part { part } else { none }) {
-    for now in end.fitting_minutes(if @follows_part { none } else { part }) {
-      if not 0 < was - now <= longest { continue }
-      for start in with_next_day(was, part) { spans.push(Span { start, end: start - (was - now) }) }
+  for start in first.minutes_in(first_part) {
+    for end in ends {
+      length = (end - start - 1).floor_mod(minutes_per_day) + 1
+      if is_plausible(first, last, is_open, start, length) {
+        spans.push(Span { start, end: start + length })
+      }
     }
   }
 
@@ -262,10 +325,31 @@ fn WrittenTime.moves(self, part: Part?) -> List<Span> {
 }
 
 // "2 to 4 pm" doesn't start at 2 am, though "10:00 to 23:00" may well start in the morning.
-fn is_plausible(first: Face, last: Face, start: Int, length: Int) -> Bool {
-  if length <= noon or not (first.is_open() or last.is_open()) { return true }
+// `is_open` says that one of the two has no am or pm, even from a part of the day.
+fn is_plausible(first: Face, last: Face, is_open: Bool, start: Int, length: Int) -> Bool {
+  // "9 am to 9 in the morning" is a whole day, but "9 am to 9 am" is two phrases.
+  if length == minutes_per_day { return not is_open and (first.is_open() or last.is_open()) }
+  if length <= noon or not is_open { return true }
   has_twenty_four_hour = first.style is :twenty_four_hour or last.style is :twenty_four_hour
   has_twenty_four_hour and start + length <= minutes_per_day
+}
+
+// A stretch that ends in a morning ends on the one that's named, unless that's beside its start.
+fn WrittenTime.on_morning(self, stretch: Span) -> Span {
+  end = stretch.end else panic("a stretch has an end")
+  is_for_start = @follows_part and fits(stretch.start, :morning)
+  if is_for_start or not fits(end % minutes_per_day, :morning) { return stretch }
+  stretch.plus_days(-(end / minutes_per_day))
+}
+
+// A move may leave its part of the day, so that narrows only the time that it's beside.
+fn moves(first: Face, last: Face, parts: Parts) -> List<Span> {
+  (starts, ends) = (first.minutes_in(parts.before), last.minutes_in(parts.after))
+  is_open = (first.is_open() and starts.size > 1) or (last.is_open() and ends.size > 1)
+  longest = if is_open { noon } else { minutes_per_day }
+  starts.flat_map(start => {
+    ends.filter(end => 0 < start - end <= longest).map(end => Span { start, end })
+  })
 }
 
 fn Face.is_open(self) -> Bool { @style is :bare | :open and 1 <= @hour <= 12 }
@@ -296,32 +380,30 @@ pub fn Face.minutes_of_day(self) -> List<Int> {
 // Where the parts of the day begin and end, as loosely as anybody means them.
 const dawn = 6 * 60
 const morning_end = 13 * 60
+const afternoon_end = 19 * 60
 const evening_start = 15 * 60
 const night_start = 16 * 60
 
+// If the part of the day doesn't fit the time, as in "morning at 4 pm", the time stands.
 fn Face.minutes_in(self, part: Part?) -> List<Int> {
-  @fitting_minutes(part).flat_map(minute => with_next_day(minute, part))
+  @minutes_of_day().filter(minute => fits(minute, part) or not @can_be_in(part))
 }
 
-// If the part of the day doesn't fit the time, as in "morning at 4 pm", the time stands.
-fn Face.fitting_minutes(self, part: Part?) -> List<Int> {
-  all = @minutes_of_day()
-  fitting = all.filter(minute => fits(minute, part))
-  if fitting.is_empty() { all } else { fitting }
-}
+fn Face.can_be_in(self, part: Part?) -> Bool { @minutes_of_day().any(minute => fits(minute, part)) }
 
 fn fits(minute: Int, part: Part?) -> Bool {
   match part {
-    none => true
+    none => false
     some(:morning) => minute < morning_end
-    some(:afternoon) => noon <= minute < minutes_per_day
+    some(:afternoon) => noon <= minute < afternoon_end
     some(:evening) => minute >= evening_start
     some(:night) => 0 < minute < dawn or minute >= night_start
   }
 }
 
+fn is_evening_or_night(part: Part?) -> Bool { part is some(:evening | :night) }
+
 // The small hours of Tuesday night are on Wednesday, though some would put them on Tuesday.
-fn with_next_day(minute: Int, part: Part?) -> List<Int> {
-  is_after_midnight = part is some(:evening | :night) and 0 < minute < noon
-  if is_after_midnight { [minute + minutes_per_day, minute] } else { [minute] }
+fn with_next_day(span: Span, is_in_small_hours: Bool) -> List<Span> {
+  if is_in_small_hours { [span.plus_days(1), span] } else { [span] }
 }

@@ -7,7 +7,7 @@ fn meant(text: Str, part: Part? = none) -> Text {
   all = tokens.tokenize(text)
   var words = Words.new(all, 1)
   time = read(edit words, words.sees("at from between", -1), _ => false) else return "not a time"
-  time.spans(read_part(edit words) else part)
+  time.spans(part)
     .map(span => {
       clock_text(span.start) + if span.end is some(end) { "-{clock_text(end)}" } else { "" }
     })
