@@ -105,6 +105,11 @@ test "a part between the times doesn't change where the phrase ends" {
   for phrase in 0..phrases_in(body).size { expect shown(body, phrase) == shown(plain, phrase) }
 }
 
+test "a day and its part may stand between the times" {
+  expect offered("I'm in from 9 tomorrow morning until 5.") == "Fri 9:00 am to Fri 5:00 pm"
+  expect offered("It's down from 10 tonight until 2.") == "Thu 10:00 pm to Fri 2:00 am"
+}
+
 const tuesday = 20_830 * 1440
 
 // Returns the writer's stretches in the only phrase, in minutes from the start of Tuesday.
