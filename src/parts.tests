@@ -2,7 +2,7 @@
 import arrays
 import ./calendar { time_of_day }
 import ./conversion { Conversion }
-import ./editing { meanings_in, phrases_in, rewritten, shown }
+import ./editing { meanings_in, phrases_in, pick, rewritten, shown }
 import ./times { Part }
 
 fn moment(at: Conversion) -> Text {
@@ -110,6 +110,11 @@ test "a day and its part may stand between the times" {
   expect offered("It's down from 10 tonight until 2.") == "Thu 10:00 pm to Fri 2:00 am"
 }
 
+test "a day between two times doesn't take an end that has its own, or a count" {
+  ending = each("5 pm on Friday", "5 pm your time Friday", "5 pm, Friday", "5 people", "14 January")
+  expect phrases_in("From 9 am on Monday morning to {ending}.")[0] == "9 am on Monday morning"
+}
+
 const tuesday = 20_830 * 1440
 
 // Returns the writer's stretches in the only phrase, in minutes from the start of Tuesday.
@@ -176,6 +181,25 @@ test "if the time beside a part of the day can be in that part, it's offered the
   if after is some(part) and is_in(part, end.half_hours) {
     expect all.any(((_, last)) => last % 1440 == if is_noon { 720 } else { end.half_hours * 30 })
   }
+}
+
+test "a day between the times means what it does before them, if a part is there too" (
+  start: Said,
+  end: Said,
+  part: Part,
+  drawn: (u8, u8, u8),
+) {
+  if not is_stretch(start, end) { return }
+  (link, joiner) = [("from", "to"), ("from", "until"), ("between", "and")][drawn.0 % 3]
+  (own, day) = [
+    ("", "Tuesday {part.name}"),
+    ("", "12 January {part.wording}"),
+    (" {part.wording}", "Tuesday"),
+  ][drawn.1 % 3]
+  first = "{link} {start.text()}{own}"
+  last = "{joiner} {end.text()}{pick(["", " in the morning", " at night", " your time"], drawn.2)}"
+  body = "Move it {first} on {day} {last}."
+  expect phrases_in(body).size == 1 and shown(body) == shown("Move it {day} {first} {last}.")
 }
 
 // The rest of this file is a slow model of README.md's rules. It writes in each am or pm that a
