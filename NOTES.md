@@ -53,6 +53,8 @@
 - "Tuesday in the morning" is a named morning, and "3 in the morning on Tuesday" isn't. A stretch that ends
   at midnight on a named morning ends as that day begins. One whose start is in a named morning that
   comes before it, as in "Tuesday morning from 9 to 2 am", starts on that day.
+- After "from" or "between", a stretch's day may stand between its times if a part of the day does too, as
+  in "from 9 tomorrow morning until 5". An end that has a day of its own is another phrase.
 - A part that doesn't fit its own time doesn't go to one that's in a part already.
 - An evening after a stretch adds no next day if the start has another part, as in "from 5 in the morning
   to 9 in the evening".

@@ -8,7 +8,7 @@ import ./times { Part, WrittenTime }
 import ./words { Words }
 
 // Where a phrase's time stands, beside its day.
-pub type Order = time_last | time_first | time_inside
+pub type Order = time_last | time_first | time_inside | day_inside
 
 pub data Phrase {
   day: WrittenDay? = none,
@@ -24,10 +24,10 @@ pub data Phrase {
 
 pub fn Phrase.has_day_number(self) -> Bool { @day?.base is some(:number(_)) }
 
-pub fn Phrase.starts_with_time(self) -> Bool { @day is none or @order is :time_first }
+pub fn Phrase.starts_with_time(self) -> Bool { @day is none or @order is :time_first | :day_inside }
 
 pub fn Phrase.ends_with_time(self) -> Bool {
-  @has_echo or (@time is not none and @order is :time_last)
+  @has_echo or (@time is not none and @order is :time_last | :day_inside)
 }
 
 const links = "at @ from between by before after until till around about"
@@ -40,6 +40,7 @@ pub fn read(edit words: Words, setting: Setting, allows_number: Bool = false) ->
   if words.is_inside_something() { return none }
   start = words.at
   phrase = try (words.attempt((edit rest) => read_day_first(edit rest, setting, allows_number))
+    else words.attempt((edit rest) => read_day_inside(edit rest, setting, allows_number))
     else words.attempt((edit rest) => read_time_first(edit rest, setting, allows_number)))
   if words.runs_on() { return none }
 
@@ -198,9 +199,7 @@ fn read_link(edit words: Words, choices: Str) -> Text? {
 // Adds a time to `phrase`, with the clock that may follow it.
 fn read_time(edit words: Words, phrase: Phrase, allows_bare: Bool, setting: Setting) -> Phrase? {
   start = words.at
-  time = try times.read(edit words, allows_bare, after => {
-    after.can_read(read_day) or after.can_read((edit rest) => read_clock(edit rest, setting))
-  })
+  time = try times.read(edit words, allows_bare, after => sees_day_or_clock(after, setting))
 
   // "Look at 12-14 January."
   if time.end is none and Words.new(words.tokens, start).can_read(ranges.read) { return none }
@@ -211,11 +210,41 @@ fn read_time(edit words: Words, phrase: Phrase, allows_bare: Bool, setting: Sett
   }
 }
 
+fn sees_day_or_clock(words: Words, setting: Setting) -> Bool {
+  words.can_read(read_day) or words.can_read((edit rest) => read_clock(edit rest, setting))
+}
+
 fn read_clock(edit words: Words, setting: Setting) -> WrittenClock? {
   words.attempt((edit rest) => {
     rest.skip_abbreviation_dot()
     clocks.read(edit rest, setting.table, setting.parties)
   })
+}
+
+// Reads a stretch that has its day and a part between its times: "from 9 tomorrow morning until 5".
+fn read_day_inside(edit words: Words, setting: Setting, allows_number: Bool) -> Phrase? {
+  link = try read_link(edit words, "from between")
+  opening = Words.new(words.tokens, words.at)
+  start = try times.read_start(edit words)
+  day = try read_day_after(edit words, setting, allows_number: false)
+  if start.part is none and day.part is none { return none }
+
+  time =
+    try times.read_end(edit words, opening, start, true, after => sees_day_or_clock(after, setting))
+  clock = read_clock(edit words, setting)
+
+  // In "from 9 on Monday morning to 5 on Friday", the last time is Friday's.
+  if words.can_read((edit rest) => read_day_after(edit rest, setting, allows_number)) {
+    return none
+  }
+
+  Phrase {
+    ..day,
+    time: WrittenTime { ..time, follows_part: true },
+    link,
+    clock,
+    order: :day_inside,
+  }
 }
 
 fn read_time_first(edit words: Words, setting: Setting, allows_number: Bool) -> Phrase? {

@@ -45,29 +45,35 @@ pub table Part | wording: Str {
 // Reads a time. It may be a bare number only if `allows_bare`, as it does after "at". A bare number
 // mustn't be followed by a noun, unless `is_more` says that the noun is more of the phrase.
 pub fn read(edit words: Words, allows_bare: Bool, is_more: fn(Words) -> Bool) -> WrittenTime? {
-  is_between = words.sees("between", -1)
-  is_stretch = is_between or words.sees("from", -1)
-
+  opening = Words.new(words.tokens, words.at)
   start = try read_start(edit words)
-  stretch = words.attempt((edit rest) => {
-    rest.skip_abbreviation_dot()
-    has_to = rest.sees("to")
-    may_be_minutes_to = not is_stretch
-      and has_to
-      and start.style is :bare
-      and start.hour is 5 | 10 | 15 | 20
-      and start.minutes == 0
-      and start.part is none
-    if rest.sees("-") and rest.starts_line() { return none }  // That's the next item of a list.
-    if sees_offset(rest, start) { return none }
-    if not rest.accept(if is_between { "and" } else { "- to until till" }) { return none }
-    end = try read_face(edit rest)
-    time = WrittenTime { start, end: with_part(edit rest, end), may_be_minutes_to, has_to }
-    if time.spans(none).is_empty() { return none }
-    if is_time(time, rest, allows_bare, is_more) { time } else { none }
-  })
+  time = words.attempt((edit rest) => read_end(edit rest, opening, start, allows_bare, is_more))
+    else WrittenTime { start }
+  if is_time(time, words, allows_bare, is_more) { time } else { none }
+}
 
-  time = stretch else WrittenTime { start }
+// Reads the rest of a stretch, whose `start` was read at `opening`.
+pub fn read_end(
+  edit words: Words,
+  opening: Words,
+  start: Face,
+  allows_bare: Bool,
+  is_more: fn(Words) -> Bool,
+) -> WrittenTime? {
+  words.skip_abbreviation_dot()
+  has_to = words.sees("to")
+  may_be_minutes_to = not opening.sees("from between", -1)
+    and has_to
+    and start.is_just_number()
+    and start.hour is 5 | 10 | 15 | 20
+    and start.minutes == 0
+  if words.sees("-") and words.starts_line() { return none }  // That's the next item of a list.
+  if sees_offset(words, start) { return none }
+  joiners = if opening.sees("between", -1) { "and" } else { "- to until till" }
+  if not words.accept(joiners) { return none }
+  end = try read_face(edit words)
+  time = WrittenTime { start, end: with_part(edit words, end), may_be_minutes_to, has_to }
+  if time.spans(none).is_empty() { return none }
   if is_time(time, words, allows_bare, is_more) { time } else { none }
 }
 
