@@ -115,6 +115,10 @@ test "a day between two times doesn't take an end that has its own, or a count" 
   expect phrases_in("From 9 am on Monday morning to {ending}.")[0] == "9 am on Monday morning"
 }
 
+test "2 in the morning tonight is offered tomorrow" {
+  expect offered("It goes down tonight at 2 in the morning.") == "Fri 2:00 am, Thu 2:00 am"
+}
+
 const tuesday = 20_830 * 1440
 
 // Returns the writer's stretches in the only phrase, in minutes from the start of Tuesday.
