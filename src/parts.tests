@@ -206,6 +206,20 @@ test "a day between the times means what it does before them, if a part is there
   expect phrases_in(body).size == 1 and shown(body) == shown("Move it {day} {first} {last}.")
 }
 
+test "a single time's own part takes nothing away from its day's" {
+  (own, day, is_day_first) = (each(Part.all), "Tuesday {each(Part.all).name}", each(true, false))
+  for half_hours in 1..48 {
+    if not is_in(own, half_hours) { continue }
+    said = "{Said { half_hours, has_half: false }.text()} {own.wording}"
+    written = Said { half_hours, has_half: true }.text()
+    [all, due] = arrays.map([said, written], time => {
+      shown(if is_day_first { "{day} at {time}" } else { "At {time} on {day}" })
+    })
+
+    expect due.all(meaning => all.has(meaning))
+  }
+}
+
 // The rest of this file is a slow model of README.md's rules. It writes in each am or pm that a
 // part gives, and has the program read those words, which have no part.
 
