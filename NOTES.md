@@ -49,7 +49,8 @@
 - Working days are counted by each party's working week. Public holidays aren't known.
 - A time with no am or pm is offered in both halves of the day, unless it has a leading zero or a
   part of the day such as "morning". Midnight and 12 am are offered at both ends of the day.
-- A single time before noon that's given with an evening or a night is offered on the next day too.
+- A single time before noon that's given with an evening or a night is offered on the next day too, even
+  in "tonight at 2 in the morning".
 - "Tuesday in the morning" is a named morning, and "3 in the morning on Tuesday" isn't. A stretch that ends
   at midnight on a named morning ends as that day begins. One whose start is in a named morning that
   comes before it, as in "Tuesday morning from 9 to 2 am", starts on that day.

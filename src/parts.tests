@@ -117,6 +117,7 @@ test "a day between two times doesn't take an end that has its own, or a count" 
 
 test "2 in the morning tonight is offered tomorrow" {
   expect offered("It goes down tonight at 2 in the morning.") == "Fri 2:00 am, Thu 2:00 am"
+  expect offered("It goes down tonight at 00:00.") == "Fri 00:00, Thu 00:00"
 }
 
 const tuesday = 20_830 * 1440
@@ -207,8 +208,11 @@ test "a day between the times means what it does before them, if a part is there
 }
 
 test "a single time's own part takes nothing away from its day's" {
-  (own, day, is_day_first) = (each(Part.all), "Tuesday {each(Part.all).name}", each(true, false))
-  for half_hours in 1..48 {
+  (own, part, is_day_first) = (each(Part.all), each(Part.all), each(true, false))
+  day = "Tuesday {part.name}"
+
+  // Except on an evening or a night, midnight's own part says which end of the day it's at.
+  for half_hours in (if part is :evening | :night { 0 } else { 1 })..48 {
     if not is_in(own, half_hours) { continue }
     said = "{Said { half_hours, has_half: false }.text()} {own.wording}"
     written = Said { half_hours, has_half: true }.text()

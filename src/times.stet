@@ -275,7 +275,7 @@ pub fn WrittenTime.spans(self, day_part: Part?) -> List<Span> {
 
   if @may_be_move {
     for move in moves(@start, end, parts) {
-      spans.append(with_next_day(move, is_late and 0 < move.start < noon))
+      spans.append(with_next_day(move, is_late and move.start < noon))
     }
   }
 
@@ -284,10 +284,9 @@ pub fn WrittenTime.spans(self, day_part: Part?) -> List<Span> {
 
 // Returns what it may mean as a single time.
 fn Face.alone(self, day_part: Part?) -> List<Span> {
-  part = @part else day_part
-  @minutes_in(part).flat_map(
-    start => with_next_day(Span { start }, is_evening_or_night(part) and 0 < start < noon)
-  )
+  is_late = is_evening_or_night(@part) or is_evening_or_night(day_part)
+  @minutes_in(@part else day_part)
+    .flat_map(start => with_next_day(Span { start }, is_late and start < noon))
 }
 
 // The parts of the day that are beside a stretch's start and its end.
