@@ -1,6 +1,6 @@
 // Days that are named by way of another, as in "a week tomorrow", of which a part is a day too.
 import ./calendar
-import ./editing { open, pick, rewritten, shown }
+import ./editing { open, pick, refusal, rewritten, shown }
 
 const vague = "It isn't clear which day this is. Give a date."
 const length_note = "Read as a length of time that starts then."
@@ -13,6 +13,21 @@ test "a day isn't mistaken for the simpler one inside it" {
 test "nor is it counted by a part of its count, or from a part of its day" {
   expect shown(each("thirteen weeks and 3 days from now", "a week from Tuesday week")) == [vague]
   expect open("thirteen days after tomorrow week at 4 pm").mentions().size == 1
+}
+
+test "a count of months or years from a date isn't shown as that date" {
+  body = each(
+    "Payment is due a month from 12 January.",
+    "Give notice two months before 12 June.",
+    "The trial runs for a year from next Friday.",
+  )
+  expect shown(body) == [vague] and refusal(body, 0) == "Not rewritten. {vague}"
+}
+
+test "a date that a length starts on, or is near, is still shown" {
+  expect rewritten("The trial runs for a month starting 12 January.")
+    == "The trial runs for a month starting Tuesday 12 January 2027."
+  expect shown("Pay within 30 days of 12 January.") == shown("12 January")
 }
 
 test "a rewrite leaves no piece of a count behind" {
