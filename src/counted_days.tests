@@ -3,6 +3,7 @@ import ./calendar
 import ./editing { open, pick, refusal, rewritten, shown }
 
 const vague = "It isn't clear which day this is. Give a date."
+const no_such_date = "There's no such date."
 const length_note = "Read as a length of time that starts then."
 
 test "a day isn't mistaken for the simpler one inside it" {
@@ -120,6 +121,62 @@ test "so is a day that other words move" {
   expect_day_or_flag(words, ahead.map(days => today + days), each(false, true))
 }
 
+const long_units: List<Str> = [
+  "month", "months", "year", "years", "calendar months", "full years", "months' time", "year or so",
+  "month or two", "year and a half", "years and 2 months", "months and 3 days",
+]
+
+const any_days: List<Str> = [
+  "today",
+  "yesterday",
+  "tonight",
+  "last night",
+  "this evening",
+  "Friday",
+  "next Friday",
+  "Friday morning",
+  "Friday of next week",
+  "Tuesday week",
+  "the Tuesday after next",
+  "12 January",
+  "Jan. 12th, 2027",
+  "Friday 12 February",
+  "Friday, the 15th",
+  "the 12th",
+  "3/4",
+  "2027-06-12",
+  "31 April",
+  "12-14 January",
+  "11 or 12 January",
+  "10, 11, or 12 January",
+  "the day after tomorrow",
+  "two weeks from Monday",
+  "Good Friday",
+  "12 January your time",
+]
+
+test "a count of months or years from any day is flagged" (
+  drawn: (u8, u8, u8, u8),
+  has_time: Bool,
+) {
+  length = "{counts[drawn.0 % counts.size].0} {pick(long_units, drawn.1)}"
+  link = pick(["from ", "after ", "before ", "from\n"], drawn.2)
+  time = if has_time { " at 4 pm" } else { "" }
+  for lead in ["Try", "Try for", "Try in"] {
+    body = "{lead} {length} {link}{pick(any_days, drawn.3)}{time}."
+    expect open(body).mentions().size == 1 and shown(body) == [vague]
+  }
+}
+
+test "no count is shown as the day that it's counted from" {
+  length = each("a month", "two years", "a week", "thirteen days")
+  link = each("from ", "before\n")
+  for day in any_days {
+    all = shown("Try {length} {link}{day}.")
+    expect all == [vague] or all == [no_such_date] or all != shown("Try {day}.")
+  }
+}
+
 // Flagging everything would pass the tests above.
 test "words that don't move a day leave it alone" {
   (before, after) = each(
@@ -133,6 +190,9 @@ test "words that don't move a day leave it alone" {
     ("On ", " the first shipment leaves."),
     ("", " of 2000 people."),
     ("We work 5 days a week ", "."),
+    ("We meet twice a month from ", "."),
+    ("It took a month, and from ", " it's live."),
+    ("It's for a year starting ", "."),
   )
   day = each("tomorrow", "Tuesday")
   expect shown("{before}{day}{after}") == shown(day)
@@ -196,9 +256,9 @@ test "after for, a count means what it does without, or a length that starts on 
   plain = "Try {length} from {start}{ending}."
   body = plain.replace("Try", "Try for")
 
-  // Months aren't counted, so they're flagged or else left out of the phrase, with or without for.
+  // "Two months from now" names no day, so only its time is read, with or without for.
   is_read = open(plain).mentions().first() is some(first) and first.outcome is :meanings(_)
-  if not is_read or length.ends_with("months") {
+  if not is_read or (length.ends_with("months") and start == "now") {
     expect open(body).mentions().map(each => (each.words, each.outcome))
       == open(plain).mentions().map(each => (each.words, each.outcome))
     return
