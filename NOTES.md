@@ -4,8 +4,6 @@
 - If the terminal closes and the file can't be saved, as when it's no longer text and only R may replace
   it, the letter is printed where nobody sees it. That strains rule 7. May the letter then be added
   after the file's bytes, or go to a second file?
-- Months aren't counted. "A month from Friday" is flagged, but in "a month from 12 January" or "for six
-  months from next Friday", only the day is read, and Ctrl-R refuses it. Should those be flagged too?
 
 ## Rules that must always hold
 1. The two times that I'm shown are the same minute, by the offsets in force on the day I mentioned.
@@ -99,7 +97,8 @@
 - If any meaning of a phrase can't be worked out, none is shown. Phrases such as "every Tuesday" and "the
   following day" are flagged, and not guessed. So are "a few days from now", "a week tomorrow", "Tuesday
   next month" and "Good Friday", in which a part would pass for the whole, and a day that's counted
-  from "Tuesday week".
+  from "Tuesday week", "tonight", "the day after tomorrow" or "11 or 12 January".
+- "Twice a month from 12 January" is a rate, and shows that date. "$500 a month from 12 January" is flagged.
 - Other phrases that go by "for two weeks from Monday" get both its days, and not its count. Its Monday
   isn't a plain weekday.
 - A day with no time and no clock is shown as the hours that the writer's day spans for the reader. Any

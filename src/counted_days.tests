@@ -143,6 +143,7 @@ const any_days: List<Str> = [
   "Friday 12 February",
   "Friday, the 15th",
   "the 12th",
+  "the January 12",
   "3/4",
   "2027-06-12",
   "31 April",

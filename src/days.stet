@@ -38,11 +38,15 @@ pub fn WrittenDay.is_plain_weekday(self) -> Bool {
 }
 
 pub fn read(edit words: Words) -> WrittenDay? {
-  if words.attempt(read_shifted) is some(day) { return day }
-  if words.attempt(read_after_next) is some(day) { return day }
+  if words.attempt(read_counted) is some(day) { return day }
   if vague_days.accept(edit words) { return WrittenDay { base: :vague } }
   day = try words.attempt(read_unshifted)
   if vague_days.accept_after(edit words, day) { WrittenDay { base: :vague } } else { day }
+}
+
+// Reads a day that's counted from another.
+pub fn read_counted(edit words: Words) -> WrittenDay? {
+  words.attempt(read_shifted) else read_after_next(edit words)
 }
 
 // in 3 days, two weeks ago, a week from Tuesday, the day after tomorrow

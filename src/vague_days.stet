@@ -4,6 +4,7 @@
 // A pattern's parts are separated by spaces, and a part's choices by bars. A part that ends in a
 // question mark may be left out. The choices in capitals are explained in `accept_choice`.
 import ./dates
+import ./day_numbers
 import ./days { WrittenDay }
 import ./words { Words }
 
@@ -31,10 +32,16 @@ const longest_pattern = 6  // The tokens of "week after next, on Tuesday".
 const after_count: List<Str> = [
   "working|business|calendar? day|days from|after|before now|DAY",
   "week|weeks|fortnight from|after|before|on? now|DAY",
-  "month|months|year|years from|after|before|ago today|tomorrow|WEEKDAY",
+  "calendar|full|more|whole? month|months|year|years '? s? time? from|after|before DAY",
+  "month|months|year|years or so|COUNT from|after|before DAY",
+  "month|months|year|years and a half from|after|before DAY",
+  "month|months|year|years ago today|tomorrow|WEEKDAY",
   "week|weeks|month|months|year|years and COUNT day|days|week|weeks from|after|before now|DAY",
+  "year|years and COUNT month|months from|after|before DAY",
   "week|weeks|month|months|year|years and COUNT day|days|week|weeks ago",
 ]
+
+const days_with_parts: List<Str> = ["tonight", "last night", "this morning|afternoon|evening"]
 
 const after_weekday: List<Str> = [
   "fortnight",
@@ -122,7 +129,7 @@ fn accept_choice(edit words: Words, choice: Str) -> Bool {
   match choice {
     "WEEKDAY" => days.read_weekday(edit words) is not none
     "PLAIN" => words.attempt(read_plain_weekday) is not none
-    "DAY" => not words.starts_line() and accept_day(edit words)
+    "DAY" => accept_day(edit words)
     "COUNT" => accept_count(edit words)
     "DATE" => dates.read(edit words) is not none
     "MONTH" => dates.read_month(edit words) is not none
@@ -133,11 +140,36 @@ fn accept_choice(edit words: Words, choice: Str) -> Bool {
   }
 }
 
-// Moves past a day, with any words that make it another one.
+// Moves past a day, with any words that make it another one. With no word such as "from", as in "a
+// week tomorrow", it has to be a simple day on the same line.
 fn accept_day(edit words: Words) -> Bool {
+  if words.sees("from after before", -1) {
+    if accept_any(edit words, days_with_parts) { return true }
+    if words.attempt(days.read_counted) is not none { return true }
+    if words.attempt(read_listed_date) is not none { return true }
+
+    // "A month after the January 12 meeting"
+    if not words.can_read(days.read_unshifted) { words.skip("the") }
+  } else if words.starts_line() {
+    return false
+  }
+
   day = words.attempt(days.read_unshifted) else return false
   _ = accept_after(edit words, day)
   true
+}
+
+// Reads a date with the numbers that are listed before it, as in "10, 11 or 12 January".
+fn read_listed_date(edit words: Words) -> WrittenDay? {
+  loop {
+    _ = try day_numbers.read(edit words)
+    has_comma = words.accept(",")
+    if words.accept("or and") {
+      if words.attempt(days.read_unshifted) is some(day) { return day }
+    } else if not has_comma {
+      return none
+    }
+  }
 }
 
 // "The twentieth" and "the twenty-first", and not "the first shipment".
