@@ -216,6 +216,17 @@ test "a new letter asks if its file has appeared, even with just the header that
   })
 }
 
+test "closing the terminal keeps both, even if the file is no longer text" {
+  with_letter(() => {
+    first = start_editor(" A")
+    write_file("letter.txt", [0x63, 0x61, 0x66, 0xe9])
+    if each(true, false) { first.close_input() } else { first.signal(each(:hup, :term)) }
+    expect first.wait_for_exit(1s) is not none
+    expect read_file_bytes("letter.txt")
+      == concat([[0x63, 0x61, 0x66, 0xe9], "\n{marker}\n{hello} A"])
+  })
+}
+
 test "only R saves over a file that can't be read as text" {
   with_letter(() => {
     first = stale_editor()
