@@ -2,6 +2,7 @@
 //
 // Opens the letter in FILE, and edits it on the terminal until the writer quits.
 import cli
+import file_changes
 import io
 import screen_io { ScreenIo }
 import system
@@ -98,6 +99,11 @@ fn keep_unsaved_work(edit app: App) {
   claim if (old app).has_unsaved_work() {
     App.save returned _
       or (fails and any Console.print(text) returned _ { text == (old app).editor.text() })
+  }
+
+  // Nobody may see the print, so it's only for a file that can't be read or written.
+  claim before Console.print(_) {
+    file_changes.snapshot failed or file_changes.Snapshot.replace_if_unchanged failed
   }
 
   if not app.has_unsaved_work() { return }

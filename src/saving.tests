@@ -227,6 +227,23 @@ test "closing the terminal keeps both, even if the file is no longer text" {
   })
 }
 
+test "whatever bytes the file holds, and whatever was being asked, closed terminals lose nothing" (
+  bytes: List<u8>,
+  drawn: u8,
+) {
+  with_letter(() => {
+    (first, second) = (start_editor(" A"), start_editor(" B"))
+    write_file("letter.txt", bytes)
+    press(first, ["", "\x13", "\x11", "\x11s"][drawn % 4])
+    hang_up(first)
+    hang_up(second)
+    line_end = if bytes.is_empty() or bytes.ends_with("\n") { "" } else { "\n" }
+    expect read_file_bytes("letter.txt")
+      == concat([bytes, "{line_end}{marker}\n{hello} A\n{marker}\n{hello} B"])
+    expect io.list_names(".") == ["data", "letter.txt"]
+  })
+}
+
 test "only R saves over a file that can't be read as text" {
   with_letter(() => {
     first = stale_editor()
