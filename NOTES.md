@@ -1,9 +1,10 @@
 # Notes
 
 ## Open questions about the spec
-- If the terminal closes and the file can't be saved, as when it's no longer text and only R may replace
-  it, the letter is printed where nobody sees it. That strains rule 7. May the letter then be added
-  after the file's bytes, or go to a second file?
+- "An end at 12 is noon in a morning", so "from 10 pm to 12 in the morning" is green as 10 pm to noon, where
+  a writer may well mean midnight. Should midnight be offered too when the start is a pm?
+- An afternoon ends before 7 pm, so "from 6 in the morning to 8 in the afternoon" is green as 6 am to 8 am.
+  Should a part that narrows nothing offer both halves of its time?
 
 ## Rules that must always hold
 1. The two times that I'm shown are the same minute, by the offsets in force on the day I mentioned.
@@ -18,7 +19,7 @@
 8. A time that a day takes from its list gets the same warnings as one that I wrote beside it.
 9. Rewriting a phrase that has one meaning never takes a meaning away from another phrase.
 10. A date isn't rewritten while another day is read only through it.
-11. A save never destroys text in the file that this editor hasn't read or written, unless I press R.
+11. A save never destroys anything in the file that this editor hasn't read or written, unless I press R.
 12. If the time beside a part of the day can be in that part, it's offered there.
 
 ## Other rules
@@ -121,6 +122,5 @@
 - A rewrite gives the writer's time and then the reader's, even if the phrase named a third clock. It
   writes "noon" and "00:30" in place of 12:00 pm and 12:30 am, and adds the offset to a repeated time.
 - A letter keeps its Date: line when it's opened again on a later day.
-- A signal or a closed terminal saves unsaved work to the letter's file, or prints it if that fails.
 - K and R go by what the file holds when they're pressed. K leaves the cursor at its place in my letter,
   and Esc goes back to typing even if I was quitting.

@@ -256,7 +256,7 @@ pub fn App.save(edit self, choice: Choice) {
   }
 
   claim if fails { identical(self, old self) }
-  claim if choice is not :keep_both { identical(@editor, old @editor) }
+  claim if choice is :ask | :replace { identical(@editor, old @editor) }
   claim identical(self, App { ..old self, editor: @editor, saved: @saved, is_new: @is_new })
 
   above = saving.write(@path, @editor.text(), if @is_new { none } else { @saved }, choice)

@@ -95,7 +95,7 @@ fn run_on_screen(edit app: App) -> ui.Ending {
 // A signal or a closed terminal leaves no way to ask, so the writer's work is kept, along with
 // anything new in the file.
 fn keep_unsaved_work(edit app: App) {
-  claim before App.save(_, choice) { choice is :keep_both }
+  claim before App.save(_, choice) { choice is :keep_any_bytes }
   claim if (old app).has_unsaved_work() {
     App.save returned _
       or (fails and any Console.print(text) returned _ { text == (old app).editor.text() })
@@ -107,7 +107,7 @@ fn keep_unsaved_work(edit app: App) {
   }
 
   if not app.has_unsaved_work() { return }
-  app.save(:keep_both) catch e {
+  app.save(:keep_any_bytes) catch e {
     Console.print(app.editor.text())
     fail Failure { message: "can't save the letter, so it's printed above: {e}" }
   }

@@ -4,8 +4,12 @@ import io
 
 const marker_line = "===== My unsaved version =====\n"
 
-// What a save does about text in the file that this editor hasn't read or written.
-pub type Choice = ask | keep_both | replace
+// What a save does about anything in the file that this editor hasn't read or written.
+pub type Choice =
+  | ask
+  | keep_both
+  | keep_any_bytes  // Keeps both even if the file isn't text, which the editor then can't hold.
+  | replace
 
 // Why a save wrote nothing, and needs another choice.
 pub type Conflict = changed | unreadable
@@ -35,11 +39,11 @@ pub fn write(path: Path, letter: Str, known: Text?, choice: Choice) -> Text {
 
   claim if succeeds {
     (last Snapshot.replace_if_unchanged(_, _, contents, _) returned _
-        and contents == result + letter)
+        and (contents == result + letter or (choice is :keep_any_bytes and result == "")))
       or (io.save returned _ and result == "")
   }
 
-  claim if succeeds and choice is not :keep_both { result == "" }
+  claim if succeeds and choice is :ask | :replace { result == "" }
 
   // If another save gets in between the read and the write, this looks at the file again.
   loop {
@@ -51,12 +55,15 @@ pub fn write(path: Path, letter: Str, known: Text?, choice: Choice) -> Text {
       return ""
     }
 
-    above = text_above(present.bytes, letter, known, choice)
-    present.replace_if_unchanged(path, above + letter) catch io.Error { reason: :changed, .. } {
+    above = bytes_above(present.bytes, letter, known, choice)
+    present.replace_if_unchanged(
+      path,
+      above + letter.bytes,
+    ) catch io.Error { reason: :changed, .. } {
       continue
     }
 
-    return above
+    return above.utf8() else ""
   }
 }
 
@@ -66,12 +73,11 @@ spec fn is_spared(present: List<u8>?, known: Text?, contents: [u8]) -> Bool {
     or contents.starts_with(bytes)
 }
 
-fn text_above(present: List<u8>?, letter: Str, known: Text?, choice: Choice) -> Text {
-  bytes = present else return ""
-  if choice is :replace { return "" }
-  text = bytes.utf8() else fail Conflict.unreadable
-  if text == letter or known == text { return "" }
+fn bytes_above(present: List<u8>?, letter: Str, known: Text?, choice: Choice) -> List<u8> {
+  bytes = present else return []
+  if choice is :replace or bytes == letter or (known is some(text) and bytes == text) { return [] }
+  if choice is not :keep_any_bytes and bytes.utf8() is none { fail Conflict.unreadable }
   if choice is :ask { fail Conflict.changed }
-  line_end = if text.is_empty() or text.ends_with("\n") { "" } else { "\n" }
-  text + line_end + marker_line
+  line_end = if bytes.is_empty() or bytes.ends_with("\n") { "" } else { "\n" }
+  concat([bytes, line_end, marker_line])
 }

@@ -260,8 +260,7 @@ test "only R saves over a file that can't be read as text" {
       expect read_file("letter.txt") == "{hello} A"
     } else {
       hang_up(first)
-      expect read_file_bytes("letter.txt") == [0xff]
-      expect first.stdout().replace("\r", "").contains("{hello} A")
+      expect read_file_bytes("letter.txt") == concat([[0xff], "\n{marker}\n{hello} A"])
     }
   })
 }
@@ -272,7 +271,13 @@ test "only R saves over a file that may be written and not read" {
     file_details.set_metadata(io.open_to_write("letter.txt"), mode: 0o200)
     press(first, "\x13k")
     expect screen(first).contains("can't be read as text") and read_file("letter.txt") == hello
-    press(first, "r")
-    expect read_file("letter.txt") == "{hello} A"
+    if each(true, false) {
+      press(first, "r")
+      expect read_file("letter.txt") == "{hello} A"
+    } else {
+      hang_up(first)
+      expect read_file("letter.txt") == hello
+      expect first.stdout().replace("\r", "").contains("{hello} A")
+    }
   })
 }

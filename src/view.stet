@@ -23,6 +23,9 @@ pub fn show(edit app: App) {
       or (last ui.is_pressed(key, _, _) returned true and key is :char('r' | 'R'))
   }
 
+  // An editor that stays open has to hold all that it keeps.
+  claim before App.save(_, choice) { choice is not :keep_any_bytes }
+
   app.refresh()
   ui.intercept_keys(event => {
     app.notice.clear()
