@@ -289,10 +289,34 @@ fn Face.alone(self, day_part: Part?) -> List<Span> {
     .flat_map(start => with_next_day(Span { start }, is_late and start < noon))
 }
 
+spec fn starts_at(spans: [Span], minute: Int) -> Bool {
+  any span in spans { span.start == minute }
+}
+
+spec fn ends_at(spans: [Span], minute: Int) -> Bool {
+  any span in spans {
+    span.end is some(end) and (end - minute).floor_mod(1440) == 0
+  }
+}
+
 // The parts of the day that are beside a stretch's start and its end.
 data Parts { before: Part?, after: Part? }
 
 fn stretches(first: Face, last: Face, parts: Parts) -> List<Span> {
+  // If a time with no am or pm can be in the part that's beside it, it's offered there. The
+  // exception is an end at 12 in the morning, which is only noon.
+  claim every minute in first.minutes_of_day() {
+    if first.is_open() and fits(minute, parts.before) { starts_at(result, minute) }
+  }
+
+  claim every minute in last.minutes_of_day() {
+    if last.is_open()
+        and fits(minute, parts.after)
+        and (minute != 0 or parts.after is not some(:morning)) {
+      ends_at(result, minute)
+    }
+  }
+
   // A part that its own time can't be in goes to the other, unless that's in a part already.
   (fits_first, fits_last) = (first.can_be_in(parts.before), last.can_be_in(parts.after))
   first_part = if fits_first or fits_last { parts.before } else { parts.after }
@@ -311,23 +335,62 @@ fn stretches(first: Face, last: Face, parts: Parts) -> List<Span> {
 
 // Returns the stretches that two times make, when each has any am or pm that its part gives it.
 fn stretches_in(first: Face, first_part: Part?, last: Face, last_part: Part?) -> List<Span> {
+  claim if first.is_open() and first.can_be_in(first_part) {
+    every start in first.minutes_in(first_part) { starts_at(result, start) }
+  }
+
+  claim if last.is_open() and last.can_be_in(last_part) {
+    every end in last.ends_in(last_part) { ends_at(result, end) }
+  }
+
   is_open = (first.is_open() and not first.can_be_in(first_part))
     or (last.is_open() and not last.can_be_in(last_part))
-  is_noon = last_part is some(:morning) and last.is_open() and (last.hour, last.minutes) == (12, 0)
-  ends: List<Int> = if is_noon { [noon] } else { last.minutes_in(last_part) }
+  (starts, ends) = (first.minutes_in(first_part), last.ends_in(last_part))
+  spans = joined(first, last, is_open, starts, ends)
 
-  var spans = List<Span>()
-  for start in first.minutes_in(first_part) {
-    for end in ends {
-      length = (end - start - 1).floor_mod(minutes_per_day) + 1
-      if is_plausible(first, last, is_open, start, length) {
-        spans.push(Span { start, end: start + length })
+  // A time that's still open has two minutes half a day apart, and one is near enough to the other.
+  prove if first.is_open() and first.can_be_in(first_part) {
+    every start in starts {
+      if is_open {
+        length_from(start, ends[0]) <= noon or length_from(start, ends[1]) <= noon
+      } else {
+        is_plausible(first, last, is_open, start, length_from(start, ends[0]))
+      }
+    }
+  }
+
+  prove if last.is_open() and last.can_be_in(last_part) {
+    every end in ends {
+      if is_open {
+        length_from(starts[0], end) <= noon or length_from(starts[1], end) <= noon
+      } else {
+        is_plausible(first, last, is_open, starts[0], length_from(starts[0], end))
       }
     }
   }
 
   spans
 }
+
+// Returns a stretch for each start and each end that plausibly go together.
+fn joined(first: Face, last: Face, is_open: Bool, starts: [Int], ends: [Int]) -> List<Span> {
+  claim every start in starts {
+    every end in ends {
+      if is_plausible(first, last, is_open, start, length_from(start, end)) {
+        starts_at(result, start) and ends_at(result, end)
+      }
+    }
+  }
+
+  starts.flat_map(start => {
+    ends
+      .filter(end => is_plausible(first, last, is_open, start, length_from(start, end)))
+      .map(end => Span { start, end: start + length_from(start, end) })
+  })
+}
+
+// Returns the minutes until the clock next shows `end`.
+fn length_from(start: Int, end: Int) -> Int { (end - start - 1).floor_mod(minutes_per_day) + 1 }
 
 // "2 to 4 pm" doesn't start at 2 am, though "10:00 to 23:00" may well start in the morning.
 // `is_open` says that one of the two has no am or pm, even from a part of the day.
@@ -368,6 +431,8 @@ pub fn Face.minutes_of_day(self) -> List<Int> {
     result.has(@hour * 60 + @minutes) and result.has((@hour + 12) * 60 + @minutes)
   }
 
+  claim if @is_open() { result.size > 1 and (result[0] - result[1]).abs() == noon }
+
   morning = @hour % 12 * 60 + @minutes
   day_end = minutes_per_day + @minutes
   midnights: List<Int> = if @minutes < 0 { [day_end] } else { [day_end, @minutes] }
@@ -391,7 +456,16 @@ const night_start = 16 * 60
 
 // If the part of the day doesn't fit the time, as in "morning at 4 pm", the time stands.
 fn Face.minutes_in(self, part: Part?) -> List<Int> {
-  @minutes_of_day().filter(minute => fits(minute, part) or not @can_be_in(part))
+  claim result.size > 0
+
+  all = @minutes_of_day()
+  if @can_be_in(part) { all.filter(minute => fits(minute, part)) } else { all }
+}
+
+// A stretch that ends at 12 in the morning ends at noon.
+fn Face.ends_in(self, part: Part?) -> List<Int> {
+  is_noon = part is some(:morning) and @is_open() and @hour == 12 and @minutes == 0
+  if is_noon { [noon] } else { @minutes_in(part) }
 }
 
 fn Face.can_be_in(self, part: Part?) -> Bool { @minutes_of_day().any(minute => fits(minute, part)) }
