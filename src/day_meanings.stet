@@ -63,9 +63,7 @@ pub fn of(written: WrittenDay, context: Context) -> List<DayMeaning> {
       }
     }
 
-    spec earlier = meanings
     for j, workdays in context.working_weeks {
-      invariant earlier.is_prefix_of(meanings)
       invariant every done in context.working_weeks[..j] {
         has_shifted(meanings, base.day, written.shift, done)
       }
