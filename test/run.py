@@ -74,6 +74,17 @@ def close_both(body):
     assert sorted(letters) == [f"{HEADER}{body}A", f"{HEADER}{body}B"]
 
 
+def close_over(contents):
+    """Adds an A, puts these bytes in the file, closes the terminal, and checks the file."""
+    LETTER.write_text(HEADER + "Hello.")
+    with editor() as (program, keyboard):
+        type_until(keyboard.fileno(), "A", "unsaved")
+        LETTER.write_bytes(contents)
+        keyboard.close()
+        program.wait(60)
+    assert LETTER.read_bytes() == contents + f"\n===== My unsaved version =====\n{HEADER}Hello.A".encode()
+
+
 IN_FULL = (
     "Tuesday 12 January 2027 at 4:00 pm Tel Aviv time (Tuesday 12 January 2027 at 7:00 am Denver time)"
 )
@@ -86,6 +97,9 @@ assert edit(LONG + "Or next Tuesday at 4 pm", REWRITE) == f"{LONG}Or {IN_FULL}"
 
 for body in ["Hello."] * 10 + [LONG]:
     close_both(body)
+
+for copies in [1, 1_000_000]:
+    close_over(b"caf\xe9" * copies)
 
 # Half a megabyte that is one list, whose time and stated clock reach its last day.
 LIST = "All times are Mountain. Tuesday at 4 pm, " + "Monday, 12-14 January, " * 20000 + "or "
@@ -102,3 +116,14 @@ assert edit(DAYS + "12", REWRITE + "2") == f"{DAYS}Monday 12 April 2027 (any tim
 # One sentence of 10,000 phrases with moves, lengths and words that lists carry, whose verb is its first.
 MIXED = "Move " + "from 4 to 2 on 1 June, after 4 pm on 2 June or 3 June, for a week from 4 June, " * 2500
 assert edit(MIXED + "for a week from 5 June", REWRITE + "2") == f"{MIXED}for a week starting Saturday 5 June 2027"
+
+# One sentence of 10,000 stretches with parts of the day, and counts of months.
+PARTS = (
+    "from 11 to 3 on 1 June in the morning, from 9 on 2 June at night until 5, a month from 3 or 4 June, "
+    "5 June from 9 in the morning to 5 in the afternoon, "
+) * 2500
+assert edit(PARTS + "and then 6 June", REWRITE) == f"{PARTS}and then Sunday 6 June 2027"
+
+# Counts that each lead to the next, and one that's followed by a long list with no date.
+COUNTS = "a month from " * 20000 + NUMBERS + "and so on. "
+assert edit(COUNTS + "6 June", REWRITE) == f"{COUNTS}Sunday 6 June 2027"
