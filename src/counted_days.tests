@@ -163,9 +163,12 @@ test "a count of months or years from any day is flagged" (
   length = "{counts[drawn.0 % counts.size].0} {pick(long_units, drawn.1)}"
   link = pick(["from ", "after ", "before ", "from\n"], drawn.2)
   time = if has_time { " at 4 pm" } else { "" }
-  for lead in ["Try", "Try for", "Try in"] {
-    body = "{lead} {length} {link}{pick(any_days, drawn.3)}{time}."
-    expect open(body).mentions().size == 1 and shown(body) == [vague]
+  for day in any_days {
+    body = "{pick(["Try", "Try for", "Try in"], drawn.3)} {length} {link}{day}{time}."
+
+    // A time after a day's clock is a phrase of its own, with or without a count.
+    phrases = if has_time and day.ends_with("your time") { 2 } else { 1 }
+    expect open(body).mentions().map(each => each.outcome) == List.filled(phrases, :trouble(:vague))
   }
 }
 
