@@ -468,7 +468,9 @@ fn Face.ends_in(self, part: Part?) -> List<Int> {
   if is_noon { [noon] } else { @minutes_in(part) }
 }
 
-fn Face.can_be_in(self, part: Part?) -> Bool { @minutes_of_day().any(minute => fits(minute, part)) }
+fn Face.can_be_in(self, part: Part?) -> Bool {
+  part is not none and @minutes_of_day().any(minute => fits(minute, part))
+}
 
 fn fits(minute: Int, part: Part?) -> Bool {
   match part {

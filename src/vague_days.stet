@@ -32,13 +32,17 @@ const longest_pattern = 6  // The tokens of "week after next, on Tuesday".
 const after_count: List<Str> = [
   "working|business|calendar? day|days from|after|before now|DAY",
   "week|weeks|fortnight from|after|before|on? now|DAY",
+  "week|weeks|month|months|year|years and COUNT day|days|week|weeks from|after|before now|DAY",
+  "week|weeks|month|months|year|years and COUNT day|days|week|weeks ago",
+]
+
+// Months and years are never counted.
+const months_after_count: List<Str> = [
   "calendar|full|more|whole? month|months|year|years '? s? time? from|after|before DAY",
   "month|months|year|years or so|COUNT from|after|before DAY",
   "month|months|year|years and a half from|after|before DAY",
   "month|months|year|years ago today|tomorrow|WEEKDAY",
-  "week|weeks|month|months|year|years and COUNT day|days|week|weeks from|after|before now|DAY",
   "year|years and COUNT month|months from|after|before DAY",
-  "week|weeks|month|months|year|years and COUNT day|days|week|weeks ago",
 ]
 
 const days_with_parts: List<Str> = ["tonight", "last night", "this morning|afternoon|evening"]
@@ -75,7 +79,13 @@ pub fn accept(edit words: Words) -> Bool {
   if words.sees("a") and words.sees("day days hours once times twice", -1) { return false }
 
   start = words.at
-  if accept_count(edit words) and accept_any(edit words, after_count) { return true }
+  if accept_count(edit words) {
+    // This is tried at every number, so it first looks for the unit.
+    has_months = [0, 1].any(ahead => words.sees("month months year years", ahead))
+    if has_months and accept_any(edit words, months_after_count) { return true }
+    if accept_any(edit words, after_count) { return true }
+  }
+
   words.back_to(start)
   false
 }
