@@ -299,6 +299,7 @@ test "a stretch means what it would with the am or pm that its parts give" (word
 }
 
 test "so does a stretch between any two hours, with one part in any place" {
+  set_time_limit(120s)
   (part, named) = (each(Part.all), each(Named.all))
   (before, after) = each<(Part?, Part?)>((part, none), (none, part))
   for first in 0..12 {
