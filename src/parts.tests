@@ -1,5 +1,4 @@
 // A stretch with a part of the day, as in "from 9 to 5 in the afternoon".
-import arrays
 import ./calendar { time_of_day }
 import ./conversion { Conversion }
 import ./editing { meanings_in, phrases_in, pick, rewritten, shown }
@@ -157,8 +156,8 @@ data Wording { start: Said, end: Said, before: Part?, after: Part?, named: Named
 
 fn Wording.text(self) -> Text {
   (first, last) = (@start.text(), @end.text())
-  [before, after] =
-    arrays.map([@before, @after], part => part.map(each => " {each.wording}") else "")
+  before = @before.map(part => " {part.wording}") else ""
+  after = @after.map(part => " {part.wording}") else ""
   match @named {
     :neither => "Tuesday from {first}{before} to {last}{after}"
     :before => "Tuesday {@before?.name else ""} from {first} to {last}{after}"
@@ -216,11 +215,9 @@ test "a single time's own part takes nothing away from its day's" {
     if not is_in(own, half_hours) { continue }
     said = "{Said { half_hours, has_half: false }.text()} {own.wording}"
     written = Said { half_hours, has_half: true }.text()
-    [all, due] = arrays.map([said, written], time => {
-      shown(if is_day_first { "{day} at {time}" } else { "At {time} on {day}" })
-    })
-
-    expect due.all(meaning => all.has(meaning))
+    wording = if is_day_first { "{day} at #" } else { "At # on {day}" }
+    all = shown(wording.replace("#", said))
+    expect shown(wording.replace("#", written)).all(meaning => all.has(meaning))
   }
 }
 
@@ -304,8 +301,8 @@ test "so does a stretch between any two hours, with one part in any place" {
   (before, after) = each<(Part?, Part?)>((part, none), (none, part))
   for first in 0..12 {
     for last in 0..12 {
-      [start, end] =
-        arrays.map([first, last], hour => Said { half_hours: hour * 2, has_half: false })
+      start = Said { half_hours: first * 2, has_half: false }
+      end = Said { half_hours: last * 2, has_half: false }
       expect_model(Wording { start, end, before, after, named })
     }
   }
