@@ -1,10 +1,10 @@
 # Notes
 
 ## Open questions about the spec
-- "An end at 12 is noon in a morning", so "from 10 pm to 12 in the morning" is green as 10 pm to noon, where
-  a writer may well mean midnight. Should midnight be offered too when the start is a pm?
-- An afternoon ends before 7 pm, so "from 6 in the morning to 8 in the afternoon" is green as 6 am to 8 am.
-  Should a part that narrows nothing offer both halves of its time?
+- When a day such as "Tuesday evening" has no slot, Ctrl-T lists those nearest to "its start". That's taken
+  to be the day's midnight, so Monday's slots may come before Wednesday's. Should it be the part's start?
+- Ctrl-T changes only the phrase, so "after 4 pm on Tuesday" becomes "after Tuesday … at 5:00 pm", as it does
+  with Ctrl-R. Should it take the "after" away too?
 
 ## Rules that must always hold
 1. The two times that I'm shown are the same minute, by the offsets in force on the day I mentioned.
@@ -21,6 +21,10 @@
 10. A date isn't rewritten while another day is read only through it.
 11. A save never destroys anything in the file that this editor hasn't read or written, unless I press R.
 12. If the time beside a part of the day can be in that part, it's offered there.
+13. Ctrl-T offers only times at which we're both at work, by that day's offsets, and passes over none that
+    its rules would list.
+14. A time outside either party's hours, or on their day off, is never shown as clear.
+15. Ctrl-T changes only that phrase, and only to the time that I chose.
 
 ## Other rules
 - A time with no hint of a clock is on the writer's.
@@ -45,7 +49,11 @@
   After a month's name it needs an apostrophe, so Ctrl-R refuses the date of "12 Jan 28".
 - The 2000 of "12 January, 2000 units" is a count, but a number from 2001 to 2099 there is the year.
 - A contradiction is offered by its date, with the warning, and as the nearest day with that weekday.
-- Working days are counted by each party's working week. Public holidays aren't known.
+- Working days are counted by each party's working week, and skip that party's own days off.
+- Hours in the header have two digits each, so "9:00-17:00" is reported. So is a line with nothing after
+  its colon. Days off may overlap, and be in any order.
+- If we're both in one place, each keeps their own hours and days off, and a warning that we'd both get is
+  given once.
 - A time with no am or pm is offered in both halves of the day, unless it has a leading zero or a
   part of the day such as "morning". Midnight and 12 am are offered at both ends of the day.
 - A single time before noon that's given with an evening or a night is offered on the next day too, even
@@ -55,7 +63,9 @@
   comes before it, as in "Tuesday morning from 9 to 2 am", starts on that day.
 - After "from" or "between", a stretch's day may stand between its times if a part of the day does too, as
   in "from 9 tomorrow morning until 5". An end that has a day of its own is another phrase.
-- A part that doesn't fit its own time doesn't go to one that's in a part already.
+- A part that doesn't fit its own time doesn't go to one that's in a part already, and so narrows nothing.
+- For an end at 12 in the morning, a start is a pm if it's written as one, is a 24-hour time or has a part of
+  the day that offers it as one. So "from 9 to 12 in the morning" is only 9 am to noon.
 - An evening after a stretch adds no next day if the start has another part, as in "from 5 in the morning
   to 9 in the evening".
 - If parts of the day make both ends the same time, as in "from 9 am to 9 tomorrow morning", the stretch
@@ -64,10 +74,10 @@
   is only minutes. "Ten after four" is a time only after "at".
 - A stretch that leaves out an am or pm lasts at most 12 hours, unless it has a 24-hour time and stays
   in one day.
-- A move's times may be more than 12 hours apart if each has its am or pm, even from a part of the day, or
-  can only be a 24-hour time. A part narrows only the time that it's beside, so "from 2 to 11 tomorrow
-  morning" may be from 2 pm to 11 am. Two times in brackets after a move are checked against it as a move.
-  The old time may begin with its day, as in "from Tuesday at 4 pm to 2 pm".
+- A move's times may be more than 12 hours apart if each has its am or pm or a part of the day, even one that
+  narrows nothing, or can only be a 24-hour time. A part narrows only the time that it's beside, so "from 2
+  to 11 tomorrow morning" may be from 2 pm to 11 am. Two times in brackets after a move are checked against
+  it as a move. The old time may begin with its day, as in "from Tuesday at 4 pm to 2 pm".
 - A time with no day takes the day that it's listed with. Otherwise it's flagged, and offered on the
   last day mentioned, the next one in its sentence and the letter's date.
 - A time that a day takes from its list brings its "before" or "after", its part of the day unless the
@@ -103,12 +113,20 @@
 - Other phrases that go by "for two weeks from Monday" get both its days, and not its count. Its Monday
   isn't a plain weekday.
 - A day with no time and no clock is shown as the hours that the writer's day spans for the reader. Any
-  day is warned of if its date is a weekend for either, and is rewritten as one date.
+  day is warned of if its date is a weekend or a day off for either, and is rewritten as one date.
 - A day begins when its clock first shows its date, even by a jump over midnight, and lasts until the
   next one begins.
-- A stretch is on a weekend if any minute of it is. The minute at which it ends isn't part of it.
+- A stretch is on a weekend or a day off if any minute of it is. The minute at which it ends isn't part of it.
 - In the dialog, a number chooses its meaning at once, unless it begins a longer one. So among 12
   meanings, 1 waits for another digit or for Enter.
+- Ctrl-T's 14 days are 14 times 24 hours, and a slot that starts just that far away counts. The nearest slots
+  needn't be in a day's part. A night's slots are those of its own date, before 6 am or from 4 pm on.
+- Ctrl-T takes "before 4 pm" or "after 4 pm" as the single time 4 pm. It keeps words that may not be a clock,
+  as in "at 4 pm Denver will call", just if Ctrl-R would for the meaning that I chose.
+- If Ctrl-T has at most five slots and would refuse each, it says why at once, and lists none. Otherwise a
+  slot is refused when it's chosen.
+- For a day that's beyond the table, Ctrl-T lists any slots in the table that are near enough. If there are
+  none, it also says that the table doesn't cover that day.
 - A card that doesn't fit is cut short. If it has one meaning, its warnings then go above its times.
 - A day on an abbreviation is rewritten with the name of a place that uses it, ours if one does, or
   with an offset if it's out of season.
