@@ -57,6 +57,26 @@ test offered {
   "Tuesday afternoon at 8 your time"             => "Tue 5:00 pm, Wed 5:00 am"
 }
 
+test "after a pm, an end at 12 in the morning is midnight too" {
+  start = each("10 pm", "22:00", "10 at night")
+  expect offered("Tuesday from {start} to 12 in the morning")
+    == "Tue 10:00 pm to Wed 00:00, Tue 10:00 pm to Wed noon"
+  expect offered("From {start} to 12 on Tuesday morning")
+    == "Mon 10:00 pm to Tue 00:00, Mon 10:00 pm to Tue noon"
+}
+
+test "a part that narrows nothing offers both halves of its time" {
+  expect offered("Tuesday from {each("6 in the morning", "6 am")} to 8 in the afternoon")
+    == "Tue 6:00 am to Tue 8:00 am, Tue 6:00 am to Tue 8:00 pm"
+  expect offered("Tuesday from 8 in the afternoon to 11 pm")
+    == "Tue 8:00 am to Tue 11:00 pm, Tue 8:00 pm to Tue 11:00 pm"
+  expect offered("Move it Tuesday from 9 pm to 8 in the afternoon.")
+    .ends_with("Tue 9:00 pm back to Tue 8:00 am, Tue 9:00 pm back to Tue 8:00 pm")
+
+  // This part narrows the start.
+  expect offered("Tuesday from 2 to 8 in the afternoon") == "Tue 2:00 pm to Tue 8:00 pm"
+}
+
 test "a stretch that passes midnight to end on a named morning ends on that day" {
   expect offered("The upgrade runs from 11 to 3 on Tuesday morning.")
     == "Mon 11:00 pm to Tue 3:00 am, Tue 11:00 am to Tue 3:00 pm"
@@ -236,13 +256,27 @@ fn Said.in_part(self, part: Part?, is_end: Bool) -> List<Said> {
     .map(half_hours => Said { half_hours, has_half: true })
 }
 
-// Returns the stretches that the words mean once each time has taken its am or pm from these parts.
-fn Wording.written_out(self, for_start: Part?, for_end: Part?) -> List<(Int, Int)> {
-  (starts, ends) = (@start.in_part(for_start, false), @end.in_part(for_end, true))
+fn Said.in_both_halves(self) -> List<Said> {
+  if @has_half { return [] }
+  [0, 24].map(half => Said { half_hours: @half_hours % 24 + half, has_half: true })
+}
+
+// Returns the stretches that the words mean once each time has taken its am or pm from these parts,
+// or both from a part of its own that narrows nothing.
+fn Wording.written_out(
+  self,
+  for_start: Part?,
+  for_end: Part?,
+  is_idle: (Bool, Bool) = (false, false),
+) -> List<(Int, Int)> {
+  starts = if is_idle.0 { @start.in_both_halves() } else { @start.in_part(for_start, false) }
+  ends = if is_idle.1 { @end.in_both_halves() } else { @end.in_part(for_end, true) }
   var all = List<(Int, Int)>()
   for start in if starts.is_empty() { [@start][..] } else { starts[..] } {
     for end in if ends.is_empty() { [@end][..] } else { ends[..] } {
       minute = start.half_hours * 30
+      is_pm = start.has_half and start.half_hours >= 24
+      if is_pm and @end.text() == "12" and for_end is some(:morning) { all.push((minute, 1440)) }
       all.append(
         if is_stretch(start, end) {
           stretches("Tuesday from {start.text()} to {end.text()}")
@@ -263,9 +297,19 @@ fn Wording.written_out(self, for_start: Part?, for_end: Part?) -> List<(Int, Int
 fn Wording.expected(self) -> List<(Int, Int)> {
   fits_start = not @start.in_part(@before, false).is_empty()
   fits_end = not @end.in_part(@after, true).is_empty()
+  for_start = if fits_start { @before } else if fits_end { none } else { @after }
+  for_end = if fits_end { @after } else if fits_start { none } else { @before }
   var all = @written_out(
-    if fits_start { @before } else if fits_end { none } else { @after },
-    if fits_end { @after } else if fits_start { none } else { @before },
+    for_start,
+    for_end,
+    (
+      @before is not none
+        and not fits_start
+        and (fits_end or @end.in_part(@before, true).is_empty()),
+      @after is not none
+        and not fits_end
+        and (fits_start or @start.in_part(@after, false).is_empty()),
+    ),
   )
 
   if @before is none and @after is some(:morning | :night) {

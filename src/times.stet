@@ -304,7 +304,7 @@ data Parts { before: Part?, after: Part? }
 
 fn stretches(first: Face, last: Face, parts: Parts) -> List<Span> {
   // If a time with no am or pm can be in the part that's beside it, it's offered there. The
-  // exception is an end at 12 in the morning, which is only noon.
+  // exception is an end at 12 in the morning, which needn't be offered as midnight.
   claim every minute in first.minutes_of_day() {
     if first.is_open() and fits(minute, parts.before) { starts_at(result, minute) }
   }
@@ -317,10 +317,17 @@ fn stretches(first: Face, last: Face, parts: Parts) -> List<Span> {
     }
   }
 
-  // A part that its own time can't be in goes to the other, unless that's in a part already.
-  (fits_first, fits_last) = (first.can_be_in(parts.before), last.can_be_in(parts.after))
-  first_part = if fits_first or fits_last { parts.before } else { parts.after }
-  last_part = if fits_first or fits_last { parts.after } else { parts.before }
+  // A part that neither time can be in offers both halves of its own.
+  claim if first.is_open() and is_in_neither(parts.before, first, last) {
+    every minute in first.minutes_of_day() { starts_at(result, minute) }
+  }
+
+  claim if last.is_open() and is_in_neither(parts.after, first, last) {
+    every minute in last.minutes_of_day() { ends_at(result, minute) }
+  }
+
+  first_part = part_for(first, parts.before, last, parts.after)
+  last_part = part_for(last, parts.after, first, parts.before)
   var spans = stretches_in(first, first_part, last, last_part)
 
   // "From 11 to 1 in the morning" may start in the morning.
@@ -333,23 +340,35 @@ fn stretches(first: Face, last: Face, parts: Parts) -> List<Span> {
   spans
 }
 
-// Returns the stretches that two times make, when each has any am or pm that its part gives it.
+spec fn is_in_neither(part: Part?, first: Face, last: Face) -> Bool {
+  part is not none and not first.can_be_in(part) and not last.can_be_in(part)
+}
+
+// A part that its own time can't be in goes to the other, if that can be in it and isn't in a part
+// already. Otherwise it stays, and narrows nothing.
+fn part_for(face: Face, own: Part?, other: Face, others: Part?) -> Part? {
+  if face.can_be_in(own) or other.can_be_in(others) { return own }
+  if own is not none and not other.can_be_in(own) { return own }
+  if face.can_be_in(others) { others } else { none }
+}
+
+// Returns the stretches that two times make, when each has any am or pm that its part gives it. A
+// part that narrows nothing gives both.
 fn stretches_in(first: Face, first_part: Part?, last: Face, last_part: Part?) -> List<Span> {
-  claim if first.is_open() and first.can_be_in(first_part) {
+  claim if first.is_open() and first_part is not none {
     every start in first.minutes_in(first_part) { starts_at(result, start) }
   }
 
-  claim if last.is_open() and last.can_be_in(last_part) {
+  claim if last.is_open() and last_part is not none {
     every end in last.ends_in(last_part) { ends_at(result, end) }
   }
 
-  is_open = (first.is_open() and not first.can_be_in(first_part))
-    or (last.is_open() and not last.can_be_in(last_part))
+  is_open = first.lacks_half(first_part) or last.lacks_half(last_part)
   (starts, ends) = (first.minutes_in(first_part), last.ends_in(last_part))
   spans = joined(first, last, is_open, starts, ends)
 
   // A time that's still open has two minutes half a day apart, and one is near enough to the other.
-  prove if first.is_open() and first.can_be_in(first_part) {
+  prove if first.is_open() and first_part is not none {
     every start in starts {
       if is_open {
         length_from(start, ends[0]) <= noon or length_from(start, ends[1]) <= noon
@@ -359,7 +378,7 @@ fn stretches_in(first: Face, first_part: Part?, last: Face, last_part: Part?) ->
     }
   }
 
-  prove if last.is_open() and last.can_be_in(last_part) {
+  prove if last.is_open() and last_part is not none {
     every end in ends {
       if is_open {
         length_from(starts[0], end) <= noon or length_from(starts[1], end) <= noon
@@ -369,7 +388,12 @@ fn stretches_in(first: Face, first_part: Part?, last: Face, last_part: Part?) ->
     }
   }
 
-  spans
+  // After a pm, 12 in the morning is also midnight.
+  if is_open or not last.is_twelve_in_morning(last_part) { return spans }
+  to_midnight = starts
+    .filter(start => noon <= start < minutes_per_day)
+    .map(start => Span { start, end: minutes_per_day })
+  to_midnight + spans
 }
 
 // Returns a stretch for each start and each end that plausibly go together.
@@ -413,7 +437,7 @@ fn WrittenTime.on_morning(self, stretch: Span) -> Span {
 // A move may leave its part of the day, so that narrows only the time that it's beside.
 fn moves(first: Face, last: Face, parts: Parts) -> List<Span> {
   (starts, ends) = (first.minutes_in(parts.before), last.minutes_in(parts.after))
-  is_open = (first.is_open() and starts.size > 1) or (last.is_open() and ends.size > 1)
+  is_open = first.lacks_half(parts.before) or last.lacks_half(parts.after)
   longest = if is_open { noon } else { minutes_per_day }
   starts.flat_map(start => {
     ends.filter(end => 0 < start - end <= longest).map(end => Span { start, end })
@@ -421,6 +445,9 @@ fn moves(first: Face, last: Face, parts: Parts) -> List<Span> {
 }
 
 fn Face.is_open(self) -> Bool { @style is :bare | :open and 1 <= @hour <= 12 }
+
+// Whether it has no am or pm, and no part of the day to give it one or both.
+fn Face.lacks_half(self, part: Part?) -> Bool { @is_open() and part is none }
 
 // Returns each minute of the day that this may be.
 pub fn Face.minutes_of_day(self) -> List<Int> {
@@ -462,10 +489,13 @@ fn Face.minutes_in(self, part: Part?) -> List<Int> {
   if @can_be_in(part) { all.filter(minute => fits(minute, part)) } else { all }
 }
 
-// A stretch that ends at 12 in the morning ends at noon.
+// A stretch that ends at 12 in the morning may end at noon, whatever its start.
 fn Face.ends_in(self, part: Part?) -> List<Int> {
-  is_noon = part is some(:morning) and @is_open() and @hour == 12 and @minutes == 0
-  if is_noon { [noon] } else { @minutes_in(part) }
+  if @is_twelve_in_morning(part) { [noon] } else { @minutes_in(part) }
+}
+
+fn Face.is_twelve_in_morning(self, part: Part?) -> Bool {
+  part is some(:morning) and @is_open() and @hour == 12 and @minutes == 0
 }
 
 fn Face.can_be_in(self, part: Part?) -> Bool {
