@@ -47,6 +47,14 @@ pub fn day_of(year: Int, month: Int, day_of_month: Int) -> Day? {
 // Reads a date such as 2027-01-07.
 pub fn parse_day(text: Str) -> Day? { Day.of((try Date.parse(text)).day_number()) }
 
+// Reads a time from 00:00 to 23:59.
+pub fn parse_minutes(text: Str) -> Int? {
+  (hours, some(minutes)) = text.cut(':') else return none
+  if hours.size != 2 or minutes.size != 2 { return none }
+  clock = try time.TimeOfDay.of(try hours.parse_digits(10), try minutes.parse_digits(10), 0)
+  clock.hour * 60 + clock.minute
+}
+
 pub fn date_of(day: Day) -> Date { Date.from_day_number(day) }
 
 pub const months: [Str; 12] = [

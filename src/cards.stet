@@ -205,6 +205,11 @@ pub fn problem_text(problem: HeaderProblem) -> Text {
     :repeated(field) => "There's more than one {field.label}: line."
     :unknown_place(field, name) => "{field.label}: \"{name}\" isn't a place in the table."
     :bad_date => "The Date: line needs a date such as 2027-01-07."
+    :bad_hours(field) => "The {field.label}: line needs a start and a later end, as in 09:00-17:30."
+    :bad_days_off(field) => {
+      "The {field.label}: line needs dates, or runs from a first to a last, as in "
+        + "2027-01-18, 2027-12-24 to 2027-12-31."
+    }
   }
 }
 

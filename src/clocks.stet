@@ -3,12 +3,18 @@
 import ./calendar { minutes_per_day }
 import ./days
 import ./places { Place, Table }
+import ./schedules { Schedule }
 import ./timeline { Jump, Offset }
 import ./times
 import ./tokens
 import ./words { Words }
 
-pub data Parties { writer: Frozen<Place>, reader: Frozen<Place> }
+pub data Parties {
+  writer: Frozen<Place>,
+  reader: Frozen<Place>,
+  writer_schedule: Frozen<Schedule> = Frozen.of(Schedule {}),
+  reader_schedule: Frozen<Schedule> = Frozen.of(Schedule {}),
+}
 
 pub type Clock =
   | place(Frozen<Place>)

@@ -5,14 +5,25 @@ import ./finder
 import ./meaning_rules
 import ./meanings { Envelope, Meaning, Trouble, When }
 import ./places { Place, Table }
+import ./schedules { Schedule }
 
 pub table Field | label: Str {
   from          | "From"
   to            | "To"
   date          | "Date"
+  my_hours      | "My hours"
+  your_hours    | "Your hours"
+  my_days_off   | "My days off"
+  your_days_off | "Your days off"
 }
 
-pub type HeaderProblem = missing(Field) | repeated(Field) | unknown_place(Field, Text) | bad_date
+pub type HeaderProblem =
+  | missing(Field)
+  | repeated(Field)
+  | unknown_place(Field, Text)
+  | bad_date
+  | bad_hours(Field)
+  | bad_days_off(Field)
 
 pub type Outcome = meanings(List<Meaning>) | trouble(Trouble)
 
@@ -94,13 +105,14 @@ fn doubt_about(found: finder.Found, body: Str, envelope: Envelope) -> Doubt? {
   Doubt { words, times: all.map(meaning => meaning.when) }
 }
 
-// The header is the From, To and Date lines at the top. Returns them, and where the body starts.
+// The header is the lines at the top that each give a field. Returns them, and where the body
+// starts.
 pub fn split_header(text: Str) -> (List<(Field, Text)>, Size) {
   var fields = List<(Field, Text)>(), rest = text.trim_prefix("\u{feff}")
   loop {
     (line, after) = rest.cut('\n')
     (label, some(value)) = line.cut(':') else break
-    field = Field.from_name(label.trim().lower_ascii()) else break
+    field = Field.all.first_where(each => each.label.equals_no_case_ascii(label.trim())) else break
     fields.push((field, value.trim()))
     rest = after else ""
   }
@@ -109,20 +121,44 @@ pub fn split_header(text: Str) -> (List<(Field, Text)>, Size) {
 }
 
 fn envelope_of(fields: [(Field, Text)], table: Table) -> Envelope {
-  parties = Parties { writer: place_in(fields, :from, table), reader: place_in(fields, :to, table) }
+  parties = Parties {
+    writer: place_in(fields, :from, table),
+    reader: place_in(fields, :to, table),
+    writer_schedule: schedule_in(fields, :my_hours, :my_days_off),
+    reader_schedule: schedule_in(fields, :your_hours, :your_days_off),
+  }
+
   today = calendar.parse_day(value_of(fields, :date)) else fail HeaderProblem.bad_date
   Envelope { parties, today }
 }
 
 fn value_of(fields: [(Field, Text)], wanted: Field) -> Text {
+  value_if_given(fields, wanted) else fail HeaderProblem.missing(wanted)
+}
+
+fn value_if_given(fields: [(Field, Text)], wanted: Field) -> Text? {
   matching = fields.filter(((field, _)) => field == wanted)
   if matching.size > 1 { fail HeaderProblem.repeated(wanted) }
-  (matching.first() else fail HeaderProblem.missing(wanted)).1
+  (try matching.first()).1
 }
 
 fn place_in(fields: [(Field, Text)], field: Field, table: Table) -> Frozen<Place> {
   name = value_of(fields, field)
   table.find(name) else fail HeaderProblem.unknown_place(field, name)
+}
+
+fn schedule_in(fields: [(Field, Text)], hours: Field, days_off: Field) -> Frozen<Schedule> {
+  var schedule = Schedule {}
+  if value_if_given(fields, hours) is some(text) {
+    schedule.hours = schedules.parse_hours(text) else fail HeaderProblem.bad_hours(hours)
+  }
+
+  if value_if_given(fields, days_off) is some(text) {
+    schedule.days_off =
+      schedules.parse_days_off(text) else fail HeaderProblem.bad_days_off(days_off)
+  }
+
+  Frozen.of(schedule)
 }
 
 // Returns the text of a new letter. Its date is the writer's, or is left for them to fill in if the

@@ -24,6 +24,34 @@ test "nothing is read without a whole header" {
   expect read_text("From: Paris\nTo: Tokyo\nDate: 3/4/2027") == :unread(:bad_date)
 }
 
+test "hours and days off may be anywhere in the header, and aren't phrases" {
+  text = "your days off: 2027-01-18\r\nFrom: Paris\nMy hours: 09:00-19:00\nTo: Paris\n"
+    + "Date: 2027-01-07\nMy days off: 2027-01-11 to 2027-01-12"
+  :read(envelope, []) = read_text(text) else panic("not read, or has a phrase")
+  expect envelope.parties.writer_schedule.value == Schedule {
+    hours: schedules.Hours { start: 540, end: 1140 },
+    days_off: [schedules.DaysOff { first: 20_829, last: 20_830 }],
+  }
+
+  expect envelope.parties.reader_schedule.value == Schedule {
+    hours: schedules.Hours { start: 480, end: 1080 },
+    days_off: [schedules.DaysOff { first: 20_836, last: 20_836 }],
+  }
+}
+
+test "a bad line of hours or days off is reported by name, and nothing is read" {
+  (lines, words) = each(
+    ("My hours: 18:00-09:00", "The My hours: line needs"),
+    ("Your hours: 9 to 5", "The Your hours: line needs"),
+    ("Your days off: 2027-02-30", "The Your days off: line needs"),
+    ("My days off: 2027-03-02 to 2027-03-01", "The My days off: line needs"),
+    ("Your hours: 07:00-15:00\nYour hours: 07:00-15:00", "more than one Your hours: line"),
+    ("My days off: 2027-03-01\nMy days off: 2027-03-02", "more than one My days off: line"),
+  )
+  text = "From: Tel Aviv\nTo: Denver\nDate: 2027-01-07\n{lines}\n\nTuesday at 11 am"
+  expect read_text(text) is :unread(problem) and cards.problem_text(problem).contains(words)
+}
+
 test "a new letter has the date on the writer's clock" {
   parties = samples.tel_aviv_to_denver()
   late = Moment.from_seconds(samples.minutes("2027-01-07 22:30") * 60)

@@ -1,5 +1,4 @@
 // The table of places, with each one's clock changes and working week. README.md gives its format.
-import time
 import ./calendar { Weekday, minutes_per_day }
 import ./timeline { Offset, Period, Timeline }
 import ./tokens { Token }
@@ -174,20 +173,15 @@ fn parse_span(text: Str) -> (Int, Int) {
 fn parse_instant(text: Str) -> Int {
   (date, some(rest)) = text.cut('T') else fail Mistake.bad_instant
   day = calendar.parse_day(date) else fail Mistake.bad_instant
-  minutes = parse_minutes(rest.strip_suffix("Z") else fail Mistake.bad_instant)
+  minutes = calendar.parse_minutes(rest.strip_suffix("Z") else fail Mistake.bad_instant)
   day * minutes_per_day + (minutes else fail Mistake.bad_instant)
 }
 
 // Reads an offset such as -03:30.
 fn parse_offset(text: Str) -> Offset? {
-  if text.strip_prefix("-") is some(behind) { return Offset.of(-(try parse_minutes(behind))) }
-  Offset.of(try parse_minutes(try text.strip_prefix("+")))
-}
+  if text.strip_prefix("-") is some(behind) {
+    return Offset.of(-(try calendar.parse_minutes(behind)))
+  }
 
-// Reads a time from 00:00 to 23:59.
-fn parse_minutes(text: Str) -> Int? {
-  (hours, some(minutes)) = text.cut(':') else return none
-  if hours.size != 2 or minutes.size != 2 { return none }
-  clock = try time.TimeOfDay.of(try hours.parse_digits(10), try minutes.parse_digits(10), 0)
-  clock.hour * 60 + clock.minute
+  Offset.of(try calendar.parse_minutes(try text.strip_prefix("+")))
 }
