@@ -62,11 +62,14 @@ pub const months: [Str; 12] = [
   "July", "August", "September", "October", "November", "December",
 ]
 
-// As in "Tuesday 12 January 2027".
-pub fn long_date(day: Day) -> Text {
+// As in "12 January 2027".
+pub fn plain_date(day: Day) -> Text {
   date = date_of(day)
-  "{weekday_of(day).title} {date.day} {months[date.month - 1]} {date.year}"
+  "{date.day} {months[date.month - 1]} {date.year}"
 }
+
+// As in "Tuesday 12 January 2027".
+pub fn long_date(day: Day) -> Text { "{weekday_of(day).title} {plain_date(day)}" }
 
 // As in "Tue 12 Jan 2027".
 pub fn short_date(day: Day) -> Text {

@@ -1,7 +1,7 @@
 // The words and styles in which a phrase's meanings are shown.
 import unicode
 import extra/tui { Run, Style }
-import ./calendar { long_date, short_date, time_of_day, weekday_of }
+import ./calendar { plain_date, short_date, time_of_day, weekday_of }
 import ./clocks { Parties }
 import ./conversion { Local }
 import ./letter { HeaderProblem, Mention }
@@ -160,8 +160,7 @@ fn pair_text(start: Local, joiner: Str, end: Local) -> Text {
 fn warning_text(warning: Warning) -> Text {
   match warning {
     :contradiction(wrong) => {
-      (weekday, date) = long_date(wrong.day).cut(' ')
-      "{date else ""} is a {weekday}, not a {wrong.stated.title}."
+      "{plain_date(wrong.day)} is a {weekday_of(wrong.day).title}, not a {wrong.stated.title}."
     }
     :skipped(place, jump) => {
       (from, to) = (time_of_day(jump.at + jump.before), time_of_day(jump.at + jump.after))
@@ -170,6 +169,7 @@ fn warning_text(warning: Warning) -> Text {
     :repeated(place) => "This time comes twice in {place}, because its clocks go back."
     :out_of_season(place, offset) => "{place} isn't on {offset_text(offset)} at that time."
     :weekend(place, day) => "{weekday_of(day).title} is the weekend in {place}."
+    :day_off(place, day) => "{plain_date(day)} is a day off in {place}."
     :unknown_place(name) => "{name} isn't in the table, so this wasn't read on its clock."
     :day_guessed => "No day is given with this time, so check the date."
     :echo_differs => "The time in brackets is a different one."

@@ -3,7 +3,7 @@
 import ./calendar { minutes_per_day }
 import ./days
 import ./places { Place, Table }
-import ./schedules { Schedule }
+import ./schedules { Party, Schedule }
 import ./timeline { Jump, Offset }
 import ./times
 import ./tokens
@@ -15,6 +15,10 @@ pub data Parties {
   writer_schedule: Frozen<Schedule> = Frozen.of(Schedule {}),
   reader_schedule: Frozen<Schedule> = Frozen.of(Schedule {}),
 }
+
+pub fn Parties.me(self) -> Party { Party { place: @writer, schedule: @writer_schedule } }
+
+pub fn Parties.you(self) -> Party { Party { place: @reader, schedule: @reader_schedule } }
 
 pub type Clock =
   | place(Frozen<Place>)

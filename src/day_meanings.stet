@@ -4,10 +4,11 @@ import ./dates { MonthAndDay, WrittenDate }
 import ./day_numbers { WrittenNumber }
 import ./days { Shift, Which, WrittenDay }
 import ./ranges { WrittenRange }
+import ./schedules { Party }
 
 pub data Context {
   today: Day,
-  working_weeks: List<List<Weekday>>,  // The writer's and the reader's.
+  parties: List<Party>,  // The writer and the reader.
   is_past_tense: Bool = false,
   weeks_mentioned: List<Int> = [],  // "Next week" elsewhere in the sentence is 1.
   hints: List<dates.Hint> = [],
@@ -30,18 +31,18 @@ spec fn DayMeaning.is_checked_against(self, stated: Weekday?) -> Bool {
 
 pub type NoDay = not_in_calendar | vague | backward_range | not_rising
 
-spec fn has_shifted(meanings: [DayMeaning], base: Day, shift: Shift, workdays: [Weekday]) -> Bool {
-  not workdays.is_empty()
-    and any meaning in meanings { meaning.day == shifted(base, shift, workdays) }
+spec fn has_shifted(meanings: [DayMeaning], base: Day, shift: Shift, party: Party) -> Bool {
+  not party.place.workdays.is_empty()
+    and any meaning in meanings { meaning.day == shifted(base, shift, party) }
 }
 
 // Returns at least one meaning. For a range, these are its ends.
 pub fn of(written: WrittenDay, context: Context) -> List<DayMeaning> {
-  // Each day that the words may name is offered, counted on by each party's working week.
+  // Each day that the words may name is offered, counted on by each party's working days.
   claim if succeeds {
     every base in base_days(written, context) {
-      every workdays in context.working_weeks {
-        Day.of(base) is some(day) and has_shifted(result, day, written.shift, workdays)
+      every party in context.parties {
+        Day.of(base) is some(day) and has_shifted(result, day, written.shift, party)
       }
     }
   }
@@ -58,17 +59,15 @@ pub fn of(written: WrittenDay, context: Context) -> List<DayMeaning> {
   checked = with_weekday(bases, written.weekday)
   for i, base in checked {
     invariant every done in checked[..i] {
-      every workdays in context.working_weeks {
-        has_shifted(meanings, done.day, written.shift, workdays)
-      }
+      every party in context.parties { has_shifted(meanings, done.day, written.shift, party) }
     }
 
-    for j, workdays in context.working_weeks {
-      invariant every done in context.working_weeks[..j] {
+    for j, party in context.parties {
+      invariant every done in context.parties[..j] {
         has_shifted(meanings, base.day, written.shift, done)
       }
 
-      day = in_calendar(shifted(base.day, written.shift, workdays))
+      day = in_calendar(shifted(base.day, written.shift, party))
       if not meanings.any(other => other.day == day) { meanings.push(DayMeaning { ..base, day }) }
     }
   }
@@ -239,18 +238,14 @@ pub fn with_weekday(candidates: [Day], stated: Weekday?) -> List<DayMeaning> {
   })
 }
 
-fn shifted(day: Day, shift: Shift, workdays: [Weekday]) -> Int {
-  require not workdays.is_empty()
+fn shifted(day: Day, shift: Shift, party: Party) -> Int {
+  require not party.place.workdays.is_empty()
 
   match shift {
     :days(count) => day + count
     :workdays(count) => {
       var at: Int = day
-      for _ in 0..count.abs() {
-        at += count.sign()
-        while not workdays.has(weekday_of(at)) { at += count.sign() }
-      }
-
+      for _ in 0..count.abs() { at = party.next_workday(at, is_back: count < 0) }
       at
     }
   }

@@ -1,14 +1,13 @@
+import ./samples
 import ./tokens
 import ./words { Words }
 
 // Written from Tel Aviv to Denver. 4 January 2027 is a Monday.
 fn on_january(day: Int) -> Context {
+  both = samples.tel_aviv_to_denver()
   Context {
     today: calendar.day_of(2027, 1, day) else panic("no such day"),
-    working_weeks: [
-      [:sunday, :monday, :tuesday, :wednesday, :thursday],
-      [:monday, :tuesday, :wednesday, :thursday, :friday],
-    ],
+    parties: [both.me(), both.you()],
   }
 }
 

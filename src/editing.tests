@@ -14,6 +14,13 @@ pub fn open(body: Str, date: Str = thursday) -> App {
   App.new("letter.txt", header(date) + body, places.built_in())
 }
 
+// Opens a letter whose header also has these lines, and which may be between other places.
+pub fn open_with(lines: [Str], body: Str, from: Str = "Tel Aviv", to: Str = "Denver") -> App {
+  more = lines.map(line => "{line}\n").join("")
+  text = "From: {from}\nTo: {to}\nDate: {thursday}\n{more}\n{body}"
+  App.new("letter.txt", text, places.built_in())
+}
+
 pub fn phrases_in(body: Str) -> List<Text> { open(body).mentions().map(mention => mention.words) }
 
 // Returns each meaning of one phrase as it's shown, or else why it has none.

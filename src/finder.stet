@@ -29,7 +29,7 @@ pub data Sentence {
 pub fn Sentence.context(self, envelope: Envelope) -> day_meanings.Context {
   day_meanings.Context {
     today: envelope.today,
-    working_weeks: [copy envelope.parties.writer.workdays, copy envelope.parties.reader.workdays],
+    parties: [envelope.parties.me(), envelope.parties.you()],
     is_past_tense: @is_past_tense,
     weeks_mentioned: @weeks_mentioned,
     hints: @hints,

@@ -5,6 +5,7 @@ import ./conversion { Conversion, is_well_inside }
 import ./day_meanings { DayMeaning }
 import ./meanings { Meaning, Warning, When, WholeDay }
 import ./places { Place }
+import ./schedules { Party }
 
 pub spec fn is_covered(instant: Int, parties: Parties) -> Bool {
   is_well_inside(parties.writer, instant) and is_well_inside(parties.reader, instant)
@@ -51,8 +52,22 @@ spec fn falls_on(when: When, place: Place, day: Day) -> Bool {
   }
 }
 
-spec fn is_on_weekend(when: When, place: Place, name: Str, day: Day) -> Bool {
-  place.name == name and not place.workdays.has(weekday_of(day)) and falls_on(when, place, day)
+// The day that the warning names, if it rightly calls that the party's weekend or their day off.
+pub spec fn free_day_in(warning: Warning, party: Party) -> Day? {
+  place = party.place
+  match warning {
+    :weekend(name, day) if name == place.name and not place.workdays.has(weekday_of(day)) => day
+    :day_off(name, day) if name == place.name and party.has_off(day) => day
+    else => none
+  }
+}
+
+// Whether it's a warning that somebody isn't at work.
+pub spec fn is_about_work(warning: Warning) -> Bool { warning is :weekend(..) | :day_off(..) }
+
+// Whether the warning rightly says that this party isn't at work then.
+spec fn is_away(when: When, warning: Warning, party: Party) -> Bool {
+  free_day_in(warning, party) is some(day) and falls_on(when, party.place, day)
 }
 
 pub spec fn is_repeated_in(at: Conversion, name: Str) -> Bool {
@@ -62,18 +77,14 @@ pub spec fn is_repeated_in(at: Conversion, name: Str) -> Bool {
 
 // Whether the time calls for this warning, however it was written.
 pub spec fn calls_for(when: When, warning: Warning, parties: Parties) -> Bool {
-  claim if result { warning is :weekend(..) | :repeated(_) }
+  claim if result { is_about_work(warning) or warning is :repeated(_) }
 
   match (warning, when) {
-    (:weekend(name, day), _) => {
-      is_on_weekend(when, parties.writer, name, day)
-        or is_on_weekend(when, parties.reader, name, day)
-    }
     (:repeated(name), :at(at)) => is_repeated_in(at, name)
     (:repeated(name), :stretch(start, end) | :move(start, end)) => {
       is_repeated_in(start, name) or is_repeated_in(end, name)
     }
-    else => false
+    else => is_away(when, warning, parties.me()) or is_away(when, warning, parties.you())
   }
 }
 
@@ -140,10 +151,10 @@ pub spec fn are_distinct(meanings: [Meaning]) -> Bool {
 }
 
 // Whether the meaning can't mislead: its two times are one minute, it has every warning that its
-// time calls for, and it warns of no weekend that it isn't on.
+// time calls for, and it doesn't say that somebody is away who's at work.
 pub spec fn is_sound(meaning: Meaning, parties: Parties) -> Bool {
   is_converted(meaning.when, parties) and every warning: Warning {
-    if warning is :weekend(..) {
+    if is_about_work(warning) {
       meaning.warnings.has(warning) == calls_for(meaning.when, warning, parties)
     } else {
       meaning.warnings.has(warning) or not calls_for(meaning.when, warning, parties)

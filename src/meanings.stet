@@ -6,11 +6,12 @@ import ./day_meanings { Contradiction, DayMeaning }
 import ./finder { DayInSentence, Found, Sentence }
 import ./lists
 import ./meaning_rules {
-  Fact, are_sound, shows, shows_linked, shows_with, tells_of_day, tells_of_oddity,
+  Fact, are_sound, free_day_in, shows, shows_linked, shows_with, tells_of_day, tells_of_oddity,
 }
 import ./merging { add_all, warn_all, with_length, with_link }
 import ./phrases { Phrase }
 import ./ranges { WrittenRange }
+import ./schedules { Party }
 import ./timed_meanings { timed }
 import ./timeline { Jump, Offset }
 import ./times { Part }
@@ -36,6 +37,7 @@ pub type Warning =
   | repeated(Text)
   | out_of_season(Text, Offset)
   | weekend(Text, Day)
+  | day_off(Text, Day)
   | unknown_place(Text)
   | day_guessed
   | echo_differs
@@ -333,6 +335,16 @@ pub fn warn_of_oddity(edit warnings: List<Warning>, oddity: Oddity?) {
     some(:out_of_season(place, offset)) => warnings.push_unique(:out_of_season(place.name, offset))
     none => {}
   }
+}
+
+// Warns if the party doesn't work on this date of their own calendar.
+pub fn warn_of_date(edit warnings: List<Warning>, party: Party, day: Day) {
+  claim every warning: Warning {
+    warnings.has(warning) == ((old warnings).has(warning) or free_day_in(warning, party) == day)
+  }
+
+  if party.place.is_weekend(day) { warnings.push_unique(:weekend(party.place.name, day)) }
+  if party.days_off_at(day) is not none { warnings.push_unique(:day_off(party.place.name, day)) }
 }
 
 // Warns of each meaning that the time in brackets disagrees with, and gives the rest its warnings.

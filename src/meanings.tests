@@ -34,6 +34,7 @@ fn warning_name(warning: Warning) -> Text {
     :repeated(place) => "repeated in {place}"
     :out_of_season(place, _) => "out of season in {place}"
     :weekend(place, _) => "weekend in {place}"
+    :day_off(place, _) => "day off in {place}"
     :unknown_place(name) => "unknown {name}"
     :day_guessed => "day guessed"
     :echo_differs => "echo differs"

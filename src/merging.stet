@@ -1,7 +1,8 @@
 // Gathers meanings and their warnings, so that each is told once and none is lost.
 import ./clocks { Parties }
 import ./meaning_rules {
-  Fact, are_distinct, are_sound, is_sound, shows, shows_linked, shows_with, states, tells,
+  Fact, are_distinct, are_sound, is_about_work, is_sound, shows, shows_linked, shows_with, states,
+  tells,
 }
 import ./meanings { Meaning, Warning }
 
@@ -80,7 +81,7 @@ pub fn with_length(meanings: [Meaning], length: Text?) -> List<Meaning> {
 
 pub fn warn_all(edit meanings: List<Meaning>, warnings: [Warning]) {
   claim every parties: Parties {
-    if are_sound(old meanings, parties) and not warnings.any(each => each is :weekend(..)) {
+    if are_sound(old meanings, parties) and every each in warnings { not is_about_work(each) } {
       are_sound(meanings, parties)
     }
   }

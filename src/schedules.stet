@@ -1,5 +1,6 @@
 // When each party is at work: their hours and days off, as the letter's header gives them.
-import ./calendar { Day, minutes_per_day }
+import ./calendar { Day, minutes_per_day, weekday_of }
+import ./places { Place }
 
 // Minutes since midnight on the party's own clock. The end isn't one of them.
 pub data Hours { start: Int, end: Int } where 0 <= start < end <= minutes_per_day
@@ -10,6 +11,43 @@ pub data DaysOff { first: Day, last: Day } where first <= last
 pub const usual_hours = Hours { start: 8 * 60, end: 18 * 60 }
 
 pub data Schedule { hours: Hours = usual_hours, days_off: List<DaysOff> = [] }
+
+// The writer or the reader. They may be in one place, and still have different schedules.
+pub data Party { place: Frozen<Place>, schedule: Frozen<Schedule> }
+
+pub spec fn Party.has_off(self, day: Int) -> Bool {
+  any run in @schedule.days_off { run.first <= day <= run.last }
+}
+
+pub spec fn Party.works_on(self, day: Int) -> Bool {
+  @place.workdays.has(weekday_of(day)) and not @has_off(day)
+}
+
+// Returns a run of their days off that has this day.
+pub fn Party.days_off_at(self, day: Int) -> DaysOff? {
+  claim (result is not none) == @has_off(day)
+  claim if result is some(run) { @schedule.days_off.has(run) and run.first <= day <= run.last }
+
+  @schedule.days_off.first_where(run => run.first <= day <= run.last)
+}
+
+// Returns their next working day after `day`, or their last one before it.
+pub fn Party.next_workday(self, day: Int, is_back: Bool) -> Int {
+  require not @place.workdays.is_empty()
+  claim @works_on(result) and if is_back { result < day } else { day < result }
+  claim every other: Day {
+    if day < other < result or result < other < day { not @works_on(other) }
+  }
+
+  var at = day
+  loop {
+    at += if is_back { -1 } else { 1 }
+    match @days_off_at(at) {
+      some(run) => at = if is_back { run.first } else { run.last }  // A run may last for years.
+      none => if not @place.is_weekend(at) { return at }
+    }
+  }
+}
 
 // Reads hours such as 09:00-19:00.
 pub fn parse_hours(text: Str) -> Hours? {

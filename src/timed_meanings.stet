@@ -4,13 +4,13 @@ import ./clocks { Clock, Fix, NotCovered, Parties }
 import ./conversion { Conversion, Local, convert }
 import ./day_meanings { DayMeaning }
 import ./meaning_rules {
-  Fact, are_distinct, are_sound, calls_for, is_converted, is_covered, is_repeated_in, is_sound,
-  is_time_covered, shows, tells_of_day, tells_of_oddity,
+  Fact, are_distinct, are_sound, calls_for, free_day_in, is_converted, is_covered, is_repeated_in,
+  is_sound, is_time_covered, shows, tells_of_day, tells_of_oddity,
 }
-import ./meanings { Meaning, Trouble, Warning, warn_of_oddity, warnings_for }
+import ./meanings { Meaning, Trouble, Warning, warn_of_date, warn_of_oddity, warnings_for }
 import ./merging { add_all }
 import ./phrases { Phrase }
-import ./places { Place }
+import ./schedules { Party }
 import ./times { Span }
 
 // Whether `on_clock` gives this fact for some combination of a day, a time and a clock.
@@ -287,18 +287,18 @@ fn meaning_at(day: DayMeaning, clock: Clock, start: Fix, end: Fix?, parties: Par
   warn_of_oddity(edit warnings, end?.oddity)
   first = convert(start.instant, parties)
   warn_of_repeats(edit warnings, first)
-  warn_of_weekends(edit warnings, parties, start.instant, start.instant + 1)
+  warn_of_free_days(edit warnings, parties, start.instant, start.instant + 1)
   finish = end else return Meaning { when: :at(first), clock: clock.title(), warnings }
 
   // The warnings for its start are listed before those for the rest of it.
   last = convert(finish.instant, parties)
   warn_of_repeats(edit warnings, last)
   if finish.instant < start.instant {
-    warn_of_weekends(edit warnings, parties, finish.instant, finish.instant + 1)
+    warn_of_free_days(edit warnings, parties, finish.instant, finish.instant + 1)
     return Meaning { when: :move(first, last), clock: clock.title(), warnings }
   }
 
-  warn_of_weekends(edit warnings, parties, start.instant, finish.instant)
+  warn_of_free_days(edit warnings, parties, start.instant, finish.instant)
   Meaning { when: :stretch(first, last), clock: clock.title(), warnings }
 }
 
@@ -313,38 +313,33 @@ fn warn_of_repeats(edit warnings: List<Warning>, at: Conversion) {
   }
 }
 
-fn warn_of_weekends(edit warnings: List<Warning>, parties: Parties, start: Int, end: Int) {
-  warn_of_weekends_in(edit warnings, parties.writer, start, end)
-  warn_of_weekends_in(edit warnings, parties.reader, start, end)
+fn warn_of_free_days(edit warnings: List<Warning>, parties: Parties, start: Int, end: Int) {
+  warn_of_free_days_in(edit warnings, parties.me(), start, end)
+  warn_of_free_days_in(edit warnings, parties.you(), start, end)
 }
 
 // A meeting that ends at midnight isn't on the next day. Near a clock change, one may be on a day
 // that neither of its ends is on.
-fn warn_of_weekends_in(edit warnings: List<Warning>, place: Place, start: Int, end: Int) {
+fn warn_of_free_days_in(edit warnings: List<Warning>, party: Party, start: Int, end: Int) {
   claim if -354_284 * 1440 <= start and end <= 2_932_896 * 1440 { succeeds }
   claim if succeeds {
     every warning: Warning {
       warnings.has(warning)
         == ((old warnings).has(warning)
-          or (warning is :weekend(name, day)
-            and name == place.name
-            and place.is_weekend(day)
-            and place.timeline.has_date(day, start, end)))
+          or (free_day_in(warning, party) is some(day)
+            and party.place.timeline.has_date(day, start, end)))
     }
   }
 
-  dates = place.timeline.dates_during(start, end)
+  dates = party.place.timeline.dates_during(start, end)
   for at, date in dates {
     invariant every warning: Warning {
       warnings.has(warning)
         == ((old warnings).has(warning)
-          or (warning is :weekend(name, day)
-            and name == place.name
-            and place.is_weekend(day)
-            and dates[..at].has(day)))
+          or (free_day_in(warning, party) is some(day) and dates[..at].has(day)))
     }
 
     day = Day.of(date) else fail NotCovered {}
-    if place.is_weekend(day) { warnings.push_unique(:weekend(place.name, day)) }
+    warn_of_date(edit warnings, party, day)
   }
 }

@@ -6,7 +6,9 @@ import ./day_meanings { DayMeaning }
 import ./meaning_rules {
   Fact, are_sound, calls_for, is_sound, is_whole_day, shows, tells_of_day, tells_of_oddity,
 }
-import ./meanings { Meaning, Trouble, Warning, When, WholeDay, warn_of_oddity, warnings_for }
+import ./meanings {
+  Meaning, Trouble, Warning, When, WholeDay, warn_of_date, warn_of_oddity, warnings_for,
+}
 import ./merging { add_all }
 import ./phrases { Phrase }
 import ./times { Part }
@@ -175,9 +177,8 @@ fn warn_of_day(edit warnings: List<Warning>, day: DayMeaning, parties: Parties) 
   }
 
   warnings.append(warnings_for(day))
-  for place in [parties.writer, parties.reader] {
-    if place.is_weekend(day.day) { warnings.push_unique(:weekend(place.name, day.day)) }
-  }
+  warn_of_date(edit warnings, parties.me(), day.day)
+  warn_of_date(edit warnings, parties.you(), day.day)
 }
 
 fn whole_day(day: Day, part: Part?, clock: Clock?, parties: Parties) -> WholeDay {
