@@ -1,4 +1,5 @@
 // The warnings about each party's working hours and days off.
+import tzdata
 import ./app { App }
 import ./calendar { Day, weekday_of }
 import ./cards
@@ -13,6 +14,84 @@ fn warned(app: App) -> List<Text> {
     lines.last_items(meaning.warnings.size).map(line => line.runs[0].text).join(" ")
   })
 }
+
+const denver = "This is outside working hours in Denver."
+const tel_aviv = "This is outside working hours in Tel Aviv."
+const partly_denver = "Part of this is outside working hours in Denver."
+const partly_tel_aviv = "Part of this is outside working hours in Tel Aviv."
+
+test "a time or a stretch is warned of each party's hours" {
+  (body, expected) = each(
+    ("Tuesday at 11 am", denver),
+    ("Tuesday at 6 pm", tel_aviv),
+    ("Tuesday from 4 pm to 6 pm", partly_denver),
+    ("Tuesday from 4 pm to 5 pm", denver),
+    ("Tuesday from 5 pm to 6:01 pm", partly_tel_aviv),
+    ("Tuesday from 5 pm to 9 am", "{partly_tel_aviv} {partly_denver}"),
+    ("Sunday at 11 am", "Sunday is the weekend in Denver. {denver}"),
+    ("Sunday at 5 pm", "Sunday is the weekend in Denver."),
+  )
+  expect warned(open_with([], body)) == [expected]
+}
+
+test "a time within both our hours is clear, and so is a day or a range" {
+  body = each("Tuesday at 5 pm", "Tuesday from 5 pm to 6 pm", "Tuesday", "January 12-14")
+  expect cards.standing_of(open_with([], body).mentions()[0]) is :clear
+}
+
+test "any time is within hours that last all day" {
+  body = each("Tuesday at 11 am", "Tuesday from 11 pm to 10 am")
+  app = open_with(["My hours: 00:00-24:00", "Your hours: 00:00-24:00"], body)
+  expect cards.standing_of(app.mentions()[0]) is :clear
+}
+
+test "a listed day is warned of hours at its list's time, and not as a whole day" {
+  expect warned(open_with([], "Monday or Tuesday at 11 am")) == [denver, ""]
+}
+
+test "each time of a move is warned of, and the hours between aren't" {
+  lines: List<Str> = ["My hours: 00:00-24:00"]
+  expect warned(open_with(lines, "Move it Tuesday from 5 pm to 1 am.")).last() == ""
+  expect warned(open_with([], "Move it Tuesday from 6 pm to 4 pm.")).last() == "{tel_aviv} {denver}"
+}
+
+test "two parties in one place each keep their own hours and days off" {
+  lines: List<Str> = ["My hours: 06:00-14:00", "Your days off: 2027-01-13"]
+  (body, expected) = each(
+    ("Tuesday at {each("7 am", "3 pm", "9 pm")}", tel_aviv),
+    ("Wednesday at 9 am", "13 January 2027 is a day off in Tel Aviv."),
+  )
+  expect warned(open_with(lines, body, to: "Tel Aviv")) == [expected]
+}
+
+test "near a clock change, a stretch is warned of by where each of its minutes falls" (
+  hours: (u8, u8),
+  start: u16,
+  length: u16,
+  is_spring: Bool,
+) {
+  (opens, closes) = (Int(min(hours.0 % 48, hours.1 % 48)), Int(max(hours.0 % 48, hours.1 % 48)) + 1)
+  (from, to) = (Int(start % 1440), Int(start % 1440) + length % 1439 + 1)
+  date = if is_spring { "2027-03-14" } else { "2027-11-07" }
+  app = open_with(
+    ["Your hours: {clock_text(opens * 30)}-{clock_text(closes * 30)}"],
+    "{date} from {calendar.time_of_day(from)} to {calendar.time_of_day(to)} UTC",
+  )
+
+  zone = tzdata.load("America/Denver") else panic("no zone")
+  [only] = app.mentions()[0].meanings() else panic("not one meaning")
+  :stretch(first, last) = only.when else panic("not a stretch")
+  var inside = 0
+  for instant in first.instant..last.instant {
+    time = zone.to_local(Moment.from_seconds(instant * 60)).time
+    if opens * 30 <= time.hour * 60 + time.minute < closes * 30 { inside += 1 }
+  }
+
+  expect only.warnings.has(:outside_hours("Denver")) == (inside == 0)
+  expect only.warnings.has(:partly_outside_hours("Denver")) == (0 < inside < to - from)
+}
+
+fn clock_text(minute: Int) -> Text { "{(minute / 60).zero_pad(2)}:{(minute % 60).zero_pad(2)}" }
 
 const four_lines: List<Str> = [
   "My hours: 09:00-19:00",
@@ -31,6 +110,11 @@ test with_four_lines {
   "April 21-26"                   => ""
   "23 December 2027"              => ""
   "30 December 2027 your time"    => "30 December 2027 is a day off in Denver."
+}
+
+test "a time goes by each party's own calendar and hours" {
+  expect with_four_lines("Tuesday 19 January at 8 am")
+    == "18 January 2027 is a day off in Denver. {tel_aviv} {denver}"
 }
 
 test "a day off on a weekend gets both warnings" {

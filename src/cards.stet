@@ -170,6 +170,8 @@ fn warning_text(warning: Warning) -> Text {
     :out_of_season(place, offset) => "{place} isn't on {offset_text(offset)} at that time."
     :weekend(place, day) => "{weekday_of(day).title} is the weekend in {place}."
     :day_off(place, day) => "{plain_date(day)} is a day off in {place}."
+    :outside_hours(place) => "This is outside working hours in {place}."
+    :partly_outside_hours(place) => "Part of this is outside working hours in {place}."
     :unknown_place(name) => "{name} isn't in the table, so this wasn't read on its clock."
     :day_guessed => "No day is given with this time, so check the date."
     :echo_differs => "The time in brackets is a different one."

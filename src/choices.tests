@@ -1,6 +1,8 @@
 // What rewriting one choice does to the others.
 import ./app { App }
-import ./editing { open, pick, press_rewrite, refusal, rewritten, shown }
+import ./editing {
+  not_denver_hours, not_tel_aviv_hours, open, pick, press_rewrite, refusal, rewritten, shown,
+}
 import ./meanings { When }
 
 // Returns each meaning's time for the writer, as in "Wed 13 Jan 2027 10:00 am".
@@ -13,9 +15,11 @@ test "a time that names no clock keeps both clocks of a rewritten phrase" {
 
   // This opens the rewritten letter afresh, as if it had been saved.
   expect shown(each(body, rewritten(body)), 1) == [
-    "Tel Aviv Wed 13 Jan 2027 10:00 am UTC+2 | Denver Wed 13 Jan 2027 1:00 am UTC-7",
+    "Tel Aviv Wed 13 Jan 2027 10:00 am UTC+2 | Denver Wed 13 Jan 2027 1:00 am UTC-7"
+      + not_denver_hours,
     "Tel Aviv Wed 13 Jan 2027 7:00 pm UTC+2 | Denver Wed 13 Jan 2027 10:00 am UTC-7"
-      + " | Read as Denver time.",
+      + " | Read as Denver time."
+      + not_tel_aviv_hours,
   ]
   expect rewritten(body) != body
 }

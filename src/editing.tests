@@ -8,6 +8,10 @@ import ./tokens
 
 const thursday = "2027-01-07"
 
+// How `shown` ends a meaning that's outside a party's hours.
+pub const not_denver_hours = " | This is outside working hours in Denver."
+pub const not_tel_aviv_hours = " | This is outside working hours in Tel Aviv."
+
 fn header(date: Str) -> Text { "From: Tel Aviv\nTo: Denver\nDate: {date}\n\n" }
 
 pub fn open(body: Str, date: Str = thursday) -> App {

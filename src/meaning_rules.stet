@@ -62,12 +62,34 @@ pub spec fn free_day_in(warning: Warning, party: Party) -> Day? {
   }
 }
 
+// Whether the warning rightly says that all of these minutes, or only some, are outside the party's
+// hours.
+pub spec fn tells_of_hours(warning: Warning, party: Party, start: Int, end: Int) -> Bool {
+  party.has_minute(:outside, start, end) and match warning {
+    :outside_hours(name) => name == party.place.name and not party.has_minute(:inside, start, end)
+    :partly_outside_hours(name) =>
+      name == party.place.name and party.has_minute(:inside, start, end)
+    else => false
+  }
+}
+
 // Whether it's a warning that somebody isn't at work.
-pub spec fn is_about_work(warning: Warning) -> Bool { warning is :weekend(..) | :day_off(..) }
+pub spec fn is_about_work(warning: Warning) -> Bool {
+  warning is :weekend(..) | :day_off(..) | :outside_hours(_) | :partly_outside_hours(_)
+}
 
 // Whether the warning rightly says that this party isn't at work then.
 spec fn is_away(when: When, warning: Warning, party: Party) -> Bool {
-  free_day_in(warning, party) is some(day) and falls_on(when, party.place, day)
+  if free_day_in(warning, party) is some(day) { return falls_on(when, party.place, day) }
+  match when {
+    :whole_day(_) | :day_range(..) => false
+    :at(at) => tells_of_hours(warning, party, at.instant, at.instant + 1)
+    :stretch(start, end) => tells_of_hours(warning, party, start.instant, end.instant)
+    :move(was, now) => {
+      tells_of_hours(warning, party, was.instant, was.instant + 1)
+        or tells_of_hours(warning, party, now.instant, now.instant + 1)
+    }
+  }
 }
 
 pub spec fn is_repeated_in(at: Conversion, name: Str) -> Bool {

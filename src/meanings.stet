@@ -38,6 +38,8 @@ pub type Warning =
   | out_of_season(Text, Offset)
   | weekend(Text, Day)
   | day_off(Text, Day)
+  | outside_hours(Text)
+  | partly_outside_hours(Text)
   | unknown_place(Text)
   | day_guessed
   | echo_differs

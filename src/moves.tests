@@ -1,6 +1,8 @@
 // A call that's moved to an earlier time, as in "I moved it from 4 pm to 2 pm".
 import ./calendar { time_of_day }
-import ./editing { are_alike, meanings_in, open, pick, rewritten, shown }
+import ./editing {
+  are_alike, meanings_in, not_denver_hours, not_tel_aviv_hours, open, pick, rewritten, shown,
+}
 import ./meanings
 
 test "a call that's moved earlier isn't settled as a stretch into the next day" {
@@ -72,19 +74,24 @@ test "wherever a call is moved earlier, one choice rewrites it as the two times 
 test "a move's card says so, and has both times for both parties" {
   expect shown("I moved our call from 4 pm to 2 pm on Tuesday.") == [
     "Tel Aviv Tue 12 Jan 2027 4:00 pm UTC+2 to Wed 13 Jan 2027 2:00 pm"
-      + " | Denver Tue 12 Jan 2027 7:00 am UTC-7 to Wed 13 Jan 2027 5:00 am",
+      + " | Denver Tue 12 Jan 2027 7:00 am UTC-7 to Wed 13 Jan 2027 5:00 am"
+      + " | Part of this is outside working hours in Tel Aviv."
+      + " | Part of this is outside working hours in Denver.",
     "Tel Aviv Tue 12 Jan 2027 4:00 pm UTC+2 moved to 2:00 pm"
       + " | Denver Tue 12 Jan 2027 7:00 am UTC-7 moved to 5:00 am"
-      + " | Read as a move to an earlier time.",
+      + " | Read as a move to an earlier time."
+      + not_denver_hours,
   ]
 }
 
 test "a move is warned of a weekend that its new time is on" {
   body = "I'm moving our call from 9 am to 7 am on Monday."
-  expect meanings_in(body).map(meaning => meaning.warnings.size) == [0, 1]
+  expect meanings_in(body).map(meaning => meaning.warnings.size) == [2, 3]
   expect shown(body)[1].ends_with(
     "moved to Sun 10 Jan 2027 10:00 pm | Read as a move to an earlier time."
       + " | Sunday is the weekend in Denver."
+      + not_denver_hours
+      + not_tel_aviv_hours
   )
 }
 
@@ -177,7 +184,8 @@ test "a listed day takes a move too" {
 test "a move is checked against one in brackets" {
   body = "I moved it on Tuesday from 4 pm to 2 pm"
   expect shown("{body} ({each("from 7 am to 5 am", "7 am-5 am")} your time).") == shown(body)
-  expect meanings_in("{body} (from 7 am to 6 am your time).")[1].warnings == [:echo_differs]
+  expect meanings_in("{body} (from 7 am to 6 am your time).")[1].warnings
+    == [:outside_hours("Denver"), :echo_differs]
 }
 
 test "a move's new time that's said again on another clock is offered on that clock's day" {

@@ -80,7 +80,8 @@ test "a later time or another number after a time doesn't move it" (drawn: (u8, 
 
 test "a clock that isn't in the table is noticed away from its time" {
   body = each("Tuesday at 4 pm sharp Lisbon time.", "Lisbon time, Tuesday at 4 pm.")
-  expect meanings_in(body).map(meaning => meaning.warnings) == [[:unknown_place("Lisbon time")]]
+  expect meanings_in(body).map(meaning => meaning.warnings)
+    == [[:outside_hours("Denver"), :unknown_place("Lisbon time")]]
 }
 
 test "a longer name isn't taken for the one that it begins with" {
@@ -152,7 +153,8 @@ test has_unknown_clock {
 }
 
 test "the dot in a place's name doesn't end its sentence" {
-  expect shown("St. John's time, Tuesday at 4 pm.")[1].ends_with("Read as St. John's time.")
+  expect shown("St. John's time, Tuesday at 4 pm.")[1]
+    .ends_with("Read as St. John's time." + editing.not_tel_aviv_hours)
 }
 
 test "words that may begin a clause aren't taken for a clock without asking" {

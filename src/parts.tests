@@ -1,7 +1,9 @@
 // A stretch with a part of the day, as in "from 9 to 5 in the afternoon".
 import ./calendar { time_of_day }
 import ./conversion { Conversion }
-import ./editing { meanings_in, phrases_in, pick, rewritten, shown }
+import ./editing {
+  meanings_in, not_denver_hours, not_tel_aviv_hours, phrases_in, pick, rewritten, shown,
+}
 import ./times { Part }
 
 fn moment(at: Conversion) -> Text {
@@ -28,7 +30,7 @@ test "office hours aren't a night shift" {
     "from 9 in the morning to 5 in the afternoon",
   )
   body = "I'm in the office on Tuesday {hours}."
-  expect meanings_in(body) is [only] and only.warnings.is_empty()
+  expect meanings_in(body) is [only] and only.warnings == [:outside_hours("Denver")]
   expect rewritten(body)
     == "I'm in the office on Tuesday 12 January 2027 from 9:00 am to 5:00 pm Tel Aviv time "
       + "(Tuesday 12 January 2027 from 00:00 to 8:00 am Denver time)."
@@ -37,12 +39,14 @@ test "office hours aren't a night shift" {
 test "a stretch is warned of a weekend by the hours that were meant" {
   expect shown("Any time on Thursday 14 January between 10 and 2 in the afternoon your time.") == [
     "Tel Aviv Thu 14 Jan 2027 7:00 pm UTC+2 to 11:00 pm"
-      + " | Denver Thu 14 Jan 2027 10:00 am UTC-7 to 2:00 pm | Read as Denver time.",
+      + " | Denver Thu 14 Jan 2027 10:00 am UTC-7 to 2:00 pm | Read as Denver time."
+      + not_tel_aviv_hours,
   ]
   expect shown("I'm in on Monday from 8 to 5 in the afternoon.") == [
     "Tel Aviv Mon 11 Jan 2027 8:00 am UTC+2 to 5:00 pm"
       + " | Denver Sun 10 Jan 2027 11:00 pm UTC-7 to Mon 11 Jan 2027 8:00 am"
-      + " | Sunday is the weekend in Denver.",
+      + " | Sunday is the weekend in Denver."
+      + not_denver_hours,
   ]
 }
 
@@ -95,7 +99,8 @@ test "a listed day takes the hours that were meant" {
   body = "I'm here on Monday or Tuesday from 10 to 2 in the afternoon."
   expect shown(body, 1) == [
     "Tel Aviv Tue 12 Jan 2027 10:00 am UTC+2 to 2:00 pm"
-      + " | Denver Tue 12 Jan 2027 1:00 am UTC-7 to 5:00 am",
+      + " | Denver Tue 12 Jan 2027 1:00 am UTC-7 to 5:00 am"
+      + not_denver_hours,
   ]
   expect shown(body) == shown("Monday from 10 am to 2 pm") + shown("Monday")
 }

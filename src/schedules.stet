@@ -1,14 +1,41 @@
 // When each party is at work: their hours and days off, as the letter's header gives them.
 import ./calendar { Day, minutes_per_day, weekday_of }
 import ./places { Place }
+import ./timeline { Period }
 
 // Minutes since midnight on the party's own clock. The end isn't one of them.
 pub data Hours { start: Int, end: Int } where 0 <= start < end <= minutes_per_day
 
+// Whether a clock that shows `wall` is within the hours, on any day.
+pub spec fn Hours.has(self, wall: Int) -> Bool { @start <= wall.floor_mod(1440) < @end }
+
+// Returns the first time from `wall` on that's within the hours.
+fn Hours.next_inside(self, wall: Int) -> Int {
+  claim result >= wall and @has(result)
+  claim every earlier: Int {
+    if wall <= earlier < result { not @has(earlier) }
+  }
+
+  minute = wall.floor_mod(minutes_per_day)
+  if @start <= minute < @end { wall } else { wall + (@start - minute).floor_mod(minutes_per_day) }
+}
+
+// Returns the first time from `wall` on that's outside the hours, unless they last all day.
+fn Hours.next_outside(self, wall: Int) -> Int? {
+  claim if result is some(next) { next >= wall and not @has(next) }
+  claim every earlier: Int {
+    if wall <= earlier and (result is not some(next) or earlier < next) { @has(earlier) }
+  }
+
+  if @end - @start == minutes_per_day { return none }
+  minute = wall.floor_mod(minutes_per_day)
+  if @start <= minute < @end { wall + @end - minute } else { wall }
+}
+
 // A run of days off, with both its ends.
 pub data DaysOff { first: Day, last: Day } where first <= last
 
-pub const usual_hours = Hours { start: 8 * 60, end: 18 * 60 }
+const usual_hours = Hours { start: 8 * 60, end: 18 * 60 }
 
 pub data Schedule { hours: Hours = usual_hours, days_off: List<DaysOff> = [] }
 
@@ -29,6 +56,37 @@ pub fn Party.days_off_at(self, day: Int) -> DaysOff? {
   claim if result is some(run) { @schedule.days_off.has(run) and run.first <= day <= run.last }
 
   @schedule.days_off.first_where(run => run.first <= day <= run.last)
+}
+
+pub type Side = inside | outside
+
+// Whether some instant from `start` up to `end` is on this side of their hours, by their clock.
+pub spec fn Party.has_minute(self, side: Side, start: Int, end: Int) -> Bool {
+  any period in @place.timeline.periods {
+    period_has_minute(period, @schedule.hours, side, start, end)
+  }
+}
+
+spec fn period_has_minute(period: Period, hours: Hours, side: Side, start: Int, end: Int) -> Bool {
+  any wall: Int {
+    max(start, period.start) <= wall - period.offset < min(end, period.end)
+      and hours.has(wall) == (side is :inside)
+  }
+}
+
+pub fn Party.is_ever(self, side: Side, start: Int, end: Int) -> Bool {
+  claim result == @has_minute(side, start, end)
+
+  @place.timeline.periods.any(period => is_ever_in(period, @schedule.hours, side, start, end))
+}
+
+fn is_ever_in(period: Period, hours: Hours, side: Side, start: Int, end: Int) -> Bool {
+  claim result == period_has_minute(period, hours, side, start, end)
+
+  (from, to) = (max(start, period.start) + period.offset, min(end, period.end) + period.offset)
+  if from >= to { return false }
+  next = if side is :inside { hours.next_inside(from) } else { hours.next_outside(from) }
+  next is some(wall) and wall < to
 }
 
 // Returns their next working day after `day`, or their last one before it.

@@ -1,17 +1,22 @@
 // Whole letters, as the writer sees and rewrites them. Each is from Tel Aviv to Denver, and is
 // dated Thursday 7 January 2027.
 import ./calendar
-import ./editing { are_alike, loose_numbers, meanings_in, open, phrases_in, pick, rewritten, shown }
+import ./editing {
+  are_alike, loose_numbers, meanings_in, not_denver_hours, not_tel_aviv_hours, open, phrases_in,
+  pick, rewritten, shown,
+}
 
 const monday_at_ten =
   "Tel Aviv Mon 11 Jan 2027 10:00 am UTC+2 | Denver Mon 11 Jan 2027 1:00 am UTC-7"
+    + not_denver_hours
 
 test "the clock that's stated for the letter is offered beside the writer's" {
   body = "All times are Mountain. How about Monday at 10 am?"
   expect shown(body) == [
     monday_at_ten,
     "Tel Aviv Mon 11 Jan 2027 7:00 pm UTC+2 | Denver Mon 11 Jan 2027 10:00 am UTC-7"
-      + " | Read as Denver time.",
+      + " | Read as Denver time."
+      + not_tel_aviv_hours,
   ]
   expect rewritten(body) == body
 
@@ -31,6 +36,7 @@ test "a stated clock reaches earlier paragraphs, and only the times that name no
   ]
 
   tuesday = "Tel Aviv Tue 12 Jan 2027 4:00 pm UTC+2 | Denver Tue 12 Jan 2027 7:00 am UTC-7"
+    + not_denver_hours
   expect shown(body, 1) == [tuesday]
 
   unknown = body.replace("Eastern", "Lisbon time")
@@ -321,7 +327,8 @@ test "a listed day is offered at the time that follows it, and as the whole day"
   body = "Could we do Monday or Tuesday at 8 am?"
   expect shown(body) == [
     "Tel Aviv Mon 11 Jan 2027 8:00 am UTC+2 | Denver Sun 10 Jan 2027 11:00 pm UTC-7"
-      + " | Sunday is the weekend in Denver.",
+      + " | Sunday is the weekend in Denver."
+      + not_denver_hours,
     shown("Monday")[0],
   ]
   expect shown(body, 1) == shown("Tuesday at 8 am")
@@ -332,7 +339,8 @@ test "a listed day takes the clock too, and choosing the whole day settles it" {
   body = "Could we do 4 pm your time on Tuesday or Wednesday?"
   expect shown(body, 1) == [
     "Tel Aviv Thu 14 Jan 2027 1:00 am UTC+2 | Denver Wed 13 Jan 2027 4:00 pm UTC-7"
-      + " | Read as Denver time.",
+      + " | Read as Denver time."
+      + not_tel_aviv_hours,
     shown("Wednesday")[0],
   ]
 
@@ -431,7 +439,7 @@ test "a shared time is flagged whenever a written one would be" {
 
 test "a shared time keeps a word such as before" {
   body = "Monday before 4 pm, Tuesday or Wednesday after 4 pm"
-  expect shown(body, 1)[0].ends_with(`Read as "before" that time.`)
+  expect shown(body, 1)[0].ends_with(`Read as "before" that time.` + not_denver_hours)
   expect rewritten(body, 1, 0).contains("Tuesday 12 January 2027 before 4:00 pm Tel Aviv time")
   expect rewritten(body, 1, 1).contains("Tuesday 12 January 2027 after 4:00 pm Tel Aviv time")
 }

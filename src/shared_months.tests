@@ -1,7 +1,8 @@
 // Days that are listed with a date and share its month, as in "January 11 or 12".
 import ./calendar
 import ./editing {
-  are_alike, loose_numbers, meanings_in, open, phrases_in, pick, refusal, rewritten, shown,
+  are_alike, loose_numbers, meanings_in, not_denver_hours, open, phrases_in, pick, refusal,
+  rewritten, shown,
 }
 
 test "a day that shares its month is a phrase of its own, and shares its time" {
@@ -13,11 +14,14 @@ test "a day that shares its month is a phrase of its own, and shares its time" {
   expect phrases_in(body) == phrases[..].map(words => "{words}")
   expect shown(body) == [
     "Tel Aviv Mon 11 Jan 2027 8:00 am UTC+2 | Denver Sun 10 Jan 2027 11:00 pm UTC-7"
-      + " | Sunday is the weekend in Denver.",
+      + " | Sunday is the weekend in Denver."
+      + not_denver_hours,
     shown("11 January")[0],
   ]
-  expect shown(body, 1)
-    == ["Tel Aviv Tue 12 Jan 2027 8:00 am UTC+2 | Denver Mon 11 Jan 2027 11:00 pm UTC-7"]
+  expect shown(body, 1) == [
+    "Tel Aviv Tue 12 Jan 2027 8:00 am UTC+2 | Denver Mon 11 Jan 2027 11:00 pm UTC-7"
+      + not_denver_hours,
+  ]
 }
 
 test "a date is rewritten only after the day that's read through it" {

@@ -5,7 +5,7 @@ import ./conversion { Conversion, Local, convert }
 import ./day_meanings { DayMeaning }
 import ./meaning_rules {
   Fact, are_distinct, are_sound, calls_for, free_day_in, is_converted, is_covered, is_repeated_in,
-  is_sound, is_time_covered, shows, tells_of_day, tells_of_oddity,
+  is_sound, is_time_covered, shows, tells_of_day, tells_of_hours, tells_of_oddity,
 }
 import ./meanings { Meaning, Trouble, Warning, warn_of_date, warn_of_oddity, warnings_for }
 import ./merging { add_all }
@@ -288,17 +288,23 @@ fn meaning_at(day: DayMeaning, clock: Clock, start: Fix, end: Fix?, parties: Par
   first = convert(start.instant, parties)
   warn_of_repeats(edit warnings, first)
   warn_of_free_days(edit warnings, parties, start.instant, start.instant + 1)
-  finish = end else return Meaning { when: :at(first), clock: clock.title(), warnings }
+  finish = end else {
+    warn_of_hours(edit warnings, parties, start.instant, start.instant + 1)
+    return Meaning { when: :at(first), clock: clock.title(), warnings }
+  }
 
-  // The warnings for its start are listed before those for the rest of it.
+  // The warnings for its start's day are listed before those for the rest of it.
   last = convert(finish.instant, parties)
   warn_of_repeats(edit warnings, last)
   if finish.instant < start.instant {
     warn_of_free_days(edit warnings, parties, finish.instant, finish.instant + 1)
+    warn_of_hours(edit warnings, parties, start.instant, start.instant + 1)
+    warn_of_hours(edit warnings, parties, finish.instant, finish.instant + 1)
     return Meaning { when: :move(first, last), clock: clock.title(), warnings }
   }
 
   warn_of_free_days(edit warnings, parties, start.instant, finish.instant)
+  warn_of_hours(edit warnings, parties, start.instant, finish.instant)
   Meaning { when: :stretch(first, last), clock: clock.title(), warnings }
 }
 
@@ -342,4 +348,22 @@ fn warn_of_free_days_in(edit warnings: List<Warning>, party: Party, start: Int, 
     day = Day.of(date) else fail NotCovered {}
     warn_of_date(edit warnings, party, day)
   }
+}
+
+fn warn_of_hours(edit warnings: List<Warning>, parties: Parties, start: Int, end: Int) {
+  warn_of_hours_of(edit warnings, parties.me(), start, end)
+  warn_of_hours_of(edit warnings, parties.you(), start, end)
+}
+
+// This goes by the clock alone, even on a weekend.
+fn warn_of_hours_of(edit warnings: List<Warning>, party: Party, start: Int, end: Int) {
+  claim every warning: Warning {
+    warnings.has(warning)
+      == ((old warnings).has(warning) or tells_of_hours(warning, party, start, end))
+  }
+
+  if not party.is_ever(:outside, start, end) { return }
+  name = party.place.name
+  is_partly = party.is_ever(:inside, start, end)
+  warnings.push_unique(if is_partly { :partly_outside_hours(name) } else { :outside_hours(name) })
 }
