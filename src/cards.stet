@@ -2,7 +2,7 @@
 import unicode
 import extra/tui { Run, Style }
 import ./calendar { plain_date, short_date, time_of_day, weekday_of }
-import ./clocks { Parties }
+import ./clocks { Clock, Parties }
 import ./conversion { Local }
 import ./letter { HeaderProblem, Mention }
 import ./meanings { Meaning, Trouble, Warning, WholeDay }
@@ -93,8 +93,8 @@ pub fn meaning_lines(meaning: Meaning, number: Str, parties: Parties) -> List<Li
   }
 
   lines[0].margin = "{number.pad_start(3)} "
-  if meaning.clock is some(clock) and clock != "{parties.writer.name} time" {
-    lines.push(aside("Read as {clock}."))
+  if meaning.clock is some(clock) and clock.title() != "{parties.writer.name} time" {
+    lines.push(aside("Read as {clock.title()}."))
   }
 
   if meaning.length is not none {
@@ -128,12 +128,12 @@ fn alert(text: Str, color: tui.Color) -> Line {
 }
 
 // A day that names no clock is the writer's.
-fn day_lines(whole: WholeDay, clock: Text?, parties: Parties) -> List<Line> {
+fn day_lines(whole: WholeDay, clock: Clock?, parties: Parties) -> List<Line> {
   date = short_date(whole.day)
   bounds = whole.bounds
     else conversion.bounds_of(whole.day, :place(parties.writer), parties)
     else return side_lines((date, "The table doesn't cover that day."), parties)
-  owner = clock else "{parties.writer.name} time"
+  owner = (clock else :place(parties.writer)).title()
   sides = [(bounds.start.writer, bounds.end.writer), (bounds.start.reader, bounds.end.reader)]
   texts = sides.map(((start, end)) => {
     if owner == "{start.place} time" { "{date}, the whole day" } else { stretch_text(start, end) }

@@ -46,7 +46,7 @@ pub type Warning =
 
 pub data Meaning {
   when: When,
-  clock: Text? = none,  // The clock that it was read on.
+  clock: Clock? = none,  // The clock that it was read on.
   shared_link: Text? = none,  // For a time from a list, a word such as "before" that came with it.
   length: Text? = none,  // The count, such as "two weeks", of a length of time that starts then.
   warnings: List<Warning>,

@@ -1,5 +1,6 @@
 // Writes one meaning of a phrase in full, so that neither party can take it another way.
 import ./calendar { long_date, time_of_day }
+import ./clocks { Clock }
 import ./conversion { Conversion, Local }
 import ./letter { Mention }
 import ./meanings { Meaning, When, WholeDay }
@@ -100,10 +101,10 @@ fn two_times(first: Conversion, second: Conversion, link: Str) -> Text {
   "{moment_in_full(first, opening)} {joiner} {moment_in_full(second, "at")}"
 }
 
-fn day_in_full(whole: WholeDay, clock: Text?) -> Text {
+fn day_in_full(whole: WholeDay, clock: Clock?) -> Text {
   var words = long_date(whole.day)
   if whole.part is some(part) { words.add(" {part.wording}") }
-  if clock is some(name) { words.add(" {name}") }
+  if clock is some(named) { words.add(" {named.title()}") }
   words
 }
 

@@ -112,7 +112,7 @@ fn clocks_offered(sentence: Str) -> Text {
     if each is :unknown_place(name) { "unknown {name}" } else { none }
   })
 
-  (all[1..].filter_map(meaning => meaning.clock) + unknown).join(", ")
+  (all[1..].filter_map(meaning => meaning.clock.map(clock => clock.title())) + unknown).join(", ")
 }
 
 test clocks_offered {
@@ -136,7 +136,7 @@ test clocks_offered {
 
 test "a stated clock is offered if the word after a time may not be a clock" {
   expect meanings_in("All times are Eastern. On 12 January at 4 pm Denver will call.")
-      .filter_map(meaning => meaning.clock)
+      .filter_map(meaning => meaning.clock.map(clock => clock.title()))
     == ["Denver time", "Tel Aviv time", "New York time"]
 }
 

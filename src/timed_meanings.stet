@@ -290,7 +290,7 @@ fn meaning_at(day: DayMeaning, clock: Clock, start: Fix, end: Fix?, parties: Par
   warn_of_free_days(edit warnings, parties, start.instant, start.instant + 1)
   finish = end else {
     warn_of_hours(edit warnings, parties, start.instant, start.instant + 1)
-    return Meaning { when: :at(first), clock: clock.title(), warnings }
+    return Meaning { when: :at(first), clock, warnings }
   }
 
   // The warnings for its start's day are listed before those for the rest of it.
@@ -300,12 +300,12 @@ fn meaning_at(day: DayMeaning, clock: Clock, start: Fix, end: Fix?, parties: Par
     warn_of_free_days(edit warnings, parties, finish.instant, finish.instant + 1)
     warn_of_hours(edit warnings, parties, start.instant, start.instant + 1)
     warn_of_hours(edit warnings, parties, finish.instant, finish.instant + 1)
-    return Meaning { when: :move(first, last), clock: clock.title(), warnings }
+    return Meaning { when: :move(first, last), clock, warnings }
   }
 
   warn_of_free_days(edit warnings, parties, start.instant, finish.instant)
   warn_of_hours(edit warnings, parties, start.instant, finish.instant)
-  Meaning { when: :stretch(first, last), clock: clock.title(), warnings }
+  Meaning { when: :stretch(first, last), clock, warnings }
 }
 
 fn warn_of_repeats(edit warnings: List<Warning>, at: Conversion) {

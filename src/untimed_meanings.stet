@@ -165,7 +165,7 @@ fn whole_days(
     none => :whole_day(start)
   }
 
-  Meaning { when, clock: clock.map(named => named.title()), warnings }
+  Meaning { when, clock, warnings }
 }
 
 fn warn_of_day(edit warnings: List<Warning>, day: DayMeaning, parties: Parties) {
