@@ -472,6 +472,14 @@ fn is_seasonal(place: Place, offset: Offset, wall: Int) -> Bool {
   })
 }
 
+// Returns none if it's a place's own clock, and the table doesn't reach this instant.
+pub fn Clock.offset_at(self, instant: Int) -> Offset? {
+  match self {
+    :place(place) => place.timeline.offset_at(instant)
+    :abbreviated(_, offset) | :pinned(_, offset) | :fixed(offset) => offset
+  }
+}
+
 pub fn Clock.title(self) -> Text {
   match self {
     :place(place) | :abbreviated(place, _) | :pinned(place, _) => "{place.name} time"

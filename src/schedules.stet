@@ -1,7 +1,7 @@
 // When each party is at work: their hours and days off, as the letter's header gives them.
-import ./calendar { Day, minutes_per_day, weekday_of }
+import ./calendar { Day, day_at, minutes_per_day, weekday_of }
 import ./places { Place }
-import ./timeline { Period }
+import ./timeline { Offset, Period }
 
 // Minutes since midnight on the party's own clock. The end isn't one of them.
 pub data Hours { start: Int, end: Int } where 0 <= start < end <= minutes_per_day
@@ -56,6 +56,35 @@ pub fn Party.days_off_at(self, day: Int) -> DaysOff? {
   claim if result is some(run) { @schedule.days_off.has(run) and run.first <= day <= run.last }
 
   @schedule.days_off.first_where(run => run.first <= day <= run.last)
+}
+
+// Whether this instant is within their hours and on a day that they work, by the offset in force.
+pub spec fn Party.is_at_work(self, instant: Int) -> Bool {
+  any offset: Offset {
+    @place.timeline.has_offset(instant, offset)
+      and @schedule.hours.has(instant + offset)
+      and @works_on((instant + offset).floor_div(1440))
+  }
+}
+
+// Whether they're at work at every instant from `start` up to `end`.
+pub fn Party.works_through(self, start: Int, end: Int) -> Bool {
+  claim result == every instant in start..end { @is_at_work(instant) }
+
+  for instant in start..end {
+    if not @works_at(instant) { return false }
+  }
+
+  true
+}
+
+fn Party.works_at(self, instant: Int) -> Bool {
+  claim result == @is_at_work(instant)
+
+  wall = instant + (@place.timeline.offset_at(instant) else return false)
+  @schedule.hours.next_inside(wall) == wall
+    and not @place.is_weekend(day_at(wall))
+    and @days_off_at(day_at(wall)) is none
 }
 
 pub type Side = inside | outside

@@ -124,6 +124,15 @@ pub fn Timeline.first_getting_to(self, wall: Int) -> Int? {
   max(period.start, wall - period.offset)
 }
 
+// The same, as if the first and last offsets held beyond the timeline's ends.
+pub fn Timeline.nearest_getting_to(self, wall: Int) -> Int {
+  claim if @reaches(wall) { @first_gets_to(result, wall) }
+
+  at = @periods.find_where(each => wall - each.offset < each.end) else @periods.size - 1
+  instant = wall - @periods[at].offset
+  if at == 0 { instant } else { max(@periods[at].start, instant) }
+}
+
 // Whether the clock's date is `day` at some instant from `start` up to `end`.
 pub spec fn Timeline.has_date(self, day: Int, start: Int, end: Int) -> Bool {
   any period in @periods { period.has_date(day, start, end) }

@@ -512,6 +512,12 @@ fn fits(minute: Int, part: Part?) -> Bool {
   }
 }
 
+// Whether this minute of a day is in the part. A night has the midnight that begins the day, which
+// `fits` leaves out because a written midnight at night ends it.
+pub fn Part.has(self, minute: Int) -> Bool {
+  fits(minute, self) or (self is :night and minute == 0)
+}
+
 fn is_evening_or_night(part: Part?) -> Bool { part is some(:evening | :night) }
 
 // The small hours of Tuesday night are on Wednesday, though some would put them on Tuesday.

@@ -1,0 +1,176 @@
+// The half hours at which both parties are at work, and which of them Ctrl-T lists for a meaning.
+import ./calendar { minutes_per_day }
+import ./clocks { Clock, Parties }
+import ./conversion { Conversion, convert }
+import ./meanings { Envelope, Meaning, WholeDay }
+import ./times { Part }
+
+const slot_minutes = 30
+const reach = 14 * minutes_per_day
+pub const nearest_count = 5
+
+// The starts of some slots, in time order. `is_nearest` says that they aren't inside the meaning.
+pub data Offer { starts: List<Conversion>, is_nearest: Bool }
+
+pub type Unfit = move | length
+
+// Whether a slot starts at this instant.
+pub spec fn is_slot(instant: Int, envelope: Envelope) -> Bool {
+  parties = envelope.parties
+  convert(instant, parties) returns at
+    and at.writer.minute % 30 == 0
+    and at.writer.day >= envelope.today
+    and every minute in instant..instant + 30 {
+      parties.me().is_at_work(minute) and parties.you().is_at_work(minute)
+    }
+}
+
+// The instants that a meaning spans, and the part of the day in which its slots have to start.
+data Window { start: Int, end: Int, part: (Part, Clock)? = none }
+
+spec fn is_inside(instant: Int, window: Window, envelope: Envelope) -> Bool {
+  is_slot(instant, envelope)
+    and window.start <= instant
+    and instant + 30 <= window.end
+    and window.is_in_part(instant)
+}
+
+spec fn is_near(instant: Int, target: Int, envelope: Envelope) -> Bool {
+  is_slot(instant, envelope) and (instant - target).abs() <= 14 * 1440
+}
+
+// Of two that are equally near, the earlier wins.
+spec fn beats(one: Int, other: Int, target: Int) -> Bool {
+  (mine, theirs) = ((one - target).abs(), (other - target).abs())
+  mine < theirs or (mine == theirs and one < other)
+}
+
+spec fn rises(instants: [Int]) -> Bool {
+  every j in 0..instants.size {
+    every i in 0..j { instants[i] < instants[j] }
+  }
+}
+
+// Whether these are the five nearest slots, or all that are near if there are fewer.
+spec fn are_nearest(starts: [Int], target: Int, envelope: Envelope) -> Bool {
+  starts.size <= 5
+    and (every start in starts { is_near(start, target, envelope) })
+    and every other: Int {
+      if is_near(other, target, envelope) and not starts.has(other) {
+        starts.size == 5 and every start in starts { beats(start, other, target) }
+      }
+    }
+}
+
+pub fn find(meaning: Meaning, envelope: Envelope) -> Offer {
+  claim fails == (meaning.when is :move(..) or meaning.length is not none)
+  claim if succeeds {
+    every start in result.starts {
+      is_slot(start.instant, envelope) and start.is_right_for(envelope.parties)
+    }
+  }
+
+  // It lists every slot that's inside the meaning, and the nearest just if there's none.
+  claim if succeeds and window_of(meaning, envelope.parties) returns window {
+    starts = result.starts.map(start => start.instant)
+    rises(starts)
+      and if result.is_nearest {
+        are_nearest(starts, window.start, envelope)
+          and every instant: Int { not is_inside(instant, window, envelope) }
+      } else {
+        starts.size > 0
+          and every instant: Int { starts.has(instant) == is_inside(instant, window, envelope) }
+      }
+  }
+
+  window = window_of(meaning, envelope.parties)
+  within = inside(window, envelope)
+  is_nearest = within.is_empty()
+  starts = if is_nearest { nearest(window.start, envelope) } else { within }
+  Offer { starts: converted(starts, envelope.parties), is_nearest }
+}
+
+// A single time spans nothing, so no slot is inside it.
+fn window_of(meaning: Meaning, parties: Parties) -> Window {
+  if meaning.length is not none { fail Unfit.length }
+  match meaning.when {
+    :move(..) => fail Unfit.move
+    :at(at) => Window { start: at.instant, end: at.instant }
+    :stretch(start, end) => Window { start: start.instant, end: end.instant }
+    :day_range(first, last) => days_window(first, last, parties)
+    :whole_day(whole) => {
+      clock = meaning.clock else :place(parties.writer)
+      Window { ..days_window(whole, whole, parties), part: whole.part.map(part => (part, clock)) }
+    }
+  }
+}
+
+// A day that names no clock is the writer's. It may be past the table, and still be near a slot.
+fn days_window(first: WholeDay, last: WholeDay, parties: Parties) -> Window {
+  own = parties.writer.timeline
+  Window {
+    start: first.bounds?.start.instant else own.nearest_getting_to(first.day * minutes_per_day),
+    end: last.bounds?.end.instant else own.nearest_getting_to((last.day + 1) * minutes_per_day),
+  }
+}
+
+fn Window.is_in_part(self, instant: Int) -> Bool {
+  (part, clock) = @part else return true
+  clock.offset_at(instant) is some(offset)
+    and part.has((instant + offset).floor_mod(minutes_per_day))
+}
+
+fn inside(window: Window, envelope: Envelope) -> List<Int> {
+  claim rises(result)
+  claim every instant: Int { result.has(instant) == is_inside(instant, window, envelope) }
+
+  starting_in(window.start, window.end - slot_minutes, envelope)
+    .filter(start => window.is_in_part(start))
+}
+
+fn nearest(target: Int, envelope: Envelope) -> List<Int> {
+  claim rises(result) and are_nearest(result, target, envelope)
+
+  // The farthest of those that are left is always at one end.
+  near = starting_in(target - reach, target + reach, envelope)
+  var from = 0, to = near.size
+  while to - from > nearest_count {
+    if (near[from] - target).abs() > (near[to - 1] - target).abs() { from += 1 } else { to -= 1 }
+  }
+
+  copy near[from..to]
+}
+
+// Returns the slots that start from `first` to `last`. A clock may change by any number of minutes,
+// so each minute is tried.
+fn starting_in(first: Int, last: Int, envelope: Envelope) -> List<Int> {
+  claim rises(result)
+  claim every instant: Int {
+    result.has(instant) == (first <= instant <= last and is_slot(instant, envelope))
+  }
+
+  var starts = List<Int>()
+  for instant in first..last + 1 {
+    if starts_slot(instant, envelope) { starts.push(instant) }
+  }
+
+  starts
+}
+
+fn starts_slot(instant: Int, envelope: Envelope) -> Bool {
+  claim result == is_slot(instant, envelope)
+
+  parties = envelope.parties
+  at = convert(instant, parties) catch _ { return false }  // It's beyond the table.
+  at.writer.minute % slot_minutes == 0
+    and at.writer.day >= envelope.today
+    and parties.me().works_through(instant, instant + slot_minutes)
+    and parties.you().works_through(instant, instant + slot_minutes)
+}
+
+fn converted(starts: [Int], parties: Parties) -> List<Conversion> {
+  claim result.size == starts.size
+    and every i, at in result { at.instant == starts[i] and at.is_right_for(parties) }
+
+  starts.map(start => convert(start, parties) catch _ { panic("a slot is in the table") })
+}
