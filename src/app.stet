@@ -1,5 +1,6 @@
 // The editor's state, and what the writer can do to it. This module knows nothing about the screen.
 import extra/tui
+import ./conversion { Conversion }
 import ./leftovers
 import ./letter { Mention, Reading }
 import ./losses
@@ -7,12 +8,16 @@ import ./meanings { Meaning, When }
 import ./places { Table }
 import ./rewriting
 import ./saving { Choice, Conflict }
+import ./slots { Offer }
 import ./cards
 
-// What the editor is waiting for. `typed` is the start of a meaning's number, or 0.
+// What a numbered list asks for. The slots are those that were found for that meaning.
+pub type Question = meaning_to_write | meaning_for_slots | slot(Meaning, Offer)
+
+// What the editor is waiting for. `typed` is the start of a choice's number, or 0.
 pub type Mode =
   | typing
-  | choosing(selected: Size, typed: Size)
+  | choosing(Question, selected: Size, typed: Size)
   | confirming_quit
   | confirming_save(Conflict, is_quitting: Bool)
 
@@ -78,7 +83,7 @@ pub fn App.would_ask(self) -> Bool {
 
 // Writes the current phrase in full if it has one meaning, and asks which if it has more.
 pub fn App.rewrite(edit self) {
-  claim if (old self).would_ask() { @mode is :choosing(..) }
+  claim if (old self).would_ask() { @mode is :choosing(:meaning_to_write, ..) }
 
   // The letter is left alone unless there's exactly one meaning.
   claim if not (old @current_mention() is some(mention) and mention.outcome is :meanings([_])) {
@@ -95,37 +100,118 @@ pub fn App.rewrite(edit self) {
   claim identical(@editor, old @editor)
     or ((old self).current_mention() is some(mention)
       and mention.outcome is :meanings([only])
-      and (old self).plan_rewrite(only) is :allowed(draft)
+      and (old self).plan_rewrite(only, none) is :allowed(draft)
       and text_in(@editor) == draft.text)
 
-  mention = @current_mention() else {
-    @notice = "There's no phrase to rewrite."
-    return
-  }
-
-  dependent = @mentions().find_where(other => other.only_through == mention.start)
-  match mention.outcome {
-    :trouble(trouble) => @notice = "Not rewritten. {cards.trouble_text(trouble)}"
-    _ if dependent is some(day) => @notice = cards.stranded_text(@mentions()[day])
-    :meanings([only]) => @rewrite_as(only)
-    :meanings(_) => @mode = :choosing(0, 0)
+  match @first_step() {
+    :refuse(reason) => @notice = reason
+    :take_only(only) => @rewrite_as(only)
+    :ask => @mode = :choosing(:meaning_to_write, 0, 0)
   }
 }
 
-// Replaces the current phrase with one of its meanings, as one step to undo.
-pub fn App.rewrite_as(edit self, meaning: Meaning) {
+// What Ctrl-R and Ctrl-T both begin with.
+type FirstStep = refuse(Text) | take_only(Meaning) | ask
+
+fn App.first_step(self) -> FirstStep {
+  mention = @current_mention() else return :refuse("There's no phrase to rewrite.")
+  dependent = @mentions().find_where(other => other.only_through == mention.start)
+  match mention.outcome {
+    :trouble(trouble) => :refuse("Not rewritten. {cards.trouble_text(trouble)}")
+    _ if dependent is some(day) => :refuse(cards.stranded_text(@mentions()[day]))
+    :meanings([only]) => :take_only(only)
+    :meanings(_) => :ask
+  }
+}
+
+// Lists the slots for the current phrase if it has one meaning, and asks which if it has more.
+pub fn App.find_time(edit self) {
+  claim identical(self, App { ..old self, mode: @mode, notice: @notice })
+  claim if (old self).would_ask() { @mode is :choosing(:meaning_for_slots, ..) }
+  claim if old @mode is :typing and @mode is :choosing(:slot(meaning, offer), ..) {
+    (old self).current_mention() is some(mention)
+      and mention.meanings() == [meaning]
+      and (old self).is_offer_for(meaning, offer)
+  }
+
+  match @first_step() {
+    :refuse(reason) => @notice = reason
+    :take_only(only) => @list_slots(only)
+    :ask => @mode = :choosing(:meaning_for_slots, 0, 0)
+  }
+}
+
+spec fn App.is_offer_for(self, meaning: Meaning, offer: Offer) -> Bool {
+  @reading.value is :read(envelope, _)
+    and slots.find(meaning, envelope) returns found
+    and offer == found
+}
+
+// Asks which slot should take the current phrase's place, or says why none can.
+pub fn App.list_slots(edit self, meaning: Meaning) {
+  claim identical(self, App { ..old self, mode: @mode, notice: @notice })
+  claim @mode is :typing
+    or (@mode is :choosing(:slot(asked, offer), ..)
+      and asked == meaning
+      and (old self).is_offer_for(meaning, offer))
+
+  // Slots are kept from the writer only if none of them could be written.
+  claim if @mode is :typing
+      and old @reading.value is :read(envelope, _)
+      and slots.find(meaning, envelope) returns offer {
+    every start in offer.starts { (old self).plan_rewrite(meaning, start) is :refused(_) }
+  }
+
+  :read(envelope, _) = @reading.value else panic("the letter is unread")
+  offer = slots.find(meaning, envelope) catch unfit {
+    (@mode, @notice) = (:typing, cards.unfit_text(unfit))
+    return
+  }
+
+  refusal = if offer.starts.is_empty() {
+    cards.no_slot_text(meaning, envelope.parties)
+  } else {
+    @refusal_of_all(meaning, offer.starts)
+  }
+
+  match refusal {
+    some(reason) => (@mode, @notice) = (:typing, reason)
+    none => @mode = :choosing(:slot(meaning, offer), 0, 0)
+  }
+}
+
+// Says why the first slot would be refused, if they all would. Each try reads the whole letter
+// again, so a long list isn't tried until one of its slots is chosen.
+fn App.refusal_of_all(self, meaning: Meaning, starts: [Conversion]) -> Text? {
+  claim if result is not none {
+    every start in starts { @plan_rewrite(meaning, start) is :refused(_) }
+  }
+
+  if starts.size > slots.nearest_count { return none }
+  var first: Text? = none
+  for start in starts {
+    :refused(reason) = @plan_rewrite(meaning, start) else return none
+    if first is none { first = reason }
+  }
+
+  first
+}
+
+// Replaces the current phrase with one of its meanings, or with a slot that was found for that, as
+// one step to undo.
+pub fn App.rewrite_as(edit self, meaning: Meaning, slot: Conversion? = none) {
   require @read_text == @editor.text()
 
   // A refusal changes only the notice, and closes the dialog.
-  claim if (old self).plan_rewrite(meaning) is :refused(reason) {
+  claim if (old self).plan_rewrite(meaning, slot) is :refused(reason) {
     identical(self, App { ..old self, mode: :typing, notice: reason })
   }
 
-  claim if (old self).plan_rewrite(meaning) is :allowed(draft) {
+  claim if (old self).plan_rewrite(meaning, slot) is :allowed(draft) {
     text_in(@editor) == draft.text and @read_text == draft.text
   }
 
-  plan = @plan_rewrite(meaning)
+  plan = @plan_rewrite(meaning, slot)
   @mode = :typing
   draft = match take plan {
     :allowed(allowed) => allowed
@@ -160,11 +246,11 @@ data Draft { text: Text, reading: Reading, start: Size, old_end: Size, end: Size
 
 type Plan = allowed(Draft) | refused(Text)
 
-fn App.plan_rewrite(self, meaning: Meaning) -> Plan {
-  // The words for that meaning take the phrase's place, and every other byte is as it was.
+fn App.plan_rewrite(self, meaning: Meaning, slot: Conversion?) -> Plan {
+  // The words for that time take the phrase's place, and every other byte is as it was.
   claim if result is :allowed(draft) {
     @current_mention() is some(mention)
-      and rewriting.replacement(@read_text, mention, meaning, @table) is some(words)
+      and rewriting.replacement(@read_text, mention, meaning, @table, slot) is some(words)
       and draft.text == @read_text[..mention.start] + words + @read_text[mention.end..]
       and draft.reading == letter.read(draft.text, @table)
   }
@@ -177,6 +263,7 @@ fn App.plan_rewrite(self, meaning: Meaning) -> Plan {
         current,
         draft.text.size - @read_text.size,
         draft.reading.mentions(),
+        is_slot: slot is not none,
       )
   }
 
@@ -188,12 +275,13 @@ fn App.plan_rewrite(self, meaning: Meaning) -> Plan {
   }
 
   mention = @mentions()[current]
-  words = rewriting.replacement(@read_text, mention, meaning, @table)
+  words = rewriting.replacement(@read_text, mention, meaning, @table, slot)
     else return :refused("Not rewritten, because the words around it would change its meaning.")
 
   text = rewriting.with_words(@read_text, mention, words)
   reading = letter.read(text, @table)
-  if @loss_in(reading, current, text.size - @read_text.size) is some(reason) {
+  if @loss_in(reading, current, text.size - @read_text.size, is_slot: slot is not none)
+      is some(reason) {
     return :refused(reason)
   }
 
@@ -201,26 +289,33 @@ fn App.plan_rewrite(self, meaning: Meaning) -> Plan {
   :allowed(Draft { text, reading, start, old_end: mention.end, end: start + words.size })
 }
 
-// Whether no listed day is stranded, and no other phrase loses a meaning except by a choice.
-spec fn is_harmless(before: [Mention], current: Size, growth: Int, after: [Mention]) -> Bool {
+// Whether no listed day is stranded, and no other phrase loses a meaning except by a choice among
+// this one's own. A slot isn't one of those.
+spec fn is_harmless(
+  before: [Mention],
+  current: Size,
+  growth: Int,
+  after: [Mention],
+  is_slot: Bool,
+) -> Bool {
   rewrite = losses.Rewrite { before, current, growth, after }
-  is_choice = current < before.size and before[current].meanings().size > 1
+  is_choice = not is_slot and current < before.size and before[current].meanings().size > 1
   every index in 0..before.size {
     not rewrite.strands(index) and (is_choice or not rewrite.loses(index))
   }
 }
 
 // Says why the letter mustn't come to be read this way, if another phrase has to be settled first.
-fn App.loss_in(self, reading: Reading, current: Size, growth: Int) -> Text? {
+fn App.loss_in(self, reading: Reading, current: Size, growth: Int, is_slot: Bool) -> Text? {
   claim if result is none {
-    is_harmless(@mentions(), current, growth, reading.mentions())
+    is_harmless(@mentions(), current, growth, reading.mentions(), is_slot)
   }
 
   rewrite = losses.Rewrite { before: @mentions(), current, growth, after: reading.mentions() }
   if rewrite.outermost_stranded() is some(day) { return cards.stranded_text(@mentions()[day]) }
 
   // A choice among several meanings may rule out some of another phrase's.
-  if @mentions()[current].meanings().size > 1 { return none }
+  if not is_slot and @mentions()[current].meanings().size > 1 { return none }
   cards.loss_text(@mentions()[try rewrite.first_to_lose()])
 }
 

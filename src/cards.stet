@@ -3,9 +3,10 @@ import unicode
 import extra/tui { Run, Style }
 import ./calendar { plain_date, short_date, time_of_day, weekday_of }
 import ./clocks { Clock, Parties }
-import ./conversion { Local }
+import ./conversion { Bounds, Local }
 import ./letter { HeaderProblem, Mention }
 import ./meanings { Meaning, Trouble, Warning, WholeDay }
+import ./slots { Unfit }
 import ./timeline { offset_text }
 
 // A line that's wrapped to fit, with every row after the first indented under its text.
@@ -128,10 +129,13 @@ fn alert(text: Str, color: tui.Color) -> Line {
 }
 
 // A day that names no clock is the writer's.
+fn bounds_shown(whole: WholeDay, parties: Parties) -> Bounds? {
+  whole.bounds else conversion.bounds_of(whole.day, :place(parties.writer), parties)
+}
+
 fn day_lines(whole: WholeDay, clock: Clock?, parties: Parties) -> List<Line> {
   date = short_date(whole.day)
-  bounds = whole.bounds
-    else conversion.bounds_of(whole.day, :place(parties.writer), parties)
+  bounds = bounds_shown(whole, parties)
     else return side_lines((date, "The table doesn't cover that day."), parties)
   owner = (clock else :place(parties.writer)).title()
   sides = [(bounds.start.writer, bounds.end.writer), (bounds.start.reader, bounds.end.reader)]
@@ -197,6 +201,18 @@ pub fn loss_text(other: Mention) -> Text {
 
 pub fn stranded_text(day: Mention) -> Text {
   "Not rewritten. Settle \"{title_of(day)}\" first, or give it its month."
+}
+
+pub table unfit_text(unfit: Unfit) -> Str {
+  :move   => "Not rewritten. Ctrl-T can't find a time for a move."
+  :length => "Not rewritten. Ctrl-T can't find a time for a length of time."
+}
+
+pub fn no_slot_text(meaning: Meaning, parties: Parties) -> Text {
+  text = "No time suits both of you. The header's hours can be widened."
+  is_uncovered = meaning.when is :whole_day(first) | :day_range(first, _)
+    and bounds_shown(first, parties) is none
+  if is_uncovered { "{trouble_text(:not_covered)} {text}" } else { text }
 }
 
 pub fn problem_text(problem: HeaderProblem) -> Text {

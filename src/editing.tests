@@ -1,10 +1,12 @@
 // What the tests of whole letters share. Each letter is from Tel Aviv to Denver, and is dated
 // Thursday 7 January 2027 unless it's given another date.
+import extra/term_ui as ui
 import ./app { App }
 import ./cards
 import ./meanings { Meaning }
 import ./places
 import ./tokens
+import ./view
 
 const thursday = "2027-01-07"
 
@@ -23,6 +25,16 @@ pub fn open_with(lines: [Str], body: Str, from: Str = "Tel Aviv", to: Str = "Den
   more = lines.map(line => "{line}\n").join("")
   text = "From: {from}\nTo: {to}\nDate: {thursday}\n{more}\n{body}"
   App.new("letter.txt", text, places.built_in())
+}
+
+// Presses the keys, and returns what follows the header's blank line, and the screen.
+pub fn after_keys(take app: App, keys: Str, size: (Int, Int) = (80, 24)) -> (Text, Text) {
+  var session = ui.Session.new(size)
+  _ = session.render((edit provider) => with ui.View = edit provider { view.show(edit app) })
+  session.send_keys(keys, uses_alt: false)
+  frame = session.render((edit provider) => with ui.View = edit provider { view.show(edit app) })
+  text = app.editor.text()
+  (text.cut_text("\n\n").1 else "", frame.text())
 }
 
 pub fn phrases_in(body: Str) -> List<Text> { open(body).mentions().map(mention => mention.words) }

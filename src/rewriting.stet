@@ -9,21 +9,31 @@ import ./timeline { offset_text }
 import ./tokens
 
 // Returns the words to put in place of the phrase in `text`. It's none if the words around them
-// would change their meaning, as "two days before" does to a date.
-pub fn replacement(text: Str, mention: Mention, meaning: Meaning, table: Table) -> Text? {
+// would change their meaning, as "two days before" does to a date. A slot that was found for the
+// meaning is written in its place.
+pub fn replacement(
+  text: Str,
+  mention: Mention,
+  meaning: Meaning,
+  table: Table,
+  slot: Conversion? = none,
+) -> Text? {
   claim if result is some(words) {
     letter.read(with_words(text, mention, words), table) is :read(_, mentions)
       and mean_just(
         overlapping(mentions, mention.start, mention.start + words.size),
-        pieces(meaning.when),
+        if slot is some(start) { [When.at(start)] } else { pieces(meaning.when) },
       )
   }
 
   opening = meaning.length.map(length => "{length} starting ") else preposition(mention.words)
-  var words = opening + in_full(meaning, meaning.shared_link else mention.link)
-  if mention.needs_any_time and meaning.when is :whole_day(_) | :day_range(..) {
-    words.add(" (any time)")
+  (when, written) = match slot {
+    some(start) => (When.at(start), moment_in_full(start, "at"))
+    none => (meaning.when, in_full(meaning, meaning.shared_link else mention.link))
   }
+
+  var words = opening + written
+  if mention.needs_any_time and when is :whole_day(_) | :day_range(..) { words.add(" (any time)") }
 
   // The Denver of "at 4 pm Denver will call" stays, unless it's the clock that was chosen.
   if mention.doubt is some(doubt) and doubt.times.has(meaning.when) { words.add(doubt.words) }
@@ -32,7 +42,7 @@ pub fn replacement(text: Str, mention: Mention, meaning: Meaning, table: Table) 
   :read(_, mentions) = letter.read(rewritten, table) else panic("the header hasn't changed")
   read_back = overlapping(mentions, mention.start, mention.start + words.size)
     .map(each => if each.outcome is :meanings([only]) { only.when } else { none })
-  if read_back == pieces(meaning.when).map(piece => some(piece)) { words } else { none }
+  if read_back == pieces(when).map(piece => some(piece)) { words } else { none }
 }
 
 pub fn with_words(text: Str, mention: Mention, words: Str) -> Text {

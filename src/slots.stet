@@ -2,7 +2,9 @@
 import ./calendar { minutes_per_day }
 import ./clocks { Clock, Parties }
 import ./conversion { Conversion, convert }
-import ./meanings { Envelope, Meaning, WholeDay }
+import ./meaning_rules { is_repeated_in }
+import ./meanings { Envelope, Meaning, Warning, WholeDay }
+import ./timed_meanings
 import ./times { Part }
 
 const slot_minutes = 30
@@ -88,6 +90,18 @@ pub fn find(meaning: Meaning, envelope: Envelope) -> Offer {
   is_nearest = within.is_empty()
   starts = if is_nearest { nearest(window.start, envelope) } else { within }
   Offer { starts: converted(starts, envelope.parties), is_nearest }
+}
+
+// Returns a slot's start as it's listed, with a warning if a clock change repeats it.
+pub fn as_meaning(start: Conversion) -> Meaning {
+  claim result.when == :at(start)
+  claim every warning: Warning {
+    result.warnings.has(warning) == (warning is :repeated(name) and is_repeated_in(start, name))
+  }
+
+  var warnings = List<Warning>()
+  timed_meanings.warn_of_repeats(edit warnings, start)
+  Meaning { when: :at(start), warnings }
 }
 
 // A single time spans nothing, so no slot is inside it.

@@ -308,7 +308,7 @@ fn meaning_at(day: DayMeaning, clock: Clock, start: Fix, end: Fix?, parties: Par
   Meaning { when: :stretch(first, last), clock, warnings }
 }
 
-fn warn_of_repeats(edit warnings: List<Warning>, at: Conversion) {
+pub fn warn_of_repeats(edit warnings: List<Warning>, at: Conversion) {
   claim every warning: Warning {
     warnings.has(warning)
       == ((old warnings).has(warning) or (warning is :repeated(name) and is_repeated_in(at, name)))

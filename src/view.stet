@@ -2,13 +2,15 @@
 import io
 import extra/term_ui as ui
 import extra/tui { Style }
-import ./app { App }
+import ./app { App, Question }
 import ./cards
+import ./meanings { Meaning }
 import ./meanings_pane
 import ./saving { Choice, Conflict }
+import ./slots
 import ./text_pane
 
-const key_help = "^R rewrite in full  Tab next phrase  ^Z undo  ^S save  ^Q quit"
+const key_help = "^R rewrite in full  ^T find a time  Tab next phrase  ^Z undo  ^S save  ^Q quit"
 
 // From this width on, the meanings are beside the letter and not below it.
 const wide_screen = 130
@@ -41,7 +43,7 @@ pub fn show(edit app: App) {
   status_line(app)
   match app.mode {
     :typing => {}
-    :choosing(selected, typed) => choice_dialog(edit app, selected, typed)
+    :choosing(question, selected, typed) => ask(edit app, question, selected, typed)
     :confirming_quit => quit_dialog(edit app)
     :confirming_save(conflict, is_quitting) => conflict_dialog(edit app, conflict, is_quitting)
   }
@@ -74,6 +76,7 @@ fn run_command(edit app: App, event: tui.Event) -> Bool {
   match event {
     :key(:tab, mods) => app.go_to_next(mods.has_shift)
     :key(:char('r'), :ctrl) => app.rewrite()
+    :key(:char('t'), :ctrl) => app.find_time()
     :key(:char('s'), :ctrl) => _ = save(edit app, :ask, is_quitting: false)
     :key(:char('q' | 'c'), :ctrl) if app.has_unsaved_work() => app.mode = :confirming_quit
     :key(:char('q' | 'c'), :ctrl) => ui.quit()
@@ -104,31 +107,53 @@ fn status_line(app: App) {
   ui.text(app.notice, style: Style { bold: true })
 }
 
-fn choice_dialog(edit app: App, selected: Size, typed: Size) {
-  :read(envelope, _) = app.reading.value else panic("the letter is unread")
+fn ask(edit app: App, question: Question, selected: Size, typed: Size) {
+  if question is :slot(meaning, offer) {
+    title = if offer.is_nearest {
+      "These are only the nearest times that suit you both"
+    } else {
+      "These times suit you both"
+    }
+
+    all = offer.starts.map(slots.as_meaning)
+    index = choice_dialog(edit app, title, all, selected, typed) else return
+    return app.rewrite_as(meaning, offer.starts[index])
+  }
+
   mention = copy (app.current_mention() else panic("there's no phrase"))
   :meanings(all) = mention.outcome else panic("the phrase has no meanings")
+  index = choice_dialog(edit app, "Which do you mean?", all, selected, typed) else return
+  if question is :meaning_to_write {
+    app.rewrite_as(all[index])
+  } else {
+    app.list_slots(all[index])
+  }
+}
+
+// Returns the position of the choice, once it's made.
+fn choice_dialog(edit app: App, title: Str, all: [Meaning], selected: Size, typed: Size) -> Size? {
+  :read(envelope, _) = app.reading.value else panic("the letter is unread")
   choices = List.filled_by(all.size, index => {
     lines = cards.numbered_lines(all[index], index, envelope.parties)
     cards.rows_of(lines, choice_width - 4)
   })
 
   var chosen: Size? = none
-  ui.dialog("choice", "Which do you mean?", width: :fixed(choice_width), gap: 1, () => {
+  ui.dialog(title, title, width: :fixed(choice_width), gap: 1, () => {
     height = choices.sum(rows => rows.size)
     highlighted = ui.list("meanings", all.size, selected, height: :at_most(height), index => {
       for row in choices[index] { ui.styled_text(row) }
     })
 
-    if highlighted != selected { app.mode = :choosing(highlighted, 0) }
+    if highlighted != selected { highlight(edit app, highlighted, 0) }
     for value, digit in "0123456789".char_list() {
       if not ui.is_pressed(:char(digit)) { continue }
       number = typed * 10 + value
       if not 1 <= number <= all.size {
-        app.mode = :choosing(highlighted, 0)
+        highlight(edit app, highlighted, 0)
       } else if number * 10 <= all.size {
         // A longer number may be meant, so this waits for another digit or for Enter.
-        app.mode = :choosing(number - 1, number)
+        highlight(edit app, number - 1, number)
       } else {
         chosen = number - 1
       }
@@ -141,7 +166,12 @@ fn choice_dialog(edit app: App, selected: Size, typed: Size) {
     })
   })
 
-  if chosen is some(index) { app.rewrite_as(all[index]) }
+  chosen
+}
+
+fn highlight(edit app: App, selected: Size, typed: Size) {
+  :choosing(question, ..) = app.mode else panic("no list is open")
+  app.mode = :choosing(question, selected, typed)
 }
 
 fn quit_dialog(edit app: App) {

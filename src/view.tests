@@ -12,12 +12,7 @@ const undo = "\x1a"
 
 // Types the keys at the end of a letter, and returns its body and the screen.
 fn after_keys(body: Str, keys: Str, size: (Int, Int) = (80, 24)) -> (Text, Text) {
-  var app = App.new("letter.txt", header + body, places.built_in())
-  var session = ui.Session.new(size)
-  _ = session.render((edit provider) => with ui.View = edit provider { show(edit app) })
-  session.send_keys(keys, uses_alt: false)
-  frame = session.render((edit provider) => with ui.View = edit provider { show(edit app) })
-  (app.editor.text().trim_prefix(header), frame.text())
+  editing.after_keys(App.new("letter.txt", header + body, places.built_in()), keys, size)
 }
 
 test "typing, moving and undoing" {
@@ -125,7 +120,7 @@ test "it says so if a rewrite changes another phrase's meanings" {
 
 const key_choices: List<Str> = [
   "Tuesday ", "at 4 ", "3/4 ", "pm", "é", "日本", "\r", "\t", "\x1b[Z", "\x1b[A", "\x1b[B",
-  "\x1b[D", "\x1b[5~", "\x1b[6~", "\x7f", "\x12", "\x1a", "\x19", "1", "2", "\x11",
+  "\x1b[D", "\x1b[5~", "\x1b[6~", "\x7f", "\x12", "\x1a", "\x19", "1", "2", "\x11", "\x14",
 ]
 
 test "no keys on any size of screen make it panic" (keys: List<u8>, columns: u8, rows: u8) {
