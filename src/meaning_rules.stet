@@ -6,6 +6,7 @@ import ./day_meanings { DayMeaning }
 import ./meanings { Meaning, Warning, When, WholeDay }
 import ./places { Place }
 import ./schedules { Party }
+import ./timeline { Offset }
 
 pub spec fn is_covered(instant: Int, parties: Parties) -> Bool {
   is_well_inside(parties.writer, instant) and is_well_inside(parties.reader, instant)
@@ -186,4 +187,41 @@ pub spec fn is_sound(meaning: Meaning, parties: Parties) -> Bool {
 
 pub spec fn are_sound(meanings: [Meaning], parties: Parties) -> Bool {
   every meaning in meanings { is_sound(meaning, parties) }
+}
+
+// Whether it's this instant, or a stretch that has it, or a move from it or to it.
+spec fn has_instant(when: When, instant: Int) -> Bool {
+  match when {
+    :whole_day(_) | :day_range(..) => false
+    :at(at) => instant == at.instant
+    :stretch(start, end) => start.instant <= instant < end.instant
+    :move(was, now) => instant == was.instant or instant == now.instant
+  }
+}
+
+// However the warnings are defined, a meaning that has none takes no minute of anybody's time off.
+// The minute is one on the party's own clock, at the offset that's in force.
+pub proof fn no_warning_means_at_work(
+  meaning: Meaning,
+  parties: Parties,
+  party: Party,
+  day: Day,
+  minute: Int,
+  offset: Offset,
+) {
+  require is_sound(meaning, parties), meaning.warnings.is_empty()
+  require party == parties.me() or party == parties.you(), 0 <= minute < 1440
+  claim if meaning.when is :whole_day(whole) and whole.day == day { party.works_on(day) }
+  claim if party.place.timeline.has_offset(day * 1440 + minute - offset, offset)
+      and has_instant(meaning.when, day * 1440 + minute - offset) {
+    party.works_on(day) and party.schedule.hours.start <= minute < party.schedule.hours.end
+  }
+
+  name = party.place.name
+  prove not is_away(meaning.when, :weekend(name, day), party)
+  prove not is_away(meaning.when, :day_off(name, day), party)
+  prove not is_away(meaning.when, :outside_hours(name), party)
+  prove not is_away(meaning.when, :partly_outside_hours(name), party)
+  prove party.schedule.hours.has(day * 1440 + minute)
+    == (party.schedule.hours.start <= minute < party.schedule.hours.end)
 }

@@ -106,6 +106,15 @@ pub fn as_meaning(start: Conversion) -> Meaning {
 
 // A single time spans nothing, so no slot is inside it.
 fn window_of(meaning: Meaning, parties: Parties) -> Window {
+  // A day that names no clock spans the writer's own, wherever the table reaches it.
+  claim if succeeds and meaning.when is :whole_day(whole) and whole.bounds is none {
+    own = parties.writer.timeline
+    (from, to) = (whole.day * 1440, (whole.day + 1) * 1440)
+    if own.reaches(from) and own.reaches(to) {
+      own.first_gets_to(result.start, from) and own.first_gets_to(result.end, to)
+    }
+  }
+
   if meaning.length is not none { fail Unfit.length }
   match meaning.when {
     :move(..) => fail Unfit.move
@@ -145,14 +154,31 @@ fn inside(window: Window, envelope: Envelope) -> List<Int> {
 fn nearest(target: Int, envelope: Envelope) -> List<Int> {
   claim rises(result) and are_nearest(result, target, envelope)
 
-  // The farthest of those that are left is always at one end.
-  near = starting_in(target - reach, target + reach, envelope)
-  var from = 0, to = near.size
-  while to - from > nearest_count {
-    if (near[from] - target).abs() > (near[to - 1] - target).abs() { from += 1 } else { to -= 1 }
+  closest(starting_in(target - reach, target + reach, envelope), target)
+}
+
+fn closest(starts: [Int], target: Int) -> List<Int> {
+  proved require rises(starts)
+  claim rises(result) and result.size <= 5 and every kept in result { starts.has(kept) }
+  claim every other in starts {
+    result.has(other) or (result.size == 5 and every kept in result { beats(kept, other, target) })
   }
 
-  copy near[from..to]
+  // The farthest of those that are left is always at one end.
+  var from = 0, to = starts.size
+  while to - from > nearest_count {
+    invariant 0 <= from <= to <= starts.size and (to - from >= 5 or to - from == starts.size)
+    invariant every dropped in 0..starts.size {
+      every kept in from..to {
+        from <= dropped < to or beats(starts[kept], starts[dropped], target)
+      }
+    }
+
+    is_first_farther = (starts[from] - target).abs() > (starts[to - 1] - target).abs()
+    if is_first_farther { from += 1 } else { to -= 1 }
+  }
+
+  copy starts[from..to]
 }
 
 // Returns the slots that start from `first` to `last`. A clock may change by any number of minutes,
