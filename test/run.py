@@ -1,6 +1,7 @@
 #!/usr/bin/env python3
 """Types into the built program, $PROGRAM, on a pseudo-terminal, and checks what it saves."""
 import contextlib
+import datetime
 import fcntl
 import os
 import pathlib
@@ -12,7 +13,7 @@ import termios
 
 HEADER = "From: Tel Aviv\nTo: Denver\nDate: 2027-01-07\n\n"
 LETTER = pathlib.Path("letter.txt")
-REWRITE, SAVE, QUIT = "\x12", "\x13", "\x11"
+REWRITE, FIND, SAVE, QUIT = "\x12", "\x14", "\x13", "\x11"
 
 
 def read(keyboard):
@@ -49,15 +50,15 @@ def editor():
             program.kill()
 
 
-def edit(body, keys):
+def edit(body, keys, header=HEADER):
     """Types the keys at the end of a letter, saves it, and returns its body."""
-    LETTER.write_text(HEADER + body)
+    LETTER.write_text(header + body)
     with editor() as (program, keyboard):
         os.write(keyboard.fileno(), (keys + SAVE + QUIT).encode())
         while read(keyboard.fileno()):
             pass
         assert program.wait() == 0
-    return LETTER.read_text().removeprefix(HEADER)
+    return LETTER.read_text().removeprefix(header)
 
 
 def close_both(body):
@@ -127,3 +128,13 @@ assert edit(PARTS + "and then 6 June", REWRITE) == f"{PARTS}and then Sunday 6 Ju
 # Counts that each lead to the next, and one that's followed by a long list with no date.
 COUNTS = "a month from " * 20000 + NUMBERS + "and so on. "
 assert edit(COUNTS + "6 June", REWRITE) == f"{COUNTS}Sunday 6 June 2027"
+
+# Ctrl-T in the letter of a megabyte.
+AT_FIVE = IN_FULL.replace("4:00 pm", "5:00 pm").replace("7:00 am", "8:00 am")
+assert edit(LONG + "Or Tuesday at 11 am", FIND + "3") == f"{LONG}Or {AT_FIVE}"
+
+# The longest range, with hours that last all day and 10,000 days off each.
+DAYS_OFF = ", ".join(str(datetime.date(2040, 1, 1) + datetime.timedelta(2 * n)) for n in range(10000))
+ALWAYS = "".join(f"{whose} hours: 00:00-24:00\n{whose} days off: {DAYS_OFF}\n" for whose in ["My", "Your"])
+assert edit("March 1-31", FIND + "1\r", ALWAYS + HEADER).startswith("Monday 1 March 2027 at 9:00 am Tel Aviv")
+assert edit("March 1-31", FIND + "\x1b[F\r", ALWAYS + HEADER).startswith("Wednesday 31 March 2027 at 11:30 pm")
