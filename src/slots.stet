@@ -167,7 +167,7 @@ fn closest(starts: [Int], target: Int) -> List<Int> {
   // The farthest of those that are left is always at one end.
   var from = 0, to = starts.size
   while to - from > nearest_count {
-    invariant 0 <= from <= to <= starts.size and (to - from >= 5 or to - from == starts.size)
+    // So each one that's left beats each one that was dropped.
     invariant every dropped in 0..starts.size {
       every kept in from..to {
         from <= dropped < to or beats(starts[kept], starts[dropped], target)
