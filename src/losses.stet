@@ -31,7 +31,11 @@ pub spec fn Rewrite.loses(self, index: Int) -> Bool {
 pub spec fn Rewrite.strands(self, index: Int) -> Bool {
   if not 0 <= index < @before.size or index == @current { return false }
   had = @before[index].meanings()
-  is_read = any now in @after { @is_same_phrase(index, now) }
+  is_read = any now in @after {
+    @is_same_phrase(index, now)
+      and (now.is_day_number or now.words.size >= @before[index].words.size)
+  }
+
   is_changed = had.size > 0 and every each in had { not @still_means(index, each) }
   @before[index].is_day_number and (not is_read or is_changed)
 }
@@ -74,8 +78,11 @@ pub fn Rewrite.outermost_stranded(self) -> Size? {
   var found: Size? = none
   for index, mention in @before {
     if index == @current or not mention.is_day_number { continue }
-    is_stranded =
-      @what_became_of(index) is none or (@kept(index) == 0 and not mention.meanings().is_empty())
+
+    // The time of "8 am on 1" may still be read, and even keep its meaning, without the number.
+    is_read = @what_became_of(index) is some(now)
+      and (now.is_day_number or now.words.size >= mention.words.size)
+    is_stranded = not is_read or (@kept(index) == 0 and not mention.meanings().is_empty())
     if is_stranded and index < @current { return index }
     if is_stranded { found = index }
   }

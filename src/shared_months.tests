@@ -124,6 +124,13 @@ test "a list that names its month once means what it would with a full date for 
   }
 }
 
+test "a number isn't stranded, even if its time would keep its meaning without it" {
+  body = "Try 8 am on 1, 2 or 3 February 2028."
+  var app = open(body)
+  editing.press_rewrite(edit app, 1, 0)
+  expect not app.has_unsaved_work() and app.notice.contains(`Settle "8 am on 1" first`)
+}
+
 test "in any order, Ctrl-R settles every day of such a list, and strands none" (
   listing: Listing,
   start: u8,
