@@ -1,10 +1,9 @@
 # Notes
 
 ## Open questions about the spec
-- When a day such as "Tuesday evening" has no slot, Ctrl-T lists those nearest to "its start". That's taken
-  to be the day's midnight, so Monday's slots may come before Wednesday's. Should it be the part's start?
-- Ctrl-T changes only the phrase, so "after 4 pm on Tuesday" becomes "after Tuesday … at 5:00 pm", as it does
-  with Ctrl-R. Should it take the "after" away too?
+- Ctrl-G is to write out every green phrase, but rules 6, 9 and 10 forbid some, such as the date of "January
+  12 through 14" or of "January 14 or 16", whose 16th is yellow. Those rules win, so such a phrase is left and
+  counted, and Ctrl-R on it says why. Should the notice say why too?
 
 ## Rules that must always hold
 1. The two times that I'm shown are the same minute, by the offsets in force on the day I mentioned.
@@ -25,6 +24,9 @@
     its rules would list.
 14. A time outside either party's hours, or on their day off, is never shown as clear.
 15. Ctrl-T changes only that phrase, and only to the time that I chose.
+16. Each phrase that Ctrl-G writes means just what its card showed when I pressed the key.
+17. Ctrl-G changes no text outside the phrases that it writes.
+18. One Ctrl-Z after Ctrl-G brings back the whole letter as it was.
 
 ## Other rules
 - A time with no hint of a clock is on the writer's.
@@ -121,12 +123,21 @@
   meanings, 1 waits for another digit or for Enter.
 - Ctrl-T's 14 days are 14 times 24 hours, and a slot that starts just that far away counts. The nearest slots
   needn't be in a day's part. A night's slots are those of its own date, before 6 am or from 4 pm on.
+- When a day that names a part has no slot, the nearest are measured from that part's start on that day's
+  clock, and so are the 14 days.
+- Ctrl-T keeps an "after" or a "before" that stands just before the phrase, even with an "about" or an
+  "around" between them. Its notice then ends by naming that word.
 - Ctrl-T takes "before 4 pm" or "after 4 pm" as the single time 4 pm. It keeps words that may not be a clock,
   as in "at 4 pm Denver will call", just if Ctrl-R would for the meaning that I chose.
 - If Ctrl-T has at most five slots and would refuse each, it says why at once, and lists none. Otherwise a
   slot is refused when it's chosen.
 - For a day that's beyond the table, Ctrl-T lists any slots in the table that are near enough. If there are
   none, it also says that the table doesn't cover that day.
+- Ctrl-G writes its phrases all at once, so a date goes together with the days that are read through it.
+- A phrase is already written out if Ctrl-R would give it the same words for one of its meanings, however
+  they're spaced. So a red one never is, nor a listed day that still needs its "(any time)".
+- After Ctrl-G with nothing left, a cursor at the very start of a phrase stays there, as does one inside a
+  phrase that didn't change.
 - A card that doesn't fit is cut short. If it has one meaning, its warnings then go above its times.
 - A day on an abbreviation is rewritten with the name of a place that uses it, ours if one does, or
   with an offset if it's out of season.
