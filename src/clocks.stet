@@ -480,6 +480,14 @@ pub fn Clock.offset_at(self, instant: Int) -> Offset? {
   }
 }
 
+// Returns the instant at which it first shows `wall` or jumps over it, even beyond the table.
+pub fn Clock.nearest_getting_to(self, wall: Int) -> Int {
+  match self {
+    :place(place) => place.timeline.nearest_getting_to(wall)
+    :abbreviated(_, offset) | :pinned(_, offset) | :fixed(offset) => wall - offset
+  }
+}
+
 pub fn Clock.title(self) -> Text {
   match self {
     :place(place) | :abbreviated(place, _) | :pinned(place, _) => "{place.name} time"

@@ -27,8 +27,9 @@ pub spec fn is_slot(instant: Int, envelope: Envelope) -> Bool {
     }
 }
 
-// The instants that a meaning spans, and the part of the day in which its slots have to start.
-data Window { start: Int, end: Int, part: (Part, Clock)? = none }
+// The instants that a meaning spans, and the part of the day in which its slots have to start. The
+// nearest slots are measured from `target`.
+data Window { start: Int, end: Int, target: Int, part: (Part, Clock)? = none }
 
 spec fn is_inside(instant: Int, window: Window, envelope: Envelope) -> Bool {
   is_slot(instant, envelope)
@@ -77,7 +78,7 @@ pub fn find(meaning: Meaning, envelope: Envelope) -> Offer {
     starts = result.starts.map(start => start.instant)
     rises(starts)
       and if result.is_nearest {
-        are_nearest(starts, window.start, envelope)
+        are_nearest(starts, window.target, envelope)
           and every instant: Int { not is_inside(instant, window, envelope) }
       } else {
         starts.size > 0
@@ -88,7 +89,7 @@ pub fn find(meaning: Meaning, envelope: Envelope) -> Offer {
   window = window_of(meaning, envelope.parties)
   within = inside(window, envelope)
   is_nearest = within.is_empty()
-  starts = if is_nearest { nearest(window.start, envelope) } else { within }
+  starts = if is_nearest { nearest(window.target, envelope) } else { within }
   Offer { starts: converted(starts, envelope.parties), is_nearest }
 }
 
@@ -115,15 +116,39 @@ fn window_of(meaning: Meaning, parties: Parties) -> Window {
     }
   }
 
+  // The nearest slots are measured from the start of a day's part, on that day's clock.
+  claim if succeeds and meaning.when is :whole_day(whole) and whole.part is some(part) {
+    hour = match part {
+      :morning => 0
+      :afternoon => 12
+      :evening => 15
+      :night => 16
+    }
+
+    wall = whole.day * 1440 + hour * 60
+    match meaning.clock else :place(parties.writer) {
+      :place(place) => {
+        not place.timeline.reaches(wall) or place.timeline.first_gets_to(result.target, wall)
+      }
+      :abbreviated(_, offset) | :pinned(_, offset) | :fixed(offset) =>
+        result.target + offset == wall
+    }
+  }
+
+  claim if succeeds and result.part is none { result.target == result.start }
+
   if meaning.length is not none { fail Unfit.length }
   match meaning.when {
     :move(..) => fail Unfit.move
-    :at(at) => Window { start: at.instant, end: at.instant }
-    :stretch(start, end) => Window { start: start.instant, end: end.instant }
+    :at(at) => Window { start: at.instant, end: at.instant, target: at.instant }
+    :stretch(start, end) => Window { start: start.instant, end: end.instant, target: start.instant }
     :day_range(first, last) => days_window(first, last, parties)
     :whole_day(whole) => {
+      window = days_window(whole, whole, parties)
+      part = whole.part else return window
       clock = meaning.clock else :place(parties.writer)
-      Window { ..days_window(whole, whole, parties), part: whole.part.map(part => (part, clock)) }
+      target = clock.nearest_getting_to(whole.day * minutes_per_day + part.start())
+      Window { ..window, target, part: (part, clock) }
     }
   }
 }
@@ -131,10 +156,9 @@ fn window_of(meaning: Meaning, parties: Parties) -> Window {
 // A day that names no clock is the writer's. It may be past the table, and still be near a slot.
 fn days_window(first: WholeDay, last: WholeDay, parties: Parties) -> Window {
   own = parties.writer.timeline
-  Window {
-    start: first.bounds?.start.instant else own.nearest_getting_to(first.day * minutes_per_day),
-    end: last.bounds?.end.instant else own.nearest_getting_to((last.day + 1) * minutes_per_day),
-  }
+  start = first.bounds?.start.instant else own.nearest_getting_to(first.day * minutes_per_day)
+  end = last.bounds?.end.instant else own.nearest_getting_to((last.day + 1) * minutes_per_day)
+  Window { start, end, target: start }
 }
 
 fn Window.is_in_part(self, instant: Int) -> Bool {

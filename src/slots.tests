@@ -2,7 +2,8 @@ import tzdata
 import zone
 import ./app { App }
 import ./calendar { date_of, short_date, time_of_day }
-import ./editing { open_with }
+import ./editing { meanings_in, open_with }
+import ./samples
 
 fn offer_in(app: App, choice: Size = 0) -> Offer {
   :read(envelope, [mention]) = app.reading.value else panic("not one phrase")
@@ -54,9 +55,25 @@ test "a day's slots start in its part, and a stretch's are wholly inside it" {
     == "Tue 12 Jan 4:30 pm"
 }
 
-test "a day with no slot in its part gets those that are nearest to its midnight" {
+test "a day with no slot in its part gets those that are nearest to that part's start" {
   expect slots_for("Tuesday morning")
     == "nearest: Mon 11 Jan 5:00 pm, 5:30 pm, Tue 12 Jan 5:00 pm, 5:30 pm, Wed 13 Jan 5:00 pm"
+  expect listed(open_with([], "Can we talk Tuesday evening?", "Denver", "Tel Aviv"))
+    == "nearest: Mon 11 Jan 8:30 am, Tue 12 Jan 8:00 am, 8:30 am, Wed 13 Jan 8:00 am, 8:30 am"
+}
+
+test "a part starts by its own day's clock" {
+  expect slots_for("Tuesday evening {each("your time", "UTC-7")}")
+    == "nearest: Mon 11 Jan 5:30 pm, Tue 12 Jan 5:00 pm, 5:30 pm, Wed 13 Jan 5:00 pm, 5:30 pm"
+}
+
+test "each part's start is exact, even on the day of a clock change" {
+  (part, hour) = each(("morning", 0), ("afternoon", 12), ("evening", 15), ("night", 16))
+  day = each("12 January", "26 March", "31 October 2027")
+  [whole] = meanings_in("{day} {part}") else panic("not one meaning")
+  [start] = meanings_in("{day} at {time_of_day(hour * 60)}") else panic("not one meaning")
+  parties = samples.tel_aviv_to_denver()
+  expect window_of(whole, parties).target == window_of(start, parties).start
 }
 
 test "the header's hours and days off decide the slots" {
@@ -162,9 +179,16 @@ table starts_in(part: Part?, hour: Int) -> Bool {
   _                | _              => false
 }
 
-fn day_start(own: zone.Zone, day: Int) -> Int {
+table first_hour(part: Part) -> Int {
+  :morning   => 0
+  :afternoon => 12
+  :evening   => 15
+  :night     => 16
+}
+
+fn start_of(own: zone.Zone, day: Int, hour: Int = 0) -> Int {
   var instant = (day - 1) * 1440
-  while shown_in(own, instant).0 < day { instant += 15 }
+  while shown_in(own, instant) < (day, hour * 60) { instant += 15 }
   instant
 }
 
@@ -202,19 +226,20 @@ test "the slots are those that trying every quarter of an hour finds" (
     (start, end) = match meaning.when {
       :at(at) => (at.instant, at.instant)
       :stretch(first, last) => (first.instant, last.instant)
-      else => (day_start(own, day), day_start(own, day + more + 1))
+      else => (start_of(own, day), start_of(own, day + more + 1))
     }
 
+    part = if kind is :day(given) { given } else { none }
+    target = part.map(given => start_of(own, day, first_hour(given))) else start
     var all = List<Int>()
-    for at in start - 14 * 1440..=start + 14 * 1440 by 15 {
+    for at in target - 14 * 1440..=target + 14 * 1440 by 15 {
       (my_day, my_minute) = shown_in(mine, at)
       if my_minute % 30 != 0 or my_day < 20_825 { continue }
       if me.can_meet(mine, at, day) and you.can_meet(yours, at, day) { all.push(at) }
     }
 
-    part = if kind is :day(given) { given } else { none }
     within = all.filter(at => start <= at <= end - 30 and starts_in(part, shown_in(own, at).1 / 60))
-    closest = all.sorted_by(at => ((at - start).abs(), at)).first_items(5).sorted()
+    closest = all.sorted_by(at => ((at - target).abs(), at)).first_items(5).sorted()
     offer = offer_in(app, choice)
     expect offer.is_nearest == within.is_empty()
     expect offer.starts.map(at => at.instant) == if within.is_empty() { closest } else { within }

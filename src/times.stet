@@ -518,6 +518,16 @@ pub fn Part.has(self, minute: Int) -> Bool {
   fits(minute, self) or (self is :night and minute == 0)
 }
 
+// Returns the minute of its day at which the part starts.
+pub fn Part.start(self) -> Int {
+  match self {
+    :morning => 0
+    :afternoon => noon
+    :evening => evening_start
+    :night => night_start
+  }
+}
+
 fn is_evening_or_night(part: Part?) -> Bool { part is some(:evening | :night) }
 
 // The small hours of Tuesday night are on Wednesday, though some would put them on Tuesday.
