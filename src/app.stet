@@ -222,6 +222,7 @@ pub fn App.rewrite_as(edit self, meaning: Meaning, slot: Conversion? = none) {
   }
 
   others = @meanings_outside(draft.start, draft.old_end)
+  bound = if slot is none { none } else { @bound_before_current() }
   set_text(edit @editor, draft.text[..draft.end], draft.text[draft.end..])
   @reading = Frozen.of(take draft.reading)
   @read_text = take draft.text
@@ -232,6 +233,12 @@ pub fn App.rewrite_as(edit self, meaning: Meaning, slot: Conversion? = none) {
   } else {
     "Rewritten. That changed how another phrase is read, so check it too."
   }
+
+  if bound is some(word) { @notice.add(" Check the \"{word}\" that was kept.") }
+}
+
+fn App.bound_before_current(self) -> Text? {
+  leftovers.bound_before(@read_text, @mentions(), try @current())
 }
 
 // `Editor.replace` would move the phrase's end if an invisible joiner followed it.

@@ -86,6 +86,45 @@ test "a slot is written with at, whatever the phrase had" {
   expect body_after(body, find + keys) == opening + tuesday_at_five
 }
 
+test "an after or a before that stands just before the phrase is kept, and the notice names it" {
+  (lead, word) = each(
+    ("after", "after"),
+    ("before", "before"),
+    ("After", "after"),
+    ("before about", "before"),
+    ("Monday 11 January 2027 (any time) or after", "after"),
+  )
+  (body, screen) = after_keys(open("Can we talk {lead} 4 pm on Tuesday?"), "{find}3")
+  expect body == "Can we talk {lead} {tuesday_at_five}?"
+  expect screen.contains("Rewritten. Ctrl-Z undoes it. Check the \"{word}\" that was kept.")
+}
+
+test "the word that's kept is named along with a notice about another phrase" {
+  (_, screen) =
+    after_keys(open("after 11 am on Tuesday, or Wednesday at 10 am"), "\t{find}3", (140, 24))
+  expect screen.contains(
+    `another phrase is read, so check it too. Check the "after" that was kept.`
+  )
+}
+
+test "an after that goes with the phrase, or is further off, gets the usual notice" {
+  (opening, phrase) = each(
+    ("Can we talk ", "Tuesday after 4 pm"),
+    ("Can we talk after lunch on ", "Tuesday at 4 pm"),
+    ("Can we talk by ", "4 pm on Tuesday"),
+    ("Shortly after. ", "Tuesday at 4 pm"),
+  )
+  (body, screen) = after_keys(open("{opening}{phrase}?"), "{find}3")
+  expect body == "{opening}{tuesday_at_five}?"
+  expect screen.trim_end().ends_with("Rewritten. Ctrl-Z undoes it.")
+}
+
+test "Ctrl-R doesn't name the after that it keeps, since the time is the same" {
+  expect screen_after("Can we talk after 4 pm on Tuesday?", "\x12")
+    .trim_end()
+    .ends_with("undoes it.")
+}
+
 test "a listed day's slot takes neither the list's word nor (any time)" {
   expect body_after("Monday before 11 am or Tuesday", find + each("13", "21"))
     == "Monday before 11 am or {tuesday_at_five}"

@@ -21,6 +21,17 @@ pub fn are_beside(text: Str, mentions: [Mention], index: Size) -> Bool {
   false
 }
 
+// Returns the "after" or "before" that stands just before a phrase, as in "after 4 pm on Tuesday"
+// or "before about noon". It stays when a slot takes the phrase's place, and may no longer be true.
+pub fn bound_before(text: Str, mentions: [Mention], index: Size) -> Text? {
+  mention = mentions[index]
+  from = mentions.get(index - 1)?.end else 0
+  all = tokens.tokenize(text[from..mention.end])
+  words = Words.new(all, all.count(token => from + token.end <= mention.start))
+  back = if words.sees("about around", -1) { -2 } else { -1 }
+  if words.sees("after before", back) { words.peek(back)?.text } else { none }
+}
+
 // The time in "January 11 & 12 at 8 am" is the unread day's, and would be written with another.
 fn follows_number(text: Str, mentions: [Mention], index: Size) -> Bool {
   between = tokens.tokenize(text[mentions[index - 1].end..mentions[index].start])
