@@ -26,23 +26,36 @@ pub fn replacement(
       )
   }
 
-  opening = meaning.length.map(length => "{length} starting ") else preposition(mention.words)
-  (when, written) = match slot {
-    some(start) => (When.at(start), moment_in_full(start, "at"))
-    none => (meaning.when, in_full(meaning, meaning.shared_link else mention.link))
-  }
+  words = words_for(mention, meaning, slot)
+  rewritten = with_words(text, mention, words)
+  :read(_, mentions) = letter.read(rewritten, table) else panic("the header hasn't changed")
+  when = slot.map(start => When.at(start)) else meaning.when
+  if reads_back(mentions, mention.start, mention.start + words.size, when) { words } else { none }
+}
 
-  var words = opening + written
-  if mention.needs_any_time and when is :whole_day(_) | :day_range(..) { words.add(" (any time)") }
+// Returns the words for a meaning or for its slot, whatever stands around the phrase.
+pub fn words_for(mention: Mention, meaning: Meaning, slot: Conversion? = none) -> Text {
+  var words = meaning.length.map(length => "{length} starting ") else preposition(mention.words)
+  words.add(match slot {
+    some(start) => moment_in_full(start, "at")
+    none => in_full(meaning, meaning.shared_link else mention.link)
+  })
+
+  is_whole = slot is none and meaning.when is :whole_day(_) | :day_range(..)
+  if mention.needs_any_time and is_whole { words.add(" (any time)") }
 
   // The Denver of "at 4 pm Denver will call" stays, unless it's the clock that was chosen.
   if mention.doubt is some(doubt) and doubt.times.has(meaning.when) { words.add(doubt.words) }
+  words
+}
 
-  rewritten = with_words(text, mention, words)
-  :read(_, mentions) = letter.read(rewritten, table) else panic("the header hasn't changed")
-  read_back = overlapping(mentions, mention.start, mention.start + words.size)
+// Whether the phrases that touch the bytes from `start` up to `end` mean just this time.
+pub fn reads_back(mentions: [Mention], start: Size, end: Size, when: When) -> Bool {
+  claim if result { mean_just(overlapping(mentions, start, end), pieces(when)) }
+
+  read_back = overlapping(mentions, start, end)
     .map(each => if each.outcome is :meanings([only]) { only.when } else { none })
-  if read_back == pieces(when).map(piece => some(piece)) { words } else { none }
+  read_back == pieces(when).map(piece => some(piece))
 }
 
 pub fn with_words(text: Str, mention: Mention, words: Str) -> Text {
