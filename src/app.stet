@@ -10,6 +10,7 @@ import ./rewriting
 import ./saving { Choice, Conflict }
 import ./slots { Offer }
 import ./cards
+import ./writing_out { Original, is_written_out }
 
 // What a numbered list asks for. The slots are those that were found for that meaning.
 pub type Question = meaning_to_write | meaning_for_slots | slot(Meaning, Offer)
@@ -330,6 +331,35 @@ fn App.meanings_outside(self, start: Size, end: Size) -> List<List<When>> {
   @mentions()
     .filter(each => each.end <= start or each.start >= end)
     .map(each => each.meanings().map(meaning => meaning.when))
+}
+
+// Writes out the green phrases, as one step to undo, and goes to the first phrase that's left.
+pub fn App.write_out_all(edit self) {
+  require @read_text == @editor.text()
+
+  if @reading.value is :unread(_) {
+    @notice = "Not rewritten. The header needs mending."
+    return
+  }
+
+  original = @original()
+  draft = original.write_out() else return @point_to_unwritten()
+  left = original.left_by(draft)
+  cursor = left.first() else original.moved(@cursor(), draft)
+  @notice = cards.tally_text(draft.words.count(words => words is not none), left.size)
+  set_text(edit @editor, draft.text[..cursor], draft.text[cursor..])
+  @reading = Frozen.of(take draft.reading)
+  @read_text = take draft.text
+}
+
+fn App.original(self) -> Original {
+  Original { text: @read_text, mentions: @mentions(), table: @table.value }
+}
+
+fn App.point_to_unwritten(edit self) {
+  left = @mentions().filter(mention => not is_written_out(mention))
+  if left.first() is some(first) { @editor.set_cursor(first.start) }
+  @notice = cards.tally_text(0, left.size)
 }
 
 pub fn App.cursor(self) -> Size { @editor.before_cursor.size }

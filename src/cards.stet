@@ -203,6 +203,10 @@ pub fn stranded_text(day: Mention) -> Text {
   "Not rewritten. Settle \"{title_of(day)}\" first, or give it its month."
 }
 
+pub fn tally_text(written: Size, left: Size) -> Text {
+  "Wrote out {written}. Left for you: {left}."
+}
+
 pub table unfit_text(unfit: Unfit) -> Str {
   :move   => "Not rewritten. Ctrl-T can't find a time for a move."
   :length => "Not rewritten. Ctrl-T can't find a time for a length of time."

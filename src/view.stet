@@ -10,7 +10,7 @@ import ./saving { Choice, Conflict }
 import ./slots
 import ./text_pane
 
-const key_help = "^R rewrite in full  ^T find a time  Tab next phrase  ^Z undo  ^S save  ^Q quit"
+const key_help = "^R rewrite  ^G rewrite all  ^T find a time  Tab next  ^Z undo  ^S save  ^Q quit"
 
 // From this width on, the meanings are beside the letter and not below it.
 const wide_screen = 130
@@ -76,6 +76,7 @@ fn run_command(edit app: App, event: tui.Event) -> Bool {
   match event {
     :key(:tab, mods) => app.go_to_next(mods.has_shift)
     :key(:char('r'), :ctrl) => app.rewrite()
+    :key(:char('g'), :ctrl) => app.write_out_all()
     :key(:char('t'), :ctrl) => app.find_time()
     :key(:char('s'), :ctrl) => _ = save(edit app, :ask, is_quitting: false)
     :key(:char('q' | 'c'), :ctrl) if app.has_unsaved_work() => app.mode = :confirming_quit

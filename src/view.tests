@@ -121,6 +121,7 @@ test "it says so if a rewrite changes another phrase's meanings" {
 const key_choices: List<Str> = [
   "Tuesday ", "at 4 ", "3/4 ", "pm", "é", "日本", "\r", "\t", "\x1b[Z", "\x1b[A", "\x1b[B",
   "\x1b[D", "\x1b[5~", "\x1b[6~", "\x7f", "\x12", "\x1a", "\x19", "1", "2", "\x11", "\x14",
+  "\x07",
 ]
 
 test "no keys on any size of screen make it panic" (keys: List<u8>, columns: u8, rows: u8) {

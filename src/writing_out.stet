@@ -1,0 +1,106 @@
+// Ctrl-G, which writes out a letter's green phrases all at once. Each gets the words for what it
+// meant before any was written, and the whole letter is then read again to check them.
+import ./cards
+import ./leftovers
+import ./letter { Mention, Reading }
+import ./losses { Bystander }
+import ./places { Table }
+import ./rewriting
+
+// A letter as it was when the key was pressed.
+pub data Original { text: Str, mentions: [Mention], table: read Table }
+
+// The letter with some phrases written out. For each of the original's phrases, it has the new
+// words, if any, and the byte at which the phrase now starts.
+pub data Draft { text: Text, reading: Reading, words: List<Text?>, starts: List<Size> }
+
+// Whether Ctrl-R would give it the words that it has. A line may have been broken among them.
+pub fn is_written_out(mention: Mention) -> Bool {
+  own = mention.words.words().list()
+  mention.meanings().any(meaning => {
+    words = rewriting.words_for(mention, meaning)
+    words.words().list() == own
+  })
+}
+
+// Returns none if no phrase can be written.
+pub fn Original.write_out(self) -> Draft? {
+  words = List.filled_by(@mentions.size, index => @words_for(index))
+  if words.all(each => each is none) { return none }
+  draft = @with_words(words)
+  if @faults_in(draft).has(true) { none } else { draft }
+}
+
+// Returns none if the phrase is to be left, whichever others are written.
+fn Original.words_for(self, index: Size) -> Text? {
+  mention = @mentions[index]
+  if cards.standing_of(mention) is not :clear or is_written_out(mention) { return none }
+  if leftovers.are_beside(@text, @mentions, index) { return none }
+  rewriting.words_for(mention, mention.meanings()[0])
+}
+
+fn Original.with_words(self, take words: List<Text?>) -> Draft {
+  var text = "", starts = List<Size>(), done = 0
+  for index, mention in @mentions {
+    text.add(@text[done..mention.start])
+    starts.push(text.size)
+    text.add(if words[index] is some(new) { new } else { @text[mention.start..mention.end] })
+    done = mention.end
+  }
+
+  text.add(@text[done..])
+  Draft { reading: letter.read(text, @table), text, words, starts }
+}
+
+// Says of each phrase whether the draft does it a wrong that Ctrl-R would refuse to.
+fn Original.faults_in(self, draft: Draft) -> List<Bool> {
+  needed = @needed_dates(draft)
+  after = draft.reading.mentions()
+  List.filled_by(@mentions.size, index => {
+    (was, start) = (@mentions[index], draft.starts[index])
+    match draft.words[index] {
+      some(words) => needed.has(was.start) or not is_read_back(was, start, words.size, after)
+      none => {
+        bystander = Bystander { was, start, after }
+        not (bystander.keeps_meanings() and bystander.keeps_day())
+      }
+    }
+  })
+}
+
+// Returns the starts of the dates through which alone a day that isn't written out is read.
+fn Original.needed_dates(self, draft: Draft) -> Set<Size> {
+  var needed = Set<Size>()
+  for index, mention in @mentions {
+    if draft.words[index] is none and mention.only_through is some(start) { needed.add(start) }
+  }
+
+  needed
+}
+
+fn is_read_back(was: Mention, start: Size, size: Size, after: [Mention]) -> Bool {
+  from = after.partition_point(each => each.end <= start)
+  to = after.partition_point(each => each.start < start + size)
+  was.meanings() is [only] and rewriting.reads_back(after[from..to], start, start + size, only.when)
+}
+
+// Returns where each phrase that's left for the writer starts in the draft.
+pub fn Original.left_by(self, draft: Draft) -> List<Size> {
+  var left = List<Size>()
+  for index, mention in @mentions {
+    if draft.words[index] is none and not is_written_out(mention) { left.push(draft.starts[index]) }
+  }
+
+  left
+}
+
+// Returns where a cursor goes in the draft: with its text, or to the end of a phrase that's written
+// over it.
+pub fn Original.moved(self, cursor: Size, draft: Draft) -> Size {
+  index = @mentions.find_last_where(mention => mention.start < cursor) else return cursor
+  (mention, start) = (@mentions[index], draft.starts[index])
+  match draft.words[index] {
+    some(words) => start + words.size + max(cursor - mention.end, 0)
+    none => start + cursor - mention.start
+  }
+}
