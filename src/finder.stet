@@ -23,7 +23,8 @@ pub data Sentence {
   clocks_mentioned: List<Clock> = [],
   echo_clocks: List<Clock> = [],  // These are only for times that have no echo.
   unknown_place: Text? = none,
-  other_days: List<Day> = [],  // The days whose weeks its plain weekdays may be in.
+  other_days: List<Day> = [],          // The days whose weeks its plain weekdays may be in.
+  follows_abbreviation: Bool = false,  // So other words could join it to the sentence before.
 }
 
 pub fn Sentence.context(self, envelope: Envelope) -> day_meanings.Context {
@@ -54,8 +55,9 @@ pub data Found {
   is_day_guessed: Bool,  // It has no day, and isn't listed with one, or only with a range.
   shared_times: List<lists.Entry>,  // Its day, with each time that it takes from its list.
   stated: Frozen<Stated>,
-  only_through: Size?,  // The start of the one phrase that gives it its month.
-  doubtful_end: Size?,  // The start of its last words, if they may not be a clock.
+  only_through: Size?,   // The start of the one phrase that gives it its month.
+  doubtful_end: Size?,   // The start of its last words, if they may not be a clock.
+  starts_passage: Bool,  // It's first in its sentence, and no day or clock is passed across it.
 }
 
 // A phrase whose sentence is still being read.
@@ -129,6 +131,9 @@ pub fn find(text: Str, table: Table, envelope: Envelope) -> List<Found> {
         stated,
         only_through: each.only_through,
         doubtful_end: each.doubtful_end,
+        starts_passage: index == 0
+          and each.phrase.day is not none
+          and not (stated.has_phrase or sentence.follows_abbreviation),
       }
 
       // These days aren't passed on, or a long chain would gain one at every step.
@@ -155,8 +160,10 @@ fn read_sentences(
     start = Words.new(all, words.at)
     (pending, sentence) = read_sentence(edit words, setting)
     stated.note(start, words.at, sentence.clocks_mentioned, setting)
+    if not pending.is_empty() and statements.has_cue(start, words.at) { stated.has_phrase = true }
     other_days = other_days_in(pending, sentence.context(envelope))
-    sentences.push((pending, Frozen.of(Sentence { ..sentence, other_days })))
+    follows_abbreviation = start.follows_abbreviation_dot()
+    sentences.push((pending, Frozen.of(Sentence { ..sentence, other_days, follows_abbreviation })))
   }
 
   (sentences, Frozen.of(stated))

@@ -39,6 +39,7 @@ pub data Mention {
   needs_any_time: Bool,  // As a whole day, it's written with "(any time)".
   is_day_number: Bool,   // Its day takes its month from its list.
   only_through: Size?,   // The start of the phrase that gives that month, if just one does.
+  starts_passage: Bool,  // No phrase before it bears on one from here on, or the other way round.
   doubt: Doubt?,
   outcome: Outcome,
 }
@@ -90,6 +91,7 @@ pub fn read(text: Str, table: Table) -> Reading {
     needs_any_time: each.phrase.is_any_time or not each.shared_times.is_empty(),
     is_day_number: each.phrase.has_day_number(),
     only_through: each.only_through.map(start => body_start + start),
+    starts_passage: each.starts_passage,
     doubt: doubt_about(each, body, envelope),
     outcome: Outcome.meanings(meanings.of(each, envelope)) catch trouble { :trouble(trouble) },
   }))

@@ -6,7 +6,11 @@ import ./phrases { Setting }
 import ./words { Words }
 
 // What a letter's statements name, in the table and outside it.
-pub data Stated { clocks: List<Clock> = [], unknown_clocks: List<Text> = [] }
+pub data Stated {
+  clocks: List<Clock> = [],
+  unknown_clocks: List<Text> = [],
+  has_phrase: Bool = false,  // One of them has a phrase, whose clock reaches the whole letter.
+}
 
 // What may come between "times" and the clock's name, and is never part of that name.
 const leading_words = "all times are below above here given listed shown in on : , ("
@@ -42,7 +46,7 @@ fn Stated.add(edit self, clock: clocks.WrittenClock) {
   }
 }
 
-fn has_cue(start: Words, end: Size) -> Bool {
+pub fn has_cue(start: Words, end: Size) -> Bool {
   for at in start.at..end {
     if sees_cue(Words.new(start.tokens, at)) { return true }
   }

@@ -86,6 +86,13 @@ pub fn Words.skip_abbreviation_dot(edit self) {
   if @sees(months, -1) or @sees(weekdays, -1) or @sees("m", -1) { @skip(".") }
 }
 
+pub fn Words.follows_abbreviation_dot(self) -> Bool {
+  if not @sees(".", -1) { return false }
+  var dot = Words.new(@tokens, @at - 1)
+  dot.skip_abbreviation_dot()
+  dot.at == @at
+}
+
 // Moves past the next tokens if they are all of `sequence`.
 pub fn Words.accept_all(edit self, sequence: Str) -> Bool {
   var count = 0

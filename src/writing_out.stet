@@ -6,6 +6,7 @@ import ./letter { Mention, Reading }
 import ./losses { Bystander }
 import ./places { Table }
 import ./rewriting
+import ./sifting { Sieve }
 
 // A letter as it was when the key was pressed.
 pub data Original { text: Str, mentions: [Mention], table: read Table }
@@ -27,8 +28,39 @@ pub fn is_written_out(mention: Mention) -> Bool {
 pub fn Original.write_out(self) -> Draft? {
   words = List.filled_by(@mentions.size, index => @words_for(index))
   if words.all(each => each is none) { return none }
-  draft = @with_words(words)
+  first = @with_words(words)
+  faults = @faults_in(first)
+  if not faults.has(true) { return first }
+
+  var sieve = Sieve.new(@passages(), index => words[index] is not none)
+  sieve.record(faults)
+  loop {
+    trial = sieve.trial()
+    if trial.is_empty() { break }
+    sieve.record(@faults_in(@with_words(only(trial, words))))
+  }
+
+  kept = sieve.kept()
+  if kept.is_empty() { return none }
+  draft = @with_words(only(kept, words))
   if @faults_in(draft).has(true) { none } else { draft }
+}
+
+fn Original.passages(self) -> List<List<Size>> {
+  var passages = List<List<Size>>()
+  for index, mention in @mentions {
+    if index == 0 or mention.starts_passage { passages.push([]) }
+    passages[passages.size - 1].push(index)
+  }
+
+  passages
+}
+
+// Returns the words for just these phrases.
+fn only(chosen: [Size], words: [Text?]) -> List<Text?> {
+  var kept = List<Text?>.filled(words.size, none)
+  for index in chosen { kept[index] = words[index] }
+  kept
 }
 
 // Returns none if the phrase is to be left, whichever others are written.
@@ -81,7 +113,8 @@ fn Original.needed_dates(self, draft: Draft) -> Set<Size> {
 fn is_read_back(was: Mention, start: Size, size: Size, after: [Mention]) -> Bool {
   from = after.partition_point(each => each.end <= start)
   to = after.partition_point(each => each.start < start + size)
-  was.meanings() is [only] and rewriting.reads_back(after[from..to], start, start + size, only.when)
+  was.meanings() is [meant]
+    and rewriting.reads_back(after[from..to], start, start + size, meant.when)
 }
 
 // Returns where each phrase that's left for the writer starts in the draft.

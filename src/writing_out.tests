@@ -1,7 +1,8 @@
 // Ctrl-G, as the writer sees it.
 import system { FakeDisk }
 import ./app { App }
-import ./editing { after_keys, open, open_with }
+import ./editing { after_keys, open, open_with, pick }
+import ./meanings { When }
 
 with Fs, Disk = FakeDisk.new()
 
@@ -144,4 +145,154 @@ test "a green phrase that Ctrl-R would refuse is left, and counted" {
   expect cards.standing_of(mentions[0]) is :clear and editing.refusal(body, 0).starts_with("Not")
   expect body_after(body) == body
   expect notice_after(open(body)) == "Wrote out 0. Left for you: {mentions.size}."
+}
+
+test "the phrases around one that's refused are still written" {
+  body = each(refused)
+  expect body_after("Monday. {body} 20 January.")
+    == "Monday 11 January 2027. {body} Wednesday 20 January 2027."
+}
+
+test body_after {
+  "I'm away February 1-3, so call at 4 pm, not on 20 January."       => "I'm away February 1-3, so call at 4 pm, not on Wednesday 20 January 2027."
+  "It's due 20 January, so is January 14 or 16 good?"                => "It's due Wednesday 20 January 2027, so is January 14 or 16 good?"
+  "January 11, 12 or 14, and not two days before 5 pm on 19 January" => "Monday 11 January 2027, Tuesday 12 January 2027 or Thursday 14 January 2027, and not two days before 5 pm on 19 January"
+}
+
+test "of two phrases that give a third its clock, one stays" {
+  rest = " or 13 January at 3 pm London time, or 14 January at 10 am?"
+  expect body_after("12 January at 3 pm London time{rest}") == in_full("Tuesday 12") + rest
+}
+
+test "of two phrases that would share a time once both were written, one stays" {
+  expect body_after("Monday or at 5 pm") == "Monday 11 January 2027 or at 5 pm"
+}
+
+test "a phrase that states the letter's clock stays while another sentence needs it" {
+  kept = "All times are as on Tuesday at 3 pm London time. Is Wednesday at 10 am good? "
+  expect body_after("{kept}Or 20 January?") == "{kept}Or Wednesday 20 January 2027?"
+
+  // Its own sentence needs it too, and the harm that it does elsewhere isn't blamed on Monday.
+  rest = " or at 5 pm. All times are as on Tuesday at 3 pm London time, or Tuesday from 5 to 6 pm."
+  expect body_after("Monday{rest}") == "Monday 11 January 2027{rest}"
+}
+
+test "a phrase stays if its words would join its sentence to the one before" {
+  rest = " through Tue. 12 or Monday."
+  expect body_after("Wednesday at 5 pm{rest}") == in_full("Wednesday 13") + rest
+}
+
+const pieces: List<Str> = [
+  "Monday",
+  "Tuesday at 5 pm",
+  "Wednesday at 5:30 pm",
+  "at 5 pm",
+  "5:30 pm",
+  "20 January",
+  "January 11",
+  "12",
+  "14",
+  "16",
+  "the 13th",
+  "February 1-3",
+  "Tuesday at 3 pm London time",
+  "Wednesday at 10 am",
+  "3/2",
+  "every Thursday",
+  "Tuesday from 5 to 6 pm",
+  "today",
+  "in 4 days",
+  "8 am your time",
+  "Tuesday evening",
+  "Monday 11 January 2027",
+  "after 5 pm on Monday",
+  "Tuesday next week",
+  "Monday MT",
+  "5 pm Tel Aviv will call",
+  "two days before",
+  "Zoë",
+  "All times are",
+  "for two weeks from Monday",
+  "the 3rd of next month",
+  "Tuesday at 5 p.m",
+  "Tue",
+  "20 Jan",
+  "Tomorrow",
+  "Denver time",
+]
+
+const joints: List<Str> = [
+  " or ", ", ", ". ", " and ", " to ", " ", ".\n\n", " through ", ", and then ", " at ", " (", ") ",
+]
+
+fn generated(drawn: [(u8, u8)]) -> Text {
+  drawn.first_items(8).map(((piece, joint)) => pick(pieces, piece) + pick(joints, joint)).join("")
+}
+
+// Returns each phrase's times, or for a range, its two ends.
+fn times_in(mentions: [Mention]) -> List<When> {
+  mentions.flat_map(mention => mention.meanings()).flat_map(meaning => match meaning.when {
+    :day_range(first, last) => [When.whole_day(first), :whole_day(last)].list()
+    else => [meaning.when].list()
+  })
+}
+
+test "in any letter, what's written means the same, and nothing else changes or is lost" (
+  drawn: List<(u8, u8)>,
+) {
+  was = open(generated(drawn))
+  old_text = was.editor.text()
+  var app = copy was
+  app.write_out_all()
+  new_text = app.editor.text()
+
+  // This walks through both letters, with Ctrl-R's words for each green phrase.
+  var old_at = 0, new_at = 0, written = 0
+  for mention in was.mentions() {
+    expect new_text[new_at..].starts_with(old_text[old_at..mention.start])
+    start = new_at + mention.start - old_at
+    is_green = cards.standing_of(mention) is :clear
+    words = if is_green { rewriting.words_for(mention, mention.meanings()[0]) } else { "" }
+    is_written = is_green and words != mention.words and new_text[start..].starts_with(words)
+    expect is_written or new_text[start..].starts_with(mention.words)
+    (old_at, new_at) =
+      (mention.end, start + if is_written { words.size } else { mention.words.size })
+    now = app.mentions().filter(each => each.start < new_at and each.end > start)
+    if is_written {
+      written += 1
+      expect times_in(now) == times_in([mention])
+    } else {
+      expect times_in([mention]).all(time => times_in(now).has(time))
+    }
+  }
+
+  expect new_text[new_at..] == old_text[old_at..]
+  expect app.notice.starts_with("Wrote out {written}. ")
+  expect app.editor.undo() == (written > 0) and app.editor.text() == old_text
+}
+
+test "in any letter, a green phrase is left only if Ctrl-R couldn't then write it unnoticed" (
+  drawn: List<(u8, u8)>,
+) {
+  was = open(generated(drawn))
+  draft = Original {
+    text: was.editor.text(),
+    mentions: was.mentions(),
+    table: was.table.value,
+  }.write_out()
+
+  var app = copy was
+  app.write_out_all()
+  for index, mention in was.mentions() {
+    if cards.standing_of(mention) is not :clear or is_written_out(mention) { continue }
+    if draft is some(done) and done.words[index] is not none { continue }
+
+    // The rules on a date that others need, and on a piece beside it, go by the letter as it was.
+    if was.mentions().any(other => other.only_through == mention.start) { continue }
+    if leftovers.are_beside(was.editor.text(), was.mentions(), index) { continue }
+    var next = copy app
+    next.editor.set_cursor(draft.map(done => done.starts[index]) else mention.start)
+    next.rewrite()
+    expect next.notice != "Rewritten. Ctrl-Z undoes it."
+  }
 }
