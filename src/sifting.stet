@@ -8,7 +8,7 @@
 type Search {
   passage: List<Size>,
   kept: List<Size> = [],
-  untried: List<List<Size>>,  // The last group is the one on trial.
+  untried: List<List<Size>>,  // The first group is the one on trial.
   refused: List<Size> = [],   // Each of these failed by itself, with all that's now kept.
 }
 
@@ -27,7 +27,7 @@ pub fn Sieve.new(passages: [List<Size>], is_wanted: fn(Size) -> Bool) -> Sieve {
 
 // Returns the phrases to write in the next draft, which are none once every search has ended.
 pub fn Sieve.trial(self) -> List<Size> {
-  @searches.flat_map(search => search.untried.last().map(group => search.kept + group) else [])
+  @searches.flat_map(search => search.untried.first().map(group => search.kept + group) else [])
 }
 
 // `faults` says of each phrase whether the trial's draft wronged it.
@@ -38,31 +38,25 @@ pub fn Sieve.record(edit self, faults: [Bool]) {
 pub fn Sieve.kept(self) -> List<Size> { @searches.flat_map(search => search.kept) }
 
 fn Search.record(edit self, faults: [Bool]) {
-  group = @untried.pop() else return
+  if @untried.is_empty() { return }
+  group = @untried.remove(0)
   if not @passage.any(index => faults[index]) {
     @kept.append(group)
 
     // A phrase may have been refused only for the sake of one that's now written.
-    @untried = @refused.map(index => [index].list()) + @untried
+    for index in @refused { @untried.push([index]) }
     @refused.clear()
   } else if group is [only] {
     @refused.push(only)
   } else {
-    (sooner, later) = split(group, faults)
-    @untried.append([later, sooner])
+    @untried.append(split(group, faults))
   }
 }
 
-// The phrase to blame is usually beside the fault, so all the others are tried first.
-fn split(group: [Size], faults: [Bool]) -> (List<Size>, List<Size>) {
-  suspects = group.filter(index => is_beside_fault(index, faults))
-  if 0 < suspects.size < group.size {
-    return (group.filter(index => not is_beside_fault(index, faults)), suspects)
-  }
-
-  (copy group[..group.size / 2], copy group[group.size / 2..])
-}
-
-fn is_beside_fault(index: Size, faults: [Bool]) -> Bool {
-  [index - 1, index, index + 1].any(at => faults.get(at) == true)
+// The phrase to blame is usually at a fault or on one side of it. Grouping those that stand alike
+// clears most of the others in a few trials, however many faults the passage has.
+fn split(group: [Size], faults: [Bool]) -> List<List<Size>> {
+  alike = group.group_by(index => [index - 1, index, index + 1].map(at => faults.get(at) == true))
+  if alike.size > 1 { return alike.values() }
+  [copy group[..group.size / 2], copy group[group.size / 2..]]
 }

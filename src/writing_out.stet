@@ -8,6 +8,12 @@ import ./places { Table }
 import ./rewriting
 import ./sifting { Sieve }
 
+// A letter of this size has to take under two seconds, and its trials get about a third of that. A
+// draft costs 1 for each byte, and more for each phrase.
+const timed_letter_size = 20_000
+const trial_cost_per_byte = 75
+const phrase_cost = 40
+
 // A letter as it was when the key was pressed.
 pub data Original { text: Str, mentions: [Mention], table: read Table }
 
@@ -32,18 +38,27 @@ pub fn Original.write_out(self) -> Draft? {
   faults = @faults_in(first)
   if not faults.has(true) { return first }
 
-  var sieve = Sieve.new(@passages(), index => words[index] is not none)
-  sieve.record(faults)
-  loop {
-    trial = sieve.trial()
-    if trial.is_empty() { break }
-    sieve.record(@faults_in(@with_words(only(trial, words))))
-  }
-
-  kept = sieve.kept()
+  kept = @sift(words, faults)
   if kept.is_empty() { return none }
   draft = @with_words(only(kept, words))
   if @faults_in(draft).has(true) { none } else { draft }
+}
+
+// Returns the phrases that can be written, given the faults of writing them all. One long passage
+// with hundreds of faults could take minutes, so it stops with those that it has cleared in time.
+fn Original.sift(self, words: [Text?], faults: [Bool]) -> List<Size> {
+  var sieve = Sieve.new(@passages(), index => words[index] is not none)
+  sieve.record(faults)
+  var allowance = trial_cost_per_byte * max(@text.size, timed_letter_size)
+  while allowance > 0 {
+    trial = sieve.trial()
+    if trial.is_empty() { break }
+    draft = @with_words(only(trial, words))
+    sieve.record(@faults_in(draft))
+    allowance -= draft.text.size + phrase_cost * @mentions.size
+  }
+
+  sieve.kept()
 }
 
 fn Original.passages(self) -> List<List<Size>> {

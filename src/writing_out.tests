@@ -182,6 +182,23 @@ test "a phrase stays if its words would join its sentence to the one before" {
   expect body_after("Wednesday at 5 pm{rest}") == in_full("Wednesday 13") + rest
 }
 
+test "250 paragraphs are all written, and a refusal in each holds back nothing else" {
+  set_time_limit(120s)
+  (more, count) = each(("", 0), (" I'm away February 1-3. Call at 4 pm.", 500))
+  paragraph =
+    "Thanks for the notes on the renewal. Can we talk Tuesday at 5 pm about them?{more}\n\n"
+  (body, screen) = after_keys(open(paragraph.repeat(250)), write_out)
+  expect body == paragraph.replace("Tuesday at 5 pm", in_full("Tuesday 12")).repeat(250)
+  expect screen.contains("Wrote out 250. Left for you: {count}.")
+}
+
+test "in one long sentence with a refusal on every line, the rest is still written" {
+  set_time_limit(120s)
+  line = "- away February 1-3 (4 pm), due 20 January\n"
+  expect body_after(line.repeat(200))
+    == line.replace("20 January", "Wednesday 20 January 2027").repeat(200)
+}
+
 const pieces: List<Str> = [
   "Monday",
   "Tuesday at 5 pm",
