@@ -232,7 +232,7 @@ pub fn App.rewrite_as(edit self, meaning: Meaning, slot: Conversion? = none) {
   @notice = if @meanings_outside(draft.start, draft.end) == others {
     "Rewritten. Ctrl-Z undoes it."
   } else {
-    "Rewritten. That changed how another phrase is read, so check it too."
+    "Rewritten. {cards.changed_reading}"
   }
 
   if bound is some(word) { @notice.add(" Check the \"{word}\" that was kept.") }
@@ -350,6 +350,11 @@ pub fn App.write_out_all(edit self) {
   set_text(edit @editor, draft.text[..cursor], draft.text[cursor..])
   @reading = Frozen.of(take draft.reading)
   @read_text = take draft.text
+
+  // The counts don't show a phrase that's new, or one that was written out and now means more.
+  if @mentions().count(mention => not is_written_out(mention)) > left.size {
+    @notice.add(" {cards.changed_reading}")
+  }
 }
 
 fn App.original(self) -> Original {

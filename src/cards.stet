@@ -203,6 +203,8 @@ pub fn stranded_text(day: Mention) -> Text {
   "Not rewritten. Settle \"{title_of(day)}\" first, or give it its month."
 }
 
+pub const changed_reading = "That changed how another phrase is read, so check it too."
+
 pub fn tally_text(written: Size, left: Size) -> Text {
   "Wrote out {written}. Left for you: {left}."
 }

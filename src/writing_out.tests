@@ -182,6 +182,16 @@ test "a phrase stays if its words would join its sentence to the one before" {
   expect body_after("Wednesday at 5 pm{rest}") == in_full("Wednesday 13") + rest
 }
 
+test "it says so if it leaves a phrase to settle that's in neither count" {
+  body = each("Monday or 12", "Monday 11 January 2027 or at 5 pm")
+  expect notice_after(open(body))
+    == "Wrote out 1. Left for you: 0. That changed how another phrase is read, so check it too."
+}
+
+test "a phrase that's left and gains a meaning is just counted" {
+  expect notice_after(open("Monday at 5 pm or Tuesday at 11 am")) == "Wrote out 1. Left for you: 1."
+}
+
 test "250 paragraphs are all written, and a refusal in each holds back nothing else" {
   set_time_limit(120s)
   (more, count) = each(("", 0), (" I'm away February 1-3. Call at 4 pm.", 500))
@@ -285,6 +295,7 @@ test "in any letter, what's written means the same, and nothing else changes or 
 
   expect new_text[new_at..] == old_text[old_at..]
   expect app.notice.starts_with("Wrote out {written}. ")
+  if app.notice.ends_with("Left for you: 0.") { expect app.mentions().all(is_written_out) }
   expect app.editor.undo() == (written > 0) and app.editor.text() == old_text
 }
 
