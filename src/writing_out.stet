@@ -9,10 +9,10 @@ import ./rewriting
 import ./sifting { Sieve }
 
 // A letter of this size has to take under two seconds, and its trials get about a third of that. A
-// draft costs 1 for each byte, and more for each phrase.
+// draft costs 1 for each byte, and more for each meaning.
 const timed_letter_size = 20_000
 const trial_cost_per_byte = 75
-const phrase_cost = 40
+const meaning_cost = 40
 
 // A letter as it was when the key was pressed.
 pub data Original { text: Str, mentions: [Mention], table: read Table }
@@ -55,7 +55,8 @@ fn Original.sift(self, words: [Text?], faults: [Bool]) -> List<Size> {
     if trial.is_empty() { break }
     draft = @with_words(only(trial, words))
     sieve.record(@faults_in(draft))
-    allowance -= draft.text.size + phrase_cost * @mentions.size
+    meanings = draft.reading.mentions().sum(each => max(each.meanings().size, 1))
+    allowance -= draft.text.size + meaning_cost * meanings
   }
 
   sieve.kept()
