@@ -336,6 +336,16 @@ fn App.meanings_outside(self, start: Size, end: Size) -> List<List<When>> {
 // Writes out the green phrases, as one step to undo, and goes to the first phrase that's left.
 pub fn App.write_out_all(edit self) {
   require @read_text == @editor.text()
+  claim if old @reading.value is :unread(_) { identical(self, App { ..old self, notice: @notice }) }
+  claim @mode == old @mode
+
+  // The letter is changed only to the draft that was checked.
+  claim text_in(@editor) == text_in(old @editor)
+    or ((old self).original().write_out() is some(draft) and text_in(@editor) == draft.text)
+
+  claim if old @reading.value is :read(..) and (old self).original().write_out() is some(draft) {
+    text_in(@editor) == draft.text
+  }
 
   if @reading.value is :unread(_) {
     @notice = "Not rewritten. The header needs mending."

@@ -52,6 +52,7 @@ pub fn words_for(mention: Mention, meaning: Meaning, slot: Conversion? = none) -
 // Whether the phrases that touch the bytes from `start` up to `end` mean just this time.
 pub fn reads_back(mentions: [Mention], start: Size, end: Size, when: When) -> Bool {
   claim if result { mean_just(overlapping(mentions, start, end), pieces(when)) }
+  claim if result { are_read_as(mentions, start, end, when) }
 
   read_back = overlapping(mentions, start, end)
     .map(each => if each.outcome is :meanings([only]) { only.when } else { none })
@@ -70,6 +71,24 @@ fn overlapping(mentions: [Mention], start: Size, end: Size) -> List<Mention> {
 spec fn mean_just(mentions: [Mention], times: [When]) -> Bool {
   mentions.size == times.size and every i, mention in mentions {
     mention.outcome is :meanings([only]) and only.when == times[i]
+  }
+}
+
+// Whether each phrase that touches these bytes has one meaning, and those are the time's pieces.
+pub spec fn are_read_as(mentions: [Mention], start: Int, end: Int, when: When) -> Bool {
+  has_no_other = every each in mentions {
+    if each.end > start and each.start < end {
+      each.outcome is :meanings([only]) and pieces(when).has(only.when)
+    }
+  }
+
+  has_no_other and every piece in pieces(when) {
+    any each in mentions {
+      each.end > start
+        and each.start < end
+        and each.outcome is :meanings([only])
+        and only.when == piece
+    }
   }
 }
 

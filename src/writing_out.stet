@@ -30,8 +30,82 @@ pub fn is_written_out(mention: Mention) -> Bool {
   })
 }
 
+spec fn Original.bytes_in(self, from: Int, to: Int) -> [u8] {
+  if 0 <= from <= to <= @text.size { @text.bytes[from..to] } else { [] }
+}
+
+// Where the first `count` phrases end.
+spec fn Original.end_of(self, count: Int) -> Int { @mentions.get(count - 1)?.end else 0 }
+
+// The text up to the end of the first `count` phrases, with these words in place of theirs.
+spec fn Original.text_through(self, count: Int, words: [Text?]) -> [u8] {
+  if not 0 < count <= min(@mentions.size, words.size) { return [] }
+  mention = @mentions[count - 1]
+  @text_through(count - 1, words)
+    + @bytes_in(@end_of(count - 1), mention.start)
+    + if words[count - 1] is some(new) { new.bytes } else { @bytes_in(mention.start, mention.end) }
+}
+
+spec fn Original.is_spliced(self, draft: Draft) -> Bool {
+  count = @mentions.size
+  draft.words.size == count
+    and draft.starts.size == count
+    and draft.text == @text_through(count, draft.words) + @bytes_in(@end_of(count), @text.size)
+    and every index, start in draft.starts {
+      start == @text_through(index, draft.words).size + @mentions[index].start - @end_of(index)
+    }
+}
+
+// Whether the phrase is green, has no piece of a date beside it, and gets these words from Ctrl-R.
+spec fn Original.may_be_given(self, index: Int, words: Str) -> Bool {
+  @mentions.get(index) is some(mention)
+    and mention.outcome is :meanings([meant])
+    and meant.warnings.is_empty()
+    and words == rewriting.words_for(mention, meant)
+    and not leftovers.are_beside(@text, @mentions, index)
+}
+
+// A phrase that's written means just what it did, and each day that was read only through it is
+// written too. Any other keeps its meanings and its day.
+spec fn Original.is_fair_to(self, index: Int, draft: Draft) -> Bool {
+  (some(was), some(start)) = (@mentions.get(index), draft.starts.get(index)) else return false
+  after = draft.reading.mentions()
+  if draft.words.get(index) is some(some(words)) {
+    was.outcome is :meanings([meant])
+      and (not are_in_order(after)
+        or rewriting.are_read_as(after, start, start + words.size, meant.when))
+      and every at, other in @mentions {
+        if other.only_through == was.start { draft.words.get(at) is some(some(_)) }
+      }
+  } else {
+    bystander = Bystander { was, start, after }
+    not bystander.loses() and not bystander.is_stranded()
+  }
+}
+
+spec fn are_in_order(mentions: [Mention]) -> Bool {
+  every j in 0..mentions.size {
+    every i in 0..j {
+      mentions[i].start < mentions[i].end <= mentions[j].start < mentions[j].end
+    }
+  }
+}
+
 // Returns none if no phrase can be written.
 pub fn Original.write_out(self) -> Draft? {
+  // Only green phrases are replaced, by Ctrl-R's words, and every other byte is as it was.
+  claim if result is some(draft) {
+    @is_spliced(draft) and every index, words in draft.words {
+      if words is some(new) { @may_be_given(index, new) }
+    }
+  }
+
+  // Each means just what it did, and no other phrase is the worse for it.
+  claim if result is some(draft) {
+    draft.reading == letter.read(draft.text, @table)
+      and every index in 0..@mentions.size { @is_fair_to(index, draft) }
+  }
+
   words = List.filled_by(@mentions.size, index => @words_for(index))
   if words.all(each => each is none) { return none }
   first = @with_words(words)
@@ -74,6 +148,9 @@ fn Original.passages(self) -> List<List<Size>> {
 
 // Returns the words for just these phrases.
 fn only(chosen: [Size], words: [Text?]) -> List<Text?> {
+  claim result.size == words.size
+    and every index, each in result { each is none or each == words[index] }
+
   var kept = List<Text?>.filled(words.size, none)
   for index in chosen { kept[index] = words[index] }
   kept
@@ -81,6 +158,8 @@ fn only(chosen: [Size], words: [Text?]) -> List<Text?> {
 
 // Returns none if the phrase is to be left, whichever others are written.
 fn Original.words_for(self, index: Size) -> Text? {
+  claim if result is some(words) { @may_be_given(index, words) }
+
   mention = @mentions[index]
   if cards.standing_of(mention) is not :clear or is_written_out(mention) { return none }
   if leftovers.are_beside(@text, @mentions, index) { return none }
@@ -88,8 +167,17 @@ fn Original.words_for(self, index: Size) -> Text? {
 }
 
 fn Original.with_words(self, take words: List<Text?>) -> Draft {
+  require words.size == @mentions.size
+  claim @is_spliced(result) and result.words == old words
+  claim result.reading == letter.read(result.text, @table)
+
   var text = "", starts = List<Size>(), done = 0
   for index, mention in @mentions {
+    invariant text == @text_through(index, words) and done == @end_of(index)
+    invariant starts.size == index and every at, start in starts {
+      start == @text_through(at, words).size + @mentions[at].start - @end_of(at)
+    }
+
     text.add(@text[done..mention.start])
     starts.push(text.size)
     text.add(if words[index] is some(new) { new } else { @text[mention.start..mention.end] })
@@ -102,6 +190,10 @@ fn Original.with_words(self, take words: List<Text?>) -> Draft {
 
 // Says of each phrase whether the draft does it a wrong that Ctrl-R would refuse to.
 fn Original.faults_in(self, draft: Draft) -> List<Bool> {
+  claim if not result.has(true) {
+    every index in 0..@mentions.size { @is_fair_to(index, draft) }
+  }
+
   needed = @needed_dates(draft)
   after = draft.reading.mentions()
   List.filled_by(@mentions.size, index => {
@@ -118,6 +210,12 @@ fn Original.faults_in(self, draft: Draft) -> List<Bool> {
 
 // Returns the starts of the dates through which alone a day that isn't written out is read.
 fn Original.needed_dates(self, draft: Draft) -> Set<Size> {
+  claim every index, mention in @mentions {
+    if mention.only_through is some(start) {
+      result.has(start) or draft.words.get(index) is some(some(_))
+    }
+  }
+
   var needed = Set<Size>()
   for index, mention in @mentions {
     if draft.words[index] is none and mention.only_through is some(start) { needed.add(start) }
@@ -127,6 +225,11 @@ fn Original.needed_dates(self, draft: Draft) -> Set<Size> {
 }
 
 fn is_read_back(was: Mention, start: Size, size: Size, after: [Mention]) -> Bool {
+  claim if result {
+    was.outcome is :meanings([meant])
+      and (not are_in_order(after) or rewriting.are_read_as(after, start, start + size, meant.when))
+  }
+
   from = after.partition_point(each => each.end <= start)
   to = after.partition_point(each => each.start < start + size)
   was.meanings() is [meant]
