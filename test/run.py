@@ -10,10 +10,11 @@ import select
 import struct
 import subprocess
 import termios
+import time
 
 HEADER = "From: Tel Aviv\nTo: Denver\nDate: 2027-01-07\n\n"
 LETTER = pathlib.Path("letter.txt")
-REWRITE, FIND, SAVE, QUIT = "\x12", "\x14", "\x13", "\x11"
+REWRITE, WRITE_OUT, FIND, SAVE, QUIT = "\x12", "\x07", "\x14", "\x13", "\x11"
 
 
 def read(keyboard):
@@ -59,6 +60,17 @@ def edit(body, keys, header=HEADER):
             pass
         assert program.wait() == 0
     return LETTER.read_text().removeprefix(header)
+
+
+def write_out(paragraph, copies, seconds):
+    """Presses Ctrl-G on copies of a paragraph, checks the time taken, and returns what each became."""
+    started = time.monotonic()
+    body = edit(paragraph * copies, WRITE_OUT)
+    taken = time.monotonic() - started
+    assert taken < seconds, f"{taken:.1f} s for {paragraph!r}"
+    first = body[: len(body) // copies]
+    assert body == first * copies
+    return first
 
 
 def close_both(body):
@@ -138,3 +150,17 @@ DAYS_OFF = ", ".join(str(datetime.date(2040, 1, 1) + datetime.timedelta(2 * n)) 
 ALWAYS = "".join(f"{whose} hours: 00:00-24:00\n{whose} days off: {DAYS_OFF}\n" for whose in ["My", "Your"])
 assert edit("March 1-31", FIND + "1\r", ALWAYS + HEADER).startswith("Monday 1 March 2027 at 9:00 am Tel Aviv")
 assert edit("March 1-31", FIND + "\x1b[F\r", ALWAYS + HEADER).startswith("Wednesday 31 March 2027 at 11:30 pm")
+
+# Ctrl-G on 20 KB, with and without a refusal in each paragraph.
+PLAIN = "Thanks for the notes on the renewal. Can we talk Tuesday at 5 pm about them?\n\n"
+REFUSING = "Can we talk Tuesday at 5 pm? I'm away February 1-3. Call at 4 pm about the notes.\n\n"
+for paragraph in [PLAIN, REFUSING]:
+    assert write_out(paragraph, 250, seconds=2) == paragraph.replace("Tuesday at 5 pm", AT_FIVE)
+
+# Ctrl-G on one sentence of 20 KB that uses up its trials, which would take minutes if they didn't
+# stop. The times from here on allow for a build that isn't optimized.
+LINE = "- away February 1-3 (4 pm), due 20 January\n"
+assert write_out(LINE, 465, seconds=10) == LINE.replace("20 January", "Wednesday 20 January 2027")
+
+# Ctrl-G on a megabyte.
+assert write_out(REFUSING, 12000, seconds=60) == REFUSING.replace("Tuesday at 5 pm", AT_FIVE)
