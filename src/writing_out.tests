@@ -294,6 +294,10 @@ test "in any letter, what's written means the same, and nothing else changes or 
   }
 
   expect new_text[new_at..] == old_text[old_at..]
+
+  // The claims take it that phrases are found in order.
+  bounds = app.mentions().flat_map(each => [each.start, each.end].list())
+  expect bounds.is_sorted() and app.mentions().all(each => each.start < each.end)
   expect app.notice.starts_with("Wrote out {written}. ")
   if app.notice.ends_with("Left for you: 0.") { expect app.mentions().all(is_written_out) }
   expect app.editor.undo() == (written > 0) and app.editor.text() == old_text
