@@ -3,7 +3,7 @@
 ## Open questions about the spec
 - Ctrl-G is to write out every green phrase, but rules 6, 9 and 10 forbid some, such as the date of "January
   12 through 14" or of "January 14 or 16", whose 16th is yellow. Those rules win, so such a phrase is left and
-  counted, and Ctrl-R on it says why. Should the notice say why too?
+  counted. Should the notice say why?
 
 ## Rules that must always hold
 1. The two times that I'm shown are the same minute, by the offsets in force on the day I mentioned.
@@ -136,6 +136,10 @@
 - Ctrl-G writes its phrases all at once, so a date goes together with the days that are read through it.
 - A phrase is already written out if Ctrl-R would give it the same words for one of its meanings, however
   they're spaced. So a red one never is, nor a listed day that still needs its "(any time)".
+- If two green phrases can each be written but not both, as in "Monday or at 5 pm", Ctrl-G writes one of them.
+- A phrase that Ctrl-G leaves may gain a meaning, as after Ctrl-R, and is only counted. If there are then more
+  phrases to write out than it left, as the 12 of "Monday or 12" becomes a day, the notice adds that it changed
+  how another phrase is read.
 - After Ctrl-G with nothing left, a cursor at the very start of a phrase stays there, as does one inside a
   phrase that didn't change.
 - A card that doesn't fit is cut short. If it has one meaning, its warnings then go above its times.
