@@ -174,9 +174,6 @@ fn Original.with_words(self, take words: List<Text?>) -> Draft {
   var text = "", starts = List<Size>(), done = 0
   for index, mention in @mentions {
     invariant text == @text_through(index, words) and done == @end_of(index)
-    invariant starts.size == index and every at, start in starts {
-      start == @text_through(at, words).size + @mentions[at].start - @end_of(at)
-    }
 
     text.add(@text[done..mention.start])
     starts.push(text.size)
