@@ -14,7 +14,7 @@
 5. I'm warned when a meeting is on my weekend or my reader's, each by our own calendar.
 6. A rewrite changes only that phrase, never leaves a piece of the old date behind, and has just the
    meaning that I chose.
-7. What I typed isn't lost unless I say to discard it.
+7. What I typed isn't lost unless I say to discard it, however busy the editor is.
 8. A time that a day takes from its list gets the same warnings as one that I wrote beside it.
 9. Rewriting a phrase that has one meaning never takes a meaning away from another phrase.
 10. A date isn't rewritten while another day is read only through it.

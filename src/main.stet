@@ -6,10 +6,12 @@ import file_changes
 import io
 import screen_io { ScreenIo }
 import system
+import tasks
 import terminal
 import extra/term_ui as ui
 import ./app { App }
 import ./clocks { Parties }
+import ./keyboard { Backlog, Keyboard }
 import ./letter
 import ./places { Place, Table }
 import ./saving
@@ -19,7 +21,7 @@ import ./view
 claim never uses files except [files.read, saving.write]
 claim never uses App.discard except [view.quit_dialog]
 claim never uses saving.write except [App.save]
-claim never uses App.save except [view.show, keep_unsaved_work]
+claim never uses App.save except [view.show, save_at_once, keep_unsaved_work]
 
 // Edits a letter, and shows what its dates and times mean to its reader.
 data Options {
@@ -32,9 +34,6 @@ data Options {
 Options is cli.Cli {
   file as "FILE", writer as "--from PLACE", reader as "--to PLACE", table as "--table TABLE"
 }
-
-// How long the program has to finish after a signal such as SIGTERM.
-const time_to_stop = 5s
 
 type Failure { message: LogLine }
 
@@ -77,14 +76,43 @@ fn place_for(option: LogLine, name: Text?, table: Table) -> Frozen<Place> {
   fail Failure { message: "a new letter needs {option} with one of these places: {names}" }
 }
 
-// Takes over the terminal, runs the view until it ends, and then puts the terminal back.
-fn run_on_screen(edit app: App) -> ui.Ending {
+// Runs the view until the writer quits or the keys run out.
+fn run_view(take app: App, screen: terminal.Screen) -> (App, ui.Ending) {
   // With the mouse off, the terminal can select the letter's text for copying.
   options = ui.Options { uses_mouse: false }
-  (ending, received) = terminal.full_screen(time_to_stop, screen => with ScreenIo = screen.io() {
+  ending = with ScreenIo = screen.io(), ScreenIo = keyboard.Screen {} {
     ui.run(edit app, options, (edit draft, edit provider) => with ui.View = edit provider {
       view.show(edit draft)
     })
+  }
+
+  save_at_once(edit app)
+  (app, ending)
+}
+
+// Putting the terminal back waits for it to take output, so the work is saved first. If that fails,
+// `keep_unsaved_work` tries again, and by then it can print.
+fn save_at_once(edit app: App) {
+  claim before App.save(_, choice) { choice is :keep_any_bytes and (old app).has_unsaved_work() }
+
+  if app.has_unsaved_work() {
+    app.save(:keep_any_bytes) catch _ {}
+  }
+}
+
+// Takes over the terminal, runs the view until it ends, and then puts the terminal back.
+fn run_on_screen(edit app: App) -> ui.Ending {
+  // A signal stops only the listening. The keys that are waiting get as long as they need.
+  (ending, received) = terminal.full_screen(forever, screen => with Keyboard = Backlog.new() {
+    (_, (edited, ended)) = tasks.race(keyboard.listen, () => {
+      tasks.uncanceled(forever, () => run_view(copy app, screen))
+    })
+
+    app = edited
+
+    // With the letter safe, this gives the terminal five seconds to be put back.
+    if tasks.is_canceled() and not app.has_unsaved_work() { Signals.exit_with_signal(:term) }
+    ended
   })
 
   // If a signal stopped the program, it exits by that signal once main has returned.

@@ -3,6 +3,7 @@
 import sockets { FakeSignals }
 import system { FakeDisk, FakeEnv, FakeLog, FakeStdin, FakeStdout }
 import unix { FakeTerminal }
+import ./editing
 
 const header = "From: Tel Aviv\nTo: Denver\nDate: 2027-01-07\n\n"
 
@@ -160,4 +161,34 @@ test "whatever the keys, what was typed is kept unless it's discarded" (
   Signals.after(1m, :term)
   _ = main()
   expect Fs.files["letter.txt"] == kept_after(keys)
+}
+
+const any_keys: List<Str> = [
+  "a", "b c", "é日", "\r", "\n", "\r\n", "\x7f", "\t", "\x1b[D", "\x1b[A", "\x1bb", "\x1a", "\x19",
+  " 3/4 ", "\x12", "1", "\x07", " Monday ", "\x1b[200~one\rtwo\x12\x1b[201~", "\x1b[200~\x1b[201~",
+]
+
+// Returns what's saved from a fresh letter, if a signal comes along with the last of these.
+fn saved_after(bursts: [List<u8>]) -> List<u8> {
+  Fs.write_file("letter.txt", header)
+  for index, burst in bursts { Stdin.after(1s + 10ms * (index + 1), burst) }
+  Signals.after(1s + 10ms * bursts.size, :term)
+  _ = main()
+  Fs.files["letter.txt"]
+}
+
+test "keys that pile up, and are split anywhere, do what they would one by one" (
+  drawn: List<u8>,
+  cut: u8,
+) {
+  run_as_written()
+  keys = drawn.first_items(30).map(key => copy editing.pick(any_keys, key).bytes)
+  all = keys.flatten()
+  at = Int(cut) % (all.size + 1)
+  expect saved_after([copy all[..at], copy all[at..]]) == saved_after(keys)
+}
+
+test "a key that comes along with the signal is kept" {
+  run_as_written()
+  for text in ["one", "two"] { expect saved_after([copy text.bytes]) == "{header}{text}" }
 }

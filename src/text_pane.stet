@@ -1,10 +1,19 @@
 // The part of the screen that holds the letter: its wrapped text, and the keys that edit it.
 import extra/term_ui as ui
 import extra/tui { Editor, Frame, StyledRange }
+import ./keyboard
 
 pub fn show(edit editor: Editor, styles: [StyledRange]) {
   ui.with_size((columns, rows) => {
-    ui.on_event(event => handle(edit editor, event, columns, rows))
+    ui.on_event(event => {
+      if not handle(edit editor, event, columns, rows) { return false }
+      if event is :key(..) {
+        for next in keyboard.typed_ahead() { _ = handle(edit editor, next, columns, rows) }
+      }
+
+      true
+    })
+
     ui.canvas((edit frame) => draw(edit frame, editor, styles))
   })
 }
