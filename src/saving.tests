@@ -281,3 +281,16 @@ test "only R saves over a file that may be written and not read" {
     }
   })
 }
+
+test "typing on after Ctrl-S leaves the file alone, and Ctrl-O then replaces it" {
+  with_letter(() => {
+    (keys, exit_code) = each<(Str, Int?)>(("\x13", none), ("\x11s", 0))
+    first = start_editor(" mine")
+    write_file("letter.txt", "{header}Theirs")
+    press(first, "{keys} dear Robert\r")
+    expect read_file("letter.txt") == "{header}Theirs"
+    expect screen(first).contains(question) and screen(first).contains("Ctrl-O")
+    press(first, "\x0f")
+    expect read_file("letter.txt") == "{hello} mine" and first.exit_code() == exit_code
+  })
+}
