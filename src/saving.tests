@@ -294,3 +294,25 @@ test "typing on after Ctrl-S leaves the file alone, and Ctrl-O then replaces it"
     expect read_file("letter.txt") == "{hello} mine" and first.exit_code() == exit_code
   })
 }
+
+const every_letter = "abcdefghijlmnopqrstuvwxyz ABCDEFGHIJLMNOPQRSTUVWXYZ 0123456789\t\r\n\x7f"
+
+test "no typing and no paste at the question takes anything out of the file" (
+  text: Text,
+  is_text: Bool,
+  is_quitting: Bool,
+) {
+  with_letter(() => {
+    first = start_editor(" A")
+    theirs = concat(["Theirs", if is_text { [0x21] } else { [0xff] }])
+    write_file("letter.txt", theirs)
+    press(first, if is_quitting { "\x11s" } else { "\x13" })
+    typed = text.chars.filter(char => char >= ' ').map(char => "{char}").join("")
+
+    // K comes last, since it closes the question.
+    for keys in ["\x1b[200~{typed}\x0f\x1b[201~", every_letter, typed, "k{every_letter}"] {
+      press(first, keys)
+      expect read_file_bytes("letter.txt") is some(bytes) and bytes.starts_with(theirs)
+    }
+  })
+}

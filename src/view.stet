@@ -19,10 +19,11 @@ const choice_width = 78
 // This runs again after every key, so it changes the state only inside a handler, apart from
 // bringing the reading up to date.
 pub fn show(edit app: App) {
-  // Only R replaces text that this editor hasn't read or written.
+  // Text that this editor hasn't read or written is replaced only by Ctrl-O, which no typing or
+  // paste gives.
   claim before App.save(_, choice) {
     choice is not :replace
-      or (last ui.is_pressed(key, _, _) returned true and key is :char('r' | 'R'))
+      or (last ui.is_pressed(key, mods, _) returned true and key == :char('o') and mods == :ctrl)
   }
 
   // An editor that stays open has to hold all that it keeps.
