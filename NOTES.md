@@ -18,7 +18,8 @@
 8. A time that a day takes from its list gets the same warnings as one that I wrote beside it.
 9. Rewriting a phrase that has one meaning never takes a meaning away from another phrase.
 10. A date isn't rewritten while another day is read only through it.
-11. A save never destroys anything in the file that this editor hasn't read or written, unless I press R.
+11. A save never destroys anything in the file that this editor hasn't read or written, unless I press Ctrl-O.
+    No ordinary typing does, and no paste of text.
 12. If the time beside a part of the day can be in that part, it's offered there.
 13. Ctrl-T offers only times at which we're both at work, by that day's offsets, and passes over none that
     its rules would list.
@@ -155,5 +156,5 @@
 - A rewrite gives the writer's time and then the reader's, even if the phrase named a third clock. It
   writes "noon" and "00:30" in place of 12:00 pm and 12:30 am, and adds the offset to a repeated time.
 - A letter keeps its Date: line when it's opened again on a later day.
-- K and R go by what the file holds when they're pressed. K leaves the cursor at its place in my letter,
+- K and Ctrl-O go by what the file holds when they're pressed. K leaves the cursor at its place in my letter,
   and Esc goes back to typing even if I was quitting.

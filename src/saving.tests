@@ -65,10 +65,10 @@ test "Ctrl-S in a stale editor writes nothing until it's answered" {
 table Action      | keys: Str | answer: Str {
   nothing         | ""        | ""
   save_or_keep    | "\x13"    | "k"
-  save_or_replace | "\x13"    | "r"
+  save_or_replace | "\x13"    | "\x0f"
   save_or_go_back | "\x13"    | "\x1b"
   quit_or_keep    | "\x11s"   | "k"
-  quit_or_replace | "\x11s"   | "r"
+  quit_or_replace | "\x11s"   | "\x0f"
   quit_or_go_back | "\x11s"   | "\x1b"
   hang_up         | ""        | ""
   edit_elsewhere  | ""        | ""
@@ -84,7 +84,7 @@ fn words_in_file() -> Set<Text> {
 }
 
 // Nobody erases a word here, so a save that drops one has destroyed it.
-test "whatever two editors and another program do, only R takes a word out of the file" (
+test "whatever two editors and another program do, only Ctrl-O takes a word out of the file" (
   steps: Steps,
   is_new: Bool,
 ) {
@@ -108,7 +108,7 @@ test "whatever two editors and another program do, only R takes a word out of th
         expect editors[at].wait_for_exit(1s) is not none
       }
 
-      expect answer == "r" or words_in_file().has_all(before)
+      expect answer == "\x0f" or words_in_file().has_all(before)
       if action is :nothing | :edit_elsewhere or answer == "\x1b" {
         expect words_in_file() == before
       } else {
@@ -147,8 +147,8 @@ test "Esc writes nothing, and leaves the letter unsaved and the editor open" {
     press(first, each("\x13", "\x11s"))
     expect screen(first).contains(question)
 
-    // Ctrl-R isn't R.
-    press(first, "\x12" + each("\x1b", "\x03"))
+    // None of these is Ctrl-O.
+    press(first, "\x12rRoO" + each("\x1b", "\x03"))
     expect read_file("letter.txt") == "{hello} B" and first.exit_code() is none
     expect screen(first).contains("Letter (unsaved)") and not screen(first).contains(question)
     press(first, "\x13")
@@ -156,9 +156,9 @@ test "Esc writes nothing, and leaves the letter unsaved and the editor open" {
   })
 }
 
-test "after R or K the editor holds what the file does, and the next save doesn't ask" {
+test "after Ctrl-O or K the editor holds what the file does, and the next save doesn't ask" {
   with_letter(() => {
-    (key, text) = each(("r", "{hello} A"), ("R", "{hello} A"), ("k", both), ("K", both))
+    (key, text) = each(("\x0f", "{hello} A"), ("k", both), ("K", both))
     first = stale_editor()
     press(first, "\x13{key}")
     expect read_file("letter.txt") == text and not screen(first).contains("(unsaved)")
@@ -177,9 +177,9 @@ test "K is one step to undo, and leaves the cursor where it was in my letter" {
   })
 }
 
-test "when quitting, R quits and K stays" {
+test "when quitting, Ctrl-O quits and K stays" {
   with_letter(() => {
-    (key, text, exit_code) = each<(Str, Str, Int?)>(("r", "{hello} A", 0), ("k", both, none))
+    (key, text, exit_code) = each<(Str, Str, Int?)>(("\x0f", "{hello} A", 0), ("k", both, none))
     first = stale_editor()
     press(first, "\x11s{key}")
     expect read_file("letter.txt") == text and first.exit_code() == exit_code
@@ -244,7 +244,7 @@ test "whatever bytes the file holds, and whatever was being asked, closed termin
   })
 }
 
-test "only R saves over a file that can't be read as text" {
+test "only Ctrl-O saves over a file that can't be read as text" {
   with_letter(() => {
     first = stale_editor()
 
@@ -256,7 +256,7 @@ test "only R saves over a file that can't be read as text" {
     expect screen(first).contains("can't be read as text")
     expect not screen(first).contains("keep both") and read_file_bytes("letter.txt") == [0xff]
     if each(true, false) {
-      press(first, "r")
+      press(first, "\x0f")
       expect read_file("letter.txt") == "{hello} A"
     } else {
       hang_up(first)
@@ -265,14 +265,14 @@ test "only R saves over a file that can't be read as text" {
   })
 }
 
-test "only R saves over a file that may be written and not read" {
+test "only Ctrl-O saves over a file that may be written and not read" {
   with_letter(() => {
     first = start_editor(" A")
     file_details.set_metadata(io.open_to_write("letter.txt"), mode: 0o200)
     press(first, "\x13k")
     expect screen(first).contains("can't be read as text") and read_file("letter.txt") == hello
     if each(true, false) {
-      press(first, "r")
+      press(first, "\x0f")
       expect read_file("letter.txt") == "{hello} A"
     } else {
       hang_up(first)

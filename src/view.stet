@@ -203,11 +203,12 @@ fn conflict_dialog(edit app: App, conflict: Conflict, is_quitting: Bool) {
 
   ui.dialog("conflict", "{conflict}", width: :fixed(choice_width), gap: 1, () => {
     ui.text("Replacing it destroys what it holds now, which this editor hasn't read.")
+    ui.text("Only Ctrl-O replaces it.")
     if conflict is :changed and is_answered('k', 'K', "keep both") {
       _ = save(edit app, :keep_both, is_quitting)
     }
 
-    if is_answered('r', 'R', "replace the file") {
+    if ui.is_pressed(:char('o'), mods: :ctrl, help: "replace the file") {
       if save(edit app, :replace, is_quitting) and is_quitting { ui.quit() }
     }
 
