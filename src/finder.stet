@@ -317,7 +317,10 @@ fn read_phrases(
     }
 
     is_in_name = words.at < name_end
-    is_stop = words.sees(". ! ?") and not words.is_joined(1) and not is_in_name
+    is_stop = words.sees(". ! ?")
+      and not words.is_joined(1)
+      and not is_in_name
+      and not words.sees_inner_dot()
     is_last = is_stop or token.kind is :blank_line
     if not words.sees(list_words) { run += 1 }
     sentence.note_word(words)
@@ -421,7 +424,11 @@ fn Sentence.note_place_after(edit self, after: Words, setting: Setting) {
   words.skip("(")
   has_in = words.accept("in")
   is_other = words.can_read(days.read) or words.can_read(dates.read_month) or words.sees(not_places)
-  if is_other or not words.sees_noun() or (words.starts_line() and not has_in) { return }
+  is_title = Words.new(words.tokens, words.at + 1).sees_inner_dot()
+  if is_other or is_title or not words.sees_noun() or (words.starts_line() and not has_in) {
+    return
+  }
+
   if setting.table.name_at(words.tokens[words.at..]) is not none { return }
 
   goes_on = words.sees_kind(:word, 1) or words.sees("'", 1)

@@ -93,6 +93,17 @@ pub fn Words.follows_abbreviation_dot(self) -> Bool {
   dot.at == @at
 }
 
+// Whether the next token is the full stop of a title, of "e.g." or "i.e.", or of a list's number.
+pub fn Words.sees_inner_dot(self) -> Bool {
+  if not @sees(".") or not @is_joined() { return false }
+  last = @peek(-1) else return false
+  if last.kind is :number { return last.text.size < 4 and (last.starts_line or @at == 1) }
+  if last.written == "ms" and @sees_kind(:number, -2) { return false }
+  @sees("mr mrs ms dr prof", -1)
+    or (@sees(".", -2)
+      and ((@sees("e", -3) and @sees("g", -1)) or (@sees("i", -3) and @sees("e", -1))))
+}
+
 // Moves past the next tokens if they are all of `sequence`.
 pub fn Words.accept_all(edit self, sequence: Str) -> Bool {
   var count = 0
