@@ -1,7 +1,7 @@
 // A phrase whose day depends on the one before it, because it ends that one or says it again.
 import ./calendar { Day, long_date, time_of_day }
 import ./conversion { Conversion, convert }
-import ./editing { meanings_in, pick, rewritten, shown }
+import ./editing { after_keys, meanings_in, open_with, pick, rewritten, shown }
 import ./meanings { Meaning }
 import ./samples
 
@@ -100,4 +100,17 @@ test "a time that's said again is offered as that time, even if it's an hour out
     meanings_in("{first} ({time_of_day(slip.minute)} {slip.place} time)"),
     wrong.instant,
   )
+}
+
+test "a time that's said first on another clock is offered on that clock's day" {
+  app = open_with(
+    [],
+    "Can we talk 9 am your time / 4 pm my time on Tuesday?",
+    "Los Angeles",
+    "Tokyo",
+  )
+  [tuesday, wednesday] = app.mentions()[0].meanings() else panic("not two meanings")
+  expect tuesday.when is :at(at) and (at.reader.day, at.reader.minute) == (thursday + 5, 540)
+  expect wednesday.when == app.mentions()[1].meanings()[0].when
+  expect after_keys(app, "\x07").0.starts_with("Can we talk 9 am your time / ")
 }
