@@ -1,5 +1,6 @@
 // A phrase whose day depends on the one before it, because it ends that one or says it again.
 import ./calendar { Day, long_date, time_of_day }
+import ./clocks
 import ./conversion { Conversion, convert }
 import ./editing { after_keys, meanings_in, open_with, pick, rewritten, shown }
 import ./meanings { Meaning }
@@ -113,4 +114,30 @@ test "a time that's said first on another clock is offered on that clock's day" 
   expect tuesday.when is :at(at) and (at.reader.day, at.reader.minute) == (thursday + 5, 540)
   expect wednesday.when == app.mentions()[1].meanings()[0].when
   expect after_keys(app, "\x07").0.starts_with("Can we talk 9 am your time / ")
+}
+
+const far_apart: List<Str> = ["Los Angeles", "Tokyo", "London", "Sydney", "New York"]
+
+test "one time on several clocks is offered as that time on each, whichever has the day" (
+  start: u16,
+  drawn: (u8, u8, u8),
+  joiner: u8,
+) {
+  instant = moment(Int(start % 1200)).instant
+  locals = [drawn.0, drawn.1, drawn.2].map(choice => {
+    place = samples.place(pick(far_apart, choice))
+    convert(instant, clocks.Parties { writer: place, reader: place }).writer
+  })
+
+  for count in 2..=3 {
+    for dated in 0..count {
+      body = List
+        .filled_by(count, index => {
+          day = if index == dated { " on {long_date(locals[index].day)}" } else { "" }
+          "{time_of_day(locals[index].minute)} {locals[index].place} time{day}"
+        })
+        .join(pick([" / ", " or ", ", which is "], joiner))
+      for index in 0..count { expect has_instant(meanings_in(body, index), instant) }
+    }
+  }
 }
