@@ -94,8 +94,8 @@
   day that puts it after its start. That is only for a plain weekday, a date with no year, or a
   time with no day.
 - A time that has a clock and no day is also offered a day earlier or later, if it's then the time just
-  before it in its sentence, or either time of a move there. One in brackets that differs is also
-  offered on the day that's nearest.
+  before or after it in its sentence, or that of the nearest phrase on either side that has a day. Either
+  time of a move counts. One in brackets that differs is also offered on the day that's nearest.
 - Two dates that are written in full with "to" between them take no time from a list.
 - Words after a time that may begin a clause, as in "at 4 pm Denver will call" and "at 4 pm, your time
   is valuable", offer both that clock and the writer's. A rewrite keeps them unless the chosen time

@@ -109,7 +109,8 @@ pub fn find(text: Str, table: Table, envelope: Envelope) -> List<Found> {
 
     // A date in brackets doesn't reach beyond its sentence.
     last_days.truncate(1)
-    var last_run: Int? = none, previous: Found? = none
+    first = found.size
+    var last_run: Int? = none
     for index, each in pending {
       if each.phrase.day is not none {
         (last_days, last_run) = (each.both_days(sentence), each.run)
@@ -119,7 +120,7 @@ pub fn find(text: Str, table: Table, envelope: Envelope) -> List<Found> {
       is_last_listed = last_run == each.run
       days = days_for(each, last_days, is_last_listed, next, sentence)
       is_alone = not is_last_listed and next?.run != each.run
-      alone = Found {
+      found.push(Found {
         start: each.start,
         end: each.end,
         phrase: each.phrase,
@@ -134,14 +135,10 @@ pub fn find(text: Str, table: Table, envelope: Envelope) -> List<Found> {
         starts_passage: index == 0
           and each.phrase.day is not none
           and not (stated.has_phrase or sentence.follows_abbreviation),
-      }
-
-      // These days aren't passed on, or a long chain would gain one at every step.
-      added =
-        previous.map(before => following_days.of(alone, before, each.is_end, envelope)) else []
-      found.push(Found { ..alone, days: alone.days + added })
-      previous = alone
+      })
     }
+
+    following_days.add_to(edit found[first..], pending.map(each => each.is_end), envelope)
   }
 
   found

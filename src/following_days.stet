@@ -1,4 +1,4 @@
-// The days that a phrase may also be on because of the one before it: as the end of a span, in
+// The days that a phrase may also be on because of another: as the end of a span, in
 // "Monday to Friday", or as the same time said again, in "Tuesday at 8 am, 11 pm your time".
 //
 // A phrase that can't be worked out is flagged by itself, so it gives and gains no day here.
@@ -8,15 +8,49 @@ import ./days { WrittenDay }
 import ./finder { DayInSentence, Found }
 import ./meanings { Envelope }
 
-// `is_end` says that a word such as "to" joins the two.
-pub fn of(found: Found, previous: Found, is_end: Bool, envelope: Envelope) -> List<DayInSentence> {
-  added = match found.phrase.day {
-    some(day) if is_end => last_days(day, found, previous, envelope)
-    none if is_end or found.phrase.clock is not none => near_days(found, previous, is_end, envelope)
-    else => return []
+// Adds those days to a sentence's phrases. `are_ends` says of each whether a word such as "to"
+// joins it to the one before.
+pub fn add_to(edit sentence: [Found], are_ends: [Bool], envelope: Envelope) {
+  // These days aren't passed on, or a long chain would gain one at every step.
+  var added = List<List<Day>>(), dated = List<Size>()
+  for index, found in sentence {
+    if found.phrase.day is not none { dated.push(index) }
   }
 
-  added.map(day => on_day(day, found, envelope))
+  for index, found in sentence {
+    var days = sentence.get(index - 1)
+        .map(previous => after(previous, found, are_ends[index], envelope))
+      else []
+    if found.phrase.day is none and found.phrase.clock is not none {
+      for other in others_near(index, dated) {
+        if other < sentence.size {
+          days.append(near_days(found, sentence[other], false, envelope))
+        }
+      }
+    }
+
+    added.push(days)
+  }
+
+  for index, edit found in sentence {
+    for day in added[index] { found.days.push(on_day(day, found, envelope)) }
+  }
+}
+
+// Returns the positions of the next phrase and of the nearest on each side that has a day, apart
+// from the phrase just before.
+fn others_near(index: Size, dated: [Size]) -> List<Size> {
+  next = dated.partition_point(at => at < index)
+  nearest = dated[max(next - 1, 0)..min(next + 1, dated.size)]
+  [Size(index + 1)] + nearest.filter(at => (at - index).abs() > 1)
+}
+
+fn after(previous: Found, found: Found, is_end: Bool, envelope: Envelope) -> List<Day> {
+  match found.phrase.day {
+    some(day) if is_end => last_days(day, found, previous, envelope)
+    none if is_end or found.phrase.clock is not none => near_days(found, previous, is_end, envelope)
+    else => []
+  }
 }
 
 // Returns the first such day from each start on, if the phrase would otherwise end before it.
@@ -32,11 +66,11 @@ fn last_days(day: WrittenDay, found: Found, previous: Found, envelope: Envelope)
   })
 }
 
-// Returns the days next to its own on which a time is the previous one, or ends it.
-fn near_days(found: Found, previous: Found, is_end: Bool, envelope: Envelope) -> List<Day> {
-  if previous.phrase.time is none { return [] }
+// Returns the days next to its own on which a time is the other one, or ends it.
+fn near_days(found: Found, other: Found, is_end: Bool, envelope: Envelope) -> List<Day> {
+  if other.phrase.time is none { return [] }
   own = instants_of(found, envelope)
-  starts = instants_of(previous, envelope)
+  starts = instants_of(other, envelope)
     .filter(start => not own.any(instant => follows(instant, start, is_end)))
   if starts.is_empty() { return [] }
 

@@ -1,4 +1,4 @@
-// A phrase whose day depends on the one before it, because it ends that one or says it again.
+// A phrase whose day depends on another, because it ends that one or says it again.
 import ./calendar { Day, long_date, time_of_day }
 import ./clocks
 import ./conversion { Conversion, convert }
