@@ -112,7 +112,6 @@
   following day" are flagged, and not guessed. So are "a few days from now", "a week tomorrow", "Tuesday
   next month" and "Good Friday", in which a part would pass for the whole, and a day that's counted
   from "Tuesday week", "tonight", "the day after tomorrow" or "11 or 12 January".
-- "Twice a month from 12 January" is a rate, and shows that date. "$500 a month from 12 January" is flagged.
 - Other phrases that go by "for two weeks from Monday" get both its days, and not its count. Its Monday
   isn't a plain weekday.
 - A day with no time and no clock is shown as the hours that the writer's day spans for the reader. Any

@@ -5,6 +5,7 @@ import ./days { WrittenDay }
 import ./places { Table }
 import ./ranges
 import ./times { Part, WrittenTime }
+import ./vague_days
 import ./words { Words }
 
 // Where a phrase's time stands, beside its day.
@@ -86,10 +87,18 @@ pub fn doubtful_end(words: Words, start: Size, setting: Setting) -> Size? {
 }
 
 fn read_day_first(edit words: Words, setting: Setting, allows_number: Bool) -> Phrase? {
-  day = try read_day_or_number(edit words, allows_number)
+  if vague_days.sees_rate_from(words) { return none }
+  day = try (words.attempt(read_uncounted) else read_day_or_number(edit words, allows_number))
   words.attempt((edit rest) => read_timestamp(edit rest, day, setting))
     else words.attempt((edit rest) => read_time_after(edit rest, day, setting))
     else read_whole_day(edit words, day, setting)
+}
+
+// Reads the "a day from Monday" of "$50 a day from Monday", which is flagged.
+fn read_uncounted(edit words: Words) -> Phrase? {
+  if not vague_days.accept_rate(edit words) { return none }
+  if not words.accept("now") and not vague_days.accept_any_day(edit words) { return none }
+  with_part(edit words, WrittenDay { base: :vague })
 }
 
 // Adds what may follow a day with no time, as in "Tuesday your time (any time)".

@@ -6,6 +6,7 @@
 import ./dates
 import ./day_numbers
 import ./days { WrittenDay }
+import ./rates
 import ./words { Words }
 
 const patterns: List<Str> = [
@@ -44,6 +45,13 @@ const months_after_count: List<Str> = [
   "month|months|year|years ago today|tomorrow|WEEKDAY",
   "year|years and COUNT month|months from|after|before DAY",
 ]
+
+// These lead to a day, which isn't counted from if they're a rate.
+const rate_from: List<Str> = [
+  "COUNT working|business? day|days|week|weeks|fortnight from|after|before",
+]
+
+const rate_on: List<Str> = ["COUNT|per week|weeks|fortnight ,? on"]
 
 const days_with_parts: List<Str> = ["tonight", "last night", "this morning|afternoon|evening"]
 
@@ -90,6 +98,18 @@ pub fn accept(edit words: Words) -> Bool {
   false
 }
 
+// Whether the count that comes next is surely a rate, which starts or ends on the day after it.
+pub fn sees_rate_from(words: Words) -> Bool {
+  var ahead = Words.new(words.tokens, words.at)
+  rates.is_sure(words) and accept_any(edit ahead, rate_from)
+}
+
+// Moves past what may be a rate, as far as its day.
+pub fn accept_rate(edit words: Words) -> Bool {
+  (rates.is_sure(words) or rates.is_possible(words))
+    and (accept_any(edit words, rate_from) or accept_any(edit words, rate_on))
+}
+
 // Moves past any words that make the day that was just read another one.
 pub fn accept_after(edit words: Words, day: WrittenDay) -> Bool {
   if words.starts_line() { return false }
@@ -115,7 +135,7 @@ fn accept_count(edit words: Words) -> Bool {
   true
 }
 
-fn accept_number(edit words: Words) -> Bool {
+pub fn accept_number(edit words: Words) -> Bool {
   words.digits(1, 4) is not none or words.number_word() is not none or words.accept(count_words)
 }
 
@@ -150,20 +170,24 @@ fn accept_choice(edit words: Words, choice: Str) -> Bool {
   }
 }
 
-// Moves past a day, with any words that make it another one. With no word such as "from", as in "a
-// week tomorrow", it has to be a simple day on the same line.
+// With no word such as "from", as in "a week tomorrow", it has to be a simple day on the same line.
 fn accept_day(edit words: Words) -> Bool {
-  if words.sees("from after before", -1) {
-    if accept_any(edit words, days_with_parts) { return true }
-    if words.attempt(days.read_counted) is not none { return true }
-    if words.attempt(read_listed_date) is not none { return true }
+  if words.sees("from after before", -1) { return accept_any_day(edit words) }
+  not words.starts_line() and accept_simple_day(edit words)
+}
 
-    // "A month after the January 12 meeting"
-    if not words.can_read(days.read_unshifted) { words.skip("the") }
-  } else if words.starts_line() {
-    return false
-  }
+pub fn accept_any_day(edit words: Words) -> Bool {
+  if accept_any(edit words, days_with_parts) { return true }
+  if words.attempt(days.read_counted) is not none { return true }
+  if words.attempt(read_listed_date) is not none { return true }
 
+  // "A month after the January 12 meeting"
+  if not words.can_read(days.read_unshifted) { words.skip("the") }
+  accept_simple_day(edit words)
+}
+
+// Moves past a day, with any words that make it another one.
+fn accept_simple_day(edit words: Words) -> Bool {
   day = words.attempt(days.read_unshifted) else return false
   _ = accept_after(edit words, day)
   true
