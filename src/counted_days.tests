@@ -305,3 +305,7 @@ test "other phrases go by both days, and don't take the count" {
   expect shown("Away for two weeks from Monday, but call on Friday.", 1)
     == ["8", "15", "29"].flat_map(day => shown("{day} January"))
 }
+
+test "a month from a time on a date isn't shown as that date" {
+  expect shown("A month from 4 pm on 12 January") == [vague]
+}
