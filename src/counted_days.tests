@@ -309,3 +309,36 @@ test "other phrases go by both days, and don't take the count" {
 test "a month from a time on a date isn't shown as that date" {
   expect shown("A month from 4 pm on 12 January") == [vague]
 }
+
+const times_first: List<Str> = [
+  "4 pm",
+  "4 p.m.",
+  "noon",
+  "4",
+  "16:30 UTC+2",
+  "half past four",
+  "about 4 pm",
+  "4 pm your time",
+  "2-4 pm",
+  "4 in the afternoon",
+  "4 pm (7 am your time)",
+]
+
+test "a count of months, or what may be a rate, is flagged with any time before its day" (
+  drawn: (u8, u8, u8, u8),
+  is_rate: Bool,
+) {
+  months = "{counts[drawn.0 % counts.size].0} {pick(long_units, drawn.1)}"
+  lead = "{if is_rate { "$50 a day" } else { months }} {pick(["from", "after", "before"], drawn.2)}"
+  for day in any_days {
+    for joiner in [" on ", ", "] {
+      body = "Try {lead} {pick(times_first, drawn.3)}{joiner}{day}."
+      expect (body, open(body).mentions().map(each => each.outcome)) == (body, [:trouble(:vague)])
+    }
+  }
+}
+
+test "a rate still starts at its time" {
+  expect shown("Twice a {each("month", "week")} from 4 pm on 12 January")
+    == shown("4 pm on 12 January")
+}
