@@ -88,16 +88,32 @@ pub fn doubtful_end(words: Words, start: Size, setting: Setting) -> Size? {
 
 fn read_day_first(edit words: Words, setting: Setting, allows_number: Bool) -> Phrase? {
   if vague_days.sees_rate_from(words) { return none }
-  day = try (words.attempt(read_uncounted) else read_day_or_number(edit words, allows_number))
+  day = try (words.attempt((edit rest) => read_uncounted(edit rest, setting))
+    else read_day_or_number(edit words, allows_number))
   words.attempt((edit rest) => read_timestamp(edit rest, day, setting))
     else words.attempt((edit rest) => read_time_after(edit rest, day, setting))
     else read_whole_day(edit words, day, setting)
 }
 
-// Reads the "a day from Monday" of "$50 a day from Monday", which is flagged.
-fn read_uncounted(edit words: Words) -> Phrase? {
-  if not vague_days.accept_rate(edit words) { return none }
-  if not words.accept("now") and not vague_days.accept_any_day(edit words) { return none }
+// Reads a day that can't be counted from, with any time before it, as in "$50 a day from Monday"
+// and "a month from 4 pm on 12 January".
+fn read_uncounted(edit words: Words, setting: Setting) -> Phrase? {
+  is_rate = vague_days.accept_rate(edit words)
+  if is_rate and words.accept("now") { return Phrase { day: WrittenDay { base: :vague } } }
+  if not is_rate and not vague_days.accept_months_from(edit words) { return none }
+  if words.attempt(read_as_vague) is some(day) { return day }
+
+  words.skip("about around")
+  _ = try read_time(edit words, Phrase {}, true, setting)
+  _ = words.attempt((edit rest) => read_echo(edit rest, setting))
+  words.skip_abbreviation_dot()
+  words.skip(",")
+  words.skip("on")
+  read_as_vague(edit words)
+}
+
+fn read_as_vague(edit words: Words) -> Phrase? {
+  if not vague_days.accept_any_day(edit words) { return none }
   with_part(edit words, WrittenDay { base: :vague })
 }
 

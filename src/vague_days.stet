@@ -35,16 +35,18 @@ const after_count: List<Str> = [
   "week|weeks|fortnight from|after|before|on? now|DAY",
   "week|weeks|month|months|year|years and COUNT day|days|week|weeks from|after|before now|DAY",
   "week|weeks|month|months|year|years and COUNT day|days|week|weeks ago",
+  "month|months|year|years ago today|tomorrow|WEEKDAY",
 ]
 
 // Months and years are never counted.
-const months_after_count: List<Str> = [
-  "calendar|full|more|whole? month|months|year|years '? s? time? from|after|before DAY",
-  "month|months|year|years or so|COUNT from|after|before DAY",
-  "month|months|year|years and a half from|after|before DAY",
-  "month|months|year|years ago today|tomorrow|WEEKDAY",
-  "year|years and COUNT month|months from|after|before DAY",
+const months_from: List<Str> = [
+  "calendar|full|more|whole? month|months|year|years '? s? time? from|after|before",
+  "month|months|year|years or so|COUNT from|after|before",
+  "month|months|year|years and a half from|after|before",
+  "month|months|year|years and COUNT day|days|week|weeks|month|months from|after|before",
 ]
+
+const longest_months = 10  // Four numbers and their joiners, and then "of calendar months".
 
 // These lead to a day, which isn't counted from if they're a rate.
 const rate_from: List<Str> = [
@@ -83,19 +85,35 @@ pub fn accept(edit words: Words) -> Bool {
 
   if has_day and accept_any(edit words, patterns) { return true }
 
-  // "5 days a week" is a rate.
-  if words.sees("a") and words.sees("day days hours once times twice", -1) { return false }
-
   start = words.at
-  if accept_count(edit words) {
-    // This is tried at every number, so it first looks for the unit.
-    has_months = [0, 1].any(ahead => words.sees("month months year years", ahead))
-    if has_months and accept_any(edit words, months_after_count) { return true }
-    if accept_any(edit words, after_count) { return true }
+  if not follows_frequency(words)
+      and accept_count(edit words)
+      and accept_any(edit words, after_count) {
+    return true
   }
 
   words.back_to(start)
+  if accept_months_from(edit words) and accept_any_day(edit words) { return true }
+  words.back_to(start)
   false
+}
+
+// "5 days a week" is a rate.
+fn follows_frequency(words: Words) -> Bool {
+  words.sees("a") and words.sees("day days hours once times twice", -1)
+}
+
+// Moves past a count of months or years, as far as its day. It may stop anywhere if it returns
+// false.
+pub fn accept_months_from(edit words: Words) -> Bool {
+  // This is tried at every word of the letter, so it first looks for the unit.
+  has_months = words.tokens[words.at..].first_items(longest_months)
+    .any(token => { token.text is "month" | "months" | "year" | "years" })
+
+  has_months
+    and not follows_frequency(words)
+    and accept_count(edit words)
+    and accept_any(edit words, months_from)
 }
 
 // Whether the count that comes next is surely a rate, which starts or ends on the day after it.
