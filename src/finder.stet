@@ -6,6 +6,7 @@ import ./day_meanings
 import ./day_numbers
 import ./days { WrittenDay }
 import ./following_days
+import ./identifiers
 import ./lists
 import ./meanings { Envelope }
 import ./phrases { Phrase, Setting }
@@ -98,7 +99,7 @@ const list_words = "and or either to until till through thru , - : / ( ) * •"
 
 // Returns the phrases in the order that they're written.
 pub fn find(text: Str, table: Table, envelope: Envelope) -> List<Found> {
-  all = tokens.tokenize(text)
+  all = identifiers.tokenize(text, rest => table.name_at(rest).map(((size, _)) => size) else 0)
   (sentences, stated) = read_sentences(all, table, envelope)
   var found = List<Found>(), last_days = List<DayInSentence>()
   for (pending, sentence) in sentences {

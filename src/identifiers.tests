@@ -1,4 +1,6 @@
+import ./app { App }
 import ./editing { after_keys, open, phrases_in, shown }
+import ./places
 
 test "Ctrl-G leaves file names, references, addresses and links whole" {
   kept = "Invoice INV-2027-01-12 is in report-2027-01-12.pdf and 2027-01-14.csv. "
@@ -85,4 +87,10 @@ test "days and times that are only written without spaces are still read" {
 
 test "so are their clocks" {
   expect phrases_in("9.30am EST-5.30pm EST") == ["9.30am EST", "5.30pm EST"]
+}
+
+test "a place's name is a clock, even if it looks like a file's" {
+  table = places.parse("covers 2027-01-01 2027-12-31\nplace St. John's\nworks Mon\noffset -03:30")
+  text = "From: St. John's\nTo: St. John's\nDate: 2027-01-07\n\n5 pm st.john's time"
+  expect App.new("letter.txt", text, table).mentions()[0].words == "5 pm st.john's time"
 }

@@ -1,0 +1,140 @@
+// File names, references, addresses and links. Each becomes one token, so that nothing is read
+// inside it.
+import ./dates
+import ./tokens { Token }
+import ./words { Words }
+
+const inner_marks = "- \u{2010} \u{2011} _ . / \\ @ + # = & % ~ ? ( ) '"
+const hyphens = "- \u{2010} \u{2011}"
+
+// With the names of months and weekdays, these are what's joined to a date or a time in prose.
+const time_words = """
+  am and gmt h hrs ish midday midnight nd noon or pm rd st t th to today tomorrow tonight utc yesterday z
+  """
+
+// Returns the text's tokens, with one word for each identifier. `name_size` says how many of the
+// next tokens are a place's name, since "st.john's" isn't one.
+pub fn tokenize(text: Str, name_size: fn([Token]) -> Size) -> List<Token> {
+  var all = tokens.tokenize(text), kept = 0, start = 0
+  while start < all.size {
+    end = run_end(all, start)
+    is_one =
+      end - start > 2 and is_identifier(all[start..end]) and start + name_size(all[start..]) < end
+    if is_one { all[start] = as_word(all[start..end]) }
+    for at in start..if is_one { start + 1 } else { end } {
+      all.swap(kept, at)
+      kept += 1
+    }
+
+    start = end
+  }
+
+  all.truncate(kept)
+  all
+}
+
+// It has no capital, which would let it pass for a place.
+fn as_word(run: [Token]) -> Token {
+  written = run.map(token => token.written).join("")
+  Token {
+    ..run[0],
+    kind: :word,
+    text: run.map(token => token.text).join(""),
+    end: run[0].start + written.size,
+    written,
+    is_capitalized: false,
+    is_all_capitals: false,
+  }
+}
+
+// Returns where the tokens that are written as one word end, without any marks that follow them.
+fn run_end(all: [Token], start: Size) -> Size {
+  var words = Words.new(all, start + 1), end = start + 1, is_link = false
+  if all[start].kind is :mark | :blank_line and all[start].text != "/" { return end }
+  while words.is_joined() {
+    is_link = is_link or sees_scheme_end(words)
+    is_mark = words.sees_kind(:mark)
+    if is_mark and (if is_link { words.sees("— \" < >") } else { ends_run(words) }) { break }
+    words.advance()
+    if not is_mark { end = words.at }
+  }
+
+  end
+}
+
+fn sees_scheme_end(words: Words) -> Bool {
+  words.sees(":") and words.sees("/", 1) and words.sees("/", 2)
+}
+
+fn ends_run(mark: Words) -> Bool {
+  if mark.sees(":") {
+    return not (mark.sees_kind(:number, -1) and mark.sees_kind(:number, 1))
+  }
+
+  written = mark.tokens[mark.at].written
+  is_doubled = mark.sees("- . /") and mark.sees(written, 1)
+  is_doubled or not inner_marks.words().has(written)
+}
+
+fn is_identifier(run: [Token]) -> Bool {
+  for at in 1..run.size {
+    words = Words.new(run, at)
+    is_address = words.sees("@") and is_other_word(words, 1)
+    if is_address or words.sees("_ \\") or sees_scheme_end(words) or sees_extension(words) {
+      return true
+    }
+  }
+
+  is_path(run) or is_reference(run)
+}
+
+// Whether it's a word that isn't part of a date or a time.
+fn is_other_word(words: Words, ahead: Int) -> Bool {
+  token = words.peek(ahead) else return false
+  there = Words.new(words.tokens, words.at + ahead)
+  token.kind is :word
+    and not there.sees(time_words)
+    and not there.can_read(dates.read_month)
+    and not there.can_read(Words.number_word)
+    and (dates.weekday_named(token) else dates.weekday_or_word(token)) is none
+}
+
+// ".pdf" or ".COM", and not the dots of "p.m.EST", "e.g" or "Monday.Call me".
+fn sees_extension(words: Words) -> Bool {
+  if not words.sees(".") or not is_other_word(words, 1) { return false }
+  (before, after) = (words.tokens[words.at - 1], words.tokens[words.at + 1])
+  is_initial =
+    before.kind is :word and before.text.size == 1 and (after.text.size == 1 or words.sees(".", -2))
+  not is_initial and (after.is_all_capitals or not after.is_capitalized)
+}
+
+// "/tmp/tuesday" or "docs/tuesday/notes", and not "Mon/Wed/Fri" or "EST/5pm/6pm".
+fn is_path(run: [Token]) -> Bool {
+  first = if run[0].text == "/" { 1 } else { 0 }
+  run.count(token => token.text == "/") > 1
+    and is_other_word(Words.new(run, 0), first)
+    and not run[first].is_all_capitals
+}
+
+// A date's numbers with a word or another number joined on by a hyphen, or a code like "SAT-1234".
+fn is_reference(run: [Token]) -> Bool {
+  if run is [code, hyphen, number] {
+    return code.is_all_capitals
+      and dates.weekday_named(code) is not none
+      and hyphen.text == "-"
+      and number.kind is :number
+      and number.text.size > 2
+  }
+
+  hyphen_count = run.count(token => hyphens.words().has(token.text))
+  joints = hyphen_count + run.count(token => token.text == "/")
+  if joints < 2 or run.count(token => token.kind is :number) < 2 { return false }
+  if is_other_word(Words.new(run, 0), 0) and run[1].kind is :number { return true }
+  for at in 1..run.size {
+    words = Words.new(run, at)
+    if words.sees(hyphens) and (is_other_word(words, -1) or is_other_word(words, 1)) { return true }
+  }
+
+  // It has four parts, where a date has three.
+  hyphen_count == 3 and run.size == 7 and run[0].kind is :number and run[6].kind is :number
+}
