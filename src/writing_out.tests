@@ -328,3 +328,8 @@ test "in any letter, a green phrase is left only if Ctrl-R couldn't then write i
     expect next.notice != "Rewritten. Ctrl-Z undoes it."
   }
 }
+
+test "it leaves quoted mail, and a phrase that's followed by 's" {
+  body = "> Can we talk today at 5 pm?\n\nThanks for today{each("'", "’")}s call."
+  expect body_after(body) == body and notice_after(open(body)) == "Wrote out 0. Left for you: 2."
+}
