@@ -56,13 +56,25 @@ spec fn Original.is_spliced(self, draft: Draft) -> Bool {
     }
 }
 
-// Whether the phrase is green, has no piece of a date beside it, and gets these words from Ctrl-R.
+// Whether the phrase is green, is the writer's own, has no 's or piece of a date beside it, and
+// gets these words from Ctrl-R.
 spec fn Original.may_be_given(self, index: Int, words: Str) -> Bool {
   @mentions.get(index) is some(mention)
     and mention.outcome is :meanings([meant])
     and meant.warnings.is_empty()
     and words == rewriting.words_for(mention, meant)
     and not leftovers.are_beside(@text, @mentions, index)
+    and not @bytes_in(mention.end, @text.size).starts_with("'s")
+    and not @bytes_in(mention.end, @text.size).starts_with("’s")
+    and not @is_on_quoted_line(mention.start)
+}
+
+spec fn Original.is_on_quoted_line(self, at: Int) -> Bool {
+  at <= @text.size and any first in 0..at {
+    @text.bytes[first] == '>'
+      and (first == 0 or @text.bytes[first - 1] == '\n')
+      and every later in first..at { @text.bytes[later] != '\n' }
+  }
 }
 
 // A phrase that's written means just what it did, and each day that was read only through it is

@@ -333,3 +333,18 @@ test "it leaves quoted mail, and a phrase that's followed by 's" {
   body = "> Can we talk today at 5 pm?\n\nThanks for today{each("'", "’")}s call."
   expect body_after(body) == body and notice_after(open(body)) == "Wrote out 0. Left for you: 2."
 }
+
+test "in any letter, it changes no quoted line, and still writes the lines around it" (
+  drawn: List<(u8, u8)>,
+  mark: u8,
+) {
+  quoted =
+    generated(drawn).lines().map(line => pick(["> ", ">", ">> ", "  > "], mark) + line).join("\n")
+  expect body_after("1 > 0 on 20 January.\n{quoted}.\n\n21 January")
+    == "1 > 0 on Wednesday 20 January 2027.\n{quoted}.\n\nThursday 21 January 2027"
+}
+
+test "Ctrl-R still writes what it leaves" {
+  body = each("> today", "today's call", "TODAY’S CALL", "12 Jan.'s call", "Monday at 5 pm's call")
+  expect body_after(body) == body and editing.rewritten(body) != body
+}
