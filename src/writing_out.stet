@@ -175,7 +175,25 @@ fn Original.words_for(self, index: Size) -> Text? {
   mention = @mentions[index]
   if cards.standing_of(mention) is not :clear or is_written_out(mention) { return none }
   if leftovers.are_beside(@text, @mentions, index) { return none }
+  if is_possessive(@text[mention.end..]) or @is_quoted(mention.start) { return none }
   rewriting.words_for(mention, mention.meanings()[0])
+}
+
+// The dot of "12 Jan.'s" isn't part of its phrase.
+fn is_possessive(after: Str) -> Bool {
+  rest = after.trim_prefix(".")
+  rest.starts_with("'s")
+    or rest.starts_with("’s")
+    or rest.starts_with("'S")
+    or rest.starts_with("’S")
+}
+
+fn Original.is_quoted(self, at: Size) -> Bool {
+  claim if @is_on_quoted_line(at) { result }
+
+  before = @text.bytes[..at]
+  line = before[(before.find_last('\n') else -1) + 1..]
+  line.first_where(byte => byte is not ' ' | '\t') == '>'
 }
 
 fn Original.with_words(self, take words: List<Text?>) -> Draft {
