@@ -194,3 +194,8 @@ test "a rewrite takes in a doubtful name that I said was the clock" {
   expect rewritten("Tuesday at 4 pm Mountain works.", choice: 0)
     == rewritten("Tuesday at 4 pm Denver time") + " works."
 }
+
+test "your clock, and your before a time, offer the reader's clock too" {
+  expect shown(each("Can we talk Tuesday at 5 pm on your clock?", "Your 5 pm on Tuesday works."))
+    == shown("Tuesday at 5 pm") + shown("Tuesday at 5 pm Denver time")
+}
