@@ -1,5 +1,5 @@
 // The words after a time that may say whose clock it's on.
-import ./editing { meanings_in, open, pick, rewritten, shown }
+import ./editing { are_alike, meanings_in, open, pick, rewritten, shown }
 import ./samples
 
 test "an offset is read whole, and the end of a stretch isn't one" {
@@ -198,4 +198,26 @@ test "a rewrite takes in a doubtful name that I said was the clock" {
 test "your clock, and your before a time, offer the reader's clock too" {
   expect shown(each("Can we talk Tuesday at 5 pm on your clock?", "Your 5 pm on Tuesday works."))
     == shown("Tuesday at 5 pm") + shown("Tuesday at 5 pm Denver time")
+}
+
+const yours: List<Str> = [
+  "# on your clock",
+  "# by your local clock",
+  "# (your clock)",
+  "On your own clock, is # good?",
+  "Your # works",
+  "Is your\n# good?",
+]
+
+test "any time that's called yours is offered on both clocks" {
+  time = each("5 pm on Tuesday", "Tuesday 17:00", "noon tomorrow", "5:30", "2-4 pm on 3/4", "5pm")
+  expect are_alike(
+    meanings_in(each(yours).replace("#", time)),
+    meanings_in(time) + meanings_in("{time} Denver time"),
+  )
+}
+
+test "another your offers no clock" {
+  body = each("Your notes came. #", "Is your team free #?", "# or your Tuesday", "Your\n\n#")
+  expect shown(body.replace("#", "Tuesday at 5 pm")) == shown("Tuesday at 5 pm")
 }
