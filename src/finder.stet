@@ -311,6 +311,12 @@ fn read_phrases(
       if phrase.clock is some(clock) { sentence.mention(clock) }
       if echo?.clock is some(clock) { sentence.note_echo(phrase, clock) }
       if phrase.time is not none { sentence.note_place_after(words, setting) }
+      if phrase.time is not none
+          and phrase.clock is none
+          and Words.new(words.tokens, gap_end).sees("your", -1) {
+        sentence.mention_reader(setting)
+      }
+
       continue
     }
 
@@ -389,6 +395,9 @@ const not_places = """
 // Notes a clock whose name starts at the next word, and returns where that ends. The "York time" of
 // "New York time" is in a name, so it isn't an unknown clock.
 fn Sentence.note_clock(edit self, words: Words, is_in_name: Bool, setting: Setting) -> Size? {
+  noun = if words.sees("local own", 1) { 2 } else { 1 }
+  if words.sees("your") and words.sees("clock clocks", noun) { @mention_reader(setting) }
+
   // "Thanks for your time" names no clock.
   is_idiom = words.sees("my our your his her their") and words.sees("for of", -1)
   if is_idiom or not words.sees_kind(:word) { return none }
@@ -415,9 +424,7 @@ fn Sentence.note_clock(edit self, words: Words, is_in_name: Bool, setting: Setti
 fn Sentence.note_place_after(edit self, after: Words, setting: Setting) {
   var words = Words.new(after.tokens, after.at)
   words.skip("sharp hrs")
-  if words.sees("for") and words.sees("you", 1) {
-    @mention(:known([:place(setting.parties.reader)]))
-  }
+  if words.sees("for") and words.sees("you", 1) { @mention_reader(setting) }
 
   words.skip("(")
   has_in = words.accept("in")
@@ -440,6 +447,10 @@ fn Sentence.note_echo(edit self, phrase: Phrase, clock: clocks.WrittenClock) {
   if clock is :known(found) | :doubtful(found) {
     for each in found { @echo_clocks.push_unique(each) }
   }
+}
+
+fn Sentence.mention_reader(edit self, setting: Setting) {
+  @mention(:known([:place(setting.parties.reader)]))
 }
 
 fn Sentence.mention(edit self, clock: clocks.WrittenClock) {
