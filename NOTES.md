@@ -40,8 +40,8 @@
 - "Tuesday next week" is offered for weeks that start on Monday and on Sunday.
 - A date with no year or month is the coming one, and also the one just gone if that's nearer. A
   weekday that fits the nearer one rules out the other.
-- A sentence with a common past-tense word, such as "was" or "spoke", also offers the day just gone.
-  So does "last Friday the 8th".
+- A sentence with a common past-tense word, such as "was", "spoke", "missed", "received", "emailed" or
+  "began", also offers the day just gone. So does "last Friday the 8th".
 - A weekday is checked against the date beside it, even across a part of the day, "next week", "on" or
   a colon. With a dash between them, they're two days.
 - A day that can't be worked out gives a plain weekday no week, but one whose time is flagged does.

@@ -85,8 +85,8 @@ fn Pending.both_days(self, sentence: Frozen<Sentence>) -> List<DayInSentence> {
 }
 
 const past_tense_words = """
-  arrived called came did discussed got had happened met said saw sent shipped signed since spoke
-  talked told was went were wrote
+  arrived began called came did discussed emailed got had happened met missed received said saw sent
+  shipped signed since spoke talked told was went were wrote
   """
 
 const move_words = """
