@@ -175,3 +175,14 @@ test "a day on any clock spans the hours that the library says, for both parties
     }
   }
 }
+
+fn with_lines(lines: Str) -> Reading {
+  read_text("From: Tel Aviv\nTo: Denver\nDate: 2027-01-07\n{lines}\n\nTuesday at 5 pm")
+}
+
+test "a line of days off that isn't used is reported by name" {
+  lines = each("Subject: Renewal\nYour days off: 2027-01-12", "Your days off 2027-01-12")
+  expect with_lines(lines) is :unread(problem)
+    and cards.problem_text(problem).contains("Your days off")
+  expect with_lines("Subject: Renewal").mentions().size == 1
+}
