@@ -186,3 +186,40 @@ test "a line of days off that isn't used is reported by name" {
     and cards.problem_text(problem).contains("Your days off")
   expect with_lines("Subject: Renewal").mentions().size == 1
 }
+
+test "a line of hours or days off above the first blank line is either used or reported by name" {
+  (field, value) = each<(Field, Str)>(
+    (:my_hours, "09:00-10:00"),
+    (:your_hours, "09:00-10:00"),
+    (:my_days_off, "2027-01-12"),
+    (:your_days_off, "2027-01-12"),
+  )
+  used = with_lines("{field.label}: {value}")
+  label = each(
+    copy field.label,
+    field.label.upper_ascii(),
+    " {field.label}",
+    field.label.replace(" ", "  "),
+    field.label.replace(" ", "\u{a0}"),
+  )
+  var lines: List<Text> = [
+    "From: Tel Aviv", "To: Denver", "Date: 2027-01-07", "Cc: Sam", "Dear Dana,",
+  ]
+  lines.insert(each(0..=5), label + each(": ", " ", " - ", "=") + value)
+  match read_text(lines.join(each("\n", "\r\n"))) {
+    :read(envelope, _) => expect used is :read(right, _) and envelope == right
+    :unread(problem) => expect cards.problem_text(problem).contains(field.label)
+  }
+}
+
+test "other lines aren't reported" {
+  expect with_lines(
+    each(
+      "\nYour hours are long.",
+      " \r\nMy days off: 2027-01-12",
+      "Your hourly rate",
+      "My days",
+      "Subject: Your hours",
+    )
+  ) is :read(..)
+}
