@@ -234,6 +234,9 @@ pub fn problem_text(problem: HeaderProblem) -> Text {
       "The {field.label}: line needs dates, or runs from a first to a last, as in "
         + "2027-01-18, 2027-12-24 to 2027-12-31."
     }
+    :unused(field) => {
+      "The {field.label}: line isn't used. Write its name just so, with the colon, and put it right after Date:."
+    }
   }
 }
 

@@ -1,4 +1,5 @@
 // A letter's header, and the phrases in its body.
+import unicode
 import ./calendar
 import ./clocks { Parties }
 import ./finder
@@ -6,6 +7,7 @@ import ./meaning_rules
 import ./meanings { Envelope, Meaning, Trouble, When }
 import ./places { Place, Table }
 import ./schedules { Schedule }
+import ./tokens
 
 pub table Field | label: Str {
   from          | "From"
@@ -24,6 +26,7 @@ pub type HeaderProblem =
   | bad_date
   | bad_hours(Field)
   | bad_days_off(Field)
+  | unused(Field)
 
 pub type Outcome = meanings(List<Meaning>) | trouble(Trouble)
 
@@ -79,9 +82,10 @@ pub fn read(text: Str, table: Table) -> Reading {
   }
 
   (fields, body_start) = split_header(text)
+  body = text[body_start..]
+  if unused_field(body) is some(field) { return :unread(:unused(field)) }
   envelope = envelope_of(fields, table) catch problem { return :unread(problem) }
 
-  body = text[body_start..]
   found = finder.find(body, table, envelope)
   :read(envelope, found.map(each => Mention {
     start: body_start + each.start,
@@ -120,6 +124,23 @@ pub fn split_header(text: Str) -> (List<(Field, Text)>, Size) {
   }
 
   (fields, text.size - rest.size)
+}
+
+// Returns the first field of hours or days off that begins a line, up to the first blank one.
+fn unused_field(body: Str) -> Field? {
+  for line in body.split('\n') {
+    start = unicode.trim(line)
+    if start.is_empty() { break }
+
+    // A long letter may have no blank line, so this looks at the first letter before the words.
+    if start.bytes[0].lower_ascii() is not 'm' | 'y' { continue }
+    key = tokens.key_of(tokens.tokenize(start)) + " "
+    for field in [Field.my_hours, :your_hours, :my_days_off, :your_days_off] {
+      if key.starts_with("{field.label.lower_ascii()} ") { return field }
+    }
+  }
+
+  none
 }
 
 fn envelope_of(fields: [(Field, Text)], table: Table) -> Envelope {
