@@ -26,3 +26,28 @@ test "no rewrite leaves a bare hour before its date" {
     expect not ["9", "5", "7", "11", "3"].any(hour => has_date_after(text, hour))
   }
 }
+
+test "an hour is read with its day, or else that day isn't rewritten" {
+  hour = each("9", "nine", "9.30", "21", "half nine", "nine thirty", "0900")
+  day = each("tonight", "this morning", "tomorrow", "Monday evening", "January 11")
+  for lead in ["from ", "until ", "to ", "between ", "at 8 am or ", "from 8-", "by ", "about "] {
+    for space in [" ", "\n"] {
+      for text in every_rewrite("Come {lead}{hour}{space}{day}.") {
+        expect not has_date_after(text, hour)
+      }
+    }
+  }
+}
+
+test "Ctrl-R and Ctrl-T say what the hour needs" {
+  body = "Is 9 tomorrow morning good?"
+  expect refusal(body, 0).contains("am or pm")
+    and after_keys(open(body), "\x14").1.contains("an hour")
+}
+
+test "a number that's no hour holds nothing back" {
+  before =
+    each("We need 5 ", "up to 50 ", "to $5 ", "Room 4\n", "1. ", "to 5 on ", "to INV-2027-01-12 ")
+  expect rewritten("{before}Monday") == "{before}Monday 11 January 2027"
+  expect rewritten("Go up to 5 in 4 days") == "Go up to 5 on Monday 11 January 2027"
+}
