@@ -277,9 +277,7 @@ fn App.plan_rewrite(self, meaning: Meaning, slot: Conversion?) -> Plan {
 
   current = @current() else panic("there's no phrase")
   if leftovers.are_beside(@read_text, @mentions(), current) {
-    return :refused(
-      "Not rewritten, because part of a date would be left behind. Give each day its month."
-    )
+    return :refused(cards.leftover_text(leftovers.follows_hour(@read_text, @mentions(), current)))
   }
 
   mention = @mentions()[current]

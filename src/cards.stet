@@ -203,6 +203,11 @@ pub fn stranded_text(day: Mention) -> Text {
   "Not rewritten. Settle \"{title_of(day)}\" first, or give it its month."
 }
 
+pub table leftover_text(is_hour: Bool) -> Str {
+  true  => "Not rewritten, because an hour would be left behind. Give it its am or pm."
+  false => "Not rewritten, because part of a date would be left behind. Give each day its month."
+}
+
 pub const changed_reading = "That changed how another phrase is read, so check it too."
 
 pub fn tally_text(written: Size, left: Size) -> Text {

@@ -1,14 +1,17 @@
 // Pieces of a date that lie beside a phrase and weren't read, such as the 14 of "January 12 through
-// 14". Rewriting the phrase would strand them.
+// 14" or the 9 of "from 9 this morning". Rewriting the phrase would strand them.
 import ./dates
 import ./day_numbers
+import ./identifiers
 import ./letter { Mention }
 import ./ranges
+import ./times
 import ./tokens
 import ./words { Words }
 
 const range_joiners = "- \u{2010} \u{2011} — / to through thru until till"
 const list_joiners = "and or &"
+const hour_leads = "about after and around at before between by from or since through till to until"
 
 // Whether one of the letter's phrases has such a piece beside it.
 pub fn are_beside(text: Str, mentions: [Mention], index: Size) -> Bool {
@@ -18,7 +21,41 @@ pub fn are_beside(text: Str, mentions: [Mention], index: Size) -> Bool {
     if has_piece(text, mentions, at) { return true }
   }
 
+  follows_hour(text, mentions, index)
+}
+
+// Whether a number that may be an hour stands just before the phrase. It needs a word such as
+// "from" before it, or a part of the day after it.
+pub fn follows_hour(text: Str, mentions: [Mention], index: Size) -> Bool {
+  mention = mentions[index]
+  from = mentions.get(index - 1)?.end else 0
+  all = identifiers.tokenize(text[from..mention.end], _ => 0)
+  phrase = Words.new(all, all.count(token => from + token.end <= mention.start))
+
+  // These are rewritten with an "on" before the date.
+  if phrase.sees("at from between in") { return false }
+  has_part = all[phrase.at..].any(
+    token => token.text is "morning" | "afternoon" | "evening" | "night" | "tonight"
+  )
+
+  // The longest is "9.30".
+  for at in max(phrase.at - 3, 0)..phrase.at {
+    var hour = Words.new(all[..phrase.at], at)
+    is_led =
+      hour.sees(hour_leads, -1) or (hour.sees("-", -1) and hour.peek(-1)?.starts_line == false)
+    if hour.is_inside_something() or not (is_led or (has_part and not phrase.starts_line())) {
+      continue
+    }
+
+    if accept_hour(edit hour) and hour.peek() is none { return true }
+  }
+
   false
+}
+
+fn accept_hour(edit words: Words) -> Bool {
+  both = words.digits(4, 4) else return times.read_start(edit words) is not none
+  both <= 2400 and both % 100 < 60
 }
 
 // Returns the "after" or "before" that stands just before a phrase, as in "after 4 pm on Tuesday"
