@@ -210,3 +210,10 @@ test "any slot of a phrase that stands alone can be chosen, and only that phrase
 fn keys_for(index: Size, count: Size) -> Text {
   "{index + 1}{if (index + 1) * 10 <= count { "\r" } else { "" }}"
 }
+
+test "with no slot for a day long ago, it says that the day has gone by" {
+  (body, screen) = after_keys(open("1 December 2026"), find)
+  expect body == "1 December 2026"
+    and screen.contains("has gone by")
+    and not screen.contains("widened")
+}
