@@ -217,3 +217,30 @@ test "with no slot for a day long ago, it says that the day has gone by" {
     and screen.contains("has gone by")
     and not screen.contains("widened")
 }
+
+// These hours never overlap, so there's no slot on any day.
+fn is_said_to_be_gone(body: Str) -> Bool {
+  (kept, screen) = after_keys(open_with(["My hours: 09:00-10:00"], body), find, (140, 24))
+  expect kept == body and screen.contains("has gone by") != screen.contains("can be widened")
+  screen.contains("has gone by")
+}
+
+test "a meaning has gone by exactly when all of it is before the letter's date on my calendar" {
+  (body, is_gone) = each(
+    ("yesterday", true),
+    ("last night", true),
+    ("today", false),
+    ("1 June 2020", true),
+    ("1 June 2040", false),
+    ("January 4-6, 2027", true),
+    ("January 4-7, 2027", false),
+    ("yesterday at 23:59", true),
+    ("today at 00:00", false),
+    ("yesterday from 22:00 to 24:00", true),
+    ("yesterday from 22:00 to 00:01", false),
+    ("yesterday your time", false),
+    ("yesterday at 2 pm your time", true),
+    ("yesterday at 3 pm your time", false),
+  )
+  expect is_said_to_be_gone(body) == is_gone
+}
