@@ -170,7 +170,7 @@ pub fn App.list_slots(edit self, meaning: Meaning) {
   }
 
   refusal = if offer.starts.is_empty() {
-    cards.no_slot_text(meaning, envelope.parties)
+    cards.no_slot_text(meaning, offer.has_gone_by, envelope.parties)
   } else {
     @refusal_of_all(meaning, offer.starts)
   }

@@ -219,8 +219,13 @@ pub table unfit_text(unfit: Unfit) -> Str {
   :length => "Not rewritten. Ctrl-T can't find a time for a length of time."
 }
 
-pub fn no_slot_text(meaning: Meaning, parties: Parties) -> Text {
-  text = "No time suits both of you. The header's hours can be widened."
+pub fn no_slot_text(meaning: Meaning, has_gone_by: Bool, parties: Parties) -> Text {
+  text = if has_gone_by {
+    "That has gone by. It's before the letter's date."
+  } else {
+    "No time suits both of you. The header's hours can be widened."
+  }
+
   is_uncovered = meaning.when is :whole_day(first) | :day_range(first, _)
     and bounds_shown(first, parties) is none
   if is_uncovered { "{trouble_text(:not_covered)} {text}" } else { text }

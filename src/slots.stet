@@ -11,8 +11,9 @@ const slot_minutes = 30
 const reach = 14 * minutes_per_day
 pub const nearest_count = 5
 
-// The starts of some slots, in time order. `is_nearest` says that they aren't inside the meaning.
-pub data Offer { starts: List<Conversion>, is_nearest: Bool }
+// The starts of some slots, in time order. `is_nearest` says that they aren't inside the meaning,
+// and `has_gone_by` that all of the meaning is before the letter's date on the writer's calendar.
+pub data Offer { starts: List<Conversion>, is_nearest: Bool, has_gone_by: Bool }
 
 pub type Unfit = move | length
 
@@ -90,7 +91,16 @@ pub fn find(meaning: Meaning, envelope: Envelope) -> Offer {
   within = inside(window, envelope)
   is_nearest = within.is_empty()
   starts = if is_nearest { nearest(window.target, envelope) } else { within }
-  Offer { starts: converted(starts, envelope.parties), is_nearest }
+  Offer {
+    starts: converted(starts, envelope.parties),
+    is_nearest,
+    has_gone_by: window.has_gone_by(envelope),
+  }
+}
+
+fn Window.has_gone_by(self, envelope: Envelope) -> Bool {
+  today = envelope.parties.writer.timeline.nearest_getting_to(envelope.today * minutes_per_day)
+  @start < today and @end <= today
 }
 
 // Returns a slot's start as it's listed, with a warning if a clock change repeats it.
