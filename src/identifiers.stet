@@ -67,8 +67,9 @@ fn sees_scheme_end(words: Words) -> Bool {
 }
 
 fn ends_run(mark: Words) -> Bool {
+  // "16:00", "example.com:8080"
   if mark.sees(":") {
-    return not (mark.sees_kind(:number, -1) and mark.sees_kind(:number, 1))
+    return not (mark.sees_kind(:number, 1) and (mark.sees_kind(:number, -1) or mark.sees(".", -2)))
   }
 
   written = mark.tokens[mark.at].written
@@ -85,18 +86,22 @@ fn is_identifier(run: [Token]) -> Bool {
     }
   }
 
-  is_path(run) or is_reference(run)
+  is_path(run) or is_code(run) or is_reference(run)
 }
 
 // Whether it's a word that isn't part of a date or a time.
 fn is_other_word(words: Words, ahead: Int) -> Bool {
-  token = words.peek(ahead) else return false
   there = Words.new(words.tokens, words.at + ahead)
-  token.kind is :word
-    and not there.sees(time_words)
-    and not there.can_read(dates.read_month)
-    and not there.can_read(Words.number_word)
-    and (dates.weekday_named(token) else dates.weekday_or_word(token)) is none
+  there.sees_kind(:word)
+    and not (there.sees(time_words)
+      or there.can_read(Words.number_word)
+      or sees_month_or_weekday(there))
+}
+
+fn sees_month_or_weekday(words: Words) -> Bool {
+  token = words.tokens[words.at]
+  words.can_read(dates.read_month)
+    or (dates.weekday_named(token) else dates.weekday_or_word(token)) is not none
 }
 
 // ".pdf" or ".COM", and not the dots of "p.m.EST", "e.g" or "Monday.Call me".
@@ -116,16 +121,21 @@ fn is_path(run: [Token]) -> Bool {
     and not run[first].is_all_capitals
 }
 
-// A date's numbers with a word or another number joined on by a hyphen, or a code like "SAT-1234".
-fn is_reference(run: [Token]) -> Bool {
-  if run is [code, hyphen, number] {
-    return code.is_all_capitals
-      and dates.weekday_named(code) is not none
-      and hyphen.text == "-"
-      and number.kind is :number
-      and number.text.size > 2
+// "INV-12JAN", "REF-TUESDAY" or "SAT-1234", and not "MON-FRI" or "EST-5PM".
+fn is_code(run: [Token]) -> Bool {
+  if not run[0].is_all_capitals or run[1].text != "-" { return false }
+  if dates.weekday_named(run[0]) is not none {
+    return run is [_, _, number] and number.kind is :number and number.text.size > 2
   }
 
+  last = Words.new(run, run.size - 1)
+  is_other_word(Words.new(run, 0), 0)
+    and run[last.at].is_all_capitals
+    and sees_month_or_weekday(last)
+}
+
+// A date's numbers, with a word or another number joined on.
+fn is_reference(run: [Token]) -> Bool {
   hyphen_count = run.count(token => hyphens.words().has(token.text))
   joints = hyphen_count + run.count(token => token.text == "/")
   if joints < 2 or run.count(token => token.kind is :number) < 2 { return false }

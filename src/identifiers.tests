@@ -21,7 +21,7 @@ const holders: List<Str> = [
   "#.pdf", "report-#.PDF", "#-a.docx", "notes.#.tar.gz", "#(1).xlsx", "report(#).c", "my_notes-#",
   "#-final_v2", "/tmp/#", "docs/#/notes", "C:\\notes\\#", "#@example.com", "Dana+#@Example.Com",
   "dana@#.org", "#@localhost", "https://example.com/#", "https://localhost:80/a,#;b",
-  "www.example.com/?day=#&x=1", "example.com/#/", "http://#",
+  "www.example.com/?day=#&x=1", "example.com/#/", "http://#", "example.com:8080/#",
 ]
 
 const surroundings: List<Str> = ["See # now.", "#", "See #.", "(#),", "<#>", "\"#\"?", "Link:#"]
@@ -49,7 +49,9 @@ test "nothing is read inside a file name, an address or a link" {
 test "nor inside a reference" {
   reference = each("INV-#", "inv-#", "#-B", "A7-#", "INV-#-001", "#-001", "40417-#", "PO\u{2011}#")
     .replace("#", each("2027-01-12", "12-Jan-2027", "3-4-2027"))
-  expect phrases_in(each(surroundings).replace("#", each(reference[..], "SAT-1234"))) == []
+  expect phrases_in(
+    each(surroundings).replace("#", each(reference[..], "SAT-1234", "REF-TUESDAY", "INV-12JAN"))
+  ) == []
 }
 
 test "nor does a clock, a year or a tense in one reach its sentence" {
@@ -71,6 +73,8 @@ test "days and times that are only written without spaces are still read" {
     ("Tuesday@noon", 1),
     ("2-4pm-ish", 1),
     ("Mon/Wed/Fri", 3),
+    ("MON-FRI", 2),
+    ("9AM EST-5PM EST", 2),
     ("Monday.Call me", 1),
     ("well...tuesday", 1),
     ("Follow-up:2027-01-12", 1),
