@@ -2,6 +2,9 @@
 import ./vague_days { accept_number }
 import ./words { Words }
 
+// Each of these ends an amount, whatever comes before it.
+const units = "day days hour hours minutes times dollar euro pound shekel % $ € £ ₪"
+
 // Whether the "a" or "per" that comes next follows "twice", "three times" or "5 days".
 pub fn is_sure(words: Words) -> Bool {
   if not words.sees("a per") { return false }
@@ -14,7 +17,7 @@ pub fn is_sure(words: Words) -> Bool {
 pub fn is_possible(words: Words) -> Bool {
   if words.sees("every", -1) { return true }
   if not words.sees("a") { return false }
-  if words.sees("day days hour hours minutes times % $ € £ ₪", -1) { return true }
+  if words.sees(units, -1) { return true }
   for back in 1..=min(3, words.at) {
     if is_number(words, -back) { return true }
     if not Words.new(words.tokens, words.at - back).sees_noun() { break }

@@ -23,8 +23,8 @@ test "a week is still counted where it's no rate" {
 
 const amounts: List<Str> = [
   "once", "Twice", "3 times", "several times", "a couple of times", "many times", "two days",
-  "one day", "2.5 hours", "an hour", "30 minutes", "$50", "€1,500.50", "$2k", "10%", "50€",
-  "fifty dollars", "12000 units", "three video calls", "twice\n", "$50\n",
+  "one day", "2.5 hours", "an hour", "a dollar", "30 minutes", "$50", "€1,500.50", "$2k", "10%",
+  "50€", "fifty dollars", "12000 units", "three video calls", "twice\n", "$50\n",
 ]
 
 test "a rate by the day or week is read as one by the month is" {
