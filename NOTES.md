@@ -1,9 +1,10 @@
 # Notes
 
 ## Open questions about the spec
-- Ctrl-G is to write out every green phrase, but rules 6, 9 and 10 forbid some, such as the date of "January
-  12 through 14" or of "January 14 or 16", whose 16th is yellow. Those rules win, so such a phrase is left and
-  counted. Should the notice say why?
+- A numbered item's own full stop still ends its sentence. So under "Options (Mountain time):", the item after
+  "1. Tuesday at 5 pm." is green on my clock. Should the line above a list reach all of its items?
+- "Once a week on Tuesday" is flagged, but "once a month on Tuesday" shows the coming Tuesday. Should it be
+  flagged too?
 
 ## Rules that must always hold
 1. The two times that I'm shown are the same minute, by the offsets in force on the day I mentioned.
@@ -45,6 +46,7 @@
 - A weekday is checked against the date beside it, even across a part of the day, "next week", "on" or
   a colon. With a dash between them, they're two days.
 - A day that can't be worked out gives a plain weekday no week, but one whose time is flagged does.
+- A title's full stop ends no sentence whatever its capitals, but that of "200 ms." does.
 - A week, month, year or place that's named elsewhere in the sentence is also offered for a phrase
   that leaves its own out. If that's a clock that the table lacks, such as "Lisbon time", the time is
   warned of. A bare "Lisbon" or "HKT" counts only just after the time.
@@ -55,6 +57,7 @@
 - Working days are counted by each party's working week, and skip that party's own days off.
 - Hours in the header have two digits each, so "9:00-17:00" is reported. So is a line with nothing after
   its colon. Days off may overlap, and be in any order.
+- A line of hours or days off that isn't used is reported before any other fault of the header.
 - If we're both in one place, each keeps their own hours and days off, and a warning that we'd both get is
   given once.
 - A time with no am or pm is offered in both halves of the day, unless it has a leading zero or a
@@ -133,6 +136,8 @@
   slot is refused when it's chosen.
 - For a day that's beyond the table, Ctrl-T lists any slots in the table that are near enough. If there are
   none, it also says that the table doesn't cover that day.
+- Rules 6, 9 and 10 win over Ctrl-G. A green phrase that they forbid, such as the date of "January 12 through
+  14", is left and counted, and the notice doesn't say why.
 - Ctrl-G writes its phrases all at once, so a date goes together with the days that are read through it.
 - A phrase is already written out if Ctrl-R would give it the same words for one of its meanings, however
   they're spaced. So a red one never is, nor a listed day that still needs its "(any time)".

@@ -1,4 +1,5 @@
 # Reviews
+Each review describes the commit that it names. "Known limits" in README.md has the kinds of fault that remain.
 
 ## 7 January 2027, at 222bf7e
 I tried about 350 everyday sentences, text that only looks like a date, quoted and merged letters, odd headers,
