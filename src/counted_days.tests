@@ -308,6 +308,7 @@ test "other phrases go by both days, and don't take the count" {
 
 test "a month from a time on a date isn't shown as that date" {
   expect shown("A month from 4 pm on 12 January") == [vague]
+  expect open("A month from 4 pm (7 am your time) on Good Friday").mentions().size == 1
 }
 
 const times_first: List<Str> = [

@@ -198,6 +198,7 @@ pub fn accept_any_day(edit words: Words) -> Bool {
   if accept_any(edit words, days_with_parts) { return true }
   if words.attempt(days.read_counted) is not none { return true }
   if words.attempt(read_listed_date) is not none { return true }
+  if accept_any(edit words, patterns) { return true }
 
   // "A month after the January 12 meeting"
   if not words.can_read(days.read_unshifted) { words.skip("the") }
