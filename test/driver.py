@@ -5,6 +5,7 @@ import os
 import pathlib
 import pty
 import select
+import signal
 import struct
 import subprocess
 import termios
@@ -50,12 +51,20 @@ def send(keyboard, keys, seconds=0):
             assert read(keyboard)
 
 
+def heed_signals():
+    """A script that's run in the background may ignore these, and the program would then too."""
+    for each in [signal.SIGHUP, signal.SIGINT]:
+        signal.signal(each, signal.SIG_DFL)
+
+
 @contextlib.contextmanager
 def editor():
     """Opens the letter on a terminal of its own, and gives the program and its keyboard."""
     keyboard, terminal = pty.openpty()
     fcntl.ioctl(terminal, termios.TIOCSWINSZ, struct.pack("4H", 24, 80, 0, 0))
-    program = subprocess.Popen([os.environ["PROGRAM"], LETTER], stdin=terminal, stdout=terminal)
+    program = subprocess.Popen(
+        [os.environ["PROGRAM"], LETTER], stdin=terminal, stdout=terminal, preexec_fn=heed_signals
+    )
     os.close(terminal)
     with open(keyboard, "rb", buffering=0) as handle:
         try:
