@@ -1,5 +1,5 @@
 // Clocks whose names touch a mark, and so may look like a file's name.
-import ./editing { after_keys, meanings_in, open, rewritten }
+import ./editing { after_keys, meanings_in, open, pick, rewritten }
 
 // Whether Ctrl-G leaves the letter's one phrase, which is offered at the time that `plainly` means
 // or is warned that a clock wasn't read.
@@ -67,3 +67,113 @@ test "what may be a clock or a file's name isn't green, and no choice changes it
 expect open("Invoice INV-2027-01-12 is in report-2027-01-12.pdf. Write to tuesday@example.com.")
   .mentions()
   .is_empty()
+
+// Each has its offset on 12 January 2027.
+const names: List<(Str, Str)> = [
+  ("ET", "-5"),
+  ("PST", "-8"),
+  ("London", "+0"),
+  ("New York", "-5"),
+  ("New_York", "-5"),
+  ("your time", "-7"),
+  ("Denver time", "-7"),
+  ("Mountain Standard Time", "-7"),
+  ("UTC+9", "+9"),
+  ("Lisbon time", "+0"),
+  ("Europe/London", "+0"),
+  ("America/Los_Angeles", "-8"),
+  ("Pacific/Auckland", "+13"),
+  ("Pacific/Fiji", "+12"),
+  ("Asia/Kolkata", "+5:30"),
+  ("America/Argentina/Buenos_Aires", "-3"),
+  ("Africa/Dar_es_Salaam", "+3"),
+  ("Lisbon/London/Dublin", "+0"),
+  ("New York/Toronto/Lima", "-5"),
+]
+
+// These count only just after a time or "times are".
+const bare_names: List<(Str, Str)> = [
+  ("et", "-5"),
+  ("Lisbon", "+0"),
+  ("HKT", "+8"),
+  ("Lisbon/Porto/Faro", "+0"),
+]
+
+const beside: List<Str> = [
+  "Tuesday at 5 pm #",
+  "Tuesday at 5 pm (#)",
+  "Tuesday 17:00 #",
+  "All times are #\n\nTuesday at 5 pm",
+]
+
+const apart: List<Str> = [
+  "Tuesday at 5 pm sharp #",
+  "Tuesday at 5 pm works, if that's #",
+  "Tuesday at 5 pm about report.pdf, in #",
+  "Tuesday at 5 pm.\n\nAll times below use #",
+]
+
+const marks = ". ! ? , ; : - — / \\ _ @ + # = & % ~ * ( ) [ ] | \""
+
+const next_words: List<Str> = [
+  "", "let me know", "I can call", "Dana will join", "PDF", "and/or/else",
+]
+
+// Whether the first phrase is red, is offered at 5 pm on this offset, or is warned of.
+fn heeds_clock(body: Str, offset: Str) -> Bool {
+  open(body).mentions()[0].outcome is :trouble(:unknown_clock(_))
+    or is_warned(body)
+    or is_offered(body, "Tuesday at 5 pm UTC{offset}")
+}
+
+test "whatever mark and word run on from a clock's name, its time is on that clock or warned of" {
+  (name, offset) = each(names + bare_names)
+  for mark in marks.words() {
+    bodies = next_words.map(next => "Tuesday at 5 pm {name}{mark}{next}")
+    expect bodies.filter(body => not heeds_clock(body, offset)) == []
+  }
+}
+
+test "so it is after a missed space, wherever the name would count" {
+  (name, offset) = each(names + bare_names)
+  places = if names.has((name, offset)) { beside + apart } else { beside }
+  for rest in ["", ".let me know", ".I can call", ".pdf"] {
+    bodies = places.map(place => place.replace("#)", "{name}){rest}").replace("#", name + rest))
+    expect bodies.filter(body => not heeds_clock(body, offset)) == []
+  }
+}
+
+test "and for any other words that offer a clock" {
+  (body, offset) = each(
+    ("Tuesday at 5 pm for you.let me know", "-7"),
+    ("Tuesday at 5 pm on your clock.I can call", "-7"),
+    ("All times are local.thanks. Tuesday at 5 pm", "-7"),
+    ("Tuesday at 5 p.m. America/New_York", "-5"),
+    ("Tuesday at 5 p.m. (Asia/Hong_Kong)", "+8"),
+    ("Tuesday at 5 p.m. New York.let me know", "-5"),
+    ("In America/New_York, is Tuesday at 5 pm good?", "-5"),
+    ("Amsterdam/Berlin/Paris: Tuesday at 5 pm", "+1"),
+  )
+  expect heeds_clock(body, offset)
+}
+
+test "a time in brackets keeps its clock before a missed space" {
+  meant = copy meanings_in("Tuesday at 10 am ET")[0].when
+  expect meanings_in("Tuesday at 5 pm (10 am ET).let me know", 1).any(each => each.when == meant)
+}
+
+test "no choice of Ctrl-R, nor Ctrl-G, changes a file's name that begins as a clock does" (
+  drawn: (u8, u8, u8),
+) {
+  lead =
+    pick(["Tuesday at 5 pm ", "Tuesday 5-6pm (", "5 p.m. ", "Tuesday ", "Tuesday at 5 "], drawn.0)
+  stem = pick(["London", "ET", "UTC+2", "New_York", "Europe/London", "5pm-ET", "pm_ET"], drawn.1)
+  file = stem + pick([".pdf", "_notes", "/a/b.txt", "@example.com", ".com/tuesday"], drawn.2)
+  body = lead + file
+  expect after_keys(open(body), "\x07").0.ends_with(file)
+  for phrase, mention in open(body).mentions() {
+    for choice in 0..mention.meanings().size {
+      expect rewritten(body, phrase, choice).ends_with(file)
+    }
+  }
+}
