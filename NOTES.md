@@ -29,6 +29,9 @@
 16. Each phrase that Ctrl-G writes means just what its card showed when I pressed the key.
 17. Ctrl-G changes no text outside the phrases that it writes.
 18. One Ctrl-Z after Ctrl-G brings back the whole letter as it was.
+19. A time that I've followed with another clock's name isn't shown as clear on my clock just because a mark
+    touches that name.
+20. No rewrite changes a file name, a reference, an address or a link.
 
 ## Other rules
 - A time with no hint of a clock is on the writer's.

@@ -183,7 +183,7 @@ fn read_place(edit words: Words, table: Table) -> (List<Clock>, Bool)? {
   (names.map(named => Clock.pinned(named.place, offset)), true)
 }
 
-fn clock_of(named: places.Named) -> Clock {
+pub fn clock_of(named: places.Named) -> Clock {
   if named.offset is some(offset) { :abbreviated(named.place, offset) } else { :place(named.place) }
 }
 

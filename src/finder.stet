@@ -6,6 +6,7 @@ import ./day_meanings
 import ./day_numbers
 import ./days { WrittenDay }
 import ./following_days
+import ./hidden_clocks
 import ./identifiers
 import ./lists
 import ./meanings { Envelope }
@@ -99,7 +100,7 @@ const list_words = "and or either to until till through thru , - : / ( ) * •"
 
 // Returns the phrases in the order that they're written.
 pub fn find(text: Str, table: Table, envelope: Envelope) -> List<Found> {
-  all = identifiers.tokenize(text, rest => table.name_at(rest).map(((size, _)) => size) else 0)
+  all = identifiers.tokenize(text, rest => table.name_size(rest))
   (sentences, stated) = read_sentences(all, table, envelope)
   var found = List<Found>(), last_days = List<DayInSentence>()
   for (pending, sentence) in sentences {
@@ -156,15 +157,30 @@ fn read_sentences(
   var sentences = List<(List<Pending>, Frozen<Sentence>)>()
   while words.peek() is not none {
     start = Words.new(all, words.at)
-    (pending, sentence) = read_sentence(edit words, setting)
+    var (pending, sentence) = read_sentence(edit words, setting)
     stated.note(start, words.at, sentence.clocks_mentioned, setting)
-    if not pending.is_empty() and statements.has_cue(start, words.at) { stated.has_phrase = true }
+    is_statement = statements.has_cue(start, words.at)
+    if not pending.is_empty() and is_statement { stated.has_phrase = true }
+    if (if is_statement { some(0) } else { pending.first()?.start }) is some(from)
+        and hidden_clocks.uncover(start, words, from, table) is some(uncovered) {
+      hidden = read_clocks(uncovered, setting)
+      sentence.add_clocks_of(hidden)
+      stated.note(Words.new(uncovered, 0), uncovered.size, hidden.clocks_mentioned, setting)
+    }
+
     other_days = other_days_in(pending, sentence.context(envelope))
     follows_abbreviation = start.follows_abbreviation_dot()
     sentences.push((pending, Frozen.of(Sentence { ..sentence, other_days, follows_abbreviation })))
   }
 
   (sentences, Frozen.of(stated))
+}
+
+// Returns the clocks that these tokens name, which a missed space may have made several sentences.
+fn read_clocks(all: [tokens.Token], setting: Setting) -> Sentence {
+  var words = Words.new(all, 0), named = Sentence {}
+  while words.peek() is not none { named.add_clocks_of(read_sentence(edit words, setting).1) }
+  named
 }
 
 // Returns, in order, what a sentence's other days may mean, if it has a plain weekday.
@@ -428,13 +444,16 @@ fn Sentence.note_place_after(edit self, after: Words, setting: Setting) {
 
   words.skip("(")
   has_in = words.accept("in")
-  is_other = words.can_read(days.read) or words.can_read(dates.read_month) or words.sees(not_places)
-  is_title = Words.new(words.tokens, words.at + 1).sees_inner_dot()
-  if is_other or is_title or not words.sees_noun() or (words.starts_line() and not has_in) {
+  if words.starts_line() and not has_in { return }
+  if setting.table.name_at(words.tokens[words.at..]) is some((size, names)) {
+    // The ET of "5 pm ET_let me know" would be passed over anywhere else.
+    if words.peek(size)?.spoils_name() == true { @mention(:known(names.map(clocks.clock_of))) }
     return
   }
 
-  if setting.table.name_at(words.tokens[words.at..]) is not none { return }
+  is_other = words.can_read(days.read) or words.can_read(dates.read_month) or words.sees(not_places)
+  is_title = Words.new(words.tokens, words.at + 1).sees_inner_dot()
+  if is_other or is_title or not words.sees_noun() { return }
 
   goes_on = words.sees_kind(:word, 1) or words.sees("'", 1)
   is_place = words.is_capitalized() and (has_in or not goes_on) and not words.sees_kind(:number, 1)
@@ -447,6 +466,13 @@ fn Sentence.note_echo(edit self, phrase: Phrase, clock: clocks.WrittenClock) {
   if clock is :known(found) | :doubtful(found) {
     for each in found { @echo_clocks.push_unique(each) }
   }
+}
+
+fn Sentence.add_clocks_of(edit self, other: Sentence) {
+  @mention(
+    :known(other.clocks_mentioned + other.echo_clocks.filter(each => not @echo_clocks.has(each)))
+  )
+  if @unknown_place is none { @unknown_place = other.unknown_place }
 }
 
 fn Sentence.mention_reader(edit self, setting: Setting) {

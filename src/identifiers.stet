@@ -1,5 +1,5 @@
-// File names, references, addresses and links. Each becomes one token, so that nothing is read
-// inside it.
+// File names, references, addresses, links and zones' names. Each becomes one token, so that no
+// phrase reaches into it. It can be opened again, to look for a clock.
 import ./dates
 import ./tokens { Token }
 import ./words { Words }
@@ -11,6 +11,9 @@ const hyphens = "- \u{2010} \u{2011}"
 const time_words = """
   am and gmt h hrs ish midday midnight nd noon or pm rd st t th to today tomorrow tonight utc yesterday z
   """
+
+// What a zone's name may start with, as in America/New_York.
+const regions = "africa america antarctica arctic asia atlantic australia europe indian pacific"
 
 // Returns the text's tokens, with one word for each identifier. `name_size` says how many of the
 // next tokens are a place's name, since "st.john's" isn't one.
@@ -44,7 +47,71 @@ fn as_word(run: [Token]) -> Token {
     written,
     is_capitalized: false,
     is_all_capitals: false,
+    is_identifier: true,
   }
+}
+
+// Returns the first tokens of an identifier, as far as they may be prose that names a clock. So
+// "ET.let" gives "ET.", "docs/Denver/notes" gives "docs/", and a link gives nothing.
+pub fn opened(identifier: Token, name_size: fn([Token]) -> Size) -> List<Token> {
+  pieces = pieces_of(identifier)
+  is_address = identifier.text.cut('@').1?.has('.') == true
+  if is_address or sees_scheme_end(Words.new(pieces, 1)) { return [] }
+
+  var kept = List<Token>()
+  for at in 0..pieces.size {
+    words = Words.new(pieces, at)
+    if sees_zone(words) { return kept + as_city_time(words) }
+    if words.sees("_") and stands_for_space(words, name_size) { continue }
+    kept.push(spaced_piece(words))
+    if ends_prose(words) { break }
+  }
+
+  kept
+}
+
+// Returns the next token as it would be if an underscore before it were a space.
+fn spaced_piece(words: Words) -> Token {
+  Token { ..words.tokens[words.at], is_joined: words.is_joined() and not words.sees("_", -1) }
+}
+
+// "Asia/Hong_Kong" becomes "Asia/Hong Kong time", which is a clock anywhere in a sentence.
+fn as_city_time(zone: Words) -> List<Token> {
+  var kept = copy zone.tokens[zone.at..zone.at + 3], words = Words.new(zone.tokens, zone.at + 3)
+  while words.is_capitalized(1) == zone.is_capitalized(2)
+      and words.sees_kind(:word, 1)
+      and words.accept("_") {
+    kept.push(spaced_piece(words))
+    words.advance()
+  }
+
+  end = words.tokens[words.at - 1].end
+  kept + [Token { ..tokens.tokenize("time")[0], start: end, end }]
+}
+
+fn pieces_of(identifier: Token) -> List<Token> {
+  var pieces = tokens.tokenize(identifier.written)
+  for edit piece in pieces {
+    piece.start += identifier.start
+    piece.end += identifier.start
+  }
+
+  pieces[0].is_joined = identifier.is_joined
+  pieces[0].starts_line = identifier.starts_line
+  pieces
+}
+
+// The underscores of "5pm_ET", "New_York" and "London_time", and not that of "Denver_Notes".
+fn stands_for_space(underscore: Words, name_size: fn([Token]) -> Size) -> Bool {
+  sides =
+    [-1, 1].filter_map(ahead => underscore.tokens.get(underscore.at + ahead).map(it => copy it))
+  not is_other_word(underscore, -1) or underscore.sees("time", 1) or name_size(sides) == 2
+}
+
+// Whether this mark shows that what comes after it belongs to a file's name.
+fn ends_prose(mark: Words) -> Bool {
+  if mark.at == 0 or not mark.sees_kind(:mark) or not is_other_word(mark, -1) { return false }
+  mark.sees(". _ \\") or not (mark.is_capitalized(-1) or mark.sees("( ="))
 }
 
 // Returns where the tokens that are written as one word end, without any marks that follow them.
@@ -86,7 +153,23 @@ fn is_identifier(run: [Token]) -> Bool {
     }
   }
 
-  is_path(run) or is_code(run) or is_reference(run)
+  is_path(run) or is_code(run) or is_reference(run) or is_zone(run)
+}
+
+// "Pacific/Auckland", and not "Asia/Pacific" or "Pacific/noon".
+fn sees_zone(words: Words) -> Bool {
+  words.sees(regions)
+    and words.sees("/", 1)
+    and is_other_word(words, 2)
+    and not words.sees(regions, 2)
+}
+
+fn is_zone(run: [Token]) -> Bool {
+  for at, token in run {
+    if token.kind is not :mark and not is_other_word(Words.new(run, at), 0) { return false }
+  }
+
+  sees_zone(Words.new(run, 0))
 }
 
 // Whether it's a word that isn't part of a date or a time.

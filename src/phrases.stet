@@ -242,7 +242,8 @@ fn sees_day_or_clock(words: Words, setting: Setting) -> Bool {
 fn read_clock(edit words: Words, setting: Setting) -> WrittenClock? {
   words.attempt((edit rest) => {
     rest.skip_abbreviation_dot()
-    clocks.read(edit rest, setting.table, setting.parties)
+    clock = clocks.read(edit rest, setting.table, setting.parties)
+    if rest.peek() is some(next) and next.spoils_name() { none } else { clock }
   })
 }
 

@@ -55,6 +55,11 @@ pub fn Table.name_at(self, words: [Token]) -> (Size, List<Named>)? {
   none
 }
 
+// Returns how many of the words are that name, or 0.
+pub fn Table.name_size(self, words: [Token]) -> Size {
+  @name_at(words).map(((size, _)) => size) else 0
+}
+
 fn name_key(name: Str) -> Text { tokens.key_of(tokens.tokenize(name)) }
 
 // A place whose lines are still being read.

@@ -13,7 +13,11 @@ pub data Token {
   starts_line: Bool,
   is_capitalized: Bool,
   is_all_capitals: Bool,
+  is_identifier: Bool = false,  // It's all of a file's name or the like, as one word.
 }
+
+// Whether it makes a clock's name before it part of something else, as in "Denver_Notes".
+pub fn Token.spoils_name(self) -> Bool { @is_joined and @text is "_" | "%" }
 
 // Returns none for white space.
 fn kind_of(char: Char) -> Kind? {
