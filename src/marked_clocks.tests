@@ -1,5 +1,5 @@
 // Clocks whose names touch a mark, and so may look like a file's name.
-import ./editing { after_keys, meanings_in, open, pick, rewritten }
+import ./editing { after_keys, meanings_in, open, phrases_in, pick, rewritten }
 
 // Whether Ctrl-G leaves the letter's one phrase, which is offered at the time that `plainly` means
 // or is warned that a clock wasn't read.
@@ -176,4 +176,10 @@ test "no choice of Ctrl-R, nor Ctrl-G, changes a file's name that begins as a cl
       expect rewritten(body, phrase, choice).ends_with(file)
     }
   }
+}
+
+test "a stretch with its clock hyphened on is read with its day" {
+  body = "Can we talk Tuesday 5-6pm-ET?"
+  expect phrases_in(body) == ["Tuesday 5-6pm"]
+  expect is_held(body, "Tuesday 5-6 pm UTC-5")
 }
