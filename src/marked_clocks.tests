@@ -1,5 +1,6 @@
 // Clocks whose names touch a mark, and so may look like a file's name.
-import ./editing { after_keys, meanings_in, open, phrases_in, pick, rewritten }
+import ./cards
+import ./editing { after_keys, are_alike, meanings_in, open, phrases_in, pick, rewritten }
 
 // Whether Ctrl-G leaves the letter's one phrase, which is offered at the time that `plainly` means
 // or is warned that a clock wasn't read.
@@ -182,4 +183,47 @@ test "a stretch with its clock hyphened on is read with its day" {
   body = "Can we talk Tuesday 5-6pm-ET?"
   expect phrases_in(body) == ["Tuesday 5-6pm"]
   expect is_held(body, "Tuesday 5-6 pm UTC-5")
+}
+
+const tight_times: List<Str> = [
+  "5pm", "5:00 pm", "17:00", "5-6pm", "5pm-6pm", "5 pm-6:30pm", "5-6p.m.", "17:00-18:00",
+]
+
+const tight_names: List<(Str, Str)> = [
+  ("ET", "-5"),
+  ("London", "+0"),
+  ("America/New_York", "-5"),
+  ("London/Dublin/Lisbon", "+0"),
+  ("Asia/Hong_Kong", "+8"),
+]
+
+test "a time that a mark joins to its clock is read, and is offered on that clock or warned of" {
+  time = each(tight_times)
+  (name, offset) = each(tight_names)
+  bodies = ["({name})", "-{name}", "/{name}"].map(rest => "Tuesday {time}{rest}")
+  expect bodies.filter(body => {
+    not (is_offered(body, "Tuesday {time} UTC{offset}") or is_warned(body))
+  }) == []
+}
+
+test "if they may all be a file's name, the day beside them isn't green" {
+  time = each(tight_times)
+  name = each(each(tight_names).0, "your time", "UTC +2")
+  bodies = ["-", " ", "_", "("].map(mark => "Tuesday at {time}{mark}{name}.let me know")
+  expect bodies.filter(is_green) == []
+}
+
+expect not is_green(each("Tuesday at 5 ET.let me know", "Tuesday at 5pm.ET", "5pm_ET on Tuesday"))
+
+test "nor is a time whose clock is only partly read" {
+  expect open(each("Tuesday at 3 pm UTC +2.ok", "Tuesday at 5 pm Eastern European Time.ok"))
+      .mentions()[0].outcome
+    is :trouble(:unknown_clock(_))
+}
+
+fn is_green(body: Str) -> Bool { cards.standing_of(open(body).mentions()[0]) is :clear }
+
+test "a file or a reference that starts with a time and has no clock leaves its day green" {
+  body = "See {each("5pm.pdf", "5-6pm-notes", "5pm_notes", "12-01-27-B")} on Tuesday."
+  expect is_green(body) and phrases_in(body) == ["Tuesday"]
 }
