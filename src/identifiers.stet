@@ -1,6 +1,7 @@
 // File names, references, addresses, links and zones' names. Each becomes one token, so that no
 // phrase reaches into it. It can be opened again, to look for a clock.
 import ./dates
+import ./times
 import ./tokens { Token }
 import ./words { Words }
 
@@ -20,9 +21,13 @@ const regions = "africa america antarctica arctic asia atlantic australia europe
 pub fn tokenize(text: Str, name_size: fn([Token]) -> Size) -> List<Token> {
   var all = tokens.tokenize(text), kept = 0, start = 0
   while start < all.size {
-    end = run_end(all, start)
-    is_one =
+    var end = run_end(all, start)
+    var is_one =
       end - start > 2 and is_identifier(all[start..end]) and start + name_size(all[start..]) < end
+    if is_one and time_before_clock(all[start..end], name_size) is some(size) {
+      (end, is_one) = (start + size, false)
+    }
+
     if is_one { all[start] = as_word(all[start..end]) }
     for at in start..if is_one { start + 1 } else { end } {
       all.swap(kept, at)
@@ -34,6 +39,21 @@ pub fn tokenize(text: Str, name_size: fn([Token]) -> Size) -> List<Token> {
 
   all.truncate(kept)
   all
+}
+
+// Returns the size of the "5-6pm-" of "5-6pm-ET", or the "pm(" of "5 pm(America/New_York". That's
+// prose, so long as only names follow it.
+fn time_before_clock(run: [Token], name_size: fn([Token]) -> Size) -> Size? {
+  var words = Words.new(run, 0)
+  if words.sees("am pm") and words.sees_kind(:number, 2) { words.advance(2) }
+  if not words.accept("am pm") and times.read(edit words, false, _ => false) is none { return none }
+  words.skip_abbreviation_dot()
+  if not (words.accept(hyphens) or words.accept("( /")) { return none }
+
+  rest = run[words.at..]
+  joiners = if sees_zone(words) { "/ _" } else { "/" }
+  are_names = rest.all(token => token.kind is :word or joiners.words().has(token.text))
+  if are_names and (words.is_capitalized() or name_size(rest) > 0) { words.at } else { none }
 }
 
 // It has no capital, which would let it pass for a place.
