@@ -163,8 +163,9 @@ fn read_sentences(
     if not pending.is_empty() and is_statement { stated.has_phrase = true }
     if (if is_statement { some(0) } else { pending.first()?.start }) is some(from)
         and hidden_clocks.uncover(start, words, from, table) is some(uncovered) {
-      hidden = read_clocks(uncovered, setting)
+      (whole, hidden) = read_uncovered(uncovered, setting)
       sentence.add_clocks_of(hidden)
+      if hidden.names_clock() { flag_cut_short(edit pending, whole, all[start.at..words.at]) }
       stated.note(Words.new(uncovered, 0), uncovered.size, hidden.clocks_mentioned, setting)
     }
 
@@ -176,11 +177,33 @@ fn read_sentences(
   (sentences, Frozen.of(stated))
 }
 
-// Returns the clocks that these tokens name, which a missed space may have made several sentences.
-fn read_clocks(all: [tokens.Token], setting: Setting) -> Sentence {
-  var words = Words.new(all, 0), named = Sentence {}
-  while words.peek() is not none { named.add_clocks_of(read_sentence(edit words, setting).1) }
-  named
+// Returns the phrases and the clocks in these tokens, which a missed space may have made several
+// sentences.
+fn read_uncovered(all: [tokens.Token], setting: Setting) -> (List<Pending>, Sentence) {
+  var words = Words.new(all, 0), whole = List<Pending>(), named = Sentence {}
+  while words.peek() is not none {
+    (pending, sentence) = read_sentence(edit words, setting)
+    whole.append(pending)
+    named.add_clocks_of(sentence)
+  }
+
+  (whole, named)
+}
+
+// Flags each phrase whose time or clock goes on into an identifier, as in "Tuesday 5pm-ET.let me
+// know". `whole` has the phrases as they'd be with the sentence's identifiers opened.
+fn flag_cut_short(edit pending: List<Pending>, whole: [Pending], sentence: [tokens.Token]) {
+  shut = sentence.filter(token => token.is_identifier)
+  for edit each in pending {
+    other = whole.get(whole.partition_point(later => later.end <= each.start)) else continue
+    name = shut.get(shut.partition_point(token => token.end <= other.start)) else continue
+    if other.start < each.end
+        and name.start < other.end
+        and hidden_clocks.is_cut_short(each.phrase, other.phrase) {
+      each.phrase.clock = :unknown(name.written)
+      each.doubtful_end = none
+    }
+  }
 }
 
 // Returns, in order, what a sentence's other days may mean, if it has a plain weekday.
@@ -466,6 +489,10 @@ fn Sentence.note_echo(edit self, phrase: Phrase, clock: clocks.WrittenClock) {
   if clock is :known(found) | :doubtful(found) {
     for each in found { @echo_clocks.push_unique(each) }
   }
+}
+
+fn Sentence.names_clock(self) -> Bool {
+  not @clocks_mentioned.is_empty() or @unknown_place is not none
 }
 
 fn Sentence.add_clocks_of(edit self, other: Sentence) {

@@ -1,6 +1,7 @@
 // Clocks that a mark hides, as in "America/New_York" and "ET.let me know". A sentence that may have
 // one is read a second time, just for its clocks, so no phrase takes in what may be a file's name.
 import ./identifiers
+import ./phrases { Phrase }
 import ./places { Table }
 import ./tokens { Token }
 import ./words { Words }
@@ -39,4 +40,14 @@ fn reach_after(end: Words) -> Size {
   }
 
   0
+}
+
+// Whether a phrase lacks something of the whole one that offering its sentence's clocks won't mend.
+pub fn is_cut_short(phrase: Phrase, whole: Phrase) -> Bool {
+  if phrase.time is none { return whole.time is not none }
+  match phrase.clock {
+    none => false
+    some(:doubtful(_)) => whole.clock is some(:unknown(_))
+    some(own) => whole.clock != own
+  }
 }

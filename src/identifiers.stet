@@ -97,7 +97,8 @@ fn spaced_piece(words: Words) -> Token {
 
 // "Asia/Hong_Kong" becomes "Asia/Hong Kong time", which is a clock anywhere in a sentence.
 fn as_city_time(zone: Words) -> List<Token> {
-  var kept = copy zone.tokens[zone.at..zone.at + 3], words = Words.new(zone.tokens, zone.at + 3)
+  var kept = [spaced_piece(zone)] + zone.tokens[zone.at + 1..zone.at + 3]
+  var words = Words.new(zone.tokens, zone.at + 3)
   while words.is_capitalized(1) == zone.is_capitalized(2)
       and words.sees_kind(:word, 1)
       and words.accept("_") {
@@ -131,6 +132,7 @@ fn stands_for_space(underscore: Words, name_size: fn([Token]) -> Size) -> Bool {
 // Whether this mark shows that what comes after it belongs to a file's name.
 fn ends_prose(mark: Words) -> Bool {
   if mark.at == 0 or not mark.sees_kind(:mark) or not is_other_word(mark, -1) { return false }
+  if mark.sees("a p m", -1) { return false }  // "5p.m."
   mark.sees(". _ \\") or not (mark.is_capitalized(-1) or mark.sees("( ="))
 }
 
