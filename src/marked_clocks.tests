@@ -227,3 +227,8 @@ test "a file or a reference that starts with a time and has no clock leaves its 
   body = "See {each("5pm.pdf", "5-6pm-notes", "5pm_notes", "12-01-27-B")} on Tuesday."
   expect is_green(body) and phrases_in(body) == ["Tuesday"]
 }
+
+test "a name with a mark before it or inside it holds its time" {
+  (name, offset) = each((" [Lisbon]", "+0"), ("-et", "-5"), (" New-York", "-5"))
+  expect is_held("Can we talk Tuesday at 5pm{name}?", "Tuesday at 5 pm UTC{offset}")
+}
