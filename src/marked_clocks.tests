@@ -191,7 +191,9 @@ const tight_times: List<Str> = [
 
 const tight_names: List<(Str, Str)> = [
   ("ET", "-5"),
+  ("et", "-5"),
   ("London", "+0"),
+  ("Lisbon", "+0"),
   ("America/New_York", "-5"),
   ("London/Dublin/Lisbon", "+0"),
   ("Asia/Hong_Kong", "+8"),
@@ -231,4 +233,34 @@ test "a file or a reference that starts with a time and has no clock leaves its 
 test "a name with a mark before it or inside it holds its time" {
   (name, offset) = each((" [Lisbon]", "+0"), ("-et", "-5"), (" New-York", "-5"))
   expect is_held("Can we talk Tuesday at 5pm{name}?", "Tuesday at 5 pm UTC{offset}")
+}
+
+const wrappings: List<Str> = [
+  "[#]", "<#>", "*#*", "**#**", "_#_", "\"#\"", "'#'", "“#”", "(#, please)", "([#])", "-#", "—#",
+  "/#", ",#", ":#", "@#", "~#", "|#", "=#",
+]
+
+test "whatever marks are put around a clock's name, its time is on that clock or warned of" {
+  (name, offset) = each(names + bare_names + [("New-York", "-5"), ("your-time", "-7")])
+  for place in ["Tuesday at 5 pm #", "Tuesday 5 p.m. #.", "All times are #. Tuesday at 5 pm"] {
+    bodies = wrappings.map(wrapping => place.replace("#", wrapping.replace("#", name)))
+    expect bodies.filter(body => not heeds_clock(body, offset)) == []
+  }
+}
+
+// Warning of everything would pass the tests above.
+test "other words that a mark touches leave a time green" {
+  rest = each(
+    ".Thanks",
+    "-ish",
+    " [tentative]",
+    " [Zoom]",
+    " \"Budget review\"",
+    " [Lunch time]",
+    "\n*Agenda*",
+    "\nDenver_Notes.pdf",
+    " my time.I can call",
+    " about the Asia/Europe part-time staff",
+  )
+  expect is_green("Tuesday at 5 pm{rest}")
 }
