@@ -465,9 +465,13 @@ fn Sentence.note_place_after(edit self, after: Words, setting: Setting) {
   words.skip("sharp hrs")
   if words.sees("for") and words.sees("you", 1) { @mention_reader(setting) }
 
+  var is_marked = hidden_clocks.accept_marks(edit words)
   words.skip("(")
   has_in = words.accept("in")
+  if has_in { is_marked = hidden_clocks.accept_marks(edit words) }
+
   if words.starts_line() and not has_in { return }
+  if is_marked and @note_marked_name(words, setting) { return }
   if setting.table.name_at(words.tokens[words.at..]) is some((size, names)) {
     // The ET of "5 pm ET_let me know" would be passed over anywhere else.
     if words.peek(size)?.spoils_name() == true { @mention(:known(names.map(clocks.clock_of))) }
@@ -478,9 +482,19 @@ fn Sentence.note_place_after(edit self, after: Words, setting: Setting) {
   is_title = Words.new(words.tokens, words.at + 1).sees_inner_dot()
   if is_other or is_title or not words.sees_noun() { return }
 
-  goes_on = words.sees_kind(:word, 1) or words.sees("'", 1)
+  goes_on = words.sees_kind(:word, 1) or (words.sees("'", 1) and not words.sees("'", -1))
   is_place = words.is_capitalized() and (has_in or not goes_on) and not words.sees_kind(:number, 1)
   if is_place or words.sees("time", 1) { @unknown_place = words.tokens[words.at].written }
+}
+
+// Notes the clock of "5pm-et" or "5 pm [HKT]", which the marks kept out of its phrase.
+fn Sentence.note_marked_name(edit self, words: Words, setting: Setting) -> Bool {
+  var name = Words.new(words.tokens, words.at)
+  (clock, _) = clocks.read_name(edit name, setting.table, setting.parties) else return false
+  is_clock = clock is :known(_)
+    or not (words.sees(not_places) or clocks.is_before_name(words, setting.table))
+  if is_clock { @mention(clock) }
+  is_clock
 }
 
 // In "4 pm (7 am your time)", the clock in brackets isn't one that the 4 pm may be on.

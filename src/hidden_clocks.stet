@@ -9,34 +9,56 @@ import ./words { Words }
 // How far a clock's name may reach past the dot of "5 p.m.", in tokens.
 const name_reach = 4
 
-// Returns the sentence from `start` up to `end` with its identifiers opened and without the last
-// mark of "_ET_", or none if that changes nothing. An identifier with a dot is left shut before the
-// byte `from`: if the dot has lost its space, what comes before it is another sentence.
+// Returns the sentence from `start` up to `end` with its identifiers opened and without any mark
+// that breaks a name, or none if that changes nothing. An identifier with a dot is left shut before
+// the byte `from`: if the dot has lost its space, what comes before it is another sentence.
 pub fn uncover(start: Words, end: Words, from: Size, table: Table) -> List<Token>? {
-  sentence = start.tokens[start.at..end.at + reach_after(end)]
-  if not sentence.any(token => token.is_identifier or token.spoils_name()) { return none }
-
-  var uncovered = List<Token>(), is_changed = false
-  for token in sentence {
+  sentence = start.tokens[start.at..end.at + reach_after(end, table)]
+  var uncovered = List<Token>(), done = 0
+  for at, token in sentence {
     may_open = token.is_identifier and (token.start >= from or not token.text.has('.'))
     opened = if may_open { identifiers.opened(token, rest => table.name_size(rest)) } else { [] }
-    is_changed = is_changed or not opened.is_empty() or token.spoils_name()
-    if not opened.is_empty() {
-      uncovered.append(opened)
-    } else if not token.spoils_name() {
-      uncovered.push(token)
-    }
+    if opened.is_empty() and not breaks_name(Words.new(sentence, at), table) { continue }
+    uncovered.extend(sentence[done..at])
+    uncovered.append(opened)
+    done = at + 1
   }
 
-  if is_changed { uncovered } else { none }
+  if done == 0 { none } else { uncovered + sentence[done..] }
+}
+
+// The last mark of "_ET_", and the hyphens of "New-York" and "your-time".
+fn breaks_name(words: Words, table: Table) -> Bool {
+  mark = words.tokens[words.at]
+  if mark.text != "-" { return mark.spoils_name() }
+  identifiers.splits_name(words, rest => table.name_size(rest))
+    or (words.sees("your local", -1) and words.sees("time", 1))
+}
+
+// Moves past the marks between a time and a word that they touch, as in "5pm-ET" and "5 p.m.
+// [Lisbon]", and says whether there are any. One that starts a line is a list's.
+pub fn accept_marks(edit words: Words) -> Bool {
+  // A capital after "p.m." may start a sentence, but "Lisbon/Porto/Faro" is less likely to.
+  if words.peek(1)?.is_identifier == true { words.skip_abbreviation_dot() }
+
+  var ahead = Words.new(words.tokens, words.at)
+  ahead.skip_abbreviation_dot()
+  if ahead.starts_line() or not ahead.sees_opening_mark() { return false }
+  while ahead.sees_opening_mark() { ahead.advance() }
+  if not ahead.sees_kind(:word) { return false }
+  words.back_to(ahead.at)
+  true
 }
 
 // The dot of "5 p.m. America/New_York" ends a sentence, but the name is still the time's.
-fn reach_after(end: Words) -> Size {
+fn reach_after(end: Words, table: Table) -> Size {
   if not end.follows_abbreviation_dot() { return 0 }
   for at, token in end.tokens[end.at..].first_items(name_reach) {
     if token.kind is :blank_line { break }
     if token.is_identifier { return at + 1 }
+    if token.text == "-" and breaks_name(Words.new(end.tokens, end.at + at), table) {
+      return at + 2
+    }
   }
 
   0

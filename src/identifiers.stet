@@ -115,6 +115,7 @@ fn pieces_of(identifier: Token) -> List<Token> {
   for edit piece in pieces {
     piece.start += identifier.start
     piece.end += identifier.start
+    piece.is_identifier = true
   }
 
   pieces[0].is_joined = identifier.is_joined
@@ -124,9 +125,15 @@ fn pieces_of(identifier: Token) -> List<Token> {
 
 // The underscores of "5pm_ET", "New_York" and "London_time", and not that of "Denver_Notes".
 fn stands_for_space(underscore: Words, name_size: fn([Token]) -> Size) -> Bool {
-  sides =
-    [-1, 1].filter_map(ahead => underscore.tokens.get(underscore.at + ahead).map(it => copy it))
-  not is_other_word(underscore, -1) or underscore.sees("time", 1) or name_size(sides) == 2
+  not is_other_word(underscore, -1)
+    or underscore.sees("time", 1)
+    or splits_name(underscore, name_size)
+}
+
+// Whether the words on this mark's two sides are a place's name.
+pub fn splits_name(mark: Words, name_size: fn([Token]) -> Size) -> Bool {
+  (some(before), some(after)) = (mark.peek(-1), mark.peek(1)) else return false
+  name_size([before, after]) == 2
 }
 
 // Whether this mark shows that what comes after it belongs to a file's name.

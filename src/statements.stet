@@ -34,8 +34,8 @@ pub fn Stated.note(edit self, start: Words, end: Size, mentioned: [Clock], setti
     })
 
     if clock is some(named) and (is_expected or named is :unknown(_)) { @add(named) }
+    is_expected = is_expected and clock is none and words.sees_opening_mark()
     if clock is none { words.advance() }
-    is_expected = false
   }
 }
 
@@ -70,7 +70,9 @@ fn read_expected(edit words: Words, setting: Setting) -> clocks.WrittenClock? {
   first = try words.peek()
   is_name = first.is_capitalized and not first.is_all_capitals and words.sees_noun()
   if not is_name or words.can_read(days.read) or words.can_read(dates.read_month) { return none }
-  is_introduced = words.sees("are in", -1) and not first.starts_line
+  var back = -1
+  while words.sees_opening_mark(back) { back -= 1 }
+  is_introduced = words.sees("are in", back) and not first.starts_line
   var name = copy first.written
   words.advance()
   while words.is_capitalized() and not words.starts_line() {

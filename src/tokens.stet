@@ -13,7 +13,7 @@ pub data Token {
   starts_line: Bool,
   is_capitalized: Bool,
   is_all_capitals: Bool,
-  is_identifier: Bool = false,  // It's all of a file's name or the like, as one word.
+  is_identifier: Bool = false,  // It's a file's name or the like, or a piece of one that's opened.
 }
 
 // Whether it makes a clock's name before it part of something else, as in "Denver_Notes".

@@ -104,6 +104,11 @@ pub fn Words.sees_inner_dot(self) -> Bool {
       and ((@sees("e", -3) and @sees("g", -1)) or (@sees("i", -3) and @sees("e", -1))))
 }
 
+// Whether the next token is a mark that touches what follows it, and doesn't end a sentence.
+pub fn Words.sees_opening_mark(self, ahead: Int = 0) -> Bool {
+  @sees_kind(:mark, ahead) and @is_joined(ahead + 1) and not @sees(". ! ?", ahead)
+}
+
 // Moves past the next tokens if they are all of `sequence`.
 pub fn Words.accept_all(edit self, sequence: Str) -> Bool {
   var count = 0
