@@ -75,7 +75,8 @@ fn as_word(run: [Token]) -> Token {
 // "ET.let" gives "ET.", "docs/Denver/notes" gives "docs/", and a link gives nothing.
 pub fn opened(identifier: Token, name_size: fn([Token]) -> Size) -> List<Token> {
   pieces = pieces_of(identifier)
-  is_address = identifier.text.cut('@').1?.has('.') == true
+  (user, domain) = identifier.text.cut('@')
+  is_address = not user.has('.') and domain?.has('.') == true
   if is_address or sees_scheme_end(Words.new(pieces, 1)) { return [] }
 
   var kept = List<Token>()
@@ -139,7 +140,7 @@ pub fn splits_name(mark: Words, name_size: fn([Token]) -> Size) -> Bool {
 // Whether this mark shows that what comes after it belongs to a file's name.
 fn ends_prose(mark: Words) -> Bool {
   if mark.at == 0 or not mark.sees_kind(:mark) or not is_other_word(mark, -1) { return false }
-  if mark.sees("a p m", -1) { return false }  // "5p.m."
+  if mark.sees("a p m sharp", -1) { return false }  // "5p.m.-ET", "5 pm sharp-ET"
   mark.sees(". _ \\") or not (mark.is_capitalized(-1) or mark.sees("( ="))
 }
 

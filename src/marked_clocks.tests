@@ -147,6 +147,8 @@ test "so it is after a missed space, wherever the name would count" {
 test "and for any other words that offer a clock" {
   (body, offset) = each(
     ("Tuesday at 5 pm for you.let me know", "-7"),
+    ("Tuesday at 5 pm your time.dana@example.com will call", "-7"),
+    ("Tuesday at 5 pm sharp-ET.let me know", "-5"),
     ("Tuesday at 5 pm on your clock.I can call", "-7"),
     ("All times are local.thanks. Tuesday at 5 pm", "-7"),
     ("Tuesday at 5 p.m. America/New_York", "-5"),
