@@ -1,10 +1,7 @@
 # Notes
 
 ## Open questions about the spec
-- A numbered item's own full stop still ends its sentence. So under "Options (Mountain time):", the item after
-  "1. Tuesday at 5 pm." is green on my clock. Should the line above a list reach all of its items?
-- "Once a week on Tuesday" is flagged, but "once a month on Tuesday" shows the coming Tuesday. Should it be
-  flagged too?
+None.
 
 ## Rules that must always hold
 1. The two times that I'm shown are the same minute, by the offsets in force on the day I mentioned.
