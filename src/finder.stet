@@ -161,12 +161,17 @@ fn read_sentences(
     stated.note(start, words.at, sentence.clocks_mentioned, setting)
     is_statement = statements.has_cue(start, words.at)
     if not pending.is_empty() and is_statement { stated.has_phrase = true }
-    if (if is_statement { some(0) } else { pending.first()?.start }) is some(from)
+
+    // A clock that's hidden matters from the first phrase on, or anywhere in a statement.
+    matters_from: Size? = if is_statement { 0 } else { pending.first()?.start }
+    if matters_from is some(from)
         and hidden_clocks.uncover(start, words, from, table) is some(uncovered) {
       (whole, hidden) = read_uncovered(uncovered, setting)
       sentence.add_clocks_of(hidden)
       if hidden.names_clock() { flag_cut_short(edit pending, whole, all[start.at..words.at]) }
-      stated.note(Words.new(uncovered, 0), uncovered.size, hidden.clocks_mentioned, setting)
+      if is_statement {
+        stated.note(Words.new(uncovered, 0), uncovered.size, hidden.clocks_mentioned, setting)
+      }
     }
 
     other_days = other_days_in(pending, sentence.context(envelope))
@@ -510,9 +515,9 @@ fn Sentence.names_clock(self) -> Bool {
 }
 
 fn Sentence.add_clocks_of(edit self, other: Sentence) {
-  @mention(
-    :known(other.clocks_mentioned + other.echo_clocks.filter(each => not @echo_clocks.has(each)))
-  )
+  // A clock in brackets that wasn't read as one may be for either time.
+  new_echoes = other.echo_clocks.filter(each => not @echo_clocks.has(each))
+  @mention(:known(other.clocks_mentioned + new_echoes))
   if @unknown_place is none { @unknown_place = other.unknown_place }
 }
 

@@ -30,7 +30,7 @@ pub fn uncover(start: Words, end: Words, from: Size, table: Table) -> List<Token
 // The last mark of "_ET_", and the hyphens of "New-York" and "your-time".
 fn breaks_name(words: Words, table: Table) -> Bool {
   mark = words.tokens[words.at]
-  if mark.text != "-" { return mark.spoils_name() }
+  if mark.text != "-" { return mark.spoils_name() and words.sees_kind(:word, -1) }
   identifiers.splits_name(words, rest => table.name_size(rest))
     or (words.sees("your local", -1) and words.sees("time", 1))
 }

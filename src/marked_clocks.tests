@@ -1,6 +1,8 @@
 // Clocks whose names touch a mark, and so may look like a file's name.
 import ./cards
-import ./editing { after_keys, are_alike, meanings_in, open, phrases_in, pick, rewritten }
+import ./editing { after_keys, meanings_in, open, phrases_in, pick, rewritten }
+import ./identifiers
+import ./places
 
 // Whether Ctrl-G leaves the letter's one phrase, which is offered at the time that `plainly` means
 // or is warned that a clock wasn't read.
@@ -137,9 +139,9 @@ test "whatever mark and word run on from a clock's name, its time is on that clo
 
 test "so it is after a missed space, wherever the name would count" {
   (name, offset) = each(names + bare_names)
-  places = if names.has((name, offset)) { beside + apart } else { beside }
+  spots = if names.has((name, offset)) { beside + apart } else { beside }
   for rest in ["", ".let me know", ".I can call", ".pdf"] {
-    bodies = places.map(place => place.replace("#)", "{name}){rest}").replace("#", name + rest))
+    bodies = spots.map(place => place.replace("#)", "{name}){rest}").replace("#", name + rest))
     expect bodies.filter(body => not heeds_clock(body, offset)) == []
   }
 }
@@ -262,7 +264,27 @@ test "other words that a mark touches leave a time green" {
     "\n*Agenda*",
     "\nDenver_Notes.pdf",
     " my time.I can call",
+    " about a rate at 5% central",
     " about the Asia/Europe part-time staff",
   )
   expect is_green("Tuesday at 5 pm{rest}")
+}
+
+const fragments = """
+  Tuesday 5 6 12 pm p m at or January ET et London New York Lisbon your time America Pacific UTC times are
+  pdf let . . _ _ - - / / ( ) [ @ % : + '
+  """
+
+test "however words and marks are run together, no phrase reaches into a file's name" (
+  drawn: List<(u8, Bool)>,
+) {
+  choices = fragments.words().list()
+  body = "Tuesday at 5 pm "
+    + drawn.map(((at, is_spaced)) => pick(choices, at) + if is_spaced { " " } else { "" }).join("")
+  app = open(body)
+  table = places.built_in()
+  for token in identifiers.tokenize(app.editor.text(), rest => table.name_size(rest)) {
+    if not token.is_identifier { continue }
+    expect app.mentions().all(each => each.end <= token.start or token.end <= each.start)
+  }
 }

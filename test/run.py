@@ -120,3 +120,8 @@ assert write_out(LINE, 465, seconds=10) == LINE.replace("20 January", "Wednesday
 
 # Ctrl-G on a megabyte.
 assert write_out(REFUSING, 12000, seconds=60) == REFUSING.replace("Tuesday at 5 pm", AT_FIVE)
+
+# A megabyte of times whose clocks look like file names, in many sentences and in one. None is written.
+ZONED = "Can we talk Tuesday at 5 pm America/New_York? Or Monday 5-6pm-ET?\n\n"
+for paragraph, copies in [(ZONED, 15000), ("Tuesday 5pm-ET.let me know, ", 35000)]:
+    assert write_out(paragraph, copies, seconds=60) == paragraph
