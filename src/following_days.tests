@@ -3,6 +3,7 @@ import ./calendar { Day, long_date, time_of_day }
 import ./clocks
 import ./conversion { Conversion, convert }
 import ./editing { after_keys, meanings_in, open_with, pick, rewritten, shown }
+import ./key_codes { ctrl_g }
 import ./meanings { Meaning }
 import ./samples
 
@@ -113,7 +114,7 @@ test "a time that's said first on another clock is offered on that clock's day" 
   [tuesday, wednesday] = app.mentions()[0].meanings() else panic("not two meanings")
   expect tuesday.when is :at(at) and (at.reader.day, at.reader.minute) == (thursday + 5, 540)
   expect wednesday.when == app.mentions()[1].meanings()[0].when
-  expect after_keys(app, "\x07").0.starts_with("Can we talk 9 am your time / ")
+  expect after_keys(app, ctrl_g).0.starts_with("Can we talk 9 am your time / ")
 }
 
 const far_apart: List<Str> = ["Los Angeles", "Tokyo", "London", "Sydney", "New York"]

@@ -1,9 +1,10 @@
 // An hour that isn't read, and stands just before a day that is.
 import ./editing { after_keys, open, refusal, rewritten }
+import ./key_codes { ctrl_g, ctrl_t }
 
 // Returns the body after Ctrl-G, and after each choice of Ctrl-R on each phrase.
 fn every_rewrite(body: Str) -> List<Text> {
-  var all: List<Text> = [after_keys(open(body), "\x07").0]
+  var all: List<Text> = [after_keys(open(body), ctrl_g).0]
   for index, mention in open(body).mentions() {
     for choice in 0..mention.meanings().size { all.push(rewritten(body, index, choice)) }
   }
@@ -42,7 +43,7 @@ test "an hour is read with its day, or else that day isn't rewritten" {
 test "Ctrl-R and Ctrl-T say what the hour needs" {
   body = "Is 9 tomorrow morning good?"
   expect refusal(body, 0).contains("am or pm")
-    and after_keys(open(body), "\x14").1.contains("an hour")
+    and after_keys(open(body), ctrl_t).1.contains("an hour")
 }
 
 test "a number that's no hour holds nothing back" {

@@ -4,6 +4,10 @@ import sockets { FakeSignals }
 import system { FakeDisk, FakeEnv, FakeLog, FakeStdin, FakeStdout }
 import unix { FakeTerminal }
 import ./editing
+import ./key_codes {
+  alt_b, backspace, ctrl_c, ctrl_g, ctrl_q, ctrl_r, ctrl_s, ctrl_y, ctrl_z, left, paste_end,
+  paste_start, up,
+}
 
 const header = "From: Tel Aviv\nTo: Denver\nDate: 2027-01-07\n\n"
 
@@ -23,7 +27,7 @@ with Env = FakeEnv { arguments: ["letter.txt"] },
 
 test "Ctrl-S saves, Ctrl-Q quits, and the terminal is put back" {
   run_as_written()
-  Stdin.after(1s, "Hello\rthere\x13\x11")
+  Stdin.after(1s, "Hello\rthere{ctrl_s}{ctrl_q}")
   expect main() == 0 and Terminal.mode is :normal
   expect Fs.files["letter.txt"] == "{header}Hello\nthere"
 }
@@ -31,7 +35,7 @@ test "Ctrl-S saves, Ctrl-Q quits, and the terminal is put back" {
 test "quitting with unsaved work asks first" {
   run_as_written()
   (answer, kept) = each(("s", "Hi"), ("d", ""))
-  Stdin.after(1s, "Hi" + each("\x11", "\x03") + answer)
+  Stdin.after(1s, "Hi" + each(ctrl_q, ctrl_c) + answer)
   expect main() == 0 and Fs.files["letter.txt"] == "{header}{kept}"
 }
 
@@ -46,7 +50,7 @@ test "a signal saves what was typed" {
 test "a failed save doesn't quit, and the letter is printed if the program has to end" {
   run_as_written()
   Fs.free_bytes = 0
-  Stdin.after(1s, "Hi\x11s")
+  Stdin.after(1s, "Hi{ctrl_q}s")
   Stdin.after(2s, " again")
   Signals.after(3s, :term)
   expect main() == 1 and Fs.files["letter.txt"] == header
@@ -68,7 +72,7 @@ test "it says so if there's no terminal" {
 test "a new letter gets its header from the options" {
   run_as_written()
   Env.arguments = ["new.txt", "--from", "israel", "--to", "Denver"]
-  Stdin.after(1s, "Hi\x13\x11")
+  Stdin.after(1s, "Hi{ctrl_s}{ctrl_q}")
   expect main() == 0
   expect Fs.files["new.txt"].starts_with("From: Tel Aviv\nTo: Denver\nDate: ")
 }
@@ -97,7 +101,7 @@ test "a supplied table takes the place of the built-in one" {
   )
   Env.arguments = ["letter.txt", "--table", "table.txt"]
   Stdin.after(1s, "Tuesday at 4 pm")
-  Stdin.after(2s, "\x12\x13\x11")
+  Stdin.after(2s, "{ctrl_r}{ctrl_s}{ctrl_q}")
   expect main() == 0 and Fs.files["letter.txt"].contains("at 7:17 am Denver time")
   expect Stdout.out.contains("Tuesday is the weekend in Denver")
 }
@@ -121,10 +125,10 @@ test "a closed terminal saves what was typed" {
 table Key   | bytes: Str {
   s         | "s"
   d         | "d"
-  erase     | "\x7f"
-  save      | "\x13"
-  quit      | "\x11"
-  control_c | "\x03"
+  erase     | backspace
+  save      | ctrl_s
+  quit      | ctrl_q
+  control_c | ctrl_c
 }
 
 type Keys = List<Key> where it.size <= 12
@@ -164,8 +168,26 @@ test "whatever the keys, what was typed is kept unless it's discarded" (
 }
 
 const any_keys: List<Str> = [
-  "a", "b c", "é日", "\r", "\n", "\r\n", "\x7f", "\t", "\x1b[D", "\x1b[A", "\x1bb", "\x1a", "\x19",
-  " 3/4 ", "\x12", "1", "\x07", " Monday ", "\x1b[200~one\rtwo\x12\x1b[201~", "\x1b[200~\x1b[201~",
+  "a",
+  "b c",
+  "é日",
+  "\r",
+  "\n",
+  "\r\n",
+  backspace,
+  "\t",
+  left,
+  up,
+  alt_b,
+  ctrl_z,
+  ctrl_y,
+  " 3/4 ",
+  ctrl_r,
+  "1",
+  ctrl_g,
+  " Monday ",
+  "{paste_start}one\rtwo{ctrl_r}{paste_end}",
+  "{paste_start}{paste_end}",
 ]
 
 // Returns what's saved from a fresh letter, if a signal comes along with the last of these.

@@ -2,12 +2,13 @@
 import ./cards
 import ./editing { after_keys, meanings_in, open, phrases_in, pick, rewritten }
 import ./identifiers
+import ./key_codes { ctrl_g }
 import ./places
 
 // Whether Ctrl-G leaves the letter's one phrase, which is offered at the time that `plainly` means
 // or is warned that a clock wasn't read.
 fn is_held(body: Str, plainly: Str) -> Bool {
-  (after, screen) = after_keys(open(body), "\x07")
+  (after, screen) = after_keys(open(body), ctrl_g)
   is_left = after == body and screen.contains("Wrote out 0. Left for you: 1.")
   is_left and (is_offered(body, plainly) or is_warned(body))
 }
@@ -54,7 +55,7 @@ test "a file's name or a link that has a place in it leaves a time green, and is
     " about docs/Denver/notes.pdf, report-London.pdf and Notes_Denver.pdf?",
     " London@example.com",
   )
-  expect after_keys(open("Can we talk Tuesday at 5 pm{rest}"), "\x07").0
+  expect after_keys(open("Can we talk Tuesday at 5 pm{rest}"), ctrl_g).0
     == "Can we talk Tuesday 12 January 2027 at 5:00 pm Tel Aviv time "
       + "(Tuesday 12 January 2027 at 8:00 am Denver time){rest}"
 }
@@ -175,7 +176,7 @@ test "no choice of Ctrl-R, nor Ctrl-G, changes a file's name that begins as a cl
   stem = pick(["London", "ET", "UTC+2", "New_York", "Europe/London", "5pm-ET", "pm_ET"], drawn.1)
   file = stem + pick([".pdf", "_notes", "/a/b.txt", "@example.com", ".com/tuesday"], drawn.2)
   body = lead + file
-  expect after_keys(open(body), "\x07").0.ends_with(file)
+  expect after_keys(open(body), ctrl_g).0.ends_with(file)
   for phrase, mention in open(body).mentions() {
     for choice in 0..mention.meanings().size {
       expect rewritten(body, phrase, choice).ends_with(file)

@@ -6,6 +6,9 @@ import extra/tui
 import server/scenarios {
   HostProcess, becomes_true, main_host, read_file, read_file_bytes, start_command, wait, write_file,
 }
+import ./key_codes {
+  backspace, ctrl_c, ctrl_o, ctrl_q, ctrl_r, ctrl_s, ctrl_z, escape, left, paste_end, paste_start,
+}
 import ./main
 
 with scenarios
@@ -41,7 +44,7 @@ fn start_editor(keys: Str) -> HostProcess {
 // Returns an editor that has added " A", after another has added " B" and saved.
 fn stale_editor() -> HostProcess {
   first = start_editor(" A")
-  _ = start_editor(" B\x13\x11")
+  _ = start_editor(" B{ctrl_s}{ctrl_q}")
   first
 }
 
@@ -56,22 +59,22 @@ test "closing a stale editor's terminal keeps both letters" {
 
 test "Ctrl-S in a stale editor writes nothing until it's answered" {
   with_letter(() => {
-    press(stale_editor(), "\x13")
+    press(stale_editor(), ctrl_s)
     expect read_file("letter.txt") == "{hello} B"
   })
 }
 
 // What the writer does after adding a word in one of two editors. `answer` is for any question.
-table Action      | keys: Str | answer: Str {
-  nothing         | ""        | ""
-  save_or_keep    | "\x13"    | "k"
-  save_or_replace | "\x13"    | "\x0f"
-  save_or_go_back | "\x13"    | "\x1b"
-  quit_or_keep    | "\x11s"   | "k"
-  quit_or_replace | "\x11s"   | "\x0f"
-  quit_or_go_back | "\x11s"   | "\x1b"
-  hang_up         | ""        | ""
-  edit_elsewhere  | ""        | ""
+table Action      | keys: Str   | answer: Str {
+  nothing         | ""          | ""
+  save_or_keep    | ctrl_s      | "k"
+  save_or_replace | ctrl_s      | ctrl_o
+  save_or_go_back | ctrl_s      | escape
+  quit_or_keep    | "{ctrl_q}s" | "k"
+  quit_or_replace | "{ctrl_q}s" | ctrl_o
+  quit_or_go_back | "{ctrl_q}s" | escape
+  hang_up         | ""          | ""
+  edit_elsewhere  | ""          | ""
 }
 
 data Step { is_second: Bool, action: Action }
@@ -108,8 +111,8 @@ test "whatever two editors and another program do, only Ctrl-O takes a word out 
         expect editors[at].wait_for_exit(1s) is not none
       }
 
-      expect answer == "\x0f" or words_in_file().has_all(before)
-      if action is :nothing | :edit_elsewhere or answer == "\x1b" {
+      expect answer == ctrl_o or words_in_file().has_all(before)
+      if action is :nothing | :edit_elsewhere or answer == escape {
         expect words_in_file() == before
       } else {
         expect words_in_file().has_all(unsaved[at])
@@ -144,25 +147,25 @@ fn hang_up(editor: HostProcess) {
 test "Esc writes nothing, and leaves the letter unsaved and the editor open" {
   with_letter(() => {
     first = stale_editor()
-    press(first, each("\x13", "\x11s"))
+    press(first, each(ctrl_s, "{ctrl_q}s"))
     expect screen(first).contains(question)
 
     // None of these is Ctrl-O.
-    press(first, "\x12rRoO" + each("\x1b", "\x03"))
+    press(first, "{ctrl_r}rRoO" + each(escape, ctrl_c))
     expect read_file("letter.txt") == "{hello} B" and first.exit_code() is none
     expect screen(first).contains("Letter (unsaved)") and not screen(first).contains(question)
-    press(first, "\x13")
+    press(first, ctrl_s)
     expect screen(first).contains(question)
   })
 }
 
 test "after Ctrl-O or K the editor holds what the file does, and the next save doesn't ask" {
   with_letter(() => {
-    (key, text) = each(("\x0f", "{hello} A"), ("k", both), ("K", both))
+    (key, text) = each((ctrl_o, "{hello} A"), ("k", both), ("K", both))
     first = stale_editor()
-    press(first, "\x13{key}")
+    press(first, "{ctrl_s}{key}")
     expect read_file("letter.txt") == text and not screen(first).contains("(unsaved)")
-    press(first, "!\x13")
+    press(first, "!{ctrl_s}")
     expect read_file("letter.txt") == "{text}!"
   })
 }
@@ -170,18 +173,18 @@ test "after Ctrl-O or K the editor holds what the file does, and the next save d
 test "K is one step to undo, and leaves the cursor where it was in my letter" {
   with_letter(() => {
     first = stale_editor()
-    press(first, "\x1b[D\x13k!\x13")
+    press(first, "{left}{ctrl_s}k!{ctrl_s}")
     expect read_file("letter.txt") == "{hello} B\n{marker}\n{hello} !A"
-    press(first, "\x1a\x1a\x13")
+    press(first, "{ctrl_z}{ctrl_z}{ctrl_s}")
     expect read_file("letter.txt") == "{hello} A"
   })
 }
 
 test "when quitting, Ctrl-O quits and K stays" {
   with_letter(() => {
-    (key, text, exit_code) = each<(Str, Str, Int?)>(("\x0f", "{hello} A", 0), ("k", both, none))
+    (key, text, exit_code) = each<(Str, Str, Int?)>((ctrl_o, "{hello} A", 0), ("k", both, none))
     first = stale_editor()
-    press(first, "\x11s{key}")
+    press(first, "{ctrl_q}s{key}")
     expect read_file("letter.txt") == text and first.exit_code() == exit_code
   })
 }
@@ -190,7 +193,7 @@ test "K keeps what the file holds by then, and puts the marker on a line of its 
   with_letter(() => {
     (text, above) = each(("", ""), ("é", "é\n"), ("a\n", "a\n"), ("a\r\n", "a\r\n"))
     first = stale_editor()
-    press(first, "\x13")
+    press(first, ctrl_s)
     write_file("letter.txt", text)
     if each(true, false) { press(first, "k") } else { hang_up(first) }
     expect read_file("letter.txt") == "{above}{marker}\n{hello} A"
@@ -201,7 +204,7 @@ test "a file that's missing, or holds just my letter, is saved without asking" {
   with_letter(() => {
     first = start_editor(" A")
     if each(true, false) { io.remove("letter.txt") } else { write_file("letter.txt", "{hello} A") }
-    press(first, "\x13!\x13\x11")
+    press(first, "{ctrl_s}!{ctrl_s}{ctrl_q}")
     expect read_file("letter.txt") == "{hello} A!" and first.exit_code() == 0
   })
 }
@@ -210,8 +213,8 @@ test "a new letter asks if its file has appeared, even with just the header that
   with_letter(() => {
     io.remove("letter.txt")
     first = start_editor("A")
-    _ = start_editor("\x13\x11")
-    press(first, "\x13")
+    _ = start_editor("{ctrl_s}{ctrl_q}")
+    press(first, ctrl_s)
     expect screen(first).contains(question)
   })
 }
@@ -234,7 +237,7 @@ test "whatever bytes the file holds, and whatever was being asked, closed termin
   with_letter(() => {
     (first, second) = (start_editor(" A"), start_editor(" B"))
     write_file("letter.txt", bytes)
-    press(first, ["", "\x13", "\x11", "\x11s"][drawn % 4])
+    press(first, ["", ctrl_s, ctrl_q, "{ctrl_q}s"][drawn % 4])
     hang_up(first)
     hang_up(second)
     line_end = if bytes.is_empty() or bytes.ends_with("\n") { "" } else { "\n" }
@@ -250,13 +253,13 @@ test "only Ctrl-O saves over a file that can't be read as text" {
 
     // It may be text still when the question is asked.
     is_asked_before = each(true, false)
-    if is_asked_before { press(first, "\x13") }
+    if is_asked_before { press(first, ctrl_s) }
     write_file("letter.txt", [0xff])
-    press(first, if is_asked_before { "kk" } else { "\x13k" })
+    press(first, if is_asked_before { "kk" } else { "{ctrl_s}k" })
     expect screen(first).contains("can't be read as text")
     expect not screen(first).contains("keep both") and read_file_bytes("letter.txt") == [0xff]
     if each(true, false) {
-      press(first, "\x0f")
+      press(first, ctrl_o)
       expect read_file("letter.txt") == "{hello} A"
     } else {
       hang_up(first)
@@ -269,10 +272,10 @@ test "only Ctrl-O saves over a file that may be written and not read" {
   with_letter(() => {
     first = start_editor(" A")
     file_details.set_metadata(io.open_to_write("letter.txt"), mode: 0o200)
-    press(first, "\x13k")
+    press(first, "{ctrl_s}k")
     expect screen(first).contains("can't be read as text") and read_file("letter.txt") == hello
     if each(true, false) {
-      press(first, "\x0f")
+      press(first, ctrl_o)
       expect read_file("letter.txt") == "{hello} A"
     } else {
       hang_up(first)
@@ -284,18 +287,19 @@ test "only Ctrl-O saves over a file that may be written and not read" {
 
 test "typing on after Ctrl-S leaves the file alone, and Ctrl-O then replaces it" {
   with_letter(() => {
-    (keys, exit_code) = each<(Str, Int?)>(("\x13", none), ("\x11s", 0))
+    (keys, exit_code) = each<(Str, Int?)>((ctrl_s, none), ("{ctrl_q}s", 0))
     first = start_editor(" mine")
     write_file("letter.txt", "{header}Theirs")
     press(first, "{keys} dear Robert\r")
     expect read_file("letter.txt") == "{header}Theirs"
     expect screen(first).contains(question) and screen(first).contains("Ctrl-O")
-    press(first, "\x0f")
+    press(first, ctrl_o)
     expect read_file("letter.txt") == "{hello} mine" and first.exit_code() == exit_code
   })
 }
 
-const every_letter = "abcdefghijlmnopqrstuvwxyz ABCDEFGHIJLMNOPQRSTUVWXYZ 0123456789\t\r\n\x7f"
+const every_letter =
+  "abcdefghijlmnopqrstuvwxyz ABCDEFGHIJLMNOPQRSTUVWXYZ 0123456789\t\r\n{backspace}"
 
 test "no typing and no paste at the question takes anything out of the file" (
   text: Text,
@@ -306,11 +310,16 @@ test "no typing and no paste at the question takes anything out of the file" (
     first = start_editor(" A")
     theirs = concat(["Theirs", if is_text { [0x21] } else { [0xff] }])
     write_file("letter.txt", theirs)
-    press(first, if is_quitting { "\x11s" } else { "\x13" })
+    press(first, if is_quitting { "{ctrl_q}s" } else { ctrl_s })
     typed = text.chars.filter(char => char >= ' ').map(char => "{char}").join("")
 
     // K comes last, since it closes the question.
-    for keys in ["\x1b[200~{typed}\x0f\x1b[201~", every_letter, typed, "k{every_letter}"] {
+    for keys in [
+      "{paste_start}{typed}{ctrl_o}{paste_end}",
+      every_letter,
+      typed,
+      "k{every_letter}",
+    ] {
       press(first, keys)
       expect read_file_bytes("letter.txt") is some(bytes) and bytes.starts_with(theirs)
     }

@@ -1,14 +1,16 @@
 // A Session runs the view with no terminal.
 import system { FakeDisk }
 import ./editing
+import ./key_codes {
+  backspace, ctrl_c, ctrl_g, ctrl_q, ctrl_r, ctrl_t, ctrl_w, ctrl_y, ctrl_z, down, end_key, escape,
+  left, page_down, page_up, shift_tab, up,
+}
 import ./letter
 import ./places
 
 with Fs, Disk = FakeDisk.new()
 
 const header = "From: Tel Aviv\nTo: Denver\nDate: 2027-01-07\n\n"
-const up = "\x1b[A"
-const undo = "\x1a"
 
 // Types the keys at the end of a letter, and returns its body and the screen.
 fn after_keys(body: Str, keys: Str, size: (Int, Int) = (80, 24)) -> (Text, Text) {
@@ -17,7 +19,7 @@ fn after_keys(body: Str, keys: Str, size: (Int, Int) = (80, 24)) -> (Text, Text)
 
 test "typing, moving and undoing" {
   expect after_keys("", "one\rtwo{up}!").0 == "one!\ntwo"
-  expect after_keys("one", " two{undo}").0 == "one"
+  expect after_keys("one", " two{ctrl_z}").0 == "one"
 }
 
 test "a long letter shows the lines on both sides of the cursor" {
@@ -27,8 +29,8 @@ test "a long letter shows the lines on both sides of the cursor" {
 }
 
 test "Esc or Ctrl-C goes back from the question about quitting" {
-  expect after_keys("", "a\x11").1.contains("Save the letter before quitting?")
-  expect after_keys("", "a\x11" + each("\x1b", "\x03") + "b").0 == "ab"
+  expect after_keys("", "a{ctrl_q}").1.contains("Save the letter before quitting?")
+  expect after_keys("", "a{ctrl_q}" + each(escape, ctrl_c) + "b").0 == "ab"
 }
 
 fn screen_for(body: Str) -> Text { after_keys(body, "").1 }
@@ -63,38 +65,36 @@ test "Tab and Shift-Tab go round the phrases" {
   body = "Monday, or Tuesday at 4 pm, or 3/4."
   expect after_keys(body, "\t").1.contains("> Monday")
   expect after_keys(body, "\t\t").1.contains("> Tuesday at 4 pm")
-  expect after_keys(body, "\t\x1b[Z").1.contains("> 3/4")
+  expect after_keys(body, "\t{shift_tab}").1.contains("> 3/4")
 }
 
 test "changing the header changes the reading" {
-  to_reader = up.repeat(3) + "\x1b[F"
+  to_reader = up.repeat(3) + end_key
   expect after_keys("4 pm", "{to_reader}x").1.contains(`To: "Denverx" isn't a place in the table.`)
-  expect after_keys("4 pm", "{to_reader}\x17Tokyo").1.contains("Tokyo     Thu 7 Jan 2027  11:00 pm")
+  expect after_keys("4 pm", "{to_reader}{ctrl_w}Tokyo").1
+    .contains("Tokyo     Thu 7 Jan 2027  11:00 pm")
 }
-
-const rewrite = "\x12"
-const down = "\x1b[B"
 
 test "one key rewrites a phrase that has one meaning, and one key undoes it" {
   body = "Zoë, is next Tuesday at 4 pm good?"
-  expect after_keys("", body + rewrite).0
+  expect after_keys("", body + ctrl_r).0
     == "Zoë, is Tuesday 12 January 2027 at 4:00 pm Tel Aviv time "
       + "(Tuesday 12 January 2027 at 7:00 am Denver time) good?"
-  expect after_keys("", body + rewrite + undo).0 == body
+  expect after_keys("", body + ctrl_r + ctrl_z).0 == body
 }
 
 test "a phrase with two meanings is rewritten only once one is chosen" {
-  (body, screen) = after_keys("3/4", rewrite + each("", rewrite, "3", "x"))
+  (body, screen) = after_keys("3/4", ctrl_r + each("", ctrl_r, "3", "x"))
   expect body == "3/4" and screen.contains("Which do you mean?")
-  expect after_keys("3/4", "{rewrite}\x1b!").0 == "3/4!"
-  expect after_keys("3/4", rewrite + each("1", "\r")).0 == "Saturday 3 April 2027"
-  expect after_keys("3/4", rewrite + each("2", "{down}\r")).0 == "Thursday 4 March 2027"
+  expect after_keys("3/4", "{ctrl_r}{escape}!").0 == "3/4!"
+  expect after_keys("3/4", ctrl_r + each("1", "\r")).0 == "Saturday 3 April 2027"
+  expect after_keys("3/4", ctrl_r + each("2", "{down}\r")).0 == "Thursday 4 March 2027"
 }
 
 test "every meaning can be reached when they don't all fit" {
   body = "2/3 at 4 IST"
   expect screen_for(body).contains("Ctrl-R lists every meaning")
-  (_, screen) = after_keys(body, rewrite + down.repeat(15))
+  (_, screen) = after_keys(body, ctrl_r + down.repeat(15))
   expect screen.contains(" 16 Tel Aviv") and screen.contains("Esc goes back")
 }
 
@@ -106,7 +106,7 @@ test "what can't be rewritten is left, with the reason" {
     ("January 12 through 14", "part of a date would be left behind"),
     ("Tuesday at 3 pm or 4 pm London time", `Settle "Tuesday at 3 pm" first`),
   )
-  (kept, screen) = after_keys(body, rewrite)
+  (kept, screen) = after_keys(body, ctrl_r)
   expect kept == body and screen.contains(reason)
 }
 
@@ -114,14 +114,34 @@ test "it says so if a rewrite changes another phrase's meanings" {
   // One of these loses a meaning by the writer's own choice, and the other gains one.
   (body, keys) =
     each(("Tuesday at 3 pm or at 4 London time", "1"), ("Monday, or Tuesday at 8 am", ""))
-  expect after_keys(body, rewrite + keys).1.contains("That changed how another phrase is read")
-  expect after_keys("Monday, or Tuesday at 4 pm", rewrite).1.contains("Ctrl-Z undoes it")
+  expect after_keys(body, ctrl_r + keys).1.contains("That changed how another phrase is read")
+  expect after_keys("Monday, or Tuesday at 4 pm", ctrl_r).1.contains("Ctrl-Z undoes it")
 }
 
 const key_choices: List<Str> = [
-  "Tuesday ", "at 4 ", "3/4 ", "pm", "é", "日本", "\r", "\t", "\x1b[Z", "\x1b[A", "\x1b[B",
-  "\x1b[D", "\x1b[5~", "\x1b[6~", "\x7f", "\x12", "\x1a", "\x19", "1", "2", "\x11", "\x14",
-  "\x07",
+  "Tuesday ",
+  "at 4 ",
+  "3/4 ",
+  "pm",
+  "é",
+  "日本",
+  "\r",
+  "\t",
+  shift_tab,
+  up,
+  down,
+  left,
+  page_up,
+  page_down,
+  backspace,
+  ctrl_r,
+  ctrl_z,
+  ctrl_y,
+  "1",
+  "2",
+  ctrl_q,
+  ctrl_t,
+  ctrl_g,
 ]
 
 test "no keys on any size of screen make it panic" (keys: List<u8>, columns: u8, rows: u8) {
@@ -131,7 +151,7 @@ test "no keys on any size of screen make it panic" (keys: List<u8>, columns: u8,
 
 test "a rewrite leaves every other byte as it was" {
   (before, after) = each(("a\r\n\t", "\r\nb\r\n"), ("שלום ", "\u{200d}\x07 日本"))
-  expect after_keys("{before}tomorrow{after}", rewrite).0 == "{before}Friday 8 January 2027{after}"
+  expect after_keys("{before}tomorrow{after}", ctrl_r).0 == "{before}Friday 8 January 2027{after}"
 }
 
 test "a card that doesn't fit still shows the warnings of its one meaning" {
@@ -166,14 +186,14 @@ test "with room, every line of a card is on the screen, and in the dialog" {
   if mention.meanings().size == 1 { return }
 
   // In a narrow window, the dialog hides the card.
-  (_, screen) = after_keys(body, rewrite, (78, 60))
+  (_, screen) = after_keys(body, ctrl_r, (78, 60))
   dialog = screen.cut_text("Which do you mean?").1 else panic("no dialog")
   lines = mention.meanings().flat_map(meaning => cards.meaning_lines(meaning, "", envelope.parties))
   expect has_lines(dialog.cut_text("Esc goes back").0, lines)
 }
 
 test "typing 12 in the dialog chooses the twelfth meaning" {
-  expect after_keys("2/3 at 4 IST", "{rewrite}12").0
+  expect after_keys("2/3 at 4 IST", "{ctrl_r}12").0
     == "Wednesday 3 February 2027 at 4:00 pm Tel Aviv time "
       + "(Wednesday 3 February 2027 at 7:00 am Denver time)"
 }
@@ -186,7 +206,7 @@ test "the number beside any meaning chooses that one, and none of it is typed in
     + editing.pick(["", " at 4", " at 12"], drawn.1)
     + editing.pick(["", " local time", " IST"], drawn.2)
   index = choice % editing.meanings_in(body).size
-  keys = "{rewrite}{index + 1}"
+  keys = "{ctrl_r}{index + 1}"
 
   // A number that begins a longer one needs Enter.
   is_open = (index + 1) * 10 <= editing.meanings_in(body).size
@@ -196,8 +216,8 @@ test "the number beside any meaning chooses that one, and none of it is typed in
 
 test "a number that no meaning has chooses nothing, and the next one starts afresh" {
   body = "2/3 at 4 IST"
-  expect after_keys(body, rewrite + each("0", "1", "19")).0 == body
-  expect after_keys(body, rewrite + each("192", "1{down}2")).0 == editing.rewritten(body, choice: 1)
+  expect after_keys(body, ctrl_r + each("0", "1", "19")).0 == body
+  expect after_keys(body, ctrl_r + each("192", "1{down}2")).0 == editing.rewritten(body, choice: 1)
 }
 
 test "a cut card doesn't offer Ctrl-R while another day has to be settled first" {
@@ -212,5 +232,5 @@ test "a cut card says that Ctrl-R lists its meanings exactly when it does" {
   (_, screen) = after_keys(body, keys, (80, 9))
   if not screen.contains("… ") { return }
   expect screen.contains("Ctrl-R lists")
-    == after_keys(body, keys + rewrite, (80, 9)).1.contains("Which do you mean?")
+    == after_keys(body, keys + ctrl_r, (80, 9)).1.contains("Which do you mean?")
 }

@@ -2,16 +2,12 @@
 import system { FakeDisk }
 import ./app { App }
 import ./editing { after_keys, open, open_with, pick }
+import ./key_codes { ctrl_g, ctrl_home, ctrl_q, ctrl_r, ctrl_s, ctrl_y, ctrl_z, left }
 import ./meanings { When }
 
 with Fs, Disk = FakeDisk.new()
 
-const write_out = "\x07"
-const undo = "\x1a"
-const redo = "\x19"
-const left = "\x1b[D"
-
-fn body_after(body: Str, keys: Str = write_out) -> Text { after_keys(open(body), keys).0 }
+fn body_after(body: Str, keys: Str = ctrl_g) -> Text { after_keys(open(body), keys).0 }
 
 fn notice_after(take app: App) -> Text {
   app.write_out_all()
@@ -36,19 +32,19 @@ test "it's in the key help, all of which fits" {
 }
 
 test "every green phrase is written out, from the body or the header" {
-  (body, screen) = after_keys(open(three), each("", "\t", "\x1b[1;5H") + write_out)
+  (body, screen) = after_keys(open(three), each("", "\t", ctrl_home) + ctrl_g)
   expect body == three_in_full and screen.trim_end().ends_with("Wrote out 3. Left for you: 0.")
 }
 
 test "it's one step to undo and to redo, apart from the typing on each side" {
-  expect body_after(three, write_out + undo) == three
-  expect body_after(three, write_out + undo + redo) == three_in_full
-  expect body_after(three, "a{write_out}{undo}") == "{three}a"
-  expect body_after(three, "{write_out}a{undo}") == three_in_full
+  expect body_after(three, ctrl_g + ctrl_z) == three
+  expect body_after(three, ctrl_g + ctrl_z + ctrl_y) == three_in_full
+  expect body_after(three, "a{ctrl_g}{ctrl_z}") == "{three}a"
+  expect body_after(three, "{ctrl_g}a{ctrl_z}") == three_in_full
 }
 
 test "one phrase's brackets don't make it ask about the next" {
-  (body, screen) = after_keys(open("Can we talk Monday at 5 pm or Tuesday at 5:30 pm?"), write_out)
+  (body, screen) = after_keys(open("Can we talk Monday at 5 pm or Tuesday at 5:30 pm?"), ctrl_g)
   expect body == "Can we talk {in_full("Monday 11")} or {in_full("Tuesday 12", "30")}?"
   expect screen.contains("Wrote out 2. Left for you: 0.") and not screen.contains("Which do you")
   expect open(body).mentions().map(each => cards.standing_of(each)) == [:clear, :clear]
@@ -56,21 +52,21 @@ test "one phrase's brackets don't make it ask about the next" {
 
 test "cyan, yellow and red phrases are left, and the first becomes the current one" {
   kept = "Can we talk Tuesday at 9? The demo is on Wednesday at 11 am. We meet every Thursday. "
-  (body, screen) = after_keys(open("{kept}The report is due on 20 January."), write_out)
+  (body, screen) = after_keys(open("{kept}The report is due on 20 January."), ctrl_g)
   expect body == "{kept}The report is due on Wednesday 20 January 2027."
   expect screen.contains("Wrote out 1. Left for you: 3.") and screen.contains("> Tuesday at 9")
 }
 
 test "the first that's left becomes current wherever it has moved, and even if none is written" {
   opening = each("It's due on 20 January.", "It's due on Wednesday 20 January 2027.")
-  expect body_after("{opening} Is 3/2 good? Or 4/2?", "{write_out}^")
+  expect body_after("{opening} Is 3/2 good? Or 4/2?", "{ctrl_g}^")
     == "It's due on Wednesday 20 January 2027. Is ^3/2 good? Or 4/2?"
 }
 
 // Each ^ is where the cursor is.
 fn cursor_after(marked: Str) -> Text {
   behind = marked.cut('^').1 else panic("no cursor")
-  body_after(marked.replace("^", ""), "{left.repeat(behind.char_count())}{write_out}^")
+  body_after(marked.replace("^", ""), "{left.repeat(behind.char_count())}{ctrl_g}^")
 }
 
 test cursor_after {
@@ -96,27 +92,28 @@ test "a phrase that's written out already is in neither count, whatever its colo
 }
 
 test "a phrase that was written out for another reader is written again" {
-  (body, _) = after_keys(open_with([], in_full("Monday 11"), to: "London"), write_out)
+  (body, _) = after_keys(open_with([], in_full("Monday 11"), to: "London"), ctrl_g)
   expect body == in_full("Monday 11").replace("8:00 am Denver", "3:00 pm London")
 }
 
 test "if it writes none, there's nothing new to undo or save" {
-  expect body_after(each("Hello", "3/2"), "!{write_out}{undo}").count("!") == 0
-  (body, screen) = after_keys(open(three), "{write_out}\x13{write_out}")
+  expect body_after(each("Hello", "3/2"), "!{ctrl_g}{ctrl_z}").count("!") == 0
+  (body, screen) = after_keys(open(three), "{ctrl_g}{ctrl_s}{ctrl_g}")
   expect body == three_in_full and screen.contains("Wrote out 0. Left for you: 0.")
-  expect not after_keys(open(three), "{write_out}\x13{write_out}\x11").1.contains("before quitting")
-  expect body_after(three, "{write_out}{write_out}{undo}") == three
+  expect not after_keys(open(three), "{ctrl_g}{ctrl_s}{ctrl_g}{ctrl_q}").1
+    .contains("before quitting")
+  expect body_after(three, "{ctrl_g}{ctrl_g}{ctrl_z}") == three
 }
 
 test "with a bad header, it says so and changes nothing" {
   app = open_with([], "Can we talk Tuesday at 5 pm?", to: "Atlantis")
-  (body, screen) = after_keys(app, write_out)
+  (body, screen) = after_keys(app, ctrl_g)
   expect body == "Can we talk Tuesday at 5 pm?" and not screen.contains("unsaved")
   expect screen.contains("Not rewritten. The header needs mending.")
 }
 
 test "it does nothing while a dialog is open" {
-  expect body_after("Monday. 3/2", "\x12{write_out}") == "Monday. 3/2"
+  expect body_after("Monday. 3/2", "{ctrl_r}{ctrl_g}") == "Monday. 3/2"
 }
 
 test "every byte outside its phrases stays" {
@@ -197,7 +194,7 @@ test "250 paragraphs are all written, and a refusal in each holds back nothing e
   (more, count) = each(("", 0), (" I'm away February 1-3. Call at 4 pm.", 500))
   paragraph =
     "Thanks for the notes on the renewal. Can we talk Tuesday at 5 pm about them?{more}\n\n"
-  (body, screen) = after_keys(open(paragraph.repeat(250)), write_out)
+  (body, screen) = after_keys(open(paragraph.repeat(250)), ctrl_g)
   expect body == paragraph.replace("Tuesday at 5 pm", in_full("Tuesday 12")).repeat(250)
   expect screen.contains("Wrote out 250. Left for you: {count}.")
 }
