@@ -5,6 +5,7 @@ import ./calendar { Day, weekday_of }
 import ./cards
 import ./editing { open_with }
 import ./meanings { WholeDay }
+import ./samples { clock_text, thursday }
 
 // Returns the warnings on the card of each meaning of the first phrase.
 fn warned(app: App) -> List<Text> {
@@ -91,8 +92,6 @@ test "near a clock change, a stretch is warned of by where each of its minutes f
   expect only.warnings.has(:partly_outside_hours("Denver")) == (0 < inside < to - from)
 }
 
-fn clock_text(minute: Int) -> Text { "{(minute / 60).zero_pad(2)}:{(minute % 60).zero_pad(2)}" }
-
 const four_lines: List<Str> = [
   "My hours: 09:00-19:00",
   "Your hours: 07:30-15:00",
@@ -156,10 +155,10 @@ test "a count of working days either way lands where counting one day at a time 
   is_back: Bool,
 ) {
   off = runs.first_items(8)
-    .map(((from, more)) => (20_825 + Int(from), 20_825 + Int(from) + more % 9))
+    .map(((from, more)) => (thursday + Int(from), thursday + Int(from) + more % 9))
   line = off.map(((first, last)) => "{date_text(first)} to {date_text(last)}").join(", ")
   lines: List<Str> = if off.is_empty() { [] } else { ["Your days off: {line}"] }
-  var day = 20_825, left = count % 60 + 1
+  var day = thursday, left = count % 60 + 1
   body = "{left} working days {if is_back { "ago" } else { "from now" }}"
   while left > 0 {
     day += if is_back { -1 } else { 1 }

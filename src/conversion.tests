@@ -1,13 +1,13 @@
 import ./samples
 
-fn shown(local: Local) -> Text {
+fn local_text(local: Local) -> Text {
   "{calendar.short_date(local.day)} {calendar.time_of_day(local.minute)}"
 }
 
 fn both(utc: Str, writer: Str, reader: Str) -> (Text, Text) {
   parties = Parties { writer: samples.place(writer), reader: samples.place(reader) }
   converted = convert(samples.minutes(utc), parties)
-  (shown(converted.writer), shown(converted.reader))
+  (local_text(converted.writer), local_text(converted.reader))
 }
 
 test "the gap between two clocks depends on the day" {
@@ -28,7 +28,8 @@ test "a day whose midnight is skipped begins at the jump" {
   parties = Parties { writer: samples.place("Santiago"), reader: samples.place("London") }
   day = calendar.day_of(2027, 9, 5) else panic("no day")
   Bounds { start, end } = bounds_of(day, :place(parties.writer), parties) else panic("not covered")
-  expect shown(start.writer) == "Sun 5 Sep 2027 1:00 am" and end.instant - start.instant == 23 * 60
+  expect local_text(start.writer) == "Sun 5 Sep 2027 1:00 am"
+    and end.instant - start.instant == 23 * 60
   expect bounds_of(0, :place(parties.writer), parties) is none
 }
 
@@ -42,7 +43,7 @@ test "a day begins at a jump over its midnight, wherever that starts" {
   parties = Parties { writer: place, reader: place }
   day = calendar.day_of(2027, 3, 10) else panic("no day")
   Bounds { start, end } = bounds_of(day, :place(place), parties) else panic("not covered")
-  expect shown(start.writer) == "Wed 10 Mar 2027 {begins}"
+  expect local_text(start.writer) == "Wed 10 Mar 2027 {begins}"
   expect end.instant - start.instant == minutes
   expect bounds_of(day - 1, :place(place), parties)?.end == start
 }

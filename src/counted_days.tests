@@ -1,8 +1,8 @@
 // Days that are named by way of another, as in "a week tomorrow", of which a part is a day too.
 import ./calendar
-import ./editing { open, pick, refusal, rewritten, shown }
+import ./editing { open, pick, refusal, rewritten, shown, vague }
+import ./samples { thursday }
 
-const vague = "It isn't clear which day this is. Give a date."
 const no_such_date = "There's no such date."
 const length_note = "Read as a length of time that starts then."
 
@@ -34,8 +34,6 @@ test "a date that a length starts on, or is near, is still shown" {
 test "a rewrite leaves no piece of a count behind" {
   expect rewritten("Call in 3 days' time.") == "Call on Sunday 10 January 2027."
 }
-
-const today = 20_825  // Thursday 7 January 2027
 
 // Checks that the sentence has one phrase, which is flagged or else is only on this day.
 fn expect_day_or_flag(words: Str, day: Int?, has_time: Bool) {
@@ -93,7 +91,11 @@ test "a day that's counted from another is the right one, or is flagged" (
 ) {
   (words, count) = counts[drawn.0 % counts.size]
   (wording, from, step) = wordings[drawn.1 % wordings.size]
-  expect_day_or_flag(wording.replace("N", words), count.map(n => today + from + n * step), has_time)
+  expect_day_or_flag(
+    wording.replace("N", words),
+    count.map(n => thursday + from + n * step),
+    has_time,
+  )
 }
 
 const other_wordings: List<(Str, Int?)> = [
@@ -118,7 +120,7 @@ const other_wordings: List<(Str, Int?)> = [
 
 test "so is a day that other words move" {
   (words, ahead) = other_wordings[each(0..other_wordings.size)]
-  expect_day_or_flag(words, ahead.map(days => today + days), each(false, true))
+  expect_day_or_flag(words, ahead.map(days => thursday + days), each(false, true))
 }
 
 const long_units: List<Str> = [

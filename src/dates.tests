@@ -1,4 +1,4 @@
-const thursday = 20_825  // 7 January 2027
+import ./samples { thursday }
 
 // Returns the days that the start of `text` may mean, or "not a date".
 fn meant(text: Str, context: Context = Context { today: thursday, is_past_tense: false }) -> Text {

@@ -1,30 +1,29 @@
-// What the tests of whole letters share. Each letter is from Tel Aviv to Denver, and is dated
-// Thursday 7 January 2027 unless it's given another date.
+// Helpers that open a whole letter in the editor, press its keys and read what it shows.
 import extra/term_ui as ui
 import ./app { App }
 import ./cards
+import ./key_codes { ctrl_g }
 import ./meanings { Meaning }
 import ./places
+import ./samples { header, header_lines, thursday_text }
 import ./tokens
 import ./view
-
-const thursday = "2027-01-07"
 
 // How `shown` ends a meaning that's outside a party's hours.
 pub const not_denver_hours = " | This is outside working hours in Denver."
 pub const not_tel_aviv_hours = " | This is outside working hours in Tel Aviv."
 
-fn header(date: Str) -> Text { "From: Tel Aviv\nTo: Denver\nDate: {date}\n\n" }
+// What `shown` gives for a day that can't be worked out.
+pub const vague = "It isn't clear which day this is. Give a date."
 
-pub fn open(body: Str, date: Str = thursday) -> App {
-  App.new("letter.txt", header(date) + body, places.built_in())
+pub fn open(body: Str, date: Str = thursday_text) -> App {
+  App.new("letter.txt", "{header_lines(date: date)}\n{body}", places.built_in())
 }
 
 // Opens a letter whose header also has these lines, and which may be between other places.
 pub fn open_with(lines: [Str], body: Str, from: Str = "Tel Aviv", to: Str = "Denver") -> App {
   more = lines.map(line => "{line}\n").join("")
-  text = "From: {from}\nTo: {to}\nDate: {thursday}\n{more}\n{body}"
-  App.new("letter.txt", text, places.built_in())
+  App.new("letter.txt", "{header_lines(from, to)}{more}\n{body}", places.built_in())
 }
 
 // Presses the keys, and returns what follows the header's blank line, and the screen.
@@ -36,6 +35,12 @@ pub fn after_keys(take app: App, keys: Str, size: (Int, Int) = (80, 24)) -> (Tex
   text = app.editor.text()
   (text.cut_text("\n\n").1 else "", frame.text())
 }
+
+pub fn body_after(body: Str, keys: Str) -> Text { after_keys(open(body), keys).0 }
+
+pub fn screen_after(body: Str, keys: Str) -> Text { after_keys(open(body), keys).1 }
+
+pub fn written_out(body: Str) -> Text { body_after(body, ctrl_g) }
 
 pub fn phrases_in(body: Str) -> List<Text> { open(body).mentions().map(mention => mention.words) }
 
@@ -64,10 +69,15 @@ pub fn press_rewrite(edit app: App, phrase: Size, choice: Size?) {
 }
 
 // Returns the body after Ctrl-R on one phrase.
-pub fn rewritten(body: Str, phrase: Size = 0, choice: Size? = none, date: Str = thursday) -> Text {
+pub fn rewritten(
+  body: Str,
+  phrase: Size = 0,
+  choice: Size? = none,
+  date: Str = thursday_text,
+) -> Text {
   var app = open(body, date)
   press_rewrite(edit app, phrase, choice)
-  app.editor.text().trim_prefix(header(date))
+  app.editor.text().trim_prefix("{header_lines(date: date)}\n")
 }
 
 // Returns what Ctrl-R says, having checked that it left the letter alone.
@@ -78,7 +88,7 @@ pub fn refusal(body: Str, phrase: Size) -> Text {
   app.notice
 }
 
-pub fn meanings_in(body: Str, phrase: Size = 0, date: Str = thursday) -> List<Meaning> {
+pub fn meanings_in(body: Str, phrase: Size = 0, date: Str = thursday_text) -> List<Meaning> {
   app = open(body, date)
   :meanings(all) = app.mentions()[phrase].outcome else panic("no meanings in {body}")
   all
@@ -98,8 +108,8 @@ fn is_among(meaning: Meaning, all: [Meaning]) -> Bool {
 // Returns the numbers that aren't in any phrase.
 pub fn loose_numbers(body: Str) -> List<Text> {
   app = open(body)
-  tokens.tokenize(header(thursday) + body)
-    .filter(token => token.kind is :number and token.start >= header(thursday).size)
+  tokens.tokenize(header + body)
+    .filter(token => token.kind is :number and token.start >= header.size)
     .filter(token => app.mentions().all(each => not each.start <= token.start < each.end))
     .map(token => token.text)
 }

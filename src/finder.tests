@@ -1,9 +1,7 @@
 import ./places
 import ./samples
 
-fn find_in(text: Str) -> List<Found> {
-  find(text, places.built_in(), Envelope { parties: samples.tel_aviv_to_denver(), today: 20_825 })
-}
+fn find_in(text: Str) -> List<Found> { find(text, places.built_in(), samples.envelope()) }
 
 fn words_found(text: Str) -> List<Text> { find_in(text).map(each => text[each.start..each.end]) }
 

@@ -1,15 +1,11 @@
 // Ctrl-T, as the writer sees it.
 import system { FakeDisk }
 import ./cards
-import ./editing { after_keys, open, open_with, pick }
+import ./editing { after_keys, body_after, open, open_with, pick, screen_after }
 import ./key_codes { ctrl_r, ctrl_t, ctrl_z, down, escape }
 import ./slots
 
 with Fs, Disk = FakeDisk.new()
-
-fn body_after(body: Str, keys: Str) -> Text { after_keys(open(body), keys).0 }
-
-fn screen_after(body: Str, keys: Str) -> Text { after_keys(open(body), keys).1 }
 
 const tuesday_at_five = "Tuesday 12 January 2027 at 5:00 pm Tel Aviv time "
   + "(Tuesday 12 January 2027 at 8:00 am Denver time)"

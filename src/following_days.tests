@@ -5,7 +5,7 @@ import ./conversion { Conversion, convert }
 import ./editing { after_keys, meanings_in, open_with, pick, rewritten, shown }
 import ./key_codes { ctrl_g }
 import ./meanings { Meaning }
-import ./samples
+import ./samples { thursday }
 
 test "the end of a span is offered after its start" {
   expect shown("I'm away Monday to Friday.", 1).has(shown("15 January")[0])
@@ -18,7 +18,6 @@ test "a time that's said again on another clock is offered on that clock's day" 
   expect rewritten("Tuesday at 8 am (10 pm your time)", choice: 2) == rewritten("Tuesday at 7 am")
 }
 
-const thursday = 20_825
 const spans: List<Str> = ["A to B", "from A until B", "A - B", "A through B", "between A and B"]
 
 fn span_of(start: Str, end: Str, drawn: u8) -> Text {

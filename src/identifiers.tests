@@ -2,6 +2,7 @@ import ./app { App }
 import ./editing { after_keys, open, phrases_in, shown }
 import ./key_codes { ctrl_g }
 import ./places
+import ./samples { header_lines }
 
 test "Ctrl-G leaves file names, references, addresses and links whole" {
   kept = "Invoice INV-2027-01-12 is in report-2027-01-12.pdf and 2027-01-14.csv. "
@@ -96,6 +97,6 @@ test "so are their clocks" {
 
 test "a place's name is a clock, even if it looks like a file's" {
   table = places.parse("covers 2027-01-01 2027-12-31\nplace St. John's\nworks Mon\noffset -03:30")
-  text = "From: St. John's\nTo: St. John's\nDate: 2027-01-07\n\n5 pm st.john's time"
+  text = header_lines("St. John's", "St. John's") + "\n5 pm st.john's time"
   expect App.new("letter.txt", text, table).mentions()[0].words == "5 pm st.john's time"
 }

@@ -1,10 +1,10 @@
 // An hour that isn't read, and stands just before a day that is.
-import ./editing { after_keys, open, refusal, rewritten }
-import ./key_codes { ctrl_g, ctrl_t }
+import ./editing { after_keys, open, refusal, rewritten, written_out }
+import ./key_codes { ctrl_t }
 
 // Returns the body after Ctrl-G, and after each choice of Ctrl-R on each phrase.
 fn every_rewrite(body: Str) -> List<Text> {
-  var all: List<Text> = [after_keys(open(body), ctrl_g).0]
+  var all: List<Text> = [written_out(body)]
   for index, mention in open(body).mentions() {
     for choice in 0..mention.meanings().size { all.push(rewritten(body, index, choice)) }
   }

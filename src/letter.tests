@@ -1,12 +1,12 @@
 import tzdata
 import ./cards
-import ./samples
+import ./samples { header, header_lines, thursday, zones }
 
 fn read_text(text: Str) -> Reading { read(text, places.built_in()) }
 
 test "phrases are found in the body, and counted from the header's date" {
   text = each(
-    "From: Tel Aviv\nTo: Denver\nDate: 2027-01-07\n\nZoë, tomorrow?",
+    "{header}Zoë, tomorrow?",
     "\u{feff}date:2027-01-07\r\nTO: colorado \r\nFrom: Israel\r\nSubject: tomorrow",
   )
   :read(envelope, mentions) = read_text(text) else panic("not read")
@@ -48,7 +48,7 @@ test "a bad line of hours or days off is reported by name, and nothing is read" 
     ("Your hours: 07:00-15:00\nYour hours: 07:00-15:00", "more than one Your hours: line"),
     ("My days off: 2027-03-01\nMy days off: 2027-03-02", "more than one My days off: line"),
   )
-  text = "From: Tel Aviv\nTo: Denver\nDate: 2027-01-07\n{lines}\n\nTuesday at 11 am"
+  text = "{header_lines()}{lines}\n\nTuesday at 11 am"
   expect read_text(text) is :unread(problem) and cards.problem_text(problem).contains(words)
 }
 
@@ -71,8 +71,8 @@ test "any mix of a phrase's words is read, and its phrases don't overlap" (
   is_covered: Bool,
 ) {
   all = vocabulary.words().list()
-  date = calendar.date_of(if is_covered { 20_825 } else { today })
-  var text = "From: Tel Aviv\nTo: Denver\nDate: {date}\n\n"
+  date = calendar.date_of(if is_covered { thursday } else { today })
+  var text = header_lines(date: "{date}") + "\n"
   for (choice, has_space) in choices {
     text.add(all[choice % all.size] + if has_space { " " } else { "" })
   }
@@ -85,15 +85,6 @@ test "any mix of a phrase's words is read, and its phrases don't overlap" (
     end = mention.end
   }
 }
-
-const zones: List<(Str, Str)> = [
-  ("Tel Aviv", "Asia/Jerusalem"),
-  ("Denver", "America/Denver"),
-  ("Adelaide", "Australia/Adelaide"),
-  ("St. John's", "America/St_Johns"),
-  ("Santiago", "America/Santiago"),
-  ("Cairo", "Africa/Cairo"),
-]
 
 // The library's zones share nothing with the program's table or its arithmetic.
 test "a written time reaches the reader as the library says, near any change and far from one" (
@@ -117,7 +108,7 @@ test "a written time reaches the reader as the library says, near any change and
   time = "{written.time.hour.zero_pad(2)}:{written.time.minute.zero_pad(2)}"
   half = if written.time.hour < 12 { "am" } else { "pm" }
   words = if 10 <= written.time.hour <= 12 { "{time} {half}" } else { time }
-  text = "From: {writer}\nTo: {reader}\nDate: 2027-01-07\nShall we say {written.date} at {words}?"
+  text = header_lines(writer, reader) + "Shall we say {written.date} at {words}?"
   :read(_, [mention]) = read_text(text) else panic("no phrase")
   :meanings(all) = mention.outcome else panic("no meanings")
   expect all.size == instants.size
@@ -155,9 +146,9 @@ test "a day on any clock spans the hours that the library says, for both parties
     at
   })
 
-  header = "From: {parties[0].0}\nTo: {parties[1].0}\nDate: 2027-01-07\n"
+  top = header_lines(parties[0].0, parties[1].0)
   :read(envelope, [mention]) =
-    read_text("{header}Is {calendar.date_of(day)} {owner} time good?") else panic("no phrase")
+    read_text("{top}Is {calendar.date_of(day)} {owner} time good?") else panic("no phrase")
   :meanings([only]) = mention.outcome else panic("not one meaning")
   lines = cards.meaning_lines(only, "", envelope.parties).map(line => line.runs[0].text)
   for (name, zone) in parties {
@@ -176,9 +167,7 @@ test "a day on any clock spans the hours that the library says, for both parties
   }
 }
 
-fn with_lines(lines: Str) -> Reading {
-  read_text("From: Tel Aviv\nTo: Denver\nDate: 2027-01-07\n{lines}\n\nTuesday at 5 pm")
-}
+fn with_lines(lines: Str) -> Reading { read_text("{header_lines()}{lines}\n\nTuesday at 5 pm") }
 
 test "a line of days off that isn't used is reported by name" {
   lines = each("Subject: Renewal\nYour days off: 2027-01-12", "Your days off 2027-01-12")

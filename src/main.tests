@@ -8,8 +8,7 @@ import ./key_codes {
   alt_b, backspace, ctrl_c, ctrl_g, ctrl_q, ctrl_r, ctrl_s, ctrl_y, ctrl_z, left, paste_end,
   paste_start, up,
 }
-
-const header = "From: Tel Aviv\nTo: Denver\nDate: 2027-01-07\n\n"
+import ./samples { header }
 
 fn disk_with_letter() -> FakeDisk {
   var disk = FakeDisk.new()

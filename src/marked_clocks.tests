@@ -1,6 +1,6 @@
 // Clocks whose names touch a mark, and so may look like a file's name.
 import ./cards
-import ./editing { after_keys, meanings_in, open, phrases_in, pick, rewritten }
+import ./editing { after_keys, meanings_in, open, phrases_in, pick, rewritten, written_out }
 import ./identifiers
 import ./key_codes { ctrl_g }
 import ./places
@@ -55,7 +55,7 @@ test "a file's name or a link that has a place in it leaves a time green, and is
     " about docs/Denver/notes.pdf, report-London.pdf and Notes_Denver.pdf?",
     " London@example.com",
   )
-  expect after_keys(open("Can we talk Tuesday at 5 pm{rest}"), ctrl_g).0
+  expect written_out("Can we talk Tuesday at 5 pm{rest}")
     == "Can we talk Tuesday 12 January 2027 at 5:00 pm Tel Aviv time "
       + "(Tuesday 12 January 2027 at 8:00 am Denver time){rest}"
 }
@@ -176,7 +176,7 @@ test "no choice of Ctrl-R, nor Ctrl-G, changes a file's name that begins as a cl
   stem = pick(["London", "ET", "UTC+2", "New_York", "Europe/London", "5pm-ET", "pm_ET"], drawn.1)
   file = stem + pick([".pdf", "_notes", "/a/b.txt", "@example.com", ".com/tuesday"], drawn.2)
   body = lead + file
-  expect after_keys(open(body), ctrl_g).0.ends_with(file)
+  expect written_out(body).ends_with(file)
   for phrase, mention in open(body).mentions() {
     for choice in 0..mention.meanings().size {
       expect rewritten(body, phrase, choice).ends_with(file)

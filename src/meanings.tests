@@ -1,10 +1,10 @@
 import ./calendar
 import ./places
-import ./samples
+import ./samples { thursday }
 
 // Returns the meanings of the first phrase, written from Tel Aviv to Denver on Thursday 7 January.
 fn meanings_of(text: Str) -> List<Meaning> {
-  envelope = Envelope { parties: samples.tel_aviv_to_denver(), today: 20_825 }
+  envelope = samples.envelope()
   of(finder.find(text, places.built_in(), envelope)[0], envelope)
 }
 
@@ -100,7 +100,7 @@ test "a stretch is on a weekend that neither of its ends is on" {
     ),
   )
   place = samples.supplied("works Mon Tue Wed Thu Fri Sat\noffset +00:00\nchange {change}")
-  envelope = Envelope { parties: Parties { writer: place, reader: place }, today: 20_825 }
+  envelope = Envelope { parties: Parties { writer: place, reader: place }, today: thursday }
   [only] = of(finder.find(text, places.built_in(), envelope)[0], envelope) else panic("not one")
   sunday = calendar.day_of(2027, 3, 14) else panic("no day")
   expect only.warnings == others + [:weekend("Isle", sunday), hours]

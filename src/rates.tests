@@ -1,10 +1,5 @@
 // Rates such as "twice a week", whose "a week" isn't a count of days.
-import ./editing { after_keys, open, shown }
-import ./key_codes { ctrl_g }
-
-const vague = "It isn't clear which day this is. Give a date."
-
-fn written_out(body: Str) -> Text { after_keys(open(body), ctrl_g).0 }
+import ./editing { open, shown, vague, written_out }
 
 test "a rate keeps its words, and shows the day that it starts" {
   rate = each("twice a week", "three times a day")

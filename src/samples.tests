@@ -1,7 +1,21 @@
-// What the tests share.
-import ./calendar
+// Places, days and headers for any test to use.
+import ./calendar { Day }
 import ./clocks { Parties }
+import ./meanings { Envelope }
 import ./places { Place }
+
+// Unless a test says otherwise, its letter is from Tel Aviv to Denver, and is dated this day.
+pub const thursday: Day = 20_825
+pub const thursday_text = "2027-01-07"
+
+// Returns a header's three lines, with no blank one after them.
+pub fn header_lines(from: Str = "Tel Aviv", to: Str = "Denver", date: Str = thursday_text) -> Text {
+  "From: {from}\nTo: {to}\nDate: {date}\n"
+}
+
+pub const header = header_lines() + "\n"
+
+pub fn envelope() -> Envelope { Envelope { parties: tel_aviv_to_denver(), today: thursday } }
 
 pub fn place(name: Str) -> Frozen<Place> {
   places.built_in().find(name) else panic("no place {name}")
@@ -22,3 +36,17 @@ pub fn minutes(text: Str) -> Int {
 pub fn supplied(lines: Str) -> Frozen<Place> {
   places.parse("covers 2027-01-01 2027-12-31\nplace Isle\n{lines}").places[0]
 }
+
+// Writes minutes since midnight as a header does: "09:30".
+pub fn clock_text(minute: Int) -> Text { "{(minute / 60).zero_pad(2)}:{(minute % 60).zero_pad(2)}" }
+
+// Places in the table, each with its zone's name in the time zone library.
+pub const zones: List<(Str, Str)> = [
+  ("Tel Aviv", "Asia/Jerusalem"),
+  ("Cairo", "Africa/Cairo"),
+  ("Denver", "America/Denver"),
+  ("London", "Europe/London"),
+  ("Adelaide", "Australia/Adelaide"),
+  ("St. John's", "America/St_Johns"),
+  ("Santiago", "America/Santiago"),
+]

@@ -10,10 +10,10 @@ import ./key_codes {
   backspace, ctrl_c, ctrl_o, ctrl_q, ctrl_r, ctrl_s, ctrl_z, escape, left, paste_end, paste_start,
 }
 import ./main
+import ./samples { header }
 
 with scenarios
 
-const header = "From: Tel Aviv\nTo: Denver\nDate: 2027-01-07\n\n"
 const marker = "===== My unsaved version ====="
 const hello = "{header}Hello."
 const question = "The file has changed"

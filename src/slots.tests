@@ -3,7 +3,7 @@ import zone
 import ./app { App }
 import ./calendar { date_of, short_date, time_of_day }
 import ./editing { meanings_in, open_with }
-import ./samples
+import ./samples { clock_text, thursday, zones }
 
 fn offer_in(app: App, choice: Size = 0) -> Offer {
   :read(envelope, [mention]) = app.reading.value else panic("not one phrase")
@@ -114,16 +114,6 @@ test "a move and a length of time have no slots" {
 // The rest of this file is a slow model of README.md's rules. It has its own working weeks, and its
 // offsets are a separate library's.
 
-const zones: List<(Str, Str)> = [
-  ("Tel Aviv", "Asia/Jerusalem"),
-  ("Cairo", "Africa/Cairo"),
-  ("Denver", "America/Denver"),
-  ("London", "Europe/London"),
-  ("Adelaide", "Australia/Adelaide"),
-  ("St. John's", "America/St_Johns"),
-  ("Santiago", "America/Santiago"),
-]
-
 // Hours are in quarters of an hour, and days off are counted from the day that's asked about.
 data Person { place: u8, opens: u8, closes: u8, off: (i8, u8) }
 
@@ -143,8 +133,6 @@ fn Person.lines(self, whose: Str, day: Int) -> List<Text> {
     "{whose} days off: {date_of(first)} to {date_of(last)}",
   ]
 }
-
-fn clock_text(minute: Int) -> Text { "{(minute / 60).zero_pad(2)}:{(minute % 60).zero_pad(2)}" }
 
 fn zone_of(place: u8) -> zone.Zone {
   tzdata.load(zones[place % zones.size].1) else panic("no zone")
@@ -202,9 +190,9 @@ test "the slots are those that trying every quarter of an hour finds" (
   (mine, yours, own) = (zone_of(me.place), zone_of(you.place), zone_of(clock else me.place))
 
   // The day is near the letter's date, or near a change of one of the three clocks.
-  from = date_of(20_825 + Int(near.1) * 3).start_of_day()
+  from = date_of(thursday + Int(near.1) * 3).start_of_day()
   change = [mine, yours, own][near.0 % 3].next_change(from) else panic("no change")
-  day = (if near.0 % 4 == 0 { 20_825 } else { change.seconds() / 86_400 }) + Int(near.2 % 4)
+  day = (if near.0 % 4 == 0 { thursday } else { change.seconds() / 86_400 }) + Int(near.2 % 4)
   date = date_of(day)
   month = "{calendar.months[date.month - 1]} {date.year}"
   more = if kind is :range(days) { min(days % 9 + 1, max(28 - date.day, 0)) } else { 0 }
@@ -234,7 +222,7 @@ test "the slots are those that trying every quarter of an hour finds" (
     var all = List<Int>()
     for at in target - 14 * 1440..=target + 14 * 1440 by 15 {
       (my_day, my_minute) = shown_in(mine, at)
-      if my_minute % 30 != 0 or my_day < 20_825 { continue }
+      if my_minute % 30 != 0 or my_day < thursday { continue }
       if me.can_meet(mine, at, day) and you.can_meet(yours, at, day) { all.push(at) }
     }
 

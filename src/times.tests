@@ -1,6 +1,6 @@
 import ./tokens
 
-fn clock_text(minute: Int) -> Text { "{minute / 60}:{(minute % 60).zero_pad(2)}" }
+fn unpadded(minute: Int) -> Text { "{minute / 60}:{(minute % 60).zero_pad(2)}" }
 
 // Returns what a time may mean. `text` begins with the word before the time.
 fn meant(text: Str, part: Part? = none) -> Text {
@@ -9,7 +9,7 @@ fn meant(text: Str, part: Part? = none) -> Text {
   time = read(edit words, words.sees("at from between", -1), _ => false) else return "not a time"
   time.spans(part)
     .map(span => {
-      clock_text(span.start) + if span.end is some(end) { "-{clock_text(end)}" } else { "" }
+      unpadded(span.start) + if span.end is some(end) { "-{unpadded(end)}" } else { "" }
     })
     .join(" ")
 }
@@ -108,7 +108,7 @@ test "any time in a part of the day is offered when it's written with that part"
   minute = each(first..end) * 60 + each(0, 30)
   half = each("", if minute % 1440 < 720 { " am" } else { " pm" })
   text = "at {(minute / 60 + 11) % 12 + 1}:{(minute % 60).zero_pad(2)}{half}"
-  expect meant(text, part).words().has(clock_text(minute))
+  expect meant(text, part).words().has(unpadded(minute))
 }
 
 test "a morning hour that's written with the night before it is offered on the next day" {

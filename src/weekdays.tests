@@ -1,6 +1,7 @@
 // A weekday that's written with its date.
 import ./calendar { Weekday }
 import ./editing { meanings_in, phrases_in, pick, rewritten, shown }
+import ./samples { thursday }
 
 test "a weekday is checked against its date in everyday wordings" {
   body = each("Wednesday morning, 12 January", "12 January (Wed.)", "Wed. 12th", "Weds 12 January")
@@ -71,7 +72,7 @@ test "the date of last Friday, or any other, is offered" (
   weekday: Weekday,
   is_far: Bool,
 ) {
-  today = 20_825 + Int(start)
+  today = thursday + Int(start)
   day = calendar.on_or_before(today - 1, weekday) - if is_far { 14 } else { 0 }
   date = calendar.date_of(calendar.Day.of(day) else panic("no day"))
   all = meanings_in("last {weekday.title} the {date.day}th", date: "{calendar.date_of(today)}")

@@ -1,13 +1,11 @@
 // Ctrl-G, as the writer sees it.
 import system { FakeDisk }
 import ./app { App }
-import ./editing { after_keys, open, open_with, pick }
+import ./editing { after_keys, body_after, open, open_with, pick, written_out }
 import ./key_codes { ctrl_g, ctrl_home, ctrl_q, ctrl_r, ctrl_s, ctrl_y, ctrl_z, left }
 import ./meanings { When }
 
 with Fs, Disk = FakeDisk.new()
-
-fn body_after(body: Str, keys: Str = ctrl_g) -> Text { after_keys(open(body), keys).0 }
 
 fn notice_after(take app: App) -> Text {
   app.write_out_all()
@@ -88,7 +86,7 @@ test "a phrase that's written out already is in neither count, whatever its colo
     editing.rewritten("Tuesday at 11 am")[..],
     editing.rewritten("Tuesday between 8 and 10 am")[..],
   )
-  expect body_after(done) == done and notice_after(open(done)) == "Wrote out 0. Left for you: 0."
+  expect written_out(done) == done and notice_after(open(done)) == "Wrote out 0. Left for you: 0."
 }
 
 test "a phrase that was written out for another reader is written again" {
@@ -118,12 +116,12 @@ test "it does nothing while a dialog is open" {
 
 test "every byte outside its phrases stays" {
   (before, after) = each(("a\r\n\t", "\r\nb\r\n"), ("שלום ", "\u{200d}\x07 日本"))
-  expect body_after("{before}Monday{after}. {before}20 January{after}")
+  expect written_out("{before}Monday{after}. {before}20 January{after}")
     == "{before}Monday 11 January 2027{after}. {before}Wednesday 20 January 2027{after}"
 }
 
 test "a date is written together with the days that are read through it" {
-  expect body_after(each("January 11, 12 or 14", "11, 12 or 14 January"))
+  expect written_out(each("January 11, 12 or 14", "11, 12 or 14 January"))
     == "Monday 11 January 2027, Tuesday 12 January 2027 or Thursday 14 January 2027"
 }
 
@@ -140,17 +138,17 @@ test "a green phrase that Ctrl-R would refuse is left, and counted" {
   body = each(refused)
   mentions = copy open(body).mentions()
   expect cards.standing_of(mentions[0]) is :clear and editing.refusal(body, 0).starts_with("Not")
-  expect body_after(body) == body
+  expect written_out(body) == body
   expect notice_after(open(body)) == "Wrote out 0. Left for you: {mentions.size}."
 }
 
 test "the phrases around one that's refused are still written" {
   body = each(refused)
-  expect body_after("Monday. {body} 20 January.")
+  expect written_out("Monday. {body} 20 January.")
     == "Monday 11 January 2027. {body} Wednesday 20 January 2027."
 }
 
-test body_after {
+test written_out {
   "I'm away February 1-3, so call at 4 pm, not on 20 January."       => "I'm away February 1-3, so call at 4 pm, not on Wednesday 20 January 2027."
   "It's due 20 January, so is January 14 or 16 good?"                => "It's due Wednesday 20 January 2027, so is January 14 or 16 good?"
   "January 11, 12 or 14, and not two days before 5 pm on 19 January" => "Monday 11 January 2027, Tuesday 12 January 2027 or Thursday 14 January 2027, and not two days before 5 pm on 19 January"
@@ -158,25 +156,25 @@ test body_after {
 
 test "of two phrases that give a third its clock, one stays" {
   rest = " or 13 January at 3 pm London time, or 14 January at 10 am?"
-  expect body_after("12 January at 3 pm London time{rest}") == in_full("Tuesday 12") + rest
+  expect written_out("12 January at 3 pm London time{rest}") == in_full("Tuesday 12") + rest
 }
 
 test "of two phrases that would share a time once both were written, one stays" {
-  expect body_after("Monday or at 5 pm") == "Monday 11 January 2027 or at 5 pm"
+  expect written_out("Monday or at 5 pm") == "Monday 11 January 2027 or at 5 pm"
 }
 
 test "a phrase that states the letter's clock stays while another sentence needs it" {
   kept = "All times are as on Tuesday at 3 pm London time. Is Wednesday at 10 am good? "
-  expect body_after("{kept}Or 20 January?") == "{kept}Or Wednesday 20 January 2027?"
+  expect written_out("{kept}Or 20 January?") == "{kept}Or Wednesday 20 January 2027?"
 
   // Its own sentence needs it too, and the harm that it does elsewhere isn't blamed on Monday.
   rest = " or at 5 pm. All times are as on Tuesday at 3 pm London time, or Tuesday from 5 to 6 pm."
-  expect body_after("Monday{rest}") == "Monday 11 January 2027{rest}"
+  expect written_out("Monday{rest}") == "Monday 11 January 2027{rest}"
 }
 
 test "a phrase stays if its words would join its sentence to the one before" {
   rest = " through Tue. 12 or Monday."
-  expect body_after("Wednesday at 5 pm{rest}") == in_full("Wednesday 13") + rest
+  expect written_out("Wednesday at 5 pm{rest}") == in_full("Wednesday 13") + rest
 }
 
 test "it says so if it leaves a phrase to settle that's in neither count" {
@@ -202,7 +200,7 @@ test "250 paragraphs are all written, and a refusal in each holds back nothing e
 test "in one long sentence with a refusal on every line, the rest is still written" {
   set_time_limit(120s)
   line = "- away February 1-3 (4 pm), due 20 January\n"
-  expect body_after(line.repeat(200))
+  expect written_out(line.repeat(200))
     == line.replace("20 January", "Wednesday 20 January 2027").repeat(200)
 }
 
@@ -328,7 +326,7 @@ test "in any letter, a green phrase is left only if Ctrl-R couldn't then write i
 
 test "it leaves quoted mail, and a phrase that's followed by 's" {
   body = "> Can we talk today at 5 pm?\n\nThanks for today{each("'", "’")}s call."
-  expect body_after(body) == body and notice_after(open(body)) == "Wrote out 0. Left for you: 2."
+  expect written_out(body) == body and notice_after(open(body)) == "Wrote out 0. Left for you: 2."
 }
 
 test "in any letter, it changes no quoted line, and still writes the lines around it" (
@@ -337,11 +335,11 @@ test "in any letter, it changes no quoted line, and still writes the lines aroun
 ) {
   quoted =
     generated(drawn).lines().map(line => pick(["> ", ">", ">> ", "  > "], mark) + line).join("\n")
-  expect body_after("1 > 0 on 20 January.\n{quoted}.\n\n21 January")
+  expect written_out("1 > 0 on 20 January.\n{quoted}.\n\n21 January")
     == "1 > 0 on Wednesday 20 January 2027.\n{quoted}.\n\nThursday 21 January 2027"
 }
 
 test "Ctrl-R still writes what it leaves" {
   body = each("> today", "today's call", "TODAY’S CALL", "12 Jan.'s call", "Monday at 5 pm's call")
-  expect body_after(body) == body and editing.rewritten(body) != body
+  expect written_out(body) == body and editing.rewritten(body) != body
 }
