@@ -1,3 +1,4 @@
+import ./editing { shown }
 import ./samples
 import ./tokens
 
@@ -63,4 +64,8 @@ test "the dot of p.m. is left if it may end the sentence" {
 
 test "numbers alone aren't a phrase" {
   expect read_text(each("from 2 to 4", "between 3 and 5 people", "from 4", "4")) is none
+}
+
+test "a timestamp keeps its pm" {
+  expect shown("2027-01-12T4:00pm") == shown("Tuesday at 4 pm")
 }
