@@ -136,6 +136,18 @@ test "in any order, Ctrl-R settles every day of such a list, and strands none" (
   start: u8,
   choice: u8,
 ) {
+  expect_settled(listing, start, choice)
+}
+
+// A drawn run seldom has this wording, and chooses am for one day and pm for another.
+test "so it does when one day's choice rules out another's" {
+  listing = Listing { form: 0, month: 0, steps: [0, 0], joiners: (0, 0), time: 7 }
+  expect listing.short() == "Try February 1 or 2 before 5."
+  expect_settled(listing, each(0, 1), each(0..6))
+}
+
+// Rewrites each day in turn from `start`, and checks that it ends with just the meaning chosen.
+fn expect_settled(listing: Listing, start: Size, choice: Size) {
   var body = listing.short()
   size = listing.steps.size
   var chosen = List.filled_by(size, index => {
