@@ -1,5 +1,5 @@
 import ./app { App }
-import ./editing { after_keys, open, phrases_in, shown }
+import ./editing { after_keys, open, phrases_in, shown, written_out }
 import ./key_codes { ctrl_g }
 import ./places
 import ./samples { header_lines }
@@ -99,4 +99,10 @@ test "a place's name is a clock, even if it looks like a file's" {
   table = places.parse("covers 2027-01-01 2027-12-31\nplace St. John's\nworks Mon\noffset -03:30")
   text = header_lines("St. John's", "St. John's") + "\n5 pm st.john's time"
   expect App.new("letter.txt", text, table).mentions()[0].words == "5 pm st.john's time"
+}
+
+test "a link after a time doesn't hold it back" {
+  expect written_out("Can we talk Tuesday at 5 pm at meet.google.com/abc-defg-hij?")
+    == "Can we talk Tuesday 12 January 2027 at 5:00 pm Tel Aviv time "
+      + "(Tuesday 12 January 2027 at 8:00 am Denver time) at meet.google.com/abc-defg-hij?"
 }

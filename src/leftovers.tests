@@ -1,6 +1,6 @@
 // An hour that isn't read, and stands just before a day that is.
-import ./editing { after_keys, open, refusal, rewritten, written_out }
-import ./key_codes { ctrl_t }
+import ./editing { after_keys, meanings_in, open, phrases_in, refusal, rewritten, written_out }
+import ./key_codes { ctrl_g, ctrl_r, ctrl_t }
 
 // Returns the body after Ctrl-G, and after each choice of Ctrl-R on each phrase.
 fn every_rewrite(body: Str) -> List<Text> {
@@ -51,4 +51,16 @@ test "a number that's no hour holds nothing back" {
     each("We need 5 ", "up to 50 ", "to $5 ", "Room 4\n", "1. ", "to 5 on ", "to INV-2027-01-12 ")
   expect rewritten("{before}Monday") == "{before}Monday 11 January 2027"
   expect rewritten("Go up to 5 in 4 days") == "Go up to 5 on Monday 11 January 2027"
+}
+
+test "any number before a day with a part may be an hour, so a green phrase is left" {
+  body = "Can we meet at gate 5 Tuesday morning?"
+  expect phrases_in(body) == ["Tuesday morning"]
+  expect meanings_in(body).map(meaning => meaning.warnings.size) == [0]
+
+  reason = "Not rewritten, because an hour would be left behind. Give it its am or pm."
+  (key, notice) =
+    each((ctrl_r, reason), (ctrl_t, reason), (ctrl_g, "Wrote out 0. Left for you: 1."))
+  (kept, screen) = after_keys(open(body), key)
+  expect kept == body and screen.contains(notice)
 }

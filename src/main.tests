@@ -213,3 +213,13 @@ test "a key that comes along with the signal is kept" {
   run_as_written()
   for text in ["one", "two"] { expect saved_after([copy text.bytes]) == "{header}{text}" }
 }
+
+test "a sentence and Ctrl-R in one burst are rewritten, and one Ctrl-Z brings the sentence back" {
+  run_as_written()
+  typed = "Can we talk next Tuesday at 4 pm?"
+  burst = copy "{typed}{ctrl_r}".bytes
+  expect saved_after([burst])
+    == "{header}Can we talk Tuesday 12 January 2027 at 4:00 pm Tel Aviv time "
+      + "(Tuesday 12 January 2027 at 7:00 am Denver time)?"
+  expect saved_after([burst, copy ctrl_z.bytes]) == "{header}{typed}"
+}

@@ -1,8 +1,11 @@
 // Clocks whose names touch a mark, and so may look like a file's name.
 import ./cards
-import ./editing { after_keys, meanings_in, open, phrases_in, pick, rewritten, written_out }
+import ./editing {
+  after_keys, body_after, meanings_in, open, phrases_in, pick, rewritten, screen_after, shown,
+  written_out,
+}
 import ./identifiers
-import ./key_codes { ctrl_g }
+import ./key_codes { ctrl_g, ctrl_r }
 import ./places
 
 // Whether Ctrl-G leaves the letter's one phrase, which is offered at the time that `plainly` means
@@ -288,4 +291,28 @@ test "however words and marks are run together, no phrase reaches into a file's 
     if not token.is_identifier { continue }
     expect app.mentions().all(each => each.end <= token.start or token.end <= each.start)
   }
+}
+
+test "a zone's name gives its city's clock, warns of its region, and outlasts a rewrite" {
+  body = "Tuesday at 17:00 Asia/Tokyo"
+  expect meanings_in(body).map(meaning => meaning.warnings.has(:unknown_place("Asia")))
+    == [true, true]
+  expect body_after(body, "{ctrl_r}2")
+    == "Tuesday 12 January 2027 at 10:00 am Tel Aviv time "
+      + "(Tuesday 12 January 2027 at 1:00 am Denver time) Asia/Tokyo"
+}
+
+test "a zone that's stated for the letter reaches a listed day's times, and not the whole day" {
+  body = "All times are Europe/London. Monday or Tuesday at 3 pm."
+  (monday, tuesday) = (shown(body), shown(body, 1))
+  expect monday.size == 3 and tuesday.size == 2
+  for index, time in ["3:00 pm", "5:00 pm"] {
+    for (line, day) in [(monday[index], "Mon 11"), (tuesday[index], "Tue 12")] {
+      expect line.starts_with("Tel Aviv {day} Jan 2027 {time}")
+      expect line.contains("Europe isn't in the table")
+    }
+  }
+
+  expect monday[2..] == shown("11 January") and meanings_in(body)[2].warnings.is_empty()
+  expect screen_after(body, ctrl_g).contains("Wrote out 0. Left for you: 2.")
 }

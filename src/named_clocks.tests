@@ -1,5 +1,8 @@
 // The words after a time that may say whose clock it's on.
-import ./editing { are_alike, meanings_in, open, pick, rewritten, shown }
+import ./editing {
+  are_alike, meanings_in, not_denver_hours, not_tel_aviv_hours, open, phrases_in, pick, rewritten,
+  shown,
+}
 import ./samples
 
 test "an offset is read whole, and the end of a stretch isn't one" {
@@ -220,4 +223,16 @@ test "any time that's called yours is offered on both clocks" {
 test "another your offers no clock" {
   body = each("Your notes came. #", "Is your team free #?", "# or your Tuesday", "Your\n\n#")
   expect shown(body.replace("#", "Tuesday at 5 pm")) == shown("Tuesday at 5 pm")
+}
+
+test "your 9 am is offered on both clocks, and the your isn't part of its phrase" {
+  body = "Does your 9 am on Tuesday work?"
+  expect phrases_in(body) == ["9 am on Tuesday"]
+  expect shown(body) == [
+    "Tel Aviv Tue 12 Jan 2027 9:00 am UTC+2 | Denver Tue 12 Jan 2027 00:00 UTC-7"
+      + not_denver_hours,
+    "Tel Aviv Tue 12 Jan 2027 6:00 pm UTC+2 | Denver Tue 12 Jan 2027 9:00 am UTC-7"
+      + " | Read as Denver time."
+      + not_tel_aviv_hours,
+  ]
 }

@@ -1,5 +1,5 @@
 // Rates such as "twice a week", whose "a week" isn't a count of days.
-import ./editing { open, shown, vague, written_out }
+import ./editing { open, phrases_in, shown, vague, written_out }
 
 test "a rate keeps its words, and shows the day that it starts" {
   rate = each("twice a week", "three times a day")
@@ -59,4 +59,20 @@ test "a count that follows a time, a date or a plain noun is still a count" {
   expect shown(body, last) == shown("Try {before} 18 January.", last)
   expect shown("I rang twice a week ago.") == shown("31 December 2026")
   expect shown("Take it twice a day on Tuesday.") == shown("Tuesday")
+}
+
+test "a year is a rate after twice, and a week after thrice" {
+  body = "We meet {each("thrice a week", "twice a year")} from Monday."
+  expect phrases_in(body) == ["Monday"] and shown(body) == shown("11 January")
+}
+
+test "a month after thrice is flagged" {
+  body = "We meet thrice a month from Monday."
+  expect phrases_in(body) == ["a month from Monday"] and shown(body) == [vague]
+}
+
+test "a number and a noun or two pass for an amount" {
+  body = "{each("Q1 starts", "We pay 20 pounds")} a week from Monday."
+  expect phrases_in(body) == ["a week from Monday"] and shown(body) == [vague]
+  expect written_out(body) == body
 }
