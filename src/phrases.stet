@@ -4,6 +4,7 @@ import ./day_numbers
 import ./days { WrittenDay }
 import ./places { Table }
 import ./ranges
+import ./rates
 import ./times { Part, WrittenTime }
 import ./vague_days
 import ./words { Words }
@@ -87,20 +88,29 @@ pub fn doubtful_end(words: Words, start: Size, setting: Setting) -> Size? {
 }
 
 fn read_day_first(edit words: Words, setting: Setting, allows_number: Bool) -> Phrase? {
-  if vague_days.sees_rate_from(words) { return none }
-  day = try (words.attempt((edit rest) => read_uncounted(edit rest, setting))
-    else read_day_or_number(edit words, allows_number))
+  day = try read_opening_day(edit words, setting, allows_number)
   words.attempt((edit rest) => read_timestamp(edit rest, day, setting))
     else words.attempt((edit rest) => read_time_after(edit rest, day, setting))
     else read_whole_day(edit words, day, setting)
 }
 
-// Reads a day that can't be counted from, with any time before it, as in "$50 a day from Monday"
-// and "a month from 4 pm on 12 January".
-fn read_uncounted(edit words: Words, setting: Setting) -> Phrase? {
-  is_rate = vague_days.accept_rate(edit words)
-  if is_rate and words.accept("now") { return Phrase { day: WrittenDay { base: :vague } } }
-  if not is_rate and not vague_days.accept_months_from(edit words) { return none }
+// A rate or a count of months may come before it, and make it vague.
+fn read_opening_day(edit words: Words, setting: Setting, allows_number: Bool) -> Phrase? {
+  start = words.at
+  is_vague = match words.attempt(rates.read) {
+    some(:starts_or_ends) => return none  // The day is read by itself, when it's reached.
+    some(:from_now) => return Phrase { day: WrittenDay { base: :vague } }
+    some(:blurs_day) => true
+    none => vague_days.accept_months_from(edit words)
+  }
+
+  if is_vague and read_time_and_vague_day(edit words, setting) is some(day) { return day }
+  words.back_to(start)
+  read_day_or_number(edit words, allows_number)
+}
+
+// The time is optional, and isn't kept: "a month from 4 pm on 12 January".
+fn read_time_and_vague_day(edit words: Words, setting: Setting) -> Phrase? {
   if words.attempt(read_as_vague) is some(day) { return day }
 
   words.skip("about around")
@@ -113,7 +123,7 @@ fn read_uncounted(edit words: Words, setting: Setting) -> Phrase? {
 }
 
 fn read_as_vague(edit words: Words) -> Phrase? {
-  if not vague_days.accept_any_day(edit words) { return none }
+  if not vague_days.accept_start_of_count(edit words) { return none }
   with_part(edit words, WrittenDay { base: :vague })
 }
 

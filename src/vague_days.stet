@@ -3,6 +3,7 @@
 //
 // A pattern's parts are separated by spaces, and a part's choices by bars. A part that ends in a
 // question mark may be left out. The choices in capitals are explained in `accept_choice`.
+import ./counts
 import ./dates
 import ./day_numbers
 import ./days { WrittenDay }
@@ -48,13 +49,6 @@ const months_from: List<Str> = [
 
 const longest_months = 10  // Four numbers and their joiners, and then "of calendar months".
 
-// These lead to a day, which isn't counted from if they're a rate.
-const rate_from: List<Str> = [
-  "COUNT working|business? day|days|week|weeks|fortnight from|after|before",
-]
-
-const rate_on: List<Str> = ["COUNT|per week|weeks|fortnight ,? on"]
-
 const days_with_parts: List<Str> = ["tonight", "last night", "this morning|afternoon|evening"]
 
 const after_weekday: List<Str> = [
@@ -65,11 +59,6 @@ const after_weekday: List<Str> = [
   "after|before DATE|christmas|easter|eid|passover|ramadan|thanksgiving",
   "the ORDINAL",
 ]
-
-const count_words = """
-  a couple dozen eighteen eighty few fifteen fifty forty fourteen half hundred nineteen ninety
-  seventeen seventy several sixteen sixty thirteen thirty twenty
-  """
 
 const ordinals = """
   first second third fourth fifth sixth seventh eighth ninth tenth eleventh twelfth thirteenth
@@ -86,21 +75,16 @@ pub fn accept(edit words: Words) -> Bool {
   if has_day and accept_any(edit words, patterns) { return true }
 
   start = words.at
-  if not follows_frequency(words)
-      and accept_count(edit words)
+  if not rates.follows_frequency(words)
+      and counts.accept(edit words)
       and accept_any(edit words, after_count) {
     return true
   }
 
   words.back_to(start)
-  if accept_months_from(edit words) and accept_any_day(edit words) { return true }
+  if accept_months_from(edit words) and accept_start_of_count(edit words) { return true }
   words.back_to(start)
   false
-}
-
-// "5 days a week" is a rate.
-fn follows_frequency(words: Words) -> Bool {
-  words.sees("a") and words.sees("day days hours once times twice", -1)
 }
 
 // Moves past a count of months or years, as far as its day. It may stop anywhere if it returns
@@ -111,21 +95,9 @@ pub fn accept_months_from(edit words: Words) -> Bool {
     .any(token => { token.text is "month" | "months" | "year" | "years" })
 
   has_months
-    and not follows_frequency(words)
-    and accept_count(edit words)
+    and not rates.follows_frequency(words)
+    and counts.accept(edit words)
     and accept_any(edit words, months_from)
-}
-
-// Whether the count that comes next is surely a rate, which starts or ends on the day after it.
-pub fn sees_rate_from(words: Words) -> Bool {
-  var ahead = Words.new(words.tokens, words.at)
-  rates.is_sure(words) and accept_any(edit ahead, rate_from)
-}
-
-// Moves past what may be a rate, as far as its day.
-pub fn accept_rate(edit words: Words) -> Bool {
-  (rates.is_sure(words) or rates.is_possible(words))
-    and (accept_any(edit words, rate_from) or accept_any(edit words, rate_on))
 }
 
 // Moves past any words that make the day that was just read another one.
@@ -136,25 +108,6 @@ pub fn accept_after(edit words: Words, day: WrittenDay) -> Bool {
     :from_today(_) => words.accept("week fortnight")
     else => false
   }
-}
-
-// twenty-one, a couple of, 2 or 3, 1.5, two and a half
-fn accept_count(edit words: Words) -> Bool {
-  if not accept_number(edit words) { return false }
-
-  // The longest is "one hundred and twenty-one".
-  for _ in 0..3 {
-    before = words.at
-    words.skip(if words.is_joined() and words.is_joined(1) { "- ." } else { "and or to" })
-    if words.starts_line() or not accept_number(edit words) { words.back_to(before) }
-  }
-
-  words.skip("of")
-  true
-}
-
-pub fn accept_number(edit words: Words) -> Bool {
-  words.digits(1, 4) is not none or words.number_word() is not none or words.accept(count_words)
 }
 
 fn accept_any(edit words: Words, all: [Str]) -> Bool {
@@ -177,8 +130,10 @@ fn accept_choice(edit words: Words, choice: Str) -> Bool {
   match choice {
     "WEEKDAY" => days.read_weekday(edit words) is not none
     "PLAIN" => words.attempt(read_plain_weekday) is not none
-    "DAY" => accept_day(edit words)
-    "COUNT" => accept_count(edit words)
+    "DAY" if words.sees("from after before", -1) => accept_start_of_count(edit words)
+    // With no word such as "from", as in "a week tomorrow", fewer days will do.
+    "DAY" => not words.starts_line() and accept_unshifted(edit words)
+    "COUNT" => counts.accept(edit words)
     "DATE" => dates.read(edit words) is not none
     "MONTH" => dates.read_month(edit words) is not none
     "YEAR" => words.digits(4, 4) is not none and not words.sees_noun()
@@ -188,13 +143,8 @@ fn accept_choice(edit words: Words, choice: Str) -> Bool {
   }
 }
 
-// With no word such as "from", as in "a week tomorrow", it has to be a simple day on the same line.
-fn accept_day(edit words: Words) -> Bool {
-  if words.sees("from after before", -1) { return accept_any_day(edit words) }
-  not words.starts_line() and accept_simple_day(edit words)
-}
-
-pub fn accept_any_day(edit words: Words) -> Bool {
+// Moves past whatever day a count may start from, even one that's counted or vague itself.
+pub fn accept_start_of_count(edit words: Words) -> Bool {
   if accept_any(edit words, days_with_parts) { return true }
   if words.attempt(days.read_counted) is not none { return true }
   if words.attempt(read_listed_date) is not none { return true }
@@ -202,11 +152,11 @@ pub fn accept_any_day(edit words: Words) -> Bool {
 
   // "A month after the January 12 meeting"
   if not words.can_read(days.read_unshifted) { words.skip("the") }
-  accept_simple_day(edit words)
+  accept_unshifted(edit words)
 }
 
-// Moves past a day, with any words that make it another one.
-fn accept_simple_day(edit words: Words) -> Bool {
+// Moves past a day that isn't counted from another, with any words that make it another one.
+fn accept_unshifted(edit words: Words) -> Bool {
   day = words.attempt(days.read_unshifted) else return false
   _ = accept_after(edit words, day)
   true
