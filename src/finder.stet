@@ -51,11 +51,10 @@ pub data Found {
   start: Size,  // In bytes, and with the echo.
   end: Size,
   phrase: Phrase,
-  echo: Phrase?,
   sentence: Frozen<Sentence>,
-  days: List<DayInSentence>,  // The phrase's own day, or those that it may borrow.
-  is_day_guessed: Bool,  // It has no day, and isn't listed with one, or only with a range.
-  shared_times: List<lists.Entry>,  // Its day, with each time that it takes from its list.
+  days: List<DayInSentence>,   // The phrase's own day, or those that it may borrow.
+  is_day_guessed: Bool,        // It has no day, and isn't listed with one, or only with a range.
+  shared_times: List<Phrase>,  // Its day, with each time that it takes from its list.
   stated: Frozen<Stated>,
   only_through: Size?,   // The start of the one phrase that gives it its month.
   doubtful_end: Size?,   // The start of its last words, if they may not be a clock.
@@ -67,7 +66,6 @@ type Pending {
   start: Size,
   end: Size,
   phrase: Phrase,
-  echo: Phrase?,
   gap: lists.Gap,
   is_end: Bool,      // It may end a span that the phrase before it starts.
   is_from_to: Bool,  // Its times are written "from A to B", where A may begin with its day.
@@ -78,7 +76,7 @@ type Pending {
 
 // Returns its day, and then any that's in its brackets.
 fn Pending.written_days(self) -> List<WrittenDay> {
-  [@phrase.day, @echo?.day].filter_map(day => day)
+  [@phrase.day, @phrase.echo?.day].filter_map(day => day)
 }
 
 fn Pending.both_days(self, sentence: Frozen<Sentence>) -> List<DayInSentence> {
@@ -106,7 +104,7 @@ pub fn find(text: Str, table: Table, envelope: Envelope) -> List<Found> {
   for (pending, sentence) in sentences {
     next_with_day = next_with_days(pending)
     shared_times = lists.shared_times(pending.map(each => {
-      lists.Entry { phrase: each.phrase, echo: each.echo, gap: each.gap }
+      lists.Entry { phrase: each.phrase, gap: each.gap }
     }))
 
     // A date in brackets doesn't reach beyond its sentence.
@@ -126,7 +124,6 @@ pub fn find(text: Str, table: Table, envelope: Envelope) -> List<Found> {
         start: each.start,
         end: each.end,
         phrase: each.phrase,
-        echo: each.echo,
         sentence,
         days,
         is_day_guessed: is_alone or days.any(taken => taken.day.base is :range(_)),
@@ -334,7 +331,7 @@ fn read_phrases(
         phrase.link == "between" or Words.new(words.tokens, gap_end).sees("between", -1)
       has_from =
         phrase.link.starts_with("from") or Words.new(words.tokens, gap_end).sees("from", -1)
-      whole = Phrase { ..phrase, has_echo: echo is not none }
+      whole = Phrase { ..phrase, echo: echo.map(said_again => Frozen.of(said_again)) }
       only_through = link_at(Words.new(words.tokens, gap_end), links)?.only_through
       is_doubtful = phrase.clock is some(:doubtful(_))
       doubtful_end = if is_doubtful { phrases.doubtful_end(words, gap_end, setting) } else { none }
@@ -342,7 +339,6 @@ fn read_phrases(
         start: token.start,
         end,
         phrase: whole,
-        echo,
         gap,
         is_end,
         is_from_to: has_from and phrase.time?.has_to == true,
@@ -395,9 +391,13 @@ fn allow_moves(edit pending: List<Pending>, sentence: [tokens.Token]) {
   if not pending.any(each => each.is_from_to) or not has_move_word(sentence) { return }
   for edit each in pending {
     if not each.is_from_to { continue }
-    if edit each.phrase.time is some(time) { time.may_be_move = true }
-    if edit each.echo is some(echo) and edit echo.time is some(time) { time.may_be_move = true }
+    allow_move(edit each.phrase)
+    if edit each.phrase.echo is some(echo) { echo.edit_value(inner => allow_move(edit inner)) }
   }
+}
+
+fn allow_move(edit phrase: Phrase) {
+  if edit phrase.time is some(time) { time.may_be_move = true }
 }
 
 fn has_move_word(sentence: [tokens.Token]) -> Bool {

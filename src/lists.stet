@@ -7,7 +7,7 @@ pub type Gap = or_and | comma | to | other
 
 pub fn Gap.is_list(self) -> Bool { self is :or_and | :comma }
 
-pub data Entry { phrase: Phrase, echo: Phrase?, gap: Gap }
+pub data Entry { phrase: Phrase, gap: Gap }
 
 const fillers = "on by before after around also else even maybe perhaps / ( )"
 
@@ -23,12 +23,12 @@ pub fn is_list_word(token: Token) -> Bool { is_joiner(token) or fillers.words().
 fn is_joiner(token: Token) -> Bool { token.text is "or" | "and" | "," }
 
 // Returns, for each of a sentence's phrases, that day with each time that it takes from its list.
-pub fn shared_times(entries: [Entry]) -> List<List<Entry>> {
-  var shared = List.filled(entries.size, List<Entry>()), nearest: Size? = none
+pub fn shared_times(entries: [Entry]) -> List<List<Phrase>> {
+  var shared = List.filled(entries.size, List<Phrase>()), nearest: Size? = none
   for index, entry in entries {
     if not is_listed(entries, index) { nearest = none }
     if nearest is some(at) and takes_time(entries, index) {
-      shared[index].append(with_time_of(entries[at], entry, is_taker_first: false))
+      shared[index].append(with_time_of(entries[at].phrase, entry.phrase, is_taker_first: false))
     }
 
     if gives_time(entry.phrase) { nearest = index }
@@ -37,7 +37,7 @@ pub fn shared_times(entries: [Entry]) -> List<List<Entry>> {
   nearest = none
   for index, entry in reverse entries {
     if nearest is some(at) and takes_time(entries, index) {
-      shared[index].append(with_time_of(entries[at], entry, is_taker_first: true))
+      shared[index].append(with_time_of(entries[at].phrase, entry.phrase, is_taker_first: true))
     }
 
     if gives_time(entry.phrase) { nearest = index }
@@ -76,13 +76,12 @@ fn has_date_in_full(phrase: Phrase) -> Bool {
 }
 
 // Returns the taker as if the giver's time were written beside it, and again with any time in the
-// giver's brackets. Those are checked against each other unless the brackets have their own day.
-fn with_time_of(giver: Entry, taker: Entry, is_taker_first: Bool) -> List<Entry> {
-  echo = if giver.echo?.day is none { giver.echo } else { none }
-  links_of(giver.phrase).flat_map(link => {
-    first = with_half(Phrase { ..giver.phrase, link }, echo, taker, is_taker_first)
+// giver's brackets.
+fn with_time_of(giver: Phrase, taker: Phrase, is_taker_first: Bool) -> List<Phrase> {
+  links_of(giver).flat_map(link => {
+    first = with_half(Phrase { ..giver, link }, taker, is_taker_first)
     second = giver.echo else return first
-    first + with_half(Phrase { ..second, link }, none, taker, is_taker_first)
+    first + with_half(Phrase { ..second.value, link }, taker, is_taker_first)
   })
 }
 
@@ -96,14 +95,13 @@ fn links_of(giver: Phrase) -> List<Text> {
 }
 
 // Returns the taker at this time, and again if it has another clock of its own.
-fn with_half(half: Phrase, echo: Phrase?, taker: Entry, is_taker_first: Bool) -> List<Entry> {
-  var phrase = Phrase { ..half, day: taker.phrase.day }
-  if taker.phrase.part is some(own) {
+fn with_half(half: Phrase, taker: Phrase, is_taker_first: Bool) -> List<Phrase> {
+  var phrase = Phrase { ..half, day: taker.day }
+  if taker.part is some(own) {
     phrase.part = own
     phrase.time = half.time.map(time => time.for_other_part(follows_part: is_taker_first))
   }
 
-  entry = Entry { ..taker, phrase, echo }
-  if taker.phrase.clock is none { return [entry] }
-  [entry, Entry { ..entry, phrase: Phrase { ..phrase, clock: taker.phrase.clock } }]
+  if taker.clock is none { return [phrase] }
+  [phrase, Phrase { ..phrase, clock: taker.clock }]
 }

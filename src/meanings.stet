@@ -4,7 +4,6 @@ import ./clocks { Clock, Oddity, Parties }
 import ./conversion { Bounds, Conversion }
 import ./day_meanings { Contradiction, DayMeaning }
 import ./finder { DayInSentence, Found, Sentence }
-import ./lists
 import ./meaning_rules {
   Fact, are_sound, free_day_in, shows, shows_linked, shows_with, tells_of_day, tells_of_oddity,
 }
@@ -105,7 +104,7 @@ fn on_its_days(found: Found, envelope: Envelope) -> List<Meaning> {
   claim if succeeds and found.phrase.day?.base is not some(:range(_)) {
     days = days_of(found.days, envelope)
     if found.phrase.time is not none {
-      result == of_time(found.phrase, found.echo, found, days, envelope)
+      result == of_time(found.phrase, found.phrase.echo, found, days, envelope)
     } else {
       // A day is offered whole, and at each time from its list, as if that were written beside it.
       whole = of_days(found.phrase, days, envelope.parties)
@@ -125,7 +124,7 @@ fn on_its_days(found: Found, envelope: Envelope) -> List<Meaning> {
       and found.phrase.day?.base is not some(:range(_))
       and days_of(found.days, envelope) returns days {
     if found.phrase.time is not none {
-      of_time(found.phrase, found.echo, found, days, envelope) fails _
+      of_time(found.phrase, found.phrase.echo, found, days, envelope) fails _
     } else {
       of_days(found.phrase, days, envelope.parties) fails _
         or of_shared_times(found, days, envelope) fails _
@@ -144,7 +143,7 @@ fn on_its_days(found: Found, envelope: Envelope) -> List<Meaning> {
   }
 
   if found.phrase.time is not none {
-    return of_time(found.phrase, found.echo, found, days, envelope)
+    return of_time(found.phrase, found.phrase.echo, found, days, envelope)
   }
 
   whole = of_days(found.phrase, days, envelope.parties)
@@ -157,15 +156,15 @@ fn of_days(phrase: Phrase, days: [DayMeaning], parties: Parties) -> List<Meaning
 
 // Whether `of_time` gives this fact for one of a list's times, apart from the word that it brings.
 spec fn list_gives(
-  times: [lists.Entry],
+  times: [Phrase],
   found: Found,
   days: [DayMeaning],
   envelope: Envelope,
   fact: Fact,
 ) -> Bool {
   any shared in times {
-    of_time(shared.phrase, shared.echo, found, days, envelope) returns written
-      and shows_linked(written, shared_link_of(shared.phrase), fact)
+    of_time(shared, shared.undated_echo(), found, days, envelope) returns written
+      and shows_linked(written, shared_link_of(shared), fact)
   }
 }
 
@@ -173,7 +172,7 @@ fn of_shared_times(found: Found, days: [DayMeaning], envelope: Envelope) -> List
   claim if succeeds { are_sound(result, envelope.parties) }
   claim if succeeds {
     every shared in found.shared_times {
-      of_time(shared.phrase, shared.echo, found, days, envelope) succeeds
+      of_time(shared, shared.undated_echo(), found, days, envelope) succeeds
     }
   }
 
@@ -185,8 +184,8 @@ fn of_shared_times(found: Found, days: [DayMeaning], envelope: Envelope) -> List
 
   var meanings = List<Meaning>()
   for shared in found.shared_times {
-    written = of_time(shared.phrase, shared.echo, found, days, envelope)
-    add_all(edit meanings, with_link(written, shared_link_of(shared.phrase)))
+    written = of_time(shared, shared.undated_echo(), found, days, envelope)
+    add_all(edit meanings, with_link(written, shared_link_of(shared)))
   }
 
   meanings
@@ -196,10 +195,11 @@ fn shared_link_of(phrase: Phrase) -> Text? {
   if phrase.link is "at" | "from" | "between" { none } else { phrase.link }
 }
 
-// A written time and one from a list both come here, so they get the same warnings.
+// A written time and one from a list both come here, so they get the same warnings. `echo` is the
+// time in brackets to check it against.
 fn of_time(
   phrase: Phrase,
-  echo: Phrase?,
+  echo: Frozen<Phrase>?,
   found: Found,
   days: [DayMeaning],
   envelope: Envelope,
@@ -287,7 +287,7 @@ fn clocks_of(phrase: Phrase, found: Found, parties: Parties) -> List<Clock> {
         else => {
           clock == :place(parties.writer)
             or found.sentence.clocks_mentioned.has(clock)
-            or (not phrase.has_echo and found.sentence.echo_clocks.has(clock))
+            or (phrase.echo is none and found.sentence.echo_clocks.has(clock))
             or found.stated.clocks.has(clock)
         }
       }
@@ -300,7 +300,7 @@ fn clocks_of(phrase: Phrase, found: Found, parties: Parties) -> List<Clock> {
     some(:unknown(name)) => fail Trouble.unknown_clock(name)
     none => {
       var offered = [Clock.place(parties.writer)] + found.sentence.clocks_mentioned
-      if not phrase.has_echo { offered.extend(found.sentence.echo_clocks) }
+      if phrase.echo is none { offered.extend(found.sentence.echo_clocks) }
       offered + found.stated.clocks
     }
   }

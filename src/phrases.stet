@@ -19,8 +19,8 @@ pub data Phrase {
   link: Text = "at",   // What joins the day to the time, such as "before" or "at about".
   lead: Text? = none,  // Such a word just before the phrase, which a rewrite leaves in place.
   clock: WrittenClock? = none,
-  is_any_time: Bool = false,  // It's a day that's followed by "(any time)".
-  has_echo: Bool = false,     // It's followed by a second time in brackets.
+  is_any_time: Bool = false,     // It's a day that's followed by "(any time)".
+  echo: Frozen<Phrase>? = none,  // A second time, in brackets after it.
   order: Order = :time_last,
 }
 
@@ -29,7 +29,12 @@ pub fn Phrase.has_day_number(self) -> Bool { @day?.base is some(:number(_)) }
 pub fn Phrase.starts_with_time(self) -> Bool { @day is none or @order is :time_first | :day_inside }
 
 pub fn Phrase.ends_with_time(self) -> Bool {
-  @has_echo or (@time is not none and @order is :time_last | :day_inside)
+  @echo is not none or (@time is not none and @order is :time_last | :day_inside)
+}
+
+// Returns its echo, unless that has a day, and so can't be true of this time on another day.
+pub fn Phrase.undated_echo(self) -> Frozen<Phrase>? {
+  if @echo?.day is none { @echo } else { none }
 }
 
 const links = "at @ from between by before after until till around about"
