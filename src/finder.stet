@@ -12,6 +12,7 @@ import ./lists
 import ./meanings { Envelope }
 import ./phrases { Phrase, Setting }
 import ./places { Table }
+import ./placing { Placed }
 import ./shared_months { Link }
 import ./statements { Stated }
 import ./tokens
@@ -47,40 +48,21 @@ pub fn DayInSentence.start_of_length(self) -> DayInSentence? {
   DayInSentence { day: try @day.start_of_length(), sentence: @sentence }
 }
 
+// A phrase, with what the rest of the letter gives it.
 pub data Found {
-  start: Size,  // In bytes, and with the echo.
-  end: Size,
-  phrase: Phrase,
+  placed: Placed,
   sentence: Frozen<Sentence>,
   days: List<DayInSentence>,   // The phrase's own day, or those that it may borrow.
   is_day_guessed: Bool,        // It has no day, and isn't listed with one, or only with a range.
   shared_times: List<Phrase>,  // Its day, with each time that it takes from its list.
   stated: Frozen<Stated>,
-  only_through: Size?,   // The start of the one phrase that gives it its month.
-  doubtful_end: Size?,   // The start of its last words, if they may not be a clock.
   starts_passage: Bool,  // It's first in its sentence, and no day or clock is passed across it.
 }
 
-// A phrase whose sentence is still being read.
-type Pending {
-  start: Size,
-  end: Size,
-  phrase: Phrase,
-  gap: lists.Gap,
-  is_end: Bool,      // It may end a span that the phrase before it starts.
-  is_from_to: Bool,  // Its times are written "from A to B", where A may begin with its day.
-  run: Int,          // Phrases share this if they are listed together, as in "3 pm or 4 pm".
-  only_through: Size?,
-  doubtful_end: Size?,
-}
+pub fn Found.phrase(self) -> read Phrase { @placed.phrase }
 
-// Returns its day, and then any that's in its brackets.
-fn Pending.written_days(self) -> List<WrittenDay> {
-  [@phrase.day, @phrase.echo?.day].filter_map(day => day)
-}
-
-fn Pending.both_days(self, sentence: Frozen<Sentence>) -> List<DayInSentence> {
-  @written_days().map(day => DayInSentence { day, sentence })
+fn both_days(placed: Placed, sentence: Frozen<Sentence>) -> List<DayInSentence> {
+  placed.written_days().map(day => DayInSentence { day, sentence })
 }
 
 const past_tense_words = """
@@ -94,8 +76,6 @@ const move_words = """
   switched switches switching
   """
 
-const list_words = "and or either to until till through thru , - : / ( ) * •"
-
 // Returns the phrases in the order that they're written.
 pub fn find(text: Str, table: Table, envelope: Envelope) -> List<Found> {
   all = identifiers.tokenize(text, rest => table.name_size(rest))
@@ -103,9 +83,7 @@ pub fn find(text: Str, table: Table, envelope: Envelope) -> List<Found> {
   var found = List<Found>(), last_days = List<DayInSentence>()
   for (pending, sentence) in sentences {
     next_with_day = next_with_days(pending)
-    shared_times = lists.shared_times(pending.map(each => {
-      lists.Entry { phrase: each.phrase, gap: each.gap }
-    }))
+    shared_times = lists.shared_times(pending)
 
     // A date in brackets doesn't reach beyond its sentence.
     last_days.truncate(1)
@@ -113,7 +91,7 @@ pub fn find(text: Str, table: Table, envelope: Envelope) -> List<Found> {
     var last_run: Int? = none
     for index, each in pending {
       if each.phrase.day is not none {
-        (last_days, last_run) = (each.both_days(sentence), each.run)
+        (last_days, last_run) = (both_days(each, sentence), each.run)
       }
 
       next = next_with_day[index].map(at => pending[at])
@@ -121,23 +99,19 @@ pub fn find(text: Str, table: Table, envelope: Envelope) -> List<Found> {
       days = days_for(each, last_days, is_last_listed, next, sentence)
       is_alone = not is_last_listed and next?.run != each.run
       found.push(Found {
-        start: each.start,
-        end: each.end,
-        phrase: each.phrase,
+        placed: each,
         sentence,
         days,
         is_day_guessed: is_alone or days.any(taken => taken.day.base is :range(_)),
         shared_times: shared_times[index],
         stated,
-        only_through: each.only_through,
-        doubtful_end: each.doubtful_end,
         starts_passage: index == 0
           and each.phrase.day is not none
           and not (stated.has_phrase or sentence.follows_abbreviation),
       })
     }
 
-    following_days.add_to(edit found[first..], pending.map(each => each.is_end), envelope)
+    following_days.add_to(edit found[first..], envelope)
   }
 
   found
@@ -148,10 +122,10 @@ fn read_sentences(
   all: [tokens.Token],
   table: Table,
   envelope: Envelope,
-) -> (List<(List<Pending>, Frozen<Sentence>)>, Frozen<Stated>) {
+) -> (List<(List<Placed>, Frozen<Sentence>)>, Frozen<Stated>) {
   setting = Setting { table, parties: envelope.parties }
   var words = Words.new(all, 0), stated = Stated {}
-  var sentences = List<(List<Pending>, Frozen<Sentence>)>()
+  var sentences = List<(List<Placed>, Frozen<Sentence>)>()
   while words.peek() is not none {
     start = Words.new(all, words.at)
     var (pending, sentence) = read_sentence(edit words, setting)
@@ -181,8 +155,8 @@ fn read_sentences(
 
 // Returns the phrases and the clocks in these tokens, which a missed space may have made several
 // sentences.
-fn read_uncovered(all: [tokens.Token], setting: Setting) -> (List<Pending>, Sentence) {
-  var words = Words.new(all, 0), whole = List<Pending>(), named = Sentence {}
+fn read_uncovered(all: [tokens.Token], setting: Setting) -> (List<Placed>, Sentence) {
+  var words = Words.new(all, 0), whole = List<Placed>(), named = Sentence {}
   while words.peek() is not none {
     (pending, sentence) = read_sentence(edit words, setting)
     whole.append(pending)
@@ -194,7 +168,7 @@ fn read_uncovered(all: [tokens.Token], setting: Setting) -> (List<Pending>, Sent
 
 // Flags each phrase whose time or clock goes on into an identifier, as in "Tuesday 5pm-ET.let me
 // know". `whole` has the phrases as they'd be with the sentence's identifiers opened.
-fn flag_cut_short(edit pending: List<Pending>, whole: [Pending], sentence: [tokens.Token]) {
+fn flag_cut_short(edit pending: List<Placed>, whole: [Placed], sentence: [tokens.Token]) {
   shut = sentence.filter(token => token.is_identifier)
   for edit each in pending {
     other = whole.get(whole.partition_point(later => later.end <= each.start)) else continue
@@ -209,7 +183,7 @@ fn flag_cut_short(edit pending: List<Pending>, whole: [Pending], sentence: [toke
 }
 
 // Returns, in order, what a sentence's other days may mean, if it has a plain weekday.
-fn other_days_in(pending: [Pending], context: day_meanings.Context) -> List<Day> {
+fn other_days_in(pending: [Placed], context: day_meanings.Context) -> List<Day> {
   var written = pending.flat_map(each => each.written_days())
   if not written.any(day => day.is_plain_weekday()) { return [] }
 
@@ -225,7 +199,7 @@ fn other_days_in(pending: [Pending], context: day_meanings.Context) -> List<Day>
 }
 
 // Returns, for each phrase, the position of the first one from there on that has a day.
-fn next_with_days(pending: [Pending]) -> List<Size?> {
+fn next_with_days(pending: [Placed]) -> List<Size?> {
   var positions = List<Size?>(), next: Size? = none
   for index, each in reverse pending {
     if each.phrase.day is not none { next = index }
@@ -238,10 +212,10 @@ fn next_with_days(pending: [Pending]) -> List<Size?> {
 // A time with no day takes one that it's listed with. Failing that, it may be on the last day
 // mentioned, on the next one in its sentence, or on the letter's own.
 fn days_for(
-  each: Pending,
+  each: Placed,
   last_days: [DayInSentence],
   is_last_listed: Bool,
-  next: Pending?,
+  next: Placed?,
   sentence: Frozen<Sentence>,
 ) -> List<DayInSentence> {
   if each.phrase.day is some(day) { return [DayInSentence { day, sentence }] }
@@ -251,7 +225,7 @@ fn days_for(
   var found = List<DayInSentence>()
   if is_last_listed or is_alone { found.extend(last_days) }
   if next is some(later) and (is_next_listed or is_alone) {
-    found.append(later.both_days(sentence))
+    found.append(both_days(later, sentence))
   }
 
   found.append(found.filter_map(taken => taken.start_of_length()))
@@ -264,12 +238,10 @@ fn days_for(
 
 // Whether a number is a day depends on its whole list. So a sentence is first read with every
 // number that might be one, and then again with just those that are.
-fn read_sentence(edit words: Words, setting: Setting) -> (List<Pending>, Sentence) {
+fn read_sentence(edit words: Words, setting: Setting) -> (List<Placed>, Sentence) {
   start = words.at
   (pending, sentence) = read_phrases(edit words, setting, none)
-  links = shared_months.links(pending.map(each => {
-    shared_months.Entry { start: each.start, phrase: each.phrase, gap: each.gap }
-  }))
+  links = shared_months.links(pending)
 
   has_numbers = pending.any(each => each.phrase.has_day_number())
   if links.is_empty() and not has_numbers { return (pending, sentence) }
@@ -301,7 +273,9 @@ fn read_phrase(edit words: Words, setting: Setting, links: Map<Size, Link>?) -> 
 
 // Whether the words from `start` up to here have a list's word on either side.
 fn touches_list(words: Words, start: Size) -> Bool {
-  [start - 1, words.at].any(at => words.tokens.get(at) is some(token) and lists.is_list_word(token))
+  [start - 1, words.at].any(
+    at => words.tokens.get(at) is some(token) and placing.is_list_word(token)
+  )
 }
 
 fn link_at(words: Words, links: Map<Size, Link>?) -> Link? {
@@ -312,48 +286,26 @@ fn read_phrases(
   edit words: Words,
   setting: Setting,
   links: Map<Size, Link>?,
-) -> (List<Pending>, Sentence) {
-  var pending = List<Pending>(), sentence = Sentence {}, run = 0, gap_start = words.at
-  var is_after_between = false  // The last phrase had a "between".
-  var name_end = 0              // Where the last clock's name outside a phrase ends.
+) -> (List<Placed>, Sentence) {
+  var pending = List<Placed>(), sentence = Sentence {}
+  var name_end = 0  // Where the last clock's name outside a phrase ends.
   first = words.at
   while words.peek() is some(token) {
-    gap_end = words.at
+    start = Words.new(words.tokens, words.at)
     if words.attempt((edit rest) => read_phrase(edit rest, setting, links)) is some(phrase) {
       echo = words.attempt((edit rest) => {
         if phrase.time is none { none } else { phrases.read_echo(edit rest, setting) }
       })
 
-      end = words.tokens[words.at - 1].end
-      gap = lists.gap_of(words.tokens[gap_start..gap_end])
-      is_end = ends_span(words.tokens[gap_start..gap_end], is_after_between)
-      is_after_between =
-        phrase.link == "between" or Words.new(words.tokens, gap_end).sees("between", -1)
-      has_from =
-        phrase.link.starts_with("from") or Words.new(words.tokens, gap_end).sees("from", -1)
+      previous = pending.last()
+      between = words.tokens[(previous?.end_token else first)..start.at]
       whole = Phrase { ..phrase, echo: echo.map(said_again => Frozen.of(said_again)) }
-      only_through = link_at(Words.new(words.tokens, gap_end), links)?.only_through
-      is_doubtful = phrase.clock is some(:doubtful(_))
-      doubtful_end = if is_doubtful { phrases.doubtful_end(words, gap_end, setting) } else { none }
-      pending.push(Pending {
-        start: token.start,
-        end,
-        phrase: whole,
-        gap,
-        is_end,
-        is_from_to: has_from and phrase.time?.has_to == true,
-        run,
-        only_through,
-        doubtful_end,
-      })
-
-      gap_start = words.at
+      only_through = link_at(start, links)?.only_through
+      pending.push(placing.place(whole, start, words, between, previous, only_through, setting))
       if phrase.clock is some(clock) { sentence.mention(clock) }
       if echo?.clock is some(clock) { sentence.note_echo(phrase, clock) }
       if phrase.time is not none { sentence.note_place_after(words, setting) }
-      if phrase.time is not none
-          and phrase.clock is none
-          and Words.new(words.tokens, gap_end).sees("your", -1) {
+      if phrase.time is not none and phrase.clock is none and start.sees("your", -1) {
         sentence.mention_reader(setting)
       }
 
@@ -366,7 +318,6 @@ fn read_phrases(
       and not is_in_name
       and not words.sees_inner_dot()
     is_last = is_stop or token.kind is :blank_line
-    if not words.sees(list_words) { run += 1 }
     sentence.note_word(words)
     if sentence.note_clock(words, is_in_name, setting) is some(end) {
       name_end = max(name_end, end)
@@ -387,7 +338,7 @@ fn read_phrases(
 }
 
 // Lets each "from A to B" be a move, along with its brackets, if its sentence has a word for that.
-fn allow_moves(edit pending: List<Pending>, sentence: [tokens.Token]) {
+fn allow_moves(edit pending: List<Placed>, sentence: [tokens.Token]) {
   if not pending.any(each => each.is_from_to) or not has_move_word(sentence) { return }
   for edit each in pending {
     if not each.is_from_to { continue }
@@ -410,14 +361,6 @@ fn has_move_word(sentence: [tokens.Token]) -> Bool {
   }
 
   false
-}
-
-// Whether these words make the phrases on their two sides the ends of one span.
-fn ends_span(between: [tokens.Token], allows_and: Bool) -> Bool {
-  [only] = between else return false
-  only.text is "to" | "until" | "till" | "through" | "thru"
-    or (only.text == "-" and not only.starts_line)
-    or (only.text == "and" and allows_and)
 }
 
 // Notes what the next word says about the phrases around it.

@@ -3,11 +3,13 @@ import ./samples
 
 fn find_in(text: Str) -> List<Found> { find(text, places.built_in(), samples.envelope()) }
 
-fn words_found(text: Str) -> List<Text> { find_in(text).map(each => text[each.start..each.end]) }
+fn words_found(text: Str) -> List<Text> {
+  find_in(text).map(each => text[each.placed.start..each.placed.end])
+}
 
 // Returns the days that the first time without one may borrow.
 fn borrowed(text: Str) -> Text {
-  first = find_in(text).first_where(each => each.phrase.day is none) else panic("there's none")
+  first = find_in(text).first_where(each => each.phrase().day is none) else panic("there's none")
   first.days
     .map(each => if each.day.base is :weekday(day, _) { day.name } else { "today" })
     .join(" ")

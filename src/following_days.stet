@@ -8,20 +8,17 @@ import ./days { WrittenDay }
 import ./finder { DayInSentence, Found }
 import ./meanings { Envelope }
 
-// Adds those days to a sentence's phrases. `are_ends` says of each whether a word such as "to"
-// joins it to the one before.
-pub fn add_to(edit sentence: [Found], are_ends: [Bool], envelope: Envelope) {
+// Adds those days to a sentence's phrases.
+pub fn add_to(edit sentence: [Found], envelope: Envelope) {
   // These days aren't passed on, or a long chain would gain one at every step.
   var added = List<List<Day>>(), dated = List<Size>()
   for index, found in sentence {
-    if found.phrase.day is not none { dated.push(index) }
+    if found.phrase().day is not none { dated.push(index) }
   }
 
   for index, found in sentence {
-    var days = sentence.get(index - 1)
-        .map(previous => after(previous, found, are_ends[index], envelope))
-      else []
-    if found.phrase.day is none and found.phrase.clock is not none {
+    var days = sentence.get(index - 1).map(previous => after(previous, found, envelope)) else []
+    if found.phrase().day is none and found.phrase().clock is not none {
       for other in others_near(index, dated) {
         if other < sentence.size {
           days.append(near_days(found, sentence[other], false, envelope))
@@ -45,10 +42,12 @@ fn others_near(index: Size, dated: [Size]) -> List<Size> {
   [Size(index + 1)] + nearest.filter(at => (at - index).abs() > 1)
 }
 
-fn after(previous: Found, found: Found, is_end: Bool, envelope: Envelope) -> List<Day> {
-  match found.phrase.day {
+fn after(previous: Found, found: Found, envelope: Envelope) -> List<Day> {
+  is_end = found.placed.is_end
+  match found.phrase().day {
     some(day) if is_end => last_days(day, found, previous, envelope)
-    none if is_end or found.phrase.clock is not none => near_days(found, previous, is_end, envelope)
+    none if is_end or found.phrase().clock is not none =>
+      near_days(found, previous, is_end, envelope)
     else => []
   }
 }
@@ -68,7 +67,7 @@ fn last_days(day: WrittenDay, found: Found, previous: Found, envelope: Envelope)
 
 // Returns the days next to its own on which a time is the other one, or ends it.
 fn near_days(found: Found, other: Found, is_end: Bool, envelope: Envelope) -> List<Day> {
-  if other.phrase.time is none { return [] }
+  if other.phrase().time is none { return [] }
   own = instants_of(found, envelope)
   starts = instants_of(other, envelope)
     .filter(start => not own.any(instant => follows(instant, start, is_end)))
@@ -91,7 +90,7 @@ fn follows(instant: Int, start: Int, is_end: Bool) -> Bool {
 fn on_day(day: Day, found: Found, envelope: Envelope) -> DayInSentence {
   written = WrittenDay {
     base: :from_today(day - envelope.today),
-    weekday: found.phrase.day?.weekday,
+    weekday: found.phrase().day?.weekday,
   }
 
   DayInSentence { day: written, sentence: found.sentence }

@@ -88,13 +88,13 @@ pub fn read(text: Str, table: Table) -> Reading {
 
   found = finder.find(body, table, envelope)
   :read(envelope, found.map(each => Mention {
-    start: body_start + each.start,
-    end: body_start + each.end,
-    words: body[each.start..each.end],
-    link: each.phrase.link,
-    needs_any_time: each.phrase.is_any_time or not each.shared_times.is_empty(),
-    is_day_number: each.phrase.has_day_number(),
-    only_through: each.only_through.map(start => body_start + start),
+    start: body_start + each.placed.start,
+    end: body_start + each.placed.end,
+    words: body[each.placed.start..each.placed.end],
+    link: each.phrase().link,
+    needs_any_time: each.phrase().is_any_time or not each.shared_times.is_empty(),
+    is_day_number: each.phrase().has_day_number(),
+    only_through: each.placed.only_through.map(start => body_start + start),
     starts_passage: each.starts_passage,
     doubt: doubt_about(each, body, envelope),
     outcome: Outcome.meanings(meanings.of(each, envelope)) catch trouble { :trouble(trouble) },
@@ -102,9 +102,9 @@ pub fn read(text: Str, table: Table) -> Reading {
 }
 
 fn doubt_about(found: finder.Found, body: Str, envelope: Envelope) -> Doubt? {
-  words = body[try found.doubtful_end..found.end]
+  words = body[try found.placed.doubtful_end..found.placed.end]
   var without = copy found
-  without.phrase.clock = :doubtful([:place(envelope.parties.writer)])
+  without.placed.phrase.clock = :doubtful([:place(envelope.parties.writer)])
 
   // A phrase that can't be worked out is flagged, and isn't rewritten.
   all = meanings.of(without, envelope) catch _ { return none }

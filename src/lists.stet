@@ -1,29 +1,9 @@
 // Days that are listed together, as in "Monday or Tuesday at 8 am", and the times that they share.
 import ./phrases { Phrase }
-import ./tokens { Token }
-
-// What stands between a phrase and the one before it.
-pub type Gap = or_and | comma | to | other
-
-pub fn Gap.is_list(self) -> Bool { self is :or_and | :comma }
-
-pub data Entry { phrase: Phrase, gap: Gap }
-
-const fillers = "on by before after around also else even maybe perhaps / ( )"
-
-pub fn gap_of(between: [Token]) -> Gap {
-  if between is [only] and only.text == "to" { return :to }
-  is_list = between.all(is_list_word) and between.any(is_joiner)
-  if not is_list { return :other }
-  if between.any(token => token.text is "or" | "and") { :or_and } else { :comma }
-}
-
-pub fn is_list_word(token: Token) -> Bool { is_joiner(token) or fillers.words().has(token.text) }
-
-fn is_joiner(token: Token) -> Bool { token.text is "or" | "and" | "," }
+import ./placing { Placed }
 
 // Returns, for each of a sentence's phrases, that day with each time that it takes from its list.
-pub fn shared_times(entries: [Entry]) -> List<List<Phrase>> {
+pub fn shared_times(entries: [Placed]) -> List<List<Phrase>> {
   var shared = List.filled(entries.size, List<Phrase>()), nearest: Size? = none
   for index, entry in entries {
     if not is_listed(entries, index) { nearest = none }
@@ -48,14 +28,14 @@ pub fn shared_times(entries: [Entry]) -> List<List<Phrase>> {
 }
 
 // Whether this phrase is in one list with the phrase before it.
-fn is_listed(entries: [Entry], index: Size) -> Bool {
+fn is_listed(entries: [Placed], index: Size) -> Bool {
   entries[index].gap.is_list() or ends_range(entries, index)
 }
 
 fn gives_time(phrase: Phrase) -> Bool { phrase.day is not none and phrase.time is not none }
 
 // A range takes no time, even once Ctrl-R has written it as two dates.
-fn takes_time(entries: [Entry], index: Size) -> Bool {
+fn takes_time(entries: [Placed], index: Size) -> Bool {
   phrase = entries[index].phrase
   is_range = phrase.day?.base is some(:range(_))
     or ends_range(entries, index)
@@ -63,7 +43,7 @@ fn takes_time(entries: [Entry], index: Size) -> Bool {
   phrase.time is none and not phrase.is_any_time and not is_range
 }
 
-fn ends_range(entries: [Entry], index: Size) -> Bool {
+fn ends_range(entries: [Placed], index: Size) -> Bool {
   0 < index < entries.size
     and entries[index].gap is :to
     and entries[index - 1..=index].all(

@@ -73,7 +73,7 @@ pub fn of(found: Found, envelope: Envelope) -> List<Meaning> {
       some(start) => {
         result
           == on_its_days(found, envelope)
-            + with_length(on_its_days(start, envelope), found.phrase.day?.length)
+            + with_length(on_its_days(start, envelope), found.phrase().day?.length)
       }
       none => result == on_its_days(found, envelope)
     }
@@ -86,28 +86,28 @@ pub fn of(found: Found, envelope: Envelope) -> List<Meaning> {
 
   counted = on_its_days(found, envelope)
   start = as_start(found) else return counted
-  counted + with_length(on_its_days(start, envelope), found.phrase.day?.length)
+  counted + with_length(on_its_days(start, envelope), found.phrase().day?.length)
 }
 
 // Returns the phrase on the day that it's counted from, if its count may be a length of time.
 fn as_start(found: Found) -> Found? {
-  if found.phrase.day?.length is none { return none }
+  if found.phrase().day?.length is none { return none }
   Found { ..found, days: found.days.filter_map(each => each.start_of_length()) }
 }
 
 fn on_its_days(found: Found, envelope: Envelope) -> List<Meaning> {
   claim if succeeds { are_sound(result, envelope.parties) }
-  claim if succeeds and found.phrase.day?.base is some(:range(range)) {
+  claim if succeeds and found.phrase().day?.base is some(:range(range)) {
     result == of_range(range, found, envelope)
   }
 
-  claim if succeeds and found.phrase.day?.base is not some(:range(_)) {
+  claim if succeeds and found.phrase().day?.base is not some(:range(_)) {
     days = days_of(found.days, envelope)
-    if found.phrase.time is not none {
-      result == of_time(found.phrase, found.phrase.echo, found, days, envelope)
+    if found.phrase().time is not none {
+      result == of_time(found.phrase(), found.phrase().echo, found, days, envelope)
     } else {
       // A day is offered whole, and at each time from its list, as if that were written beside it.
-      whole = of_days(found.phrase, days, envelope.parties)
+      whole = of_days(found.phrase(), days, envelope.parties)
       every fact: Fact {
         shows(result, fact)
           == (shows(whole, fact) or list_gives(found.shared_times, found, days, envelope, fact))
@@ -116,25 +116,25 @@ fn on_its_days(found: Found, envelope: Envelope) -> List<Meaning> {
   }
 
   // It's refused only if one of those parts is.
-  claim if fails and found.phrase.day?.base is some(:range(range)) {
+  claim if fails and found.phrase().day?.base is some(:range(range)) {
     of_range(range, found, envelope) fails _
   }
 
   claim if fails
-      and found.phrase.day?.base is not some(:range(_))
+      and found.phrase().day?.base is not some(:range(_))
       and days_of(found.days, envelope) returns days {
-    if found.phrase.time is not none {
-      of_time(found.phrase, found.phrase.echo, found, days, envelope) fails _
+    if found.phrase().time is not none {
+      of_time(found.phrase(), found.phrase().echo, found, days, envelope) fails _
     } else {
-      of_days(found.phrase, days, envelope.parties) fails _
+      of_days(found.phrase(), days, envelope.parties) fails _
         or of_shared_times(found, days, envelope) fails _
     }
   }
 
-  if found.phrase.day?.base is some(:range(range)) { return of_range(range, found, envelope) }
+  if found.phrase().day?.base is some(:range(range)) { return of_range(range, found, envelope) }
 
   days = days_of(found.days, envelope) catch problem {
-    is_own = found.phrase.day is not none
+    is_own = found.phrase().day is not none
     fail match problem {
       :not_in_calendar if is_own => Trouble.not_in_calendar
       :not_rising if is_own => Trouble.not_rising
@@ -142,11 +142,11 @@ fn on_its_days(found: Found, envelope: Envelope) -> List<Meaning> {
     }
   }
 
-  if found.phrase.time is not none {
-    return of_time(found.phrase, found.phrase.echo, found, days, envelope)
+  if found.phrase().time is not none {
+    return of_time(found.phrase(), found.phrase().echo, found, days, envelope)
   }
 
-  whole = of_days(found.phrase, days, envelope.parties)
+  whole = of_days(found.phrase(), days, envelope.parties)
   of_shared_times(found, days, envelope) + whole
 }
 
@@ -245,18 +245,21 @@ fn doubts_about(phrase: Phrase, found: Found) -> List<Warning> {
 }
 
 fn of_range(range: WrittenRange, found: Found, envelope: Envelope) -> List<Meaning> {
-  claim if found.phrase.time is not none or found.phrase.part is not none { fails }
+  claim if found.phrase().time is not none or found.phrase().part is not none { fails }
   claim if succeeds {
     ends = day_meanings.of_range(range, found.sentence.context(envelope))
-    result == of_ends(found.phrase, ends, envelope.parties)
+    result == of_ends(found.phrase(), ends, envelope.parties)
   }
 
-  if found.phrase.time is not none or found.phrase.part is not none { fail Trouble.range_with_time }
+  if found.phrase().time is not none or found.phrase().part is not none {
+    fail Trouble.range_with_time
+  }
+
   ends = day_meanings.of_range(range, found.sentence.context(envelope)) catch problem {
     fail if problem is :backward_range { Trouble.backward_range } else { Trouble.not_in_calendar }
   }
 
-  of_ends(found.phrase, ends, envelope.parties)
+  of_ends(found.phrase(), ends, envelope.parties)
 }
 
 fn of_ends(phrase: Phrase, ends: [(DayMeaning, DayMeaning)], parties: Parties) -> List<Meaning> {

@@ -1,11 +1,8 @@
 // Which of a sentence's numbers are days, and which dates they take their month and year from.
 import ./day_numbers { WrittenNumber }
 import ./days { WrittenDay }
-import ./lists { Gap }
 import ./phrases { Phrase }
-
-// A phrase that starts at this byte. Its day may be a number that turns out not to be one.
-pub data Entry { start: Size, phrase: Phrase, gap: Gap }
+import ./placing { Placed }
 
 // A number that is a day. `only_through` is the start of the one phrase that it's read through.
 pub data Link { number: WrittenNumber, only_through: Size? }
@@ -19,8 +16,9 @@ type Lead {
   is_rising: Bool = true,
 }
 
-// Returns the links by where their phrases start.
-pub fn links(entries: [Entry]) -> Map<Size, Link> {
+// Returns the links by where their phrases start. A phrase's day may be a number that turns out not
+// to be one.
+pub fn links(entries: [Placed]) -> Map<Size, Link> {
   var found = Map<Size, Link>()
   if entries.all(entry => number_in(entry.phrase) is none) { return found }
 
@@ -45,7 +43,7 @@ fn number_in(phrase: Phrase) -> WrittenNumber? {
 }
 
 // Returns, for each phrase, the dates before it that reach it, as in "January 11, 12 or 16".
-fn leads_from_left(entries: [Entry]) -> List<List<Lead>> {
+fn leads_from_left(entries: [Placed]) -> List<List<Lead>> {
   has_or_and = reaches_or_and(entries)
   var reached = List.filled(entries.size, List<Lead>()), leads = List<Lead>(), is_hour = false
   for index, entry in entries {
@@ -68,7 +66,7 @@ fn leads_from_left(entries: [Entry]) -> List<List<Lead>> {
 
 // Returns, for each phrase, the dates after it that reach it, as in "11, 12 or 16 January". The
 // date itself has to follow an "or" or an "and", which rules out "Room 4, 12 January".
-fn leads_from_right(entries: [Entry]) -> List<List<Lead>> {
+fn leads_from_right(entries: [Placed]) -> List<List<Lead>> {
   var reached = List.filled(entries.size, List<Lead>()), leads = List<Lead>()
   for index, entry in reverse entries {
     is_hour = may_be_hour(entry.phrase) and entry.gap is :or_and and follows_time(entries, index)
@@ -84,7 +82,7 @@ fn leads_from_right(entries: [Entry]) -> List<List<Lead>> {
 }
 
 // Returns, for each phrase, whether an "or" or an "and" joins it or a later day to its list.
-fn reaches_or_and(entries: [Entry]) -> List<Bool> {
+fn reaches_or_and(entries: [Placed]) -> List<Bool> {
   var reaches = List.filled(entries.size, false), is_ahead = false
   for index, entry in reverse entries {
     is_ahead =
@@ -99,7 +97,7 @@ fn may_be_hour(phrase: Phrase) -> Bool {
   phrase.time is none and number_in(phrase)?.may_be_hour == true
 }
 
-fn follows_time(entries: [Entry], index: Size) -> Bool {
+fn follows_time(entries: [Placed], index: Size) -> Bool {
   index > 0 and entries[index].gap.is_list() and entries[index - 1].phrase.ends_with_time()
 }
 
@@ -114,7 +112,7 @@ fn pass(edit leads: List<Lead>, phrase: Phrase, step: Int) {
   }
 }
 
-fn add_lead(edit leads: List<Lead>, entry: Entry, step: Int) {
+fn add_lead(edit leads: List<Lead>, entry: Placed, step: Int) {
   date = entry.phrase.day else return
   edge: Int? = match date.base {
     :date(:in_month(..)) => none
