@@ -31,6 +31,27 @@ pub type WrittenClock =
   | doubtful(List<Clock>)  // The words may not name a clock at all, so the writer's is among these.
   | unknown(Text)          // It's plainly a clock's name, and the table doesn't have it.
 
+// The clocks that some words name, in order.
+pub data NamedClocks {
+  known: List<Clock> = [],
+  unknown: List<Text> = [],  // A name is here as often as it was given, so the last is the latest.
+}
+
+pub fn NamedClocks.add(edit self, clock: WrittenClock) {
+  match clock {
+    :known(found) | :doubtful(found) => for each in found { @known.push_unique(each) }
+    :unknown(name) => @unknown.push(name)
+  }
+}
+
+pub fn NamedClocks.is_empty(self) -> Bool { @known.is_empty() and @unknown.is_empty() }
+
+// Adds the other's clocks, but its unknown ones only if there are none yet.
+pub fn NamedClocks.fill_in(edit self, other: NamedClocks) {
+  @add(:known(other.known))
+  if @unknown.is_empty() { @unknown = other.unknown }
+}
+
 // Words after a name that show that it doesn't begin a clause.
 const next_of_phrase = "and if next on or this today tomorrow"
 

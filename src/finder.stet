@@ -1,6 +1,6 @@
 // Finds the phrases in a text, and what the words around each one may add to its meaning.
 import ./calendar { Day }
-import ./clocks { Clock }
+import ./clocks { NamedClocks }
 import ./dates
 import ./day_meanings
 import ./day_numbers
@@ -23,11 +23,10 @@ pub data Sentence {
   is_past_tense: Bool = false,
   weeks_mentioned: List<Int> = [],
   hints: List<dates.Hint> = [],
-  clocks_mentioned: List<Clock> = [],
-  echo_clocks: List<Clock> = [],  // These are only for times that have no echo.
-  unknown_place: Text? = none,
-  other_days: List<Day> = [],          // The days whose weeks its plain weekdays may be in.
-  follows_abbreviation: Bool = false,  // So other words could join it to the sentence before.
+  named: NamedClocks = NamedClocks {},
+  echoed: NamedClocks = NamedClocks {},  // These are only for times that have no echo.
+  other_days: List<Day> = [],            // The days whose weeks its plain weekdays may be in.
+  follows_abbreviation: Bool = false,    // So other words could join it to the sentence before.
 }
 
 pub fn Sentence.context(self, envelope: Envelope) -> day_meanings.Context {
@@ -129,7 +128,7 @@ fn read_sentences(
   while words.peek() is not none {
     start = Words.new(all, words.at)
     var (pending, sentence) = read_sentence(edit words, setting)
-    stated.note(start, words.at, sentence.clocks_mentioned, setting)
+    stated.note(start, words.at, sentence.named.known, setting)
     is_statement = statements.has_cue(start, words.at)
     if not pending.is_empty() and is_statement { stated.has_phrase = true }
 
@@ -138,10 +137,10 @@ fn read_sentences(
     if matters_from is some(from)
         and hidden_clocks.uncover(start, words, from, table) is some(uncovered) {
       (whole, hidden) = read_uncovered(uncovered, setting)
-      sentence.add_clocks_of(hidden)
-      if hidden.names_clock() { flag_cut_short(edit pending, whole, all[start.at..words.at]) }
+      sentence.named.fill_in(hidden)
+      if not hidden.is_empty() { flag_cut_short(edit pending, whole, all[start.at..words.at]) }
       if is_statement {
-        stated.note(Words.new(uncovered, 0), uncovered.size, hidden.clocks_mentioned, setting)
+        stated.note(Words.new(uncovered, 0), uncovered.size, hidden.known, setting)
       }
     }
 
@@ -150,17 +149,20 @@ fn read_sentences(
     sentences.push((pending, Frozen.of(Sentence { ..sentence, other_days, follows_abbreviation })))
   }
 
-  (sentences, Frozen.of(stated))
+  (sentences, stated.finish())
 }
 
 // Returns the phrases and the clocks in these tokens, which a missed space may have made several
 // sentences.
-fn read_uncovered(all: [tokens.Token], setting: Setting) -> (List<Placed>, Sentence) {
-  var words = Words.new(all, 0), whole = List<Placed>(), named = Sentence {}
+fn read_uncovered(all: [tokens.Token], setting: Setting) -> (List<Placed>, NamedClocks) {
+  var words = Words.new(all, 0), whole = List<Placed>(), named = NamedClocks {}
   while words.peek() is not none {
     (pending, sentence) = read_sentence(edit words, setting)
     whole.append(pending)
-    named.add_clocks_of(sentence)
+    named.fill_in(sentence.named)
+
+    // A clock in brackets that wasn't read as one may be for either time.
+    named.fill_in(sentence.echoed)
   }
 
   (whole, named)
@@ -297,12 +299,12 @@ fn read_phrases(
         if phrase.time is none { none } else { phrases.read_echo(edit rest, setting) }
       })
 
-      previous = pending.last()
+      previous: read Placed? = pending.last()
       between = words.tokens[(previous?.end_token else first)..start.at]
       whole = Phrase { ..phrase, echo: echo.map(said_again => Frozen.of(said_again)) }
       only_through = link_at(start, links)?.only_through
       pending.push(placing.place(whole, start, words, between, previous, only_through, setting))
-      if phrase.clock is some(clock) { sentence.mention(clock) }
+      if phrase.clock is some(clock) { sentence.named.add(clock) }
       if echo?.clock is some(clock) { sentence.note_echo(phrase, clock) }
       if phrase.time is not none { sentence.note_place_after(words, setting) }
       if phrase.time is not none and phrase.clock is none and start.sees("your", -1) {
@@ -403,7 +405,7 @@ fn Sentence.note_clock(edit self, words: Words, is_in_name: Bool, setting: Setti
   }
 
   if not is_clock { return none }
-  @mention(clock)
+  @named.add(clock)
   name.at
 }
 
@@ -422,7 +424,7 @@ fn Sentence.note_place_after(edit self, after: Words, setting: Setting) {
   if is_marked and @note_marked_name(words, setting) { return }
   if setting.table.name_at(words.tokens[words.at..]) is some((size, names)) {
     // The ET of "5 pm ET_let me know" would be passed over anywhere else.
-    if words.peek(size)?.spoils_name() == true { @mention(:known(names.map(clocks.clock_of))) }
+    if words.peek(size)?.spoils_name() == true { @named.add(:known(names.map(clocks.clock_of))) }
     return
   }
 
@@ -432,7 +434,7 @@ fn Sentence.note_place_after(edit self, after: Words, setting: Setting) {
 
   goes_on = words.sees_kind(:word, 1) or (words.sees("'", 1) and not words.sees("'", -1))
   is_place = words.is_capitalized() and (has_in or not goes_on) and not words.sees_kind(:number, 1)
-  if is_place or words.sees("time", 1) { @unknown_place = words.tokens[words.at].written }
+  if is_place or words.sees("time", 1) { @named.add(:unknown(words.tokens[words.at].written)) }
 }
 
 // Notes the clock of "5pm-et" or "5 pm [HKT]", which the marks kept out of its phrase.
@@ -441,36 +443,16 @@ fn Sentence.note_marked_name(edit self, words: Words, setting: Setting) -> Bool 
   (clock, _) = clocks.read_name(edit name, setting.table, setting.parties) else return false
   is_clock = clock is :known(_)
     or not (words.sees(not_places) or clocks.is_before_name(words, setting.table))
-  if is_clock { @mention(clock) }
+  if is_clock { @named.add(clock) }
   is_clock
 }
 
 // In "4 pm (7 am your time)", the clock in brackets isn't one that the 4 pm may be on.
 fn Sentence.note_echo(edit self, phrase: Phrase, clock: clocks.WrittenClock) {
-  if phrase.clock is not none { return @mention(clock) }
-  if clock is :known(found) | :doubtful(found) {
-    for each in found { @echo_clocks.push_unique(each) }
-  }
-}
-
-fn Sentence.names_clock(self) -> Bool {
-  not @clocks_mentioned.is_empty() or @unknown_place is not none
-}
-
-fn Sentence.add_clocks_of(edit self, other: Sentence) {
-  // A clock in brackets that wasn't read as one may be for either time.
-  new_echoes = other.echo_clocks.filter(each => not @echo_clocks.has(each))
-  @mention(:known(other.clocks_mentioned + new_echoes))
-  if @unknown_place is none { @unknown_place = other.unknown_place }
+  if phrase.clock is not none { return @named.add(clock) }
+  @echoed.add(clock)
 }
 
 fn Sentence.mention_reader(edit self, setting: Setting) {
-  @mention(:known([:place(setting.parties.reader)]))
-}
-
-fn Sentence.mention(edit self, clock: clocks.WrittenClock) {
-  match clock {
-    :known(found) | :doubtful(found) => for each in found { @clocks_mentioned.push_unique(each) }
-    :unknown(name) => @unknown_place = name
-  }
+  @named.add(:known([:place(setting.parties.reader)]))
 }

@@ -286,12 +286,12 @@ fn clocks_of(phrase: Phrase, found: Found, parties: Parties) -> List<Clock> {
     every clock: Clock {
       result.has(clock) == match phrase.clock {
         some(:known(named)) => named.has(clock)
-        some(:doubtful(named)) => named.has(clock) or found.stated.clocks.has(clock)
+        some(:doubtful(named)) => named.has(clock) or found.stated.named.known.has(clock)
         else => {
           clock == :place(parties.writer)
-            or found.sentence.clocks_mentioned.has(clock)
-            or (phrase.echo is none and found.sentence.echo_clocks.has(clock))
-            or found.stated.clocks.has(clock)
+            or found.sentence.named.known.has(clock)
+            or (phrase.echo is none and found.sentence.echoed.known.has(clock))
+            or found.stated.named.known.has(clock)
         }
       }
     }
@@ -299,22 +299,22 @@ fn clocks_of(phrase: Phrase, found: Found, parties: Parties) -> List<Clock> {
 
   match phrase.clock {
     some(:known(named)) => named
-    some(:doubtful(named)) => named + found.stated.clocks
+    some(:doubtful(named)) => named + found.stated.named.known
     some(:unknown(name)) => fail Trouble.unknown_clock(name)
     none => {
-      var offered = [Clock.place(parties.writer)] + found.sentence.clocks_mentioned
-      if phrase.echo is none { offered.extend(found.sentence.echo_clocks) }
-      offered + found.stated.clocks
+      var offered = [Clock.place(parties.writer)] + found.sentence.named.known
+      if phrase.echo is none { offered.extend(found.sentence.echoed.known) }
+      offered + found.stated.named.known
     }
   }
 }
 
 // Returns the clocks that a time may also be on, and that the table doesn't have.
 fn unknown_clocks_of(phrase: Phrase, found: Found) -> List<Text> {
-  match (phrase.clock, found.sentence.unknown_place) {
+  match (phrase.clock, found.sentence.named.unknown.last()) {
     (some(:known(_) | :unknown(_)), _) => []
-    (none, some(name)) => [name] + found.stated.unknown_clocks
-    (none | some(:doubtful(_)), _) => found.stated.unknown_clocks
+    (none, some(name)) => [name] + found.stated.named.unknown
+    (none | some(:doubtful(_)), _) => found.stated.named.unknown
   }
 }
 

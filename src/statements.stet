@@ -1,5 +1,5 @@
 // Sentences such as "All times are Mountain", which state a clock for the whole letter.
-import ./clocks { Clock }
+import ./clocks { Clock, NamedClocks }
 import ./dates
 import ./days
 import ./phrases { Setting }
@@ -7,8 +7,7 @@ import ./words { Words }
 
 // What a letter's statements name, in the table and outside it.
 pub data Stated {
-  clocks: List<Clock> = [],
-  unknown_clocks: List<Text> = [],
+  named: NamedClocks = NamedClocks {},
   has_phrase: Bool = false,  // One of them has a phrase, whose clock reaches the whole letter.
 }
 
@@ -19,7 +18,7 @@ const leading_words = "all times are below above here given listed shown in on :
 // `mentioned` has the ones that would count in any sentence.
 pub fn Stated.note(edit self, start: Words, end: Size, mentioned: [Clock], setting: Setting) {
   if not has_cue(start, end) { return }
-  @add(:known(copy mentioned))
+  @named.add(:known(copy mentioned))
 
   var words = Words.new(start.tokens, start.at), is_expected = false
   while words.at < end {
@@ -33,17 +32,16 @@ pub fn Stated.note(edit self, start: Words, end: Size, mentioned: [Clock], setti
       if is_expected { read_expected(edit rest, setting) } else { read_sure(edit rest, setting) }
     })
 
-    if clock is some(named) and (is_expected or named is :unknown(_)) { @add(named) }
+    if clock is some(named) and (is_expected or named is :unknown(_)) { @named.add(named) }
     is_expected = is_expected and clock is none and words.sees_opening_mark()
     if clock is none { words.advance() }
   }
 }
 
-fn Stated.add(edit self, clock: clocks.WrittenClock) {
-  match clock {
-    :known(found) | :doubtful(found) => for each in found { @clocks.push_unique(each) }
-    :unknown(name) => @unknown_clocks.push_unique(name)
-  }
+// Returns it with each unknown name once, for all of the letter's phrases to share.
+pub fn Stated.finish(take self) -> Frozen<Stated> {
+  named = NamedClocks { ..@named, unknown: Set.of(@named.unknown).keys() }
+  Frozen.of(Stated { ..self, named })
 }
 
 pub fn has_cue(start: Words, end: Size) -> Bool {
