@@ -48,7 +48,8 @@ test "what a sentence says stays in that sentence" {
   [first, second] = find_in("Last week we met in London on Monday. Thanks for your time, 4 pm!")[..]
     else panic("expected two")
   expect first.sentence.is_past_tense and first.sentence.weeks_mentioned == [-1]
-  expect first.sentence.named.known.map(clock => clock.title()) == ["London time"]
-  expect second.sentence.named.known.is_empty() and second.sentence.weeks_mentioned.is_empty()
-  expect find_in("4 pm in Lisbon")[0].sentence.named.unknown == ["Lisbon"]
+  expect first.sentence.clocks.named.known.map(clock => clock.title()) == ["London time"]
+  expect second.sentence.clocks.named.known.is_empty()
+    and second.sentence.weeks_mentioned.is_empty()
+  expect find_in("4 pm in Lisbon")[0].sentence.clocks.named.unknown == ["Lisbon"]
 }

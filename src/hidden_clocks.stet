@@ -35,21 +35,6 @@ fn breaks_name(words: Words, table: Table) -> Bool {
     or (words.sees("your local", -1) and words.sees("time", 1))
 }
 
-// Moves past the marks between a time and a word that they touch, as in "5pm-ET" and "5 p.m.
-// [Lisbon]", and says whether there are any. One that starts a line is a list's.
-pub fn accept_marks(edit words: Words) -> Bool {
-  // A capital after "p.m." may start a sentence, but "Lisbon/Porto/Faro" is less likely to.
-  if words.peek(1)?.is_identifier == true { words.skip_abbreviation_dot() }
-
-  var ahead = Words.new(words.tokens, words.at)
-  ahead.skip_abbreviation_dot()
-  if ahead.starts_line() or not ahead.sees_opening_mark() { return false }
-  while ahead.sees_opening_mark() { ahead.advance() }
-  if not ahead.sees_kind(:word) { return false }
-  words.back_to(ahead.at)
-  true
-}
-
 // The dot of "5 p.m. America/New_York" ends a sentence, but the name is still the time's.
 fn reach_after(end: Words, table: Table) -> Size {
   if not end.follows_abbreviation_dot() { return 0 }

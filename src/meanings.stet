@@ -289,8 +289,8 @@ fn clocks_of(phrase: Phrase, found: Found, parties: Parties) -> List<Clock> {
         some(:doubtful(named)) => named.has(clock) or found.stated.named.known.has(clock)
         else => {
           clock == :place(parties.writer)
-            or found.sentence.named.known.has(clock)
-            or (phrase.echo is none and found.sentence.echoed.known.has(clock))
+            or found.sentence.clocks.named.known.has(clock)
+            or (phrase.echo is none and found.sentence.clocks.echoed.known.has(clock))
             or found.stated.named.known.has(clock)
         }
       }
@@ -302,8 +302,8 @@ fn clocks_of(phrase: Phrase, found: Found, parties: Parties) -> List<Clock> {
     some(:doubtful(named)) => named + found.stated.named.known
     some(:unknown(name)) => fail Trouble.unknown_clock(name)
     none => {
-      var offered = [Clock.place(parties.writer)] + found.sentence.named.known
-      if phrase.echo is none { offered.extend(found.sentence.echoed.known) }
+      var offered = [Clock.place(parties.writer)] + found.sentence.clocks.named.known
+      if phrase.echo is none { offered.extend(found.sentence.clocks.echoed.known) }
       offered + found.stated.named.known
     }
   }
@@ -311,7 +311,7 @@ fn clocks_of(phrase: Phrase, found: Found, parties: Parties) -> List<Clock> {
 
 // Returns the clocks that a time may also be on, and that the table doesn't have.
 fn unknown_clocks_of(phrase: Phrase, found: Found) -> List<Text> {
-  match (phrase.clock, found.sentence.named.unknown.last()) {
+  match (phrase.clock, found.sentence.clocks.named.unknown.last()) {
     (some(:known(_) | :unknown(_)), _) => []
     (none, some(name)) => [name] + found.stated.named.unknown
     (none | some(:doubtful(_)), _) => found.stated.named.unknown
