@@ -1,6 +1,5 @@
 // Finds the phrases in a text, and what the words around each one may add to its meaning.
 import ./calendar { Day }
-import ./clocks { NamedClocks }
 import ./dates
 import ./day_meanings
 import ./days { WrittenDay }
@@ -70,7 +69,7 @@ const past_tense_words = """
 
 // Returns the phrases in the order that they're written.
 pub fn find(text: Str, table: Table, envelope: Envelope) -> List<Found> {
-  all = identifiers.tokenize(text, rest => table.name_size(rest))
+  all = identifiers.tokenize(text, table)
   (sentences, stated) = read_sentences(all, table, envelope)
   var found = List<Found>(), last_days = List<DayInSentence>()
   for (pending, sentence) in sentences {
@@ -119,29 +118,17 @@ fn read_sentences(
   var sentences = List<(List<Placed>, Frozen<Sentence>)>(), stated = Stated {}, at = 0
   while at < all.size {
     var scan = scanning.sentence_at(all, at, setting)
-    (start, end) = (Words.new(all, at), Words.new(all, scan.end))
     at = scan.end
-    is_statement = statements.has_cue(start, end.at)
+    is_statement = statements.has_cue(scan)
     if scan.phrases.is_empty() and not is_statement { continue }
 
     var clocks = sentence_clocks.of(scan, setting)
-    stated.note(start, end.at, clocks.named.known, setting)
-    if not scan.phrases.is_empty() and is_statement { stated.has_phrase = true }
-
-    // A clock that's hidden matters from the first phrase on, or anywhere in a statement.
-    from = if is_statement { 0 } else { scan.phrases[0].start }
-    if hidden_clocks.uncover(start, end, from, table) is some(uncovered) {
-      (whole, hidden) = read_uncovered(uncovered, setting)
-      clocks.named.fill_in(hidden)
-      if not hidden.is_empty() {
-        flag_cut_short(edit scan.phrases, whole, all[start.at..end.at])
-      }
-
-      if is_statement {
-        stated.note(Words.new(uncovered, 0), uncovered.size, hidden.known, setting)
-      }
+    if is_statement {
+      stated.note(Words.new(all, scan.start), scan.end, clocks.named.known, setting)
+      if not scan.phrases.is_empty() { stated.has_phrase = true }
     }
 
+    hidden_clocks.note(edit scan, is_statement, edit clocks.named, edit stated, setting)
     sentence = Frozen.of(Sentence.new(scan, clocks, envelope))
     sentences.push((take scan.phrases, sentence))
   }
@@ -174,40 +161,6 @@ fn Sentence.note_word(edit self, words: Words) {
 
   var week = Words.new(words.tokens, words.at)
   if days.read_week(edit week) is some(ahead) { @weeks_mentioned.push_unique(ahead) }
-}
-
-// Returns the phrases and the clocks in these tokens, which a missed space may have made several
-// sentences.
-fn read_uncovered(all: [tokens.Token], setting: Setting) -> (List<Placed>, NamedClocks) {
-  var whole = List<Placed>(), named = NamedClocks {}, at = 0
-  while at < all.size {
-    scan = scanning.sentence_at(all, at, setting)
-    clocks = sentence_clocks.of(scan, setting)
-    named.fill_in(clocks.named)
-
-    // A clock in brackets that wasn't read as one may be for either time.
-    named.fill_in(clocks.echoed)
-    at = scan.end
-    whole.append(take scan.phrases)
-  }
-
-  (whole, named)
-}
-
-// Flags each phrase whose time or clock goes on into an identifier, as in "Tuesday 5pm-ET.let me
-// know". `whole` has the phrases as they'd be with the sentence's identifiers opened.
-fn flag_cut_short(edit pending: List<Placed>, whole: [Placed], sentence: [tokens.Token]) {
-  shut = sentence.filter(token => token.is_identifier)
-  for edit each in pending {
-    other = whole.get(whole.partition_point(later => later.end <= each.start)) else continue
-    name = shut.get(shut.partition_point(token => token.end <= other.start)) else continue
-    if other.start < each.end
-        and name.start < other.end
-        and hidden_clocks.is_cut_short(each.phrase, other.phrase) {
-      each.phrase.clock = :unknown(name.written)
-      each.doubtful_end = none
-    }
-  }
 }
 
 // Returns, in order, what a sentence's other days may mean, if it has a plain weekday.

@@ -1,6 +1,7 @@
 // File names, references, addresses, links and zones' names. Each becomes one token, so that no
-// phrase reaches into it. It can be opened again, to look for a clock.
+// phrase reaches into it.
 import ./dates
+import ./places { Table }
 import ./times
 import ./tokens { Token }
 import ./words { Words }
@@ -16,15 +17,16 @@ const time_words = """
 // What a zone's name may start with, as in America/New_York.
 const regions = "africa america antarctica arctic asia atlantic australia europe indian pacific"
 
-// Returns the text's tokens, with one word for each identifier. `name_size` says how many of the
-// next tokens are a place's name, since "st.john's" isn't one.
-pub fn tokenize(text: Str, name_size: fn([Token]) -> Size) -> List<Token> {
+// Returns the text's tokens, with one word for each identifier. A place's name in the table, such
+// as "st.john's", isn't one.
+pub fn tokenize(text: Str, table: Table) -> List<Token> {
   var all = tokens.tokenize(text), kept = 0, start = 0
   while start < all.size {
     var end = run_end(all, start)
-    var is_one =
-      end - start > 2 and is_identifier(all[start..end]) and start + name_size(all[start..]) < end
-    if is_one and time_before_clock(all[start..end], name_size) is some(size) {
+    var is_one = end - start > 2
+      and is_identifier(all[start..end])
+      and start + table.name_size(all[start..]) < end
+    if is_one and time_before_clock(all[start..end], table) is some(size) {
       (end, is_one) = (start + size, false)
     }
 
@@ -43,7 +45,7 @@ pub fn tokenize(text: Str, name_size: fn([Token]) -> Size) -> List<Token> {
 
 // Returns the size of the "5-6pm-" of "5-6pm-ET", or the "pm(" of "5 pm(America/New_York". That's
 // prose, so long as only names follow it.
-fn time_before_clock(run: [Token], name_size: fn([Token]) -> Size) -> Size? {
+fn time_before_clock(run: [Token], table: Table) -> Size? {
   var words = Words.new(run, 0)
   if words.sees("am pm") and words.sees_kind(:number, 2) { words.advance(2) }
   if not words.accept("am pm") and times.read(edit words, false, _ => false) is none { return none }
@@ -53,7 +55,7 @@ fn time_before_clock(run: [Token], name_size: fn([Token]) -> Size) -> Size? {
   rest = run[words.at..]
   joiners = if sees_zone(words) { "/ _" } else { "/" }
   are_names = rest.all(token => token.kind is :word or joiners.words().has(token.text))
-  if are_names and (words.is_capitalized() or name_size(rest) > 0) { words.at } else { none }
+  if are_names and (words.is_capitalized() or table.name_size(rest) > 0) { words.at } else { none }
 }
 
 // It has no capital, which would let it pass for a place.
@@ -71,79 +73,6 @@ fn as_word(run: [Token]) -> Token {
   }
 }
 
-// Returns the first tokens of an identifier, as far as they may be prose that names a clock. So
-// "ET.let" gives "ET.", "docs/Denver/notes" gives "docs/", and a link gives nothing.
-pub fn opened(identifier: Token, name_size: fn([Token]) -> Size) -> List<Token> {
-  pieces = pieces_of(identifier)
-  (user, domain) = identifier.text.cut('@')
-  is_address = not user.has('.') and domain?.has('.') == true
-  if is_address or sees_scheme_end(Words.new(pieces, 1)) { return [] }
-
-  var kept = List<Token>()
-  for at in 0..pieces.size {
-    words = Words.new(pieces, at)
-    if sees_zone(words) { return kept + as_city_time(words) }
-    if words.sees("_") and stands_for_space(words, name_size) { continue }
-    kept.push(spaced_piece(words))
-    if ends_prose(words) { break }
-  }
-
-  kept
-}
-
-// Returns the next token as it would be if an underscore before it were a space.
-fn spaced_piece(words: Words) -> Token {
-  Token { ..words.tokens[words.at], is_joined: words.is_joined() and not words.sees("_", -1) }
-}
-
-// "Asia/Hong_Kong" becomes "Asia/Hong Kong time", which is a clock anywhere in a sentence.
-fn as_city_time(zone: Words) -> List<Token> {
-  var kept = [spaced_piece(zone)] + zone.tokens[zone.at + 1..zone.at + 3]
-  var words = Words.new(zone.tokens, zone.at + 3)
-  while words.is_capitalized(1) == zone.is_capitalized(2)
-      and words.sees_kind(:word, 1)
-      and words.accept("_") {
-    kept.push(spaced_piece(words))
-    words.advance()
-  }
-
-  end = words.tokens[words.at - 1].end
-  kept + [Token { ..tokens.tokenize("time")[0], start: end, end }]
-}
-
-fn pieces_of(identifier: Token) -> List<Token> {
-  var pieces = tokens.tokenize(identifier.written)
-  for edit piece in pieces {
-    piece.start += identifier.start
-    piece.end += identifier.start
-    piece.is_identifier = true
-  }
-
-  pieces[0].is_joined = identifier.is_joined
-  pieces[0].starts_line = identifier.starts_line
-  pieces
-}
-
-// The underscores of "5pm_ET", "New_York" and "London_time", and not that of "Denver_Notes".
-fn stands_for_space(underscore: Words, name_size: fn([Token]) -> Size) -> Bool {
-  not is_other_word(underscore, -1)
-    or underscore.sees("time", 1)
-    or splits_name(underscore, name_size)
-}
-
-// Whether the words on this mark's two sides are a place's name.
-pub fn splits_name(mark: Words, name_size: fn([Token]) -> Size) -> Bool {
-  (some(before), some(after)) = (mark.peek(-1), mark.peek(1)) else return false
-  name_size([before, after]) == 2
-}
-
-// Whether this mark shows that what comes after it belongs to a file's name.
-fn ends_prose(mark: Words) -> Bool {
-  if mark.at == 0 or not mark.sees_kind(:mark) or not is_other_word(mark, -1) { return false }
-  if mark.sees("a p m sharp", -1) { return false }  // "5p.m.-ET", "5 pm sharp-ET"
-  mark.sees(". _ \\") or not (mark.is_capitalized(-1) or mark.sees("( ="))
-}
-
 // Returns where the tokens that are written as one word end, without any marks that follow them.
 fn run_end(all: [Token], start: Size) -> Size {
   var words = Words.new(all, start + 1), end = start + 1, is_link = false
@@ -159,7 +88,7 @@ fn run_end(all: [Token], start: Size) -> Size {
   end
 }
 
-fn sees_scheme_end(words: Words) -> Bool {
+pub fn sees_scheme_end(words: Words) -> Bool {
   words.sees(":") and words.sees("/", 1) and words.sees("/", 2)
 }
 
@@ -187,7 +116,7 @@ fn is_identifier(run: [Token]) -> Bool {
 }
 
 // "Pacific/Auckland", and not "Asia/Pacific" or "Pacific/noon".
-fn sees_zone(words: Words) -> Bool {
+pub fn sees_zone(words: Words) -> Bool {
   words.sees(regions)
     and words.sees("/", 1)
     and is_other_word(words, 2)
@@ -203,7 +132,7 @@ fn is_zone(run: [Token]) -> Bool {
 }
 
 // Whether it's a word that isn't part of a date or a time.
-fn is_other_word(words: Words, ahead: Int) -> Bool {
+pub fn is_other_word(words: Words, ahead: Int) -> Bool {
   there = Words.new(words.tokens, words.at + ahead)
   there.sees_kind(:word)
     and not (there.sees(time_words)

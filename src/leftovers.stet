@@ -4,6 +4,7 @@ import ./dates
 import ./day_numbers
 import ./identifiers
 import ./letter { Mention }
+import ./places
 import ./ranges
 import ./times
 import ./tokens
@@ -29,7 +30,9 @@ pub fn are_beside(text: Str, mentions: [Mention], index: Size) -> Bool {
 pub fn follows_hour(text: Str, mentions: [Mention], index: Size) -> Bool {
   mention = mentions[index]
   from = mentions.get(index - 1)?.end else 0
-  all = identifiers.tokenize(text[from..mention.end], _ => 0)
+
+  // A place's name is never an hour, so it may as well pass for an identifier.
+  all = identifiers.tokenize(text[from..mention.end], places.empty())
   phrase = Words.new(all, all.count(token => from + token.end <= mention.start))
 
   // These are rewritten with an "on" before the date.

@@ -287,7 +287,7 @@ test "however words and marks are run together, no phrase reaches into a file's 
     + drawn.map(((at, is_spaced)) => pick(choices, at) + if is_spaced { " " } else { "" }).join("")
   app = open(body)
   table = places.built_in()
-  for token in identifiers.tokenize(app.editor.text(), rest => table.name_size(rest)) {
+  for token in identifiers.tokenize(app.editor.text(), table) {
     if not token.is_identifier { continue }
     expect app.mentions().all(each => each.end <= token.start or token.end <= each.start)
   }

@@ -38,6 +38,8 @@ pub fn built_in() -> Table {
   parse(built_in_text.utf8_lossy()) catch _ { panic("the built-in table has a mistake") }
 }
 
+pub fn empty() -> Table { Table {} }
+
 // Returns the one place that has this name, or none if there isn't exactly one.
 pub fn Table.find(self, name: Str) -> Frozen<Place>? {
   found = (try @names.get(name_key(name))).filter(named => named.offset is none)

@@ -3,6 +3,7 @@ import ./clocks { Clock, NamedClocks }
 import ./dates
 import ./days
 import ./phrases { Setting }
+import ./scanning { Scan }
 import ./words { Words }
 
 // What a letter's statements name, in the table and outside it.
@@ -14,10 +15,9 @@ pub data Stated {
 // What may come between "times" and the clock's name, and is never part of that name.
 const leading_words = "all times are below above here given listed shown in on : , ("
 
-// Adds the clocks that the sentence from `start` up to `end` names, if it's a statement.
-// `mentioned` has the ones that would count in any sentence.
+// Adds the clocks that the statement from `start` up to `end` names. `mentioned` has the ones that
+// would count in any sentence.
 pub fn Stated.note(edit self, start: Words, end: Size, mentioned: [Clock], setting: Setting) {
-  if not has_cue(start, end) { return }
   @named.add(:known(copy mentioned))
 
   var words = Words.new(start.tokens, start.at), is_expected = false
@@ -44,9 +44,10 @@ pub fn Stated.finish(take self) -> Frozen<Stated> {
   Frozen.of(Stated { ..self, named })
 }
 
-pub fn has_cue(start: Words, end: Size) -> Bool {
-  for at in start.at..end {
-    if sees_cue(Words.new(start.tokens, at)) { return true }
+// Whether the sentence is a statement.
+pub fn has_cue(scan: Scan) -> Bool {
+  for at in scan.start..scan.end {
+    if sees_cue(scan.words_at(at)) { return true }
   }
 
   false
