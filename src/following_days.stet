@@ -5,8 +5,9 @@
 import ./calendar { Day, minutes_per_day }
 import ./day_meanings
 import ./days { WrittenDay }
-import ./finder { DayInSentence, Found }
+import ./finder { Found }
 import ./meanings { Envelope }
+import ./sentences { DayInSentence }
 
 // Adds those days to a sentence's phrases.
 pub fn add_to(edit sentence: [Found], envelope: Envelope) {

@@ -3,7 +3,7 @@ import ./calendar { Day }
 import ./clocks { Clock, Oddity, Parties }
 import ./conversion { Bounds, Conversion }
 import ./day_meanings { Contradiction, DayMeaning }
-import ./finder { DayInSentence, Found, Sentence }
+import ./finder { Found }
 import ./meaning_rules {
   Fact, are_sound, free_day_in, shows, shows_linked, shows_with, tells_of_day, tells_of_oddity,
 }
@@ -11,6 +11,7 @@ import ./merging { add_all, warn_all, with_length, with_link }
 import ./phrases { Phrase }
 import ./ranges { WrittenRange }
 import ./schedules { Party }
+import ./sentences { DayInSentence, Sentence }
 import ./timed_meanings { timed }
 import ./timeline { Jump, Offset }
 import ./times { Part }
