@@ -10,6 +10,7 @@ import ./rewriting
 import ./saving { Choice, Conflict }
 import ./slots { Offer }
 import ./cards
+import ./surroundings
 import ./writing_out { Original, is_written_out }
 
 // What a numbered list asks for. The slots are those that were found for that meaning.
@@ -238,8 +239,13 @@ pub fn App.rewrite_as(edit self, meaning: Meaning, slot: Conversion? = none) {
   if bound is some(word) { @notice.add(" Check the \"{word}\" that was kept.") }
 }
 
+// Returns the "after" or "before" that stands just before the phrase, as in "after 4 pm on Tuesday"
+// or "before about noon". It stays when a slot takes the phrase's place, and may no longer be true.
 fn App.bound_before_current(self) -> Text? {
-  leftovers.bound_before(@read_text, @mentions(), try @current())
+  around = surroundings.of(@read_text, @mentions(), try @current())
+  words = around.words_at(around.start)
+  back = if words.sees("about around", -1) { -2 } else { -1 }
+  if words.sees("after before", back) { words.peek(back)?.text } else { none }
 }
 
 // `Editor.replace` would move the phrase's end if an invisible joiner followed it.
@@ -265,7 +271,7 @@ fn App.plan_rewrite(self, meaning: Meaning, slot: Conversion?) -> Plan {
 
   claim if result is :allowed(draft) {
     @current() is some(current)
-      and not leftovers.are_beside(@read_text, @mentions(), current)
+      and leftovers.beside(@read_text, @mentions(), current) is none
       and is_harmless(
         @mentions(),
         current,
@@ -276,8 +282,8 @@ fn App.plan_rewrite(self, meaning: Meaning, slot: Conversion?) -> Plan {
   }
 
   current = @current() else panic("there's no phrase")
-  if leftovers.are_beside(@read_text, @mentions(), current) {
-    return :refused(cards.leftover_text(leftovers.follows_hour(@read_text, @mentions(), current)))
+  if leftovers.beside(@read_text, @mentions(), current) is some(leftover) {
+    return :refused(cards.leftover_text(leftover))
   }
 
   mention = @mentions()[current]

@@ -4,6 +4,7 @@ import extra/tui { Run, Style }
 import ./calendar { plain_date, short_date, time_of_day, weekday_of }
 import ./clocks { Clock, Parties }
 import ./conversion { Bounds, Local }
+import ./leftovers { Leftover }
 import ./letter { HeaderProblem, Mention }
 import ./meanings { Meaning, Trouble, Warning, WholeDay }
 import ./slots { Unfit }
@@ -203,9 +204,9 @@ pub fn stranded_text(day: Mention) -> Text {
   "Not rewritten. Settle \"{title_of(day)}\" first, or give it its month."
 }
 
-pub table leftover_text(is_hour: Bool) -> Str {
-  true  => "Not rewritten, because an hour would be left behind. Give it its am or pm."
-  false => "Not rewritten, because part of a date would be left behind. Give each day its month."
+pub table leftover_text(leftover: Leftover) -> Str {
+  :hour          => "Not rewritten, because an hour would be left behind. Give it its am or pm."
+  :piece_of_date => "Not rewritten, because part of a date would be left behind. Give each day its month."
 }
 
 pub const changed_reading = "That changed how another phrase is read, so check it too."

@@ -19,8 +19,11 @@ const regions = "africa america antarctica arctic asia atlantic australia europe
 
 // Returns the text's tokens, with one word for each identifier. A place's name in the table, such
 // as "st.john's", isn't one.
-pub fn tokenize(text: Str, table: Table) -> List<Token> {
-  var all = tokens.tokenize(text), kept = 0, start = 0
+pub fn tokenize(text: Str, table: Table) -> List<Token> { joined(tokens.tokenize(text), table) }
+
+// The same, for a text that's already been split.
+pub fn joined(take all: List<Token>, table: Table) -> List<Token> {
+  var kept = 0, start = 0
   while start < all.size {
     var end = run_end(all, start)
     var is_one = end - start > 2

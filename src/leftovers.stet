@@ -6,34 +6,36 @@ import ./identifiers
 import ./letter { Mention }
 import ./places
 import ./ranges
+import ./surroundings { Surroundings }
 import ./times
-import ./tokens
 import ./words { Words }
 
 const range_joiners = "- \u{2010} \u{2011} — / to through thru until till"
 const list_joiners = "and or &"
 const hour_leads = "about after and around at before between by from or since through till to until"
 
-// Whether one of the letter's phrases has such a piece beside it.
-pub fn are_beside(text: Str, mentions: [Mention], index: Size) -> Bool {
+pub type Leftover = hour | piece_of_date
+
+// Returns what rewriting one of the letter's phrases would strand. An hour is named first.
+pub fn beside(text: Str, mentions: [Mention], index: Size) -> Leftover? {
+  around = surroundings.of(text, mentions, index)
+  if follows_hour(around) { return :hour }
+
   // Without the loop, the prover looks inside, and spends minutes on whether `has_piece` returns.
-  first = if index > 0 and follows_number(text, mentions, index) { index - 1 } else { index }
-  for at in first..=index {
-    if has_piece(text, mentions, at) { return true }
+  first = if index > 0 and follows_number(around) { index - 1 } else { index }
+  for at in first..index {
+    if has_piece(surroundings.of(text, mentions, at), mentions[at]) { return :piece_of_date }
   }
 
-  follows_hour(text, mentions, index)
+  if has_piece(around, mentions[index]) { :piece_of_date } else { none }
 }
 
 // Whether a number that may be an hour stands just before the phrase. It needs a word such as
 // "from" before it, or a part of the day after it.
-pub fn follows_hour(text: Str, mentions: [Mention], index: Size) -> Bool {
-  mention = mentions[index]
-  from = mentions.get(index - 1)?.end else 0
-
-  // A place's name is never an hour, so it may as well pass for an identifier.
-  all = identifiers.tokenize(text[from..mention.end], places.empty())
-  phrase = Words.new(all, all.count(token => from + token.end <= mention.start))
+fn follows_hour(around: Surroundings) -> Bool {
+  // The 12 of "INV-2027-01-12" is no hour. Nor is a place's name, so this needs no table.
+  all = identifiers.joined(copy around.tokens[..around.end], places.empty())
+  phrase = Words.new(all, all.count(token => token.end <= around.tokens[around.start].start))
 
   // These are rewritten with an "on" before the date.
   if phrase.sees("at from between in") { return false }
@@ -61,44 +63,28 @@ fn accept_hour(edit words: Words) -> Bool {
   both <= 2400 and both % 100 < 60
 }
 
-// Returns the "after" or "before" that stands just before a phrase, as in "after 4 pm on Tuesday"
-// or "before about noon". It stays when a slot takes the phrase's place, and may no longer be true.
-pub fn bound_before(text: Str, mentions: [Mention], index: Size) -> Text? {
-  mention = mentions[index]
-  from = mentions.get(index - 1)?.end else 0
-  all = tokens.tokenize(text[from..mention.end])
-  words = Words.new(all, all.count(token => from + token.end <= mention.start))
-  back = if words.sees("about around", -1) { -2 } else { -1 }
-  if words.sees("after before", back) { words.peek(back)?.text } else { none }
-}
-
 // The time in "January 11 & 12 at 8 am" is the unread day's, and would be written with another.
-fn follows_number(text: Str, mentions: [Mention], index: Size) -> Bool {
-  between = tokens.tokenize(text[mentions[index - 1].end..mentions[index].start])
-  var words = Words.new(between, 0)
+fn follows_number(around: Surroundings) -> Bool {
+  var words = Words.new(around.tokens[..around.gap_end], 0)
   if not accept_joiner(edit words) { words.skip(",") }
   dates.read_day(edit words) is not none and words.peek() is none
 }
 
-fn has_piece(text: Str, mentions: [Mention], index: Size) -> Bool {
-  mention = mentions[index]
-  from = mentions.get(index - 1)?.end else 0
-  to = mentions.get(index + 1)?.start else text.size
-  all = tokens.tokenize(text[from..to])
-  start = all.count(token => from + token.start < mention.start)
-  end = all.count(token => from + token.start < mention.end)
+fn has_piece(around: Surroundings, mention: Mention) -> Bool {
+  (start, end) = (around.gap_end, around.end)
 
   // A phrase that starts or ends with a time, as in "Tuesday at 4 or 5", has no date on that side.
   for at in start..end {
-    var date = Words.new(all[..end], at)
+    var date = Words.new(around.tokens[..end], at)
     is_number = mention.is_day_number and (at == start or date.sees("on", -1))
     is_date = date.attempt(ranges.read) is not none
       or date.attempt(dates.read) is not none
       or (is_number and day_numbers.read(edit date) is not none)
     if not is_date { continue }
-    numbers = all[at..date.at].filter_map(token => token.text.to_int()).filter(n => n <= 31)
-    if at == start and is_before(Words.new(all, start), numbers.first()) { return true }
-    if date.at == end and is_after(Words.new(all, end), numbers.last()) { return true }
+    numbers =
+      around.tokens[at..date.at].filter_map(token => token.text.to_int()).filter(n => n <= 31)
+    if at == start and is_before(around.words_at(start), numbers.first()) { return true }
+    if date.at == end and is_after(around.words_at(end), numbers.last()) { return true }
   }
 
   false

@@ -63,7 +63,7 @@ spec fn Original.may_be_given(self, index: Int, words: Str) -> Bool {
     and mention.outcome is :meanings([meant])
     and meant.warnings.is_empty()
     and words == rewriting.words_for(mention, meant)
-    and not leftovers.are_beside(@text, @mentions, index)
+    and leftovers.beside(@text, @mentions, index) is none
     and not @bytes_in(mention.end, @text.size).starts_with("'s")
     and not @bytes_in(mention.end, @text.size).starts_with("’s")
     and not @is_on_quoted_line(mention.start)
@@ -174,7 +174,7 @@ fn Original.words_for(self, index: Size) -> Text? {
 
   mention = @mentions[index]
   if cards.standing_of(mention) is not :clear or is_written_out(mention) { return none }
-  if leftovers.are_beside(@text, @mentions, index) { return none }
+  if leftovers.beside(@text, @mentions, index) is not none { return none }
   if is_possessive(@text[mention.end..]) or @is_quoted(mention.start) { return none }
   rewriting.words_for(mention, mention.meanings()[0])
 }

@@ -316,7 +316,7 @@ test "in any letter, a green phrase is left only if Ctrl-R couldn't then write i
 
     // The rules on a date that others need, and on a piece beside it, go by the letter as it was.
     if was.mentions().any(other => other.only_through == mention.start) { continue }
-    if leftovers.are_beside(was.editor.text(), was.mentions(), index) { continue }
+    if leftovers.beside(was.editor.text(), was.mentions(), index) is not none { continue }
     var next = copy app
     next.editor.set_cursor(draft.map(done => done.starts[index]) else mention.start)
     next.rewrite()
