@@ -5,11 +5,11 @@ import ./leftovers
 import ./letter { Mention, Reading }
 import ./losses
 import ./meanings { Meaning, When }
+import ./notices
 import ./places { Table }
 import ./rewriting
 import ./saving { Choice, Conflict }
 import ./slots { Offer }
-import ./cards
 import ./surroundings
 import ./writing_out { Original, is_written_out }
 
@@ -116,11 +116,11 @@ pub fn App.rewrite(edit self) {
 type FirstStep = refuse(Text) | take_only(Meaning) | ask
 
 fn App.first_step(self) -> FirstStep {
-  mention = @current_mention() else return :refuse("There's no phrase to rewrite.")
+  mention = @current_mention() else return :refuse(notices.no_phrase)
   dependent = @mentions().find_where(other => other.only_through == mention.start)
   match mention.outcome {
-    :trouble(trouble) => :refuse("Not rewritten. {cards.trouble_text(trouble)}")
-    _ if dependent is some(day) => :refuse(cards.stranded_text(@mentions()[day]))
+    :trouble(trouble) => :refuse(notices.flagged(trouble))
+    _ if dependent is some(day) => :refuse(notices.stranded(@mentions()[day]))
     :meanings([only]) => :take_only(only)
     :meanings(_) => :ask
   }
@@ -166,12 +166,12 @@ pub fn App.list_slots(edit self, meaning: Meaning) {
 
   :read(envelope, _) = @reading.value else panic("the letter is unread")
   offer = slots.find(meaning, envelope) catch unfit {
-    (@mode, @notice) = (:typing, cards.unfit_text(unfit))
+    (@mode, @notice) = (:typing, notices.unfit(unfit))
     return
   }
 
   refusal = if offer.starts.is_empty() {
-    cards.no_slot_text(meaning, offer.has_gone_by, envelope.parties)
+    notices.no_slot(meaning, offer.has_gone_by, envelope.parties)
   } else {
     @refusal_of_all(meaning, offer.starts)
   }
@@ -230,13 +230,7 @@ pub fn App.rewrite_as(edit self, meaning: Meaning, slot: Conversion? = none) {
   @read_text = take draft.text
 
   // Another phrase may have taken its day or its clock from this one.
-  @notice = if @meanings_outside(draft.start, draft.end) == others {
-    "Rewritten. Ctrl-Z undoes it."
-  } else {
-    "Rewritten. {cards.changed_reading}"
-  }
-
-  if bound is some(word) { @notice.add(" Check the \"{word}\" that was kept.") }
+  @notice = notices.rewritten(@meanings_outside(draft.start, draft.end) != others, bound)
 }
 
 // Returns the "after" or "before" that stands just before the phrase, as in "after 4 pm on Tuesday"
@@ -283,12 +277,12 @@ fn App.plan_rewrite(self, meaning: Meaning, slot: Conversion?) -> Plan {
 
   current = @current() else panic("there's no phrase")
   if leftovers.beside(@read_text, @mentions(), current) is some(leftover) {
-    return :refused(cards.leftover_text(leftover))
+    return :refused(notices.left_behind(leftover))
   }
 
   mention = @mentions()[current]
   words = rewriting.replacement(@read_text, mention, meaning, @table, slot)
-    else return :refused("Not rewritten, because the words around it would change its meaning.")
+    else return :refused(notices.changed_meaning)
 
   text = rewriting.with_words(@read_text, mention, words)
   reading = letter.read(text, @table)
@@ -324,11 +318,11 @@ fn App.loss_in(self, reading: Reading, current: Size, growth: Int, is_slot: Bool
   }
 
   rewrite = losses.Rewrite { before: @mentions(), current, growth, after: reading.mentions() }
-  if rewrite.outermost_stranded() is some(day) { return cards.stranded_text(@mentions()[day]) }
+  if rewrite.outermost_stranded() is some(day) { return notices.stranded(@mentions()[day]) }
 
   // A choice among several meanings may rule out some of another phrase's.
   if not is_slot and @mentions()[current].meanings().size > 1 { return none }
-  cards.loss_text(@mentions()[try rewrite.first_to_lose()])
+  notices.loss(@mentions()[try rewrite.first_to_lose()])
 }
 
 fn App.meanings_outside(self, start: Size, end: Size) -> List<List<When>> {
@@ -352,7 +346,7 @@ pub fn App.write_out_all(edit self) {
   }
 
   if @reading.value is :unread(_) {
-    @notice = "Not rewritten. The header needs mending."
+    @notice = notices.bad_header
     return
   }
 
@@ -360,15 +354,14 @@ pub fn App.write_out_all(edit self) {
   draft = original.write_out() else return @point_to_unwritten()
   left = original.left_by(draft)
   cursor = left.first() else original.moved(@cursor(), draft)
-  @notice = cards.tally_text(draft.words.count(words => words is not none), left.size)
+  written = draft.words.count(words => words is not none)
   set_text(edit @editor, draft.text[..cursor], draft.text[cursor..])
   @reading = Frozen.of(take draft.reading)
   @read_text = take draft.text
 
   // The counts don't show a phrase that's new, or one that was written out and now means more.
-  if @mentions().count(mention => not is_written_out(mention)) > left.size {
-    @notice.add(" {cards.changed_reading}")
-  }
+  changes_others = @mentions().count(mention => not is_written_out(mention)) > left.size
+  @notice = notices.tally(written, left.size, changes_others)
 }
 
 fn App.original(self) -> Original {
@@ -378,7 +371,7 @@ fn App.original(self) -> Original {
 fn App.point_to_unwritten(edit self) {
   left = @mentions().filter(mention => not is_written_out(mention))
   if left.first() is some(first) { @editor.set_cursor(first.start) }
-  @notice = cards.tally_text(0, left.size)
+  @notice = notices.tally(0, left.size)
 }
 
 pub fn App.cursor(self) -> Size { @editor.before_cursor.size }

@@ -4,10 +4,8 @@ import extra/tui { Run, Style }
 import ./calendar { plain_date, short_date, time_of_day, weekday_of }
 import ./clocks { Clock, Parties }
 import ./conversion { Bounds, Local }
-import ./leftovers { Leftover }
 import ./letter { HeaderProblem, Mention }
 import ./meanings { Meaning, Trouble, Warning, WholeDay }
-import ./slots { Unfit }
 import ./timeline { offset_text }
 
 // A line that's wrapped to fit, with every row after the first indented under its text.
@@ -38,7 +36,7 @@ pub fn standing_of(mention: Mention) -> Standing {
   }
 }
 
-fn title_of(mention: Mention) -> Text { mention.words.words().list().join(" ") }
+pub fn title_of(mention: Mention) -> Text { mention.words.words().list().join(" ") }
 
 pub fn card(mention: Mention, parties: Parties, is_current: Bool) -> List<Line> {
   claim if mention.outcome is :trouble(trouble) { result.has(alert(trouble_text(trouble), :red)) }
@@ -130,7 +128,7 @@ fn alert(text: Str, color: tui.Color) -> Line {
 }
 
 // A day that names no clock is the writer's.
-fn bounds_shown(whole: WholeDay, parties: Parties) -> Bounds? {
+pub fn bounds_shown(whole: WholeDay, parties: Parties) -> Bounds? {
   whole.bounds else conversion.bounds_of(whole.day, :place(parties.writer), parties)
 }
 
@@ -194,42 +192,6 @@ pub fn trouble_text(trouble: Trouble) -> Text {
     :range_with_time => "A range of days can't have a time of day. Give each day."
     :not_rising => "The days in this list don't rise. Give this one its month."
   }
-}
-
-pub fn loss_text(other: Mention) -> Text {
-  "Not rewritten. Settle \"{title_of(other)}\" first, or it would lose a meaning."
-}
-
-pub fn stranded_text(day: Mention) -> Text {
-  "Not rewritten. Settle \"{title_of(day)}\" first, or give it its month."
-}
-
-pub table leftover_text(leftover: Leftover) -> Str {
-  :hour          => "Not rewritten, because an hour would be left behind. Give it its am or pm."
-  :piece_of_date => "Not rewritten, because part of a date would be left behind. Give each day its month."
-}
-
-pub const changed_reading = "That changed how another phrase is read, so check it too."
-
-pub fn tally_text(written: Size, left: Size) -> Text {
-  "Wrote out {written}. Left for you: {left}."
-}
-
-pub table unfit_text(unfit: Unfit) -> Str {
-  :move   => "Not rewritten. Ctrl-T can't find a time for a move."
-  :length => "Not rewritten. Ctrl-T can't find a time for a length of time."
-}
-
-pub fn no_slot_text(meaning: Meaning, has_gone_by: Bool, parties: Parties) -> Text {
-  text = if has_gone_by {
-    "That has gone by. It's before the letter's date."
-  } else {
-    "No time suits both of you. The header's hours can be widened."
-  }
-
-  is_uncovered = meaning.when is :whole_day(first) | :day_range(first, _)
-    and bounds_shown(first, parties) is none
-  if is_uncovered { "{trouble_text(:not_covered)} {text}" } else { text }
 }
 
 pub fn problem_text(problem: HeaderProblem) -> Text {

@@ -13,6 +13,7 @@ import ./app { App }
 import ./clocks { Parties }
 import ./keyboard { Backlog, Keyboard }
 import ./letter
+import ./notices
 import ./places { Place, Table }
 import ./saving
 import ./view
@@ -58,7 +59,7 @@ fn open_letter(options: Options) -> App {
 
   var app = App.new(path, text, table)
   if options.writer is not none or options.reader is not none {
-    app.notice = "This letter already exists, so its own From: and To: lines apply."
+    app.notice = notices.options_unused
   }
 
   app

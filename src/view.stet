@@ -6,6 +6,7 @@ import ./app { App, Question }
 import ./cards
 import ./meanings { Meaning }
 import ./meanings_pane
+import ./notices
 import ./saving { Choice, Conflict }
 import ./slots
 import ./text_pane
@@ -94,13 +95,13 @@ fn save(edit app: App, choice: Choice, is_quitting: Bool) -> Bool {
   app.save(choice) catch e {
     match e {
       Conflict(conflict) => app.mode = :confirming_save(conflict, is_quitting)
-      io.Error(reason) => app.notice = "Not saved: {reason}"
+      io.Error(reason) => app.notice = notices.not_saved(reason)
     }
 
     return false
   }
 
-  app.notice = "Saved."
+  app.notice = notices.saved
   true
 }
 
