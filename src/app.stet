@@ -1,16 +1,14 @@
 // The editor's state, and what the writer can do to it. This module knows nothing about the screen.
 import extra/tui
 import ./conversion { Conversion }
-import ./leftovers
+import ./drafts { Draft }
 import ./letter { Mention, Reading }
-import ./losses
-import ./meanings { Meaning, When }
+import ./meanings { Meaning }
 import ./notices
 import ./places { Table }
-import ./rewriting
+import ./planning { Target }
 import ./saving { Choice, Conflict }
 import ./slots { Offer }
-import ./surroundings
 import ./writing_out { Original, is_written_out }
 
 // What a numbered list asks for. The slots are those that were found for that meaning.
@@ -102,7 +100,7 @@ pub fn App.rewrite(edit self) {
   claim identical(@editor, old @editor)
     or ((old self).current_mention() is some(mention)
       and mention.outcome is :meanings([only])
-      and (old self).plan_rewrite(only, none) is :allowed(draft)
+      and (old self).target().plan(only, none) is :allowed(draft)
       and text_in(@editor) == draft.text)
 
   match @first_step() {
@@ -161,7 +159,7 @@ pub fn App.list_slots(edit self, meaning: Meaning) {
   claim if @mode is :typing
       and old @reading.value is :read(envelope, _)
       and slots.find(meaning, envelope) returns offer {
-    every start in offer.starts { (old self).plan_rewrite(meaning, start) is :refused(_) }
+    every start in offer.starts { (old self).target().plan(meaning, start) is :refused(_) }
   }
 
   :read(envelope, _) = @reading.value else panic("the letter is unread")
@@ -186,13 +184,13 @@ pub fn App.list_slots(edit self, meaning: Meaning) {
 // again, so a long list isn't tried until one of its slots is chosen.
 fn App.refusal_of_all(self, meaning: Meaning, starts: [Conversion]) -> Text? {
   claim if result is not none {
-    every start in starts { @plan_rewrite(meaning, start) is :refused(_) }
+    every start in starts { @target().plan(meaning, start) is :refused(_) }
   }
 
   if starts.size > slots.nearest_count { return none }
   var first: Text? = none
   for start in starts {
-    :refused(reason) = @plan_rewrite(meaning, start) else return none
+    :refused(reason) = @target().plan(meaning, start) else return none
     if first is none { first = reason }
   }
 
@@ -205,15 +203,15 @@ pub fn App.rewrite_as(edit self, meaning: Meaning, slot: Conversion? = none) {
   require @read_text == @editor.text()
 
   // A refusal changes only the notice, and closes the dialog.
-  claim if (old self).plan_rewrite(meaning, slot) is :refused(reason) {
+  claim if (old self).target().plan(meaning, slot) is :refused(reason) {
     identical(self, App { ..old self, mode: :typing, notice: reason })
   }
 
-  claim if (old self).plan_rewrite(meaning, slot) is :allowed(draft) {
+  claim if (old self).target().plan(meaning, slot) is :allowed(draft) {
     text_in(@editor) == draft.text and @read_text == draft.text
   }
 
-  plan = @plan_rewrite(meaning, slot)
+  plan = @target().plan(meaning, slot)
   @mode = :typing
   draft = match take plan {
     :allowed(allowed) => allowed
@@ -223,23 +221,31 @@ pub fn App.rewrite_as(edit self, meaning: Meaning, slot: Conversion? = none) {
     }
   }
 
-  others = @meanings_outside(draft.start, draft.old_end)
-  bound = if slot is none { none } else { @bound_before_current() }
-  set_text(edit @editor, draft.text[..draft.end], draft.text[draft.end..])
-  @reading = Frozen.of(take draft.reading)
-  @read_text = take draft.text
-
-  // Another phrase may have taken its day or its clock from this one.
-  @notice = notices.rewritten(@meanings_outside(draft.start, draft.end) != others, bound)
+  target = @target()
+  cursor = target.end_in(draft)
+  @notice = target.notice_for(draft, is_slot: slot is not none)
+  @install(draft, cursor)
 }
 
-// Returns the "after" or "before" that stands just before the phrase, as in "after 4 pm on Tuesday"
-// or "before about noon". It stays when a slot takes the phrase's place, and may no longer be true.
-fn App.bound_before_current(self) -> Text? {
-  around = surroundings.of(@read_text, @mentions(), try @current())
-  words = around.words_at(around.start)
-  back = if words.sees("about around", -1) { -2 } else { -1 }
-  if words.sees("after before", back) { words.peek(back)?.text } else { none }
+fn App.target(self) -> Target {
+  current = @current() else panic("there's no phrase")
+  Target { text: @read_text, mentions: @mentions(), current, table: @table.value }
+}
+
+// Makes the draft the letter, as one step to undo.
+fn App.install(edit self, take draft: Draft, cursor: Size) {
+  proved require draft.reading == letter.read(draft.text, @table)
+  claim text_in(@editor) == old draft.text and @read_text == old draft.text
+  claim identical(self, App {
+    ..old self,
+    editor: @editor,
+    reading: @reading,
+    read_text: @read_text,
+  })
+
+  set_text(edit @editor, draft.text[..cursor], draft.text[cursor..])
+  @reading = Frozen.of(take draft.reading)
+  @read_text = take draft.text
 }
 
 // `Editor.replace` would move the phrase's end if an invisible joiner followed it.
@@ -247,88 +253,6 @@ fn set_text(edit editor: tui.Editor, before: Str, after: Str) {
   claim text_in(editor) == before + after
 
   editor.set_text(before, after)
-}
-
-// The letter with one phrase rewritten. That ended at `old_end`, and now ends at `end`.
-data Draft { text: Text, reading: Reading, start: Size, old_end: Size, end: Size }
-
-type Plan = allowed(Draft) | refused(Text)
-
-fn App.plan_rewrite(self, meaning: Meaning, slot: Conversion?) -> Plan {
-  // The words for that time take the phrase's place, and every other byte is as it was.
-  claim if result is :allowed(draft) {
-    @current_mention() is some(mention)
-      and rewriting.replacement(@read_text, mention, meaning, @table, slot) is some(words)
-      and draft.text == @read_text[..mention.start] + words + @read_text[mention.end..]
-      and draft.reading == letter.read(draft.text, @table)
-  }
-
-  claim if result is :allowed(draft) {
-    @current() is some(current)
-      and leftovers.beside(@read_text, @mentions(), current) is none
-      and is_harmless(
-        @mentions(),
-        current,
-        draft.text.size - @read_text.size,
-        draft.reading.mentions(),
-        is_slot: slot is not none,
-      )
-  }
-
-  current = @current() else panic("there's no phrase")
-  if leftovers.beside(@read_text, @mentions(), current) is some(leftover) {
-    return :refused(notices.left_behind(leftover))
-  }
-
-  mention = @mentions()[current]
-  words = rewriting.replacement(@read_text, mention, meaning, @table, slot)
-    else return :refused(notices.changed_meaning)
-
-  text = rewriting.with_words(@read_text, mention, words)
-  reading = letter.read(text, @table)
-  if @loss_in(reading, current, text.size - @read_text.size, is_slot: slot is not none)
-      is some(reason) {
-    return :refused(reason)
-  }
-
-  start = mention.start
-  :allowed(Draft { text, reading, start, old_end: mention.end, end: start + words.size })
-}
-
-// Whether no listed day is stranded, and no other phrase loses a meaning except by a choice among
-// this one's own. A slot isn't one of those.
-spec fn is_harmless(
-  before: [Mention],
-  current: Size,
-  growth: Int,
-  after: [Mention],
-  is_slot: Bool,
-) -> Bool {
-  rewrite = losses.Rewrite { before, current, growth, after }
-  is_choice = not is_slot and current < before.size and before[current].meanings().size > 1
-  every index in 0..before.size {
-    not rewrite.strands(index) and (is_choice or not rewrite.loses(index))
-  }
-}
-
-// Says why the letter mustn't come to be read this way, if another phrase has to be settled first.
-fn App.loss_in(self, reading: Reading, current: Size, growth: Int, is_slot: Bool) -> Text? {
-  claim if result is none {
-    is_harmless(@mentions(), current, growth, reading.mentions(), is_slot)
-  }
-
-  rewrite = losses.Rewrite { before: @mentions(), current, growth, after: reading.mentions() }
-  if rewrite.outermost_stranded() is some(day) { return notices.stranded(@mentions()[day]) }
-
-  // A choice among several meanings may rule out some of another phrase's.
-  if not is_slot and @mentions()[current].meanings().size > 1 { return none }
-  notices.loss(@mentions()[try rewrite.first_to_lose()])
-}
-
-fn App.meanings_outside(self, start: Size, end: Size) -> List<List<When>> {
-  @mentions()
-    .filter(each => each.end <= start or each.start >= end)
-    .map(each => each.meanings().map(meaning => meaning.when))
 }
 
 // Writes out the green phrases, as one step to undo, and goes to the first phrase that's left.
@@ -339,10 +263,10 @@ pub fn App.write_out_all(edit self) {
 
   // The letter is changed only to the draft that was checked.
   claim text_in(@editor) == text_in(old @editor)
-    or ((old self).original().write_out() is some(draft) and text_in(@editor) == draft.text)
+    or ((old self).original().write_out() is some(batch) and text_in(@editor) == batch.draft.text)
 
-  claim if old @reading.value is :read(..) and (old self).original().write_out() is some(draft) {
-    text_in(@editor) == draft.text
+  claim if old @reading.value is :read(..) and (old self).original().write_out() is some(batch) {
+    text_in(@editor) == batch.draft.text
   }
 
   if @reading.value is :unread(_) {
@@ -351,13 +275,11 @@ pub fn App.write_out_all(edit self) {
   }
 
   original = @original()
-  draft = original.write_out() else return @point_to_unwritten()
-  left = original.left_by(draft)
-  cursor = left.first() else original.moved(@cursor(), draft)
-  written = draft.words.count(words => words is not none)
-  set_text(edit @editor, draft.text[..cursor], draft.text[cursor..])
-  @reading = Frozen.of(take draft.reading)
-  @read_text = take draft.text
+  batch = original.write_out() else return @point_to_unwritten()
+  left = original.left_by(batch)
+  cursor = left.first() else original.moved(@cursor(), batch)
+  written = batch.words.count(words => words is not none)
+  @install(take batch.draft, cursor)
 
   // The counts don't show a phrase that's new, or one that was written out and now means more.
   changes_others = @mentions().count(mention => not is_written_out(mention)) > left.size

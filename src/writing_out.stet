@@ -1,8 +1,9 @@
 // Ctrl-G, which writes out a letter's green phrases all at once. Each gets the words for what it
 // meant before any was written, and the whole letter is then read again to check them.
 import ./cards
+import ./drafts { Draft }
 import ./leftovers
-import ./letter { Mention, Reading }
+import ./letter { Mention }
 import ./losses { Bystander }
 import ./places { Table }
 import ./rewriting
@@ -17,9 +18,9 @@ const meaning_cost = 40
 // A letter as it was when the key was pressed.
 pub data Original { text: Str, mentions: [Mention], table: read Table }
 
-// The letter with some phrases written out. For each of the original's phrases, it has the new
+// A draft with some phrases written out. For each of the original's phrases, it has the new
 // words, if any, and the byte at which the phrase now starts.
-pub data Draft { text: Text, reading: Reading, words: List<Text?>, starts: List<Size> }
+pub data Batch { draft: Draft, words: List<Text?>, starts: List<Size> }
 
 // Whether Ctrl-R would give it the words that it has. A line may have been broken among them.
 pub fn is_written_out(mention: Mention) -> Bool {
@@ -46,13 +47,14 @@ spec fn Original.text_through(self, count: Int, words: [Text?]) -> [u8] {
     + if words[count - 1] is some(new) { new.bytes } else { @bytes_in(mention.start, mention.end) }
 }
 
-spec fn Original.is_spliced(self, draft: Draft) -> Bool {
+spec fn Original.is_spliced(self, batch: Batch) -> Bool {
   count = @mentions.size
-  draft.words.size == count
-    and draft.starts.size == count
-    and draft.text == @text_through(count, draft.words) + @bytes_in(@end_of(count), @text.size)
-    and every index, start in draft.starts {
-      start == @text_through(index, draft.words).size + @mentions[index].start - @end_of(index)
+  batch.words.size == count
+    and batch.starts.size == count
+    and batch.draft.text
+      == @text_through(count, batch.words) + @bytes_in(@end_of(count), @text.size)
+    and every index, start in batch.starts {
+      start == @text_through(index, batch.words).size + @mentions[index].start - @end_of(index)
     }
 }
 
@@ -79,15 +81,15 @@ spec fn Original.is_on_quoted_line(self, at: Int) -> Bool {
 
 // A phrase that's written means just what it did, and each day that was read only through it is
 // written too. Any other keeps its meanings and its day.
-spec fn Original.is_fair_to(self, index: Int, draft: Draft) -> Bool {
-  (some(was), some(start)) = (@mentions.get(index), draft.starts.get(index)) else return false
-  after = draft.reading.mentions()
-  if draft.words.get(index) is some(some(words)) {
+spec fn Original.is_fair_to(self, index: Int, batch: Batch) -> Bool {
+  (some(was), some(start)) = (@mentions.get(index), batch.starts.get(index)) else return false
+  after = batch.draft.reading.mentions()
+  if batch.words.get(index) is some(some(words)) {
     was.outcome is :meanings([meant])
       and (not are_in_order(after)
         or rewriting.are_read_as(after, start, start + words.size, meant.when))
       and every at, other in @mentions {
-        if other.only_through == was.start { draft.words.get(at) is some(some(_)) }
+        if other.only_through == was.start { batch.words.get(at) is some(some(_)) }
       }
   } else {
     bystander = Bystander { was, start, after }
@@ -104,18 +106,18 @@ spec fn are_in_order(mentions: [Mention]) -> Bool {
 }
 
 // Returns none if no phrase can be written.
-pub fn Original.write_out(self) -> Draft? {
+pub fn Original.write_out(self) -> Batch? {
   // Only green phrases are replaced, by Ctrl-R's words, and every other byte is as it was.
-  claim if result is some(draft) {
-    @is_spliced(draft) and every index, words in draft.words {
+  claim if result is some(batch) {
+    @is_spliced(batch) and every index, words in batch.words {
       if words is some(new) { @may_be_given(index, new) }
     }
   }
 
   // Each means just what it did, and no other phrase is the worse for it.
-  claim if result is some(draft) {
-    draft.reading == letter.read(draft.text, @table)
-      and every index in 0..@mentions.size { @is_fair_to(index, draft) }
+  claim if result is some(batch) {
+    batch.draft.reading == letter.read(batch.draft.text, @table)
+      and every index in 0..@mentions.size { @is_fair_to(index, batch) }
   }
 
   words = List.filled_by(@mentions.size, index => @words_for(index))
@@ -126,8 +128,8 @@ pub fn Original.write_out(self) -> Draft? {
 
   kept = @sift(words, faults)
   if kept.is_empty() { return none }
-  draft = @with_words(only(kept, words))
-  if @faults_in(draft).has(true) { none } else { draft }
+  batch = @with_words(only(kept, words))
+  if @faults_in(batch).has(true) { none } else { batch }
 }
 
 // Returns the phrases that can be written, given the faults of writing them all. One long passage
@@ -139,10 +141,10 @@ fn Original.sift(self, words: [Text?], faults: [Bool]) -> List<Size> {
   while allowance > 0 {
     trial = sieve.trial()
     if trial.is_empty() { break }
-    draft = @with_words(only(trial, words))
-    sieve.record(@faults_in(draft))
-    meanings = draft.reading.mentions().sum(each => max(each.meanings().size, 1))
-    allowance -= draft.text.size + meaning_cost * meanings
+    batch = @with_words(only(trial, words))
+    sieve.record(@faults_in(batch))
+    meanings = batch.draft.reading.mentions().sum(each => max(each.meanings().size, 1))
+    allowance -= batch.draft.text.size + meaning_cost * meanings
   }
 
   sieve.kept()
@@ -196,10 +198,10 @@ fn Original.is_quoted(self, at: Size) -> Bool {
   line.first_where(byte => byte is not ' ' | '\t') == '>'
 }
 
-fn Original.with_words(self, take words: List<Text?>) -> Draft {
+fn Original.with_words(self, take words: List<Text?>) -> Batch {
   require words.size == @mentions.size
   claim @is_spliced(result) and result.words == old words
-  claim result.reading == letter.read(result.text, @table)
+  claim result.draft.reading == letter.read(result.draft.text, @table)
 
   var text = "", starts = List<Size>(), done = 0
   for index, mention in @mentions {
@@ -212,20 +214,20 @@ fn Original.with_words(self, take words: List<Text?>) -> Draft {
   }
 
   text.add(@text[done..])
-  Draft { reading: letter.read(text, @table), text, words, starts }
+  Batch { draft: Draft.new(text, @table), words, starts }
 }
 
 // Says of each phrase whether the draft does it a wrong that Ctrl-R would refuse to.
-fn Original.faults_in(self, draft: Draft) -> List<Bool> {
+fn Original.faults_in(self, batch: Batch) -> List<Bool> {
   claim if not result.has(true) {
-    every index in 0..@mentions.size { @is_fair_to(index, draft) }
+    every index in 0..@mentions.size { @is_fair_to(index, batch) }
   }
 
-  needed = @needed_dates(draft)
-  after = draft.reading.mentions()
+  needed = @needed_dates(batch)
+  after = batch.draft.reading.mentions()
   List.filled_by(@mentions.size, index => {
-    (was, start) = (@mentions[index], draft.starts[index])
-    match draft.words[index] {
+    (was, start) = (@mentions[index], batch.starts[index])
+    match batch.words[index] {
       some(words) => needed.has(was.start) or not is_read_back(was, start, words.size, after)
       none => {
         bystander = Bystander { was, start, after }
@@ -236,16 +238,16 @@ fn Original.faults_in(self, draft: Draft) -> List<Bool> {
 }
 
 // Returns the starts of the dates through which alone a day that isn't written out is read.
-fn Original.needed_dates(self, draft: Draft) -> Set<Size> {
+fn Original.needed_dates(self, batch: Batch) -> Set<Size> {
   claim every index, mention in @mentions {
     if mention.only_through is some(start) {
-      result.has(start) or draft.words.get(index) is some(some(_))
+      result.has(start) or batch.words.get(index) is some(some(_))
     }
   }
 
   var needed = Set<Size>()
   for index, mention in @mentions {
-    if draft.words[index] is none and mention.only_through is some(start) { needed.add(start) }
+    if batch.words[index] is none and mention.only_through is some(start) { needed.add(start) }
   }
 
   needed
@@ -264,10 +266,10 @@ fn is_read_back(was: Mention, start: Size, size: Size, after: [Mention]) -> Bool
 }
 
 // Returns where each phrase that's left for the writer starts in the draft.
-pub fn Original.left_by(self, draft: Draft) -> List<Size> {
+pub fn Original.left_by(self, batch: Batch) -> List<Size> {
   var left = List<Size>()
   for index, mention in @mentions {
-    if draft.words[index] is none and not is_written_out(mention) { left.push(draft.starts[index]) }
+    if batch.words[index] is none and not is_written_out(mention) { left.push(batch.starts[index]) }
   }
 
   left
@@ -275,10 +277,10 @@ pub fn Original.left_by(self, draft: Draft) -> List<Size> {
 
 // Returns where a cursor goes in the draft: with its text, or to the end of a phrase that's written
 // over it.
-pub fn Original.moved(self, cursor: Size, draft: Draft) -> Size {
+pub fn Original.moved(self, cursor: Size, batch: Batch) -> Size {
   index = @mentions.find_last_where(mention => mention.start < cursor) else return cursor
-  (mention, start) = (@mentions[index], draft.starts[index])
-  match draft.words[index] {
+  (mention, start) = (@mentions[index], batch.starts[index])
+  match batch.words[index] {
     some(words) => start + words.size + max(cursor - mention.end, 0)
     none => start + cursor - mention.start
   }

@@ -302,7 +302,7 @@ test "in any letter, a green phrase is left only if Ctrl-R couldn't then write i
   drawn: List<(u8, u8)>,
 ) {
   was = open(generated(drawn))
-  draft = Original {
+  batch = Original {
     text: was.editor.text(),
     mentions: was.mentions(),
     table: was.table.value,
@@ -312,13 +312,13 @@ test "in any letter, a green phrase is left only if Ctrl-R couldn't then write i
   app.write_out_all()
   for index, mention in was.mentions() {
     if cards.standing_of(mention) is not :clear or is_written_out(mention) { continue }
-    if draft is some(done) and done.words[index] is not none { continue }
+    if batch is some(done) and done.words[index] is not none { continue }
 
     // The rules on a date that others need, and on a piece beside it, go by the letter as it was.
     if was.mentions().any(other => other.only_through == mention.start) { continue }
     if leftovers.beside(was.editor.text(), was.mentions(), index) is not none { continue }
     var next = copy app
-    next.editor.set_cursor(draft.map(done => done.starts[index]) else mention.start)
+    next.editor.set_cursor(batch.map(done => done.starts[index]) else mention.start)
     next.rewrite()
     expect next.notice != "Rewritten. Ctrl-Z undoes it."
   }
