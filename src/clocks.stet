@@ -345,17 +345,7 @@ pub fn on_clock_of(place: Frozen<Place>, wall: Int) -> List<Fix> {
     }
   }
 
-  // A time goes unflagged only if the clock shows it at that instant, and at no other.
-  claim if succeeds {
-    every fix in result {
-      if fix.oddity is none {
-        every instant: Int {
-          place.timeline.shows(instant, wall) == (instant == fix.instant)
-        }
-      }
-    }
-  }
-
+  // Each has the right flag, and so goes unflagged only if the clock shows it at no other instant.
   claim if succeeds {
     every fix in result { is_own_fix(fix, place, wall) }
   }

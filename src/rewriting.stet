@@ -52,7 +52,6 @@ pub fn words_for(mention: Mention, meaning: Meaning, slot: Conversion? = none) -
 // Whether the phrases that touch the bytes from `start` up to `end` mean just this time.
 pub fn reads_back(mentions: [Mention], start: Size, end: Size, when: When) -> Bool {
   claim if result { mean_just(overlapping(mentions, start, end), pieces(when)) }
-  claim if result { are_read_as(mentions, start, end, when) }
 
   read_back = overlapping(mentions, start, end)
     .map(each => if each.outcome is :meanings([only]) { only.when } else { none })

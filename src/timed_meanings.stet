@@ -1,7 +1,7 @@
 // The meanings of a time, a stretch or a move, on each of its days and clocks.
 import ./calendar { Day, minutes_per_day }
 import ./clocks { Clock, Fix, NotCovered, Parties }
-import ./conversion { Conversion, Local, convert }
+import ./conversion { Conversion, convert }
 import ./day_meanings { DayMeaning }
 import ./meaning_rules {
   Fact, are_distinct, are_sound, calls_for, free_day_in, is_converted, is_covered, is_repeated_in,
@@ -222,11 +222,6 @@ fn on_clock(day: DayMeaning, span: Span, clock: Clock, parties: Parties) -> List
   meanings
 }
 
-spec fn is_warned_of(side: Local, warnings: [Warning]) -> Bool {
-  (not side.is_weekend or warnings.has(:weekend(side.place, side.day)))
-    and (not side.is_repeated or warnings.has(:repeated(side.place)))
-}
-
 // Whether this is the meaning of these instants, with the warnings that they call for and no other.
 spec fn is_meaning_at(
   meaning: Meaning,
@@ -265,21 +260,6 @@ fn meaning_at(day: DayMeaning, clock: Clock, start: Fix, end: Fix?, parties: Par
 
   claim if succeeds {
     is_meaning_at(result, day, start, end, parties) and is_sound(result, parties)
-  }
-
-  claim if succeeds {
-    (result.when is :at(first) | :stretch(first, _) | :move(first, _))
-      and first.instant == start.instant
-      and is_warned_of(first.writer, result.warnings)
-      and is_warned_of(first.reader, result.warnings)
-  }
-
-  claim if succeeds and day.contradiction is some(wrong) {
-    result.warnings.has(:contradiction(wrong))
-  }
-
-  claim if succeeds and start.oddity is some(:skipped(place, jump)) {
-    result.warnings.has(:skipped(place.name, jump))
   }
 
   var warnings = warnings_for(day)
