@@ -228,6 +228,9 @@ pub fn App.rewrite_as(edit self, meaning: Meaning, slot: Conversion? = none) {
 }
 
 fn App.target(self) -> Target {
+  claim @current() == result.current and result.mentions == @mentions()
+  claim result.text == @read_text and result.table == @table.value
+
   current = @current() else panic("there's no phrase")
   Target { text: @read_text, mentions: @mentions(), current, table: @table.value }
 }
