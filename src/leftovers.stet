@@ -20,14 +20,11 @@ pub type Leftover = hour | piece_of_date
 pub fn beside(text: Str, mentions: [Mention], index: Size) -> Leftover? {
   around = surroundings.of(text, mentions, index)
   if follows_hour(around) { return :hour }
+  if has_piece(around, mentions[index]) { return :piece_of_date }
+  if index == 0 or not follows_number(around) { return none }
 
-  // Without the loop, the prover looks inside, and spends minutes on whether `has_piece` returns.
-  first = if index > 0 and follows_number(around) { index - 1 } else { index }
-  for at in first..index {
-    if has_piece(surroundings.of(text, mentions, at), mentions[at]) { return :piece_of_date }
-  }
-
-  if has_piece(around, mentions[index]) { :piece_of_date } else { none }
+  previous = surroundings.of(text, mentions, index - 1)
+  if has_piece(previous, mentions[index - 1]) { :piece_of_date } else { none }
 }
 
 // Whether a number that may be an hour stands just before the phrase. It needs a word such as
@@ -71,6 +68,8 @@ fn follows_number(around: Surroundings) -> Bool {
 }
 
 fn has_piece(around: Surroundings, mention: Mention) -> Bool {
+  // After a blank line, this start is that line, so a bare number isn't seen as a date. README.md
+  // has that as a known limit.
   (start, end) = (around.gap_end, around.end)
 
   // A phrase that starts or ends with a time, as in "Tuesday at 4 or 5", has no date on that side.
